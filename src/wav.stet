@@ -1,0 +1,113 @@
+// Reads and writes mono WAV files. A sample of 1.0 is full scale in every encoding, and nothing
+// here rescales a sound, since that would take it off the loudness scale that all designs share.
+
+must not panic
+
+// Samples a second. The lowest rate still has room for the top band.
+pub type Rate = Int where 8000 <= it <= 384_000
+
+pub data Sound { rate: Rate, samples: List<F32> }
+
+// The most samples that a WAV file of 32-bit floats has room for, after its header.
+pub const max_samples = (1 << 30) - 16
+
+pub type SampleCount = Int where 0 <= it <= max_samples
+
+pub table Problem | message: Str {
+  not_wav         | "it isn't a WAV file"
+  truncated       | "the WAV file is cut short"
+  not_mono        | "it has to have exactly one channel"
+  bad_rate        | "its sample rate has to be from 8000 to 384000 Hz"
+  bad_encoding    | "its samples have to be 16-, 24- or 32-bit integers, or 32- or 64-bit floats"
+  not_finite      | "it has a sample that's infinite or not a number"
+}
+
+table Encoding | tag: Int | bits: Int {
+  int16        | 1        | 16
+  int24        | 1        | 24
+  int32        | 1        | 32
+  float32      | 3        | 32
+  float64      | 3        | 64
+}
+
+// With this tag, the real one is further on in the format chunk.
+const extensible_tag = 0xfffe
+
+pub fn decode(file: [u8]) -> Sound fails Problem {
+  if file.size < 12 or file[..4] != "RIFF".bytes or file[8..12] != "WAVE".bytes { fail :not_wav }
+  (rate, encoding) = read_format(find_chunk(file[12..], "fmt "))
+  samples = read_samples(find_chunk(file[12..], "data"), encoding)
+  if not samples.all(sample => sample.is_finite()) { fail :not_finite }
+  Sound { rate, samples }
+}
+
+fn find_chunk(chunks: [u8], name: [u8]) -> [u8] fails Problem {
+  var rest = chunks
+  loop {
+    if rest.size < 8 { fail :truncated }
+    size = Int(rest.load_le32(4))
+    if size > rest.size - 8 { fail :truncated }
+    if rest[..4] == name { return rest[8..8 + size] }
+
+    // A chunk of odd size is followed by a byte of padding.
+    rest = rest.slice(8 + size + size % 2, rest.size) else fail :truncated
+  }
+}
+
+fn read_format(chunk: [u8]) -> (Rate, Encoding) fails Problem {
+  if chunk.size < 16 { fail :truncated }
+  var tag = chunk.load_le16(0)
+  if tag == extensible_tag { tag = chunk.le16(24) else fail :truncated }
+  if chunk.load_le16(2) != 1 { fail :not_mono }
+  rate = Rate.of(chunk.load_le32(4)) else fail :bad_rate
+  frame_bytes = Int(chunk.load_le16(12))
+  bits = Int(chunk.load_le16(14))
+  encoding = Encoding.all.first_where(known => known.tag == tag and known.bits == bits)
+    else fail :bad_encoding
+  if frame_bytes * 8 != bits { fail :bad_encoding }
+  (rate, encoding)
+}
+
+fn read_samples(bytes: [u8], encoding: Encoding) -> List<F32> fails Problem {
+  if bytes.size % (encoding.bits / 8) != 0 { fail :truncated }
+  match encoding {
+    :int16 => List.filled_by(bytes.size / 2, i => from_fixed(u32(bytes.load_le16(2 * i)) << 16))
+    :int24 => List.filled_by(bytes.size / 3, i => {
+      from_fixed((u32(bytes[3 * i]) << 8) | (u32(bytes.load_le16(3 * i + 1)) << 16))
+    })
+    :int32 => List.filled_by(bytes.size / 4, i => from_fixed(bytes.load_le32(4 * i)))
+    :float32 => List.filled_by(bytes.size / 4, i => F32.from_bits(bytes.load_le32(4 * i)))
+    :float64 => List.filled_by(bytes.size / 8, i => F32(F64.from_bits(bytes.load_le64(8 * i))))
+  }
+}
+
+// Converts a signed fraction of full scale, whose sign is in the top bit.
+fn from_fixed(bits: u32) -> F32 { F32(i32.wrap(bits)) / 2_147_483_648.0 }
+
+// Returns the start of a file of 32-bit floats, which can hold a sound above full scale unclipped.
+pub fn header(rate: Rate, count: SampleCount) -> List<u8> {
+  var out = copy "RIFF".bytes
+  out.put_le32(u32(50 + 4 * count))
+  out.extend("WAVEfmt ")
+  out.put_le32(18)
+  out.put_le16(3)  // Floats
+  out.put_le16(1)  // Channels
+  out.put_le32(u32(rate))
+  out.put_le32(u32(4 * rate))  // Bytes a second
+  out.put_le16(4)              // Bytes a sample
+  out.put_le16(32)             // Bits a sample
+  out.put_le16(0)              // The size of an extension
+  out.extend("fact")
+  out.put_le32(4)
+  out.put_le32(u32(count))
+  out.extend("data")
+  out.put_le32(u32(4 * count))
+  out
+}
+
+// Returns samples as they're stored after a `header`.
+pub fn sample_bytes(samples: [F32]) -> List<u8> {
+  var out = List.filled(4 * samples.size, u8(0))
+  for i, sample in samples { out.store_le32(4 * i, sample.bits()) }
+  out
+}

@@ -1,0 +1,57 @@
+fn chunk(name: Str, contents: [u8]) -> List<u8> {
+  padding = List.filled(contents.size % 2, u8(0))
+  concat([name, u32(contents.size).le_bytes(), contents, padding])
+}
+
+fn format(tag: u16, bits: u16, channels: u16 = 1, rate: u32 = 8000) -> List<u8> {
+  var out = List<u8>()
+  out.put_le16(tag)
+  out.put_le16(channels)
+  out.put_le32(rate)
+  out.put_le32(rate * u32(channels * bits / 8))
+  out.put_le16(channels * bits / 8)
+  out.put_le16(bits)
+  out
+}
+
+fn file(format_chunk: [u8], samples: [u8]) -> List<u8> {
+  chunks = concat([chunk("fmt ", format_chunk), chunk("note", "odd"), chunk("data", samples)])
+  chunk("RIFF", concat(["WAVE", chunks]))
+}
+
+test "every encoding has the same full scale" {
+  expected = Sound { rate: 8000, samples: [0.5, -1.0] }
+  expect decode(file(format(1, 16), [0, 0x40, 0, 0x80])) == expected
+  expect decode(file(format(1, 24), [0, 0, 0x40, 0, 0, 0x80])) == expected
+  expect decode(file(format(1, 32), [0, 0, 0, 0x40, 0, 0, 0, 0x80])) == expected
+  expect decode(file(format(3, 32), [0, 0, 0, 0x3f, 0, 0, 0x80, 0xbf])) == expected
+  doubles = concat([F64(0.5).bits().le_bytes(), F64(-1.0).bits().le_bytes()])
+  expect decode(file(format(3, 64), doubles)) == expected
+}
+
+test "an extensible header is read by its inner tag, down to the lowest bit" {
+  extensible = concat([format(0xfffe, 24), [22, 0, 24, 0, 4, 0, 0, 0, 1, 0], [u8(0); 14]])
+  expect decode(file(extensible, [0xff, 0xff, 0xff])).samples == [-1.0 / 8_388_608.0]
+}
+
+test "what's written reads back" (rate: Rate, numbers: List<i16>) {
+  samples = numbers.map(number => F32(number) / 100.0)
+  written = header(rate, samples.size) + sample_bytes(samples)
+  expect written.load_le32(4) == written.size - 8
+  expect decode(written) == Sound { rate, samples }
+}
+
+test "what can't be used is refused" {
+  expect decode("a text of some length") fails :not_wav
+  expect decode(file(format(1, 16, channels: 2), [0, 0, 0, 0])) fails :not_mono
+  expect decode(file(format(1, 16, rate: 7999), [0, 0])) fails :bad_rate
+  expect decode(file(format(6, 8), [0])) fails :bad_encoding
+  expect decode(file(format(1, 16), [0, 0, 0])) fails :truncated
+  expect decode(file(format(3, 32), sample_bytes([F32.nan()]))) fails :not_finite
+  expect decode(file(format(3, 64), F64(1e300).bits().le_bytes())) fails :not_finite
+}
+
+test "a file that's cut short anywhere is refused" {
+  whole = file(format(1, 16), [1, 2, 3, 4])
+  for size in 12..whole.size { expect decode(whole[..size]) fails :truncated }
+}
