@@ -1,0 +1,37 @@
+import math { tau }
+
+// The textbook power gain of a digital four-pole Butterworth low-pass filter.
+fn low_pass_power(hertz: Int, edge: Int, rate: Rate) -> F64 {
+  ratio = (tau / 2.0 * F64(hertz) / F64(rate)).tan() / (tau / 2.0 * F64(edge) / F64(rate)).tan()
+  1.0 / (1.0 + ratio.powi(8))
+}
+
+test "a tone is shared among the bands as the textbook says" {
+  rate: Rate = each(8000, 44_100)
+  hertz = each(63, 160, 800, 2000, 3800)
+
+  // The tone swells and fades over half a second, so that its ends don't spread it.
+  size = rate / 2
+  tone = List.filled_by(size, n => {
+    F32((tau * F64(hertz * n) / F64(rate)).sin() * (tau / 2.0 * F64(n) / F64(size)).sin().powi(2))
+  })
+
+  whole = F64(size) * 3.0 / 16.0
+  below = [160, 450, 1250, 3550].map(edge => low_pass_power(hertz, edge, rate))
+  for band, energy in energies(tone, rate) {
+    under_top = if band < 4 { below[band] } else { 1.0 }
+    over_bottom = if band > 0 { 1.0 - below[band - 1] } else { 1.0 }
+    expect (energy / whole - under_top * over_bottom).abs() < 0.001
+  }
+}
+
+test "a click at the very end is measured in full" {
+  rate: Rate = each(8000, 48_000, 384_000)
+  alone = energies([1.0], rate)
+  with_room = energies([F32(1.0)] + List.filled(rate / 10, F32(0)), rate)
+  for band in 0..band_count { expect (alone[band] / with_room[band] - 1.0).abs() < 1e-8 }
+  expect (alone.sum() - 1.0).abs() < 0.01
+}
+
+expect energies([], 8000) == no_energy
+expect [0, 1, 4].map(band => name(band)) == ["below 160 Hz", "160-450 Hz", "above 3550 Hz"]

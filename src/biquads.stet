@@ -1,0 +1,143 @@
+// Eight recursive filters that run side by side, one in each lane of a vector. They're all causal:
+// none gives any output before its input starts.
+
+import math { pi }
+import ./wav { Rate }
+
+pub const lane_count = 8
+
+// One sample for each lane.
+pub type Row = [F64; lane_count]
+
+pub const silent_row: Row = [0.0; lane_count]
+
+// y[n] = b0 x[n] + b1 x[n-1] + b2 x[n-2] - a1 y[n-1] - a2 y[n-2]. The defaults change nothing.
+pub data Biquad { b0: F64 = 1.0, b1: F64 = 0.0, b2: F64 = 0.0, a1: F64 = 0.0, a2: F64 = 0.0 }
+
+pub type Pass = low | high
+
+// Returns a Butterworth filter of twice as many poles as sections, which is 3 dB down at `hertz`.
+pub fn butterworth(pass: Pass, hertz: Int, rate: Rate, sections: Size) -> List<Biquad> {
+  require 0 < hertz < rate / 2
+
+  k = (pi * F64(hertz) / F64(rate)).tan()
+  List.filled_by(sections, i => {
+    damping = 2.0 * (pi * F64(2 * i + 1) / F64(4 * sections)).cos()
+    a0 = 1.0 + damping * k + k * k
+    (b0, b1) = match pass {
+      :low => (k * k / a0, 2.0 * k * k / a0)
+      :high => (1.0 / a0, -2.0 / a0)
+    }
+
+    Biquad { b0, b1, b2: b0, a1: 2.0 * (k * k - 1.0) / a0, a2: (1.0 - damping * k + k * k) / a0 }
+  })
+}
+
+// Returns a filter that turns a click into a fading pulse with the same area.
+pub fn one_pole(hertz: Int, rate: Rate) -> Biquad {
+  kept = (-2.0 * pi * F64(hertz) / F64(rate)).exp()
+  Biquad { b0: 1.0 - kept, a1: -kept }
+}
+
+// A biquad for each lane, and what each remembers, in transposed direct form II.
+type Stage {
+  b0: Row = [1.0; lane_count],
+  b1: Row = silent_row,
+  b2: Row = silent_row,
+  a1: Row = silent_row,
+  a2: Row = silent_row,
+  near: Row = silent_row,
+  far: Row = silent_row,
+}
+
+pub type Bank { stages: List<Stage> }
+
+// Each lane gets a chain of biquads. Lanes that get none pass their input on.
+pub fn Bank.new(chains: [List<Biquad>]) -> Bank {
+  require chains.size <= lane_count
+
+  var stages = List<Stage>()
+  for lane, chain in chains {
+    for i, biquad in chain {
+      if i == stages.size { stages.push(Stage {}) }
+      edit stage = stages[i]
+      stage.b0[lane] = biquad.b0
+      stage.b1[lane] = biquad.b1
+      stage.b2[lane] = biquad.b2
+      stage.a1[lane] = biquad.a1
+      stage.a2[lane] = biquad.a2
+    }
+  }
+
+  Bank { stages }
+}
+
+// This many rows stay in the fastest cache while each stage passes over them.
+const rows_at_once = 128
+
+// Filters the rows in place, carrying on from the last call.
+pub fn Bank.run(edit self, edit rows: [Row]) {
+  for start in 0..rows.size by rows_at_once {
+    end = min(start + rows_at_once, rows.size)
+    for edit stage in @stages { run_stage(edit stage, edit rows[start..end]) }
+  }
+}
+
+// Returns the rows filtered from the last to the first, which correlates each lane with its
+// filter's answer to a click.
+pub fn Bank.run_backward(take self, take rows: List<Row>) -> List<Row> {
+  rows.reverse()
+  @run(edit rows)
+  rows.reverse()
+  rows
+}
+
+// This is far below the smallest 32-bit sample. Left alone, a fading state would reach the
+// subnormal floats, on which the processor is many times slower.
+const negligible = 1e-100
+
+simd fn run_stage(edit stage: Stage, edit rows: [Row]) {
+  var near = copy stage.near, far = copy stage.far
+  for edit row in rows {
+    x = row
+    var y = silent_row
+    for k in 0..lane_count {
+      y[k] = stage.b0[k] * x[k] + near[k]
+      near[k] = (stage.b1[k] * x[k] + far[k]) - stage.a1[k] * y[k]
+      far[k] = stage.b2[k] * x[k] - stage.a2[k] * y[k]
+    }
+
+    row = y
+  }
+
+  for k in 0..lane_count {
+    stage.near[k] = if near[k].abs() < negligible { 0.0 } else { near[k] }
+    stage.far[k] = if far[k].abs() < negligible { 0.0 } else { far[k] }
+  }
+}
+
+test "each lane follows its own difference equations, however the rows are split" (
+  numbers: List<i8>,
+  split: u8,
+) {
+  chains = [butterworth(:low, 160, 8000, 3), [], [one_pole(1000, 8000)]]
+  input = numbers.map(number => F64(number)) + List.filled(300, 0.0)
+  var rows = input.map(x => [x; lane_count]), bank = Bank.new(chains)
+  bank.run(edit rows[..Int(split)])
+  bank.run(edit rows[Int(split)..])
+  for lane, chain in chains {
+    var signal = [0.0, 0.0] + input
+    for f in chain {
+      x = copy signal
+      for n in 2..x.size {
+        signal[n] = f.b0 * x[n]
+          + f.b1 * x[n - 1]
+          + f.b2 * x[n - 2]
+          - f.a1 * signal[n - 1]
+          - f.a2 * signal[n - 2]
+      }
+    }
+
+    for n, row in rows { expect (row[lane] - signal[n + 2]).abs() < 1e-9 }
+  }
+}
