@@ -1,0 +1,18 @@
+fn judge_one_band(band: bands.Band, reduced: F64) -> Verdict {
+  var energies = [1.0; band_count]
+  energies[band] = reduced
+  judge([1.0; band_count], energies, 1)
+}
+
+// One decibel is a ratio of 1.258925, or 0.794328.
+test "any one band that's just outside the tolerance makes a response unfit" {
+  band = each(0..band_count)
+  expect judge_one_band(band, each(1.0, 1.2589, 0.7944)).is_fit()
+  expect not judge_one_band(band, each(1.259, 0.7943)).is_fit()
+}
+
+test "a band that's silent, or can't be measured, is unfit" {
+  expect not judge_one_band(2, each(0.0, F64.infinity(), F64.nan())).is_fit()
+}
+
+expect judge_one_band(1, 0.5).deviations == [0, -3.02, 0, 0, 0]

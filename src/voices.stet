@@ -1,0 +1,37 @@
+// A tap sounds in one of eight voices. Each voice is a fixed filter, the same for every design,
+// that runs once over the sum of its taps.
+
+import ./bands { Band }
+import ./biquads { Bank, Biquad, lane_count, one_pole }
+import ./wav { Rate }
+
+// A voice's number is its lane in a Bank.
+pub type Voice = Int where 0 <= it < lane_count
+
+// This voice leaves a sound as it is, like a direct path or a hard reflection.
+pub const sharp: Voice = 0
+
+// Sound that bends over a wall loses its highs. Voices 1 and 2 roll off above these frequencies.
+const muffled_hertz = [1000, 250]
+
+const first_band_voice = 3
+
+pub fn of_band(band: Band) -> Voice { first_band_voice + band }
+
+pub fn name(voice: Voice) -> Text {
+  if voice == sharp { return "sharp" }
+  if voice < first_band_voice { return "muffled at {muffled_hertz[voice - 1]} Hz" }
+  bands.name(voice - first_band_voice)
+}
+
+pub fn bank(rate: Rate) -> Bank {
+  var chains: List<List<Biquad>> = [[]]
+  for hertz in muffled_hertz { chains.push([one_pole(hertz, rate)]) }
+
+  // These are steeper than the meter's, so that a loud band's taps don't swamp a quiet neighbor.
+  chains.append(bands.filters(rate, 3))
+  Bank.new(chains)
+}
+
+expect [0, 2, 3, 7].map(voice => name(voice))
+  == ["sharp", "muffled at 250 Hz", "below 160 Hz", "above 3550 Hz"]
