@@ -42,9 +42,9 @@ pub fn scatter(missing: [PerBand], whole: PerBand, tap_count: u16, table: Overla
       share = energy / whole[band]
       if share < least_share { continue }
 
-      // The cube root leaves some taps for the quiet end. A narrow band can't tell apart taps that
-      // are close together, so it has room for fewer.
-      weight = (1e6 * share.cbrt()).to_int_clamped(1, 1 << 30)
+      // The fourth root leaves some taps for the quiet end. A narrow band can't tell apart taps
+      // that are close together, so it has room for fewer.
+      weight = (1e6 * share.sqrt().sqrt()).to_int_clamped(1, 1 << 30)
       room = (widths[band] * F64((window.end - window.start) * frame_size)).ceil()
       places.push((window, band))
       requests.push(Request {

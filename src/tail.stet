@@ -1,0 +1,170 @@
+// Replaces what the arrivals leave of a response with groups of signed taps.
+//
+// Gains are fitted from the last window to the first, so that each band's energy from that window
+// on is the original's. What a window misses is thus made up by the one before, which is usually
+// stronger and hardly changed by it. Then each band's strongest group is fitted again, to make the
+// band's total right.
+
+import arrays
+import ./bands { Band, PerBand, band_count, no_energy }
+import ./overlaps { Overlaps }
+import ./player
+import ./taps { Arrival, Delay, Gain, Group, Taps }
+import ./voices { Voice }
+import ./windows { Cell }
+
+// A tap of any kind, with its signed gain.
+type Source { delay: Delay, voice: Voice, gain: F64 }
+
+type Fitted { cell: Cell, gain: Gain }
+
+type Fitting {
+  arrivals: List<Source>,
+  fitted: List<Fitted> = [],
+  added: PerBand = no_energy,  // The energy that the fitted cells add to the arrivals'.
+}
+
+// Returns groups with at most `tap_count` taps in all, in order of time. `response` starts at its
+// first arrival, and `whole` is the energy that it and the arrivals have to come to.
+pub fn fit(
+  response: [F32],
+  whole: PerBand,
+  arrivals: [Arrival],
+  tap_count: u16,
+  table: Overlaps,
+) -> List<Group> {
+  rate = table.rate
+  early = player.click_response(Taps { rate, first_at: 0, arrivals, tail: [] })
+  var remainder = copy response
+  remainder.grow_to(early.size, 0.0)
+  for i, sample in early { remainder[i] -= sample }
+  cells = windows.scatter(bands.frame_energies(remainder, rate), whole, tap_count, table)
+
+  original_frames = bands.frame_energies(response, rate)
+  early_frames = bands.frame_energies(early, rate)
+  var fitting = Fitting { arrivals: arrivals.map(arrival => source_of(arrival)) }
+  for batch in reverse cells.chunks_by(cell => cell.window.start).list() {
+    start = batch[0].window.start
+    fitting.add(batch, minus(from(original_frames, start), from(early_frames, start)), table)
+  }
+
+  strongest = fitting.take_out_strongest(table)
+  fitting.add(strongest, minus(whole, bands.total(early_frames)), table)
+  fitting.fitted.sort_by(one => (one.cell.window.start, one.cell.band))
+  fitting.fitted.map(one => Group { band: one.cell.band, gain: one.gain, taps: one.cell.taps })
+}
+
+fn source_of(arrival: Arrival) -> Source {
+  Source { delay: arrival.delay, voice: arrival.voice, gain: F64(arrival.gain.value()) }
+}
+
+fn sources_of(cell: Cell, gain: F64) -> List<Source> {
+  voice = voices.of_band(cell.band)
+  cell.taps.map(tap => Source {
+    delay: tap.delay,
+    voice,
+    gain: if tap.is_negative { -gain } else { gain },
+  })
+}
+
+// The energy from a frame to the end.
+fn from(frames: [PerBand], start: Size) -> PerBand {
+  bands.total(frames[min(start, frames.size)..])
+}
+
+fn minus(a: PerBand, b: PerBand) -> PerBand { arrays.filled_by(band => a[band] - b[band]) }
+
+// Neighboring bands leak into each other, so their gains are solved in turn, this many times over.
+const sweeps = 12
+
+// Gives gains to cells of different bands, so that in those bands the groups add `wanted` in all.
+fn Fitting.add(edit self, cells: [Cell], wanted: PerBand, table: Overlaps) {
+  batch = @batch_of(cells, table)
+  var gains = List.filled(cells.size, 0.0)
+  for _ in 0..sweeps {
+    for i, cell in cells {
+      gains[i] = 0.0
+      lacking = wanted[cell.band] - @added[cell.band] - batch.energy(gains, cell.band)
+      gains[i] = batch.gain_to_add(lacking, i, gains, cell.band)
+    }
+  }
+
+  for i, cell in cells {
+    gain = Gain.nearest(gains[i])
+    gains[i] = F64(gain?.value() else 0.0)
+    if gain is some(kept) { @fitted.push(Fitted { cell, gain: kept }) }
+  }
+
+  for band in 0..band_count { @added[band] += batch.energy(gains, band) }
+}
+
+fn Fitting.take_out_strongest(edit self, table: Overlaps) -> List<Cell> {
+  var cells = List<Cell>(), gains = List<F64>()
+  for band in 0..band_count {
+    at = @fitted.find_max_by(one => if one.cell.band == band { one.strength() } else { 0.0 })
+    if at is some(i) and @fitted[i].cell.band == band {
+      one = @fitted.remove(i)
+      gains.push(F64(one.gain.value()))
+      cells.push(one.cell)
+    }
+  }
+
+  batch = @batch_of(cells, table)
+  for band in 0..band_count { @added[band] -= batch.energy(gains, band) }
+  cells
+}
+
+fn Fitted.strength(self) -> F64 { F64(@gain.value()).powi(2) * F64(@cell.taps.size) }
+
+fn Fitting.batch_of(self, cells: [Cell], table: Overlaps) -> Batch {
+  fixed = @arrivals + @fitted.flat_map(one => sources_of(one.cell, F64(one.gain.value())))
+  units = cells.map(cell => sources_of(cell, 1.0))
+  Batch {
+    with_fixed: units.map(unit => overlap(unit, fixed, table)),
+    with_each_other: units.map(a => units.map(b => overlap(a, b, table))),
+  }
+}
+
+// The overlaps of some cells at a gain of 1, with the taps that are fixed and with each other.
+type Batch { with_fixed: List<PerBand>, with_each_other: List<List<PerBand>> }
+
+// The energy that the cells add to a band at these gains.
+fn Batch.energy(self, gains: [F64], band: Band) -> F64 {
+  var sum = 0.0
+  for i, gain in gains {
+    sum += gain * (@with_fixed[i][band] + @cross(i, gains, band))
+  }
+
+  sum
+}
+
+// The overlap of one cell with everything that sounds.
+fn Batch.cross(self, cell: Size, gains: [F64], band: Band) -> F64 {
+  var sum = @with_fixed[cell][band]
+  for other, gain in gains { sum += gain * @with_each_other[cell][other][band] }
+  sum
+}
+
+// A silent cell that's given the gain g adds square * g^2 + 2 * cross * g to the band. This returns
+// the smaller g that adds `energy`, or if none can take that much away, the one that comes nearest.
+fn Batch.gain_to_add(self, energy: F64, cell: Size, gains: [F64], band: Band) -> F64 {
+  square = @with_each_other[cell][cell][band]
+  cross = @cross(cell, gains, band)
+  discriminant = cross * cross + square * energy
+  root = if discriminant > 0.0 { discriminant.sqrt() } else { 0.0 }
+
+  // The choice of root goes by the fixed taps alone, or neighbors could flip each other forever.
+  (root.copysign(@with_fixed[cell][band]) - cross) / square
+}
+
+fn overlap(some_sources: [Source], others: [Source], table: Overlaps) -> PerBand {
+  var sum = no_energy
+  for a in some_sources {
+    for b in others {
+      each_band = table.between(a.voice, b.voice, b.delay - a.delay)
+      for band in 0..band_count { sum[band] += a.gain * b.gain * each_band[band] }
+    }
+  }
+
+  sum
+}

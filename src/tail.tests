@@ -1,0 +1,45 @@
+import ./samples { fading_noise }
+
+const rate = 16_000
+
+// Returns the response that a click of 0.25 and a fitted tail stand for.
+fn refitted(response: [F32], tap_count: u16) -> List<F32> {
+  gain = Gain.nearest(0.25) else panic("it's in range")
+  arrivals = [Arrival { delay: 0, voice: voices.sharp, gain }]
+  tail = fit(response, bands.energies(response, rate), arrivals, tap_count, Overlaps.new(rate))
+  expect tail.sum(group => group.taps.size) <= tap_count
+  player.click_response(Taps { rate, first_at: 0, arrivals, tail })
+}
+
+fn street(seed: Int) -> List<F32> {
+  var response = fading_noise(seed, rate, [0.1, 0.1, 0.05, 0.03, 0.02], [1.2, 1.0, 0.8, 0.6, 0.3])
+  response[0] = 0.25
+  response
+}
+
+test "each band's energy is right, even with few taps" {
+  response = street(each(1, 2, 3))
+  reduced = bands.energies(refitted(response, each(20, 400)), rate)
+  for band, energy in bands.energies(response, rate) {
+    expect bands.decibels(reduced[band] / energy).abs() < 0.02
+  }
+}
+
+test "each band fades as the original does, for its first 30 dB" {
+  response = street(each(1, 2, 3))
+  original = bands.frame_energies(response, rate)
+  reduced = bands.frame_energies(refitted(response, 400), rate)
+  whole = from(original, 0)
+  for ms in 0..1000 by 20 {
+    for band, left in from(original, ms) {
+      if left > whole[band] / 1000.0 {
+        expect bands.decibels(from(reduced, ms)[band] / left).abs() < 3.0
+      }
+    }
+  }
+}
+
+test "a response that the arrivals explain gets no tail" {
+  response = refitted([0.25, 0.0, 0.0], 400)
+  expect response[0] == 0.25 and response[1..].all(sample => sample == 0.0)
+}
