@@ -104,6 +104,7 @@ fn Pursuit.new(response: [F32], span: Size, weights: PerBand, table: Overlaps) -
 
 // Each voice can start at the given height with just one gain. This takes the one that fits best.
 fn Pursuit.best_first(self, height: F64, first_samples: Row) -> Arrival? {
+  if Gain.nearest(height) is none { return none }
   candidates = List.filled_by(lane_count, voice => voice).filter_map(voice => {
     Arrival { delay: 0, voice, gain: try Gain.nearest(height / first_samples[voice]) }
   })

@@ -1,0 +1,87 @@
+import ./samples { fading_noise }
+
+const usual = Settings { budget: 400, tolerance: 1, early: 80ms, onset_db: 60 }
+
+fn reduced(samples: [F32], rate: wav.Rate, settings: Settings = usual) -> Reduced {
+  reduce(Sound { rate, samples }, settings, Overlaps.new(rate))
+}
+
+// A weak first arrival, two stronger reflections and a tail, after 123 samples of silence.
+fn street(seed: Int, rate: wav.Rate) -> List<F32> {
+  var body = fading_noise(seed, rate, [0.02, 0.02, 0.01, 0.005, 0.002], [1.2, 1.0, 0.8, 0.6, 0.3])
+  body[0] = 0.125
+  body[rate / 100] = -0.5
+  body[rate / 25] = 0.3
+  List.filled(123, F32(0)) + body
+}
+
+test "a street is fit, and keeps its first arrival and its reflections" {
+  rate: wav.Rate = each(8000, 22_050)
+  result = reduced(street(1, rate), rate)
+
+  // The arrivals are a compromise among the bands, so they can leave one slightly too loud.
+  expect result.verdict.deviations.all(deviation => deviation.abs() <= 0.1)
+  expect result.taps.count() <= 400
+
+  played = player.click_response(result.taps)
+  expect played[..123].all(sample => sample == 0.0)
+  expect (played[123] - 0.125).abs() < 1e-5
+  expect (played[123 + rate / 100] + 0.5).abs() < 0.03
+  expect (played[123 + rate / 25] - 0.3).abs() < 0.03
+}
+
+test "a weaker response gets the same taps, weaker by as much" {
+  response = street(2, 8000)
+  factor: F32 = each(0.5, 1.0 / 1024.0, 65_536.0)
+  played = player.click_response(reduced(response, 8000).taps)
+  scaled = reduced(response.map(sample => factor * sample), 8000)
+  expect player.click_response(scaled.taps) == played.map(sample => factor * sample)
+}
+
+test "too few taps get a response flagged" {
+  expect not reduced(street(3, 8000), 8000, Settings { ..usual, budget: 2 }).verdict.is_fit()
+}
+
+test "energy that's passed over before the first arrival still counts" {
+  var response = fading_noise(4, 8000, [0.02; 5], [100.0; 5])
+  response.push(1.0)
+  result = reduced(response, 8000, Settings { ..usual, budget: 1, onset_db: 6 })
+  expect result.taps.first_at == 8000 and not result.verdict.is_fit()
+}
+
+test "a response with no usable first arrival is refused" {
+  expect reduced([], 8000) fails :silent
+  expect reduced([0.0, 0.0], 8000) fails :silent
+  expect reduced([1e-44], 8000) fails :out_of_range
+}
+
+test "at the ends of the float range, it's flagged if it isn't right" {
+  height: F32 = each(1e-37, 3e38)
+  response = [height, height, -height, height]
+  result = reduced(response, 8000)
+  played = bands.energies(player.click_response(result.taps), 8000)
+  for band, energy in bands.energies(response, 8000) {
+    expect not result.verdict.is_fit() or 0.79 < played[band] / energy < 1.26
+  }
+}
+
+test "the rules hold for any short response" (numbers: List<i16>, budget: u8, early_ms: u8) {
+  set_time_limit(120s)
+  samples = numbers.map(number => F32(number) / 32_768.0)
+  peak = numbers.map(number => Int(number).abs()).max() else 0
+  if peak == 0 { return }
+  early = Duration.from_ms(Int(early_ms) + 1)
+  settings = Settings { ..usual, budget: Int(budget) + 1, early }
+  result = reduced(samples, 8000, settings)
+  expect result.taps.count() <= settings.budget
+
+  first = numbers.find_where(number => 1000 * Int(number).abs() >= peak) else panic("the peak is")
+  played = player.click_response(result.taps)
+  expect played.find_where(sample => sample != 0.0) == first
+  expect (played[first] / samples[first] - 1.0).abs() < 1e-4
+
+  original = bands.energies(samples, 8000)
+  measured = bands.energies(played, 8000)
+  ratios = List.filled_by(bands.band_count, band => measured[band] / original[band])
+  expect result.verdict.is_fit() == ratios.all(ratio => 0.794328 <= ratio <= 1.258926)
+}
