@@ -2,7 +2,7 @@
 
 must not panic
 
-import ./bands { PerBand, band_count }
+import ./bands { Band, PerBand, band_count }
 
 pub type Decibels = Decimal(2)
 
@@ -17,6 +17,18 @@ pub fn Verdict.is_fit(self) -> Bool {
   claim result == every band in 0..band_count { -@tolerance <= @deviations[band] <= @tolerance }
 
   @deviations.all(deviation => deviation.abs() <= @tolerance)
+}
+
+// Says whether it's fit, and how far off its worst band is.
+pub fn Verdict.summary(self) -> Text {
+  var worst: Band = 0
+  for band in 1..band_count {
+    if @deviations[band].abs() > @deviations[worst].abs() { worst = band }
+  }
+
+  off = @deviations[worst].abs()
+  if @is_fit() { return "fit: every band is within {off} dB" }
+  "UNFIT: {bands.name(worst)} is off by {off} dB, and the tolerance is {@tolerance} dB"
 }
 
 pub fn judge(original: PerBand, reduced: PerBand, tolerance: Tolerance) -> Verdict {

@@ -16,3 +16,7 @@ test "a band that's silent, or can't be measured, is unfit" {
 }
 
 expect judge_one_band(1, 0.5).deviations == [0, -3.02, 0, 0, 0]
+expect judge_one_band(1, 1.1).summary() == "fit: every band is within 0.42 dB"
+
+expect judge_one_band(1, 0.5).summary()
+  == "UNFIT: 160-450 Hz is off by 3.02 dB, and the tolerance is 1.00 dB"

@@ -1,0 +1,86 @@
+// These tests run the real main on a simulated machine.
+
+import server/scenarios { CommandResult, read_file_bytes, run_command, write_file }
+import ./packing
+import ./samples { fading_noise }
+import ./wav
+
+fn wav_file(samples: [F32], rate: wav.Rate = 8000) -> List<u8> {
+  wav.header(rate, samples.size) + wav.sample_bytes(samples)
+}
+
+fn with_tool(scene: fn()) {
+  scenarios.run(main, autostart: false, () => {
+    write_file("open.wav", wav_file([0.0, 0.0, 0.5, 0.0, 0.25]))
+    write_file("wall.wav", wav_file([0.0, 0.0, 0.0, 0.125, 0.0, 0.0625]))
+    write_file("dense.wav", wav_file(fading_noise(1, 8000, [0.01; 5], [0.5; 5])))
+    scene()
+  })
+}
+
+fn saved(path: Str) -> packing.Reduced {
+  packing.unpack(read_file_bytes(path) else panic("it was saved"))
+}
+
+fn trouble(message: Str) -> CommandResult {
+  CommandResult { exit_code: 2, stderr: "echotaps: {message}\n" }
+}
+
+test "reduce saves the same taps for a response, whatever it's reduced with" with scenarios {
+  with_tool(() => {
+    expect run_command("reduce open.wav wall.wav --out both") == CommandResult {
+      stdout: "open.taps: 2 taps in 28 bytes, fit: every band is within 0.00 dB\n"
+        + "wall.taps: 2 taps in 28 bytes, fit: every band is within 0.00 dB\n",
+    }
+
+    expect run_command("reduce wall.wav --out alone").exit_code == 0
+    expect saved("alone/wall.taps") == saved("both/wall.taps")
+    expect saved("both/wall.taps").taps.first_at == 3
+  })
+}
+
+test "an unfit response is flagged in its line, its file and the exit code" with scenarios {
+  with_tool(() => {
+    result = run_command("reduce dense.wav open.wav --out taps --taps 2 --tolerance 0.5")
+    expect result.exit_code == 1
+    expect result.stdout.lines()[0].contains("UNFIT")
+    expect saved("taps/dense.taps").verdict.tolerance == 0.5
+    expect not saved("taps/dense.taps").verdict.is_fit()
+  })
+}
+
+test "a response that can't be reduced doesn't stop the others" with scenarios {
+  with_tool(() => {
+    write_file("quiet.wav", wav_file([0.0]))
+    write_file("notes.txt", "these aren't samples")
+    result = run_command("reduce quiet.wav notes.txt gone.wav open.wav --out taps")
+    expect result.exit_code == 2
+    expect result.stderr.lines() == [
+      "echotaps: quiet.wav: it's silent, so it has no first arrival",
+      "echotaps: notes.txt: it isn't a WAV file",
+      "echotaps: gone.wav: no such file or folder",
+    ]
+
+    expect saved("taps/open.taps").verdict.is_fit()
+  })
+}
+
+test "no output replaces another, or an input" with scenarios {
+  with_tool(() => {
+    expect run_command("reduce open.wav south/Open.wav --out taps")
+      == trouble("Open.taps: two inputs would both be saved as this")
+    write_file("odd.taps", wav_file([0.5]))
+    expect run_command("reduce odd.taps --out .")
+      == trouble("odd.taps: an output would replace this input")
+  })
+}
+
+test "options out of range are refused" with scenarios {
+  with_tool(() => {
+    for option in ["--taps 0", "--taps 5001", "--tolerance 0", "--early 2s", "--onset-db=-1"] {
+      expect run_command("reduce open.wav --out taps {option}").exit_code == 2
+    }
+
+    expect read_file_bytes("taps/open.taps") is none
+  })
+}

@@ -1,0 +1,44 @@
+// Reads the commands' inputs, and names their outputs.
+
+import cli
+import io
+import ./outcome { Trouble, about, from_io }
+import ./wav { Sound }
+
+pub fn read_sound(file: cli.File) -> Sound fails Trouble {
+  bytes = io.read(file.path()) catch e { fail from_io(e) }
+  wav.decode(bytes) catch problem { fail about(file.text(), problem.message) }
+}
+
+// Returns the name of an input's output, which has no folder and a new extension.
+pub fn output_name(input: Str, extension: Str) -> Text {
+  (whole, last) = input.cut_last('/')
+  (stem, _) = (last else whole).cut_last('.')
+  "{stem}.{extension}"
+}
+
+// Makes the folder, once it's sure that no output would replace an input or another output.
+pub fn prepare_outputs(folder: Path, names: [Text], inputs: [cli.File]) fails Trouble {
+  // Many laptops' disks ignore case.
+  var seen = Set<Text>()
+  for name in names {
+    if seen.has(name.lower_ascii()) { fail about(name, "two inputs would both be saved as this") }
+    seen.add(name.lower_ascii())
+  }
+
+  {
+    io.make_folders(folder)
+    for input in inputs {
+      (whole, last) = input.text().cut_last('/')
+      name = last else whole
+      if seen.has(name.lower_ascii()) and io.is_same_file(input.path(), "{folder}/{name}") {
+        fail about(input.text(), "an output would replace this input")
+      }
+    }
+  } catch io.Error(e) {
+    fail from_io(e)
+  }
+}
+
+expect output_name("north/house.1.wav", "taps") == "house.1.taps"
+expect output_name("v1.0/house", "taps") == "house.taps"
