@@ -21,15 +21,21 @@ pub fn name(band: Band) -> Text {
   "{edges[band - 1]}-{edges[band]} Hz"
 }
 
-// Returns a filter for each band, whose sides fall by 12 dB an octave for each section.
-pub fn filters(rate: Rate, sections: Size) -> List<List<Biquad>> {
+// A frequency in hertz. Under a lower one, a filter would ring for longer than `ring_size`.
+pub type Ceiling = Int where 280 <= it <= 3550
+
+// Returns a filter for each band, whose sides fall by 12 dB an octave for each section. A ceiling
+// pulls down each upper edge that's above it, though never below the band's lower edge.
+pub fn filters(rate: Rate, sections: Size, ceiling: Ceiling? = none) -> List<List<Biquad>> {
   List.filled_by(band_count, band => {
+    low = if band > 0 { edges[band - 1] } else { 0 }
     var chain = List<Biquad>()
-    if band > 0 {
-      chain.append(butterworth(:high, edges[band - 1], rate, sections))
+    if band > 0 { chain.append(butterworth(:high, low, rate, sections)) }
+    if band < edges.size {
+      high = if ceiling is some(hertz) { hertz.clamp(low, edges[band]) } else { edges[band] }
+      chain.append(butterworth(:low, high, rate, sections))
     }
 
-    if band < edges.size { chain.append(butterworth(:low, edges[band], rate, sections)) }
     chain
   })
 }

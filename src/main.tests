@@ -29,8 +29,8 @@ fn trouble(message: Str) -> CommandResult {
 test "reduce saves the same taps for a response, whatever it's reduced with" with scenarios {
   with_tool(() => {
     expect run_command("reduce open.wav wall.wav --out both") == CommandResult {
-      stdout: "open.taps: 2 taps in 28 bytes, fit: every band is within 0.00 dB\n"
-        + "wall.taps: 2 taps in 28 bytes, fit: every band is within 0.00 dB\n",
+      stdout: "open.taps: 2 taps in 29 bytes, fit: every band is within 0.00 dB\n"
+        + "wall.taps: 2 taps in 29 bytes, fit: every band is within 0.00 dB\n",
     }
 
     expect run_command("reduce wall.wav --out alone").exit_code == 0

@@ -2,14 +2,14 @@
 // band is the sum, over every pair of them, of their gains times their overlap. With the overlaps
 // in a table, gains can be fitted without filtering anything.
 
-import ./bands { PerBand, band_count, no_energy }
+import ./bands { Ceiling, PerBand, band_count, no_energy }
 import ./biquads { Row, lane_count, silent_row }
 import ./voices { Voice }
 import ./wav { Rate }
 
-// It depends only on the rate, so responses can share one.
 pub type Overlaps {
   pub readonly rate: Rate,
+  pub readonly ceiling: Ceiling?,
 
   // Taps that are this many samples apart, or more, don't overlap.
   pub readonly reach: Size,
@@ -21,9 +21,9 @@ pub type Overlaps {
   products: List<List<[PerBand; lane_count]>>,
 }
 
-pub fn Overlaps.new(rate: Rate) -> Overlaps {
+pub fn Overlaps.new(rate: Rate, ceiling: Ceiling? = none) -> Overlaps {
   reach = bands.ring_size(rate)
-  var shapes = List.filled(reach, silent_row), bank = voices.bank(rate)
+  var shapes = List.filled(reach, silent_row), bank = voices.bank(rate, ceiling)
   shapes[0] = [1.0; lane_count]
   bank.run(edit shapes)
 
@@ -31,7 +31,7 @@ pub fn Overlaps.new(rate: Rate) -> Overlaps {
     metered = meter_both_ways(shapes.map(row => row[earlier]), rate)
     var by_lag = List.filled(reach, [no_energy; lane_count])
     for band in 0..band_count {
-      for lag, row in against_voices(metered.map(row => row[band]), rate) {
+      for lag, row in against_voices(metered.map(row => row[band]), rate, ceiling) {
         for later in 0..lane_count { by_lag[lag][later][band] = row[later] }
       }
     }
@@ -39,7 +39,7 @@ pub fn Overlaps.new(rate: Rate) -> Overlaps {
     by_lag
   })
 
-  Overlaps { rate, reach, first_samples: shapes[0], products }
+  Overlaps { rate, ceiling, reach, first_samples: shapes[0], products }
 }
 
 // Returns the overlap in each band of a tap in voice `a` and one in voice `b` that's `lag` samples
@@ -55,6 +55,7 @@ pub fn Overlaps.with_signal(self, signal: [F64], weights: PerBand) -> List<Row> 
   against_voices(
     meter_both_ways(signal, @rate).map(row => weigh(row[..band_count], weights)),
     @rate,
+    @ceiling,
   )
 }
 
@@ -73,6 +74,6 @@ fn meter_both_ways(signal: [F64], rate: Rate) -> List<Row> {
   bands.meter(rate).run_backward(rows)
 }
 
-fn against_voices(signal: [F64], rate: Rate) -> List<Row> {
-  voices.bank(rate).run_backward(signal.map(sample => [sample; lane_count]))
+fn against_voices(signal: [F64], rate: Rate, ceiling: Ceiling?) -> List<Row> {
+  voices.bank(rate, ceiling).run_backward(signal.map(sample => [sample; lane_count]))
 }

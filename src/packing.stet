@@ -3,6 +3,7 @@
 //
 //   "ETAP" and a byte    the format's version, which is 1
 //   2 numbers            the sample rate, and the first arrival's position
+//   a number             the voices' ceiling in hertz, or 0 for none
 //   6 numbers            the tolerance, then each band's deviation in zigzag, in hundredths of a dB
 //   a count, and then    for each arrival: the number gap * 8 + voice, and its gain
 //   a count, and then    for each group: its band, its gain, a count, and for each of its taps
@@ -16,7 +17,7 @@ must not panic
 import crc
 import cursor { Cursor }
 import leb128
-import ./bands { Band, band_count }
+import ./bands { Band, Ceiling, band_count }
 import ./taps { Arrival, Delay, Gain, Group, Tap, Taps }
 import ./verdict { Decibels, Deviation, Tolerance, Verdict }
 import ./wav { Rate, SampleCount }
@@ -35,6 +36,7 @@ pub fn pack(reduced: Reduced) -> List<u8> {
   var out = copy signature.bytes
   leb128.put(edit out, u64(reduced.taps.rate))
   leb128.put(edit out, u64(reduced.taps.first_at))
+  leb128.put(edit out, u64(reduced.taps.ceiling else 0))
   leb128.put(edit out, u64(reduced.verdict.tolerance.units))
   for deviation in reduced.verdict.deviations { leb128.put_zigzag(edit out, deviation.units) }
   put_arrivals(edit out, reduced.taps)
@@ -83,12 +85,19 @@ pub fn unpack(file: [u8]) -> Reduced fails Problem {
 fn read_reduced(edit input: Cursor) -> Reduced {
   rate = Rate.of(input.varint_size()) else fail Problem.damaged
   first_at = SampleCount.of(input.varint_size()) else fail Problem.damaged
+  ceiling = read_ceiling(edit input)
   verdict = read_verdict(edit input)
   arrivals = read_arrivals(edit input)
   if arrivals.size == 0 or arrivals[0].delay != 0 { fail Problem.damaged }
   var tail = List<Group>()
   for _ in 0..input.varint_size() { tail.push(read_group(edit input)) }
-  Reduced { taps: Taps { rate, first_at, arrivals, tail }, verdict }
+  Reduced { taps: Taps { rate, first_at, arrivals, tail, ceiling }, verdict }
+}
+
+fn read_ceiling(edit input: Cursor) -> Ceiling? {
+  hertz = input.varint_size()
+  if hertz == 0 { return none }
+  some(Ceiling.of(hertz) else fail Problem.damaged)
 }
 
 fn read_verdict(edit input: Cursor) -> Verdict {

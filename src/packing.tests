@@ -21,7 +21,7 @@ fn example() -> Reduced {
 fn with_checksum(body: [u8]) -> List<u8> { concat([body, crc.crc32(0, body).le_bytes()]) }
 
 test "the format, worked by hand" {
-  header: List<u8> = ['E', 'T', 'A', 'P', 1, 0xc0, 0x3e, 7, 100, 0, 2, 1, 0, 100]
+  header: List<u8> = ['E', 'T', 'A', 'P', 1, 0xc0, 0x3e, 7, 0, 100, 0, 2, 1, 0, 100]
   arrivals: List<u8> = [2, 0, 0, 0, 0x3f, 0xa1, 0x01, 0, 0, 0xc0]
   tail: List<u8> = [1, 4, 0, 0x80, 0x3f, 2, 60, 7]
   expect pack(example()) == with_checksum(header + arrivals + tail)
@@ -32,6 +32,7 @@ test "what's packed reads back" (
   first_at: SampleCount,
   later: List<Arrival>,
   groups: List<(Band, Gain, List<Tap>)>,
+  ceiling: Ceiling?,
   verdict: Verdict,
 ) {
   arrivals = [example().taps.arrivals[0]] + later.sorted_by(arrival => arrival.delay)
@@ -39,7 +40,7 @@ test "what's packed reads back" (
     Group { band, gain: shared_gain, taps: taps.sorted_by(tap => tap.delay) }
   })
 
-  reduced = Reduced { taps: Taps { rate, first_at, arrivals, tail }, verdict }
+  reduced = Reduced { taps: Taps { rate, first_at, arrivals, tail, ceiling }, verdict }
   expect unpack(pack(reduced)) == reduced
 }
 
@@ -66,8 +67,9 @@ test "impossible contents are refused, even with a right checksum" {
   var body = copy whole[..whole.size - 4]
   expect refusal(with_checksum(body + [0])) == :damaged
 
-  // These make a low rate, no tolerance, a late first arrival, a gain of 0 and a sixth band.
-  (at, byte) = each((6, 1), (8, 0), (15, 8), (18, 0), (25, 5))
+  // These make a low rate, a low ceiling, no tolerance, a late first arrival, a gain of 0 and a
+  // sixth band.
+  (at, byte) = each((6, 1), (8, 1), (9, 0), (16, 8), (19, 0), (26, 5))
   body[at] = u8(byte)
   expect refusal(with_checksum(body)) == :damaged
 }

@@ -32,7 +32,7 @@ pub fn Player.new(taps: Taps) -> Player {
     runs.push(Run { voice: voices.of_band(group.band), gain: group.gain.value(), taps: group.taps })
   }
 
-  Player { first_at: taps.first_at, runs, bank: voices.bank(taps.rate) }
+  Player { first_at: taps.first_at, runs, bank: voices.bank(taps.rate, taps.ceiling) }
 }
 
 // Returns the size of a filtered sound, up to where its last echo has faded.

@@ -35,7 +35,7 @@ fn plain_filter(taps: Taps, sound: [F32]) -> List<F64> {
     }
   }
 
-  var bank = voices.bank(taps.rate)
+  var bank = voices.bank(taps.rate, taps.ceiling)
   bank.run(edit rows)
   rows.map(row => row.sum())
 }
@@ -69,7 +69,9 @@ test "sharp taps give their gains back at their own samples" {
 
 test "every voice starts at once, and has faded by the end" {
   arrivals = [Arrival { delay: 0, voice: each(0..8), gain: gain(1.0) }]
-  response = click_response(Taps { rate: each(8000, 384_000), first_at: 5, arrivals, tail: [] })
+  ceiling: bands.Ceiling? = each(none, 280, 1250)
+  response =
+    click_response(Taps { rate: each(8000, 384_000), first_at: 5, arrivals, tail: [], ceiling })
   expect response.find_where(sample => sample != 0.0) == 5
   peak = response.map(sample => sample.abs()).sorted_by(size => -size)[0]
   expect response.last_items(50).all(sample => sample.abs() < peak * 1e-4)

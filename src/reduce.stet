@@ -2,7 +2,7 @@
 // and gains are on the scale of the response's own samples.
 
 import ./arrivals
-import ./bands
+import ./bands { Ceiling, PerBand }
 import ./overlaps { Overlaps }
 import ./packing { Reduced }
 import ./player
@@ -29,20 +29,41 @@ const max_response_size = wav.max_samples - (1 << 20)
 // An arrival costs a multiplication, so at most one tap in this many is an arrival.
 const taps_per_arrival = 5
 
-pub fn reduce(response: Sound, settings: Settings, table: Overlaps) -> Reduced fails Problem {
-  require table.rate == response.rate
+// These are tried in turn on a response that's unfit without one. They're a third of an octave
+// apart.
+const ceilings: [Ceiling] = [3550, 2800, 2240, 1800, 1400, 1120, 900, 710, 560, 450, 355, 280]
 
+// If no attempt is fit, it returns the nearest.
+pub fn reduce(response: Sound, settings: Settings) -> Reduced fails Problem {
   if response.samples.size > max_response_size { fail :too_long }
-  rate = response.rate
   first_at = arrivals.find_first(response.samples, F64(settings.onset_db)) else fail :silent
-  body = response.samples[first_at..]
-  whole = bands.energies(response.samples, rate)
+  whole = bands.energies(response.samples, response.rate)
 
+  var best = attempt(response, first_at, whole, settings, none)
+  for ceiling in ceilings {
+    if best.verdict.is_fit() { break }
+    other = attempt(response, first_at, whole, settings, ceiling)
+    if other.verdict.largest_deviation() < best.verdict.largest_deviation() { best = other }
+  }
+
+  best
+}
+
+fn attempt(
+  response: Sound,
+  first_at: Size,
+  whole: PerBand,
+  settings: Settings,
+  ceiling: Ceiling?,
+) -> Reduced fails Problem {
+  rate = response.rate
+  table = Overlaps.new(rate, ceiling)
+  body = response.samples[first_at..]
   span = min(settings.early.micros() * rate / 1_000_000, body.size)
   early = arrivals.choose(body, whole, span, settings.budget.ceil_div(taps_per_arrival), table)
     else fail :out_of_range
   groups = tail.fit(body, whole, early, u16(settings.budget - early.size), table)
-  taps = Taps { rate, first_at, arrivals: early, tail: groups }
+  taps = Taps { rate, first_at, arrivals: early, tail: groups, ceiling }
 
   // The verdict doesn't trust the fitting. It measures what the player really makes of the taps.
   played = bands.energies(player.click_response(taps), rate)

@@ -1,9 +1,10 @@
+import ./biquads
 import ./samples { fading_noise }
 
 const usual = Settings { budget: 400, tolerance: 1, early: 80ms, onset_db: 60 }
 
 fn reduced(samples: [F32], rate: wav.Rate, settings: Settings = usual) -> Reduced {
-  reduce(Sound { rate, samples }, settings, Overlaps.new(rate))
+  reduce(Sound { rate, samples }, settings)
 }
 
 // A weak first arrival, two stronger reflections and a tail, after 123 samples of silence.
@@ -84,4 +85,13 @@ test "the rules hold for any short response" (numbers: List<i16>, budget: u8, ea
   measured = bands.energies(played, 8000)
   ratios = List.filled_by(bands.band_count, band => measured[band] / original[band])
   expect result.verdict.is_fit() == ratios.all(ratio => 0.794328 <= ratio <= 1.258926)
+}
+
+test "a simulation that stops at 800 Hz is fit, under a ceiling" {
+  var rows = street(5, 16_000).map(sample => [F64(sample); biquads.lane_count])
+  var cut = biquads.Bank.new([biquads.butterworth(:low, 800, 16_000, 4)])
+  cut.run(edit rows)
+  result = reduced(rows.map(row => F32(row[0])), 16_000)
+  expect result.verdict.is_fit() and result.taps.ceiling is not none
+  expect reduced(street(5, 16_000), 16_000).taps.ceiling is none
 }

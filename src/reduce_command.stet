@@ -4,7 +4,6 @@ import cli
 import cores
 import io
 import ./outcome { Outcome, Trouble, about, from_io }
-import ./overlaps { Overlaps }
 import ./packing
 import ./reduce { Budget, EarlySpan, OnsetRange, Settings }
 import ./storage
@@ -59,7 +58,7 @@ fn name_for(response: cli.File) -> Text { storage.output_name(response.text(), "
 
 fn reduce_file(file: cli.File, folder: Path, settings: Settings) -> Report fails Trouble {
   response = storage.read_sound(file)
-  reduced = reduce.reduce(response, settings, Overlaps.new(response.rate)) catch problem {
+  reduced = reduce.reduce(response, settings) catch problem {
     fail about(file.text(), problem.message)
   }
 

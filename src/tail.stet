@@ -34,7 +34,8 @@ pub fn fit(
   table: Overlaps,
 ) -> List<Group> {
   rate = table.rate
-  early = player.click_response(Taps { rate, first_at: 0, arrivals, tail: [] })
+  early =
+    player.click_response(Taps { rate, first_at: 0, arrivals, tail: [], ceiling: table.ceiling })
   var remainder = copy response
   remainder.grow_to(early.size, 0.0)
   for i, sample in early { remainder[i] -= sample }

@@ -3,7 +3,7 @@
 
 must not panic
 
-import ./bands { Band }
+import ./bands { Band, Ceiling }
 import ./voices { Voice }
 import ./wav { Rate, SampleCount }
 
@@ -31,7 +31,13 @@ pub data Tap { delay: Delay, is_negative: Bool }
 pub data Group { band: Band, gain: Gain, taps: List<Tap> }
   where every i in 1..taps.size { taps[i - 1].delay <= taps[i].delay }
 
-pub data Taps { rate: Rate, first_at: SampleCount, arrivals: List<Arrival>, tail: List<Group> }
+pub data Taps {
+  rate: Rate,
+  first_at: SampleCount,
+  arrivals: List<Arrival>,
+  tail: List<Group>,
+  ceiling: Ceiling? = none,
+}
   where arrivals.size > 0 and arrivals[0].delay == 0,
     every i in 1..arrivals.size { arrivals[i - 1].delay <= arrivals[i].delay }
 

@@ -19,16 +19,22 @@ pub fn Verdict.is_fit(self) -> Bool {
   @deviations.all(deviation => deviation.abs() <= @tolerance)
 }
 
-// Says whether it's fit, and how far off its worst band is.
-pub fn Verdict.summary(self) -> Text {
+fn Verdict.worst_band(self) -> Band {
   var worst: Band = 0
   for band in 1..band_count {
     if @deviations[band].abs() > @deviations[worst].abs() { worst = band }
   }
 
-  off = @deviations[worst].abs()
+  worst
+}
+
+pub fn Verdict.largest_deviation(self) -> Decibels { @deviations[@worst_band()].abs() }
+
+// Says whether it's fit, and how far off its worst band is.
+pub fn Verdict.summary(self) -> Text {
+  off = @largest_deviation()
   if @is_fit() { return "fit: every band is within {off} dB" }
-  "UNFIT: {bands.name(worst)} is off by {off} dB, and the tolerance is {@tolerance} dB"
+  "UNFIT: {bands.name(@worst_band())} is off by {off} dB, and the tolerance is {@tolerance} dB"
 }
 
 pub fn judge(original: PerBand, reduced: PerBand, tolerance: Tolerance) -> Verdict {

@@ -1,8 +1,8 @@
-// A tap sounds in one of eight voices. Each voice is a fixed filter, the same for every design,
-// that runs once over the sum of its taps.
+// A tap sounds in one of eight voices. Each voice is a filter that runs once over the sum of its
+// taps.
 
-import ./bands { Band }
-import ./biquads { Bank, Biquad, lane_count, one_pole }
+import ./bands { Band, Ceiling }
+import ./biquads { Bank, Biquad, butterworth, lane_count, one_pole }
 import ./wav { Rate }
 
 // A voice's number is its lane in a Bank.
@@ -24,12 +24,16 @@ pub fn name(voice: Voice) -> Text {
   bands.name(voice - first_band_voice)
 }
 
-pub fn bank(rate: Rate) -> Bank {
-  var chains: List<List<Biquad>> = [[]]
-  for hertz in muffled_hertz { chains.push([one_pole(hertz, rate)]) }
+// These are steeper than the meter's filters, so that a loud band's taps don't swamp a quiet one.
+const sections = 3
 
-  // These are steeper than the meter's, so that a loud band's taps don't swamp a quiet neighbor.
-  chains.append(bands.filters(rate, 3))
+// A ceiling is for a response that has next to nothing above some frequency, as a wave simulation
+// gives. It cuts off every voice there but the sharp one and the top band's.
+pub fn bank(rate: Rate, ceiling: Ceiling?) -> Bank {
+  cut = if ceiling is some(hertz) { butterworth(:low, hertz, rate, sections) } else { [] }
+  var chains: List<List<Biquad>> = [[]]
+  for hertz in muffled_hertz { chains.push([one_pole(hertz, rate)] + cut) }
+  chains.append(bands.filters(rate, sections, ceiling))
   Bank.new(chains)
 }
 
