@@ -3,10 +3,12 @@
 import cli
 import ./outcome
 import ./reduce_command
+import ./show_command
 
 // Reduces long echo responses to a few hundred signed taps, and plays sound through them.
 type Command =
   | reduce(responses: Files, reduce_command.Options)  // turn WAV responses into files of taps
+  | show(taps: cli.File, show_command.Options)        // print what a file of taps holds
 
 type Files = List<cli.File> where it.size > 0
 
@@ -16,6 +18,7 @@ fn main() -> u8 {
   command = cli.read<Command>("echotaps") catch e { return cli.report(e) }
   worst = match command {
     :reduce(responses, options) => reduce_command.run(responses, options)
+    :show(file, options) => show_command.run(file, options)
   } catch e {
     outcome.report(e)
   }

@@ -84,3 +84,42 @@ test "options out of range are refused" with scenarios {
     expect read_file_bytes("taps/open.taps") is none
   })
 }
+
+test "show prints the verdict and the taps" with scenarios {
+  with_tool(() => {
+    _ = run_command("reduce open.wav --out taps")
+    expected = """
+      fit: every band is within 0.00 dB
+      first arrival: sample 2 at 8000 Hz
+      early arrivals: 2
+      tail: 0 taps sharing 0 gains
+      energy against the original, with a tolerance of 1.00 dB:
+        below 160 Hz     0.00 dB
+        160-450 Hz       0.00 dB
+        450-1250 Hz      0.00 dB
+        1250-3550 Hz     0.00 dB
+        above 3550 Hz    0.00 dB
+      arrival, sharp, gain 0.5: +2
+      arrival, sharp, gain 0.25: +4
+
+      """
+
+    expect run_command("show taps/open.taps --list") == CommandResult { stdout: expected }
+    expect run_command("show open.wav")
+      == trouble("open.wav: it isn't a file of taps that this version can read")
+  })
+}
+
+test "show lists each tap of the tail, and exits with 1 if they're unfit" with scenarios {
+  with_tool(() => {
+    _ = run_command("reduce dense.wav --out taps --taps 3")
+    result = run_command("show taps/dense.taps --list")
+    expect result.exit_code == 1 and result.stdout.starts_with("UNFIT")
+
+    taps = saved("taps/dense.taps").taps
+    tap = taps.tail[1].taps[0]
+    expect result.stdout.ends_with(
+      ": {if tap.is_negative { "-" } else { "+" }}{taps.first_at + tap.delay}\n"
+    )
+  })
+}

@@ -3,11 +3,17 @@
 import cli
 import io
 import ./outcome { Trouble, about, from_io }
+import ./packing { Reduced }
 import ./wav { Sound }
 
 pub fn read_sound(file: cli.File) -> Sound fails Trouble {
   bytes = io.read(file.path()) catch e { fail from_io(e) }
   wav.decode(bytes) catch problem { fail about(file.text(), problem.message) }
+}
+
+pub fn read_taps(file: cli.File) -> Reduced fails Trouble {
+  bytes = io.read(file.path()) catch e { fail from_io(e) }
+  packing.unpack(bytes) catch problem { fail about(file.text(), problem.message) }
 }
 
 // Returns the name of an input's output, which has no folder and a new extension.
