@@ -34,62 +34,76 @@ fn cut(frame_count: Size) -> List<Window> {
 // Returns cells with at most `tap_count` taps in all, in order of time. `missing` has the energy in
 // each frame that they have to supply, and `whole` has each band's energy in the whole response.
 pub fn scatter(missing: [PerBand], whole: PerBand, tap_count: u16, table: Overlaps) -> List<Cell> {
-  frame_size = bands.frame_size(table.rate)
-  widths = table.between(voices.sharp, voices.sharp, 0)
-  var places = List<(Window, Band)>(), requests = List<Request>()
+  var needs = List<Need>()
   for window in cut(missing.size) {
-    for band, energy in bands.total(missing[window.start..window.end]) {
-      share = energy / whole[band]
-      if share < least_share { continue }
+    for band, width in table.between(voices.sharp, voices.sharp, 0) {
+      shares = missing[window.start..window.end].map(frame => frame[band] / whole[band])
+      spacing = (1.0 / width).to_int() else panic("every band has some width")
 
-      // The fourth root leaves some taps for the quiet end. A narrow band can't tell apart taps
-      // that are close together, so it has room for fewer.
-      weight = (1e6 * share.sqrt().sqrt()).to_int_clamped(1, 1 << 30)
-      room = (widths[band] * F64((window.end - window.start) * frame_size)).ceil()
-      places.push((window, band))
-      requests.push(Request {
-        weight: u32(weight),
-        room: room.to_int_clamped(1, Int(tap_count) + 1),
-      })
+      // Arrivals that overflow a float leave nothing to fit, and the verdict will flag them.
+      if least_share <= shares.sum() < F64.infinity() {
+        needs.push(Need { window, band, shares, spacing })
+      }
     }
   }
 
+  frame_size = bands.frame_size(table.rate)
+  counts = budget.divide(tap_count, needs.map(need => need.request(frame_size)))
   var cells = List<Cell>()
-  for i, count in budget.divide(tap_count, requests) {
-    (window, band) = places[i]
-    if count > 0 {
-      cells.push(Cell { window, band, taps: place(missing, window, band, count, frame_size) })
+  for i, need in needs {
+    if counts[i] > 0 {
+      cells.push(Cell {
+        window: need.window,
+        band: need.band,
+        taps: need.place(counts[i], frame_size),
+      })
     }
   }
 
   cells
 }
 
+// What one band lacks in one window.
+type Need {
+  window: Window,
+  band: Band,
+  shares: List<F64>,  // The part of the band's whole energy that's missing from each frame.
+
+  // A band blurs taps that are fewer samples apart than this, so that they'd merge or cancel.
+  spacing: Int,
+}
+
+fn Need.request(self, frame_size: Size) -> Request {
+  // The fourth root leaves some taps for the quiet end.
+  share = @shares.sum()
+  weight = (1e6 * share.sqrt().sqrt()).to_int_clamped(1, 1 << 30)
+
+  // This is all of the frames if the energy is even, and just a few if it's one short echo.
+  busy_frames = share * share / @shares.sum(part => part * part)
+  room = (busy_frames * F64(frame_size) / F64(@spacing)).ceil().to_int()
+    else panic("the shares are finite")
+  Request { weight: u32(weight), room }
+}
+
 // Taps of one gain follow the energy by their density. So this cuts the window into parts of equal
 // energy, and puts a tap at random in each. A quiet gap stays quiet, and a late echo stays in
 // place.
-fn place(
-  missing: [PerBand],
-  window: Window,
-  band: Band,
-  count: Size,
-  frame_size: Size,
-) -> List<Tap> {
+fn Need.place(self, count: Size, frame_size: Size) -> List<Tap> {
   // The seed doesn't depend on the design, so the same response always gets the same taps.
-  var rng = random.stream(0, window.start * band_count + band)
-  part = bands.total(missing[window.start..window.end])[band] / F64(count)
-  var taps = List<Tap>(), frame = window.start, passed = 0.0
+  var rng = random.stream(0, @window.start * band_count + @band)
+  part = @shares.sum() / F64(count)
+  var taps = List<Tap>(), frame = 0, passed = 0.0
+  var earliest = 1  // The first arrival has its sample to itself.
   for i in 0..count {
     target = (F64(i) + rng.float()) * part
-    while frame + 1 < window.end and passed + missing[frame][band] <= target {
-      passed += missing[frame][band]
+    while frame + 1 < @shares.size and passed + @shares[frame] <= target {
+      passed += @shares[frame]
       frame += 1
     }
 
-    // Two taps on one sample could cancel, and the first arrival has its sample to itself.
-    earliest = (taps.last()?.delay else 0) + 1
-    delay = max(frame * frame_size + rng.below(frame_size), earliest)
+    delay = max((@window.start + frame) * frame_size + rng.below(frame_size), earliest)
     taps.push(Tap { delay, is_negative: rng.chance(0.5) })
+    earliest = delay + @spacing
   }
 
   taps

@@ -42,3 +42,9 @@ test "a lone late echo gets its taps where it is" {
   expect cells.size == band_count
   for cell in cells { expect cell.taps.all(tap => 8 * 700 <= tap.delay < 8 * 706) }
 }
+
+test "a narrow band's taps are kept apart" {
+  for cell in scattered(fading(), 5000).filter(cell => cell.band == 0) {
+    for i in 1..cell.taps.size { expect cell.taps[i].delay - cell.taps[i - 1].delay >= 24 }
+  }
+}
