@@ -1,8 +1,8 @@
 // echotaps reduce: turns WAV responses into files of taps.
 
 import cli
-import cores
 import io
+import ./batch { Done }
 import ./outcome { Outcome, Trouble, about, from_io }
 import ./packing
 import ./reduce { Budget, EarlySpan, OnsetRange, Settings }
@@ -19,11 +19,6 @@ pub data Options {
 
 pub Options is cli.Cli { out as "-o --out FOLDER", tolerance as "--tolerance DB" }
 
-type Report = done(line: Text, is_fit: Bool) | failed(Trouble)
-
-// This many responses are shared among the cores before their lines are printed.
-const batch_size = 32
-
 pub fn run(responses: [cli.File], options: Options) -> Outcome fails Trouble {
   folder = options.out.path()
   storage.prepare_outputs(folder, responses.map(file => name_for(file)), responses)
@@ -34,29 +29,12 @@ pub fn run(responses: [cli.File], options: Options) -> Outcome fails Trouble {
     onset_db: options.onset_db,
   }
 
-  var worst = Outcome.fine
-  for batch in responses.chunks(batch_size) {
-    reports = cores.map(batch, file => {
-      reduce_file(file, folder, settings) catch trouble { Report.failed(trouble) }
-    })
-
-    for report in reports {
-      worst = worst.or_worse(match report {
-        :done(line, is_fit) => {
-          Console.print(line)
-          if is_fit { :fine } else { :unfit }
-        }
-        :failed(trouble) => outcome.report(trouble)
-      })
-    }
-  }
-
-  worst
+  batch.run(responses, file => reduce_file(file, folder, settings))
 }
 
 fn name_for(response: cli.File) -> Text { storage.output_name(response.text(), "taps") }
 
-fn reduce_file(file: cli.File, folder: Path, settings: Settings) -> Report fails Trouble {
+fn reduce_file(file: cli.File, folder: Path, settings: Settings) -> Done fails Trouble {
   response = storage.read_sound(file)
   reduced = reduce.reduce(response, settings) catch problem {
     fail about(file.text(), problem.message)
@@ -66,5 +44,5 @@ fn reduce_file(file: cli.File, folder: Path, settings: Settings) -> Report fails
   bytes = packing.pack(reduced)
   io.save("{folder}/{name}", bytes) catch e { fail from_io(e) }
   line = "{name}: {reduced.taps.count()} taps in {bytes.size} bytes, {reduced.verdict.summary()}"
-  :done(line, reduced.verdict.is_fit())
+  Done { line, is_fit: reduced.verdict.is_fit() }
 }
