@@ -1,6 +1,7 @@
 // The command line. Each command is in a module of its own.
 
 import cli
+import ./filter_command
 import ./outcome
 import ./reduce_command
 import ./show_command
@@ -9,6 +10,8 @@ import ./show_command
 type Command =
   | reduce(responses: Files, reduce_command.Options)  // turn WAV responses into files of taps
   | show(taps: cli.File, show_command.Options)        // print what a file of taps holds
+  // play a WAV sound through designs
+  | filter(sound: cli.File, taps: Files, filter_command.Options)
 
 type Files = List<cli.File> where it.size > 0
 
@@ -19,6 +22,7 @@ fn main() -> u8 {
   worst = match command {
     :reduce(responses, options) => reduce_command.run(responses, options)
     :show(file, options) => show_command.run(file, options)
+    :filter(sound, designs, options) => filter_command.run(sound, designs, options)
   } catch e {
     outcome.report(e)
   }

@@ -123,3 +123,82 @@ test "show lists each tap of the tail, and exits with 1 if they're unfit" with s
     )
   })
 }
+
+fn heard(path: Str) -> List<F32> {
+  wav.decode(read_file_bytes(path) else panic("it was saved")).samples
+}
+
+fn with_designs(scene: fn()) {
+  with_tool(() => {
+    _ = run_command("reduce open.wav wall.wav --out .")
+    write_file("cars.wav", wav_file([0.5]))
+    scene()
+  })
+}
+
+test "filter keeps all designs on one scale, together or apart" with scenarios {
+  with_designs(() => {
+    expect run_command("filter cars.wav open.taps wall.taps --out both")
+      == CommandResult { stdout: "open.heard.wav: -5.05 dB\nwall.heard.wav: -17.09 dB\n" }
+    expect heard("both/open.heard.wav")[..6] == [0.0, 0.0, 0.25, 0.0, 0.125, 0.0]
+    expect heard("both/wall.heard.wav")[..6] == [0.0, 0.0, 0.0, 0.0625, 0.0, 0.03125]
+
+    _ = run_command("filter cars.wav wall.taps --out alone")
+    expect heard("alone/wall.heard.wav") == heard("both/wall.heard.wav")
+  })
+}
+
+test "a gain applies to every design, and one that's over full scale isn't turned down"
+    with scenarios {
+  with_designs(() => {
+    expect run_command("filter cars.wav open.taps wall.taps --out loud --gain 20").stdout.lines()
+      == [
+        "open.heard.wav: 14.95 dB, and a player would clip it: lower --gain by 8 dB for all designs",
+        "wall.heard.wav: 2.91 dB",
+      ]
+
+    expect heard("loud/open.heard.wav")[2] == 2.5 and heard("loud/wall.heard.wav")[3] == 0.625
+  })
+}
+
+test "an unfit design isn't played, and the others are" with scenarios {
+  with_designs(() => {
+    _ = run_command("reduce dense.wav --out . --taps 2")
+    result = run_command("filter cars.wav dense.taps open.taps --out heard")
+    expect result.exit_code == 1 and result.stdout.starts_with("dense.heard.wav: not made, UNFIT: ")
+    expect read_file_bytes("heard/dense.heard.wav") is none
+    expect heard("heard/open.heard.wav")[2] == 0.25
+  })
+}
+
+test "filter refuses what it can't play truly" with scenarios {
+  with_designs(() => {
+    write_file("fast.wav", wav_file([0.5], 16_000))
+    expect run_command("filter fast.wav open.taps --out heard")
+      == trouble("open.taps: it's for 8000 Hz, but the sound is at 16000 Hz")
+
+    write_file("quiet.wav", wav_file([0.0]))
+    expect run_command("filter quiet.wav open.taps --out heard")
+      == trouble("quiet.wav: it's silent")
+
+    write_file("huge.wav", wav_file([3e38]))
+    expect run_command("filter huge.wav open.taps --out heard --gain 20")
+      == trouble("open.taps: the filtered sound would be too loud for 32-bit floats")
+
+    var late = saved("open.taps")
+    late.taps.first_at = wav.max_samples
+    write_file("late.taps", packing.pack(late))
+    expect run_command("filter cars.wav late.taps --out heard")
+      == trouble("late.taps: the filtered sound would be too long for a WAV file")
+    expect read_file_bytes("heard/open.heard.wav") is none
+      and read_file_bytes("heard/late.heard.wav") is none
+  })
+}
+
+test "filter doesn't replace a response that has its output's name" with scenarios {
+  with_designs(() => {
+    before = read_file_bytes("open.wav")
+    _ = run_command("filter cars.wav open.taps --out .")
+    expect read_file_bytes("open.wav") == before
+  })
+}
