@@ -65,11 +65,11 @@ pub fn choose(
 }
 
 // Errors count relative to their band's energy, or the loudest band would be fitted at the cost of
-// the others. A wide band counts for more, since it tells best where an arrival is.
+// the others. A wide band counts for a little more, since it tells best where an arrival is.
 fn band_weights(energies: PerBand, table: Overlaps) -> PerBand {
   var weights = no_energy
   for band, width in table.between(voices.sharp, voices.sharp, 0) {
-    weights[band] = width.sqrt() / energies[band]
+    weights[band] = width.sqrt().sqrt() / energies[band]
   }
 
   whole = weigh(energies, weights)
