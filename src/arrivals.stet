@@ -12,6 +12,8 @@ import ./voices { Voice }
 
 // Returns the first sample that's no more than `range_db` below the peak, or none for silence.
 pub fn find_first(response: [F32], range_db: F64) -> Size? {
+  claim if result is some(at) { at < response.size and response[at] != 0.0 }
+
   var peak = F32(0)
   for sample in response { peak = peak.max_ignoring_nan(sample.abs()) }
   threshold = F64(peak) * F64(10).pow(-range_db / 20.0)
@@ -51,6 +53,8 @@ pub fn choose(
   table: Overlaps,
 ) -> List<Arrival>? {
   require 1 <= span <= response.size, limit >= 1
+
+  claim if result is some(chosen) { 1 <= chosen.size <= limit }
 
   var pursuit = Pursuit.new(response, span, band_weights(energies, table), table)
   first = try pursuit.best_first(F64(response[0]), table.first_samples)
@@ -116,6 +120,8 @@ fn Pursuit.best_first(self, height: F64, first_samples: Row) -> Arrival? {
 }
 
 fn Pursuit.pick(edit self, limit: Size) -> List<Pick> {
+  claim result.size <= limit
+
   var picks = List<Pick>()
   for _ in 0..steps_per_tap * limit {
     (delay, voice, best) = strongest(@unexplained, @inverse_norms)

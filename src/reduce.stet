@@ -33,8 +33,28 @@ const taps_per_arrival = 5
 // apart.
 const ceilings: [Ceiling] = [3550, 2800, 2240, 1800, 1400, 1120, 900, 710, 560, 450, 355, 280]
 
+pub fn tap_count(taps: Taps) -> Int { taps.arrivals.size + taps.tail.sum(group => group.taps.size) }
+
+spec fn is_within_budget(taps: Taps, budget: Int) -> Bool {
+  taps.arrivals.size + taps.tail.sum(group => group.taps.size) <= budget
+}
+
 // If no attempt is fit, it returns the nearest.
 pub fn reduce(response: Sound, settings: Settings) -> Reduced fails Problem {
+  claim if succeeds { is_within_budget(result.taps, settings.budget) }
+  claim if succeeds {
+    arrivals.find_first(response.samples, F64(settings.onset_db)) == result.taps.first_at
+  }
+
+  // The verdict is about the very taps that are returned, by the tolerance that was asked for.
+  claim if succeeds {
+    result.verdict == verdict.judge(
+      bands.energies(response.samples, response.rate),
+      bands.energies(player.click_response(result.taps), response.rate),
+      settings.tolerance,
+    )
+  }
+
   if response.samples.size > max_response_size { fail :too_long }
   first_at = arrivals.find_first(response.samples, F64(settings.onset_db)) else fail :silent
   whole = bands.energies(response.samples, response.rate)
@@ -56,6 +76,8 @@ fn attempt(
   settings: Settings,
   ceiling: Ceiling?,
 ) -> Reduced fails Problem {
+  claim if succeeds { is_within_budget(result.taps, settings.budget) }
+
   rate = response.rate
   table = Overlaps.new(rate, ceiling)
   body = response.samples[first_at..]

@@ -22,7 +22,7 @@ test "a street is fit, and keeps its first arrival and its reflections" {
 
   // The arrivals are a compromise among the bands, so they can leave one slightly too loud.
   expect result.verdict.deviations.all(deviation => deviation.abs() <= 0.1)
-  expect result.taps.count() <= 400
+  expect tap_count(result.taps) <= 400
 
   played = player.click_response(result.taps)
   expect played[..123].all(sample => sample == 0.0)
@@ -74,7 +74,7 @@ test "the rules hold for any short response" (numbers: List<i16>, budget: u8, ea
   early = Duration.from_ms(Int(early_ms) + 1)
   settings = Settings { ..usual, budget: Int(budget) + 1, early }
   result = reduced(samples, 8000, settings)
-  expect result.taps.count() <= settings.budget
+  expect tap_count(result.taps) <= settings.budget
 
   first = numbers.find_where(number => 1000 * Int(number).abs() >= peak) else panic("the peak is")
   played = player.click_response(result.taps)

@@ -43,6 +43,6 @@ fn reduce_file(file: cli.File, folder: Path, settings: Settings) -> Done fails T
   name = name_for(file)
   bytes = packing.pack(reduced)
   io.save("{folder}/{name}", bytes) catch e { fail from_io(e) }
-  line = "{name}: {reduced.taps.count()} taps in {bytes.size} bytes, {reduced.verdict.summary()}"
+  line = "{name}: {reduce.tap_count(reduced.taps)} taps in {bytes.size} bytes, {reduced.verdict.summary()}"
   Done { line, is_fit: reduced.verdict.is_fit() }
 }

@@ -23,7 +23,7 @@ pub fn run(file: cli.File, options: Options) -> Outcome fails Trouble {
 
 fn print_summary(reduced: Reduced) {
   taps = reduced.taps
-  in_tail = taps.count() - taps.arrivals.size
+  in_tail = taps.tail.sum(group => group.taps.size)
   Console.print(reduced.verdict.summary())
   Console.print("first arrival: sample {taps.first_at} at {taps.rate} Hz")
   Console.print("early arrivals: {taps.arrivals.size}")

@@ -18,6 +18,8 @@ type Source { delay: Delay, voice: Voice, gain: F64 }
 
 type Fitted { cell: Cell, gain: Gain }
 
+spec fn taps_in(fitted: [Fitted]) -> Int { fitted.sum(one => one.cell.taps.size) }
+
 type Fitting {
   arrivals: List<Source>,
   fitted: List<Fitted> = [],
@@ -33,6 +35,8 @@ pub fn fit(
   tap_count: u16,
   table: Overlaps,
 ) -> List<Group> {
+  claim result.sum(group => group.taps.size) <= tap_count
+
   rate = table.rate
   early =
     player.click_response(Taps { rate, first_at: 0, arrivals, tail: [], ceiling: table.ceiling })
@@ -44,15 +48,29 @@ pub fn fit(
   original_frames = bands.frame_energies(response, rate)
   early_frames = bands.frame_energies(early, rate)
   var fitting = Fitting { arrivals: arrivals.map(arrival => source_of(arrival)) }
-  for batch in reverse cells.chunks_by(cell => cell.window.start).list() {
-    start = batch[0].window.start
+  var waiting = cells.size
+  while waiting > 0 {
+    invariant 0 <= waiting <= cells.size
+    invariant taps_in(fitting.fitted) + cells[..waiting].sum(cell => cell.taps.size) <= tap_count
+
+    start = cells[waiting - 1].window.start
+    earlier = cells[..waiting].partition_point(cell => cell.window.start < start)
+    batch = cells[earlier..waiting]
+    waiting = earlier
     fitting.add(batch, minus(from(original_frames, start), from(early_frames, start)), table)
   }
 
   strongest = fitting.take_out_strongest(table)
   fitting.add(strongest, minus(whole, bands.total(early_frames)), table)
+  prove taps_in(fitting.fitted) <= tap_count
   fitting.fitted.sort_by(one => (one.cell.window.start, one.cell.band))
-  fitting.fitted.map(one => Group { band: one.cell.band, gain: one.gain, taps: one.cell.taps })
+  groups_of(fitting.fitted)
+}
+
+fn groups_of(fitted: [Fitted]) -> List<Group> {
+  claim result.sum(group => group.taps.size) == taps_in(fitted)
+
+  fitted.map(one => Group { band: one.cell.band, gain: one.gain, taps: one.cell.taps })
 }
 
 fn source_of(arrival: Arrival) -> Source {
@@ -80,6 +98,8 @@ const sweeps = 12
 
 // Gives gains to cells of different bands, so that in those bands the groups add `wanted` in all.
 fn Fitting.add(edit self, cells: [Cell], wanted: PerBand, table: Overlaps) {
+  claim taps_in(@fitted) <= taps_in(old @fitted) + cells.sum(cell => cell.taps.size)
+
   batch = @batch_of(cells, table)
   var gains = List.filled(cells.size, 0.0)
   for _ in 0..sweeps {
@@ -91,6 +111,8 @@ fn Fitting.add(edit self, cells: [Cell], wanted: PerBand, table: Overlaps) {
   }
 
   for i, cell in cells {
+    invariant taps_in(@fitted) <= taps_in(old @fitted) + cells[..i].sum(done => done.taps.size)
+
     gain = Gain.nearest(gains[i])
     gains[i] = F64(gain?.value() else 0.0)
     if gain is some(kept) { @fitted.push(Fitted { cell, gain: kept }) }
@@ -100,8 +122,12 @@ fn Fitting.add(edit self, cells: [Cell], wanted: PerBand, table: Overlaps) {
 }
 
 fn Fitting.take_out_strongest(edit self, table: Overlaps) -> List<Cell> {
+  claim taps_in(@fitted) + result.sum(cell => cell.taps.size) == taps_in(old @fitted)
+
   var cells = List<Cell>(), gains = List<F64>()
   for band in 0..band_count {
+    invariant taps_in(@fitted) + cells.sum(cell => cell.taps.size) == taps_in(old @fitted)
+
     at = @fitted.find_max_by(one => if one.cell.band == band { one.strength() } else { 0.0 })
     if at is some(i) and @fitted[i].cell.band == band {
       one = @fitted.remove(i)

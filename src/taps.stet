@@ -41,8 +41,6 @@ pub data Taps {
   where arrivals.size > 0 and arrivals[0].delay == 0,
     every i in 1..arrivals.size { arrivals[i - 1].delay <= arrivals[i].delay }
 
-pub fn Taps.count(self) -> Int { @arrivals.size + @tail.sum(group => group.taps.size) }
-
 test "a gain is within one part in 65,536 of its value" (number: i32, exponent: i8) {
   value = (F64(number) + 0.5).ldexp(Int(exponent) / 2)
   gain = Gain.nearest(value) else panic("it's in range")

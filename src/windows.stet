@@ -34,6 +34,8 @@ fn cut(frame_count: Size) -> List<Window> {
 // Returns cells with at most `tap_count` taps in all, in order of time. `missing` has the energy in
 // each frame that they have to supply, and `whole` has each band's energy in the whole response.
 pub fn scatter(missing: [PerBand], whole: PerBand, tap_count: u16, table: Overlaps) -> List<Cell> {
+  claim result.sum(cell => cell.taps.size) <= tap_count
+
   var needs = List<Need>()
   for window in cut(missing.size) {
     for band, width in table.between(voices.sharp, voices.sharp, 0) {
@@ -51,6 +53,8 @@ pub fn scatter(missing: [PerBand], whole: PerBand, tap_count: u16, table: Overla
   counts = budget.divide(tap_count, needs.map(need => need.request(frame_size)))
   var cells = List<Cell>()
   for i, need in needs {
+    invariant cells.sum(cell => cell.taps.size) == counts[..i].sum()
+
     if counts[i] > 0 {
       cells.push(Cell {
         window: need.window,
@@ -89,6 +93,8 @@ fn Need.request(self, frame_size: Size) -> Request {
 // energy, and puts a tap at random in each. A quiet gap stays quiet, and a late echo stays in
 // place.
 fn Need.place(self, count: Size, frame_size: Size) -> List<Tap> {
+  claim result.size == count
+
   // The seed doesn't depend on the design, so the same response always gets the same taps.
   var rng = random.stream(0, @window.start * band_count + @band)
   part = @shares.sum() / F64(count)
