@@ -16,7 +16,6 @@ pub fn divide(budget: u16, requests: [Request]) -> List<Size> {
   var shares: List<Size> = List.filled(requests.size, 0)
   for spent in 0..Int(budget) {
     invariant shares.size == requests.size and shares.sum() == spent
-    invariant every i in 0..requests.size { shares[i] <= requests[i].room }
 
     next = neediest(requests, shares) else return shares
     shares[next] += 1

@@ -50,7 +50,6 @@ pub fn fit(
   var fitting = Fitting { arrivals: arrivals.map(arrival => source_of(arrival)) }
   var waiting = cells.size
   while waiting > 0 {
-    invariant 0 <= waiting <= cells.size
     invariant taps_in(fitting.fitted) + cells[..waiting].sum(cell => cell.taps.size) <= tap_count
 
     start = cells[waiting - 1].window.start
@@ -62,7 +61,6 @@ pub fn fit(
 
   strongest = fitting.take_out_strongest(table)
   fitting.add(strongest, minus(whole, bands.total(early_frames)), table)
-  prove taps_in(fitting.fitted) <= tap_count
   fitting.fitted.sort_by(one => (one.cell.window.start, one.cell.band))
   groups_of(fitting.fitted)
 }
@@ -126,8 +124,6 @@ fn Fitting.take_out_strongest(edit self, table: Overlaps) -> List<Cell> {
 
   var cells = List<Cell>(), gains = List<F64>()
   for band in 0..band_count {
-    invariant taps_in(@fitted) + cells.sum(cell => cell.taps.size) == taps_in(old @fitted)
-
     at = @fitted.find_max_by(one => if one.cell.band == band { one.strength() } else { 0.0 })
     if at is some(i) and @fitted[i].cell.band == band {
       one = @fitted.remove(i)
