@@ -5,7 +5,6 @@
 // stronger and hardly changed by it. Then each band's strongest group is fitted again, to make the
 // band's total right.
 
-import arrays
 import ./bands { Band, PerBand, band_count, no_energy }
 import ./overlaps { Overlaps }
 import ./player
@@ -89,7 +88,11 @@ fn from(frames: [PerBand], start: Size) -> PerBand {
   bands.total(frames[min(start, frames.size)..])
 }
 
-fn minus(a: PerBand, b: PerBand) -> PerBand { arrays.filled_by(band => a[band] - b[band]) }
+fn minus(a: PerBand, b: PerBand) -> PerBand {
+  var difference = no_energy
+  for band in 0..band_count { difference[band] = a[band] - b[band] }
+  difference
+}
 
 // Neighboring bands leak into each other, so their gains are solved in turn, this many times over.
 const sweeps = 12
