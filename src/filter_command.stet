@@ -45,6 +45,8 @@ fn filter_file(traffic: Traffic, file: cli.File, folder: Path) -> Done fails Tro
   reduced = storage.read_taps(file)
   name = name_for(file)
   if not reduced.verdict.is_fit() {
+    // An earlier run's sound would otherwise pass for this design's.
+    io.remove("{folder}/{name}") catch e { fail from_io(e) }
     return Done { line: "{name}: not made, {reduced.verdict.summary()}", is_fit: false }
   }
 

@@ -161,8 +161,11 @@ test "a gain applies to every design, and one that's over full scale isn't turne
   })
 }
 
-test "an unfit design isn't played, and the others are" with scenarios {
+test "an unfit design isn't played, even from an earlier run, and the others are" with scenarios {
   with_designs(() => {
+    _ = run_command("reduce dense.wav --out .")
+    expect run_command("filter cars.wav dense.taps --out heard").exit_code == 0
+
     _ = run_command("reduce dense.wav --out . --taps 2")
     result = run_command("filter cars.wav dense.taps open.taps --out heard")
     expect result.exit_code == 1 and result.stdout.starts_with("dense.heard.wav: not made, UNFIT: ")
