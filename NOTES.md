@@ -17,3 +17,23 @@
    whatever it's reduced or played with.
 5. A response never gets more taps than the budget.
 6. A file of taps reads back exactly as it was written, and a damaged one is refused.
+
+## Other rules
+- Sound files are mono WAV, from 8 to 384 kHz, with 16-, 24- or 32-bit integers or 32- or 64-bit
+  floats. Nothing is resampled or mixed down. Responses have to come from the simulator on one scale.
+- Filtered sounds are 32-bit floats and are never clipped. If one is over full scale, its line says
+  how far to lower `--gain`.
+- A silent response or sound is refused, and so is a first arrival too faint for a normal 32-bit float.
+- Whatever is before the first arrival is dropped, but its energy still counts in the verdict.
+- An arrival that's a spread-out pulse may take several taps. Arrivals hand over to the tail during
+  the 10 ms after `--early`.
+- Every band is judged, however little energy it has. If a response is unfit, it's tried again with
+  its taps cut off above each of 12 ceilings, which suits a simulation that has no highs. The first
+  fit attempt is kept, or else the nearest. One with next to no lows may stay unfit.
+- Deviations are rounded away from zero, to 0.01 dB.
+- The same response and options always give the same file.
+- An unfit response's taps are still saved, with the flag. `filter` skips them, and removes any
+  sound of that name that an earlier run left in its folder.
+- Trouble with one file doesn't stop the others, and leaves any earlier output of its name alone.
+- A run is refused if two inputs would have outputs of the same name, ignoring ASCII case, or if an
+  output would replace an input.

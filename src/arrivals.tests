@@ -17,6 +17,7 @@ fn with_clicks(take response: List<F32>) -> List<F32> {
 test "the first arrival is the first sample within range of the peak" {
   expect find_first([0.0, 0.0005, -0.002, 1.0], 60.0) == 2
   expect find_first([0.0, 0.0005, -0.002, 1.0], 80.0) == 1
+  expect find_first([0.0, 1.0, 1000.0], 60.0) == 1
   expect find_first([0.0, 0.5, -1.0, 1.0], 0.0) == 2
   expect find_first([0.0, -0.0], 60.0) is none
   expect find_first([], 60.0) is none
