@@ -1,6 +1,7 @@
 // The frequency bands, and how a sound's energy in each is measured.
 
 import ./biquads { Bank, Biquad, butterworth, lane_count, silent_row }
+import ./crossover { Memory, Section, lead }
 import ./wav { Rate }
 
 pub const band_count = 5
@@ -40,8 +41,10 @@ pub fn filters(rate: Rate, sections: Size, ceiling: Ceiling? = none) -> List<Lis
   })
 }
 
+const meter_sections = 2
+
 // The filters that define a band's energy. Each band is in the lane of its number.
-pub fn meter(rate: Rate) -> Bank { Bank.new(filters(rate, 2)) }
+pub fn meter(rate: Rate) -> Bank { Bank.new(filters(rate, meter_sections)) }
 
 // The samples in 60 ms, by when a click has faded by 80 dB in every filter of this program.
 pub fn ring_size(rate: Rate) -> Int { rate * 60 / 1000 }
@@ -52,27 +55,57 @@ pub fn frame_size(rate: Rate) -> Int { rate / 1000 }
 // Returns the energy in each frame of the sound, and of the meter's ringing after it.
 pub fn frame_energies(samples: [F32], rate: Rate) -> List<PerBand> {
   size = frame_size(rate)
-  var bank = meter(rate), rows = List.filled(size, silent_row)
-  var frames = List<PerBand>()
-  for start in 0..samples.size + ring_size(rate) by size {
-    for i, edit row in rows {
-      row = if start + i < samples.size {
-        [F64(samples[start + i]); lane_count]
-      } else {
-        silent_row
-      }
+  sections = crossover.fold<meter_sections>(filters(rate, meter_sections))
+  var frames = List.filled((samples.size + ring_size(rate)).ceil_div(size), no_energy)
+  var memory = Memory<meter_sections> {}
+
+  // The middle bands get their head start in a short frame before the sound.
+  var before = [no_energy]
+  measure(sections, edit memory, 0, excerpt(samples, -lead, 2 * lead), lead, edit before)
+
+  inside = max(samples.size - lead, 0) / size
+  measure(sections, edit memory, 0, samples, size, edit frames[..inside])
+  ending = excerpt(samples, inside * size, (frames.size - inside) * size + lead)
+  measure(sections, edit memory, inside * size, ending, size, edit frames[inside..])
+  frames
+}
+
+// Returns `size` samples from `start` on, with silence wherever that's outside the sound.
+pub fn excerpt(samples: [F32], start: Int, size: Size) -> List<F32> {
+  source = samples[start.clamp(0, samples.size)..(start + size).clamp(0, samples.size)]
+  skipped = (-start).clamp(0, size)
+  var out = List.filled(size, F32(0))
+  out[skipped..skipped + source.size].copy_from(source)
+  out
+}
+
+// Fills in frames of `size` samples, after `steps` earlier samples. It reads `lead` samples more.
+simd fn measure(
+  sections: [Section; meter_sections],
+  edit saved: Memory<meter_sections>,
+  steps: Size,
+  samples: [F32],
+  size: Size,
+  edit frames: [PerBand],
+) {
+  var memory = copy saved
+  for number, edit frame in frames {
+    start = number * size
+    source = samples[start..start + size + lead]
+    phase = (steps + start) % lead
+    var energy = silent_row
+    for i in 0..size {
+      now = F64(source[i])
+      soon = F64(source[i + lead])
+      y = memory.step(sections, (phase + i) % lead, [0.0, 0.0, 0.0, now, soon, soon, soon, now])
+      for k in 0..lane_count { energy[k] += y[k] * y[k] }
     }
 
-    bank.run(edit rows)
-    var energy = no_energy
-    for row in rows {
-      for band in 0..band_count { energy[band] += row[band] * row[band] }
-    }
-
-    frames.push(energy)
+    for band in 0..band_count { frame[band] = energy[crossover.lane_of(band)] }
+    memory.flush()
   }
 
-  frames
+  saved = memory
 }
 
 pub fn total(frames: [PerBand]) -> PerBand {

@@ -35,3 +35,39 @@ test "a click at the very end is measured in full" {
 
 expect energies([], 8000) == no_energy
 expect [0, 1, 4].map(band => name(band)) == ["below 160 Hz", "160-450 Hz", "above 3550 Hz"]
+
+fn plain_frame_energies(samples: [F32], rate: Rate) -> List<PerBand> {
+  size = frame_size(rate)
+  var bank = meter(rate), rows = List.filled(size, silent_row)
+  var frames = List<PerBand>()
+  for start in 0..samples.size + ring_size(rate) by size {
+    for i, edit row in rows {
+      row = if start + i < samples.size {
+        [F64(samples[start + i]); lane_count]
+      } else {
+        silent_row
+      }
+    }
+
+    bank.run(edit rows)
+    var energy = no_energy
+    for row in rows {
+      for band in 0..band_count { energy[band] += row[band] * row[band] }
+    }
+
+    frames.push(energy)
+  }
+
+  frames
+}
+
+test "the folded meter gives the very numbers that a Bank does" (numbers: List<i16>, rate: Rate) {
+  samples = numbers.map(number => F32(number) / 1000.0)
+  expected = plain_frame_energies(samples, rate)
+  frames = frame_energies(samples, rate)
+  expect frames.size == expected.size
+  for i, frame in frames {
+    // They can drop a state of under 1e-100 at different times.
+    for band, energy in frame { expect (energy - expected[i][band]).abs() < 1e-150 }
+  }
+}

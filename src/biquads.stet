@@ -96,6 +96,12 @@ pub fn Bank.run_backward(take self, take rows: List<Row>) -> List<Row> {
 // subnormal floats, on which the processor is many times slower.
 const negligible = 1e-100
 
+pub inline fn flush(edit state: Row) {
+  for k in 0..lane_count {
+    state[k] = if state[k].abs() < negligible { 0.0 } else { state[k] }
+  }
+}
+
 simd fn run_stage(edit stage: Stage, edit rows: [Row]) {
   var near = copy stage.near, far = copy stage.far
   for edit row in rows {
@@ -110,10 +116,10 @@ simd fn run_stage(edit stage: Stage, edit rows: [Row]) {
     row = y
   }
 
-  for k in 0..lane_count {
-    stage.near[k] = if near[k].abs() < negligible { 0.0 } else { near[k] }
-    stage.far[k] = if far[k].abs() < negligible { 0.0 } else { far[k] }
-  }
+  flush(edit near)
+  flush(edit far)
+  stage.near = near
+  stage.far = far
 }
 
 test "each lane follows its own difference equations, however the rows are split" (
