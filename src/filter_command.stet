@@ -95,8 +95,10 @@ fn save_filtered(traffic: Traffic, reduced: Reduced, path: Path) -> Levels {
   io.save_with(path, add => {
     add(wav.header(reduced.taps.rate, size))
     for start in 0..size by piece_size {
+      (from, to) = playing.needs(piece_size)
+      samples = bands.excerpt(traffic.sound.samples, from, to - from)
+      playing.fill(player.Excerpt { start: from, samples }, edit piece)
       piece.truncate(size - start)
-      playing.fill(traffic.sound.samples, edit piece)
       levels.peak = levels.peak.max_ignoring_nan(amplify(edit piece, traffic.gain))
       levels.energy += energy_of(piece)
       if not levels.energy.is_finite() { fail Problem.too_loud }

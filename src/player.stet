@@ -2,148 +2,228 @@
 // multiplication. The sums are then colored by their voices.
 
 import ./bands
-import ./biquads { Bank, lane_count, silent_row }
+import ./biquads { lane_count }
+import ./mixer { Memory, Mixer, tile_size }
 import ./taps { Tap, Taps }
 import ./voices { Voice }
 
 // The samples that are worked out together, and those of them that are summed in registers.
 const block_size = 2048
-const strip_size = 64
+pub const strip_size = 128
 
-// Taps that share a gain, in order of delay. An arrival is a run of one.
-type Run { voice: Voice, gain: F32, taps: List<Tap> }
+const vector_size = 16
+const strip_vectors = strip_size / vector_size
+
+type Block = [F32; block_size]
+
+// An arrival, with the lead that the mixer asks for its voice taken off its delay.
+type Single { delay: Int, gain: F32 }
+
+// Taps that share a gain, in order of delay.
+type Run { voice: Voice, lead: Size, gain: F32, taps: List<Tap> }
+
+// A part of a sound, and the position of its first sample. It has all that `Player.needs`, unless
+// it runs past an end of the sound, where `strip_size` samples of silence are enough.
+pub data Excerpt { start: Int, samples: [F32] }
 
 pub type Player {
   pub readonly first_at: Size,
-  pub readonly position: Size = 0,  // The samples that it has given so far.
-  runs: List<Run>,
-  bank: Bank,
+  pub readonly position: Size,  // Of the next sample that it will give.
+  engine: Engine,
 }
 
-pub fn Player.new(taps: Taps) -> Player {
-  claim result.first_at == taps.first_at and result.position == 0
+type Engine {
+  arrivals: List<List<Single>>,  // By voice.
+  runs: List<Run>,
+  last_delay: Size,
+  mixer: Mixer,
+  memory: Memory,
+  sums: List<Block>,  // By voice.
+}
 
-  var runs = taps.arrivals.map(arrival => {
-    tap = Tap { delay: arrival.delay, is_negative: false }
-    Run { voice: arrival.voice, gain: arrival.gain.value(), taps: [tap] }
-  })
+// To start partway, it needs the `memory()` that a player had there.
+pub fn Player.new(taps: Taps, position: Size = 0, memory: Memory = mixer.at_rest) -> Player {
+  tested claim result.first_at == taps.first_at and result.position == position
 
-  for group in taps.tail {
-    runs.push(Run { voice: voices.of_band(group.band), gain: group.gain.value(), taps: group.taps })
+  Player { first_at: taps.first_at, position, engine: Engine.new(taps, memory) }
+}
+
+fn Engine.new(taps: Taps, memory: Memory) -> Engine {
+  colors = Mixer.new(taps.rate, taps.ceiling)
+  var arrivals = List.filled(lane_count, List<Single>())
+  for arrival in taps.arrivals {
+    delay = arrival.delay - colors.lead(arrival.voice)
+    arrivals[arrival.voice].push(Single { delay, gain: arrival.gain.value() })
   }
 
-  Player { first_at: taps.first_at, runs, bank: voices.bank(taps.rate, taps.ceiling) }
+  runs = taps.tail.map(group => {
+    voice = voices.of_band(group.band)
+    Run { voice, lead: colors.lead(voice), gain: group.gain.value(), taps: group.taps }
+  })
+
+  sums = List.filled(lane_count, [F32(0); block_size])
+  Engine { arrivals, runs, last_delay: last_delay(taps), mixer: colors, memory, sums }
+}
+
+pub fn Player.memory(self) -> Memory { @engine.memory }
+
+fn last_delay(taps: Taps) -> Size {
+  var last = taps.arrivals[taps.arrivals.size - 1].delay
+  for group in taps.tail {
+    if group.taps.last() is some(tap) { last = max(last, tap.delay) }
+  }
+
+  last
 }
 
 // Returns the size of a filtered sound, up to where its last echo has faded.
 pub fn output_size(taps: Taps, sound_size: Size) -> Size {
-  var last_delay = taps.arrivals[taps.arrivals.size - 1].delay
-  for group in taps.tail {
-    if group.taps.last() is some(tap) { last_delay = max(last_delay, tap.delay) }
-  }
-
-  taps.first_at + last_delay + sound_size + bands.ring_size(taps.rate)
+  taps.first_at + last_delay(taps) + sound_size + bands.ring_size(taps.rate)
 }
 
-// Fills `out` with the next samples of the filtered sound. Each call has to pass the same sound.
-pub fn Player.fill(edit self, sound: [F32], edit out: [F32]) {
-  claim @position == old @position + out.size and @first_at == old @first_at
+// Returns the start and the end of the part of the sound that the next `count` samples come from.
+pub fn Player.needs(self, count: Size) -> (Int, Int) {
+  time = @position - @first_at
+  (time - @engine.last_delay - tile_size, time + count + strip_size + tile_size)
+}
+
+// Fills `out` with the next samples of the filtered sound.
+pub fn Player.fill(edit self, sound: Excerpt, edit out: [F32]) {
+  require out.size % tile_size == 0
+
+  tested claim @position == old @position + out.size and @first_at == old @first_at
 
   // Nothing sounds before the first arrival.
-  claim every i in 0..out.size {
+  tested claim every i in 0..out.size {
     if old @position + i < @first_at { out[i] == 0.0 }
   }
 
-  silent = (@first_at - @position).clamp(0, out.size)
-  mix(@runs, edit @bank, sound, @position + silent - @first_at, edit out[silent..])
-  out[..silent].fill(0.0)
+  // The voices that have a lead get their first input before the start.
+  if @position == 0 and out.size > 0 {
+    var before = [F32(0); tile_size]
+    @engine.play(sound, -@first_at - tile_size, edit before)
+  }
+
+  @engine.play(sound, @position - @first_at, edit out)
+  out[..(@first_at - @position).clamp(0, out.size)].fill(0.0)
   @position += out.size
 }
 
-// Returns what the taps make of a click, which is the response that they stand for.
-pub fn click_response(taps: Taps) -> List<F32> {
-  claim result.size > taps.first_at
-  claim every i in 0..taps.first_at { result[i] == 0.0 }
-
-  var response = List.filled(output_size(taps, 1), F32(0)), player = Player.new(taps)
-  player.fill([1.0], edit response)
-  response
-}
-
 // `time` is when `out` starts, in samples after the first arrival.
-fn mix(runs: [Run], edit bank: Bank, sound: [F32], time: Int, edit out: [F32]) {
-  var sums = List.filled(lane_count, [F32(0); block_size])
+fn Engine.play(edit self, sound: Excerpt, time: Int, edit out: [F32]) {
   for start in 0..out.size by block_size {
-    for edit sum in sums { sum.fill(0.0) }
-    for run in runs { add_run(run, sound, time + start, edit sums[run.voice]) }
-    color(sums, edit bank, edit out[start..min(start + block_size, out.size)])
+    edit block = out[start..min(start + block_size, out.size)]
+    at = time + start - sound.start
+    for voice, edit sum in @sums { sum_arrivals(@arrivals[voice], sound.samples, at, edit sum) }
+    for run in @runs {
+      add_run(run, sound.samples, at + run.lead, edit @sums[run.voice])
+    }
+
+    @mixer.mix(edit @memory, @sums, edit block)
   }
 }
 
-fn add_run(run: Run, sound: [F32], time: Int, edit sum: [F32; block_size]) {
-  [first, ..] = run.taps else return
-  newest = time - first.delay + block_size
-  oldest = time - run.taps[run.taps.size - 1].delay
-  if newest <= 0 or oldest >= sound.size { return }
-  if oldest >= 0 and newest <= sound.size {
-    add_run_inside(run, sound, time, edit sum)
-  } else {
-    add_run_at_edge(run, sound, time, edit sum)
-  }
-}
-
-// Nearly all the time goes here, where every tap's block lies inside the sound.
-simd fn add_run_inside(run: Run, sound: [F32], time: Int, edit sum: [F32; block_size]) {
+// In this and `add_run`, a strip that isn't wholly inside the excerpt is wholly silent.
+simd fn sum_arrivals(arrivals: [Single], sound: [F32], at: Int, edit sum: Block) {
   for start in 0..block_size by strip_size {
-    var strip = [F32(0); strip_size]
-    for tap in run.taps {
-      from = time + start - tap.delay
+    var strip = [[F32(0); vector_size]; strip_vectors]
+    for arrival in arrivals {
+      from = at + start - arrival.delay
+      if from < 0 or from > sound.size - strip_size { continue }
       source = sound[from..from + strip_size]
-      if tap.is_negative {
-        for k in 0..strip_size { strip[k] -= source[k] }
-      } else {
-        for k in 0..strip_size { strip[k] += source[k] }
+      for v in 0..strip_vectors {
+        for k in 0..vector_size { strip[v][k] += arrival.gain * source[vector_size * v + k] }
       }
     }
 
-    for k in 0..strip_size { sum[start + k] += run.gain * strip[k] }
+    for v in 0..strip_vectors {
+      for k in 0..vector_size { sum[start + vector_size * v + k] = strip[v][k] }
+    }
   }
 }
 
-// This adds in the same order, and takes the sound to be silent beyond its ends.
-simd fn add_run_at_edge(run: Run, sound: [F32], time: Int, edit sum: [F32; block_size]) {
-  var block = [F32(0); block_size]
-  for tap in run.taps {
-    from = time - tap.delay
-    source = sound[from.clamp(0, sound.size)..(from + block_size).clamp(0, sound.size)]
-    skipped = (-from).clamp(0, block_size)
-    edit target = block[skipped..skipped + source.size]
-    if tap.is_negative {
-      for k in 0..source.size { target[k] -= source[k] }
-    } else {
-      for k in 0..source.size { target[k] += source[k] }
+// Most of a long sound's time goes here, where the processor waits for its unaligned loads.
+simd fn add_run(run: Run, sound: [F32], at: Int, edit sum: Block) {
+  [first, ..] = run.taps else return
+  last = run.taps[run.taps.size - 1]
+  if at + block_size <= first.delay or at - last.delay >= sound.size { return }
+  for start in 0..block_size by strip_size {
+    var strip = [[F32(0); vector_size]; strip_vectors]
+    for tap in run.taps {
+      from = at + start - tap.delay
+      if from < 0 or from > sound.size - strip_size { continue }
+      source = sound[from..from + strip_size]
+      if tap.is_negative {
+        for v in 0..strip_vectors {
+          for k in 0..vector_size { strip[v][k] -= source[vector_size * v + k] }
+        }
+      } else {
+        for v in 0..strip_vectors {
+          for k in 0..vector_size { strip[v][k] += source[vector_size * v + k] }
+        }
+      }
+    }
+
+    for v in 0..strip_vectors {
+      for k in 0..vector_size { sum[start + vector_size * v + k] += run.gain * strip[v][k] }
     }
   }
-
-  for k in 0..block_size { sum[k] += run.gain * block[k] }
 }
 
-// Passes each voice's sum through its filter, and adds the voices together.
-simd fn color(sums: [[F32; block_size]], edit bank: Bank, edit out: [F32]) {
-  require sums.size == lane_count, out.size <= block_size
+// What a tap adds to its voice's sum, if the sound is a click.
+type Pulse { time: Int, voice: Voice, height: F32 }
 
-  var rows = [silent_row; strip_size]
-  for start in 0..out.size by strip_size {
-    count = min(strip_size, out.size - start)
-    for i in 0..count {
-      for lane in 0..lane_count { rows[i][lane] = F64(sums[lane][start + i]) }
-    }
+// Returns what a player makes of a click, which is the response that the taps stand for.
+pub fn click_response(taps: Taps) -> List<F32> {
+  tested claim result.size > taps.first_at
+  tested claim every i in 0..taps.first_at { result[i] == 0.0 }
 
-    bank.run(edit rows[..count])
-    for i in 0..count {
-      var total = 0.0
-      for lane in 0..lane_count { total += rows[i][lane] }
-      out[start + i] = F32(total)
+  size = output_size(taps, 1)
+  var response = List.filled(taps.first_at + (size - taps.first_at).round_up(tile_size), F32(0))
+  var engine = Engine.new(taps, mixer.at_rest)
+  engine.play_click(edit response[taps.first_at..])
+  response.truncate(size)
+  response
+}
+
+// A click is silent but for one sample, so each tap adds to just one sample of a sum.
+fn Engine.play_click(edit self, edit out: [F32]) {
+  pulses = @pulses()
+  var before = [F32(0); tile_size]
+  @play_pulses(pulses, -tile_size, edit before)
+  for start in 0..out.size by block_size {
+    @play_pulses(pulses, start, edit out[start..min(start + block_size, out.size)])
+  }
+}
+
+// They're in order of time, and then in the order that `play` adds them.
+fn Engine.pulses(self) -> List<Pulse> {
+  var pulses = List<Pulse>()
+  for voice, arrivals in @arrivals {
+    for one in arrivals {
+      pulses.push(Pulse { time: one.delay, voice, height: one.gain })
     }
   }
+
+  for run in @runs {
+    var count = F32(0)
+    for i, tap in run.taps {
+      count += if tap.is_negative { -1.0 } else { 1.0 }
+      if run.taps.get(i + 1)?.delay == tap.delay { continue }
+      pulses.push(Pulse { time: tap.delay - run.lead, voice: run.voice, height: run.gain * count })
+      count = 0.0
+    }
+  }
+
+  pulses.sort_by_int(pulse => pulse.time)
+  pulses
+}
+
+// The sums are silent before and after.
+fn Engine.play_pulses(edit self, pulses: [Pulse], time: Int, edit out: [F32]) {
+  first = pulses.partition_point(pulse => pulse.time < time)
+  due = pulses[first..pulses.partition_point(pulse => pulse.time < time + out.size)]
+  for pulse in due { @sums[pulse.voice][pulse.time - time] += pulse.height }
+  @mixer.mix(edit @memory, @sums, edit out)
+  for pulse in due { @sums[pulse.voice][pulse.time - time] = 0.0 }
 }

@@ -1,4 +1,5 @@
 import random
+import ./biquads { silent_row }
 import ./taps { Arrival, Gain, Group }
 
 fn gain(value: F64) -> Gain { Gain.nearest(value) else panic("it's in range") }
@@ -40,20 +41,74 @@ fn plain_filter(taps: Taps, sound: [F32]) -> List<F64> {
   rows.map(row => row.sum())
 }
 
-test "it matches a plain filter, in pieces of any size" {
+// Each piece gets a new player, and the least of the sound that will do.
+fn played(taps: Taps, sound: [F32], piece_size: Size) -> List<F32> {
+  size = output_size(taps, sound.size)
+  var out = List.filled(size.round_up(piece_size), F32(9)), memory = mixer.at_rest
+  for position in 0..size by piece_size {
+    var player = Player.new(taps, position, memory)
+    (from, to) = player.needs(piece_size)
+    start = from.clamp(-strip_size, sound.size + strip_size)
+    samples = bands.excerpt(sound, start, to.clamp(start, sound.size + strip_size) - start)
+    player.fill(Excerpt { start, samples }, edit out[position..position + piece_size])
+    memory = player.memory()
+  }
+
+  out.truncate(size)
+  out
+}
+
+test "it matches a plain filter, in pieces of any number of tiles" {
   sound_size = each(0, 1, 2047, 2048, 7000)
-  piece_size = each(700, 2048, 20_000)
+  piece_size = each(696, 2048, 20_000)
   var rng = random.new(sound_size + piece_size)
   taps = random_taps(edit rng)
   sound = List.filled_by(sound_size, _ => F32(rng.normal()))
   expected = plain_filter(taps, sound)
-
-  var out = List.filled(expected.size, F32(9)), player = Player.new(taps)
-  for start in 0..out.size by piece_size {
-    player.fill(sound, edit out[start..min(start + piece_size, out.size)])
+  for n, sample in played(taps, sound, piece_size) {
+    expect (F64(sample) - expected[n]).abs() < 1e-5
   }
+}
 
-  for n, sample in out { expect (F64(sample) - expected[n]).abs() < 1e-5 }
+// A sample at a time, through a Bank, and rounding wherever the player has to.
+fn rounded_filter(taps: Taps, sound: [F32]) -> List<F32> {
+  var rows = List.filled_by(output_size(taps, sound.size), n => {
+    var sums = [F32(0); lane_count]
+    for one in taps.arrivals {
+      sums[one.voice] += one.gain.value() * (sound.get(n - taps.first_at - one.delay) else 0.0)
+    }
+
+    for group in taps.tail {
+      var sum = F32(0)
+      for tap in group.taps {
+        sample = sound.get(n - taps.first_at - tap.delay) else 0.0
+        sum += if tap.is_negative { -sample } else { sample }
+      }
+
+      sums[3 + group.band] += group.gain.value() * sum
+    }
+
+    var row = silent_row
+    for voice, sum in sums { row[voice] = F64(sum) }
+    row
+  })
+
+  var bank = voices.bank(taps.rate, taps.ceiling)
+  bank.run(edit rows)
+  rows.map(row => F32(row.sum()))
+}
+
+test "it gives the very samples that a Bank does" (seed: u32, ceiling: bands.Ceiling?) {
+  var rng = random.new(seed)
+  var taps = Taps { ..random_taps(edit rng), first_at: rng.below(20), ceiling }
+
+  // Taps of a group may share a sample, even within a voice's lead.
+  crowd = List.filled_by(9, i => Tap { delay: i / 3, is_negative: rng.chance(0.3) })
+  taps.tail.push(Group { band: rng.below(5), gain: gain(rng.normal()), taps: crowd })
+
+  sound = List.filled_by(rng.below(600), _ => F32(rng.normal()))
+  expect played(taps, sound, tile_size * (20 + rng.below(300))) == rounded_filter(taps, sound)
+  expect click_response(taps) == rounded_filter(taps, [1.0])
 }
 
 test "sharp taps give their gains back at their own samples" {

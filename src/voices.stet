@@ -11,7 +11,8 @@ pub type Voice = Int where 0 <= it < lane_count
 // This voice leaves a sound as it is, like a direct path or a hard reflection.
 pub const sharp: Voice = 0
 
-// Sound that bends over a wall loses its highs. Voices 1 and 2 roll off above these frequencies.
+// Sound that bends over a wall loses its highs. These voices roll off above these frequencies.
+pub const muffled: [Voice; 2] = [1, 2]
 const muffled_hertz = [1000, 250]
 
 const first_band_voice = 3
@@ -25,17 +26,19 @@ pub fn name(voice: Voice) -> Text {
 }
 
 // These are steeper than the meter's filters, so that a loud band's taps don't swamp a quiet one.
-const sections = 3
+pub const sections = 3
 
 // A ceiling is for a response that has next to nothing above some frequency, as a wave simulation
 // gives. It cuts off every voice there but the sharp one and the top band's.
-pub fn bank(rate: Rate, ceiling: Ceiling?) -> Bank {
+pub fn chains(rate: Rate, ceiling: Ceiling?) -> List<List<Biquad>> {
   cut = if ceiling is some(hertz) { butterworth(:low, hertz, rate, sections) } else { [] }
-  var chains: List<List<Biquad>> = [[]]
-  for hertz in muffled_hertz { chains.push([one_pole(hertz, rate)] + cut) }
-  chains.append(bands.filters(rate, sections, ceiling))
-  Bank.new(chains)
+  var by_voice: List<List<Biquad>> = [[]]
+  for hertz in muffled_hertz { by_voice.push([one_pole(hertz, rate)] + cut) }
+  by_voice.append(bands.filters(rate, sections, ceiling))
+  by_voice
 }
+
+pub fn bank(rate: Rate, ceiling: Ceiling?) -> Bank { Bank.new(chains(rate, ceiling)) }
 
 expect [0, 2, 3, 7].map(voice => name(voice))
   == ["sharp", "muffled at 250 Hz", "below 160 Hz", "above 3550 Hz"]
