@@ -8,6 +8,7 @@ import ./batch { Done }
 import ./outcome { Outcome, Trouble, about, from_io }
 import ./packing { Reduced }
 import ./player { Player }
+import ./sources
 import ./storage
 import ./verdict { Decibels }
 import ./wav { SampleCount, Sound }
@@ -25,7 +26,7 @@ pub Options is cli.Cli { out as "-o --out FOLDER", gain as "--gain DB" }
 type Traffic { sound: Sound, energy: F64, gain: F32 }
 
 pub fn run(sound_file: cli.File, designs: [cli.File], options: Options) -> Outcome fails Trouble {
-  sound = storage.read_sound(sound_file)
+  sound = sources.open(sound_file).whole()
   energy = energy_of(sound.samples)
   if energy == 0.0 { fail about(sound_file.text(), "it's silent") }
   gain = F32(F64(10).pow(F64(options.gain.units) / 2000.0))

@@ -2,7 +2,7 @@
 
 import server/scenarios { CommandResult, read_file_bytes, run_command, write_file }
 import ./packing
-import ./samples { fading_noise }
+import ./samples { decode, fading_noise }
 import ./wav
 
 fn wav_file(samples: [F32], rate: wav.Rate = 8000) -> List<u8> {
@@ -125,7 +125,7 @@ test "show lists each tap of the tail, and exits with 1 if they're unfit" with s
 }
 
 fn heard(path: Str) -> List<F32> {
-  wav.decode(read_file_bytes(path) else panic("it was saved")).samples
+  decode(read_file_bytes(path) else panic("it was saved")).samples
 }
 
 fn with_designs(scene: fn()) {

@@ -6,6 +6,7 @@ import ./batch { Done }
 import ./outcome { Outcome, Trouble, about, from_io }
 import ./packing
 import ./reduce { Budget, EarlySpan, OnsetRange, Settings }
+import ./sources
 import ./storage
 import ./verdict { Tolerance }
 
@@ -35,7 +36,7 @@ pub fn run(responses: [cli.File], options: Options) -> Outcome fails Trouble {
 fn name_for(response: cli.File) -> Text { storage.output_name(response.text(), "taps") }
 
 fn reduce_file(file: cli.File, folder: Path, settings: Settings) -> Done fails Trouble {
-  response = storage.read_sound(file)
+  response = sources.open(file).whole()
   reduced = reduce.reduce(response, settings) catch problem {
     fail about(file.text(), problem.message)
   }

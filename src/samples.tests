@@ -3,7 +3,7 @@
 import random
 import ./bands { PerBand, band_count }
 import ./biquads { Bank, silent_row }
-import ./wav { Rate }
+import ./wav { Rate, Sound }
 
 // Returns a second of noise, in which each band starts at its own height and fades by 60 dB in its
 // own number of seconds.
@@ -20,4 +20,12 @@ pub fn fading_noise(seed: Int, rate: Rate, heights: PerBand, seconds: PerBand) -
 
   bank.run(edit rows)
   rows.map(row => F32(row.sum()))
+}
+
+// Reads a WAV file that's in memory.
+pub fn decode(file: [u8]) -> Sound {
+  layout = wav.layout_of(file)
+  var samples = List.filled(layout.count, F32(0))
+  layout.convert(file[layout.start..][..layout.count * layout.sample_size()], edit samples)
+  Sound { rate: layout.rate, samples }
 }

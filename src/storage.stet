@@ -1,15 +1,9 @@
-// Reads the commands' inputs, and names their outputs.
+// Reads files of taps, and names the commands' outputs.
 
 import cli
 import io
 import ./outcome { Trouble, about, from_io }
 import ./packing { Reduced }
-import ./wav { Sound }
-
-pub fn read_sound(file: cli.File) -> Sound fails Trouble {
-  bytes = io.read(file.path()) catch e { fail from_io(e) }
-  wav.decode(bytes) catch problem { fail about(file.text(), problem.message) }
-}
 
 pub fn read_taps(file: cli.File) -> Reduced fails Trouble {
   bytes = io.read(file.path()) catch e { fail from_io(e) }

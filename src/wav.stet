@@ -33,24 +33,63 @@ table Encoding | tag: Int | bits: Int {
 // With this tag, the real one is further on in the format chunk.
 const extensible_tag = 0xfffe
 
-pub fn decode(file: [u8]) -> Sound fails Problem {
-  if file.size < 12 or file[..4] != "RIFF".bytes or file[8..12] != "WAVE".bytes { fail :not_wav }
-  (rate, encoding) = read_format(find_chunk(file[12..], "fmt "))
-  samples = read_samples(find_chunk(file[12..], "data"), encoding)
-  if not samples.all(sample => sample.is_finite()) { fail :not_finite }
-  Sound { rate, samples }
+// How a file stores its samples, where the first one is, and how many there are.
+pub type Layout {
+  pub readonly rate: Rate,
+  encoding: Encoding,
+  pub readonly start: Size,
+  pub readonly count: Size,
 }
 
-fn find_chunk(chunks: [u8], name: [u8]) -> [u8] fails Problem {
-  var rest = chunks
+pub fn Layout.sample_size(self) -> Size { @encoding.bits / 8 }
+
+// Chunks are looked for in this many bytes at a time.
+const page_size = 4096
+
+// Reads the headers of a file that has `file_size` bytes. `read(at, size)` returns some of them.
+pub fn locate<E>(file_size: Size, read: fn(Size, Size) -> List<u8> fails E) -> Layout {
+  var page = Page { start: 0, bytes: read(0, min(file_size, page_size)) }
+  if page.bytes.size < 12 or page.bytes[..4] != "RIFF".bytes or page.bytes[8..12] != "WAVE".bytes {
+    fail Problem.not_wav
+  }
+
+  (format_at, format_size) = find_chunk("fmt ", file_size, edit page, read)
+  (rate, encoding) = read_format(read(format_at, min(format_size, page_size)))
+  (start, size) = find_chunk("data", file_size, edit page, read)
+  width = encoding.bits / 8
+  if size % width != 0 { fail Problem.truncated }
+  Layout { rate, encoding, start, count: size / width }
+}
+
+pub fn layout_of(file: [u8]) -> Layout fails Problem {
+  locate(file.size, (at, size) => copy (file.slice(at, at + size) else fail Problem.truncated))
+}
+
+type Page { start: Size, bytes: List<u8> }
+
+// Returns where a chunk's contents start, and their size.
+fn find_chunk<E>(
+  name: [u8],
+  file_size: Size,
+  edit page: Page,
+  read: fn(Size, Size) -> List<u8> fails E,
+) -> (Size, Size) {
+  var at: Size = 12
   loop {
-    if rest.size < 8 { fail :truncated }
-    size = Int(rest.load_le32(4))
-    if size > rest.size - 8 { fail :truncated }
-    if rest[..4] == name { return rest[8..8 + size] }
+    if at > file_size - 8 { fail Problem.truncated }
+    if at < page.start or at + 8 > page.start + page.bytes.size {
+      page = Page { start: at, bytes: read(at, min(file_size - at, page_size)) }
+    }
+
+    head = page.bytes.slice(at - page.start, at - page.start + 8) else fail Problem.truncated
+    size = Int(head.load_le32(4))
+    if size > file_size - at - 8 { fail Problem.truncated }
+    if head[..4] == name { return (at + 8, size) }
 
     // A chunk of odd size is followed by a byte of padding.
-    rest = rest.slice(8 + size + size % 2, rest.size) else fail :truncated
+    next = at + 8 + size + size % 2
+    if next > file_size { fail Problem.truncated }
+    at = next
   }
 }
 
@@ -68,16 +107,29 @@ fn read_format(chunk: [u8]) -> (Rate, Encoding) fails Problem {
   (rate, encoding)
 }
 
-fn read_samples(bytes: [u8], encoding: Encoding) -> List<F32> fails Problem {
-  if bytes.size % (encoding.bits / 8) != 0 { fail :truncated }
-  match encoding {
-    :int16 => List.filled_by(bytes.size / 2, i => from_fixed(u32(bytes.load_le16(2 * i)) << 16))
-    :int24 => List.filled_by(bytes.size / 3, i => {
-      from_fixed((u32(bytes[3 * i]) << 8) | (u32(bytes.load_le16(3 * i + 1)) << 16))
-    })
-    :int32 => List.filled_by(bytes.size / 4, i => from_fixed(bytes.load_le32(4 * i)))
-    :float32 => List.filled_by(bytes.size / 4, i => F32.from_bits(bytes.load_le32(4 * i)))
-    :float64 => List.filled_by(bytes.size / 8, i => F32(F64.from_bits(bytes.load_le64(8 * i))))
+// Converts the bytes of `out.size` samples.
+pub simd fn Layout.convert(self, bytes: [u8], edit out: [F32]) fails Problem {
+  if bytes.size != out.size * (@encoding.bits / 8) { fail :truncated }
+  match @encoding {
+    :int16 => for i in 0..out.size { out[i] = from_fixed(u32(bytes.load_le16(2 * i)) << 16) }
+    :int24 => for i in 0..out.size {
+      out[i] = from_fixed((u32(bytes[3 * i]) << 8) | (u32(bytes.load_le16(3 * i + 1)) << 16))
+    }
+    :int32 => for i in 0..out.size { out[i] = from_fixed(bytes.load_le32(4 * i)) }
+    :float32 => {
+      var largest: u32 = 0
+      for i in 0..out.size {
+        bits = bytes.load_le32(4 * i)
+        out[i] = F32.from_bits(bits)
+        largest = max(largest, bits & 0x7fff_ffff)
+      }
+
+      if not F32.from_bits(largest).is_finite() { fail :not_finite }
+    }
+    :float64 => {
+      for i in 0..out.size { out[i] = F32(F64.from_bits(bytes.load_le64(8 * i))) }
+      if not out.all(sample => sample.is_finite()) { fail :not_finite }
+    }
   }
 }
 

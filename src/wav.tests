@@ -1,3 +1,5 @@
+import ./samples { decode }
+
 fn chunk(name: Str, contents: [u8]) -> List<u8> {
   padding = List.filled(contents.size % 2, u8(0))
   concat([name, u32(contents.size).le_bytes(), contents, padding])
@@ -54,4 +56,19 @@ test "what can't be used is refused" {
 test "a file that's cut short anywhere is refused" {
   whole = file(format(1, 16), [1, 2, 3, 4])
   for size in 12..whole.size { expect decode(whole[..size]) fails :truncated }
+}
+
+test "chunks are found in any order, wherever a page ends" {
+  note = chunk("note", List.filled(each(4060..4090), u8(7)))
+  sound = chunk("data", [0, 0x40])
+  chunks = each(concat([note, sound]), concat([sound, note]))
+  whole = chunk("RIFF", concat(["WAVE", chunks, chunk("fmt ", format(1, 16))]))
+  expect decode(whole) == Sound { rate: 8000, samples: [0.5] }
+}
+
+test "a float is refused only if it isn't finite" {
+  var numbers = List.filled(100, -F32.max_value())
+  expect decode(file(format(3, 32), sample_bytes(numbers))).samples == numbers
+  numbers[each(0, 50, 99)] = each(F32.infinity(), -F32.infinity(), F32.nan())
+  expect decode(file(format(3, 32), sample_bytes(numbers))) fails :not_finite
 }
