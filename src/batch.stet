@@ -8,7 +8,7 @@ import ./outcome { Outcome, Trouble }
 // What to print for a file.
 pub data Done { line: Text, is_fit: Bool }
 
-type Report = done(Done) | failed(Trouble)
+pub type Report = done(Done) | failed(Trouble)
 
 // This many files are shared among the cores before their lines are printed.
 const files_at_once = 32
@@ -17,15 +17,19 @@ const files_at_once = 32
 pub fn run(files: [cli.File], work: concurrent fn(cli.File) -> Done fails Trouble) -> Outcome {
   var worst = Outcome.fine
   for some_files in files.chunks(files_at_once) {
-    reports = cores.map(some_files, file => Report.done(work(file)) catch e { Report.failed(e) })
-    for report in reports { worst = worst.or_worse(print(report)) }
+    reports = cores.map(some_files, file => report(() => work(file)))
+    for one in reports { worst = worst.or_worse(print(one)) }
   }
 
   worst
 }
 
-fn print(report: Report) -> Outcome {
-  match report {
+pub fn report(work: fn() -> Done fails Trouble) -> Report {
+  Report.done(work()) catch e { Report.failed(e) }
+}
+
+pub fn print(one: Report) -> Outcome {
+  match one {
     :done(done) => {
       Console.print(printf.replace_control_chars(done.line))
       if done.is_fit { :fine } else { :unfit }

@@ -5,15 +5,10 @@ import io
 import ./outcome { Trouble, about, from_io }
 import ./wav { Layout, Sound }
 
-pub type Source {
-  pub readonly name: Text,
-  pub readonly layout: Layout,
-  file: io.File,
-  contents: Contents,
-}
+pub type Source { pub readonly name: Text, pub readonly layout: Layout, contents: Contents }
 
 // A pipe can only be read once, so its bytes are kept.
-type Contents = on_disk(io.Stat) | kept(List<u8>)
+type Contents = on_disk(io.File, io.Stat) | kept(List<u8>)
 
 pub fn open(from: cli.File) -> Source fails Trouble {
   {
@@ -24,17 +19,20 @@ pub fn open(from: cli.File) -> Source fails Trouble {
         file.read_exact(at, size) else fail file.error(:changed)
       })
 
-      return Source { name: from.text(), layout, file, contents: :on_disk(stat) }
+      return Source { name: from.text(), layout, contents: :on_disk(file, stat) }
     }
 
-    bytes = file.read_all()
-    Source { name: from.text(), layout: wav.layout_of(bytes), file, contents: :kept(bytes) }
+    of_bytes(from.text(), file.read_all())
   } catch e {
     fail match e {
       io.Error(error) => from_io(error)
       wav.Problem(problem) => about(from.text(), problem.message)
     }
   }
+}
+
+pub fn of_bytes(name: Str, take bytes: List<u8>) -> Source fails wav.Problem {
+  Source { name, layout: wav.layout_of(bytes), contents: :kept(bytes) }
 }
 
 // The bytes of this many samples stay in the cache between being read and being converted.
@@ -59,16 +57,16 @@ pub fn Source.read(self, start: Int, edit out: [F32]) fails Trouble {
 
 fn Source.read_bytes(self, at: Size, edit bytes: [u8]) {
   match @contents {
-    :on_disk(_) => if @file.read_at(at, edit bytes) < bytes.size { fail @file.error(:changed) }
+    :on_disk(file, _) => if file.read_at(at, edit bytes) < bytes.size { fail file.error(:changed) }
     :kept(whole) => bytes.copy_from(whole[at..at + bytes.size])
   }
 }
 
 // Call this after the last read, since pieces of two versions of a file aren't a sound.
 pub fn Source.check_unchanged(self) fails Trouble {
-  :on_disk(opened) = @contents else return
-  now = @file.stat() catch e { fail from_io(e) }
-  if now != opened { fail from_io(@file.error(:changed)) }
+  :on_disk(file, opened) = @contents else return
+  now = file.stat() catch e { fail from_io(e) }
+  if now != opened { fail from_io(file.error(:changed)) }
 }
 
 pub fn Source.whole(self) -> Sound fails Trouble {

@@ -158,7 +158,7 @@ pub fn header(rate: Rate, count: SampleCount) -> List<u8> {
 }
 
 // Returns samples as they're stored after a `header`.
-pub fn sample_bytes(samples: [F32]) -> List<u8> {
+pub simd fn sample_bytes(samples: [F32]) -> List<u8> {
   var out = List.filled(4 * samples.size, u8(0))
   for i, sample in samples { out.store_le32(4 * i, sample.bits()) }
   out
