@@ -4,6 +4,7 @@ import cli
 import cores
 import file_changes { PendingFile, SaveOptions }
 import io
+import tasks
 import ./bands
 import ./batch { Done }
 import ./levels { Levels }
@@ -135,9 +136,10 @@ fn save_filtered(
   opened = io.Folder.open_to_edit(folder)
   file_changes.with_uncommitted_file_in(opened, name, SaveOptions { mode: 0o666 }, pending => {
     write(pending, path, 0, header)
-    levels = job.play(core_count, (position, bytes) => {
+    levels = syncing_meanwhile(pending, () => job.play(core_count, (position, bytes) => {
       write(pending, path, header.size + 4 * position, bytes)
-    })
+      _ = tasks.yield_now()
+    }))
 
     if not levels.energy.is_finite() { fail Problem.too_loud }
     traffic.sound.check_unchanged()
@@ -149,5 +151,22 @@ fn save_filtered(
 fn write(pending: PendingFile, path: Path, at: Size, bytes: [u8]) fails Trouble {
   if Disk.write_at(pending.file, at, bytes) is :failed(reason) {
     fail from_io(io.error(path, reason))
+  }
+}
+
+type Played = finished(Levels) | failed(Trouble)
+
+// Keeps the disk busy while `play` runs, so that the commit has little left to wait for. If one of
+// these syncs fails, so does the commit.
+fn syncing_meanwhile(pending: PendingFile, play: fn() -> Levels fails Trouble) -> Levels
+    fails Trouble {
+  (played, _) = tasks.race(
+    () => Played.finished(play()) catch e { Played.failed(e) },
+    () => while tasks.sleep(10ms) is :woke { _ = Disk.sync_yielding(pending.file, false) },
+  )
+
+  match played {
+    :finished(levels) => levels
+    :failed(trouble) => fail trouble
   }
 }

@@ -205,3 +205,10 @@ test "filter doesn't replace a response that has its output's name" with scenari
     expect read_file_bytes("open.wav") == before
   })
 }
+
+test "a filtered sound is saved whole or not at all" with scenarios {
+  with_designs(() => {
+    _ = run_command("filter cars.wav open.taps --out heard --gain 6")
+    scenarios.check_all_or_nothing("filter cars.wav open.taps --out heard")
+  })
+}
