@@ -2,11 +2,10 @@
 
 import cli
 import cores
-import file_changes { PendingFile, SaveOptions }
 import io
-import tasks
 import ./bands
 import ./batch { Done }
+import ./drafts { Draft }
 import ./levels { Levels }
 import ./outcome { Outcome, Trouble, about, from_io }
 import ./packing { Reduced }
@@ -47,10 +46,18 @@ pub fn run(sound_file: cli.File, designs: [cli.File], options: Options) -> Outco
     designs.size - designs.size % core_count
   }
 
-  var worst = batch.run(designs[..apart], file => filter_file(traffic, file, folder, 1))
+  var worst = batch.run(designs[..apart], file => {
+    filter_file(traffic, file, folder, (job, draft) => {
+      job.play((position, bytes) => draft.write(position, bytes))
+    })
+  })
+
   for file in designs[apart..] {
-    worst =
-      worst.or_worse(batch.print(batch.report(() => filter_file(traffic, file, folder, sharing))))
+    report = batch.report(() => filter_file(traffic, file, folder, (job, draft) => {
+      job.play_on_cores(sharing, (position, bytes) => draft.write(position, bytes))
+    }))
+
+    worst = worst.or_worse(batch.print(report))
   }
 
   worst
@@ -66,21 +73,26 @@ const piece_size = 1 << 14
 // This reads every sample, so a sound that can't be used is refused before anything is saved.
 fn energy_of(sound: Source) -> F64 fails Trouble {
   count = sound.layout.count
-  cores
-    .map(List.filled_by(count.ceil_div(part_size), i => i * part_size), first => {
-      var piece = List.filled(piece_size, F32(0)), energy = 0.0
-      for start in first..min(first + part_size, count) by piece_size {
-        sound.read(start, edit piece)
-        energy += Levels.of(piece).energy
-      }
+  firsts = List.filled_by(count.ceil_div(part_size), i => i * part_size)
+  energies = cores.map(firsts, first => {
+    var piece = List.filled(piece_size, F32(0)), energy = 0.0
+    for start in first..min(first + part_size, count) by piece_size {
+      sound.read(start, edit piece)
+      energy += Levels.of(piece).energy
+    }
 
-      energy
-    })
-    .sum()
+    energy
+  })
+
+  energies.sum()
 }
 
-fn filter_file(traffic: Traffic, file: cli.File, folder: Path, core_count: Size) -> Done
-    fails Trouble {
+fn filter_file(
+  traffic: Traffic,
+  file: cli.File,
+  folder: Path,
+  play: fn(Job, Draft) -> Levels fails Trouble,
+) -> Done fails Trouble {
   reduced = storage.read_taps(file)
   name = name_for(file)
   if not reduced.verdict.is_fit() {
@@ -96,20 +108,8 @@ fn filter_file(traffic: Traffic, file: cli.File, folder: Path, core_count: Size)
     )
   }
 
-  levels = save_filtered(traffic, reduced, folder, name, core_count) catch e {
-    fail match e {
-      io.Error(error) => from_io(error)
-      Problem(problem) => about(file.text(), problem.message)
-      Trouble(trouble) => trouble
-    }
-  }
-
+  levels = save_filtered(traffic, file, reduced, folder, play)
   Done { line: "{name}: {describe(levels, traffic)}", is_fit: true }
-}
-
-table Problem | message: Str {
-  too_long    | "the filtered sound would be too long for a WAV file"
-  too_loud    | "the filtered sound would be too loud for 32-bit floats"
 }
 
 fn describe(levels: Levels, traffic: Traffic) -> Text {
@@ -121,52 +121,24 @@ fn describe(levels: Levels, traffic: Traffic) -> Text {
 
 fn save_filtered(
   traffic: Traffic,
+  file: cli.File,
   reduced: Reduced,
   folder: Path,
-  name: Str,
-  core_count: Size,
-) -> Levels {
+  play: fn(Job, Draft) -> Levels fails Trouble,
+) -> Levels fails Trouble {
   // Nobody gets to hear a response that's unfit, or one at the wrong speed.
   proved require reduced.verdict.is_fit(), reduced.taps.rate == traffic.sound.layout.rate
 
   job = Job { sound: traffic.sound, taps: reduced.taps, gain: traffic.gain }
-  size = SampleCount.of(job.size()) else fail Problem.too_long
-  header = wav.header(reduced.taps.rate, size)
-  path: Path = "{folder}/{name}"
-  opened = io.Folder.open_to_edit(folder)
-  file_changes.with_uncommitted_file_in(opened, name, SaveOptions { mode: 0o666 }, pending => {
-    write(pending, path, 0, header)
-    levels = syncing_meanwhile(pending, () => job.play(core_count, (position, bytes) => {
-      write(pending, path, header.size + 4 * position, bytes)
-      _ = tasks.yield_now()
-    }))
+  size = SampleCount.of(job.size())
+    else fail about(file.text(), "the filtered sound would be too long for a WAV file")
+  drafts.save(folder, name_for(file), wav.header(reduced.taps.rate, size), draft => {
+    levels = play(job, draft)
+    if not levels.energy.is_finite() {
+      fail about(file.text(), "the filtered sound would be too loud for 32-bit floats")
+    }
 
-    if not levels.energy.is_finite() { fail Problem.too_loud }
     traffic.sound.check_unchanged()
-    pending.commit()
     levels
   })
-}
-
-fn write(pending: PendingFile, path: Path, at: Size, bytes: [u8]) fails Trouble {
-  if Disk.write_at(pending.file, at, bytes) is :failed(reason) {
-    fail from_io(io.error(path, reason))
-  }
-}
-
-type Played = finished(Levels) | failed(Trouble)
-
-// Keeps the disk busy while `play` runs, so that the commit has little left to wait for. If one of
-// these syncs fails, so does the commit.
-fn syncing_meanwhile(pending: PendingFile, play: fn() -> Levels fails Trouble) -> Levels
-    fails Trouble {
-  (played, _) = tasks.race(
-    () => Played.finished(play()) catch e { Played.failed(e) },
-    () => while tasks.sleep(10ms) is :woke { _ = Disk.sync_yielding(pending.file, false) },
-  )
-
-  match played {
-    :finished(levels) => levels
-    :failed(trouble) => fail trouble
-  }
 }

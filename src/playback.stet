@@ -10,6 +10,7 @@ import ./levels { Levels }
 import ./mixer { Memory }
 import ./outcome { Trouble }
 import ./player { Excerpt, Player, strip_size }
+import ./shares { Shares, Work }
 import ./sources { Source }
 import ./taps { Taps }
 import ./wav
@@ -22,61 +23,100 @@ pub data Job {
   piece_size: Size = 1 << 15,  // The samples that are filtered between writes.
 }
 
-// The memory that a piece was played from, and how it came out.
-type Piece { memory: Memory, levels: Levels }
+// A join costs some five pieces, so it doesn't pay to split fewer than this many.
+const least_split = 12
 
-// Pieces `first` up to `end`, how they were last played, and the memory after the last of them.
-type Part { first: Size, end: Size, played: List<Piece> = [], memory_after: Memory = mixer.at_rest }
+// A run of pieces as they were last played. It has the memory before each of the first few, and
+// after the last.
+type Part { first: Size, levels: List<Levels>, memories: List<Memory>, memory_after: Memory }
 
-// Calls `write` with the position and the bytes of each piece, which may replace an earlier try.
-pub fn Job.play(self, part_count: Size, write: concurrent fn(Size, [u8]) fails Trouble) -> Levels
-    fails Trouble {
+// If two playings don't agree within this many pieces, the whole part is played again.
+const memories_kept = 32
+
+// Calls `write` with the position and the bytes of each piece.
+pub fn Job.play(self, write: fn(Size, [u8]) fails Trouble) -> Levels fails Trouble {
   count = @size().ceil_div(@piece_size)
-  step = count.ceil_div(part_count)
-  var parts = List.filled_by(count.ceil_div(step), i => {
-    Part { first: i * step, end: min(i * step + step, count) }
-  })
+  total([@play_part(0, mixer.at_rest, write, part => part.levels.size == count)])
+}
+
+// Like `play`, but pieces come in any order, and one may replace an earlier try.
+pub fn Job.play_on_cores(
+  self,
+  core_count: Size,
+  write: concurrent fn(Size, [u8]) fails Trouble,
+) -> Levels fails Trouble {
+  var parts = with Work = Shares.new(@size().ceil_div(@piece_size), core_count, least_split) {
+    cores.map(List.filled_by(core_count, i => i), worker => @play_share(worker, write)).flatten()
+  }
+
+  parts.sort_by(part => part.first)
 
   // Each round makes at least one more part right.
-  for right in 0..parts.size {
-    var stale = List<(Size, Memory)>()
-    for i in right..parts.size {
-      memory = if i == 0 { mixer.at_rest } else { parts[i - 1].memory_after }
-      if parts[i].played.first()?.memory != memory { stale.push((i, memory)) }
-    }
-
-    again = cores.map(stale, ((i, memory)) => @play_part(parts[i], memory, write))
-    for n, (pieces, memory_after) in again {
-      edit part = parts[stale[n].0]
-      part.played = pieces + part.played[min(pieces.size, part.played.size)..]
-      part.memory_after = memory_after
-    }
+  for right in 1..parts.size {
+    stale = List
+      .filled_by(parts.size - right, i => right + i)
+      .filter(i => parts[i].memories[0] != parts[i - 1].memory_after)
+    again = cores.map(stale, i => @play_again(parts[i], parts[i - 1].memory_after, write))
+    for n, part in take again { parts[stale[n]] = part }
   }
 
-  var levels = Levels {}
+  total(parts)
+}
+
+fn total(parts: [Part]) -> Levels {
+  var sum = Levels {}
   for part in parts {
-    for piece in part.played { levels.add(piece.levels) }
+    for piece in part.levels { sum.add(piece) }
   }
 
-  levels
+  sum
 }
 
 pub fn Job.size(self) -> Size { player.output_size(@taps, @sound.layout.count) }
 
-// Returns the pieces that it had to play, and the memory at the end of the part.
+fn Job.play_share(self, worker: Size, write: fn(Size, [u8]) fails Trouble) -> List<Part>
+    fails Trouble {
+  var parts = List<Part>(), next = Work.next_piece(worker)
+  while next is some(first) {
+    parts.push(@play_part(first, mixer.at_rest, write, part => {
+      next = Work.next_piece(worker)
+      next != part.first + part.levels.size
+    }))
+  }
+
+  parts
+}
+
+fn Job.play_again(self, before: Part, memory: Memory, write: fn(Size, [u8]) fails Trouble) -> Part
+    fails Trouble {
+  var again = @play_part(before.first, memory, write, part => {
+    part.levels.size == before.levels.size
+      or before.memories.get(part.levels.size) == part.memory_after
+  })
+
+  count = again.levels.size
+  if count < before.levels.size {
+    again.levels.extend(before.levels[count..])
+    again.memories.extend(before.memories[count..])
+    again.memory_after = before.memory_after
+  }
+
+  again
+}
+
+// Plays pieces from `first` on, and asks after each one whether to stop.
 fn Job.play_part(
   self,
-  part: Part,
+  first: Size,
   memory: Memory,
-  write: concurrent fn(Size, [u8]) fails Trouble,
-) -> (List<Piece>, Memory) fails Trouble {
+  write: fn(Size, [u8]) fails Trouble,
+  is_enough: fn(Part) -> Bool,
+) -> Part fails Trouble {
   size = @size()
-  var playing = Player.new(@taps, part.first * @piece_size, memory), window = Window {}
-  var pieces = List<Piece>(), buffer = List.filled(@piece_size, F32(0))
-  for i in 0..part.end - part.first {
-    before = playing.memory()
-    if part.played.get(i)?.memory == before { return (pieces, part.memory_after) }
-
+  var playing = Player.new(@taps, first * @piece_size, memory), window = Window {}
+  var buffer = List.filled(@piece_size, F32(0))
+  var part = Part { first, levels: [], memories: [], memory_after: memory }
+  loop {
     position = playing.position
     count = min(@piece_size, size - position)
     (from, to) = playing.needs(@piece_size)
@@ -85,11 +125,13 @@ fn Job.play_part(
 
     edit samples = buffer[..count]
     if @gain != 1.0 { amplify(edit samples, @gain) }
-    pieces.push(Piece { memory: before, levels: Levels.of(samples) })
     write(position, wav.sample_bytes(samples))
-  }
 
-  (pieces, playing.memory())
+    part.levels.push(Levels.of(samples))
+    if part.memories.size < memories_kept { part.memories.push(part.memory_after) }
+    part.memory_after = playing.memory()
+    if is_enough(part) { return part }
+  }
 }
 
 simd fn amplify(edit samples: [F32], gain: F32) {

@@ -29,7 +29,7 @@ fn check_parts(taps: Taps, part_count: Size) {
   samples = List.filled_by(12_001, _ => F32(rng.normal()))
   sound = sources.of_bytes("cars.wav", wav.header(8000, samples.size) + wav.sample_bytes(samples))
   job = Job { sound, taps, gain: 1.0, piece_size: 512 }
-  levels = job.play(part_count, (position, bytes) => Output.put(position, bytes))
+  levels = job.play_on_cores(part_count, (position, bytes) => Output.put(position, bytes))
 
   var alone = Player.new(taps), expected = List.filled(job.size().round_up(512), F32(0))
   padded = bands.excerpt(samples, -strip_size, samples.size + 2 * strip_size)
