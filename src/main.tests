@@ -212,3 +212,20 @@ test "a filtered sound is saved whole or not at all" with scenarios {
     scenarios.check_all_or_nothing("filter cars.wav open.taps --out heard")
   })
 }
+
+test "responses that need different tables come out in order, as each does alone" with scenarios {
+  set_time_limit(120s)
+  with_tool(() => {
+    write_file("quick.wav", wav_file([0.5, 0.25, -0.25, 0.125], 9000))
+    names = ["gone", "dense", "quick", "open"]
+    together = run_command("reduce {names.map(name => "{name}.wav").join(" ")} --out all --taps 2")
+    var lines = ""
+    for name in names[1..] {
+      lines.add(run_command("reduce {name}.wav --out alone --taps 2").stdout)
+      expect saved("alone/{name}.taps") == saved("all/{name}.taps")
+    }
+
+    expect together
+      == CommandResult { ..trouble("gone.wav: no such file or folder"), stdout: lines }
+  })
+}

@@ -6,10 +6,10 @@ import ./bands { Ceiling, PerBand }
 import ./overlaps { Overlaps }
 import ./packing { Reduced }
 import ./player
-import ./tail
+import ./tail { Fade }
 import ./taps { Taps }
 import ./verdict { Tolerance }
-import ./wav { Sound }
+import ./wav { Rate, Sound }
 
 pub type Budget = Int where 1 <= it <= 5000
 pub type EarlySpan = Duration where 1ms <= it <= 1s, "has to be from 1ms to 1s"
@@ -39,55 +39,91 @@ spec fn is_within_budget(taps: Taps, budget: Int) -> Bool {
   taps.arrivals.size + taps.tail.sum(group => group.taps.size) <= budget
 }
 
-// If no attempt is fit, it returns the nearest.
-pub fn reduce(response: Sound, settings: Settings) -> Reduced fails Problem {
-  claim if succeeds { is_within_budget(result.taps, settings.budget) }
-  claim if succeeds {
-    arrivals.find_first(response.samples, F64(settings.onset_db)) == result.taps.first_at
+// A response's reduction so far. Each attempt needs the table for its ceiling, which is slow to
+// make and large to keep, so the caller can take many responses through their attempts in step.
+pub type Reduction {
+  pub readonly rate: Rate,
+  pub readonly settings: Settings,
+  pub readonly first_at: Size,
+  pub readonly whole: PerBand,  // The response's energy.
+  fade: Fade,
+  attempts: Size = 0,
+  pub readonly best: Reduced? = none,  // The first attempt that's fit, or else the nearest.
+}
+
+// The verdict is about the very taps that come with it, by the tolerance that was asked for.
+spec fn Reduction.is_faithful(self, reduced: Reduced) -> Bool {
+  is_within_budget(reduced.taps, @settings.budget)
+    and reduced.taps.first_at == @first_at
+    and reduced.verdict == verdict.judge(
+      @whole,
+      bands.energies(player.click_response(reduced.taps), @rate),
+      @settings.tolerance,
+    )
+}
+
+pub fn Reduction.new(response: Sound, settings: Settings) -> Reduction fails Problem {
+  tested claim if succeeds {
+    result.rate == response.rate and result.settings == settings and result.best is none
   }
 
-  // The verdict is about the very taps that are returned, by the tolerance that was asked for.
-  claim if succeeds {
-    result.verdict == verdict.judge(
-      bands.energies(response.samples, response.rate),
-      bands.energies(player.click_response(result.taps), response.rate),
-      settings.tolerance,
-    )
+  tested claim if succeeds {
+    arrivals.find_first(response.samples, F64(settings.onset_db)) == result.first_at
+  }
+
+  tested claim if succeeds {
+    identical(result.whole, bands.energies(response.samples, response.rate))
   }
 
   if response.samples.size > max_response_size { fail :too_long }
   first_at = arrivals.find_first(response.samples, F64(settings.onset_db)) else fail :silent
-  whole = bands.energies(response.samples, response.rate)
-
-  var best = attempt(response, first_at, whole, settings, none)
-  for ceiling in ceilings {
-    if best.verdict.is_fit() { break }
-    other = attempt(response, first_at, whole, settings, ceiling)
-    if other.verdict.largest_deviation() < best.verdict.largest_deviation() { best = other }
-  }
-
-  best
+  rate = response.rate
+  whole = bands.energies(response.samples, rate)
+  fade = Fade.new(bands.frame_energies(response.samples[first_at..], rate))
+  Reduction { rate, settings, first_at, whole, fade }
 }
 
-fn attempt(
-  response: Sound,
-  first_at: Size,
-  whole: PerBand,
-  settings: Settings,
-  ceiling: Ceiling?,
-) -> Reduced fails Problem {
-  claim if succeeds { is_within_budget(result.taps, settings.budget) }
+// Which table an attempt needs.
+pub data Need { rate: Rate, ceiling: Ceiling? }
 
-  rate = response.rate
-  table = Overlaps.new(rate, ceiling)
-  body = response.samples[first_at..]
-  span = min(settings.early.micros() * rate / 1_000_000, body.size)
-  early = arrivals.choose(body, whole, span, settings.budget.ceil_div(taps_per_arrival), table)
+// Returns none once there are no more attempts to make.
+pub fn Reduction.need(self) -> Need? {
+  best = @best else return Need { rate: @rate, ceiling: none }
+  if best.verdict.is_fit() { return none }
+  Need { rate: @rate, ceiling: try ceilings.get(@attempts - 1) }
+}
+
+// Makes the next attempt. It has to be given the same response each time.
+pub fn Reduction.advance(edit self, response: Sound, table: Overlaps) fails Problem {
+  require @need() == Need { rate: table.rate, ceiling: table.ceiling }
+
+  tested claim @best == old @best or (@best is some(best) and @is_faithful(best))
+
+  other = @attempt(response.samples[@first_at..], table)
+  @attempts += 1
+  if @best is some(best) and best.verdict.largest_deviation() <= other.verdict.largest_deviation() {
+    return
+  }
+
+  @best = other
+}
+
+fn Reduction.attempt(self, body: [F32], table: Overlaps) -> Reduced fails Problem {
+  tested claim if succeeds { @is_faithful(result) }
+
+  span = min(@settings.early.micros() * @rate / 1_000_000, body.size)
+  early = arrivals.choose(body, @whole, span, @settings.budget.ceil_div(taps_per_arrival), table)
     else fail :out_of_range
-  groups = tail.fit(body, whole, early, u16(settings.budget - early.size), table)
-  taps = Taps { rate, first_at, arrivals: early, tail: groups, ceiling }
+  groups = tail.fit(body, @whole, @fade, early, u16(@settings.budget - early.size), table)
+  taps = Taps {
+    rate: @rate,
+    first_at: @first_at,
+    arrivals: early,
+    tail: groups,
+    ceiling: table.ceiling,
+  }
 
   // The verdict doesn't trust the fitting. It measures what the player really makes of the taps.
-  played = bands.energies(player.click_response(taps), rate)
-  Reduced { taps, verdict: verdict.judge(whole, played, settings.tolerance) }
+  played = bands.energies(player.click_response(taps), @rate)
+  Reduced { taps, verdict: verdict.judge(@whole, played, @settings.tolerance) }
 }

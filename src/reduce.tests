@@ -4,7 +4,13 @@ import ./samples { fading_noise }
 const usual = Settings { budget: 400, tolerance: 1, early: 80ms, onset_db: 60 }
 
 fn reduced(samples: [F32], rate: wav.Rate, settings: Settings = usual) -> Reduced {
-  reduce(Sound { rate, samples }, settings)
+  response = Sound { rate, samples }
+  var reduction = Reduction.new(response, settings)
+  while reduction.need() is some(need) {
+    reduction.advance(response, Overlaps.new(need.rate, need.ceiling))
+  }
+
+  reduction.best else panic("it has made an attempt")
 }
 
 // A weak first arrival, two stronger reflections and a tail, after 123 samples of silence.

@@ -1,12 +1,14 @@
 // echotaps reduce: turns WAV responses into files of taps.
 
 import cli
+import cores
 import io
-import ./batch { Done }
+import ./batch { Done, Report }
 import ./outcome { Outcome, Trouble, about, from_io }
-import ./packing
-import ./reduce { Budget, EarlySpan, OnsetRange, Settings }
-import ./sources
+import ./overlaps { Overlaps }
+import ./packing { Reduced }
+import ./reduce { Budget, EarlySpan, Need, OnsetRange, Reduction, Settings }
+import ./sources { Bookmark }
 import ./storage
 import ./verdict { Tolerance }
 
@@ -30,18 +32,87 @@ pub fn run(responses: [cli.File], options: Options) -> Outcome fails Trouble {
     onset_db: options.onset_db,
   }
 
-  batch.run(responses, file => reduce_file(file, folder, settings))
+  // Each round makes one table, and uses it for every response that needs it next.
+  var states = List.filled(responses.size, State.unread), worst = Outcome.fine
+  for first in 0..responses.size {
+    if states[first] is :unread { states[first] = peek(responses[first]) }
+    while states[first] is :waiting(waiting) {
+      need = waiting.need
+      table = Overlaps.new(need.rate, need.ceiling)
+      due = List.filled_by(states.size, i => i).filter(i => states[i].may_use(need))
+      after = cores.map(due, i => {
+        advance(states[i], responses[i], folder, settings, table) catch e {
+          State.ended(:failed(e))
+        }
+      })
+
+      for n, state in take after { states[due[n]] = state }
+    }
+
+    if states[first] is :ended(report) { worst = worst.or_worse(batch.print(report)) }
+  }
+
+  worst
 }
 
 fn name_for(response: cli.File) -> Text { storage.output_name(response.text(), "taps") }
 
-fn reduce_file(file: cli.File, folder: Path, settings: Settings) -> Done fails Trouble {
-  response = sources.open(file).whole()
-  reduced = reduce.reduce(response, settings) catch problem {
+type State = unread | waiting(Box<Waiting>) | ended(Report)
+
+// Its samples are read again for each attempt, which takes far less time than the attempt does.
+type Waiting { bookmark: Bookmark, need: Need, reduction: Reduction? = none }
+
+// A study's responses nearly always share a rate, so an unread one is likely to suit any first
+// table.
+fn State.may_use(self, need: Need) -> Bool {
+  match self {
+    :unread => need.ceiling is none
+    :waiting(waiting) => waiting.need == need
+    :ended(_) => false
+  }
+}
+
+// Reads no more than it takes to learn the rate.
+fn peek(file: cli.File) -> State {
+  unstarted(sources.open(file)) catch e { State.ended(:failed(e)) }
+}
+
+fn unstarted(take source: sources.Source) -> State {
+  need = Need { rate: source.layout.rate, ceiling: none }
+  :waiting(Box.of(Waiting { bookmark: source.into_bookmark(), need }))
+}
+
+fn advance(state: State, file: cli.File, folder: Path, settings: Settings, table: Overlaps) -> State
+    fails Trouble {
+  source = if state is :waiting(waiting) {
+    waiting.bookmark.reopen(file)
+  } else {
+    sources.open(file)
+  }
+
+  if source.layout.rate != table.rate { return unstarted(source) }
+  response = source.whole()
+  reduction = {
+    var going = if state is :waiting(waiting) and waiting.reduction is some(earlier) {
+      copy earlier
+    } else {
+      Reduction.new(response, settings)
+    }
+
+    going.advance(response, table)
+    going
+  } catch problem {
     fail about(file.text(), problem.message)
   }
 
-  name = name_for(file)
+  if reduction.need() is some(need) {
+    return :waiting(Box.of(Waiting { bookmark: source.into_bookmark(), need, reduction }))
+  }
+
+  :ended(:done(save(reduction.best else panic("it has made an attempt"), folder, name_for(file))))
+}
+
+fn save(reduced: Reduced, folder: Path, name: Str) -> Done fails Trouble {
   bytes = packing.pack(reduced)
   io.save("{folder}/{name}", bytes) catch e { fail from_io(e) }
   line = "{name}: {reduce.tap_count(reduced.taps)} taps in {bytes.size} bytes, {reduced.verdict.summary()}"

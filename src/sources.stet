@@ -75,3 +75,28 @@ pub fn Source.whole(self) -> Sound fails Trouble {
   @check_unchanged()
   Sound { rate: @layout.rate, samples }
 }
+
+// How to get a sound again later, without keeping its file open or its samples in memory.
+pub type Bookmark { place: Place }
+
+type Place = on_disk(io.Stat) | kept(Layout, List<u8>)
+
+pub fn Source.into_bookmark(take self) -> Bookmark {
+  layout = @layout
+  match take @contents {
+    :on_disk(_, stat) => Bookmark { place: :on_disk(stat) }
+    :kept(bytes) => Bookmark { place: :kept(layout, bytes) }
+  }
+}
+
+// Fails if the file has been changed or replaced since.
+pub fn Bookmark.reopen(self, from: cli.File) -> Source fails Trouble {
+  match @place {
+    :on_disk(before) => {
+      source = open(from)
+      if source.contents is :on_disk(_, now) and now == before { return source }
+      fail from_io(io.error(from.path(), :changed))
+    }
+    :kept(layout, bytes) => Source { name: from.text(), layout, contents: :kept(bytes) }
+  }
+}

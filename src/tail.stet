@@ -25,11 +25,28 @@ type Fitting {
   added: PerBand = no_energy,  // The energy that the fitted cells add to the arrivals'.
 }
 
+// How a response fades: its energy from the start of each window to its end.
+pub type Fade { by_start: List<(Size, PerBand)> }
+
+// The frames start at the first arrival.
+pub fn Fade.new(frames: [PerBand]) -> Fade {
+  Fade {
+    by_start: windows.cut(frames.size).map(window => (window.start, from(frames, window.start))),
+  }
+}
+
+// The arrivals can outlast a response, so it may have ended before a window starts.
+fn Fade.from(self, window_start: Size) -> PerBand {
+  (_, energy) = @by_start.first_where(((start, _)) => start == window_start) else return no_energy
+  energy
+}
+
 // Returns groups with at most `tap_count` taps in all, in order of time. `response` starts at its
 // first arrival, and `whole` is the energy that it and the arrivals have to come to.
 pub fn fit(
   response: [F32],
   whole: PerBand,
+  fade: Fade,
   arrivals: [Arrival],
   tap_count: u16,
   table: Overlaps,
@@ -44,7 +61,6 @@ pub fn fit(
   for i, sample in early { remainder[i] -= sample }
   cells = windows.scatter(bands.frame_energies(remainder, rate), whole, tap_count, table)
 
-  original_frames = bands.frame_energies(response, rate)
   early_frames = bands.frame_energies(early, rate)
   var fitting = Fitting { arrivals: arrivals.map(arrival => source_of(arrival)) }
   var waiting = cells.size
@@ -55,7 +71,7 @@ pub fn fit(
     earlier = cells[..waiting].partition_point(cell => cell.window.start < start)
     batch = cells[earlier..waiting]
     waiting = earlier
-    fitting.add(batch, minus(from(original_frames, start), from(early_frames, start)), table)
+    fitting.add(batch, minus(fade.from(start), from(early_frames, start)), table)
   }
 
   strongest = fitting.take_out_strongest(table)

@@ -6,7 +6,9 @@ const rate = 16_000
 fn refitted(response: [F32], tap_count: u16) -> List<F32> {
   gain = Gain.nearest(0.25) else panic("it's in range")
   arrivals = [Arrival { delay: 0, voice: voices.sharp, gain }]
-  tail = fit(response, bands.energies(response, rate), arrivals, tap_count, Overlaps.new(rate))
+  frames = bands.frame_energies(response, rate)
+  tail =
+    fit(response, bands.total(frames), Fade.new(frames), arrivals, tap_count, Overlaps.new(rate))
   expect tail.sum(group => group.taps.size) <= tap_count
   player.click_response(Taps { rate, first_at: 0, arrivals, tail })
 }

@@ -19,7 +19,7 @@ const first_window_frames = 10
 const least_share = 1e-6
 
 // Each window is a third longer than the last, since late echoes are weak and change slowly.
-fn cut(frame_count: Size) -> List<Window> {
+pub fn cut(frame_count: Size) -> List<Window> {
   var windows = List<Window>(), start: Size = 0, size = first_window_frames
   while start < frame_count {
     end = min(start + size, frame_count)
