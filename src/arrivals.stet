@@ -1,12 +1,14 @@
 // Finds the first arrival, and the strongest of the early ones after it.
 //
-// The search is a matching pursuit. It keeps the overlap of what's still unexplained with a tap of
-// every voice at every early sample, and again and again takes the tap that explains the most.
+// The search is a matching pursuit. Among the taps of every voice at every early sample, it again
+// and again takes the one that best overlaps what's still unexplained. A sketch rules out nearly
+// all of them, so only a few overlaps have to be brought up to date.
 
 import math { pi }
 import ./bands { PerBand, no_energy }
 import ./biquads { Row, lane_count, silent_row }
 import ./overlaps { Overlaps, weigh }
+import ./sketch { Sketch }
 import ./taps { Arrival, Delay, Gain }
 import ./voices { Voice }
 
@@ -14,9 +16,7 @@ import ./voices { Voice }
 pub fn find_first(response: [F32], range_db: F64) -> Size? {
   claim if result is some(at) { at < response.size and response[at] != 0.0 }
 
-  var peak = F32(0)
-  for sample in response { peak = peak.max_ignoring_nan(sample.abs()) }
-  threshold = F64(peak) * F64(10).pow(-range_db / 20.0)
+  threshold = F64(sketch.largest(response)) * F64(10).pow(-range_db / 20.0)
   response.find_where(sample => sample != 0.0 and F64(sample).abs() >= threshold)
 }
 
@@ -30,16 +30,25 @@ const steps_per_tap = 12
 
 type Pick { delay: Delay, voice: Voice, gain: F64 = 0.0 }
 
-type Pursuit {
-  // By a tap's voice, its overlap with each voice from `reach` samples before it to as many after.
-  overlaps: List<List<Row>>,
-  reach: Size,
+// The overlap of what's still unexplained with each tap, once it's been brought up to date.
+type Ledger {
+  table: read Overlaps,
+  weights: PerBand,
+  inverse_norms: Row,  // One over each voice's overlap with itself.
+  subtracted: List<Pick> = [],
 
-  // One over each voice's overlap with itself.
-  inverse_norms: Row,
+  // By voice and delay, an overlap, and how many of `subtracted` it allows for.
+  unexplained: List<List<F64>>,
+  applied: List<List<u32>>,
+}
 
-  // By delay, the overlap of what's still unexplained with each voice.
-  unexplained: List<Row>,
+// The taps that have been picked, whose overlaps are always up to date.
+type Picked {
+  picks: List<Pick> = [],
+  unexplained: List<F64> = [],
+  inverse_norms: List<F64> = [],
+  explained: List<F64> = [],  // The energy that the best change to each one's gain would explain.
+  effects: List<List<F64>> = [],  // What each takes from each one's overlap, for a gain of 1.
 }
 
 // Returns at most `limit` arrivals, in order, from the first `span` samples. `response` starts at
@@ -54,13 +63,11 @@ pub fn choose(
 ) -> List<Arrival>? {
   require 1 <= span <= response.size, limit >= 1
 
-  claim if result is some(chosen) { 1 <= chosen.size <= limit }
+  tested claim if result is some(chosen) { 1 <= chosen.size <= limit }
 
-  var pursuit = Pursuit.new(response, span, band_weights(energies, table), table)
-  first = try pursuit.best_first(F64(response[0]), table.first_samples)
-  pursuit.subtract(0, first.voice, F64(first.gain.value()))
-
-  var later = pursuit.pick(limit - 1).filter_map(pick => {
+  var ledger = Ledger.new(response, span, band_weights(energies, table), table)
+  first = try ledger.best_first(F64(response[0]))
+  var later = pursue(edit ledger, first, limit - 1).filter_map(pick => {
     Arrival { delay: pick.delay, voice: pick.voice, gain: try Gain.nearest(pick.gain) }
   })
 
@@ -81,113 +88,153 @@ fn band_weights(energies: PerBand, table: Overlaps) -> PerBand {
   weights
 }
 
-fn Pursuit.new(response: [F32], span: Size, weights: PerBand, table: Overlaps) -> Pursuit {
-  reach = table.reach
-  overlaps = List.filled_by(lane_count, a => List.filled_by(2 * reach, at => {
-    var row = silent_row
-    for b in 0..lane_count { row[b] = weigh(table.between(a, b, at - reach), weights) }
-    row
-  }))
-
+fn Ledger.new(response: [F32], span: Size, weights: PerBand, table: Overlaps) -> Ledger {
   var inverse_norms = silent_row
-  for voice in 0..lane_count { inverse_norms[voice] = 1.0 / overlaps[voice][reach][voice] }
+  for voice in 0..lane_count {
+    inverse_norms[voice] = 1.0 / weigh(table.between(voice, voice, 0), weights)
+  }
 
   // What comes after the span is faded out over 10 ms. If it were left, taps would be misplaced to
   // imitate it, and if it were cut off, they'd imitate the cut.
   fade = table.rate / 100
   var signal = response.first_items(span + fade).map(sample => F64(sample))
-  signal.grow_to(span + fade + reach, 0.0)
+  signal.grow_to(span + fade + table.reach, 0.0)
   for i in 0..fade {
     signal[span + i] *= 0.5 + 0.5 * (pi * F64(i) / F64(fade)).cos()
   }
 
-  var unexplained = table.with_signal(signal, weights)
-  unexplained.truncate(span + fade)
-  Pursuit { overlaps, reach, inverse_norms, unexplained }
+  unexplained = table.with_signal(signal, weights, span + fade)
+  applied = List.filled_by(lane_count, _ => List.filled(span + fade, u32(0)))
+  Ledger { table, weights, inverse_norms, unexplained, applied }
 }
 
 // Each voice can start at the given height with just one gain. This takes the one that fits best.
-fn Pursuit.best_first(self, height: F64, first_samples: Row) -> Arrival? {
+fn Ledger.best_first(self, height: F64) -> Arrival? {
   if Gain.nearest(height) is none { return none }
   candidates = List.filled_by(lane_count, voice => voice).filter_map(voice => {
-    Arrival { delay: 0, voice, gain: try Gain.nearest(height / first_samples[voice]) }
+    Arrival { delay: 0, voice, gain: try Gain.nearest(height / @table.first_samples[voice]) }
   })
 
   candidates.max_by(arrival => {
     gain = F64(arrival.gain.value())
-    2.0 * gain * @unexplained[0][arrival.voice] - gain * gain / @inverse_norms[arrival.voice]
+    2.0 * gain * @unexplained[arrival.voice][0] - gain * gain / @inverse_norms[arrival.voice]
   })
 }
 
-fn Pursuit.pick(edit self, limit: Size) -> List<Pick> {
-  claim result.size <= limit
+// What a tap with a gain of 1 takes from the overlap at this delay and voice.
+inline fn Ledger.effect(self, tap: Pick, delay: Delay, voice: Voice) -> F64 {
+  weigh(@table.between(tap.voice, voice, delay - tap.delay), @weights)
+}
 
-  var picks = List<Pick>()
-  for _ in 0..steps_per_tap * limit {
-    (delay, voice, best) = strongest(@unexplained, @inverse_norms)
-    may_add = picks.size < limit and best > least_for_new_tap
-
-    // Mending an old tap's gain is preferred, since a new tap would often only make up for it.
-    worth_mending = if may_add { best / 8.0 } else { least_for_new_gain }
-    var at = picks.size
-    if picks.find_max_by(pick => @explained_by(pick)) is some(worst)
-        and @explained_by(picks[worst]) > worth_mending {
-      at = worst
-    } else if may_add {
-      picks.push(Pick { delay, voice })
-    } else {
-      break
-    }
-
-    edit pick = picks[at]
-    change = @unexplained[pick.delay][pick.voice] * @inverse_norms[pick.voice]
-    pick.gain += change
-    @subtract(pick.delay, pick.voice, change)
+fn Ledger.overlap(edit self, delay: Delay, voice: Voice) -> F64 {
+  var overlap = @unexplained[voice][delay]
+  for tap in @subtracted[Int(@applied[voice][delay])..] {
+    overlap -= tap.gain * @effect(tap, delay, voice)
   }
 
-  // Later taps can leave an earlier one with nothing to do.
-  picks.retain(
-    pick => pick.gain * pick.gain > least_for_new_tap / 10.0 * @inverse_norms[pick.voice]
-  )
-  picks
+  @unexplained[voice][delay] = overlap
+  @applied[voice][delay] = u32(@subtracted.size)
+  overlap
 }
 
-// The energy that the best change to this tap's gain would explain.
-fn Pursuit.explained_by(self, pick: Pick) -> F64 {
-  overlap = @unexplained[pick.delay][pick.voice]
-  overlap * overlap * @inverse_norms[pick.voice]
-}
-
-fn Pursuit.subtract(edit self, delay: Delay, voice: Voice, gain: F64) {
-  start = max(delay - @reach, 0)
-  end = min(delay + @reach, @unexplained.size)
-  shift = @reach - delay
-  subtract_rows(edit @unexplained[start..end], @overlaps[voice][start + shift..end + shift], gain)
-}
-
-simd fn subtract_rows(edit rows: [Row], others: [Row], gain: F64) {
-  require rows.size == others.size
-
-  for i, edit row in rows {
-    for k in 0..lane_count { row[k] -= gain * others[i][k] }
-  }
-}
-
-// Returns the tap after the first sample that would explain the most, and how much.
-simd fn strongest(unexplained: [Row], inverse_norms: Row) -> (Delay, Voice, F64) {
+// Returns the tap after the first sample that would explain the most, and how much. Of equals, it's
+// the earliest in the lowest voice.
+fn Ledger.strongest(edit self, rough: Sketch) -> (Pick, F64) {
   var peaks = silent_row, delays = [0; lane_count]
-  for delay in 1..unexplained.size {
-    for k in 0..lane_count {
-      square = unexplained[delay][k] * unexplained[delay][k]
-      delays[k] = if square > peaks[k] { delay } else { delays[k] }
-      peaks[k] = if square > peaks[k] { square } else { peaks[k] }
+  rough.each_contender((delay, voice) => {
+    overlap = @overlap(delay, voice)
+    if overlap * overlap > peaks[voice] {
+      peaks[voice] = overlap * overlap
+      delays[voice] = delay
     }
-  }
+  })
 
   var best: Voice = 0
   for voice in 1..lane_count {
-    if peaks[voice] * inverse_norms[voice] > peaks[best] * inverse_norms[best] { best = voice }
+    if peaks[voice] * @inverse_norms[voice] > peaks[best] * @inverse_norms[best] { best = voice }
   }
 
-  (delays[best], best, peaks[best] * inverse_norms[best])
+  (Pick { delay: delays[best], voice: best }, peaks[best] * @inverse_norms[best])
+}
+
+fn pursue(edit ledger: Ledger, first: Arrival, limit: Size) -> List<Pick> {
+  tested claim result.size <= limit
+
+  var rough = Sketch.new(ledger.unexplained, ledger.inverse_norms, ledger.weights, ledger.table)
+  var picked = Picked {}
+  var change = Pick { delay: 0, voice: first.voice, gain: F64(first.gain.value()) }
+  for _ in 0..steps_per_tap * limit {
+    (worst, by_mending) = first_greatest(picked.explained)
+    var next = if by_mending > least_for_new_gain { some(worst) } else { none }
+
+    // Once there's no room for another tap, only the picked ones' overlaps matter.
+    if picked.picks.size < limit {
+      ledger.subtracted.push(change)
+      rough.subtract(change.delay, change.voice, change.gain, ledger.table)
+
+      if is_worth_a_tap(rough.most_explained(), by_mending) {
+        (tap, by_adding) = ledger.strongest(rough)
+        if is_worth_a_tap(by_adding, by_mending) {
+          next = picked.picks.size
+          picked.add(tap, edit ledger)
+        }
+      }
+    }
+
+    change = picked.mend(next else break)
+  }
+
+  // Later taps can leave an earlier one with nothing to do.
+  picked.picks.filter(
+    pick => pick.gain * pick.gain > least_for_new_tap / 10.0 * ledger.inverse_norms[pick.voice]
+  )
+}
+
+// Mending an old tap's gain is preferred, since a new tap would often only make up for it.
+fn is_worth_a_tap(by_adding: F64, by_mending: F64) -> Bool {
+  by_adding > least_for_new_tap and by_mending <= by_adding / 8.0
+}
+
+fn Picked.add(edit self, tap: Pick, edit ledger: Ledger) {
+  for i, pick in @picks { @effects[i].push(ledger.effect(pick, tap.delay, tap.voice)) }
+  @picks.push(tap)
+  @effects.push(@picks.map(pick => ledger.effect(tap, pick.delay, pick.voice)))
+  @unexplained.push(ledger.overlap(tap.delay, tap.voice))
+  @inverse_norms.push(ledger.inverse_norms[tap.voice])
+  @explained.push(0.0)
+}
+
+// Gives a tap the gain that explains the most, and returns the tap with the change in its gain.
+fn Picked.mend(edit self, at: Size) -> Pick {
+  change = @unexplained[at] * @inverse_norms[at]
+  @picks[at].gain += change
+  subtract(edit @unexplained, edit @explained, @effects[at], @inverse_norms, change)
+  Pick { ..@picks[at], gain: change }
+}
+
+simd fn subtract(
+  edit unexplained: [F64],
+  edit explained: [F64],
+  effect: [F64],
+  inverse_norms: [F64],
+  gain: F64,
+) {
+  require unexplained.size == effect.size, explained.size == effect.size
+  require inverse_norms.size == effect.size
+
+  for i in 0..effect.size {
+    unexplained[i] -= gain * effect[i]
+    explained[i] = unexplained[i] * unexplained[i] * inverse_norms[i]
+  }
+}
+
+// Returns where the greatest energy first is, and that energy, which is 0 if there are none.
+simd fn first_greatest(energies: [F64]) -> (Size, F64) {
+  var greatest = 0.0
+  for energy in energies { greatest = greatest.max_ignoring_nan(energy) }
+  for i, energy in energies {
+    if energy == greatest { return (i, greatest) }
+  }
+
+  (0, 0.0)
 }

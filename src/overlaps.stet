@@ -2,6 +2,7 @@
 // band is the sum, over every pair of them, of their gains times their overlap. With the overlaps
 // in a table, gains can be fitted without filtering anything.
 
+import parallel
 import ./bands { Ceiling, PerBand, band_count, no_energy }
 import ./biquads { Row, lane_count, silent_row }
 import ./voices { Voice }
@@ -17,9 +18,14 @@ pub type Overlaps {
   // Each voice's first sample, for a gain of 1.
   pub readonly first_samples: Row,
 
-  // By the earlier tap's voice, the samples to the later tap, and that one's voice.
-  products: List<List<[PerBand; lane_count]>>,
+  // By the earlier tap's voice, the later one's, and the samples between them. Each pair of voices
+  // has `stride` of those, which are zero from `reach` on.
+  stride: Size,
+  products: List<PerBand>,
+  largest: List<List<PerBand>>,
 }
+
+pub const bound_step = 64
 
 pub fn Overlaps.new(rate: Rate, ceiling: Ceiling? = none) -> Overlaps {
   reach = bands.ring_size(rate)
@@ -27,36 +33,72 @@ pub fn Overlaps.new(rate: Rate, ceiling: Ceiling? = none) -> Overlaps {
   shapes[0] = [1.0; lane_count]
   bank.run(edit shapes)
 
-  products = List.filled_by(lane_count, earlier => {
+  stride = reach.round_up(bound_step)
+  var products = List.filled(lane_count * lane_count * stride, no_energy)
+  products.parallel_chunks(lane_count * stride, (start, edit by_later) => {
+    earlier = start / (lane_count * stride)
     metered = meter_both_ways(shapes.map(row => row[earlier]), rate)
-    var by_lag = List.filled(reach, [no_energy; lane_count])
     for band in 0..band_count {
       for lag, row in against_voices(metered.map(row => row[band]), rate, ceiling) {
-        for later in 0..lane_count { by_lag[lag][later][band] = row[later] }
+        for later in 0..lane_count { by_later[later * stride + lag][band] = row[later] }
       }
     }
-
-    by_lag
   })
 
-  Overlaps { rate, ceiling, reach, first_samples: shapes[0], products }
+  one_sided = parallel.filled_by(lane_count * lane_count, pair => {
+    bounds_of(products[pair * stride..(pair + 1) * stride])
+  })
+
+  largest = List.filled_by(lane_count * lane_count, pair => {
+    opposite = one_sided[pair % lane_count * lane_count + pair / lane_count]
+    List.filled_by(opposite.size, i => larger(one_sided[pair][i], opposite[i]))
+  })
+
+  Overlaps { rate, ceiling, reach, first_samples: shapes[0], stride, products, largest }
 }
+
+simd fn bounds_of(products: [PerBand]) -> List<PerBand> {
+  var bounds = List.filled(products.size / bound_step, no_energy), most = no_energy
+  for i in reverse 0..bounds.size {
+    for product in products[i * bound_step..(i + 1) * bound_step] { most = larger(product, most) }
+    bounds[i] = most
+  }
+
+  bounds
+}
+
+inline fn larger(product: PerBand, bound: PerBand) -> PerBand {
+  var most = no_energy
+  for band in 0..band_count {
+    most[band] = if product[band].abs() > bound[band] { product[band].abs() } else { bound[band] }
+  }
+
+  most
+}
+
+// Returns `between(a, b, lag)` for each lag from 0 on, up to a multiple of `bound_step`.
+pub fn Overlaps.by_lag(self, a: Voice, b: Voice) -> [PerBand] {
+  @products[(a * lane_count + b) * @stride..][..@stride]
+}
+
+// For each multiple of `bound_step`, returns the greatest size that an overlap of these voices has
+// in each band, if the taps are that far apart or further, in either order.
+pub fn Overlaps.bounds(self, a: Voice, b: Voice) -> [PerBand] { @largest[a * lane_count + b] }
 
 // Returns the overlap in each band of a tap in voice `a` and one in voice `b` that's `lag` samples
 // later, or earlier if that's negative.
-pub fn Overlaps.between(self, a: Voice, b: Voice, lag: Int) -> PerBand {
+pub inline fn Overlaps.between(self, a: Voice, b: Voice, lag: Int) -> PerBand {
   if lag.abs() >= @reach { return no_energy }
-  if lag >= 0 { @products[a][lag][b] } else { @products[b][-lag][a] }
+  pair = if lag >= 0 { a * lane_count + b } else { b * lane_count + a }
+  @products[pair * @stride + lag.abs()]
 }
 
-// Returns a signal's overlap with a tap of each voice at each of its samples, as a weighted sum
-// over the bands. The signal has to go on for `reach` samples past the last of those that matters.
-pub fn Overlaps.with_signal(self, signal: [F64], weights: PerBand) -> List<Row> {
-  against_voices(
-    meter_both_ways(signal, @rate).map(row => weigh(row[..band_count], weights)),
-    @rate,
-    @ceiling,
-  )
+// Returns a signal's overlap with a tap of each voice at each of its first `count` samples, as a
+// weighted sum over the bands. The signal has to go on for `reach` samples past those.
+pub fn Overlaps.with_signal(self, signal: [F64], weights: PerBand, count: Size) -> List<List<F64>> {
+  weighed = meter_both_ways(signal, @rate).map(row => weigh(row[..band_count], weights))
+  rows = against_voices(weighed, @rate, @ceiling)
+  List.filled_by(lane_count, voice => rows[..count].map(row => row[voice]))
 }
 
 pub fn weigh(values: [F64], weights: PerBand) -> F64 {

@@ -27,11 +27,12 @@ test "the table predicts the measured energy of any two taps" {
 test "a click in a signal overlaps as a sharp tap does" {
   overlaps = Overlaps.new(8000)
   weights = [5.0, 4.0, 3.0, 2.0, 1.0]
-  rows = overlaps.with_signal(List.filled_by(700, n => if n == 50 { 1.0 } else { 0.0 }), weights)
-  for at, row in rows[..200] {
+  click = List.filled_by(700, n => if n == 50 { 1.0 } else { 0.0 })
+  by_voice = overlaps.with_signal(click, weights, 200)
+  for at in 0..200 {
     for voice in 0..lane_count {
       expected = weigh(overlaps.between(voices.sharp, voice, at - 50), weights)
-      expect (row[voice] - expected).abs() < 1e-6
+      expect (by_voice[voice][at] - expected).abs() < 1e-6
     }
   }
 }
