@@ -1,6 +1,7 @@
 // The frequency bands, and how a sound's energy in each is measured.
 
-import ./biquads { Bank, Biquad, butterworth, lane_count, silent_row }
+import hint
+import ./biquads { Bank, Biquad, Row, butterworth, lane_count, silent_row }
 import ./crossover { Memory, Section, lead }
 import ./wav { Rate }
 
@@ -54,20 +55,42 @@ pub fn frame_size(rate: Rate) -> Int { rate / 1000 }
 
 // Returns the energy in each frame of the sound, and of the meter's ringing after it.
 pub fn frame_energies(samples: [F32], rate: Rate) -> List<PerBand> {
+  (_, frames) = metered(samples, rate, 0)
+  frames
+}
+
+// What the meter remembers. It adds up the whole sound in frames of their own, which start `offset`
+// samples into the others, so that the sum rounds the same way whatever silence was skipped.
+type Meter {
+  offset: Size,
+  steps: Size = 0,
+  memory: Memory<meter_sections> = Memory<meter_sections> {},
+  latest: Row = silent_row,
+  whole: Row = silent_row,
+}
+
+// Returns the energy in all and in each frame, of a sound that follows `silent` samples of silence.
+fn metered(samples: [F32], rate: Rate, silent: Size) -> (PerBand, List<PerBand>) {
   size = frame_size(rate)
   sections = crossover.fold<meter_sections>(filters(rate, meter_sections))
   var frames = List.filled((samples.size + ring_size(rate)).ceil_div(size), no_energy)
-  var memory = Memory<meter_sections> {}
+  var state = Meter { offset: (-silent).floor_mod(size) }
 
   // The middle bands get their head start in a short frame before the sound.
   var before = [no_energy]
-  measure(sections, edit memory, 0, excerpt(samples, -lead, 2 * lead), lead, edit before)
+  measure(sections, edit state, excerpt(samples, -lead, 2 * lead), lead, edit before)
 
   inside = max(samples.size - lead, 0) / size
-  measure(sections, edit memory, 0, samples, size, edit frames[..inside])
+  measure(sections, edit state, samples, size, edit frames[..inside])
   ending = excerpt(samples, inside * size, (frames.size - inside) * size + lead)
-  measure(sections, edit memory, inside * size, ending, size, edit frames[inside..])
-  frames
+  measure(sections, edit state, ending, size, edit frames[inside..])
+  (total([by_band(state.whole), by_band(state.latest)]), frames)
+}
+
+inline fn by_band(row: Row) -> PerBand {
+  var numbers = no_energy
+  for band in 0..band_count { numbers[band] = row[crossover.lane_of(band)] }
+  numbers
 }
 
 // Returns `size` samples from `start` on, with silence wherever that's outside the sound.
@@ -79,33 +102,42 @@ pub fn excerpt(samples: [F32], start: Int, size: Size) -> List<F32> {
   out
 }
 
-// Fills in frames of `size` samples, after `steps` earlier samples. It reads `lead` samples more.
+// Fills in frames of `size` samples. It reads `lead` samples more.
 simd fn measure(
   sections: [Section; meter_sections],
-  edit saved: Memory<meter_sections>,
-  steps: Size,
+  edit state: Meter,
   samples: [F32],
   size: Size,
   edit frames: [PerBand],
 ) {
-  var memory = copy saved
+  var memory = copy state.memory, latest = copy state.latest, phase = state.steps % lead
   for number, edit frame in frames {
-    start = number * size
-    source = samples[start..start + size + lead]
-    phase = (steps + start) % lead
+    source = samples[number * size..][..size + lead]
     var energy = silent_row
     for i in 0..size {
+      if i == state.offset {
+        hint.cold_path()
+        for k in 0..lane_count { state.whole[k] += latest[k] }
+        latest = silent_row
+      }
+
       now = F64(source[i])
       soon = F64(source[i + lead])
-      y = memory.step(sections, (phase + i) % lead, [0.0, 0.0, 0.0, now, soon, soon, soon, now])
-      for k in 0..lane_count { energy[k] += y[k] * y[k] }
+      y = memory.step(sections, phase, [0.0, 0.0, 0.0, now, soon, soon, soon, now])
+      phase = (phase + 1) % lead
+      for k in 0..lane_count {
+        energy[k] += y[k] * y[k]
+        latest[k] += y[k] * y[k]
+      }
     }
 
-    for band in 0..band_count { frame[band] = energy[crossover.lane_of(band)] }
+    frame = by_band(energy)
     memory.flush()
   }
 
-  saved = memory
+  state.memory = memory
+  state.latest = latest
+  state.steps += frames.size * size
 }
 
 pub fn total(frames: [PerBand]) -> PerBand {
@@ -118,6 +150,20 @@ pub fn total(frames: [PerBand]) -> PerBand {
 }
 
 // Returns the sum of the squared samples in each band. A full-scale click has 1 in all.
-pub fn energies(samples: [F32], rate: Rate) -> PerBand { total(frame_energies(samples, rate)) }
+pub fn energies(samples: [F32], rate: Rate) -> PerBand {
+  silent = leading_silence(samples)
+  metered(samples[silent..], rate, silent).0
+}
+
+// Returns `energies`, and the `frame_energies` of the samples from `start` on. It takes just one
+// pass if that's where the sound starts.
+pub fn energies_and_frames(samples: [F32], rate: Rate, start: Size) -> (PerBand, List<PerBand>) {
+  if start == leading_silence(samples) { return metered(samples[start..], rate, start) }
+  (energies(samples, rate), frame_energies(samples[start..], rate))
+}
+
+fn leading_silence(samples: [F32]) -> Size {
+  samples.find_where(sample => sample != 0.0) else samples.size
+}
 
 pub fn decibels(energy: F64) -> F64 { 10.0 * energy.log10() }

@@ -71,3 +71,13 @@ test "the folded meter gives the very numbers that a Bank does" (numbers: List<i
     for band, energy in frame { expect (energy - expected[i][band]).abs() < 1e-150 }
   }
 }
+
+test "skipping silence changes no bit of the total" (numbers: List<i16>, silent: u8, rate: Rate) {
+  samples = List.filled(silent, F32(0)) + numbers.map(number => F32(number) / 1000.0)
+  expected = total(plain_frame_energies(samples, rate))
+  expect energies(samples, rate) == expected
+
+  start = each(Int(silent), samples.size / 2)
+  expect energies_and_frames(samples, rate, start)
+    == (expected, frame_energies(samples[start..], rate))
+}

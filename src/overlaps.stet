@@ -33,7 +33,7 @@ pub fn Overlaps.new(rate: Rate, ceiling: Ceiling? = none) -> Overlaps {
   shapes[0] = [1.0; lane_count]
   bank.run(edit shapes)
 
-  stride = reach.round_up(bound_step)
+  stride = (reach + 1).round_up(bound_step)
   var products = List.filled(lane_count * lane_count * stride, no_energy)
   products.parallel_chunks(lane_count * stride, (start, edit by_later) => {
     earlier = start / (lane_count * stride)
@@ -88,9 +88,21 @@ pub fn Overlaps.bounds(self, a: Voice, b: Voice) -> [PerBand] { @largest[a * lan
 // Returns the overlap in each band of a tap in voice `a` and one in voice `b` that's `lag` samples
 // later, or earlier if that's negative.
 pub inline fn Overlaps.between(self, a: Voice, b: Voice, lag: Int) -> PerBand {
-  if lag.abs() >= @reach { return no_energy }
+  @at(@place(a, b, lag))
+}
+
+// The table is too large for a core's cache, so to read much of it, first fetch all the places.
+pub inline fn Overlaps.fetch(self, a: Voice, b: Voice, lag: Int) -> Int {
+  place = @place(a, b, lag)
+  @products.prefetch(place)
+  place
+}
+
+pub inline fn Overlaps.at(self, place: Int) -> PerBand { @products[place] }
+
+inline fn Overlaps.place(self, a: Voice, b: Voice, lag: Int) -> Int {
   pair = if lag >= 0 { a * lane_count + b } else { b * lane_count + a }
-  @products[pair * @stride + lag.abs()]
+  pair * @stride + min(lag.abs(), @reach)
 }
 
 // Returns a signal's overlap with a tap of each voice at each of its first `count` samples, as a

@@ -78,8 +78,8 @@ pub fn Reduction.new(response: Sound, settings: Settings) -> Reduction fails Pro
   if response.samples.size > max_response_size { fail :too_long }
   first_at = arrivals.find_first(response.samples, F64(settings.onset_db)) else fail :silent
   rate = response.rate
-  whole = bands.energies(response.samples, rate)
-  fade = Fade.new(bands.frame_energies(response.samples[first_at..], rate))
+  (whole, frames) = bands.energies_and_frames(response.samples, rate, first_at)
+  fade = Fade.new(frames, whole)
   Reduction { rate, settings, first_at, whole, fade }
 }
 

@@ -10,6 +10,7 @@ import ./overlaps { Overlaps }
 import ./player
 import ./taps { Arrival, Delay, Gain, Group, Taps }
 import ./voices { Voice }
+import ./wav { Rate }
 import ./windows { Cell }
 
 // A tap of any kind, with its signed gain.
@@ -25,20 +26,31 @@ type Fitting {
   added: PerBand = no_energy,  // The energy that the fitted cells add to the arrivals'.
 }
 
-// How a response fades: its energy from the start of each window to its end.
-pub type Fade { by_start: List<(Size, PerBand)> }
+// How a response fades, window by window.
+pub type Fade { steps: List<Step> }
+
+// The energy from a window's start to the response's end, and whether every window there is faint.
+type Step { start: Size, energy: PerBand, is_faint: Bool }
 
 // The frames start at the first arrival.
-pub fn Fade.new(frames: [PerBand]) -> Fade {
-  Fade {
-    by_start: windows.cut(frames.size).map(window => (window.start, from(frames, window.start))),
+pub fn Fade.new(frames: [PerBand], whole: PerBand) -> Fade {
+  var steps = List<Step>(), is_faint = true
+  for window in reverse windows.cut(frames.size) {
+    // The margin is far more than rounding can change a share.
+    for band, energy in bands.total(frames[window.start..window.end]) {
+      if energy / whole[band] >= 0.9 * windows.least_share { is_faint = false }
+    }
+
+    steps.push(Step { start: window.start, energy: from(frames, window.start), is_faint })
   }
+
+  steps.reverse()
+  Fade { steps }
 }
 
 // The arrivals can outlast a response, so it may have ended before a window starts.
 fn Fade.from(self, window_start: Size) -> PerBand {
-  (_, energy) = @by_start.first_where(((start, _)) => start == window_start) else return no_energy
-  energy
+  @steps.first_where(step => step.start == window_start)?.energy else no_energy
 }
 
 // Returns groups with at most `tap_count` taps in all, in order of time. `response` starts at its
@@ -56,10 +68,7 @@ pub fn fit(
   rate = table.rate
   early =
     player.click_response(Taps { rate, first_at: 0, arrivals, tail: [], ceiling: table.ceiling })
-  var remainder = copy response
-  remainder.grow_to(early.size, 0.0)
-  for i, sample in early { remainder[i] -= sample }
-  cells = windows.scatter(bands.frame_energies(remainder, rate), whole, tap_count, table)
+  cells = windows.scatter(missing(response, early, fade, rate), whole, tap_count, table)
 
   early_frames = bands.frame_energies(early, rate)
   var fitting = Fitting { arrivals: arrivals.map(arrival => source_of(arrival)) }
@@ -78,6 +87,25 @@ pub fn fit(
   fitting.add(strongest, minus(whole, bands.total(early_frames)), table)
   fitting.fitted.sort_by(one => (one.cell.window.start, one.cell.band))
   groups_of(fitting.fitted)
+}
+
+// In this many times `bands.ring_size`, the meter's ringing fades by 600 dB.
+const rings_to_forget = 3
+
+// Returns the energy in each frame of what the arrivals leave of a response. Once the meter has
+// forgotten them that's the response's own, so it stops where the rest is too faint to get any
+// taps.
+fn missing(response: [F32], early: [F32], fade: Fade, rate: Rate) -> List<PerBand> {
+  size = bands.frame_size(rate)
+  forgotten = (early.size + rings_to_forget * bands.ring_size(rate)).ceil_div(size)
+  end = fade.steps.first_where(step => step.is_faint and step.start >= forgotten)?.start
+
+  var remainder = copy response.first_items(end.map(frames => frames * size) else response.size)
+  remainder.grow_to(early.size, 0.0)
+  for i, sample in early { remainder[i] -= sample }
+  var frames = bands.frame_energies(remainder, rate)
+  if end is some(count) { frames.truncate(count) }
+  frames
 }
 
 fn groups_of(fitted: [Fitted]) -> List<Group> {
@@ -159,12 +187,24 @@ fn Fitting.take_out_strongest(edit self, table: Overlaps) -> List<Cell> {
 fn Fitted.strength(self) -> F64 { F64(@gain.value()).powi(2) * F64(@cell.taps.size) }
 
 fn Fitting.batch_of(self, cells: [Cell], table: Overlaps) -> Batch {
-  fixed = @arrivals + @fitted.flat_map(one => sources_of(one.cell, F64(one.gain.value())))
+  start = cells.map(cell => cell.taps[0].delay - table.reach).min() else 0
+  end = cells.map(cell => cell.taps[cell.taps.size - 1].delay + table.reach).max() else 0
+  fixed = @sources_between(start, end)
   units = cells.map(cell => sources_of(cell, 1.0))
   Batch {
     with_fixed: units.map(unit => overlap(unit, fixed, table)),
     with_each_other: units.map(a => units.map(b => overlap(a, b, table))),
   }
+}
+
+fn Fitting.sources_between(self, start: Int, end: Int) -> List<Source> {
+  var sources = copy @arrivals
+  for one in @fitted {
+    if one.cell.taps[0].delay < end { sources.append(sources_of(one.cell, F64(one.gain.value()))) }
+  }
+
+  sources.retain(source => start < source.delay < end)
+  sources
 }
 
 // The overlaps of some cells at a gain of 1, with the taps that are fixed and with each other.
@@ -199,14 +239,18 @@ fn Batch.gain_to_add(self, energy: F64, cell: Size, gains: [F64], band: Band) ->
   (root.copysign(@with_fixed[cell][band]) - cross) / square
 }
 
-fn overlap(some_sources: [Source], others: [Source], table: Overlaps) -> PerBand {
-  var sum = no_energy
-  for a in some_sources {
-    for b in others {
-      each_band = table.between(a.voice, b.voice, b.delay - a.delay)
-      for band in 0..band_count { sum[band] += a.gain * b.gain * each_band[band] }
+simd fn overlap(sources: [Source], others: [Source], table: Overlaps) -> PerBand {
+  var lower = [0.0; band_count - 1], top = 0.0  // The lower bands make a whole vector.
+  var places = List.filled(others.size, 0)
+  for a in sources {
+    for i, b in others { places[i] = table.fetch(a.voice, b.voice, b.delay - a.delay) }
+    for i, b in others {
+      each_band = table.at(places[i])
+      gain = a.gain * b.gain
+      for band in 0..band_count - 1 { lower[band] += gain * each_band[band] }
+      top += gain * each_band[band_count - 1]
     }
   }
 
-  sum
+  [lower[0], lower[1], lower[2], lower[3], top]
 }

@@ -7,8 +7,8 @@ fn refitted(response: [F32], tap_count: u16) -> List<F32> {
   gain = Gain.nearest(0.25) else panic("it's in range")
   arrivals = [Arrival { delay: 0, voice: voices.sharp, gain }]
   frames = bands.frame_energies(response, rate)
-  tail =
-    fit(response, bands.total(frames), Fade.new(frames), arrivals, tap_count, Overlaps.new(rate))
+  whole = bands.total(frames)
+  tail = fit(response, whole, Fade.new(frames, whole), arrivals, tap_count, Overlaps.new(rate))
   expect tail.sum(group => group.taps.size) <= tap_count
   player.click_response(Taps { rate, first_at: 0, arrivals, tail })
 }
@@ -44,4 +44,19 @@ test "each band fades as the original does, for its first 30 dB" {
 test "a response that the arrivals explain gets no tail" {
   response = refitted([0.25, 0.0, 0.0], 400)
   expect response[0] == 0.25 and response[1..].all(sample => sample == 0.0)
+}
+
+test "leaving out the faint end changes no cell" {
+  var response = fading_noise(1, rate, [0.1; band_count], [0.3; band_count])
+  echo: F32 = each(0.0, 0.001, 0.01)
+  response[14_000] += echo
+  frames = bands.frame_energies(response, rate)
+  whole = bands.total(frames)
+  trimmed = missing(response, [0.25], Fade.new(frames, whole), rate)
+  if echo == 0.0 { expect trimmed.size < frames.size / 2 }
+
+  response[0] -= 0.25
+  table = Overlaps.new(rate)
+  expect windows.scatter(trimmed, whole, 400, table)
+    == windows.scatter(bands.frame_energies(response, rate), whole, 400, table)
 }

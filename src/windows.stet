@@ -16,7 +16,7 @@ pub data Cell { window: Window, band: Band, taps: List<Tap> }
 const first_window_frames = 10
 
 // A cell with less than this share of its band's energy (-60 dB) gets no taps.
-const least_share = 1e-6
+pub const least_share = 1e-6
 
 // Each window is a third longer than the last, since late echoes are weak and change slowly.
 pub fn cut(frame_count: Size) -> List<Window> {
