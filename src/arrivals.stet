@@ -7,6 +7,7 @@
 import math { pi }
 import ./bands { PerBand, no_energy }
 import ./biquads { Row, lane_count, silent_row }
+import ./correlation
 import ./overlaps { Overlaps, weigh }
 import ./sketch { Sketch }
 import ./taps { Arrival, Delay, Gain }
@@ -103,7 +104,7 @@ fn Ledger.new(response: [F32], span: Size, weights: PerBand, table: Overlaps) ->
     signal[span + i] *= 0.5 + 0.5 * (pi * F64(i) / F64(fade)).cos()
   }
 
-  unexplained = table.with_signal(signal, weights, span + fade)
+  unexplained = correlation.with_voices(signal, span + fade, weights, table.rate, table.ceiling)
   applied = List.filled_by(lane_count, _ => List.filled(span + fade, u32(0)))
   Ledger { table, weights, inverse_norms, unexplained, applied }
 }

@@ -42,7 +42,7 @@ pub fn filters(rate: Rate, sections: Size, ceiling: Ceiling? = none) -> List<Lis
   })
 }
 
-const meter_sections = 2
+pub const meter_sections = 2
 
 // The filters that define a band's energy. Each band is in the lane of its number.
 pub fn meter(rate: Rate) -> Bank { Bank.new(filters(rate, meter_sections)) }

@@ -12,10 +12,10 @@ pub const tile_size = crossover.lead
 // Eight samples of each voice.
 pub type Tile = [Row; lane_count]
 
-const silent_tile: Tile = [silent_row; lane_count]
+pub const silent_tile: Tile = [silent_row; lane_count]
 
 // A state can't fade from negligible to subnormal in this many tiles.
-const tiles_per_flush = 16
+pub const tiles_per_flush = 16
 
 pub type Mixer {
   bands: [Section; sections],
@@ -124,7 +124,7 @@ inline fn Mixer.muffle(self, edit memory: Memory, x: Row) -> Row {
   [y[0], cut[5], cut[6], y[3], y[4], y[5], y[6], y[7]]
 }
 
-inline fn transposed(tile: Tile) -> Tile {
+pub inline fn transposed(tile: Tile) -> Tile {
   var flipped = silent_tile
   for i in 0..lane_count {
     for k in 0..lane_count { flipped[i][k] = tile[k][i] }

@@ -105,14 +105,6 @@ inline fn Overlaps.place(self, a: Voice, b: Voice, lag: Int) -> Int {
   pair * @stride + min(lag.abs(), @reach)
 }
 
-// Returns a signal's overlap with a tap of each voice at each of its first `count` samples, as a
-// weighted sum over the bands. The signal has to go on for `reach` samples past those.
-pub fn Overlaps.with_signal(self, signal: [F64], weights: PerBand, count: Size) -> List<List<F64>> {
-  weighed = meter_both_ways(signal, @rate).map(row => weigh(row[..band_count], weights))
-  rows = against_voices(weighed, @rate, @ceiling)
-  List.filled_by(lane_count, voice => rows[..count].map(row => row[voice]))
-}
-
 pub fn weigh(values: [F64], weights: PerBand) -> F64 {
   require values.size == band_count
 

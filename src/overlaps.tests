@@ -1,3 +1,4 @@
+import ./correlation
 import ./player
 import ./taps { Arrival, Gain, Taps }
 
@@ -28,11 +29,25 @@ test "a click in a signal overlaps as a sharp tap does" {
   overlaps = Overlaps.new(8000)
   weights = [5.0, 4.0, 3.0, 2.0, 1.0]
   click = List.filled_by(700, n => if n == 50 { 1.0 } else { 0.0 })
-  by_voice = overlaps.with_signal(click, weights, 200)
+  by_voice = correlation.with_voices(click, 200, weights, 8000, none)
   for at in 0..200 {
     for voice in 0..lane_count {
       expected = weigh(overlaps.between(voices.sharp, voice, at - 50), weights)
       expect (by_voice[voice][at] - expected).abs() < 1e-6
     }
   }
+}
+
+test "a signal's overlaps are the very ones that Banks give" (
+  numbers: List<i16>,
+  rate: Rate,
+  ceiling: Ceiling?,
+) {
+  signal = numbers.map(number => F64(number) / 1000.0)
+  weights = [5.0, 4.0, 3.0, 2.0, 0.1]
+  weighed = meter_both_ways(signal, rate).map(row => weigh(row[..band_count], weights))
+  rows = against_voices(weighed, rate, ceiling)
+  count = each(signal.size, signal.size / 2)
+  expect correlation.with_voices(signal, count, weights, rate, ceiling)
+    == List.filled_by(lane_count, voice => rows[..count].map(row => row[voice]))
 }
