@@ -186,6 +186,16 @@ pub fn click_response(taps: Taps) -> List<F32> {
   response
 }
 
+// Returns up to `count` samples of `click_response`, from the first arrival on.
+pub fn click_start(taps: Taps, count: Size) -> List<F32> {
+  size = min(count, output_size(taps, 1) - taps.first_at)
+  var start = List.filled(size.round_up(tile_size), F32(0))
+  var engine = Engine.new(taps, mixer.at_rest)
+  engine.play_click(edit start)
+  start.truncate(size)
+  start
+}
+
 // A click is silent but for one sample, so each tap adds to just one sample of a sum.
 fn Engine.play_click(edit self, edit out: [F32]) {
   pulses = @pulses()

@@ -109,6 +109,9 @@ test "it gives the very samples that a Bank does" (seed: u32, ceiling: bands.Cei
   sound = List.filled_by(rng.below(600), _ => F32(rng.normal()))
   expect played(taps, sound, tile_size * (20 + rng.below(300))) == rounded_filter(taps, sound)
   expect click_response(taps) == rounded_filter(taps, [1.0])
+
+  count = rng.below(4000)
+  expect click_start(taps, count) == click_response(taps)[taps.first_at..].first_items(count)
 }
 
 test "sharp taps give their gains back at their own samples" {

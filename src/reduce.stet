@@ -8,7 +8,7 @@ import ./packing { Reduced }
 import ./player
 import ./tail { Fade }
 import ./taps { Taps }
-import ./verdict { Tolerance }
+import ./verdict { Decibels, Tolerance }
 import ./wav { Rate, Sound }
 
 pub type Budget = Int where 1 <= it <= 5000
@@ -49,7 +49,16 @@ pub type Reduction {
   fade: Fade,
   attempts: Size = 0,
   pub readonly best: Reduced? = none,  // The first attempt that's fit, or else the nearest.
+  best_number: Size = 0,
+  unjudged: List<Unjudged> = [],
 }
+
+// An attempt whose first moments are already too loud, by `excess`. It's only worth measuring in
+// full if no later one is fit, and it might be the nearest.
+type Unjudged { number: Size, taps: Taps, excess: Decibels }
+
+// This bounds the memory that a waiting response takes.
+const most_unjudged = 6
 
 // The verdict is about the very taps that come with it, by the tolerance that was asked for.
 spec fn Reduction.is_faithful(self, reduced: Reduced) -> Bool {
@@ -99,31 +108,60 @@ pub fn Reduction.advance(edit self, response: Sound, table: Overlaps) fails Prob
 
   tested claim @best == old @best or (@best is some(best) and @is_faithful(best))
 
-  other = @attempt(response.samples[@first_at..], table)
+  number = @attempts
+  taps = @attempt(response.samples[@first_at..], table)
   @attempts += 1
-  if @best is some(best) and best.verdict.largest_deviation() <= other.verdict.largest_deviation() {
-    return
+
+  // The first attempt is nearly always fit, and the others seldom are.
+  if number > 0 and @early_excess(taps) is some(excess) {
+    @unjudged.push(Unjudged { number, taps, excess })
+  } else {
+    @judge(number, taps)
   }
 
-  @best = other
+  if @attempts > ceilings.size or @unjudged.size > most_unjudged { @judge_the_rest() }
 }
 
-fn Reduction.attempt(self, body: [F32], table: Overlaps) -> Reduced fails Problem {
-  tested claim if succeeds { @is_faithful(result) }
-
-  span = min(@settings.early.micros() * @rate / 1_000_000, body.size)
+fn Reduction.attempt(self, body: [F32], table: Overlaps) -> Taps fails Problem {
+  span = min(@span(), body.size)
   early = arrivals.choose(body, @whole, span, @settings.budget.ceil_div(taps_per_arrival), table)
     else fail :out_of_range
   groups = tail.fit(body, @whole, @fade, early, u16(@settings.budget - early.size), table)
-  taps = Taps {
-    rate: @rate,
-    first_at: @first_at,
-    arrivals: early,
-    tail: groups,
-    ceiling: table.ceiling,
-  }
+  Taps { rate: @rate, first_at: @first_at, arrivals: early, tail: groups, ceiling: table.ceiling }
+}
 
-  // The verdict doesn't trust the fitting. It measures what the player really makes of the taps.
+fn Reduction.span(self) -> Size { @settings.early.micros() * @rate / 1_000_000 }
+
+// Returns how far too loud a band is by when the arrivals have rung out, if that makes it unfit.
+// The rest of the taps' response could only add to its energy.
+fn Reduction.early_excess(self, taps: Taps) -> Decibels? {
+  start = player.click_start(taps, @span() + bands.ring_size(@rate))
+  frames = bands.frame_energies(start, @rate)
+  so_far = bands.total(frames[..start.size / bands.frame_size(@rate)])
+  loudest = try verdict.judge(@whole, so_far, @settings.tolerance).deviations.max()
+
+  // The whole is added up in other frames, so its rounding might differ.
+  if loudest - 0.01 > @settings.tolerance { loudest - 0.01 } else { none }
+}
+
+// The verdict doesn't trust the fitting. It measures what the player really makes of the taps.
+fn Reduction.judge(edit self, number: Size, take taps: Taps) {
   played = bands.energies(player.click_response(taps), @rate)
-  Reduced { taps, verdict: verdict.judge(@whole, played, @settings.tolerance) }
+  judged = Reduced { taps, verdict: verdict.judge(@whole, played, @settings.tolerance) }
+  if @would_be_best(number, judged.verdict.largest_deviation()) {
+    @best = judged
+    @best_number = number
+  }
+}
+
+fn Reduction.would_be_best(self, number: Size, deviation: Decibels) -> Bool {
+  best = @best else return true
+  (deviation, number) < (best.verdict.largest_deviation(), @best_number)
+}
+
+fn Reduction.judge_the_rest(edit self) {
+  while @unjudged.find_min_by(one => one.excess) is some(at) {
+    one = @unjudged.swap_remove(at)
+    if @would_be_best(one.number, one.excess) { @judge(one.number, one.taps) }
+  }
 }

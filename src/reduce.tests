@@ -101,3 +101,29 @@ test "a simulation that stops at 800 Hz is fit, under a ceiling" {
   expect result.verdict.is_fit() and result.taps.ceiling is not none
   expect reduced(street(5, 16_000), 16_000).taps.ceiling is none
 }
+
+// Every attempt is measured in full, as soon as it's made.
+fn plain_reduced(response: Sound, settings: Settings) -> Reduced {
+  reduction = Reduction.new(response, settings)
+  whole = bands.energies(response.samples, response.rate)
+  var attempts = List<Reduced>()
+  for number in 0..=ceilings.size {
+    table = Overlaps.new(response.rate, if number == 0 { none } else { ceilings[number - 1] })
+    taps = reduction.attempt(response.samples[reduction.first_at..], table)
+    played = bands.energies(player.click_response(taps), response.rate)
+    attempts.push(Reduced { taps, verdict: verdict.judge(whole, played, settings.tolerance) })
+    if attempts[number].verdict.is_fit() { break }
+  }
+
+  attempts.min_by(one => one.verdict.largest_deviation()) else panic("it has made an attempt")
+}
+
+test "putting off the verdict on a loud attempt doesn't change which one is kept" {
+  set_time_limit(120s)
+  var rows = street(6, 8000)[..3000].map(sample => [F64(sample); biquads.lane_count])
+  var cut = biquads.Bank.new([biquads.butterworth(:low, each(300, 800), 8000, 6)])
+  cut.run(edit rows)
+  samples = rows.map(row => F32(row[0]))
+  settings = Settings { ..usual, budget: 60, tolerance: each(0.01, 3) }
+  expect reduced(samples, 8000, settings) == plain_reduced(Sound { rate: 8000, samples }, settings)
+}

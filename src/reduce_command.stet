@@ -32,7 +32,19 @@ pub fn run(responses: [cli.File], options: Options) -> Outcome fails Trouble {
     onset_db: options.onset_db,
   }
 
-  // Each round makes one table, and uses it for every response that needs it next.
+  var worst = Outcome.fine
+  for files in responses.chunks(files_at_once) {
+    worst = worst.or_worse(reduce_in_step(files, folder, settings))
+  }
+
+  worst
+}
+
+// This bounds the memory for responses that are waiting for another attempt.
+const files_at_once = 1024
+
+// Each round makes one table, and uses it for every response that needs it next.
+fn reduce_in_step(responses: [cli.File], folder: Path, settings: Settings) -> Outcome {
   var states = List.filled(responses.size, State.unread), worst = Outcome.fine
   for first in 0..responses.size {
     if states[first] is :unread { states[first] = peek(responses[first]) }
