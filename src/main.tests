@@ -229,3 +229,23 @@ test "responses that need different tables come out in order, as each does alone
       == CommandResult { ..trouble("gone.wav: no such file or folder"), stdout: lines }
   })
 }
+
+test "an output that can't be saved doesn't stop the others" with scenarios {
+  with_tool(() => {
+    _ = run_command("reduce open.wav --out taps/open.taps")
+    expect run_command("reduce open.wav wall.wav --out taps") == CommandResult {
+      ..trouble("taps/open.taps: it's a folder"),
+      stdout: "wall.taps: 2 taps in 29 bytes, fit: every band is within 0.00 dB\n",
+    }
+
+    expect saved("taps/wall.taps").taps.first_at == 3
+  })
+}
+
+test "a file of taps is saved whole or not at all" with scenarios {
+  set_time_limit(120s)
+  with_tool(() => {
+    _ = run_command("reduce open.wav --out taps --tolerance 2")
+    scenarios.check_all_or_nothing("reduce open.wav --out taps")
+  })
+}

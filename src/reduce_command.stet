@@ -2,14 +2,13 @@
 
 import cli
 import cores
-import io
 import ./batch { Done, Report }
-import ./outcome { Outcome, Trouble, about, from_io }
+import ./outcome { Outcome, Trouble, about }
 import ./overlaps { Overlaps }
 import ./packing { Reduced }
 import ./reduce { Budget, EarlySpan, Need, OnsetRange, Reduction, Settings }
 import ./sources { Bookmark }
-import ./storage
+import ./storage { Output }
 import ./verdict { Tolerance }
 
 pub data Options {
@@ -45,7 +44,7 @@ const files_at_once = 1024
 
 // Each round makes one table, and uses it for every response that needs it next.
 fn reduce_in_step(responses: [cli.File], folder: Path, settings: Settings) -> Outcome {
-  var states = List.filled(responses.size, State.unread), worst = Outcome.fine
+  var states = List.filled(responses.size, State.unread)
   for first in 0..responses.size {
     if states[first] is :unread { states[first] = peek(responses[first]) }
     while states[first] is :waiting(waiting) {
@@ -53,23 +52,23 @@ fn reduce_in_step(responses: [cli.File], folder: Path, settings: Settings) -> Ou
       table = Overlaps.new(need.rate, need.ceiling)
       due = List.filled_by(states.size, i => i).filter(i => states[i].may_use(need))
       after = cores.map(due, i => {
-        advance(states[i], responses[i], folder, settings, table) catch e {
-          State.ended(:failed(e))
-        }
+        advance(states[i], responses[i], settings, table) catch e { State.failed(e) }
       })
 
       for n, state in take after { states[due[n]] = state }
     }
-
-    if states[first] is :ended(report) { worst = worst.or_worse(batch.print(report)) }
   }
 
+  outputs = states.filter_map(state => if state is :reduced(output, _) { output } else { none })
+  unsaved = storage.save_all(folder, outputs)
+  var worst = Outcome.fine
+  for state in states { worst = worst.or_worse(batch.print(state.report(unsaved))) }
   worst
 }
 
 fn name_for(response: cli.File) -> Text { storage.output_name(response.text(), "taps") }
 
-type State = unread | waiting(Box<Waiting>) | ended(Report)
+type State = unread | waiting(Box<Waiting>) | reduced(Output, Done) | failed(Trouble)
 
 // Its samples are read again for each attempt, which takes far less time than the attempt does.
 type Waiting { bookmark: Bookmark, need: Need, reduction: Reduction? = none }
@@ -80,13 +79,25 @@ fn State.may_use(self, need: Need) -> Bool {
   match self {
     :unread => need.ceiling is none
     :waiting(waiting) => waiting.need == need
-    :ended(_) => false
+    :reduced(_, _) | :failed(_) => false
+  }
+}
+
+fn State.report(self, unsaved: Map<Text, Trouble>) -> Report {
+  match self {
+    :reduced(output, done) => if unsaved.get(output.name) is some(trouble) {
+      :failed(trouble)
+    } else {
+      :done(done)
+    }
+    :failed(trouble) => :failed(trouble)
+    :unread | :waiting(_) => panic("the rounds go on until it has ended")
   }
 }
 
 // Reads no more than it takes to learn the rate.
 fn peek(file: cli.File) -> State {
-  unstarted(sources.open(file)) catch e { State.ended(:failed(e)) }
+  unstarted(sources.open(file)) catch e { State.failed(e) }
 }
 
 fn unstarted(take source: sources.Source) -> State {
@@ -94,7 +105,7 @@ fn unstarted(take source: sources.Source) -> State {
   :waiting(Box.of(Waiting { bookmark: source.into_bookmark(), need }))
 }
 
-fn advance(state: State, file: cli.File, folder: Path, settings: Settings, table: Overlaps) -> State
+fn advance(state: State, file: cli.File, settings: Settings, table: Overlaps) -> State
     fails Trouble {
   source = if state is :waiting(waiting) {
     waiting.bookmark.reopen(file)
@@ -121,12 +132,11 @@ fn advance(state: State, file: cli.File, folder: Path, settings: Settings, table
     return :waiting(Box.of(Waiting { bookmark: source.into_bookmark(), need, reduction }))
   }
 
-  :ended(:done(save(reduction.best else panic("it has made an attempt"), folder, name_for(file))))
+  finished(reduction.best else panic("it has made an attempt"), name_for(file))
 }
 
-fn save(reduced: Reduced, folder: Path, name: Str) -> Done fails Trouble {
+fn finished(reduced: Reduced, name: Str) -> State {
   bytes = packing.pack(reduced)
-  io.save("{folder}/{name}", bytes) catch e { fail from_io(e) }
   line = "{name}: {reduce.tap_count(reduced.taps)} taps in {bytes.size} bytes, {reduced.verdict.summary()}"
-  Done { line, is_fit: reduced.verdict.is_fit() }
+  :reduced(Output { name, bytes }, Done { line, is_fit: reduced.verdict.is_fit() })
 }

@@ -1,6 +1,7 @@
 // Reads files of taps, and names the commands' outputs.
 
 import cli
+import file_changes { SaveOptions }
 import io
 import ./outcome { Trouble, about, from_io }
 import ./packing { Reduced }
@@ -38,6 +39,30 @@ pub fn prepare_outputs(folder: Path, names: [Text], inputs: [cli.File]) fails Tr
   } catch io.Error(e) {
     fail from_io(e)
   }
+}
+
+pub data Output { name: Text, bytes: List<u8> }
+
+// Saves files durably, with syncs that they share. Returns the trouble with each that wasn't saved.
+pub fn save_all(folder: Path, outputs: [Output]) -> Map<Text, Trouble> {
+  var unsaved = Map<Text, Trouble>()
+  save_together(folder, outputs) catch _ {
+    // That doesn't say which files failed, and trouble with one mustn't stop the others.
+    for output in outputs {
+      io.save("{folder}/{output.name}", output.bytes) catch e { unsaved[output.name] = from_io(e) }
+    }
+  }
+
+  unsaved
+}
+
+fn save_together(folder: Path, outputs: [Output]) {
+  opened = io.Folder.open_to_edit(folder)
+  file_changes.save_many(
+    (edit batch) => for output in outputs {
+      batch.stage(opened, output.name, SaveOptions { mode: 0o666 }, add => add(output.bytes))
+    }
+  )
 }
 
 expect output_name("north/house.1.wav", "taps") == "house.1.taps"
