@@ -127,12 +127,11 @@ inline fn Ledger.effect(self, tap: Pick, delay: Delay, voice: Voice) -> F64 {
   weigh(@table.between(tap.voice, voice, delay - tap.delay), @weights)
 }
 
-fn Ledger.overlap(edit self, delay: Delay, voice: Voice) -> F64 {
+simd fn Ledger.overlap(edit self, delay: Delay, voice: Voice) -> F64 {
   var overlap = @unexplained[voice][delay]
-  for tap in @subtracted[Int(@applied[voice][delay])..] {
-    overlap -= tap.gain * @effect(tap, delay, voice)
-  }
-
+  newer = @subtracted[Int(@applied[voice][delay])..]
+  for tap in newer { _ = @table.fetch(tap.voice, voice, delay - tap.delay) }
+  for tap in newer { overlap -= tap.gain * @effect(tap, delay, voice) }
   @unexplained[voice][delay] = overlap
   @applied[voice][delay] = u32(@subtracted.size)
   overlap
@@ -231,11 +230,24 @@ simd fn subtract(
 
 // Returns where the greatest energy first is, and that energy, which is 0 if there are none.
 simd fn first_greatest(energies: [F64]) -> (Size, F64) {
-  var greatest = 0.0
-  for energy in energies { greatest = greatest.max_ignoring_nan(energy) }
+  var tops = silent_row, greatest = 0.0
+  for start in 0..energies.size - lane_count + 1 by lane_count {
+    row = energies[start..start + lane_count]
+    for k in 0..lane_count { tops[k] = greater(row[k], tops[k]) }
+  }
+
+  for energy in energies.last_items(energies.size % lane_count) {
+    greatest = greater(energy, greatest)
+  }
+
+  for k in 0..lane_count { greatest = greater(tops[k], greatest) }
   for i, energy in energies {
     if energy == greatest { return (i, greatest) }
   }
 
   (0, 0.0)
+}
+
+inline fn greater(a: F64, b: F64) -> F64 {
+  if a > b { a } else { b }
 }

@@ -111,8 +111,10 @@ simd fn measure(
   edit frames: [PerBand],
 ) {
   var memory = copy state.memory, latest = copy state.latest, phase = state.steps % lead
+  var pairs = List.filled(size, [0.0; 2])
   for number, edit frame in frames {
     source = samples[number * size..][..size + lead]
+    for i in 0..size { pairs[i] = [F64(source[i]), F64(source[i + lead])] }
     var energy = silent_row
     for i in 0..size {
       if i == state.offset {
@@ -121,8 +123,7 @@ simd fn measure(
         latest = silent_row
       }
 
-      now = F64(source[i])
-      soon = F64(source[i + lead])
+      [now, soon] = pairs[i]
       y = memory.step(sections, phase, [0.0, 0.0, 0.0, now, soon, soon, soon, now])
       phase = (phase + 1) % lead
       for k in 0..lane_count {

@@ -14,36 +14,40 @@ pub fn divide(budget: u16, requests: [Request]) -> List<Size> {
   claim result.sum() == budget or every i in 0..requests.size { result[i] == requests[i].room }
 
   var shares: List<Size> = List.filled(requests.size, 0)
+  var needs = requests.map(request => need(request, 0))
   for spent in 0..Int(budget) {
     invariant shares.size == requests.size and shares.sum() == spent
 
-    next = neediest(requests, shares) else return shares
+    next = neediest(needs) else return shares
     shares[next] += 1
+    needs[next] = need(requests[next], shares[next])
   }
 
   shares
 }
 
-fn neediest(requests: [Request], shares: [Size]) -> Size? {
-  require shares.size == requests.size
+// The greatest need is served next, and one with no room left is negative. A float has room to tell
+// any two of these ratios apart, and its bits are in the same order as its values.
+fn need(request: Request, has: Size) -> Int {
+  claim (result < 0) == (has >= request.room)
 
-  claim if result is some(i) { i < requests.size and shares[i] < requests[i].room }
-  claim if result is none {
-    every i in 0..requests.size { shares[i] >= requests[i].room }
-  }
-
-  var best: Size? = none
-  for i, request in requests {
-    if shares[i] >= request.room { continue }
-    if best is some(b) and not is_needier(request, shares[i], requests[b], shares[b]) { continue }
-    best = i
-  }
-
-  best
+  if has >= request.room { return -1 }
+  ratio = if has == 0 { F64(1 << 32) + F64(request.weight) } else { F64(request.weight) / F64(has) }
+  Int(ratio.bits())
 }
 
-fn is_needier(a: Request, a_has: Size, b: Request, b_has: Size) -> Bool {
-  if a_has == 0 and b_has == 0 { return a.weight > b.weight }
-  if a_has == 0 or b_has == 0 { return a_has == 0 }
-  Int(a.weight) * b_has > Int(b.weight) * a_has
+simd fn neediest(needs: [Int]) -> Size? {
+  claim if result is some(i) { i < needs.size and needs[i] >= 0 }
+  claim if result is none {
+    every i in 0..needs.size { needs[i] < 0 }
+  }
+
+  var greatest = -1
+  for one in needs { greatest = max(greatest, one) }
+  if greatest < 0 { return none }
+  for i, one in needs {
+    if one == greatest { return i }
+  }
+
+  panic("the greatest is one of them")
 }

@@ -22,3 +22,26 @@ test "more weight never gets fewer taps" (budget: u8, weights: List<u32>) {
     }
   }
 }
+
+fn is_needier(a: Request, a_has: Size, b: Request, b_has: Size) -> Bool {
+  if a_has == 0 and b_has == 0 { return a.weight > b.weight }
+  if a_has == 0 or b_has == 0 { return a_has == 0 }
+  Int(a.weight) * b_has > Int(b.weight) * a_has
+}
+
+test "it matches a plain division in whole numbers" (budget: u8, asked: List<(u32, u8)>) {
+  requests = asked.map(((weight, room)) => Request { weight, room })
+  var shares: List<Size> = List.filled(requests.size, 0)
+  for _ in 0..budget {
+    var best: Size? = none
+    for i, request in requests {
+      if shares[i] >= request.room { continue }
+      if best is some(b) and not is_needier(request, shares[i], requests[b], shares[b]) { continue }
+      best = i
+    }
+
+    if best is some(i) { shares[i] += 1 }
+  }
+
+  expect divide(budget, requests) == shares
+}

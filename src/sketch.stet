@@ -19,7 +19,7 @@ type Vector = [F32; vector_size]
 type Block = [F32; block_size]
 
 // A tap's effect is followed until it's this faint. A new tap needs a height of 3e-3.
-const faintest = 3e-7
+const faintest = 1e-7
 
 // Twice the most that rounding to a 32-bit float changes a number, as a share of it.
 const rounding = 1.2e-7
