@@ -40,7 +40,7 @@ type Ledger {
 
   // By voice and delay, an overlap, and how many of `subtracted` it allows for.
   unexplained: List<List<F64>>,
-  applied: List<List<u32>>,
+  applied: List<List<u16>>,
 }
 
 // The taps that have been picked, whose overlaps are always up to date.
@@ -62,7 +62,7 @@ pub fn choose(
   limit: Size,
   table: Overlaps,
 ) -> List<Arrival>? {
-  require 1 <= span <= response.size, limit >= 1
+  require 1 <= span <= response.size, 1 <= limit < (1 << 16) / steps_per_tap
 
   tested claim if result is some(chosen) { 1 <= chosen.size <= limit }
 
@@ -105,7 +105,7 @@ fn Ledger.new(response: [F32], span: Size, weights: PerBand, table: Overlaps) ->
   }
 
   unexplained = correlation.with_voices(signal, span + fade, weights, table.rate, table.ceiling)
-  applied = List.filled_by(lane_count, _ => List.filled(span + fade, u32(0)))
+  applied = List.filled_by(lane_count, _ => List.filled(span + fade, u16(0)))
   Ledger { table, weights, inverse_norms, unexplained, applied }
 }
 
@@ -133,7 +133,7 @@ simd fn Ledger.overlap(edit self, delay: Delay, voice: Voice) -> F64 {
   for tap in newer { _ = @table.fetch(tap.voice, voice, delay - tap.delay) }
   for tap in newer { overlap -= tap.gain * @effect(tap, delay, voice) }
   @unexplained[voice][delay] = overlap
-  @applied[voice][delay] = u32(@subtracted.size)
+  @applied[voice][delay] = u16(@subtracted.size)
   overlap
 }
 

@@ -53,9 +53,10 @@ pub fn ring_size(rate: Rate) -> Int { rate * 60 / 1000 }
 // The samples in a frame, which is about a millisecond.
 pub fn frame_size(rate: Rate) -> Int { rate / 1000 }
 
-// Returns the energy in each frame of the sound, and of the meter's ringing after it.
-pub fn frame_energies(samples: [F32], rate: Rate) -> List<PerBand> {
-  (_, frames) = metered(samples, rate, 0)
+// Returns the energy in each frame of the sound, and of the meter's ringing after it. `less` is
+// first taken from the sound.
+pub fn frame_energies(samples: [F32], rate: Rate, less: [F32] = []) -> List<PerBand> {
+  (_, frames) = metered(samples, rate, 0, less)
   frames
 }
 
@@ -70,18 +71,26 @@ type Meter {
 }
 
 // Returns the energy in all and in each frame, of a sound that follows `silent` samples of silence.
-fn metered(samples: [F32], rate: Rate, silent: Size) -> (PerBand, List<PerBand>) {
+fn metered(samples: [F32], rate: Rate, silent: Size, less: [F32] = []) -> (PerBand, List<PerBand>) {
   size = frame_size(rate)
   sections = crossover.fold<meter_sections>(filters(rate, meter_sections))
-  var frames = List.filled((samples.size + ring_size(rate)).ceil_div(size), no_energy)
+  var frames =
+    List.filled((max(samples.size, less.size) + ring_size(rate)).ceil_div(size), no_energy)
   var state = Meter { offset: (-silent).floor_mod(size) }
+
+  // Only the frames at each end need a copy of their samples.
+  changed = less.size.ceil_div(size)
+  var beginning = excerpt(samples, -lead, changed * size + 2 * lead)
+  for i, sample in less { beginning[lead + i] -= sample }
 
   // The middle bands get their head start in a short frame before the sound.
   var before = [no_energy]
-  measure(sections, edit state, excerpt(samples, -lead, 2 * lead), lead, edit before)
+  measure(sections, edit state, beginning, lead, edit before)
+  measure(sections, edit state, beginning[lead..], size, edit frames[..changed])
 
-  inside = max(samples.size - lead, 0) / size
-  measure(sections, edit state, samples, size, edit frames[..inside])
+  inside = max((samples.size - lead) / size, changed)
+  middle = samples[min(changed * size, samples.size)..]
+  measure(sections, edit state, middle, size, edit frames[changed..inside])
   ending = excerpt(samples, inside * size, (frames.size - inside) * size + lead)
   measure(sections, edit state, ending, size, edit frames[inside..])
   (total([by_band(state.whole), by_band(state.latest)]), frames)

@@ -81,3 +81,12 @@ test "skipping silence changes no bit of the total" (numbers: List<i16>, silent:
   expect energies_and_frames(samples, rate, start)
     == (expected, frame_energies(samples[start..], rate))
 }
+
+test "it can measure the difference of two sounds" (first: List<i16>, second: List<i16>) {
+  (samples, less) = (first.map(number => F32(number)), second.map(number => F32(number)))
+  difference = List.filled_by(max(samples.size, less.size), i => {
+    (samples.get(i) else 0.0) - (less.get(i) else 0.0)
+  })
+
+  expect frame_energies(samples, 11_025, less) == frame_energies(difference, 11_025)
+}

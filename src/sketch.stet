@@ -43,8 +43,7 @@ pub type Sketch {
 // What a tap with a height of 1 takes from one voice's heights. It's worked out as it's needed.
 type Effect {
   bounds: List<F32>,         // The most that it takes, at each multiple of `bound_step` or beyond.
-  later: List<F32> = [],     // From the tap's own sample on.
-  reach: Size = 0,           // The samples on each side that are in `centered`.
+  reach: Size = 0,           // The samples on each side that are known, counting the tap's own.
   centered: List<F32> = [],  // Both sides, between two blocks of zeros.
 }
 
@@ -146,31 +145,20 @@ pub fn Sketch.subtract(edit self, delay: Delay, voice: Voice, gain: F64, table: 
 simd fn count_above(bounds: [F32], limit: F32) -> Size { bounds.count(bound => bound > limit) }
 
 fn Sketch.lengthen(edit self, voice: Voice, other: Voice, reach: Size, table: Overlaps) {
-  for (a, b) in [(voice, other), (other, voice)] {
-    edit later = @effects[a * lane_count + b].later
-    had = later.size
-    later.grow_to(reach, 0.0)
-    weigh_all(
-      table.by_lag(a, b)[had..later.size],
-      @weights,
-      @scales[a] * @scales[b],
-      edit later[had..],
-    )
-  }
-
-  var centered = List.filled(2 * (block_size + reach), F32(0))
-  center = block_size + reach - 1
-  mirror(@effects[other * lane_count + voice].later[..reach], edit centered[block_size..center + 1])
   edit effect = @effects[voice * lane_count + other]
-  centered[center..center + reach].copy_from(effect.later[..reach])
+  (had, scale) = (effect.reach, @scales[voice] * @scales[other])
+  var centered = List.filled(2 * (block_size + reach), F32(0))
+  centered[reach - had..][..effect.centered.size].copy_from(effect.centered)
+
+  edit earlier = centered[block_size..block_size + reach - had]
+  weigh_all(table.by_lag(other, voice)[had..reach], @weights, scale, edit earlier)
+  earlier.reverse()
+
+  center = block_size + reach - 1
+  edit later = centered[center + had..center + reach]
+  weigh_all(table.by_lag(voice, other)[had..reach], @weights, scale, edit later)
   effect.centered = centered
   effect.reach = reach
-}
-
-simd fn mirror(heights: [F32], edit out: [F32]) {
-  require out.size == heights.size
-
-  for i in 0..out.size { out[i] = heights[out.size - 1 - i] }
 }
 
 simd fn weigh_all(products: [PerBand], weights: PerBand, scale: F64, edit out: [F32]) {

@@ -100,10 +100,8 @@ fn missing(response: [F32], early: [F32], fade: Fade, rate: Rate) -> List<PerBan
   forgotten = (early.size + rings_to_forget * bands.ring_size(rate)).ceil_div(size)
   end = fade.steps.first_where(step => step.is_faint and step.start >= forgotten)?.start
 
-  var remainder = copy response.first_items(end.map(frames => frames * size) else response.size)
-  remainder.grow_to(early.size, 0.0)
-  for i, sample in early { remainder[i] -= sample }
-  var frames = bands.frame_energies(remainder, rate)
+  audible = response.first_items(end.map(frames => frames * size) else response.size)
+  var frames = bands.frame_energies(audible, rate, less: early)
   if end is some(count) { frames.truncate(count) }
   frames
 }
