@@ -64,7 +64,7 @@ pub fn choose(
 ) -> List<Arrival>? {
   require 1 <= span <= response.size, 1 <= limit < (1 << 16) / steps_per_tap
 
-  tested claim if result is some(chosen) { 1 <= chosen.size <= limit }
+  claim if result is some(chosen) { 1 <= chosen.size <= limit }
 
   var ledger = Ledger.new(response, span, band_weights(energies, table), table)
   first = try ledger.best_first(F64(response[0]))
@@ -158,12 +158,14 @@ fn Ledger.strongest(edit self, rough: Sketch) -> (Pick, F64) {
 }
 
 fn pursue(edit ledger: Ledger, first: Arrival, limit: Size) -> List<Pick> {
-  tested claim result.size <= limit
+  claim result.size <= limit
 
   var rough = Sketch.new(ledger.unexplained, ledger.inverse_norms, ledger.weights, ledger.table)
   var picked = Picked {}
   var change = Pick { delay: 0, voice: first.voice, gain: F64(first.gain.value()) }
   for _ in 0..steps_per_tap * limit {
+    invariant picked.picks.size <= limit
+
     (worst, by_mending) = first_greatest(picked.explained)
     var next = if by_mending > least_for_new_gain { some(worst) } else { none }
 
@@ -196,6 +198,8 @@ fn is_worth_a_tap(by_adding: F64, by_mending: F64) -> Bool {
 }
 
 fn Picked.add(edit self, tap: Pick, edit ledger: Ledger) {
+  claim @picks.size == old @picks.size + 1
+
   for i, pick in @picks { @effects[i].push(ledger.effect(pick, tap.delay, tap.voice)) }
   @picks.push(tap)
   @effects.push(@picks.map(pick => ledger.effect(tap, pick.delay, pick.voice)))

@@ -64,7 +64,7 @@ pub fn frame_energies(samples: [F32], rate: Rate, less: [F32] = []) -> List<PerB
 // samples into the others, so that the sum rounds the same way whatever silence was skipped.
 type Meter {
   offset: Size,
-  steps: Size = 0,
+  phase: Size = 0,
   memory: Memory<meter_sections> = Memory<meter_sections> {},
   latest: Row = silent_row,
   whole: Row = silent_row,
@@ -104,6 +104,8 @@ inline fn by_band(row: Row) -> PerBand {
 
 // Returns `size` samples from `start` on, with silence wherever that's outside the sound.
 pub fn excerpt(samples: [F32], start: Int, size: Size) -> List<F32> {
+  require -Size.largest() <= start <= Size.largest()
+
   source = samples[start.clamp(0, samples.size)..(start + size).clamp(0, samples.size)]
   skipped = (-start).clamp(0, size)
   var out = List.filled(size, F32(0))
@@ -119,7 +121,9 @@ simd fn measure(
   size: Size,
   edit frames: [PerBand],
 ) {
-  var memory = copy state.memory, latest = copy state.latest, phase = state.steps % lead
+  require frames.size == 0 or frames.size * size + lead <= samples.size
+
+  var memory = copy state.memory, latest = copy state.latest, phase = state.phase % lead
   var pairs = List.filled(size, [0.0; 2])
   for number, edit frame in frames {
     source = samples[number * size..][..size + lead]
@@ -147,7 +151,7 @@ simd fn measure(
 
   state.memory = memory
   state.latest = latest
-  state.steps += frames.size * size
+  state.phase = phase
 }
 
 pub fn total(frames: [PerBand]) -> PerBand {
@@ -168,6 +172,8 @@ pub fn energies(samples: [F32], rate: Rate) -> PerBand {
 // Returns `energies`, and the `frame_energies` of the samples from `start` on. It takes just one
 // pass if that's where the sound starts.
 pub fn energies_and_frames(samples: [F32], rate: Rate, start: Size) -> (PerBand, List<PerBand>) {
+  require start <= samples.size
+
   if start == leading_silence(samples) { return metered(samples[start..], rate, start) }
   (energies(samples, rate), frame_energies(samples[start..], rate))
 }

@@ -26,8 +26,9 @@ pub type Section {
 
 pub const mute = Section {}
 
+// The biquad has to come from `butterworth`.
 pub fn Section.set(edit self, lane: Size, biquad: Biquad) {
-  require biquad.b2 == biquad.b0, biquad.b1.abs() == 2.0 * biquad.b0
+  require lane < lane_count
 
   @b0[lane] = biquad.b0
   @slope[lane] = biquad.b1 / biquad.b0
@@ -51,6 +52,8 @@ pub inline fn Section.step(self, edit near: Row, edit far: Row, x: Row) -> Row {
 
 // Folds the chains of `bands.filters`, which has to have been asked for n sections.
 pub fn fold<n>(chains: [List<Biquad>]) -> [Section; n] {
+  require chains.size == band_count, every band in 0..band_count { chains[band].size >= n }
+
   var sections = [mute; n]
   for band in 0..band_count {
     for i, edit section in sections {

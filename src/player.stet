@@ -43,7 +43,7 @@ type Engine {
 
 // To start partway, it needs the `memory()` that a player had there.
 pub fn Player.new(taps: Taps, position: Size = 0, memory: Memory = mixer.at_rest) -> Player {
-  tested claim result.first_at == taps.first_at and result.position == position
+  claim result.first_at == taps.first_at and result.position == position
 
   Player { first_at: taps.first_at, position, engine: Engine.new(taps, memory) }
 }
@@ -91,10 +91,10 @@ pub fn Player.needs(self, count: Size) -> (Int, Int) {
 pub fn Player.fill(edit self, sound: Excerpt, edit out: [F32]) {
   require out.size % tile_size == 0
 
-  tested claim @position == old @position + out.size and @first_at == old @first_at
+  claim @position == old @position + out.size and @first_at == old @first_at
 
   // Nothing sounds before the first arrival.
-  tested claim every i in 0..out.size {
+  claim every i in 0..out.size {
     if old @position + i < @first_at { out[i] == 0.0 }
   }
 
@@ -175,8 +175,8 @@ type Pulse { time: Int, voice: Voice, height: F32 }
 
 // Returns what a player makes of a click, which is the response that the taps stand for.
 pub fn click_response(taps: Taps) -> List<F32> {
-  tested claim result.size > taps.first_at
-  tested claim every i in 0..taps.first_at { result[i] == 0.0 }
+  claim result.size > taps.first_at
+  claim every i in 0..taps.first_at { result[i] == 0.0 }
 
   size = output_size(taps, 1)
   var response = List.filled(taps.first_at + (size - taps.first_at).round_up(tile_size), F32(0))

@@ -42,15 +42,20 @@ spec fn is_within_budget(taps: Taps, budget: Int) -> Bool {
 // A response's reduction so far. Each attempt needs the table for its ceiling, which is slow to
 // make and large to keep, so the caller can take many responses through their attempts in step.
 pub type Reduction {
-  pub readonly rate: Rate,
-  pub readonly settings: Settings,
-  pub readonly first_at: Size,
-  pub readonly whole: PerBand,  // The response's energy.
-  fade: Fade,
+  pub readonly goal: Goal,
   attempts: Size = 0,
   pub readonly best: Reduced? = none,  // The first attempt that's fit, or else the nearest.
   best_number: Size = 0,
   unjudged: List<Unjudged> = [],
+}
+  claim if @best is some(best) { @goal.allows(best.taps) }
+  claim every one in @unjudged { @goal.allows(one.taps) }
+
+// What's been measured of a response, and what was asked for it.
+pub data Goal { rate: Rate, first_at: Size, whole: PerBand, fade: Fade, settings: Settings }
+
+spec fn Goal.allows(self, taps: Taps) -> Bool {
+  is_within_budget(taps, @settings.budget) and taps.first_at == @first_at
 }
 
 // An attempt whose first moments are already too loud, by `excess`. It's only worth measuring in
@@ -60,28 +65,17 @@ type Unjudged { number: Size, taps: Taps, excess: Decibels }
 // This bounds the memory that a waiting response takes.
 const most_unjudged = 6
 
-// The verdict is about the very taps that come with it, by the tolerance that was asked for.
-spec fn Reduction.is_faithful(self, reduced: Reduced) -> Bool {
-  is_within_budget(reduced.taps, @settings.budget)
-    and reduced.taps.first_at == @first_at
-    and reduced.verdict == verdict.judge(
-      @whole,
-      bands.energies(player.click_response(reduced.taps), @rate),
-      @settings.tolerance,
-    )
-}
-
 pub fn Reduction.new(response: Sound, settings: Settings) -> Reduction fails Problem {
-  tested claim if succeeds {
-    result.rate == response.rate and result.settings == settings and result.best is none
+  claim if succeeds {
+    result.goal.rate == response.rate and result.goal.settings == settings and result.best is none
   }
 
-  tested claim if succeeds {
-    arrivals.find_first(response.samples, F64(settings.onset_db)) == result.first_at
+  claim if succeeds {
+    arrivals.find_first(response.samples, F64(settings.onset_db)) == result.goal.first_at
   }
 
-  tested claim if succeeds {
-    identical(result.whole, bands.energies(response.samples, response.rate))
+  claim if succeeds {
+    identical(result.goal.whole, bands.energies(response.samples, response.rate))
   }
 
   if response.samples.size > max_response_size { fail :too_long }
@@ -89,7 +83,7 @@ pub fn Reduction.new(response: Sound, settings: Settings) -> Reduction fails Pro
   rate = response.rate
   (whole, frames) = bands.energies_and_frames(response.samples, rate, first_at)
   fade = Fade.new(frames, whole)
-  Reduction { rate, settings, first_at, whole, fade }
+  Reduction { goal: Goal { rate, first_at, whole, fade, settings } }
 }
 
 // Which table an attempt needs.
@@ -97,23 +91,36 @@ pub data Need { rate: Rate, ceiling: Ceiling? }
 
 // Returns none once there are no more attempts to make.
 pub fn Reduction.need(self) -> Need? {
-  best = @best else return Need { rate: @rate, ceiling: none }
+  best = @best else return Need { rate: @goal.rate, ceiling: none }
   if best.verdict.is_fit() { return none }
-  Need { rate: @rate, ceiling: try ceilings.get(@attempts - 1) }
+  Need { rate: @goal.rate, ceiling: try ceilings.get(@attempts - 1) }
 }
 
 // Makes the next attempt. It has to be given the same response each time.
 pub fn Reduction.advance(edit self, response: Sound, table: Overlaps) fails Problem {
   require @need() == Need { rate: table.rate, ceiling: table.ceiling }
 
-  tested claim @best == old @best or (@best is some(best) and @is_faithful(best))
+  claim identical(@goal, old @goal)
+  claim if succeeds {
+    @attempts == old @attempts + 1 and (@attempts > 1 or @best is not none)
+  }
+
+  // A verdict is about the very taps that come with it, by the tolerance that was asked for.
+  claim if @best != old @best {
+    @best is some(best)
+      and best.verdict == verdict.judge(
+        @goal.whole,
+        bands.energies(player.click_response(best.taps), @goal.rate),
+        @goal.settings.tolerance,
+      )
+  }
 
   number = @attempts
-  taps = @attempt(response.samples[@first_at..], table)
+  taps = @goal.attempt(response.samples[@goal.first_at..], table)
   @attempts += 1
 
   // The first attempt is nearly always fit, and the others seldom are.
-  if number > 0 and @early_excess(taps) is some(excess) {
+  if number > 0 and @goal.early_excess(taps) is some(excess) {
     @unjudged.push(Unjudged { number, taps, excess })
   } else {
     @judge(number, taps)
@@ -122,7 +129,9 @@ pub fn Reduction.advance(edit self, response: Sound, table: Overlaps) fails Prob
   if @attempts > ceilings.size or @unjudged.size > most_unjudged { @judge_the_rest() }
 }
 
-fn Reduction.attempt(self, body: [F32], table: Overlaps) -> Taps fails Problem {
+fn Goal.attempt(self, body: [F32], table: Overlaps) -> Taps fails Problem {
+  claim if succeeds { @allows(result) }
+
   span = min(@span(), body.size)
   early = arrivals.choose(body, @whole, span, @settings.budget.ceil_div(taps_per_arrival), table)
     else fail :out_of_range
@@ -130,11 +139,11 @@ fn Reduction.attempt(self, body: [F32], table: Overlaps) -> Taps fails Problem {
   Taps { rate: @rate, first_at: @first_at, arrivals: early, tail: groups, ceiling: table.ceiling }
 }
 
-fn Reduction.span(self) -> Size { @settings.early.micros() * @rate / 1_000_000 }
+fn Goal.span(self) -> Size { @settings.early.micros() * @rate / 1_000_000 }
 
 // Returns how far too loud a band is by when the arrivals have rung out, if that makes it unfit.
 // The rest of the taps' response could only add to its energy.
-fn Reduction.early_excess(self, taps: Taps) -> Decibels? {
+fn Goal.early_excess(self, taps: Taps) -> Decibels? {
   start = player.click_start(taps, @span() + bands.ring_size(@rate))
   frames = bands.frame_energies(start, @rate)
   so_far = bands.total(frames[..start.size / bands.frame_size(@rate)])
@@ -146,8 +155,20 @@ fn Reduction.early_excess(self, taps: Taps) -> Decibels? {
 
 // The verdict doesn't trust the fitting. It measures what the player really makes of the taps.
 fn Reduction.judge(edit self, number: Size, take taps: Taps) {
-  played = bands.energies(player.click_response(taps), @rate)
-  judged = Reduced { taps, verdict: verdict.judge(@whole, played, @settings.tolerance) }
+  proved require @goal.allows(taps)
+
+  claim identical(@goal, old @goal)
+  claim if @best != old @best {
+    @best is some(best)
+      and best.verdict == verdict.judge(
+        @goal.whole,
+        bands.energies(player.click_response(best.taps), @goal.rate),
+        @goal.settings.tolerance,
+      )
+  }
+
+  played = bands.energies(player.click_response(taps), @goal.rate)
+  judged = Reduced { taps, verdict: verdict.judge(@goal.whole, played, @goal.settings.tolerance) }
   if @would_be_best(number, judged.verdict.largest_deviation()) {
     @best = judged
     @best_number = number
@@ -160,6 +181,16 @@ fn Reduction.would_be_best(self, number: Size, deviation: Decibels) -> Bool {
 }
 
 fn Reduction.judge_the_rest(edit self) {
+  claim identical(@goal, old @goal)
+  claim if @best != old @best {
+    @best is some(best)
+      and best.verdict == verdict.judge(
+        @goal.whole,
+        bands.energies(player.click_response(best.taps), @goal.rate),
+        @goal.settings.tolerance,
+      )
+  }
+
   while @unjudged.find_min_by(one => one.excess) is some(at) {
     one = @unjudged.swap_remove(at)
     if @would_be_best(one.number, one.excess) { @judge(one.number, one.taps) }

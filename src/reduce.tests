@@ -109,7 +109,7 @@ fn plain_reduced(response: Sound, settings: Settings) -> Reduced {
   var attempts = List<Reduced>()
   for number in 0..=ceilings.size {
     table = Overlaps.new(response.rate, if number == 0 { none } else { ceilings[number - 1] })
-    taps = reduction.attempt(response.samples[reduction.first_at..], table)
+    taps = reduction.goal.attempt(response.samples[reduction.goal.first_at..], table)
     played = bands.energies(player.click_response(taps), response.rate)
     attempts.push(Reduced { taps, verdict: verdict.judge(whole, played, settings.tolerance) })
     if attempts[number].verdict.is_fit() { break }

@@ -122,6 +122,7 @@ fn advance(state: State, file: cli.File, settings: Settings, table: Overlaps) ->
       Reduction.new(response, settings)
     }
 
+    // allow(slow-guard): it only looks at five bands.
     going.advance(response, table)
     going
   } catch problem {
