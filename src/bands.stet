@@ -1,6 +1,5 @@
 // The frequency bands, and how a sound's energy in each is measured.
 
-import hint
 import ./biquads { Bank, Biquad, Row, butterworth, lane_count, silent_row }
 import ./crossover { Memory, Section, lead }
 import ./wav { Rate }
@@ -131,7 +130,6 @@ simd fn measure(
     var energy = silent_row
     for i in 0..size {
       if i == state.offset {
-        hint.cold_path()
         for k in 0..lane_count { state.whole[k] += latest[k] }
         latest = silent_row
       }
