@@ -35,5 +35,8 @@
 - An unfit response's taps are still saved, with the flag. `filter` skips them, and removes any
   sound of that name that an earlier run left in its folder.
 - Trouble with one file doesn't stop the others, and leaves any earlier output of its name alone.
+- A WAV file that changes while it's still needed is trouble for that response, or for each design
+  that hasn't yet been saved with that sound.
+- `reduce` saves its files and prints their lines once it has reduced them all, 1024 at a time.
 - A run is refused if two inputs would have outputs of the same name, ignoring ASCII case, or if an
   output would replace an input.
