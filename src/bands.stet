@@ -28,6 +28,8 @@ pub type Ceiling = Int where 280 <= it <= 3550
 // Returns a filter for each band, whose sides fall by 12 dB an octave for each section. A ceiling
 // pulls down each upper edge that's above it, though never below the band's lower edge.
 pub fn filters(rate: Rate, sections: Size, ceiling: Ceiling? = none) -> List<List<Biquad>> {
+  claim result.size == band_count, every chain in result { biquads.all_butterworth(chain) }
+
   List.filled_by(band_count, band => {
     low = if band > 0 { edges[band - 1] } else { 0 }
     var chain = List<Biquad>()

@@ -14,22 +14,39 @@ pub const silent_row: Row = [0.0; lane_count]
 // y[n] = b0 x[n] + b1 x[n-1] + b2 x[n-2] - a1 y[n-1] - a2 y[n-2]. The defaults change nothing.
 pub data Biquad { b0: F64 = 1.0, b1: F64 = 0.0, b2: F64 = 0.0, a1: F64 = 0.0, a2: F64 = 0.0 }
 
+// Whether it has the numerator of a Butterworth low-pass or high-pass.
+pub spec fn Biquad.is_butterworth(self) -> Bool {
+  identical(@b2, @b0) and (identical(@b1, 2.0 * @b0) or identical(@b1, -2.0 * @b0))
+}
+
+pub spec fn all_butterworth(chain: [Biquad]) -> Bool {
+  every biquad in chain { biquad.is_butterworth() }
+}
+
 pub type Pass = low | high
 
 // Returns a Butterworth filter of twice as many poles as sections, which is 3 dB down at `hertz`.
 pub fn butterworth(pass: Pass, hertz: Int, rate: Rate, sections: Size) -> List<Biquad> {
   require 0 < hertz < rate / 2
 
+  claim all_butterworth(result)
+
   k = (pi * F64(hertz) / F64(rate)).tan()
   List.filled_by(sections, i => {
     damping = 2.0 * (pi * F64(2 * i + 1) / F64(4 * sections)).cos()
     a0 = 1.0 + damping * k + k * k
-    (b0, b1) = match pass {
-      :low => (k * k / a0, 2.0 * k * k / a0)
-      :high => (1.0 / a0, -2.0 / a0)
+    (b0, slope) = match pass {
+      :low => (k * k / a0, 2.0)
+      :high => (1.0 / a0, -2.0)
     }
 
-    Biquad { b0, b1, b2: b0, a1: 2.0 * (k * k - 1.0) / a0, a2: (1.0 - damping * k + k * k) / a0 }
+    Biquad {
+      b0,
+      b1: slope * b0,
+      b2: b0,
+      a1: 2.0 * (k * k - 1.0) / a0,
+      a2: (1.0 - damping * k + k * k) / a0,
+    }
   })
 }
 

@@ -5,7 +5,7 @@
 // last filter. Every number is rounded just as it is in a Bank.
 
 import ./bands { Band, band_count }
-import ./biquads { Biquad, Row, flush, lane_count, silent_row }
+import ./biquads { Biquad, Row, all_butterworth, flush, lane_count, silent_row }
 
 // A high-pass hands a sample to its low-pass this many steps later, so that neither has to wait for
 // the other. The middle bands have to be given their input that much early.
@@ -26,9 +26,10 @@ pub type Section {
 
 pub const mute = Section {}
 
-// The biquad has to come from `butterworth`.
+// `step` would quietly be another filter for any biquad that isn't a Butterworth one.
 pub fn Section.set(edit self, lane: Size, biquad: Biquad) {
   require lane < lane_count
+  proved require biquad.is_butterworth()
 
   @b0[lane] = biquad.b0
   @slope[lane] = biquad.b1 / biquad.b0
@@ -53,6 +54,7 @@ pub inline fn Section.step(self, edit near: Row, edit far: Row, x: Row) -> Row {
 // Folds the chains of `bands.filters`, which has to have been asked for n sections.
 pub fn fold<n>(chains: [List<Biquad>]) -> [Section; n] {
   require chains.size == band_count, every band in 0..band_count { chains[band].size >= n }
+  proved require every chain in chains { all_butterworth(chain) }
 
   var sections = [mute; n]
   for band in 0..band_count {
