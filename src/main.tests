@@ -1,8 +1,11 @@
 // These tests run the real main on a simulated machine.
 
 import server/scenarios { CommandResult, read_file_bytes, run_command, write_file }
+import ./bands
 import ./packing
+import ./player
 import ./samples { decode, fading_noise }
+import ./verdict
 import ./wav
 
 fn wav_file(samples: [F32], rate: wav.Rate = 8000) -> List<u8> {
@@ -247,5 +250,22 @@ test "a file of taps is saved whole or not at all" with scenarios {
   with_tool(() => {
     _ = run_command("reduce open.wav --out taps --tolerance 2")
     scenarios.check_all_or_nothing("reduce open.wav --out taps")
+  })
+}
+
+test "a saved verdict is what a click that's played by filter measures" with scenarios {
+  set_time_limit(120s)
+  with_tool(() => {
+    // Its first arrival is in the second piece that filter writes.
+    response = List.filled(33_000, F32(0)) + heard("dense.wav")
+    write_file("far.wav", wav_file(response))
+    write_file("click.wav", wav_file([1.0]))
+    expect run_command("reduce far.wav --out .").exit_code == 0
+    expect run_command("filter click.wav far.taps --out .").exit_code == 0
+
+    click = heard("far.heard.wav")
+    expect click == player.click_response(saved("far.taps").taps)
+    expect saved("far.taps").verdict
+      == verdict.judge(bands.energies(response, 8000), bands.energies(click, 8000), 1)
   })
 }

@@ -125,6 +125,7 @@ fn Engine.play(edit self, sound: Excerpt, time: Int, edit out: [F32]) {
 
 // In this and `add_run`, a strip that isn't wholly inside the excerpt is wholly silent.
 simd fn sum_arrivals(arrivals: [Single], sound: [F32], at: Int, edit sum: Block) {
+  if arrivals.all(arrival => at - arrival.delay >= sound.size) { return sum.fill(0.0) }
   for start in 0..block_size by strip_size {
     var strip = [[F32(0); vector_size]; strip_vectors]
     for arrival in arrivals {
@@ -170,70 +171,25 @@ simd fn add_run(run: Run, sound: [F32], at: Int, edit sum: Block) {
   }
 }
 
-// What a tap adds to its voice's sum, if the sound is a click.
-type Pulse { time: Int, voice: Voice, height: F32 }
-
 // Returns what a player makes of a click, which is the response that the taps stand for.
 pub fn click_response(taps: Taps) -> List<F32> {
-  claim result.size > taps.first_at
+  claim result.size == output_size(taps, 1), result.size > taps.first_at
   claim every i in 0..taps.first_at { result[i] == 0.0 }
 
-  size = output_size(taps, 1)
-  var response = List.filled(taps.first_at + (size - taps.first_at).round_up(tile_size), F32(0))
-  var engine = Engine.new(taps, mixer.at_rest)
-  engine.play_click(edit response[taps.first_at..])
-  response.truncate(size)
-  response
+  play_click(taps, output_size(taps, 1))
 }
 
 // Returns up to `count` samples of `click_response`, from the first arrival on.
 pub fn click_start(taps: Taps, count: Size) -> List<F32> {
-  size = min(count, output_size(taps, 1) - taps.first_at)
-  var start = List.filled(size.round_up(tile_size), F32(0))
-  var engine = Engine.new(taps, mixer.at_rest)
-  engine.play_click(edit start)
-  start.truncate(size)
-  start
+  at_once = Taps { ..taps, first_at: 0 }
+  play_click(at_once, min(count, output_size(at_once, 1)))
 }
 
-// A click is silent but for one sample, so each tap adds to just one sample of a sum.
-fn Engine.play_click(edit self, edit out: [F32]) {
-  pulses = @pulses()
-  var before = [F32(0); tile_size]
-  @play_pulses(pulses, -tile_size, edit before)
-  for start in 0..out.size by block_size {
-    @play_pulses(pulses, start, edit out[start..min(start + block_size, out.size)])
-  }
-}
-
-// They're in order of time, and then in the order that `play` adds them.
-fn Engine.pulses(self) -> List<Pulse> {
-  var pulses = List<Pulse>()
-  for voice, arrivals in @arrivals {
-    for one in arrivals {
-      pulses.push(Pulse { time: one.delay, voice, height: one.gain })
-    }
-  }
-
-  for run in @runs {
-    var count = F32(0)
-    for i, tap in run.taps {
-      count += if tap.is_negative { -1.0 } else { 1.0 }
-      if run.taps.get(i + 1)?.delay == tap.delay { continue }
-      pulses.push(Pulse { time: tap.delay - run.lead, voice: run.voice, height: run.gain * count })
-      count = 0.0
-    }
-  }
-
-  pulses.sort_by_int(pulse => pulse.time)
-  pulses
-}
-
-// The sums are silent before and after.
-fn Engine.play_pulses(edit self, pulses: [Pulse], time: Int, edit out: [F32]) {
-  first = pulses.partition_point(pulse => pulse.time < time)
-  due = pulses[first..pulses.partition_point(pulse => pulse.time < time + out.size)]
-  for pulse in due { @sums[pulse.voice][pulse.time - time] += pulse.height }
-  @mixer.mix(edit @memory, @sums, edit out)
-  for pulse in due { @sums[pulse.voice][pulse.time - time] = 0.0 }
+// A click is played as any other sound is, so that a verdict is about what residents will hear.
+fn play_click(taps: Taps, size: Size) -> List<F32> {
+  click = bands.excerpt([1.0], -strip_size, 1 + 2 * strip_size)
+  var player = Player.new(taps), response = List.filled(size.round_up(tile_size), F32(0))
+  player.fill(Excerpt { start: -strip_size, samples: click }, edit response)
+  response.truncate(size)
+  response
 }
