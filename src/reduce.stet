@@ -1,11 +1,13 @@
 // Reduces one response to taps, and judges the result. Nothing here depends on any other response,
 // and gains are on the scale of the response's own samples.
 
+import crc
 import ./arrivals
 import ./bands { Ceiling, PerBand }
 import ./overlaps { Overlaps }
 import ./packing { Reduced }
 import ./player
+import ./rules
 import ./tail { Fade }
 import ./taps { Taps }
 import ./verdict { Decibels, Tolerance }
@@ -21,6 +23,7 @@ pub table Problem | message: Str {
   silent          | "it's silent, so it has no first arrival"
   too_long        | "it's too long for its filtered sound to fit in a WAV file"
   out_of_range    | "its first arrival is too faint or too strong to be stored as a gain"
+  changed         | "it has changed since it was read"
 }
 
 // This leaves room for taps and ringing after a response's end.
@@ -35,27 +38,35 @@ const ceilings: [Ceiling] = [3550, 2800, 2240, 1800, 1400, 1120, 900, 710, 560, 
 
 pub fn tap_count(taps: Taps) -> Int { taps.arrivals.size + taps.tail.sum(group => group.taps.size) }
 
-spec fn is_within_budget(taps: Taps, budget: Int) -> Bool {
-  taps.arrivals.size + taps.tail.sum(group => group.taps.size) <= budget
-}
-
 // A response's reduction so far. Each attempt needs the table for its ceiling, which is slow to
 // make and large to keep, so the caller can take many responses through their attempts in step.
 pub type Reduction {
+  pub readonly original: ProofOnly<Sound>,
   pub readonly goal: Goal,
-  attempts: Size = 0,
-  pub readonly best: Reduced? = none,  // The first attempt that's fit, or else the nearest.
+  checksum: u64?,  // Of the original, unless the first attempt was fit.
+  attempts: Size = 1,
+  pub readonly best: Reduced,  // The first attempt that's fit, or else the nearest.
   best_number: Size = 0,
   unjudged: List<Unjudged> = [],
 }
-  claim if @best is some(best) { @goal.allows(best.taps) }
+  claim rules.are_kept(@best, @original, @goal.settings)
+  claim @goal.is_of(@original)
+  claim @checksum == checksum_of(@original) or (@checksum is none and @best.verdict.is_fit())
   claim every one in @unjudged { @goal.allows(one.taps) }
 
 // What's been measured of a response, and what was asked for it.
 pub data Goal { rate: Rate, first_at: Size, whole: PerBand, fade: Fade, settings: Settings }
 
+spec fn Goal.is_of(self, response: Sound) -> Bool {
+  @rate == response.rate
+    and arrivals.is_first_arrival(response.samples, F64(@settings.onset_db), @first_at)
+    and identical(@whole, bands.energies(response.samples, response.rate))
+}
+
 spec fn Goal.allows(self, taps: Taps) -> Bool {
-  is_within_budget(taps, @settings.budget) and taps.first_at == @first_at
+  rules.is_within_budget(taps, @settings.budget)
+    and taps.first_at == @first_at
+    and taps.rate == @rate
 }
 
 // An attempt whose first moments are already too loud, by `excess`. It's only worth measuring in
@@ -65,25 +76,33 @@ type Unjudged { number: Size, taps: Taps, excess: Decibels }
 // This bounds the memory that a waiting response takes.
 const most_unjudged = 6
 
-pub fn Reduction.new(response: Sound, settings: Settings) -> Reduction fails Problem {
-  claim if succeeds {
-    result.goal.rate == response.rate and result.goal.settings == settings and result.best is none
-  }
+// Measures a response and makes the first attempt, which is nearly always fit.
+pub fn Reduction.new(response: Sound, settings: Settings, table: Overlaps) -> Reduction
+    fails Problem {
+  require table.rate == response.rate, table.ceiling is none
 
   claim if succeeds {
-    arrivals.find_first(response.samples, F64(settings.onset_db)) == result.goal.first_at
+    identical(result.original, response) and result.goal.settings == settings
   }
 
-  claim if succeeds {
-    identical(result.goal.whole, bands.energies(response.samples, response.rate))
-  }
+  goal = Goal.new(response, settings)
+  best = goal.judge(goal.attempt(response.samples[goal.first_at..], table), proof_only(response))
+  checksum = if best.verdict.is_fit() { none } else { checksum_of(response) }
+  Reduction { original: proof_only(response), goal, checksum, best }
+}
+
+fn checksum_of(response: Sound) -> u64 {
+  crc.crc64(u64(response.rate), wav.sample_bytes(response.samples))
+}
+
+fn Goal.new(response: Sound, settings: Settings) -> Goal fails Problem {
+  claim if succeeds { result.is_of(response) and result.settings == settings }
 
   if response.samples.size > max_response_size { fail :too_long }
   first_at = arrivals.find_first(response.samples, F64(settings.onset_db)) else fail :silent
   rate = response.rate
   (whole, frames) = bands.energies_and_frames(response.samples, rate, first_at)
-  fade = Fade.new(frames, whole)
-  Reduction { goal: Goal { rate, first_at, whole, fade, settings } }
+  Goal { rate, first_at, whole, fade: Fade.new(frames, whole), settings }
 }
 
 // Which table an attempt needs.
@@ -91,36 +110,28 @@ pub data Need { rate: Rate, ceiling: Ceiling? }
 
 // Returns none once there are no more attempts to make.
 pub fn Reduction.need(self) -> Need? {
-  best = @best else return Need { rate: @goal.rate, ceiling: none }
-  if best.verdict.is_fit() { return none }
+  if @best.verdict.is_fit() { return none }
   Need { rate: @goal.rate, ceiling: try ceilings.get(@attempts - 1) }
 }
 
-// Makes the next attempt. It has to be given the same response each time.
+// Makes the next attempt. The response isn't kept, so it has to be given again.
 pub fn Reduction.advance(edit self, response: Sound, table: Overlaps) fails Problem {
   require @need() == Need { rate: table.rate, ceiling: table.ceiling }
 
-  claim identical(@goal, old @goal)
-  claim if succeeds {
-    @attempts == old @attempts + 1 and (@attempts > 1 or @best is not none)
-  }
+  claim identical(@original, old @original), identical(@goal, old @goal)
+  claim if succeeds { @attempts == old @attempts + 1 }
 
-  // A verdict is about the very taps that come with it, by the tolerance that was asked for.
-  claim if @best != old @best {
-    @best is some(best)
-      and best.verdict == verdict.judge(
-        @goal.whole,
-        bands.energies(player.click_response(best.taps), @goal.rate),
-        @goal.settings.tolerance,
-      )
-  }
+  // It takes the response that was measured, and none that has another checksum.
+  claim if identical(response, @original) { never fails :changed }
+  claim if succeeds { checksum_of(response) == checksum_of(@original) }
 
+  if checksum_of(response) != @checksum { fail :changed }
   number = @attempts
   taps = @goal.attempt(response.samples[@goal.first_at..], table)
   @attempts += 1
 
-  // The first attempt is nearly always fit, and the others seldom are.
-  if number > 0 and @goal.early_excess(taps) is some(excess) {
+  // These attempts are seldom fit.
+  if @goal.early_excess(taps) is some(excess) {
     @unjudged.push(Unjudged { number, taps, excess })
   } else {
     @judge(number, taps)
@@ -154,21 +165,21 @@ fn Goal.early_excess(self, taps: Taps) -> Decibels? {
 }
 
 // The verdict doesn't trust the fitting. It measures what the player really makes of the taps.
+fn Goal.judge(self, take taps: Taps, original: ProofOnly<Sound>) -> Reduced {
+  proved require @is_of(original), @allows(taps)
+
+  claim rules.are_kept(result, original, @settings)
+
+  played = bands.energies(player.click_response(taps), @rate)
+  Reduced { taps, verdict: verdict.judge(@whole, played, @settings.tolerance) }
+}
+
 fn Reduction.judge(edit self, number: Size, take taps: Taps) {
   proved require @goal.allows(taps)
 
-  claim identical(@goal, old @goal)
-  claim if @best != old @best {
-    @best is some(best)
-      and best.verdict == verdict.judge(
-        @goal.whole,
-        bands.energies(player.click_response(best.taps), @goal.rate),
-        @goal.settings.tolerance,
-      )
-  }
+  claim identical(@original, old @original), identical(@goal, old @goal)
 
-  played = bands.energies(player.click_response(taps), @goal.rate)
-  judged = Reduced { taps, verdict: verdict.judge(@goal.whole, played, @goal.settings.tolerance) }
+  judged = @goal.judge(taps, @original)
   if @would_be_best(number, judged.verdict.largest_deviation()) {
     @best = judged
     @best_number = number
@@ -176,20 +187,11 @@ fn Reduction.judge(edit self, number: Size, take taps: Taps) {
 }
 
 fn Reduction.would_be_best(self, number: Size, deviation: Decibels) -> Bool {
-  best = @best else return true
-  (deviation, number) < (best.verdict.largest_deviation(), @best_number)
+  (deviation, number) < (@best.verdict.largest_deviation(), @best_number)
 }
 
 fn Reduction.judge_the_rest(edit self) {
-  claim identical(@goal, old @goal)
-  claim if @best != old @best {
-    @best is some(best)
-      and best.verdict == verdict.judge(
-        @goal.whole,
-        bands.energies(player.click_response(best.taps), @goal.rate),
-        @goal.settings.tolerance,
-      )
-  }
+  claim identical(@original, old @original), identical(@goal, old @goal)
 
   while @unjudged.find_min_by(one => one.excess) is some(at) {
     one = @unjudged.swap_remove(at)

@@ -5,12 +5,12 @@ const usual = Settings { budget: 400, tolerance: 1, early: 80ms, onset_db: 60 }
 
 fn reduced(samples: [F32], rate: wav.Rate, settings: Settings = usual) -> Reduced {
   response = Sound { rate, samples }
-  var reduction = Reduction.new(response, settings)
+  var reduction = Reduction.new(response, settings, Overlaps.new(rate))
   while reduction.need() is some(need) {
     reduction.advance(response, Overlaps.new(need.rate, need.ceiling))
   }
 
-  reduction.best else panic("it has made an attempt")
+  reduction.best
 }
 
 // A weak first arrival, two stronger reflections and a tail, after 123 samples of silence.
@@ -104,12 +104,12 @@ test "a simulation that stops at 800 Hz is fit, under a ceiling" {
 
 // Every attempt is measured in full, as soon as it's made.
 fn plain_reduced(response: Sound, settings: Settings) -> Reduced {
-  reduction = Reduction.new(response, settings)
+  goal = Goal.new(response, settings)
   whole = bands.energies(response.samples, response.rate)
   var attempts = List<Reduced>()
   for number in 0..=ceilings.size {
     table = Overlaps.new(response.rate, if number == 0 { none } else { ceilings[number - 1] })
-    taps = reduction.goal.attempt(response.samples[reduction.goal.first_at..], table)
+    taps = goal.attempt(response.samples[goal.first_at..], table)
     played = bands.energies(player.click_response(taps), response.rate)
     attempts.push(Reduced { taps, verdict: verdict.judge(whole, played, settings.tolerance) })
     if attempts[number].verdict.is_fit() { break }
@@ -126,4 +126,20 @@ test "putting off the verdict on a loud attempt doesn't change which one is kept
   samples = rows.map(row => F32(row[0]))
   settings = Settings { ..usual, budget: 60, tolerance: each(0.01, 3) }
   expect reduced(samples, 8000, settings) == plain_reduced(Sound { rate: 8000, samples }, settings)
+}
+
+test "a later attempt refuses any response but the one that was measured" {
+  response = Sound { rate: 8000, samples: street(3, 8000) }
+  var reduction = Reduction.new(response, Settings { ..usual, budget: 2 }, Overlaps.new(8000))
+  need = reduction.need() else panic("two taps are too few")
+  table = Overlaps.new(need.rate, need.ceiling)
+  others = [
+    Sound { ..response, rate: 9000 },
+    Sound { ..response, samples: [] },
+    Sound { ..response, samples: response.samples + [0.0] },
+    Sound { ..response, samples: response.samples.map(sample => -sample) },
+  ]
+
+  for other in others { expect reduction.advance(other, table) fails :changed }
+  expect reduction.advance(response, table) succeeds
 }

@@ -116,15 +116,15 @@ fn advance(state: State, file: cli.File, settings: Settings, table: Overlaps) ->
   if source.layout.rate != table.rate { return unstarted(source) }
   response = source.whole()
   reduction = {
-    var going = if state is :waiting(waiting) and waiting.reduction is some(earlier) {
-      copy earlier
-    } else {
-      Reduction.new(response, settings)
-    }
+    if state is :waiting(waiting) and waiting.reduction is some(earlier) {
+      var going = copy earlier
 
-    // allow(slow-guard): it only looks at five bands.
-    going.advance(response, table)
-    going
+      // allow(slow-guard): it only looks at five bands.
+      going.advance(response, table)
+      going
+    } else {
+      Reduction.new(response, settings, table)
+    }
   } catch problem {
     fail about(file.text(), problem.message)
   }
@@ -133,7 +133,7 @@ fn advance(state: State, file: cli.File, settings: Settings, table: Overlaps) ->
     return :waiting(Box.of(Waiting { bookmark: source.into_bookmark(), need, reduction }))
   }
 
-  finished(reduction.best else panic("it has made an attempt"), name_for(file))
+  finished(reduction.best, name_for(file))
 }
 
 fn finished(reduced: Reduced, name: Str) -> State {

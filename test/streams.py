@@ -40,10 +40,18 @@ assert read("piped.taps") == read("dense.taps")
 assert run("filter piped.wav click.taps -o .", "piped.wav", read("cars.wav")) == (0, "")
 assert read("click.heard.wav")[58:66] == read("cars.wav")[-8:]
 
+
+def halve_unseen():
+    """Keeps the file's size and time, as `cp -p` can."""
+    before = os.stat("dense.wav")
+    street.save("dense.wav", [sample / 2 for sample in street.traffic(seconds=1)[:3000]])
+    os.utime("dense.wav", ns=(before.st_atime_ns, before.st_mtime_ns))
+
+
 changed = "echotaps: {}: it has changed since it was read\n"
-ending = run("reduce dense.wav piped.wav --taps 2 -o out", "piped.wav", read("click.wav"),
-             lambda: street.save("dense.wav", [0.5]))
-assert ending == (2, changed.format("dense.wav")), ending
+for change in [halve_unseen, lambda: street.save("dense.wav", [0.5])]:
+    ending = run("reduce dense.wav piped.wav --taps 2 -o out", "piped.wav", read("click.wav"), change)
+    assert ending == (2, changed.format("dense.wav")), ending
 ending = run("filter cars.wav late.taps -o out", "late.taps", read("click.taps"),
              lambda: street.save("cars.wav", [0.5, 0.125, 0.25]))
 assert ending == (2, changed.format("cars.wav")), ending

@@ -1,0 +1,31 @@
+// What has to be true of a reduced response. reduce.stet proves it of a reduction, and
+// reduce_command.stet of each file that's saved.
+
+import ./arrivals
+import ./bands
+import ./packing { Reduced }
+import ./player
+import ./reduce { Settings }
+import ./taps { Taps }
+import ./verdict { Tolerance }
+import ./wav { Sound }
+
+pub spec fn are_kept(reduced: Reduced, original: Sound, settings: Settings) -> Bool {
+  is_within_budget(reduced.taps, settings.budget)
+    and reduced.taps.rate == original.rate
+    and arrivals.is_first_arrival(original.samples, F64(settings.onset_db), reduced.taps.first_at)
+    and is_truly_judged(reduced, original, settings.tolerance)
+}
+
+pub spec fn is_within_budget(taps: Taps, budget: Int) -> Bool {
+  taps.arrivals.size + taps.tail.sum(group => group.taps.size) <= budget
+}
+
+// The verdict compares the original, as it is, with a click that's played through these very taps.
+spec fn is_truly_judged(reduced: Reduced, original: Sound, tolerance: Tolerance) -> Bool {
+  reduced.verdict == verdict.judge(
+    bands.energies(original.samples, original.rate),
+    bands.energies(player.click_response(reduced.taps), original.rate),
+    tolerance,
+  )
+}
