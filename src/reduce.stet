@@ -51,7 +51,7 @@ pub type Reduction {
 }
   claim rules.are_kept(@best, @original, @goal.settings)
   claim @goal.is_of(@original)
-  claim @checksum == checksum_of(@original) or (@checksum is none and @best.verdict.is_fit())
+  claim if @checksum is some(sum) { sum == checksum_of(@original) } else { @best.verdict.is_fit() }
   claim every one in @unjudged { @goal.allows(one.taps) }
 
 // What's been measured of a response, and what was asked for it.
@@ -175,7 +175,7 @@ fn Goal.judge(self, take taps: Taps, original: ProofOnly<Sound>) -> Reduced {
 }
 
 fn Reduction.judge(edit self, number: Size, take taps: Taps) {
-  proved require @goal.allows(taps)
+  proved require @goal.allows(taps), @checksum is not none
 
   claim identical(@original, old @original), identical(@goal, old @goal)
 
@@ -191,6 +191,8 @@ fn Reduction.would_be_best(self, number: Size, deviation: Decibels) -> Bool {
 }
 
 fn Reduction.judge_the_rest(edit self) {
+  proved require @checksum is not none
+
   claim identical(@original, old @original), identical(@goal, old @goal)
 
   while @unjudged.find_min_by(one => one.excess) is some(at) {

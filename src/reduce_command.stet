@@ -7,9 +7,11 @@ import ./outcome { Outcome, Trouble, about }
 import ./overlaps { Overlaps }
 import ./packing { Reduced }
 import ./reduce { Budget, EarlySpan, Need, OnsetRange, Reduction, Settings }
+import ./rules
 import ./sources { Bookmark }
 import ./storage { Output }
 import ./verdict { Tolerance }
+import ./wav { Sound }
 
 pub data Options {
   out: cli.File,              // the folder for the files of taps
@@ -22,6 +24,14 @@ pub data Options {
 pub Options is cli.Cli { out as "-o --out FOLDER", tolerance as "--tolerance DB" }
 
 pub fn run(responses: [cli.File], options: Options) -> Outcome fails Trouble {
+  // It saves only by way of `reduce_in_step`, which gets the options that were asked for.
+  claim never uses files except [storage.prepare_outputs, reduce_in_step]
+  claim before reduce_in_step(_, _, given) {
+    given.budget == options.taps
+      and given.tolerance == options.tolerance
+      and given.onset_db == options.onset_db
+  }
+
   folder = options.out.path()
   storage.prepare_outputs(folder, responses.map(file => name_for(file)), responses)
   settings = Settings {
@@ -44,10 +54,25 @@ const files_at_once = 1024
 
 // Each round makes one table, and uses it for every response that needs it next.
 fn reduce_in_step(responses: [cli.File], folder: Path, settings: Settings) -> Outcome {
+  // Each file that's saved keeps the rules, against the response that it's named for.
+  claim before storage.save_all(_, outputs) {
+    every output in outputs {
+      any file in responses { is_output_for(output, file, settings) }
+    }
+  }
+
+  claim never uses files except [files.read, storage.save_all]
+
   var states = List.filled(responses.size, State.unread)
   for first in 0..responses.size {
+    invariant states.size == responses.size
+    invariant every i, state in states { state.is_for(responses[i], settings) }
+
     if states[first] is :unread { states[first] = peek(responses[first]) }
     while states[first] is :waiting(waiting) {
+      invariant states.size == responses.size
+      invariant every i, state in states { state.is_for(responses[i], settings) }
+
       need = waiting.need
       table = Overlaps.new(need.rate, need.ceiling)
       due = List.filled_by(states.size, i => i).filter(i => states[i].may_use(need))
@@ -55,7 +80,13 @@ fn reduce_in_step(responses: [cli.File], folder: Path, settings: Settings) -> Ou
         advance(states[i], responses[i], settings, table) catch e { State.failed(e) }
       })
 
-      for n, state in take after { states[due[n]] = state }
+      prove every n, state in after { state.is_for(responses[due[n]], settings) }
+      for n, state in take after {
+        invariant states.size == responses.size
+        invariant every i, one in states { one.is_for(responses[i], settings) }
+
+        states[due[n]] = state
+      }
     }
   }
 
@@ -66,12 +97,40 @@ fn reduce_in_step(responses: [cli.File], folder: Path, settings: Settings) -> Ou
   worst
 }
 
+spec fn is_output_for(output: Output, file: cli.File, settings: Settings) -> Bool {
+  output.name == name_for(file) and any sources.Source.whole(source) returned response {
+    source.name == file.text() and holds_reduction(output.bytes, response, settings)
+  }
+}
+
+spec fn holds_reduction(bytes: [u8], response: Sound, settings: Settings) -> Bool {
+  any reduced: Reduced {
+    bytes == packing.pack(reduced) and rules.are_kept(reduced, response, settings)
+  }
+}
+
 fn name_for(response: cli.File) -> Text { storage.output_name(response.text(), "taps") }
 
 type State = unread | waiting(Box<Waiting>) | reduced(Output, Done) | failed(Trouble)
 
 // Its samples are read again for each attempt, which takes far less time than the attempt does.
 type Waiting { bookmark: Bookmark, need: Need, reduction: Reduction? = none }
+
+spec fn was_read(response: Sound, file: cli.File) -> Bool {
+  any sources.Source.whole(source) returned sound {
+    source.name == file.text() and identical(sound, response)
+  }
+}
+
+spec fn State.is_for(self, file: cli.File, settings: Settings) -> Bool {
+  match self {
+    :waiting(waiting) => if waiting.reduction is some(reduction) {
+      reduction.goal.settings == settings and was_read(reduction.original, file)
+    }
+    :reduced(output, _) => is_output_for(output, file, settings)
+    :unread | :failed(_) => true
+  }
+}
 
 // A study's responses nearly always share a rate, so an unread one is likely to suit any first
 // table.
@@ -133,10 +192,17 @@ fn advance(state: State, file: cli.File, settings: Settings, table: Overlaps) ->
     return :waiting(Box.of(Waiting { bookmark: source.into_bookmark(), need, reduction }))
   }
 
-  finished(reduction.best, name_for(file))
+  finished(reduction, name_for(file))
 }
 
-fn finished(reduced: Reduced, name: Str) -> State {
+fn finished(reduction: Reduction, name: Str) -> State {
+  claim result is :reduced(output, _)
+    and output.name == name
+    and holds_reduction(output.bytes, reduction.original, reduction.goal.settings)
+
+  claim result is :reduced(_, done) and done.is_fit == reduction.best.verdict.is_fit()
+
+  reduced = reduction.best
   bytes = packing.pack(reduced)
   line = "{name}: {reduce.tap_count(reduced.taps)} taps in {bytes.size} bytes, {reduced.verdict.summary()}"
   :reduced(Output { name, bytes }, Done { line, is_fit: reduced.verdict.is_fit() })

@@ -11,6 +11,7 @@ import ./verdict { Tolerance }
 import ./wav { Sound }
 
 pub spec fn are_kept(reduced: Reduced, original: Sound, settings: Settings) -> Bool {
+  opaque
   is_within_budget(reduced.taps, settings.budget)
     and reduced.taps.rate == original.rate
     and arrivals.is_first_arrival(original.samples, F64(settings.onset_db), reduced.taps.first_at)

@@ -11,6 +11,8 @@ pub type Source { pub readonly name: Text, pub readonly layout: Layout, contents
 type Contents = on_disk(io.File, io.Stat) | kept(List<u8>)
 
 pub fn open(from: cli.File) -> Source fails Trouble {
+  claim if succeeds { result.name == from.text() }
+
   {
     file = io.open(from.path())
     stat = file.stat()
@@ -91,6 +93,8 @@ pub fn Source.into_bookmark(take self) -> Bookmark {
 
 // Fails if the file has been changed or replaced since.
 pub fn Bookmark.reopen(self, from: cli.File) -> Source fails Trouble {
+  claim if succeeds { result.name == from.text() }
+
   match @place {
     :on_disk(before) => {
       source = open(from)
