@@ -23,6 +23,7 @@ pub table Problem | message: Str {
   silent          | "it's silent, so it has no first arrival"
   too_long        | "it's too long for its filtered sound to fit in a WAV file"
   out_of_range    | "its first arrival is too faint or too strong to be stored as a gain"
+  inaudible       | "its taps wouldn't sound its first arrival at the right height"
   changed         | "it has changed since it was read"
 }
 
@@ -55,11 +56,19 @@ pub type Reduction {
   claim every one in @unjudged { @goal.allows(one.taps) }
 
 // What's been measured of a response, and what was asked for it.
-pub data Goal { rate: Rate, first_at: Size, whole: PerBand, fade: Fade, settings: Settings }
+pub data Goal {
+  rate: Rate,
+  first_at: Size,
+  first_height: F32,
+  whole: PerBand,
+  fade: Fade,
+  settings: Settings,
+}
 
 spec fn Goal.is_of(self, response: Sound) -> Bool {
   @rate == response.rate
     and arrivals.is_first_arrival(response.samples, F64(@settings.onset_db), @first_at)
+    and identical(@first_height, response.samples[@first_at])
     and identical(@whole, bands.energies(response.samples, response.rate))
 }
 
@@ -102,7 +111,8 @@ fn Goal.new(response: Sound, settings: Settings) -> Goal fails Problem {
   first_at = arrivals.find_first(response.samples, F64(settings.onset_db)) else fail :silent
   rate = response.rate
   (whole, frames) = bands.energies_and_frames(response.samples, rate, first_at)
-  Goal { rate, first_at, whole, fade: Fade.new(frames, whole), settings }
+  first_height = response.samples[first_at]
+  Goal { rate, first_at, first_height, whole, fade: Fade.new(frames, whole), settings }
 }
 
 // Which table an attempt needs.
@@ -165,16 +175,18 @@ fn Goal.early_excess(self, taps: Taps) -> Decibels? {
 }
 
 // The verdict doesn't trust the fitting. It measures what the player really makes of the taps.
-fn Goal.judge(self, take taps: Taps, original: ProofOnly<Sound>) -> Reduced {
+fn Goal.judge(self, take taps: Taps, original: ProofOnly<Sound>) -> Reduced fails Problem {
   proved require @is_of(original), @allows(taps)
 
-  claim rules.are_kept(result, original, @settings)
+  claim if succeeds { rules.are_kept(result, original, @settings) } else { fails :inaudible }
 
-  played = bands.energies(player.click_response(taps), @rate)
+  click = player.click_response(taps)
+  if not ((F64(click[@first_at]) / F64(@first_height) - 1.0).abs() <= 1e-4) { fail :inaudible }
+  played = bands.energies(click, @rate)
   Reduced { taps, verdict: verdict.judge(@whole, played, @settings.tolerance) }
 }
 
-fn Reduction.judge(edit self, number: Size, take taps: Taps) {
+fn Reduction.judge(edit self, number: Size, take taps: Taps) fails Problem {
   proved require @goal.allows(taps), @checksum is not none
 
   claim identical(@original, old @original), identical(@goal, old @goal)
@@ -190,7 +202,7 @@ fn Reduction.would_be_best(self, number: Size, deviation: Decibels) -> Bool {
   (deviation, number) < (@best.verdict.largest_deviation(), @best_number)
 }
 
-fn Reduction.judge_the_rest(edit self) {
+fn Reduction.judge_the_rest(edit self) fails Problem {
   proved require @checksum is not none
 
   claim identical(@original, old @original), identical(@goal, old @goal)

@@ -1,5 +1,6 @@
 import ./biquads
 import ./samples { fading_noise }
+import ./taps { Arrival, Gain }
 
 const usual = Settings { budget: 400, tolerance: 1, early: 80ms, onset_db: 60 }
 
@@ -142,4 +143,36 @@ test "a later attempt refuses any response but the one that was measured" {
 
   for other in others { expect reduction.advance(other, table) fails :changed }
   expect reduction.advance(response, table) succeeds
+}
+
+test "taps that don't sound the first arrival at its height are refused" {
+  response = Sound { rate: 8000, samples: [0.0, 0.5] }
+  var taps = reduced(response.samples, 8000).taps
+
+  // A second tap on that sample silences it, turns it over, or changes it slightly.
+  gain = Gain.nearest(each(-0.5, -1.0, 0.0001, -0.0001)) else panic("it's in range")
+  taps.arrivals.push(Arrival { ..taps.arrivals[0], gain })
+  expect Goal.new(response, usual).judge(taps, proof_only(response)) fails :inaudible
+}
+
+test "every voice can sound a first arrival of any height, so none is refused for that" {
+  set_time_limit(120s)
+  table = Overlaps.new(each(8000, 48_000), each(none, 3550, 280))
+  for height in [F32(1.2e-38), -0.3, 3.4e38] {
+    response = Sound { rate: table.rate, samples: [0.0, height] }
+    goal = Goal.new(response, usual)
+    for voice, first_sample in table.first_samples {
+      gain = Gain.nearest(F64(height) / first_sample) else continue
+      first = Arrival { delay: 0, voice, gain }
+      taps = Taps {
+        rate: table.rate,
+        first_at: 1,
+        arrivals: [first],
+        tail: [],
+        ceiling: table.ceiling,
+      }
+
+      expect goal.judge(taps, proof_only(response)) succeeds
+    }
+  }
 }

@@ -15,11 +15,23 @@ pub spec fn are_kept(reduced: Reduced, original: Sound, settings: Settings) -> B
   is_within_budget(reduced.taps, settings.budget)
     and reduced.taps.rate == original.rate
     and arrivals.is_first_arrival(original.samples, F64(settings.onset_db), reduced.taps.first_at)
+    and starts_as_original(
+      player.click_response(reduced.taps),
+      original.samples,
+      reduced.taps.first_at,
+    )
     and is_truly_judged(reduced, original, settings.tolerance)
 }
 
 pub spec fn is_within_budget(taps: Taps, budget: Int) -> Bool {
   taps.arrivals.size + taps.tail.sum(group => group.taps.size) <= budget
+}
+
+// Nothing sounds before that sample, and it then does, within 0.01% of the original's height.
+spec fn starts_as_original(played: [F32], original: [F32], at: Int) -> Bool {
+  0 <= at < min(played.size, original.size)
+    and (every i in 0..at { played[i] == 0.0 })
+    and (F64(played[at]) / F64(original[at]) - 1.0).abs() <= 0.0001
 }
 
 // The verdict compares the original, as it is, with a click that's played through these very taps.
