@@ -33,6 +33,10 @@ pub fn save<T: Owned>(
 
 // Writes the bytes of the samples from `position` on.
 pub fn Draft.write(self, position: Size, bytes: [u8]) fails Trouble {
+  claim before Disk.write_at(file, at, written) {
+    file == @file and at == @header_size + 4 * position and written == bytes
+  }
+
   @write_at(@header_size + 4 * position, bytes)
   _ = tasks.yield_now()  // This lets the next sync start.
 }

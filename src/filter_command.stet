@@ -28,6 +28,9 @@ pub Options is cli.Cli { out as "-o --out FOLDER", gain as "--gain DB" }
 type Traffic { sound: Source, energy: F64, gain: F32 }
 
 pub fn run(sound_file: cli.File, designs: [cli.File], options: Options) -> Outcome fails Trouble {
+  // These two have the claims on what's written.
+  claim never uses Draft.write except [play_alone, play_shared]
+
   sound = sources.open(sound_file)
   energy = energy_of(sound)
   if energy == 0.0 { fail about(sound_file.text(), "it's silent") }
@@ -47,20 +50,32 @@ pub fn run(sound_file: cli.File, designs: [cli.File], options: Options) -> Outco
   }
 
   var worst = batch.run(designs[..apart], file => {
-    filter_file(traffic, file, folder, (job, draft) => {
-      job.play((position, bytes) => draft.write(position, bytes))
-    })
+    filter_file(traffic, file, folder, (job, draft) => play_alone(job, draft))
   })
 
   for file in designs[apart..] {
-    report = batch.report(() => filter_file(traffic, file, folder, (job, draft) => {
-      job.play_on_cores(sharing, (position, bytes) => draft.write(position, bytes))
-    }))
+    report = batch.report(() => {
+      filter_file(traffic, file, folder, (job, draft) => play_shared(job, draft, sharing))
+    })
 
     worst = worst.or_worse(batch.print(report))
   }
 
   worst
+}
+
+fn play_alone(job: Job, draft: Draft) -> Levels fails Trouble {
+  // No piece has any sound before the first arrival.
+  claim before Draft.write(_, position, bytes) { job.is_silent_early(position, bytes) }
+
+  job.play((position, bytes) => draft.write(position, bytes))
+}
+
+fn play_shared(job: Job, draft: Draft, core_count: Size) -> Levels fails Trouble {
+  // No piece has any sound before the first arrival, whichever core plays it or plays it again.
+  claim before Draft.write(_, position, bytes) { job.is_silent_early(position, bytes) }
+
+  job.play_on_cores(core_count, (position, bytes) => draft.write(position, bytes))
 }
 
 // With a plain .wav, it could replace the response that the taps were made from.

@@ -21,7 +21,7 @@ pub data Job {
   taps: read Taps,
   gain: F32,
   piece_size: Size = 1 << 15,  // The samples that are filtered between writes.
-}
+} where gain.is_finite()
 
 // A join costs some five pieces, so it doesn't pay to split fewer than this many.
 const least_split = 12
@@ -32,6 +32,13 @@ type Part { first: Size, levels: List<Levels>, memories: List<Memory>, memory_af
 
 // If two playings don't agree within this many pieces, the whole part is played again.
 const memories_kept = 32
+
+// Each sample of the piece at this position is zero if it's before the first arrival.
+pub spec fn Job.is_silent_early(self, position: Int, bytes: [u8]) -> Bool {
+  bytes.size % 4 == 0 and every i in 0..bytes.size / 4 {
+    if position + i < @taps.first_at { wav.float_at(bytes, i) == 0.0 }
+  }
+}
 
 // Calls `write` with the position and the bytes of each piece.
 pub fn Job.play(self, write: fn(Size, [u8]) fails Trouble) -> Levels fails Trouble {
@@ -117,6 +124,8 @@ fn Job.play_part(
   var buffer = List.filled(@piece_size, F32(0))
   var part = Part { first, levels: [], memories: [], memory_after: memory }
   loop {
+    invariant playing.first_at == @taps.first_at
+
     position = playing.position
     count = min(@piece_size, size - position)
     (from, to) = playing.needs(@piece_size)
@@ -125,6 +134,10 @@ fn Job.play_part(
 
     edit samples = buffer[..count]
     if @gain != 1.0 { amplify(edit samples, @gain) }
+    prove every i, sample in samples {
+      if position + i < @taps.first_at { sample == 0.0 }
+    }
+
     write(position, wav.sample_bytes(samples))
 
     part.levels.push(Levels.of(samples))
@@ -135,6 +148,11 @@ fn Job.play_part(
 }
 
 simd fn amplify(edit samples: [F32], gain: F32) {
+  claim every i, sample in samples { identical(sample, (old samples)[i] * gain) }
+  claim every i, sample in samples {
+    if gain.is_finite() and (old samples)[i] == 0.0 { sample == 0.0 }
+  }
+
   for edit sample in samples { sample *= gain }
 }
 

@@ -1,6 +1,6 @@
 import random
 import ./bands
-import ./taps { Arrival, Gain }
+import ./taps { Arrival, Gain, Group, Tap }
 
 // What's been written, by position.
 locked port Output = Written { put, joined, repeats }
@@ -24,17 +24,19 @@ fn taps_of(voices: [Int]) -> Taps {
   Taps { rate: 8000, first_at: each(0, 2500), arrivals, tail: [] }
 }
 
-fn check_parts(taps: Taps, part_count: Size) {
+fn check_parts(taps: Taps, part_count: Size, gain: F32 = 1.0, sound_size: Size = 12_001) {
   var rng = random.new(1)
-  samples = List.filled_by(12_001, _ => F32(rng.normal()))
+  samples = List.filled_by(sound_size, _ => F32(rng.normal()))
   sound = sources.of_bytes("cars.wav", wav.header(8000, samples.size) + wav.sample_bytes(samples))
-  job = Job { sound, taps, gain: 1.0, piece_size: 512 }
+  job = Job { sound, taps, gain, piece_size: 512 }
   levels = job.play_on_cores(part_count, (position, bytes) => Output.put(position, bytes))
 
   var alone = Player.new(taps), expected = List.filled(job.size().round_up(512), F32(0))
   padded = bands.excerpt(samples, -strip_size, samples.size + 2 * strip_size)
   alone.fill(Excerpt { start: -strip_size, samples: padded }, edit expected)
   expected.truncate(job.size())
+  for edit sample in expected { sample *= gain }
+  expect expected.find_where(sample => sample != 0.0) == taps.first_at
   expect Output.joined() == wav.sample_bytes(expected)
   expect levels.peak == Levels.of(expected).peak
   expect (levels.energy / Levels.of(expected).energy - 1.0).abs() < 1e-12
@@ -47,4 +49,23 @@ test "parts join up exactly, even if the filters outlast them" with Output = Wri
 test "a part is only played again until the filters have forgotten" with Output = Written {} {
   check_parts(taps_of([0, 1]), 3)
   expect Output.repeats() == 2
+}
+
+test "they join up for any taps and gain, with the first arrival on either side of a join" (
+  seed: u32,
+  ceiling: bands.Ceiling?,
+) with Output = Written {} {
+  set_time_limit(120s)
+  var rng = random.new(seed)
+  gain = Gain.nearest(rng.normal()) else panic("it's in range")
+  tail = List.filled_by(bands.band_count, band => {
+    delays = List.filled_by(rng.below(3), _ => 1 + rng.below(1500)).sorted()
+    Group { band, gain, taps: delays.map(delay => Tap { delay, is_negative: rng.chance(0.5) }) }
+  })
+
+  // The voices' leads are up to eight samples.
+  first_at = max(512 * rng.below(6) - 9 + rng.below(19), 0)
+  arrivals = [Arrival { delay: 0, voice: rng.below(8), gain }]
+  taps = Taps { rate: 8000, first_at, arrivals, tail, ceiling }
+  check_parts(taps, 1 + rng.below(8), F32(0.1 + rng.float()), 1 + rng.below(2000))
 }

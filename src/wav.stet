@@ -157,8 +157,17 @@ pub fn header(rate: Rate, count: SampleCount) -> List<u8> {
   out
 }
 
+pub spec fn float_at(bytes: [u8], i: Int) -> F32 {
+  require 0 <= i, 4 * i + 4 <= bytes.size
+
+  F32.from_bits(bytes.load_le32(4 * i))
+}
+
 // Returns samples as they're stored after a `header`.
 pub simd fn sample_bytes(samples: [F32]) -> List<u8> {
+  claim result.size == 4 * samples.size
+  claim every i, sample in samples { identical(float_at(result, i), sample) }
+
   var out = List.filled(4 * samples.size, u8(0))
   for i, sample in samples { out.store_le32(4 * i, sample.bits()) }
   out
