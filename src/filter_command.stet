@@ -27,8 +27,21 @@ pub Options is cli.Cli { out as "-o --out FOLDER", gain as "--gain DB" }
 // What every design is given. The gain is the only scaling that any of them gets.
 type Traffic { sound: Source, energy: F64, gain: F32 }
 
+// A design is played just as it was read, only if it's fit and at the sound's rate, and with a gain
+// that comes from --gain alone.
+spec fn is_comparable(job: Job, options: Options) -> Bool {
+  identical(job.gain, F32(F64(10).pow(F64(options.gain.units) / 2000.0)))
+    and job.taps.rate == job.sound.layout.rate
+    and any storage.read_taps(_) returned design {
+      design.verdict.is_fit() and design.taps == job.taps
+    }
+}
+
 pub fn run(sound_file: cli.File, designs: [cli.File], options: Options) -> Outcome fails Trouble {
-  // These two have the claims on what's written.
+  claim before play_alone(job, _) { is_comparable(job, options) }
+  claim before play_shared(job, _, _) { is_comparable(job, options) }
+
+  // Those two have the claims on what's written.
   claim never uses Draft.write except [play_alone, play_shared]
 
   sound = sources.open(sound_file)
@@ -68,12 +81,16 @@ fn play_alone(job: Job, draft: Draft) -> Levels fails Trouble {
   // No piece has any sound before the first arrival.
   claim before Draft.write(_, position, bytes) { job.is_silent_early(position, bytes) }
 
+  claim before Draft.write(_, position, bytes) { job.is_only_amplified(position, bytes) }
+
   job.play((position, bytes) => draft.write(position, bytes))
 }
 
 fn play_shared(job: Job, draft: Draft, core_count: Size) -> Levels fails Trouble {
   // No piece has any sound before the first arrival, whichever core plays it or plays it again.
   claim before Draft.write(_, position, bytes) { job.is_silent_early(position, bytes) }
+
+  claim before Draft.write(_, position, bytes) { job.is_only_amplified(position, bytes) }
 
   job.play_on_cores(core_count, (position, bytes) => draft.write(position, bytes))
 }

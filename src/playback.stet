@@ -40,6 +40,19 @@ pub spec fn Job.is_silent_early(self, position: Int, bytes: [u8]) -> Bool {
   }
 }
 
+// The piece is what a player gave for that position, times the gain and nothing else.
+pub spec fn Job.is_only_amplified(self, position: Int, bytes: [u8]) -> Bool {
+  any Player.fill(playing, _, out) returned _ {
+    playing.position == position + out.size and is_scaled(bytes, out, @gain)
+  }
+}
+
+spec fn is_scaled(bytes: [u8], samples: [F32], gain: F32) -> Bool {
+  bytes.size / 4 <= samples.size and every i in 0..bytes.size / 4 {
+    identical(wav.float_at(bytes, i), if gain == 1.0 { samples[i] } else { samples[i] * gain })
+  }
+}
+
 // Calls `write` with the position and the bytes of each piece.
 pub fn Job.play(self, write: fn(Size, [u8]) fails Trouble) -> Levels fails Trouble {
   count = @size().ceil_div(@piece_size)
@@ -133,12 +146,13 @@ fn Job.play_part(
     playing.fill(window.excerpt(), edit buffer[..count.round_up(mixer.tile_size)])
 
     edit samples = buffer[..count]
-    if @gain != 1.0 { amplify(edit samples, @gain) }
     prove every i, sample in samples {
       if position + i < @taps.first_at { sample == 0.0 }
     }
 
-    write(position, wav.sample_bytes(samples))
+    bytes = amplified_bytes(edit samples, @gain)
+    prove @is_silent_early(position, bytes)
+    write(position, bytes)
 
     part.levels.push(Levels.of(samples))
     if part.memories.size < memories_kept { part.memories.push(part.memory_after) }
@@ -147,11 +161,19 @@ fn Job.play_part(
   }
 }
 
+fn amplified_bytes(edit samples: [F32], gain: F32) -> List<u8> {
+  claim result.size == 4 * samples.size
+  claim is_scaled(result, old samples, gain)
+  claim every i, sample in old samples {
+    if gain.is_finite() and sample == 0.0 { wav.float_at(result, i) == 0.0 }
+  }
+
+  if gain != 1.0 { amplify(edit samples, gain) }
+  wav.sample_bytes(samples)
+}
+
 simd fn amplify(edit samples: [F32], gain: F32) {
   claim every i, sample in samples { identical(sample, (old samples)[i] * gain) }
-  claim every i, sample in samples {
-    if gain.is_finite() and (old samples)[i] == 0.0 { sample == 0.0 }
-  }
 
   for edit sample in samples { sample *= gain }
 }

@@ -46,6 +46,25 @@ test "a weaker response gets the same taps, weaker by as much" {
   expect player.click_response(scaled.taps) == played.map(sample => factor * sample)
 }
 
+test "so does any short one, fit or not" (numbers: List<i16>, budget: u8, doublings: i8) {
+  set_time_limit(120s)
+  response = [F32(1000)] + numbers.map(number => F32(number))
+  factor = F32(F64(1).ldexp(Int(doublings) / 3))
+  settings = Settings { ..usual, budget: Int(budget) + 1 }
+  plain = reduced(response, 8000, settings)
+  scaled = reduced(response.map(sample => factor * sample), 8000, settings)
+  expect scaled.verdict == plain.verdict
+
+  var expected = copy plain.taps
+  for edit arrival in expected.arrivals { arrival.gain = times(arrival.gain, factor) }
+  for edit group in expected.tail { group.gain = times(group.gain, factor) }
+  expect scaled.taps == expected
+}
+
+fn times(gain: Gain, factor: F32) -> Gain {
+  Gain.nearest(F64(gain.value()) * F64(factor)) else panic("it's in range")
+}
+
 test "too few taps get a response flagged" {
   expect not reduced(street(3, 8000), 8000, Settings { ..usual, budget: 2 }).verdict.is_fit()
 }

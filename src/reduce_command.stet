@@ -132,6 +132,20 @@ spec fn State.is_for(self, file: cli.File, settings: Settings) -> Bool {
   }
 }
 
+// It's about the same response and settings as the reduction that was waiting.
+spec fn State.carries_on(self, earlier: State, file: cli.File) -> Bool {
+  :waiting(was) = earlier else return false
+  started = was.reduction else return false
+  match self {
+    :waiting(waiting) => waiting.reduction is some(going)
+      and identical(going.original, started.original)
+      and going.goal.settings == started.goal.settings
+    :reduced(output, _) => output.name == name_for(file)
+      and holds_reduction(output.bytes, started.original, started.goal.settings)
+    :unread | :failed(_) => false
+  }
+}
+
 // A study's responses nearly always share a rate, so an unread one is likely to suit any first
 // table.
 fn State.may_use(self, need: Need) -> Bool {
@@ -166,6 +180,10 @@ fn unstarted(take source: sources.Source) -> State {
 
 fn advance(state: State, file: cli.File, settings: Settings, table: Overlaps) -> State
     fails Trouble {
+  claim if succeeds {
+    result.is_for(file, settings) or result.carries_on(state, file)
+  }
+
   source = if state is :waiting(waiting) {
     waiting.bookmark.reopen(file)
   } else {

@@ -37,7 +37,27 @@ pub fn Verdict.summary(self) -> Text {
   "UNFIT: {bands.name(@worst_band())} is off by {off} dB, and the tolerance is {@tolerance} dB"
 }
 
+// Two energies are at most this many hundredths of a decibel apart. That's false of a NaN.
+spec fn is_within(original: F64, reduced: F64, hundredths: Int) -> Bool {
+  (100.0 * (10.0 * (reduced / original).log10())).abs() <= F64(hundredths)
+}
+
 pub fn judge(original: PerBand, reduced: PerBand, tolerance: Tolerance) -> Verdict {
+  claim result.tolerance == tolerance
+
+  // It's only fit if every band is within the tolerance. No level is matched first, so all the
+  // designs that are fit are on their originals' scale.
+  claim if result.is_fit() {
+    every band in 0..band_count { is_within(original[band], reduced[band], tolerance.units) }
+  }
+
+  // It's not flagged needlessly. The prover allows `ceil` a hundredth of a decibel too much.
+  claim if every band in 0..band_count {
+    is_within(original[band], reduced[band], tolerance.units - 1)
+  } {
+    result.is_fit()
+  }
+
   var deviations: [Deviation; band_count] = [0; band_count]
   for band in 0..band_count { deviations[band] = deviation(original[band], reduced[band]) }
   Verdict { tolerance, deviations }
@@ -45,7 +65,28 @@ pub fn judge(original: PerBand, reduced: PerBand, tolerance: Tolerance) -> Verdi
 
 // It's rounded away from zero, so that rounding never brings a band within the tolerance.
 fn deviation(original: F64, reduced: F64) -> Deviation {
+  claim every limit in 0..30_000 {
+    if result.units.abs() <= limit { is_within(original, reduced, limit) }
+  }
+
+  claim every limit in 0..30_000 {
+    if is_within(original, reduced, limit) { result.units.abs() <= limit + 1 }
+  }
+
   hundredths = 100.0 * bands.decibels(reduced / original)
-  size = hundredths.abs().ceil().to_int(0, 30_000) else 30_000
+  size = rounded_up(hundredths.abs())
   Decibels.units(if hundredths < 0.0 { -size } else { size })
+}
+
+fn rounded_up(size: F64) -> Int {
+  claim 0 <= result <= 30_000
+  claim every limit in 0..30_000 {
+    if result <= limit { size <= F64(limit) }
+  }
+
+  claim every limit in 0..30_000 {
+    if 0.0 <= size <= F64(limit) { result <= limit + 1 }
+  }
+
+  size.ceil().to_int(0, 30_000) else 30_000
 }

@@ -107,8 +107,31 @@ fn read_format(chunk: [u8]) -> (Rate, Encoding) fails Problem {
   (rate, encoding)
 }
 
+// An integer is moved to the top of 32 bits, where full scale is 2^31.
+pub spec fn Layout.sample_at(self, bytes: [u8], i: Int) -> F32 {
+  require 0 <= i, (i + 1) * @sample_size() <= bytes.size
+
+  match @encoding {
+    :int16 => fraction(Int(bytes.load_le16(2 * i)) * 65_536)
+    :int24 => fraction(Int(bytes[3 * i]) * 256 + Int(bytes.load_le16(3 * i + 1)) * 65_536)
+    :int32 => fraction(Int(bytes.load_le32(4 * i)))
+    :float32 => float_at(bytes, i)
+    :float64 => F32(F64.from_bits(bytes.load_le64(8 * i)))
+  }
+}
+
+spec fn fraction(unsigned: Int) -> F32 {
+  F32(if unsigned < 1 << 31 { unsigned } else { unsigned - (1 << 32) }) / 2_147_483_648.0
+}
+
 // Converts the bytes of `out.size` samples.
 pub simd fn Layout.convert(self, bytes: [u8], edit out: [F32]) fails Problem {
+  // A sample depends on its own bytes alone, so no sound is normalized.
+  claim if succeeds {
+    bytes.size == out.size * @sample_size()
+      and every i, sample in out { identical(sample, @sample_at(bytes, i)) }
+  }
+
   if bytes.size != out.size * (@encoding.bits / 8) { fail :truncated }
   match @encoding {
     :int16 => for i in 0..out.size { out[i] = from_fixed(u32(bytes.load_le16(2 * i)) << 16) }
