@@ -9,9 +9,10 @@ import cores
 import ./levels { Levels }
 import ./mixer { Memory }
 import ./outcome { Trouble }
-import ./player { Excerpt, Player, strip_size }
+import ./player { Excerpt, Player }
 import ./shares { Shares, Work }
 import ./sources { Source }
+import ./sums { strip_size }
 import ./taps { Taps }
 import ./wav
 

@@ -4,23 +4,9 @@
 import ./bands
 import ./biquads { lane_count }
 import ./mixer { Memory, Mixer, tile_size }
-import ./taps { Tap, Taps }
+import ./sums { Block, Run, Single, add_run, block_size, strip_size, sum_arrivals }
+import ./taps { Taps }
 import ./voices { Voice }
-
-// The samples that are worked out together, and those of them that are summed in registers.
-const block_size = 2048
-pub const strip_size = 128
-
-const vector_size = 16
-const strip_vectors = strip_size / vector_size
-
-type Block = [F32; block_size]
-
-// An arrival, with the lead that the mixer asks for its voice taken off its delay.
-type Single { delay: Int, gain: F32 }
-
-// Taps that share a gain, in order of delay.
-type Run { voice: Voice, lead: Size, gain: F32, taps: List<Tap> }
 
 // A part of a sound, and the position of its first sample. It has all that `Player.needs`, unless
 // it runs past an end of the sound, where `strip_size` samples of silence are enough.
@@ -61,8 +47,8 @@ fn Engine.new(taps: Taps, memory: Memory) -> Engine {
     Run { voice, lead: colors.lead(voice), gain: group.gain.value(), taps: group.taps }
   })
 
-  sums = List.filled(lane_count, [F32(0); block_size])
-  Engine { arrivals, runs, last_delay: last_delay(taps), mixer: colors, memory, sums }
+  blocks = List.filled(lane_count, [F32(0); block_size])
+  Engine { arrivals, runs, last_delay: last_delay(taps), mixer: colors, memory, sums: blocks }
 }
 
 pub fn Player.memory(self) -> Memory { @engine.memory }
@@ -120,54 +106,6 @@ fn Engine.play(edit self, sound: Excerpt, time: Int, edit out: [F32]) {
     }
 
     @mixer.mix(edit @memory, @sums, edit block)
-  }
-}
-
-// In this and `add_run`, a strip that isn't wholly inside the excerpt is wholly silent.
-simd fn sum_arrivals(arrivals: [Single], sound: [F32], at: Int, edit sum: Block) {
-  if arrivals.all(arrival => at - arrival.delay >= sound.size) { return sum.fill(0.0) }
-  for start in 0..block_size by strip_size {
-    var strip = [[F32(0); vector_size]; strip_vectors]
-    for arrival in arrivals {
-      from = at + start - arrival.delay
-      if from < 0 or from > sound.size - strip_size { continue }
-      source = sound[from..from + strip_size]
-      for v in 0..strip_vectors {
-        for k in 0..vector_size { strip[v][k] += arrival.gain * source[vector_size * v + k] }
-      }
-    }
-
-    for v in 0..strip_vectors {
-      for k in 0..vector_size { sum[start + vector_size * v + k] = strip[v][k] }
-    }
-  }
-}
-
-// Most of a long sound's time goes here, where the processor waits for its unaligned loads.
-simd fn add_run(run: Run, sound: [F32], at: Int, edit sum: Block) {
-  [first, ..] = run.taps else return
-  last = run.taps[run.taps.size - 1]
-  if at + block_size <= first.delay or at - last.delay >= sound.size { return }
-  for start in 0..block_size by strip_size {
-    var strip = [[F32(0); vector_size]; strip_vectors]
-    for tap in run.taps {
-      from = at + start - tap.delay
-      if from < 0 or from > sound.size - strip_size { continue }
-      source = sound[from..from + strip_size]
-      if tap.is_negative {
-        for v in 0..strip_vectors {
-          for k in 0..vector_size { strip[v][k] -= source[vector_size * v + k] }
-        }
-      } else {
-        for v in 0..strip_vectors {
-          for k in 0..vector_size { strip[v][k] += source[vector_size * v + k] }
-        }
-      }
-    }
-
-    for v in 0..strip_vectors {
-      for k in 0..vector_size { sum[start + vector_size * v + k] += run.gain * strip[v][k] }
-    }
   }
 }
 

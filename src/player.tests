@@ -1,6 +1,6 @@
 import random
 import ./biquads { silent_row }
-import ./taps { Arrival, Gain, Group }
+import ./taps { Arrival, Gain, Group, Tap }
 
 fn gain(value: F64) -> Gain { Gain.nearest(value) else panic("it's in range") }
 
