@@ -69,10 +69,19 @@ type Meter {
   memory: Memory<meter_sections> = Memory<meter_sections> {},
   latest: Row = silent_row,
   whole: Row = silent_row,
+  time: ProofOnly<Int> = proof_only(-lead),  // Of the next sample that it takes.
 }
 
 // Returns the energy in all and in each frame, of a sound that follows `silent` samples of silence.
 fn metered(samples: [F32], rate: Rate, silent: Size, less: [F32] = []) -> (PerBand, List<PerBand>) {
+  // Though the sound comes in parts, the filters get each sample once and in order, and then
+  // silence until they've rung out.
+  claim before measure(_, given, part, step, due) {
+    due.size == 0 or is_part_of(part, due.size * step + lead, given.time, samples, less)
+  }
+
+  claim last measure(_, ended, _, _, _) returned _ and ended.time >= samples.size + ring_size(rate)
+
   size = frame_size(rate)
   sections = crossover.fold<meter_sections>(filters(rate, meter_sections))
   var frames =
@@ -82,7 +91,11 @@ fn metered(samples: [F32], rate: Rate, silent: Size, less: [F32] = []) -> (PerBa
   // Only the frames at each end need a copy of their samples.
   changed = less.size.ceil_div(size)
   var beginning = excerpt(samples, -lead, changed * size + 2 * lead)
-  for i, sample in less { beginning[lead + i] -= sample }
+  for i, sample in less {
+    invariant is_part_of(beginning, changed * size + 2 * lead, -lead, samples, less[..i])
+
+    beginning[lead + i] -= sample
+  }
 
   // The middle bands get their head start in a short frame before the sound.
   var before = [no_energy]
@@ -97,6 +110,14 @@ fn metered(samples: [F32], rate: Rate, silent: Size, less: [F32] = []) -> (PerBa
   (total([by_band(state.whole), by_band(state.latest)]), frames)
 }
 
+// The part starts with `count` samples from `time` on, of the sound less the other.
+spec fn is_part_of(part: [F32], count: Int, time: Int, samples: [F32], less: [F32]) -> Bool {
+  count <= part.size and every i in 0..count {
+    sample = samples.get(time + i) else 0.0
+    identical(part[i], if less.get(time + i) is some(other) { sample - other } else { sample })
+  }
+}
+
 inline fn by_band(row: Row) -> PerBand {
   var numbers = no_energy
   for band in 0..band_count { numbers[band] = row[crossover.lane_of(band)] }
@@ -106,6 +127,9 @@ inline fn by_band(row: Row) -> PerBand {
 // Returns `size` samples from `start` on, with silence wherever that's outside the sound.
 pub fn excerpt(samples: [F32], start: Int, size: Size) -> List<F32> {
   require -Size.largest() <= start <= Size.largest()
+
+  claim result.size == size
+  claim every i, sample in result { identical(sample, samples.get(start + i) else 0.0) }
 
   source = samples[start.clamp(0, samples.size)..(start + size).clamp(0, samples.size)]
   skipped = (-start).clamp(0, size)
@@ -123,6 +147,9 @@ simd fn measure(
   edit frames: [PerBand],
 ) {
   require frames.size == 0 or frames.size * size + lead <= samples.size
+  proved require state.time <= 1 << 60
+
+  claim state.time == old state.time + frames.size * size
 
   var memory = copy state.memory, latest = copy state.latest, phase = state.phase % lead
   var pairs = List.filled(size, [0.0; 2])
@@ -152,6 +179,7 @@ simd fn measure(
   state.memory = memory
   state.latest = latest
   state.phase = phase
+  state.time = proof_only(state.time + frames.size * size)
 }
 
 pub fn total(frames: [PerBand]) -> PerBand {

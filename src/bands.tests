@@ -1,4 +1,5 @@
 import math { tau }
+import random
 
 // The textbook power gain of a digital four-pole Butterworth low-pass filter.
 fn low_pass_power(hertz: Int, edge: Int, rate: Rate) -> F64 {
@@ -89,4 +90,16 @@ test "it can measure the difference of two sounds" (first: List<i16>, second: Li
   })
 
   expect frame_energies(samples, 11_025, less) == frame_energies(difference, 11_025)
+}
+
+// Generated lists seldom outlast a frame, let alone reach the part that's measured in place.
+test "the folded meter matches a Bank on a sound that's many frames long" (seed: u32, rate: Rate) {
+  set_time_limit(120s)
+  var rng = random.new(seed)
+  size = frame_size(rate)
+  samples = List.filled(rng.below(3 * size), F32(0))
+    + List.filled_by(20 * size + rng.below(size), _ => F32(rng.normal()))
+  expected = plain_frame_energies(samples, rate)
+  expect energies(samples, rate) == total(expected)
+  expect frame_energies(samples, rate)[..20] == expected[..20]
 }
