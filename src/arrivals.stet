@@ -254,22 +254,51 @@ simd fn subtract(
 
 // Returns where the greatest energy first is, and that energy, which is 0 if there are none.
 simd fn first_greatest(energies: [F64]) -> (Size, F64) {
-  var tops = silent_row, greatest = 0.0
-  for start in 0..energies.size - lane_count + 1 by lane_count {
-    row = energies[start..start + lane_count]
-    for k in 0..lane_count { tops[k] = greater(row[k], tops[k]) }
-  }
+  claim every energy in energies { not (energy > result.1) }
+  claim result.1 == 0.0
+    or (energies.get(result.0) == result.1 and every i in 0..result.0 { energies[i] != result.1 })
 
-  for energy in energies.last_items(energies.size % lane_count) {
-    greatest = greater(energy, greatest)
-  }
-
-  for k in 0..lane_count { greatest = greater(tops[k], greatest) }
+  greatest = greatest_of(energies)
   for i, energy in energies {
     if energy == greatest { return (i, greatest) }
   }
 
   (0, 0.0)
+}
+
+spec fn is_among(energies: [F64], value: F64) -> Bool {
+  value >= 0.0 and (identical(value, 0.0) or any energy in energies { identical(energy, value) })
+}
+
+inline fn greatest_of(energies: [F64]) -> F64 {
+  claim is_among(energies, result), every energy in energies { not (energy > result) }
+
+  var tops = silent_row, greatest = 0.0
+  for number in 0..energies.size / lane_count {
+    invariant every top in tops { is_among(energies, top) }
+    invariant every i in 0..number * lane_count { not (energies[i] > tops[i % lane_count]) }
+
+    for k in 0..lane_count {
+      invariant every top in tops { is_among(energies, top) }
+      invariant every i in 0..number * lane_count + k { not (energies[i] > tops[i % lane_count]) }
+
+      tops[k] = greater(energies[number * lane_count + k], tops[k])
+    }
+  }
+
+  for k in 0..lane_count {
+    invariant is_among(energies, greatest), every done in 0..k { tops[done] <= greatest }
+
+    greatest = greater(tops[k], greatest)
+  }
+
+  for at in energies.size / lane_count * lane_count..energies.size {
+    invariant is_among(energies, greatest), every i in 0..at { not (energies[i] > greatest) }
+
+    greatest = greater(energies[at], greatest)
+  }
+
+  greatest
 }
 
 inline fn greater(a: F64, b: F64) -> F64 {

@@ -105,6 +105,9 @@ inline fn each_not_below(heights: [F32], floor: F32, visit: fn(Size)) {
 }
 
 simd fn skip_below(heights: [F32], floor: F32) -> Size {
+  claim result <= heights.size, every i in 0..result { heights[i].abs() < floor }
+  claim result == heights.size or not (heights[result].abs() < floor)
+
   for i, height in heights {
     if not (height.abs() < floor) { return i }
   }

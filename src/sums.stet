@@ -1,7 +1,7 @@
 // Adds up a voice's delayed copies of a sound, in vectors, and rounds just as a plain loop would.
 
 import ./taps { Tap }
-import ./voices
+import ./voices { Voice }
 
 // The samples that are worked out together, and those of them that are summed in registers.
 pub const block_size = 2048
@@ -19,7 +19,7 @@ const silent_strip: Strip = [[0.0; vector_size]; strip_vectors]
 pub data Single { delay: Int, gain: F32 }
 
 // Taps that share a gain, in order of delay.
-pub data Run { voice: voices.Voice, lead: Size, gain: F32, taps: List<Tap> }
+pub data Run { voice: Voice, lead: Size, gain: F32, taps: List<Tap> }
   where every i in 1..taps.size { taps[i - 1].delay <= taps[i].delay }
 
 // The plain sums for sample i of a block, one tap after another. A tap is left out if its strip
