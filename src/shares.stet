@@ -1,9 +1,14 @@
 // Deals out numbered pieces of work, in runs that are as long as can be. Cores differ in speed, so
 // a worker that has finished its run takes over the second half of the longest that's left.
 
-type Run { next: Size, end: Size }
+type Run { next: Size, end: Size } where next <= end
 
-pub type Shares { runs: List<Run>, least_split: Size }
+pub type Shares { runs: List<Run>, least_split: Size } where least_split >= 2
+
+// How many times this piece is still to be dealt.
+pub spec fn Shares.holds(self, piece: Int) -> Int {
+  @runs.count(run => run.next <= piece < run.end)
+}
 
 pub locked port Work = Shares { next_piece }
 
@@ -19,6 +24,13 @@ pub fn Shares.new(count: Size, workers: Size, least_split: Size) -> Shares {
 }
 
 pub fn Shares.next_piece(edit self, worker: Size) -> Size? {
+  // No piece is lost or dealt twice, and a worker is only turned away once its run is done.
+  claim every piece: Size {
+    @holds(piece) + Int(result == piece) == (old self).holds(piece)
+  }
+
+  claim if result is none { @runs.get(worker) is some(run) and run.next == run.end }
+
   if @runs[worker].next == @runs[worker].end {
     longest = try @runs.find_max_by(run => run.end - run.next)
     Run { next, end } = @runs[longest]
