@@ -1,0 +1,60 @@
+#!/usr/bin/env python3
+"""The built program, $PROGRAM, reduces 1024 responses at a time. This checks that in longer runs
+each one still comes out as it does alone, and that every batch counts toward the exit code."""
+import os
+import resource
+import subprocess
+import sys
+
+sys.dont_write_bytecode = True
+sys.path.insert(0, os.path.join(os.path.dirname(os.path.abspath(__file__)), "..", "demo"))
+import street
+
+COUNT = 2 * 1024 + 1
+
+# A laptop may allow no more open files than this.
+resource.setrlimit(resource.RLIMIT_NOFILE, (256, 256))
+
+
+def reduce(names, folder):
+    """Returns the exit code, the lines of output and of errors, and the files that were saved."""
+    arguments = ["reduce", *(f"{name}.wav" for name in names), "--taps", "2", "--out", folder]
+    done = subprocess.run([os.environ["PROGRAM"], *arguments], capture_output=True, text=True)
+    files = {}
+    for name in os.listdir(folder):
+        with open(f"{folder}/{name}", "rb") as file:
+            files[name] = file.read()
+    return done.returncode, done.stdout.splitlines(), done.stderr.splitlines(), files
+
+
+# The clicks are fit at once. There are 31, so no two batches have them in the same places.
+clicks = [f"click{n}" for n in range(31)]
+for n, name in enumerate(clicks):
+    street.save(f"{name}.wav", [0] * n + [1 / (n + 1)], rate=11025 if n % 5 == 4 else 8000)
+
+# With two taps this is unfit, so it waits through all 13 attempts.
+street.save("dense.wav", street.traffic(seconds=1)[:500], rate=8000)
+street.save("silent.wav", [0], rate=8000)
+alone = {kind: reduce([kind], kind) for kind in clicks + ["dense", "silent"]}
+assert [ending[0] for ending in alone.values()] == [0] * 31 + [1, 2]
+
+
+def check(folder, count, exit_code, odd_ones):
+    names, lines, errors, files = [], [], [], {}
+    for n in range(count):
+        kind, name = odd_ones.get(n, clicks[n % 31]), f"{folder}-{n}"
+        os.link(f"{kind}.wav", f"{name}.wav")
+        _, its_lines, its_errors, its_files = alone[kind]
+        names.append(name)
+        lines += [line.replace(kind, name, 1) for line in its_lines]
+        errors += [line.replace(kind, name, 1) for line in its_errors]
+        files.update({f"{name}.taps": contents for contents in its_files.values()})
+    parts = ["exit code", "output", "errors", "files"]
+    for part, got, expected in zip(parts, reduce(names, folder), [exit_code, lines, errors, files]):
+        assert got == expected, (folder, part)
+
+
+check("fit", 1025, 0, {})
+check("unfit-first", 1025, 1, {0: "dense"})
+check("unfit-last", 1025, 1, {1024: "dense"})
+check("mixed", COUNT, 2, {1023: "dense", 1024: "silent", 1025: "dense", 2047: "dense"})
