@@ -8,10 +8,9 @@ import ./overlaps { Overlaps }
 import ./packing { Reduced }
 import ./reduce { Budget, EarlySpan, Need, OnsetRange, Reduction, Settings }
 import ./rules
-import ./sources { Bookmark }
+import ./sources { Bookmark, Recording }
 import ./storage { Output }
 import ./verdict { Tolerance }
-import ./wav { Sound }
 
 pub data Options {
   out: cli.File,              // the folder for the files of taps
@@ -55,95 +54,101 @@ const files_at_once = 1024
 // Each round makes one table, and uses it for every response that needs it next.
 fn reduce_in_step(responses: [cli.File], folder: Path, settings: Settings) -> Outcome {
   // Each file that's saved keeps the rules, against the response that it's named for.
-  claim before storage.save_all(_, outputs) {
-    every output in outputs {
-      any file in responses { is_output_for(output, file, settings) }
-    }
-  }
-
-  claim never uses files except [files.read, storage.save_all]
+  claim before save(_, ended) { are_for(ended, responses, settings) }
+  claim never uses files except [files.read, save]
 
   var states = List.filled(responses.size, State.unread)
   for first in 0..responses.size {
-    invariant states.size == responses.size
-    invariant every i, state in states { state.is_for(responses[i], settings) }
+    invariant are_for(states, responses, settings)
 
     if states[first] is :unread { states[first] = peek(responses[first]) }
     while states[first] is :waiting(waiting) {
-      invariant states.size == responses.size
-      invariant every i, state in states { state.is_for(responses[i], settings) }
+      invariant are_for(states, responses, settings)
 
       need = waiting.need
-      table = Overlaps.new(need.rate, need.ceiling)
-      due = List.filled_by(states.size, i => i).filter(i => states[i].may_use(need))
-      after = cores.map(due, i => {
-        advance(states[i], responses[i], settings, table) catch e { State.failed(e) }
-      })
-
-      prove every n, state in after { state.is_for(responses[due[n]], settings) }
-      for n, state in take after {
-        invariant states.size == responses.size
-        invariant every i, one in states { one.is_for(responses[i], settings) }
-
-        states[due[n]] = state
-      }
+      run_round(edit states, responses, settings, need)
     }
   }
 
-  outputs = states.filter_map(state => if state is :reduced(output, _) { output } else { none })
-  unsaved = storage.save_all(folder, outputs)
+  unsaved = save(folder, states)
   var worst = Outcome.fine
   for state in states { worst = worst.or_worse(batch.print(state.report(unsaved))) }
   worst
 }
 
-spec fn is_output_for(output: Output, file: cli.File, settings: Settings) -> Bool {
-  output.name == name_for(file) and any sources.Source.whole(source) returned response {
-    source.name == file.text() and holds_reduction(output.bytes, response, settings)
+spec fn are_for(states: [State], responses: [cli.File], settings: Settings) -> Bool {
+  states.size == responses.size
+    and every i, state in states { state.is_for(responses[i], settings) }
+}
+
+fn run_round(edit states: [State], responses: [cli.File], settings: Settings, need: Need) {
+  proved require are_for(states, responses, settings)
+
+  claim are_for(states, responses, settings)
+
+  table = Overlaps.new(need.rate, need.ceiling)
+  due = List.filled_by(states.size, i => i).filter(i => states[i].may_use(need))
+  after = cores.map(due, i => next_state(states[i], responses[i], settings, table))
+  prove every n, state in after { state.is_for(responses[due[n]], settings) }
+  for n, state in take after {
+    invariant are_for(states, responses, settings)
+
+    states[due[n]] = state
   }
 }
 
-spec fn holds_reduction(bytes: [u8], response: Sound, settings: Settings) -> Bool {
-  any reduced: Reduced {
-    bytes == packing.pack(reduced) and rules.are_kept(reduced, response, settings)
+fn save(folder: Path, states: [State]) -> Map<Text, Trouble> {
+  claim never uses files except [storage.save_all]
+  claim before storage.save_all(_, outputs) {
+    every output in outputs {
+      any state in states { state is :reduced(one) and one.output == output }
+    }
   }
+
+  storage.save_all(folder, states.filter_map(state => if state is :reduced(one) {
+    one.output
+  } else {
+    none
+  }))
 }
 
 fn name_for(response: cli.File) -> Text { storage.output_name(response.text(), "taps") }
 
-type State = unread | waiting(Box<Waiting>) | reduced(Output, Done) | failed(Trouble)
+type State = unread | waiting(Box<Waiting>) | reduced(Finished) | failed(Trouble)
 
 // Its samples are read again for each attempt, which takes far less time than the attempt does.
-type Waiting { bookmark: Bookmark, need: Need, reduction: Reduction? = none }
+type Waiting { bookmark: Bookmark, need: Need, started: Started? = none }
 
-spec fn was_read(response: Sound, file: cli.File) -> Bool {
-  any sources.Source.whole(source) returned sound {
-    source.name == file.text() and identical(sound, response)
-  }
+type Started { reduction: Reduction, origin: ProofOnly<Recording> }
+  claim identical(@reduction.original, @origin.sound)
+
+type Finished {
+  output: Output,
+  done: Done,
+  reduced: ProofOnly<Reduced>,
+  origin: ProofOnly<Recording>,
+  settings: ProofOnly<Settings>,
 }
+  // The file holds a reduction that keeps the rules, and the exit code goes by its verdict.
+  claim @output.bytes == packing.pack(@reduced)
+  claim rules.are_kept(@reduced, @origin.sound, @settings)
+  claim @done.is_fit == @reduced.verdict.is_fit()
 
+// Whatever it has made is from that file, by those settings, and is named for that file.
 spec fn State.is_for(self, file: cli.File, settings: Settings) -> Bool {
   match self {
-    :waiting(waiting) => if waiting.reduction is some(reduction) {
-      reduction.goal.settings == settings and was_read(reduction.original, file)
+    :waiting(waiting) => if waiting.started is some(started) {
+      started.is_for(file.text(), settings)
     }
-    :reduced(output, _) => is_output_for(output, file, settings)
+    :reduced(one) => one.origin.name == file.text()
+      and one.settings == settings
+      and one.output.name == name_for(file)
     :unread | :failed(_) => true
   }
 }
 
-// It's about the same response and settings as the reduction that was waiting.
-spec fn State.carries_on(self, earlier: State, file: cli.File) -> Bool {
-  :waiting(was) = earlier else return false
-  started = was.reduction else return false
-  match self {
-    :waiting(waiting) => waiting.reduction is some(going)
-      and identical(going.original, started.original)
-      and going.goal.settings == started.goal.settings
-    :reduced(output, _) => output.name == name_for(file)
-      and holds_reduction(output.bytes, started.original, started.goal.settings)
-    :unread | :failed(_) => false
-  }
+spec fn Started.is_for(self, name: Str, settings: Settings) -> Bool {
+  @origin.name == name and @reduction.goal.settings == settings
 }
 
 // A study's responses nearly always share a rate, so an unread one is likely to suit any first
@@ -152,16 +157,16 @@ fn State.may_use(self, need: Need) -> Bool {
   match self {
     :unread => need.ceiling is none
     :waiting(waiting) => waiting.need == need
-    :reduced(_, _) | :failed(_) => false
+    :reduced(_) | :failed(_) => false
   }
 }
 
 fn State.report(self, unsaved: Map<Text, Trouble>) -> Report {
   match self {
-    :reduced(output, done) => if unsaved.get(output.name) is some(trouble) {
+    :reduced(one) => if unsaved.get(one.output.name) is some(trouble) {
       :failed(trouble)
     } else {
-      :done(done)
+      :done(one.done)
     }
     :failed(trouble) => :failed(trouble)
     :unread | :waiting(_) => panic("the rounds go on until it has ended")
@@ -170,6 +175,8 @@ fn State.report(self, unsaved: Map<Text, Trouble>) -> Report {
 
 // Reads no more than it takes to learn the rate.
 fn peek(file: cli.File) -> State {
+  claim result is :failed(_) or (result is :waiting(waiting) and waiting.started is none)
+
   unstarted(sources.open(file)) catch e { State.failed(e) }
 }
 
@@ -178,11 +185,15 @@ fn unstarted(take source: sources.Source) -> State {
   :waiting(Box.of(Waiting { bookmark: source.into_bookmark(), need }))
 }
 
+fn next_state(state: State, file: cli.File, settings: Settings, table: Overlaps) -> State {
+  claim if state.is_for(file, settings) { result.is_for(file, settings) }
+
+  advance(state, file, settings, table) catch e { State.failed(e) }
+}
+
 fn advance(state: State, file: cli.File, settings: Settings, table: Overlaps) -> State
     fails Trouble {
-  claim if succeeds {
-    result.is_for(file, settings) or result.carries_on(state, file)
-  }
+  claim if succeeds and state.is_for(file, settings) { result.is_for(file, settings) }
 
   source = if state is :waiting(waiting) {
     waiting.bookmark.reopen(file)
@@ -192,36 +203,53 @@ fn advance(state: State, file: cli.File, settings: Settings, table: Overlaps) ->
 
   if source.layout.rate != table.rate { return unstarted(source) }
   response = source.whole()
-  reduction = {
-    if state is :waiting(waiting) and waiting.reduction is some(earlier) {
-      var going = copy earlier
-
-      // allow(slow-guard): it only looks at five bands.
-      going.advance(response, table)
-      going
-    } else {
-      Reduction.new(response, settings, table)
-    }
-  } catch problem {
+  started = attempt(state, response, settings, table) catch problem {
     fail about(file.text(), problem.message)
   }
 
-  if reduction.need() is some(need) {
-    return :waiting(Box.of(Waiting { bookmark: source.into_bookmark(), need, reduction }))
+  if started.reduction.need() is some(need) {
+    return :waiting(Box.of(Waiting { bookmark: source.into_bookmark(), need, started }))
   }
 
-  finished(reduction, name_for(file))
+  :reduced(started.finish(name_for(file)))
 }
 
-fn finished(reduction: Reduction, name: Str) -> State {
-  claim result is :reduced(output, _)
-    and output.name == name
-    and holds_reduction(output.bytes, reduction.original, reduction.goal.settings)
+fn attempt(state: State, response: Recording, settings: Settings, table: Overlaps) -> Started
+    fails reduce.Problem {
+  claim if succeeds {
+    if state is :waiting(waiting) and waiting.started is some(earlier) {
+      result.is_for(earlier.origin.name, earlier.reduction.goal.settings)
+    } else {
+      result.is_for(response.name, settings)
+    }
+  }
 
-  claim result is :reduced(_, done) and done.is_fit == reduction.best.verdict.is_fit()
+  if state is :waiting(waiting) and waiting.started is some(earlier) {
+    var going = copy earlier.reduction
 
-  reduced = reduction.best
+    // allow(slow-guard): it only looks at five bands.
+    going.advance(response.sound, table)
+    return Started { reduction: going, origin: earlier.origin }
+  }
+
+  Started {
+    reduction: Reduction.new(response.sound, settings, table),
+    origin: proof_only(response),
+  }
+}
+
+fn Started.finish(self, name: Str) -> Finished {
+  claim result.output.name == name, result.origin.name == @origin.name
+  claim result.settings == @reduction.goal.settings
+
+  reduced = @reduction.best
   bytes = packing.pack(reduced)
   line = "{name}: {reduce.tap_count(reduced.taps)} taps in {bytes.size} bytes, {reduced.verdict.summary()}"
-  :reduced(Output { name, bytes }, Done { line, is_fit: reduced.verdict.is_fit() })
+  Finished {
+    output: Output { name, bytes },
+    done: Done { line, is_fit: reduced.verdict.is_fit() },
+    reduced: proof_only(reduced),
+    origin: @origin,
+    settings: proof_only(@reduction.goal.settings),
+  }
 }

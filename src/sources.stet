@@ -71,11 +71,16 @@ pub fn Source.check_unchanged(self) fails Trouble {
   if now != opened { fail from_io(file.error(:changed)) }
 }
 
-pub fn Source.whole(self) -> Sound fails Trouble {
+// A sound, and the file that it's from. Only this module can make one, so a proof can trust that.
+pub type Recording { pub readonly name: Text, pub readonly sound: Sound }
+
+pub fn Source.whole(self) -> Recording fails Trouble {
+  claim if succeeds { result.name == @name }
+
   var samples = List.filled(@layout.count, F32(0))
   @read(0, edit samples)
   @check_unchanged()
-  Sound { rate: @layout.rate, samples }
+  Recording { name: @name, sound: Sound { rate: @layout.rate, samples } }
 }
 
 // How to get a sound again later, without keeping its file open or its samples in memory.
