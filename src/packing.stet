@@ -36,6 +36,12 @@ const signature = "ETAP\u{1}"
 // A file reads back exactly as it was written: every tap, the first arrival and the verdict.
 pub proof fn reads_back(reduced: Reduced) { claim unpack(pack(reduced)) == reduced }
 
+pub spec fn is_read_from(reduced: Reduced, file: [u8]) -> Bool {
+  every written: Reduced {
+    if is_file_of(file, written) { reduced == written }
+  }
+}
+
 // Whether these bytes are the file for those taps and that verdict.
 spec fn is_file_of(file: [u8], reduced: Reduced) -> Bool {
   file.size >= 4

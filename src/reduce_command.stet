@@ -28,6 +28,7 @@ pub fn run(responses: [cli.File], options: Options) -> Outcome fails Trouble {
   claim before reduce_in_step(_, _, given) {
     given.budget == options.taps
       and given.tolerance == options.tolerance
+      and given.early == options.early
       and given.onset_db == options.onset_db
   }
 
@@ -102,6 +103,13 @@ fn save(folder: Path, states: [State]) -> Map<Text, Trouble> {
   claim before storage.save_all(_, outputs) {
     every output in outputs {
       any state in states { state is :reduced(one) and one.output == output }
+    }
+  }
+
+  // None that's finished is left out.
+  claim any storage.save_all(_, outputs) returned unsaved {
+    identical(unsaved, result) and every state in states {
+      if state is :reduced(one) { outputs.has(one.output) }
     }
   }
 

@@ -7,6 +7,13 @@ import ./outcome { Trouble, about, from_io }
 import ./packing { Reduced }
 
 pub fn read_taps(file: cli.File) -> Reduced fails Trouble {
+  // If the file is as `pack` made it, nothing comes back but what was packed.
+  claim if succeeds {
+    any io.read(path, _) returned bytes {
+      path.display() == file.path().display() and packing.is_read_from(result, bytes)
+    }
+  }
+
   bytes = io.read(file.path()) catch e { fail from_io(e) }
   packing.unpack(bytes) catch problem { fail about(file.text(), problem.message) }
 }
@@ -45,16 +52,27 @@ pub data Output { name: Text, bytes: List<u8> }
 
 // Saves files durably, with syncs that they share. Returns the trouble with each that wasn't saved.
 pub fn save_all(folder: Path, outputs: [Output]) -> Map<Text, Trouble> {
+  claim never uses files except [save_together, save_alone]
+  claim before save_together(_, given) { given == outputs }
+  claim before save_alone(_, output) { outputs.has(output) }
+
+  // Each one is saved, or else has its trouble reported.
+  claim save_together returned _ or every output in outputs {
+    result.has(output.name) or save_alone(output: output) returned _
+  }
+
   var unsaved = Map<Text, Trouble>()
   save_together(folder, outputs) catch _ {
     // That doesn't say which files failed, and trouble with one mustn't stop the others.
     for output in outputs {
-      io.save("{folder}/{output.name}", output.bytes) catch e { unsaved[output.name] = from_io(e) }
+      save_alone(folder, output) catch e { unsaved[output.name] = from_io(e) }
     }
   }
 
   unsaved
 }
+
+fn save_alone(folder: Path, output: Output) { io.save("{folder}/{output.name}", output.bytes) }
 
 fn save_together(folder: Path, outputs: [Output]) {
   opened = io.Folder.open_to_edit(folder)
