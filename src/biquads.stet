@@ -23,6 +23,22 @@ pub spec fn all_butterworth(chain: [Biquad]) -> Bool {
   every biquad in chain { biquad.is_butterworth() }
 }
 
+// What a biquad remembers.
+pub spec data Cell { near: F64, far: F64 }
+
+pub spec fn Cell.output(self, biquad: Biquad, x: F64) -> F64 { biquad.b0 * x + @near }
+
+// For a Butterworth biquad, b1 / b0 is 2 or -2, and b2 is b0.
+pub spec fn Cell.after(self, biquad: Biquad, x: F64) -> Cell {
+  y = @output(biquad, x)
+  Cell {
+    near: (biquad.b1 / biquad.b0).mul_add(biquad.b0 * x, @far) - biquad.a1 * y,
+    far: biquad.b0 * x - biquad.a2 * y,
+  }
+}
+
+pub spec fn Cell.flushed(self) -> Cell { Cell { near: flushed(@near), far: flushed(@far) } }
+
 pub type Pass = low | high
 
 // Returns a Butterworth filter of twice as many poles as sections, which is 3 dB down at `hertz`.
@@ -113,7 +129,13 @@ pub fn Bank.run_backward(take self, take rows: List<Row>) -> List<Row> {
 // subnormal floats, on which the processor is many times slower.
 const negligible = 1e-100
 
+pub spec fn flushed(state: F64) -> F64 {
+  if state.abs() < negligible { 0.0 } else { state }
+}
+
 pub inline fn flush(edit state: Row) {
+  claim every k in 0..lane_count { identical(state[k], flushed((old state)[k])) }
+
   for k in 0..lane_count {
     state[k] = if state[k].abs() < negligible { 0.0 } else { state[k] }
   }
