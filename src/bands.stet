@@ -2,6 +2,8 @@
 
 import ./biquads { Bank, Biquad, Row, butterworth, lane_count, silent_row }
 import ./crossover { Memory, Section, lead }
+import ./meter_proof { Model }
+import ./plain_meter { Signal }
 import ./wav { Rate }
 
 pub const band_count = 5
@@ -29,6 +31,9 @@ pub type Ceiling = Int where 280 <= it <= 3550
 // pulls down each upper edge that's above it, though never below the band's lower edge.
 pub fn filters(rate: Rate, sections: Size, ceiling: Ceiling? = none) -> List<List<Biquad>> {
   claim result.size == band_count, every chain in result { biquads.all_butterworth(chain) }
+  claim every band, chain in result {
+    chain.size == if crossover.is_middle(band) { 2 * sections } else { sections }
+  }
 
   List.filled_by(band_count, band => {
     low = if band > 0 { edges[band - 1] } else { 0 }
@@ -70,29 +75,57 @@ type Meter {
   latest: Row = silent_row,
   whole: Row = silent_row,
   time: ProofOnly<Int> = proof_only(-lead),  // Of the next sample that it takes.
+  model: ProofOnly<Model>,
+}
+
+spec fn Meter.is_in_step(self) -> Bool {
+  @model.has_filters(@memory, @time, false)
+    and @model.has_sums(@whole, @latest, @time)
+    and @phase == (@time + lead) % lead
+    and @offset == @model.signal.offset
+    and @model.signal.place(@time) == 0
+}
+
+// These are the next `count` frames of the signal, with its next `lead` samples after them.
+spec fn Meter.is_due(self, samples: [F32], size: Int, count: Int) -> Bool {
+  signal = @model.signal
+  @time <= 1 << 60
+    and signal.frame_size >= lead
+    and (if @time < 0 { size == lead and count == 1 } else { size == signal.frame_size })
+    and (count == 0 or signal.has_part(samples, @time, count * size + lead))
 }
 
 // Returns the energy in all and in each frame, of a sound that follows `silent` samples of silence.
 fn metered(samples: [F32], rate: Rate, silent: Size, less: [F32] = []) -> (PerBand, List<PerBand>) {
-  // Though the sound comes in parts, the filters get each sample once and in order, and then
-  // silence until they've rung out.
-  claim before measure(_, given, part, step, due) {
-    due.size == 0 or is_part_of(part, due.size * step + lead, given.time, samples, less)
+  // Though the sound comes in parts, each energy is the plain meter's, bit for bit.
+  spec signal = plain_meter.signal_of(samples, less, rate, silent)
+  claim every band, chain in filters(rate, meter_sections) {
+    identical(result.0[band], plain_meter.energy(chain, signal))
   }
 
-  claim last measure(_, ended, _, _, _) returned _ and ended.time >= samples.size + ring_size(rate)
+  claim result.1.size * signal.frame_size == signal.end
+  claim every number, frame in result.1 {
+    model = Model { chains: filters(rate, meter_sections), signal }
+    model.has_frame(frame, number * signal.frame_size, signal.frame_size)
+  }
 
   size = frame_size(rate)
-  sections = crossover.fold<meter_sections>(filters(rate, meter_sections))
+  chains = filters(rate, meter_sections)
+  sections = crossover.fold<meter_sections>(chains)
   var frames =
     List.filled((max(samples.size, less.size) + ring_size(rate)).ceil_div(size), no_energy)
-  var state = Meter { offset: (-silent).floor_mod(size) }
+  offset = (-silent).floor_mod(size)
+  var state = Meter { offset, model: proof_only(Model { chains, signal }) }
 
   // Only the frames at each end need a copy of their samples.
   changed = less.size.ceil_div(size)
   var beginning = excerpt(samples, -lead, changed * size + 2 * lead)
   for i, sample in less {
-    invariant is_part_of(beginning, changed * size + 2 * lead, -lead, samples, less[..i])
+    invariant Signal { ..signal, less: less[..i] }.has_part(
+      beginning,
+      -lead,
+      changed * size + 2 * lead,
+    )
 
     beginning[lead + i] -= sample
   }
@@ -107,18 +140,13 @@ fn metered(samples: [F32], rate: Rate, silent: Size, less: [F32] = []) -> (PerBa
   measure(sections, edit state, middle, size, edit frames[changed..inside])
   ending = excerpt(samples, inside * size, (frames.size - inside) * size + lead)
   measure(sections, edit state, ending, size, edit frames[inside..])
+  prove state.time == signal.end
   (total([by_band(state.whole), by_band(state.latest)]), frames)
 }
 
-// The part starts with `count` samples from `time` on, of the sound less the other.
-spec fn is_part_of(part: [F32], count: Int, time: Int, samples: [F32], less: [F32]) -> Bool {
-  count <= part.size and every i in 0..count {
-    sample = samples.get(time + i) else 0.0
-    identical(part[i], if less.get(time + i) is some(other) { sample - other } else { sample })
-  }
-}
-
 inline fn by_band(row: Row) -> PerBand {
+  claim every band in 0..band_count { identical(result[band], row[crossover.lane_of(band)]) }
+
   var numbers = no_energy
   for band in 0..band_count { numbers[band] = row[crossover.lane_of(band)] }
   numbers
@@ -147,24 +175,51 @@ simd fn measure(
   edit frames: [PerBand],
 ) {
   require frames.size == 0 or frames.size * size + lead <= samples.size
-  proved require state.time <= 1 << 60
+  proved require state.is_in_step(), state.model.is_folded(sections)
+  proved require state.is_due(samples, size, frames.size)
 
   claim state.time == old state.time + frames.size * size
+  claim state.is_in_step(), identical(state.model, old state.model)
+  claim every number, frame in frames {
+    state.model.has_frame(frame, old state.time + number * size, size)
+  }
 
   var memory = copy state.memory, latest = copy state.latest, phase = state.phase % lead
   var pairs = List.filled(size, [0.0; 2])
+  spec model = state.model
+  spec var time = state.time
   for number, edit frame in frames {
+    invariant time == state.time + number * size, model.signal.place(time) == 0
+    invariant model.has_filters(memory, time, false), model.has_sums(state.whole, latest, time)
+    invariant phase == (time + lead) % lead
+    invariant every done in 0..number {
+      model.has_frame(frames[done], state.time + done * size, size)
+    }
+
     source = samples[number * size..][..size + lead]
     for i in 0..size { pairs[i] = [F64(source[i]), F64(source[i + lead])] }
     var energy = silent_row
+    spec start = time
+    prove every i in 0..size { model.signal.place(start + i) == i }
+    prove model.signal.place(start + size) == 0
+    prove every i in 0..size {
+      identical(pairs[i], [F64(model.signal.at(start + i)), F64(model.signal.at(start + i + lead))])
+    }
+
     for i in 0..size {
+      invariant time == start + i, phase == (time + lead) % lead
+      invariant model.has_filters(memory, time, i == size)
+      invariant model.has_sums(state.whole, latest, time),
+        model.has_frame(by_band(energy), start, i)
+
       if i == state.offset {
         for k in 0..lane_count { state.whole[k] += latest[k] }
         latest = silent_row
       }
 
       [now, soon] = pairs[i]
-      y = memory.step(sections, phase, [0.0, 0.0, 0.0, now, soon, soon, soon, now])
+      y = take_sample(sections, edit memory, phase, now, soon, state.model, proof_only(time))
+      spec time += 1
       phase = (phase + 1) % lead
       for k in 0..lane_count {
         energy[k] += y[k] * y[k]
@@ -182,9 +237,61 @@ simd fn measure(
   state.time = proof_only(state.time + frames.size * size)
 }
 
+inline fn take_sample(
+  sections: [Section; meter_sections],
+  edit memory: Memory<meter_sections>,
+  phase: Size,
+  now: F64,
+  soon: F64,
+  model: ProofOnly<Model>,
+  time: ProofOnly<Int>,
+) -> Row {
+  proved require model.is_folded(sections), model.has_filters(memory, time, false)
+  proved require phase == (time + lead) % lead
+  proved require identical(now, F64(model.signal.at(time)))
+  proved require identical(soon, F64(model.signal.at(time + lead)))
+
+  claim model.has_filters(memory, time + 1, model.signal.place(time + 1) == 0)
+  claim model.gives(result, time)
+
+  y = memory.step(sections, phase, [0.0, 0.0, 0.0, now, soon, soon, soon, now])
+  prove every band, chain in model.chains {
+    meter_proof.is_in_step(
+      memory,
+      band,
+      chain,
+      model.signal,
+      time + 1,
+      model.signal.place(time + 1) == 0,
+    )
+      and identical(
+        y[crossover.lane_of(band)],
+        plain_meter.output(chain, chain.size, model.signal, time),
+      )
+  } by {
+    meter_proof.steps_along(
+      old memory,
+      memory,
+      band,
+      chain,
+      model.signal,
+      time,
+      y[crossover.lane_of(band)],
+    )
+  }
+
+  y
+}
+
 pub fn total(frames: [PerBand]) -> PerBand {
+  claim every band in 0..band_count { identical(result[band], plain_meter.total(frames, band)) }
+
   var sum = no_energy
-  for frame in frames {
+  for done, frame in frames {
+    invariant every band in 0..band_count {
+      identical(sum[band], plain_meter.total(frames[..done], band))
+    }
+
     for band in 0..band_count { sum[band] += frame[band] }
   }
 
@@ -193,6 +300,10 @@ pub fn total(frames: [PerBand]) -> PerBand {
 
 // Returns the sum of the squared samples in each band. A full-scale click has 1 in all.
 pub fn energies(samples: [F32], rate: Rate) -> PerBand {
+  claim every band, chain in filters(rate, meter_sections) {
+    identical(result[band], plain_meter.energy(chain, plain_meter.whole_sound(samples, rate)))
+  }
+
   silent = leading_silence(samples)
   metered(samples[silent..], rate, silent).0
 }
@@ -201,6 +312,8 @@ pub fn energies(samples: [F32], rate: Rate) -> PerBand {
 // pass if that's where the sound starts.
 pub fn energies_and_frames(samples: [F32], rate: Rate, start: Size) -> (PerBand, List<PerBand>) {
   require start <= samples.size
+
+  claim identical(result.0, energies(samples, rate))
 
   if start == leading_silence(samples) { return metered(samples[start..], rate, start) }
   (energies(samples, rate), frame_energies(samples[start..], rate))

@@ -87,7 +87,7 @@ pub spec fn holds_band(sections: [Section], band: Band, chain: [Biquad]) -> Bool
 
 // Folds the chains of `bands.filters`, which has to have been asked for n sections.
 pub fn fold<n>(chains: [List<Biquad>]) -> [Section; n] {
-  require chains.size == band_count, every band in 0..band_count { chains[band].size >= n }
+  proved require chains.size == band_count, every band in 0..band_count { chains[band].size >= n }
   proved require every chain in chains { all_butterworth(chain) }
 
   claim every band in 0..band_count { holds_band(result, band, chains[band]) }
