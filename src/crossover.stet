@@ -117,7 +117,7 @@ pub spec fn Memory.cell(self, section: Int, lane: Int) -> Cell {
 }
 
 // What a lane's first `count` biquads make of x.
-spec fn Memory.passed(self, lane: Int, chain: [Biquad], x: F64, count: Int) -> F64 {
+pub spec fn Memory.passed(self, lane: Int, chain: [Biquad], x: F64, count: Int) -> F64 {
   require 0 <= count <= n <= chain.size, 0 <= lane < lane_count
 
   if count == 0 { return x }
