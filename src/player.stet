@@ -1,11 +1,13 @@
 // Filters a sound through taps. A tap costs one addition for each sample, and a group of them one
 // multiplication. The sums are then colored by their voices.
 
+part plain_player
+
 import ./bands
 import ./biquads { lane_count }
 import ./mixer { Memory, Mixer, tile_size }
 import ./sums { Block, Run, Single, add_run, block_size, strip_size, sum_arrivals }
-import ./taps { Taps }
+import ./taps { Arrival, Taps }
 import ./voices { Voice }
 
 // A part of a sound, and the position of its first sample. It has all that `Player.needs`, unless
@@ -25,7 +27,17 @@ type Engine {
   mixer: Mixer,
   memory: Memory,
   sums: List<Block>,  // By voice.
+  taps: ProofOnly<Taps>,
 }
+  claim @arrivals.size == lane_count, @sums.size == lane_count, @runs.size == @taps.tail.size
+  claim every voice, own in @arrivals { identical(own, singles(@taps.arrivals, @mixer, voice)) }
+  claim every i, run in @runs {
+    group = @taps.tail[i]
+    run.voice == voices.of_band(group.band)
+      and run.lead == @mixer.lead(run.voice)
+      and identical(run.gain, group.gain.value())
+      and run.taps == group.taps
+  }
 
 // To start partway, it needs the `memory()` that a player had there.
 pub fn Player.new(taps: Taps, position: Size = 0, memory: Memory = mixer.at_rest) -> Player {
@@ -35,9 +47,17 @@ pub fn Player.new(taps: Taps, position: Size = 0, memory: Memory = mixer.at_rest
 }
 
 fn Engine.new(taps: Taps, memory: Memory) -> Engine {
+  claim result.taps == taps, identical(result.memory, memory)
+  claim identical(result.mixer.chains, voices.chains(taps.rate, taps.ceiling))
+
   colors = Mixer.new(taps.rate, taps.ceiling)
   var arrivals = List.filled(lane_count, List<Single>())
-  for arrival in taps.arrivals {
+  for done, arrival in taps.arrivals {
+    invariant arrivals.size == lane_count
+    invariant every voice, own in arrivals {
+      identical(own, singles(taps.arrivals[..done], colors, voice))
+    }
+
     delay = arrival.delay - colors.lead(arrival.voice)
     arrivals[arrival.voice].push(Single { delay, gain: arrival.gain.value() })
   }
@@ -48,7 +68,15 @@ fn Engine.new(taps: Taps, memory: Memory) -> Engine {
   })
 
   blocks = List.filled(lane_count, [F32(0); block_size])
-  Engine { arrivals, runs, last_delay: last_delay(taps), mixer: colors, memory, sums: blocks }
+  Engine {
+    arrivals,
+    runs,
+    last_delay: last_delay(taps),
+    mixer: colors,
+    memory,
+    sums: blocks,
+    taps: proof_only(taps),
+  }
 }
 
 pub fn Player.memory(self) -> Memory { @engine.memory }
@@ -98,14 +126,29 @@ pub fn Player.fill(edit self, sound: Excerpt, edit out: [F32]) {
 // `time` is when `out` starts, in samples after the first arrival.
 fn Engine.play(edit self, sound: Excerpt, time: Int, edit out: [F32]) {
   for start in 0..out.size by block_size {
-    edit block = out[start..min(start + block_size, out.size)]
-    at = time + start - sound.start
-    for voice, edit sum in @sums { sum_arrivals(@arrivals[voice], sound.samples, at, edit sum) }
-    for run in @runs {
-      add_run(run, sound.samples, at + run.lead, edit @sums[run.voice])
+    @sum_block(sound.samples, time + start - sound.start)
+    @mixer.mix(edit @memory, @sums, edit out[start..min(start + block_size, out.size)])
+  }
+}
+
+fn Engine.sum_block(edit self, sound: [F32], at: Int) {
+  claim identical(self, Engine { ..old self, sums: @sums })
+  claim every voice, sum in @sums {
+    every i in 0..block_size {
+      identical(sum[i], plain_sum(@taps, @mixer, voice, @runs.size, sound, at, i))
+    }
+  }
+
+  for voice, edit sum in @sums { sum_arrivals(@arrivals[voice], sound, at, edit sum) }
+  for done, run in @runs {
+    invariant @sums.size == lane_count
+    invariant every voice, sum in @sums {
+      every i in 0..block_size {
+        identical(sum[i], plain_sum(@taps, @mixer, voice, done, sound, at, i))
+      }
     }
 
-    @mixer.mix(edit @memory, @sums, edit block)
+    add_run(run, sound, at + run.lead, edit @sums[run.voice])
   }
 }
 

@@ -46,6 +46,10 @@ pub spec fn signed_sum(taps: [Tap], sound: [F32], at: Int, i: Int) -> F32 {
   if last.is_negative { earlier - sample } else { earlier + sample }
 }
 
+pub spec fn is_out_of_reach(taps: [Tap], sound: [F32], at: Int) -> Bool {
+  taps.size == 0 or at + block_size <= taps[0].delay or at - taps[taps.size - 1].delay >= sound.size
+}
+
 spec fn delayed(sound: [F32], from: Int, i: Int) -> F32? {
   if 0 <= from + i / strip_size * strip_size <= sound.size - strip_size {
     sound.get(from + i)
@@ -98,8 +102,11 @@ pub simd fn add_run(run: Run, sound: [F32], at: Int, edit sum: Block) {
   // A run is only passed over if it has nothing to add.
   claim every i in 0..block_size {
     total = signed_sum(run.taps, sound, at, i)
-    identical(sum[i], (old sum)[i] + run.gain * total)
-      or (identical(total, 0.0) and identical(sum[i], (old sum)[i]))
+    if is_out_of_reach(run.taps, sound, at) {
+      identical(total, 0.0) and identical(sum[i], (old sum)[i])
+    } else {
+      identical(sum[i], (old sum)[i] + run.gain * total)
+    }
   }
 
   [first, ..] = run.taps else return
