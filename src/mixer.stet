@@ -103,34 +103,23 @@ pub fn Mixer.lead(self, voice: Voice) -> Size {
   if voices.of_band(0) < voice < voices.of_band(band_count - 1) { crossover.lead } else { 0 }
 }
 
-// The plain sum of voices 0 to `last` at sample i, if their filters start with that memory.
-pub spec fn Mixer.mixed<n>(self, memory: Memory, inputs: [[F32; n]], last: Int, i: Int) -> F64 {
-  require 0 <= last < lane_count <= inputs.size, 0 <= i < n
-
-  own = plain.filtered(@stages(memory, last, 0), inputs[last], i)
-  if last == 0 { own } else { @mixed(memory, inputs, last - 1, i) + own }
-}
-
 // Passes each voice's input through its filter, and adds the voices together.
 pub simd fn Mixer.mix<n>(self, edit saved: Memory, inputs: [[F32; n]], edit out: [F32]) {
   require inputs.size == lane_count, out.size <= n, out.size % tile_size == 0
 
   // It gives the plain filters' samples, and leaves their memory for the next call.
+  spec filters = @filters(old saved)
+  spec given = rows_of(inputs)
   claim every i, sample in out {
-    identical(sample, F32(@mixed(old saved, inputs, lane_count - 1, i)))
+    identical(sample, F32(plain.mixed(filters, given, lane_count - 1, i)))
   }
 
-  claim every voice in 0..lane_count {
-    identical(
-      @stages(saved, voice, 0),
-      plain.reached(@stages(old saved, voice, 0), inputs[voice], out.size),
-    )
-  }
+  claim identical(@filters(saved), plain.all_reached(filters, given, out.size))
 
   var memory = copy saved
   for number in 0..out.size / tile_size {
     invariant every i in 0..number * tile_size {
-      identical(out[i], F32(@mixed(saved, inputs, lane_count - 1, i)))
+      identical(out[i], F32(plain.mixed(filters, given, lane_count - 1, i)))
     }
 
     invariant every voice in 0..lane_count {
@@ -156,7 +145,7 @@ pub simd fn Mixer.mix<n>(self, edit saved: Memory, inputs: [[F32; n]], edit out:
     var total = copy colored[0]
     for voice in 1..lane_count {
       invariant every k in 0..tile_size {
-        identical(total[k], @mixed(saved, inputs, voice - 1, start + k))
+        identical(total[k], plain.mixed(filters, given, voice - 1, start + k))
       }
 
       for k in 0..tile_size { total[k] += colored[voice][k] }

@@ -7,8 +7,14 @@ spec fn Mixer.chain(self, voice: Voice) -> [Biquad] {
   if voice == voices.sharp { [Biquad { a1: -0.0 }] } else { @chains[voice] }
 }
 
+pub spec fn Mixer.filters(self, memory: Memory) -> [[Stage]] {
+  range_list(0, lane_count).map(voice => @stages(memory, voice, 0))
+}
+
+pub spec fn rows_of<n>(inputs: [[F32; n]]) -> [[F32]] { inputs.map(input => input[..]) }
+
 // A voice's plain filter as it stands in that memory, `phase` samples into a tile.
-pub spec fn Mixer.stages(self, memory: Memory, voice: Voice, phase: Int) -> [Stage] {
+spec fn Mixer.stages(self, memory: Memory, voice: Voice, phase: Int) -> [Stage] {
   range_list(0, @chain(voice).size).map(i => @stage(memory, voice, phase, i))
 }
 

@@ -35,3 +35,26 @@ spec fn plain_sum(
 
   earlier + group.gain.value() * sums.signed_sum(group.taps, sound, from, i)
 }
+
+// What a voice's filter is given for `count` samples from `time` on.
+spec fn Engine.input(self, voice: Voice, sound: Excerpt, time: Int, count: Int) -> [F32] {
+  range_list(0, max(count, 0)).map(i => {
+    at = time + i / block_size * block_size - sound.start
+    plain_sum(@taps, @mixer, voice, @taps.tail.size, sound.samples, at, i % block_size)
+  })
+}
+
+spec fn Engine.inputs(self, sound: Excerpt, time: Int, count: Int) -> [[F32]] {
+  range_list(0, lane_count).map(voice => @input(voice, sound, time, count))
+}
+
+// The plain filters, as they are when the player's next sample is due.
+pub spec fn Player.filters(self, sound: Excerpt) -> [[Stage]] {
+  saved = @engine.mixer.filters(@engine.memory)
+  if @position > 0 { return saved }
+  plain.all_reached(saved, @engine.inputs(sound, -@first_at - tile_size, tile_size), tile_size)
+}
+
+pub spec fn Player.inputs(self, sound: Excerpt, count: Int) -> [[F32]] {
+  @engine.inputs(sound, @position - @first_at, count)
+}

@@ -62,3 +62,71 @@ pub spec fn filtered(stages: [Stage], input: [F32], i: Int) -> F64 {
 
   output(ready_for(stages, input, i), F64(input[i]))
 }
+
+pub spec fn have_inputs(filters: [[Stage]], inputs: [[F32]], count: Int) -> Bool {
+  filters.size == inputs.size and every input in inputs { input.size >= count }
+}
+
+pub spec fn all_reached(filters: [[Stage]], inputs: [[F32]], count: Int) -> [[Stage]] {
+  require 0 <= count, have_inputs(filters, inputs, count)
+
+  range_list(0, filters.size).map(voice => reached(filters[voice], inputs[voice], count))
+}
+
+// The sum of voices 0 to `last` at sample i.
+pub spec fn mixed(filters: [[Stage]], inputs: [[F32]], last: Int, i: Int) -> F64 {
+  require 0 <= last < filters.size, 0 <= i, have_inputs(filters, inputs, i + 1)
+
+  own = filtered(filters[last], inputs[last], i)
+  if last == 0 { own } else { mixed(filters, inputs, last - 1, i) + own }
+}
+
+// A sound can be filtered a block at a time, if each starts where the stages are flushed.
+proof fn block_follows(stages: [Stage], input: [F32], start: Int, block: [F32], count: Int) {
+  require 0 <= start, start % (mixer.tile_size * mixer.tiles_per_flush) == 0
+  require 0 <= count <= min(block.size, input.size - start)
+  require every k in 0..count { identical(block[k], input[start + k]) }
+
+  claim every k in 0..count + 1 {
+    identical(reached(stages, input, start + k), reached(reached(stages, input, start), block, k))
+  }
+}
+
+pub proof fn blocks_follow(
+  filters: [[Stage]],
+  inputs: [[F32]],
+  start: Int,
+  blocks: [[F32]],
+  count: Int,
+) {
+  require 0 <= start, start % (mixer.tile_size * mixer.tiles_per_flush) == 0, 0 <= count
+  require have_inputs(filters, inputs, start + count), have_inputs(filters, blocks, count)
+  require every voice, block in blocks {
+    every k in 0..count { identical(block[k], inputs[voice][start + k]) }
+  }
+
+  spec midway = all_reached(filters, inputs, start)
+  claim identical(all_reached(filters, inputs, start + count), all_reached(midway, blocks, count))
+  claim every last in 0..filters.size {
+    every k in 0..count {
+      identical(mixed(filters, inputs, last, start + k), mixed(midway, blocks, last, k))
+    }
+  }
+
+  prove every voice, stages in filters {
+    every k in 0..count + 1 {
+      identical(reached(stages, inputs[voice], start + k), reached(midway[voice], blocks[voice], k))
+    }
+  } by {
+    block_follows(stages, inputs[voice], start, blocks[voice], count)
+  }
+
+  prove every voice, stages in filters {
+    every k in 0..count {
+      identical(
+        filtered(stages, inputs[voice], start + k),
+        filtered(midway[voice], blocks[voice], k),
+      )
+    }
+  }
+}

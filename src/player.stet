@@ -6,6 +6,7 @@ part plain_player
 import ./bands
 import ./biquads { lane_count }
 import ./mixer { Memory, Mixer, tile_size }
+import ./plain_voice as plain { Stage }
 import ./sums { Block, Run, Single, add_run, block_size, strip_size, sum_arrivals }
 import ./taps { Arrival, Taps }
 import ./voices { Voice }
@@ -29,6 +30,7 @@ type Engine {
   sums: List<Block>,  // By voice.
   taps: ProofOnly<Taps>,
 }
+  claim identical(@mixer.chains, voices.chains(@taps.rate, @taps.ceiling))
   claim @arrivals.size == lane_count, @sums.size == lane_count, @runs.size == @taps.tail.size
   claim every voice, own in @arrivals { identical(own, singles(@taps.arrivals, @mixer, voice)) }
   claim every i, run in @runs {
@@ -42,13 +44,13 @@ type Engine {
 // To start partway, it needs the `memory()` that a player had there.
 pub fn Player.new(taps: Taps, position: Size = 0, memory: Memory = mixer.at_rest) -> Player {
   claim result.first_at == taps.first_at and result.position == position
+  claim result.engine.taps == taps, identical(result.engine.memory, memory)
 
   Player { first_at: taps.first_at, position, engine: Engine.new(taps, memory) }
 }
 
 fn Engine.new(taps: Taps, memory: Memory) -> Engine {
   claim result.taps == taps, identical(result.memory, memory)
-  claim identical(result.mixer.chains, voices.chains(taps.rate, taps.ceiling))
 
   colors = Mixer.new(taps.rate, taps.ceiling)
   var arrivals = List.filled(lane_count, List<Single>())
@@ -112,6 +114,18 @@ pub fn Player.fill(edit self, sound: Excerpt, edit out: [F32]) {
     if old @position + i < @first_at { out[i] == 0.0 }
   }
 
+  // From then on, it gives a plain player's samples, bit for bit, and can carry on as that would.
+  spec filters = old @filters(sound)
+  spec inputs = old @inputs(sound, out.size)
+  claim every i, sample in out {
+    if old @position + i >= @first_at {
+      identical(sample, F32(plain.mixed(filters, inputs, lane_count - 1, i)))
+    }
+  }
+
+  claim out.size == 0 or identical(@filters(sound), plain.all_reached(filters, inputs, out.size))
+  claim @engine.taps == old @engine.taps
+
   // The voices that have a lead get their first input before the start.
   if @position == 0 and out.size > 0 {
     var before = [F32(0); tile_size]
@@ -125,9 +139,35 @@ pub fn Player.fill(edit self, sound: Excerpt, edit out: [F32]) {
 
 // `time` is when `out` starts, in samples after the first arrival.
 fn Engine.play(edit self, sound: Excerpt, time: Int, edit out: [F32]) {
-  for start in 0..out.size by block_size {
+  spec filters = old @mixer.filters(@memory)
+  spec inputs = old @inputs(sound, time, out.size)
+  claim @taps == old @taps, identical(@mixer, old @mixer)
+  claim every i, sample in out {
+    identical(sample, F32(plain.mixed(filters, inputs, lane_count - 1, i)))
+  }
+
+  claim identical(@mixer.filters(@memory), plain.all_reached(filters, inputs, out.size))
+
+  for number in 0..out.size.ceil_div(block_size) {
+    invariant @taps == old @taps, identical(@mixer, old @mixer)
+    invariant every i in 0..min(number * block_size, out.size) {
+      identical(out[i], F32(plain.mixed(filters, inputs, lane_count - 1, i)))
+    }
+
+    invariant identical(
+      @mixer.filters(@memory),
+      plain.all_reached(filters, inputs, min(number * block_size, out.size)),
+    )
+
+    start = number * block_size
+    end = min(start + block_size, out.size)
     @sum_block(sound.samples, time + start - sound.start)
-    @mixer.mix(edit @memory, @sums, edit out[start..min(start + block_size, out.size)])
+    prove every voice, sum in @sums {
+      every k in 0..end - start { identical(sum[k], inputs[voice][start + k]) }
+    }
+
+    proof plain.blocks_follow(filters, inputs, start, mixer.rows_of(@sums), end - start)
+    @mixer.mix(edit @memory, @sums, edit out[start..end])
   }
 }
 
