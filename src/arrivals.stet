@@ -61,6 +61,40 @@ type Ledger {
   // By voice and delay, an overlap, and how many of `subtracted` it allows for.
   unexplained: List<List<F64>>,
   applied: List<List<u16>>,
+  initial: ProofOnly<List<List<F64>>>,  // The overlaps before anything was subtracted.
+}
+  claim every voice in 0..lane_count {
+    every delay: Delay {
+      if @unexplained.get(voice)?.get(delay) is some(overlap)
+          and @applied.get(voice)?.get(delay) is some(count) {
+        count <= @subtracted.size and identical(overlap, @plain_overlap(delay, voice, count))
+      }
+    }
+  }
+
+// The overlap that a plain search has, once it has taken the first `count` changes from them all.
+spec fn Ledger.plain_overlap(self, delay: Delay, voice: Voice, count: Int) -> F64 {
+  less(
+    @initial.get(voice)?.get(delay) else 0.0,
+    @subtracted.first_items(count),
+    delay,
+    voice,
+    @table,
+    @weights,
+  )
+}
+
+spec fn less(
+  overlap: F64,
+  changes: [Pick],
+  delay: Delay,
+  voice: Voice,
+  table: Overlaps,
+  weights: PerBand,
+) -> F64 {
+  last = changes.last() else return overlap
+  less(overlap, changes[..changes.size - 1], delay, voice, table, weights)
+    - last.gain * weigh(table.between(last.voice, voice, delay - last.delay), weights)
 }
 
 // The taps that have been picked, whose overlaps are always up to date.
@@ -126,7 +160,7 @@ fn Ledger.new(response: [F32], span: Size, weights: PerBand, table: Overlaps) ->
 
   unexplained = correlation.with_voices(signal, span + fade, weights, table.rate, table.ceiling)
   applied = List.filled_by(lane_count, _ => List.filled(span + fade, u16(0)))
-  Ledger { table, weights, inverse_norms, unexplained, applied }
+  Ledger { table, weights, inverse_norms, initial: proof_only(unexplained), unexplained, applied }
 }
 
 // Each voice can start at the given height with just one gain. This takes the one that fits best.
@@ -148,10 +182,18 @@ inline fn Ledger.effect(self, tap: Pick, delay: Delay, voice: Voice) -> F64 {
 }
 
 simd fn Ledger.overlap(edit self, delay: Delay, voice: Voice) -> F64 {
+  // Putting the changes off doesn't change a bit of it.
+  claim identical(result, @plain_overlap(delay, voice, @subtracted.size))
+
   var overlap = @unexplained[voice][delay]
   newer = @subtracted[Int(@applied[voice][delay])..]
   for tap in newer { _ = @table.fetch(tap.voice, voice, delay - tap.delay) }
-  for tap in newer { overlap -= tap.gain * @effect(tap, delay, voice) }
+  for done, tap in newer {
+    invariant identical(overlap, @plain_overlap(delay, voice, @applied[voice][delay] + done))
+
+    overlap -= tap.gain * @effect(tap, delay, voice)
+  }
+
   @unexplained[voice][delay] = overlap
   @applied[voice][delay] = u16(@subtracted.size)
   overlap
