@@ -75,6 +75,11 @@ test "no output replaces another, or an input" with scenarios {
     write_file("odd.taps", wav_file([0.5]))
     expect run_command("reduce odd.taps --out .")
       == trouble("odd.taps: an output would replace this input")
+
+    _ = run_command("reduce open.wav --out .")
+    write_file("open.heard.wav", wav_file([0.5]))
+    expect run_command("filter open.heard.wav open.taps --out .")
+      == trouble("open.heard.wav: an output would replace this input")
   })
 }
 
@@ -242,6 +247,17 @@ test "an output that can't be saved doesn't stop the others" with scenarios {
     }
 
     expect saved("taps/wall.taps").taps.first_at == 3
+  })
+}
+
+test "each output that can't be saved is reported" with scenarios {
+  set_time_limit(120s)
+  with_tool(() => {
+    for name in ["open", "wall"] { _ = run_command("reduce open.wav --out taps/{name}.taps") }
+    expect run_command("reduce open.wav wall.wav --out taps") == CommandResult {
+      exit_code: 2,
+      stderr: "echotaps: taps/open.taps: it's a folder\nechotaps: taps/wall.taps: it's a folder\n",
+    }
   })
 }
 

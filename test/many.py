@@ -1,6 +1,7 @@
 #!/usr/bin/env python3
-"""The built program, $PROGRAM, reduces 1024 responses at a time. This checks that in longer runs
-each one still comes out as it does alone, and that every batch counts toward the exit code."""
+"""The built program, $PROGRAM, reduces 1024 responses at a time, and filters through 32 designs at
+a time. This checks that in longer runs each one still comes out as it does alone, and that every
+batch counts toward the exit code."""
 import os
 import resource
 import subprocess
@@ -16,15 +17,19 @@ COUNT = 2 * 1024 + 1
 resource.setrlimit(resource.RLIMIT_NOFILE, (256, 256))
 
 
-def reduce(names, folder):
+def run(arguments, folder, cores=4):
     """Returns the exit code, the lines of output and of errors, and the files that were saved."""
-    arguments = ["reduce", *(f"{name}.wav" for name in names), "--taps", "2", "--out", folder]
-    done = subprocess.run([os.environ["PROGRAM"], *arguments], capture_output=True, text=True)
+    done = subprocess.run([os.environ["PROGRAM"], *arguments, "--out", folder], capture_output=True,
+                          text=True, env={**os.environ, "STET_CORES": str(cores)})
     files = {}
     for name in os.listdir(folder):
         with open(f"{folder}/{name}", "rb") as file:
             files[name] = file.read()
     return done.returncode, done.stdout.splitlines(), done.stderr.splitlines(), files
+
+
+def reduce(names, folder):
+    return run(["reduce", *(f"{name}.wav" for name in names), "--taps", "2"], folder)
 
 
 # The clicks are fit at once. There are 31, so no two batches have them in the same places.
@@ -58,3 +63,29 @@ check("fit", 1025, 0, {})
 check("unfit-first", 1025, 1, {0: "dense"})
 check("unfit-last", 1025, 1, {1024: "dense"})
 check("mixed", COUNT, 2, {1023: "dense", 1024: "silent", 1025: "dense", 2047: "dense"})
+
+# Every fifth click is at another rate than the sound, which is trouble.
+street.save("cars.wav", [0.5, -0.25, 0.125], rate=8000)
+playable = [name for n, name in enumerate(clicks) if n % 5 != 4]
+heard = {kind: run(["filter", "cars.wav", f"{kind}/{kind}.taps"], f"heard-{kind}")
+         for kind in playable + ["dense", "click4"]}
+assert [ending[0] for ending in heard.values()] == [0] * 25 + [1, 2]
+
+
+def check_filter(folder, cores, exit_code, odd_ones):
+    designs, lines, errors, files = [], [], [], {}
+    for n in range(2 * 32 + 1):
+        kind, name = odd_ones.get(n, playable[n % 25]), f"{folder}-{n}"
+        os.link(f"{kind}/{kind}.taps", f"{name}.taps")
+        _, its_lines, its_errors, its_files = heard[kind]
+        designs.append(f"{name}.taps")
+        lines += [line.replace(kind, name, 1) for line in its_lines]
+        errors += [line.replace(f"{kind}/{kind}", name, 1) for line in its_errors]
+        files.update({f"{name}.heard.wav": contents for contents in its_files.values()})
+    assert run(["filter", "cars.wav", *designs], folder, cores) == (exit_code, lines, errors, files)
+
+
+check_filter("played", 1, 0, {})
+check_filter("skipped-first", 2, 1, {0: "dense"})
+check_filter("skipped-last", 4, 1, {64: "dense"})
+check_filter("troubled", 3, 2, {31: "click4", 32: "dense"})
