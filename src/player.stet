@@ -31,6 +31,7 @@ type Engine {
   taps: ProofOnly<Taps>,
 }
   claim identical(@mixer.chains, voices.chains(@taps.rate, @taps.ceiling))
+  claim @last_delay == last_delay(@taps)
   claim @arrivals.size == lane_count, @sums.size == lane_count, @runs.size == @taps.tail.size
   claim every voice, own in @arrivals { identical(own, singles(@taps.arrivals, @mixer, voice)) }
   claim every i, run in @runs {
@@ -84,6 +85,11 @@ fn Engine.new(taps: Taps, memory: Memory) -> Engine {
 pub fn Player.memory(self) -> Memory { @engine.memory }
 
 fn last_delay(taps: Taps) -> Size {
+  claim every arrival in taps.arrivals { arrival.delay <= result }
+  claim every group in taps.tail {
+    every tap in group.taps { tap.delay <= result }
+  }
+
   var last = taps.arrivals[taps.arrivals.size - 1].delay
   for group in taps.tail {
     if group.taps.last() is some(tap) { last = max(last, tap.delay) }
@@ -99,6 +105,17 @@ pub fn output_size(taps: Taps, sound_size: Size) -> Size {
 
 // Returns the start and the end of the part of the sound that the next `count` samples come from.
 pub fn Player.needs(self, count: Size) -> (Int, Int) {
+  // The sums pass over a strip that isn't wholly there, so this has every strip of every tap.
+  claim every delay in -tile_size..=@engine.last_delay {
+    every i in 0..count {
+      from = @position - @first_at + i / strip_size * strip_size - delay
+      result.0 <= from and from + strip_size <= result.1
+    }
+  }
+
+  // So it does for the tile that's played before the start.
+  claim result.0 <= @position - @first_at - tile_size - @engine.last_delay
+
   time = @position - @first_at
   (time - @engine.last_delay - tile_size, time + count + strip_size + tile_size)
 }

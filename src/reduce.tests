@@ -148,6 +148,25 @@ test "putting off the verdict on a loud attempt doesn't change which one is kept
   expect reduced(samples, 8000, settings) == plain_reduced(Sound { rate: 8000, samples }, settings)
 }
 
+test "an attempt is only put off if it would be unfit, and by as much as it's said to be" {
+  set_time_limit(120s)
+  response = Sound { rate: 8000, samples: street(each(7, 8), 8000)[..each(300, 3000)] }
+  var goal = Goal.new(response, Settings { ..usual, budget: 20 })
+  var taps = goal.attempt(response.samples[goal.first_at..], Overlaps.new(8000))
+  for edit group in taps.tail { group.gain = times(group.gain, 2.0) }
+  off = goal.judge(taps, proof_only(response)).verdict.largest_deviation()
+
+  var put_off = 0
+  for hundredths in 1..=off.units + 100 by 10 {
+    goal.settings.tolerance = Decibels.units(hundredths)
+    excess = goal.early_excess(taps) else continue
+    expect goal.settings.tolerance < excess <= off
+    put_off += 1
+  }
+
+  expect put_off > 0
+}
+
 test "a later attempt refuses any response but the one that was measured" {
   response = Sound { rate: 8000, samples: street(3, 8000) }
   var reduction = Reduction.new(response, Settings { ..usual, budget: 2 }, Overlaps.new(8000))

@@ -77,6 +77,10 @@ pub type Recording { pub readonly name: Text, pub readonly sound: Sound }
 pub fn Source.whole(self) -> Recording fails Trouble {
   claim if succeeds { result.name == @name }
 
+  // It's only returned if the file was still unchanged after the last read.
+  claim if succeeds { Source.check_unchanged returned _ }
+  claim before Source.read(_, _, _) { Source.check_unchanged never called }
+
   var samples = List.filled(@layout.count, F32(0))
   @read(0, edit samples)
   @check_unchanged()
