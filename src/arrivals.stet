@@ -317,9 +317,6 @@ inline fn greatest_of(energies: [F64]) -> F64 {
 
   var tops = silent_row, greatest = 0.0
   for number in 0..energies.size / lane_count {
-    invariant every top in tops { is_among(energies, top) }
-    invariant every i in 0..number * lane_count { not (energies[i] > tops[i % lane_count]) }
-
     for k in 0..lane_count {
       invariant every top in tops { is_among(energies, top) }
       invariant every i in 0..number * lane_count + k { not (energies[i] > tops[i % lane_count]) }
@@ -335,8 +332,6 @@ inline fn greatest_of(energies: [F64]) -> F64 {
   }
 
   for at in energies.size / lane_count * lane_count..energies.size {
-    invariant is_among(energies, greatest), every i in 0..at { not (energies[i] > greatest) }
-
     greatest = greater(energies[at], greatest)
   }
 

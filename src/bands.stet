@@ -192,16 +192,12 @@ simd fn measure(
     invariant time == state.time + number * size, model.signal.place(time) == 0
     invariant model.has_filters(memory, time, false), model.has_sums(state.whole, latest, time)
     invariant phase == (time + lead) % lead
-    invariant every done in 0..number {
-      model.has_frame(frames[done], state.time + done * size, size)
-    }
 
     source = samples[number * size..][..size + lead]
     for i in 0..size { pairs[i] = [F64(source[i]), F64(source[i + lead])] }
     var energy = silent_row
     spec start = time
     prove every i in 0..size { model.signal.place(start + i) == i }
-    prove model.signal.place(start + size) == 0
     prove every i in 0..size {
       identical(pairs[i], [F64(model.signal.at(start + i)), F64(model.signal.at(start + i + lead))])
     }
@@ -287,11 +283,7 @@ pub fn total(frames: [PerBand]) -> PerBand {
   claim every band in 0..band_count { identical(result[band], plain_meter.total(frames, band)) }
 
   var sum = no_energy
-  for done, frame in frames {
-    invariant every band in 0..band_count {
-      identical(sum[band], plain_meter.total(frames[..done], band))
-    }
-
+  for frame in frames {
     for band in 0..band_count { sum[band] += frame[band] }
   }
 

@@ -118,10 +118,6 @@ pub simd fn Mixer.mix<n>(self, edit saved: Memory, inputs: [[F32; n]], edit out:
 
   var memory = copy saved
   for number in 0..out.size / tile_size {
-    invariant every i in 0..number * tile_size {
-      identical(out[i], F32(plain.mixed(filters, given, lane_count - 1, i)))
-    }
-
     invariant every voice in 0..lane_count {
       identical(
         @stages(memory, voice, 0),

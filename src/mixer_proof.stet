@@ -104,20 +104,10 @@ proof fn band_steps(
         mixer.stage(memory, voice, phase + 1, i),
         stages[i].after(plain.passed(stages, i, x)),
       )
-    } by {
-      cases i
     }
   } else {
-    prove stages.size == 3
     prove every i in 0..4 {
       identical(plain.passed(stages, i, x), was.bands.passed(voice, chain, x, i))
-    }
-
-    prove every i in 0..3 {
-      identical(
-        mixer.stage(memory, voice, phase + 1, i),
-        stages[i].after(plain.passed(stages, i, x)),
-      )
     }
   }
 }

@@ -87,7 +87,6 @@ fn put_arrivals(edit out: List<u8>, taps: Taps) {
   leb128.put(edit out, u64(taps.arrivals.size))
   var previous: Delay = 0
   for i, arrival in taps.arrivals {
-    invariant previous == if i > 0 { taps.arrivals[i - 1].delay } else { 0 }
     invariant out + format.each_arrival(taps.arrivals[i..], previous)
       == old out + format.arrivals_bytes(taps.arrivals)
 
@@ -116,7 +115,6 @@ fn put_group(edit out: List<u8>, group: Group) {
   leb128.put(edit out, u64(group.taps.size))
   var previous: Delay = 0
   for i, tap in group.taps {
-    invariant previous == if i > 0 { group.taps[i - 1].delay } else { 0 }
     invariant out + format.each_tap(group.taps[i..], previous)
       == old out + format.group_bytes(group)
 

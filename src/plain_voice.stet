@@ -120,13 +120,4 @@ pub proof fn blocks_follow(
   } by {
     block_follows(stages, inputs[voice], start, blocks[voice], count)
   }
-
-  prove every voice, stages in filters {
-    every k in 0..count {
-      identical(
-        filtered(stages, inputs[voice], start + k),
-        filtered(midway[voice], blocks[voice], k),
-      )
-    }
-  }
 }

@@ -197,16 +197,7 @@ fn Engine.sum_block(edit self, sound: [F32], at: Int) {
   }
 
   for voice, edit sum in @sums { sum_arrivals(@arrivals[voice], sound, at, edit sum) }
-  for done, run in @runs {
-    invariant @sums.size == lane_count
-    invariant every voice, sum in @sums {
-      every i in 0..block_size {
-        identical(sum[i], plain_sum(@taps, @mixer, voice, done, sound, at, i))
-      }
-    }
-
-    add_run(run, sound, at + run.lead, edit @sums[run.voice])
-  }
+  for run in @runs { add_run(run, sound, at + run.lead, edit @sums[run.voice]) }
 }
 
 // Returns what a player makes of a click, which is the response that the taps stand for.

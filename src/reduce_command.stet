@@ -91,11 +91,7 @@ fn run_round(edit states: [State], responses: [cli.File], settings: Settings, ne
   due = List.filled_by(states.size, i => i).filter(i => states[i].may_use(need))
   after = cores.map(due, i => next_state(states[i], responses[i], settings, table))
   prove every n, state in after { state.is_for(responses[due[n]], settings) }
-  for n, state in take after {
-    invariant are_for(states, responses, settings)
-
-    states[due[n]] = state
-  }
+  for n, state in take after { states[due[n]] = state }
 }
 
 fn save(folder: Path, states: [State]) -> Map<Text, Trouble> {

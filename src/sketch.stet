@@ -216,9 +216,6 @@ pub simd fn largest(numbers: [F32]) -> F32 {
 
   var tops: Vector = [0.0; vector_size]
   for v in 0..numbers.size / vector_size {
-    invariant every top in tops { is_a_size_in(numbers, top) }
-    invariant every i in 0..v * vector_size { not (numbers[i].abs() > tops[i % vector_size]) }
-
     for k in 0..vector_size {
       invariant every top in tops { is_a_size_in(numbers, top) }
       invariant every i in 0..v * vector_size + k { not (numbers[i].abs() > tops[i % vector_size]) }

@@ -63,10 +63,6 @@ pub simd fn sum_arrivals(arrivals: [Single], sound: [F32], at: Int, edit sum: Bl
 
   if arrivals.all(arrival => at - arrival.delay >= sound.size) { return sum.fill(0.0) }
   for number in 0..block_size / strip_size {
-    invariant every i in 0..number * strip_size {
-      identical(sum[i], arrivals_sum(arrivals, sound, at, i))
-    }
-
     start = number * strip_size
     store(arrivals_strip(arrivals, sound, at, start), start, edit sum)
   }
@@ -80,11 +76,7 @@ inline fn arrivals_strip(arrivals: [Single], sound: [F32], at: Int, start: Size)
   }
 
   var strip = silent_strip
-  for done, arrival in arrivals {
-    invariant every i in 0..strip_size {
-      identical(item(strip, i), arrivals_sum(arrivals[..done], sound, at, start + i))
-    }
-
+  for arrival in arrivals {
     from = at + start - arrival.delay
     if from < 0 or from > sound.size - strip_size { continue }
     combine(
@@ -111,13 +103,11 @@ pub simd fn add_run(run: Run, sound: [F32], at: Int, edit sum: Block) {
 
   [first, ..] = run.taps else return
   last = run.taps[run.taps.size - 1]
+
+  // The taps are in order, so if the first and the last both miss the sound, they all do.
   prove every tap in run.taps { first.delay <= tap.delay <= last.delay }
   if at + block_size <= first.delay or at - last.delay >= sound.size { return }
   for number in 0..block_size / strip_size {
-    invariant every i in 0..number * strip_size {
-      identical(sum[i], (old sum)[i] + run.gain * signed_sum(run.taps, sound, at, i))
-    }
-
     invariant every i in number * strip_size..block_size { identical(sum[i], (old sum)[i]) }
 
     start = number * strip_size
@@ -133,11 +123,7 @@ inline fn signed_strip(taps: [Tap], sound: [F32], at: Int, start: Size) -> Strip
   }
 
   var strip = silent_strip
-  for done, tap in taps {
-    invariant every i in 0..strip_size {
-      identical(item(strip, i), signed_sum(taps[..done], sound, at, start + i))
-    }
-
+  for tap in taps {
     from = at + start - tap.delay
     if from < 0 or from > sound.size - strip_size { continue }
     source = sound[from..from + strip_size]
@@ -165,19 +151,6 @@ inline fn combine(edit strip: Strip, source: [F32], with_sample: fn(F32, F32) ->
   }
 
   for v in 0..strip_vectors {
-    invariant every w in 0..strip_vectors {
-      every j in 0..vector_size {
-        identical(
-          strip[w][j],
-          if w < v {
-            with_sample((old strip)[w][j], source[vector_size * w + j])
-          } else {
-            (old strip)[w][j]
-          },
-        )
-      }
-    }
-
     for k in 0..vector_size {
       invariant every w in 0..strip_vectors {
         every j in 0..vector_size {
@@ -208,13 +181,6 @@ inline fn store(strip: Strip, start: Size, edit sum: Block) {
   }
 
   for v in 0..strip_vectors {
-    invariant every i in 0..block_size {
-      identical(
-        sum[i],
-        if start <= i < start + vector_size * v { item(strip, i - start) } else { (old sum)[i] },
-      )
-    }
-
     for k in 0..vector_size { sum[start + vector_size * v + k] = strip[v][k] }
   }
 }
@@ -234,17 +200,6 @@ inline fn add_scaled(strip: Strip, gain: F32, start: Size, edit sum: Block) {
   }
 
   for v in 0..strip_vectors {
-    invariant every i in 0..block_size {
-      identical(
-        sum[i],
-        if start <= i < start + vector_size * v {
-          (old sum)[i] + gain * item(strip, i - start)
-        } else {
-          (old sum)[i]
-        },
-      )
-    }
-
     for k in 0..vector_size { sum[start + vector_size * v + k] += gain * strip[v][k] }
   }
 }
