@@ -41,10 +41,12 @@ pub spec fn Job.is_silent_early(self, position: Int, bytes: [u8]) -> Bool {
   }
 }
 
-// The piece is what a player gave for that position, times the gain and nothing else.
+// The piece is what a player of these taps gave for that position, times the gain and nothing else.
 pub spec fn Job.is_only_amplified(self, position: Int, bytes: [u8]) -> Bool {
   any Player.fill(playing, _, out) returned _ {
-    playing.position == position + out.size and is_scaled(bytes, out, @gain)
+    playing.plays(@taps)
+      and playing.position == position + out.size
+      and is_scaled(bytes, out, @gain)
   }
 }
 
@@ -138,7 +140,7 @@ fn Job.play_part(
   var buffer = List.filled(@piece_size, F32(0))
   var part = Part { first, levels: [], memories: [], memory_after: memory }
   loop {
-    invariant playing.first_at == @taps.first_at
+    invariant playing.plays(@taps)
 
     position = playing.position
     count = min(@piece_size, size - position)

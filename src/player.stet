@@ -44,8 +44,7 @@ type Engine {
 
 // To start partway, it needs the `memory()` that a player had there.
 pub fn Player.new(taps: Taps, position: Size = 0, memory: Memory = mixer.at_rest) -> Player {
-  claim result.first_at == taps.first_at and result.position == position
-  claim result.engine.taps == taps, identical(result.engine.memory, memory)
+  claim result.plays(taps), result.position == position, identical(result.engine.memory, memory)
 
   Player { first_at: taps.first_at, position, engine: Engine.new(taps, memory) }
 }
@@ -80,6 +79,10 @@ fn Engine.new(taps: Taps, memory: Memory) -> Engine {
     sums: blocks,
     taps: proof_only(taps),
   }
+}
+
+pub spec fn Player.plays(self, taps: Taps) -> Bool {
+  @engine.taps == taps and @first_at == taps.first_at
 }
 
 pub fn Player.memory(self) -> Memory { @engine.memory }
@@ -205,7 +208,23 @@ pub fn click_response(taps: Taps) -> List<F32> {
   claim result.size == output_size(taps, 1), result.size > taps.first_at
   claim every i in 0..taps.first_at { result[i] == 0.0 }
 
+  // It's what a player of these very taps gives, from the start, for one full-scale sample.
+  claim any Player.fill(playing, sound, out) returned _ {
+    playing.plays(taps)
+      and playing.position == out.size
+      and is_a_click(sound)
+      and identical(result[..], out.first_items(result.size))
+  }
+
   play_click(taps, output_size(taps, 1))
+}
+
+spec fn is_a_click(sound: Excerpt) -> Bool {
+  sound.start <= -strip_size
+    and sound.start + sound.samples.size > strip_size
+    and every i, sample in sound.samples {
+      sample == if sound.start + i == 0 { 1.0 } else { 0.0 }
+    }
 }
 
 // Returns up to `count` samples of `click_response`, from the first arrival on.
