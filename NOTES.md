@@ -24,6 +24,7 @@
 - Filtered sounds are 32-bit floats and are never clipped. If one is over full scale, its line says
   how far to lower `--gain`.
 - A silent response or sound is refused, and so is a first arrival too faint for a normal 32-bit float.
+- A response is refused if its taps wouldn't sound its first arrival within 0.01% of its height.
 - Whatever is before the first arrival is dropped, but its energy still counts in the verdict.
 - An arrival that's a spread-out pulse may take several taps. Arrivals hand over to the tail during
   the 10 ms after `--early`.

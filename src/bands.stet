@@ -197,6 +197,8 @@ simd fn measure(
     for i in 0..size { pairs[i] = [F64(source[i]), F64(source[i + lead])] }
     var energy = silent_row
     spec start = time
+
+    // This is one whole frame of the signal.
     prove every i in 0..size { model.signal.place(start + i) == i }
     prove every i in 0..size {
       identical(pairs[i], [F64(model.signal.at(start + i)), F64(model.signal.at(start + i + lead))])
