@@ -1,5 +1,6 @@
 // These tests run the real main on a simulated machine.
 
+import file_details
 import server/scenarios { CommandResult, read_file_bytes, run_command, write_file }
 import ./bands
 import ./packing
@@ -80,6 +81,16 @@ test "no output replaces another, or an input" with scenarios {
     write_file("open.heard.wav", wav_file([0.5]))
     expect run_command("filter open.heard.wav open.taps --out .")
       == trouble("open.heard.wav: an output would replace this input")
+  })
+}
+
+test "no output replaces an input that's named by way of a link" with scenarios {
+  with_designs(() => {
+    write_file("open.heard.wav", wav_file([0.5]))
+    file_details.make_symlink("open.heard.wav", "latest.wav")
+    expect run_command("filter latest.wav open.taps --out .")
+      == trouble("latest.wav: an output would replace this input")
+    expect heard("open.heard.wav") == [0.5]
   })
 }
 
