@@ -22,6 +22,11 @@ fn with_tool(scene: fn()) {
   })
 }
 
+// As on most laptops, names that differ in case or in how an accent is encoded are then one name.
+fn ignore_case() {
+  scenarios.main_host().edit_disk(disk => { disk.ignores_case = true })
+}
+
 fn saved(path: Str) -> packing.Reduced {
   packing.unpack(read_file_bytes(path) else panic("it was saved"))
 }
@@ -91,6 +96,57 @@ test "no output replaces an input that's named by way of a link" with scenarios 
     expect run_command("filter latest.wav open.taps --out .")
       == trouble("latest.wav: an output would replace this input")
     expect heard("open.heard.wav") == [0.5]
+  })
+}
+
+test "an input is safe from every kind of output, whatever it's called" with scenarios {
+  set_time_limit(120s)
+  with_tool(() => {
+    ignore_case()
+    _ = run_command("reduce open.wav --out .")
+    var design = saved("open.taps")
+    write_file("fit/öst.taps", packing.pack(design))
+    design.verdict.deviations[0] = 5
+    write_file("unfit/öst.taps", packing.pack(design))
+    write_file("öst.wav", wav_file([0.5]))
+
+    (command, extension) = each(
+      ("reduce öst.wav INPUT", "taps"),
+      ("filter INPUT fit/öst.taps", "heard.wav"),
+      ("filter INPUT unfit/öst.taps", "heard.wav"),
+      ("filter öst.wav fit/öst.taps INPUT", "heard.wav"),
+    )
+
+    write_file("out/öst.{extension}", wav_file([0.25]))
+    output: Path = if extension == "taps" { "out/öst.taps" } else { "out/öst.heard.wav" }
+    file_details.make_symlink(output, "link")
+    file_details.make_symlink("link", "link-to-link")
+    file_details.make_symlink("out", "folder")
+    for input in [
+      "out/öst.{extension}",
+      "out/Öst.{extension}",
+      "out/o\u{308}st.{extension}",
+      "folder/öst.{extension}",
+      "link",
+      "link-to-link",
+    ] {
+      result = run_command("{command.replace("INPUT", input)} --out out")
+      expect result.exit_code == 2 and result.stdout == ""
+      expect read_file_bytes("out/öst.{extension}") == wav_file([0.25])
+    }
+  })
+}
+
+test "a link in an output's place stops the run only if it's an input" with scenarios {
+  with_designs(() => {
+    write_file("out/notes.txt", "")
+    file_details.make_symlink("../cars.wav", "out/open.heard.wav")
+    expect run_command("filter out/open.heard.wav open.taps wall.taps --out out").exit_code == 2
+    expect read_file_bytes("out/wall.heard.wav") is none
+
+    result = run_command("filter cars.wav open.taps wall.taps --out out")
+    expect result.exit_code == 2 and result.stdout == "wall.heard.wav: -17.09 dB\n"
+    expect heard("cars.wav") == [0.5]
   })
 }
 
