@@ -40,4 +40,4 @@
   that hasn't yet been saved with that sound.
 - `reduce` saves its files and prints their lines once it has reduced them all, 1024 at a time.
 - A run is refused if two inputs would have outputs of the same name, ignoring ASCII case, or if an
-  output would replace an input.
+  output would replace an input, even one that's named by way of a link.

@@ -2,6 +2,7 @@
 
 import cli
 import file_changes { SaveOptions }
+import file_details
 import io
 import ./outcome { Trouble, about, from_io }
 import ./packing { Reduced }
@@ -36,16 +37,32 @@ pub fn prepare_outputs(folder: Path, names: [Text], inputs: [cli.File]) fails Tr
 
   {
     io.make_folders(folder)
+
+    // A save or a removal never follows a link in an output's place.
+    replaced = Set.of(names.filter_map(name => identity("{folder}/{name}", follow: false)))
     for input in inputs {
-      (whole, last) = input.text().cut_last('/')
-      name = last else whole
-      if seen.has(name.lower_ascii()) and io.is_same_file(input.path(), "{folder}/{name}") {
-        fail about(input.text(), "an output would replace this input")
+      for follow in [true, false] {
+        if identity(input.path(), follow) is some(file) and replaced.has(file) {
+          fail about(input.text(), "an output would replace this input")
+        }
       }
     }
   } catch io.Error(e) {
     fail from_io(e)
   }
+}
+
+// What a file is known by, under any name.
+type Identity { device: Int, inode: Int }
+
+// Returns none if the path can't lead to a file. That's reported once it's read or saved.
+fn identity(path: Path, follow: Bool) -> Identity? {
+  found = file_details.metadata(path, follow) catch e {
+    if e.reason is :invalid | :denied | :link { return none }
+    fail e
+  }
+
+  found.map(file => Identity { device: file.device, inode: file.inode })
 }
 
 pub data Output { name: Text, bytes: List<u8> }
