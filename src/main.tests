@@ -150,6 +150,20 @@ test "a link in an output's place stops the run only if it's an input" with scen
   })
 }
 
+test "no output replaces one whose name differs only in case or in an accent's encoding"
+    with scenarios {
+  with_tool(() => {
+    ignore_case()
+    other = each("Öst", "o\u{308}st", "O\u{308}ST")
+    write_file("north/öst.wav", wav_file([0.5]))
+    write_file("south/{other}.wav", wav_file([0.25]))
+    write_file("south/ost.wav", wav_file([0.25]))
+    expect run_command("reduce north/öst.wav south/{other}.wav --out taps")
+      == trouble("{other}.taps: two inputs would both be saved as this")
+    expect run_command("reduce north/öst.wav south/ost.wav --out taps").exit_code == 0
+  })
+}
+
 test "options out of range are refused" with scenarios {
   with_tool(() => {
     for option in ["--taps 0", "--taps 5001", "--tolerance 0", "--early 2s", "--onset-db=-1"] {
