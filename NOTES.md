@@ -39,5 +39,5 @@
 - A WAV file that changes while it's still needed is trouble for that response, or for each design
   that hasn't yet been saved with that sound.
 - `reduce` saves its files and prints their lines once it has reduced them all, 1024 at a time.
-- A run is refused if two inputs would have outputs of the same name, ignoring ASCII case, or if an
-  output would replace an input, even one that's named by way of a link.
+- A run is refused if two inputs would have outputs of the same name, ignoring case and how an
+  accent is encoded, or if an output would replace an input, even one that's named by way of a link.

@@ -4,6 +4,7 @@ import cli
 import file_changes { SaveOptions }
 import file_details
 import io
+import unicode
 import ./outcome { Trouble, about, from_io }
 import ./packing { Reduced }
 
@@ -28,11 +29,12 @@ pub fn output_name(input: Str, extension: Str) -> Text {
 
 // Makes the folder, once it's sure that no output would replace an input or another output.
 pub fn prepare_outputs(folder: Path, names: [Text], inputs: [cli.File]) fails Trouble {
-  // Many laptops' disks ignore case.
+  // Many laptops' disks ignore case, and how an accent is encoded.
   var seen = Set<Text>()
   for name in names {
-    if seen.has(name.lower_ascii()) { fail about(name, "two inputs would both be saved as this") }
-    seen.add(name.lower_ascii())
+    if not seen.add(unicode.fold_full(unicode.nfd(name))) {
+      fail about(name, "two inputs would both be saved as this")
+    }
   }
 
   {
