@@ -56,3 +56,10 @@ ending = run("filter cars.wav late.taps -o out", "late.taps", read("click.taps")
              lambda: street.save("cars.wav", [0.5, 0.125, 0.25]))
 assert ending == (2, changed.format("cars.wav")), ending
 assert os.listdir("out") == ["piped.taps"]
+
+# The two designs are the same, but the second would sound half as strong.
+street.save("dense.wav", street.traffic(seconds=1)[:3000])
+ending = run("filter dense.wav click.taps late.taps -o heard", "late.taps", read("click.taps"),
+             halve_unseen)
+assert ending == (2, changed.format("dense.wav")), ending
+assert os.listdir("heard") == ["click.heard.wav"]
