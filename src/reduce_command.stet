@@ -177,7 +177,7 @@ fn State.report(self, unsaved: Map<Text, Trouble>) -> Report {
   }
 }
 
-// Reads no more than it takes to learn the rate.
+// Learns the rate, and keeps no samples from a file on disk.
 fn peek(file: cli.File) -> State {
   claim result is :failed(_) or (result is :waiting(waiting) and waiting.started is none)
 

@@ -1,14 +1,19 @@
 // A WAV file that's read a piece at a time, so that a long sound needn't fit in memory.
 
 import cli
+import crc
 import io
 import ./outcome { Trouble, about, from_io }
 import ./wav { Layout, Sound }
 
 pub type Source { pub readonly name: Text, pub readonly layout: Layout, contents: Contents }
 
-// A pipe can only be read once, so its bytes are kept.
-type Contents = on_disk(io.File, io.Stat) | kept(List<u8>)
+// A file can change and yet keep its size and time, so each of its blocks has a checksum. A pipe
+// can only be read once, so its bytes are kept.
+type Contents = on_disk(io.File, io.Stat, checksums: List<u32>) | kept(List<u8>)
+
+// The bytes of this many samples stay in the cache between being read and being converted.
+const block_size = 1 << 13
 
 pub fn open(from: cli.File) -> Source fails Trouble {
   claim if succeeds { result.name == from.text() }
@@ -21,7 +26,8 @@ pub fn open(from: cli.File) -> Source fails Trouble {
         file.read_exact(at, size) else fail file.error(:changed)
       })
 
-      return Source { name: from.text(), layout, contents: :on_disk(file, stat) }
+      checksums = checksums_of(file, layout)
+      return Source { name: from.text(), layout, contents: :on_disk(file, stat, checksums) }
     }
 
     of_bytes(from.text(), file.read_all())
@@ -37,8 +43,24 @@ pub fn of_bytes(name: Str, take bytes: List<u8>) -> Source fails wav.Problem {
   Source { name, layout: wav.layout_of(bytes), contents: :kept(bytes) }
 }
 
-// The bytes of this many samples stay in the cache between being read and being converted.
-const samples_at_once = 1 << 14
+fn checksums_of(file: io.File, layout: Layout) -> List<u32> {
+  var buffer = List.filled(block_size * layout.sample_size(), u8(0))
+  List.filled_by(layout.count.ceil_div(block_size), number => {
+    (at, size) = block_bytes(layout, number)
+    read_exactly(file, at, edit buffer[..size])
+    crc.crc32(0, buffer[..size])
+  })
+}
+
+// Returns where a block starts in the file, and its size.
+fn block_bytes(layout: Layout, number: Size) -> (Size, Size) {
+  (first, width) = (number * block_size, layout.sample_size())
+  (layout.start + first * width, min(block_size, layout.count - first) * width)
+}
+
+fn read_exactly(file: io.File, at: Size, edit bytes: [u8]) {
+  if file.read_at(at, edit bytes) < bytes.size { fail file.error(:changed) }
+}
 
 // Fills `out` with the samples from `start` on, and with silence beyond the sound's ends.
 pub fn Source.read(self, start: Int, edit out: [F32]) fails Trouble {
@@ -48,25 +70,32 @@ pub fn Source.read(self, start: Int, edit out: [F32]) fails Trouble {
   out[end..].fill(0.0)
 
   width = @layout.sample_size()
-  var buffer = List.filled(min(end - first, samples_at_once) * width, u8(0))
-  for at in first..end by samples_at_once {
-    edit samples = out[at..min(at + samples_at_once, end)]
-    edit bytes = buffer[..samples.size * width]
-    @read_bytes(@layout.start + (start + at) * width, edit bytes) catch e { fail from_io(e) }
-    @layout.convert(bytes, edit samples) catch problem { fail about(@name, problem.message) }
+  var buffer = List.filled(block_size * width, u8(0)), at = first
+  while at < end {
+    @read_block((start + at) / block_size, edit buffer) catch e { fail from_io(e) }
+    skipped = (start + at) % block_size
+    count = min(block_size - skipped, end - at)
+    bytes = buffer[skipped * width..][..count * width]
+    @layout.convert(bytes, edit out[at..at + count]) catch e { fail about(@name, e.message) }
+    at += count
   }
 }
 
-fn Source.read_bytes(self, at: Size, edit bytes: [u8]) {
+fn Source.read_block(self, number: Size, edit buffer: [u8]) {
+  (at, size) = block_bytes(@layout, number)
+  edit bytes = buffer[..size]
   match @contents {
-    :on_disk(file, _) => if file.read_at(at, edit bytes) < bytes.size { fail file.error(:changed) }
-    :kept(whole) => bytes.copy_from(whole[at..at + bytes.size])
+    :on_disk(file, _, checksums) => {
+      read_exactly(file, at, edit bytes)
+      if crc.crc32(0, bytes) != checksums[number] { fail file.error(:changed) }
+    }
+    :kept(whole) => bytes.copy_from(whole[at..at + size])
   }
 }
 
 // Call this after the last read, since pieces of two versions of a file aren't a sound.
 pub fn Source.check_unchanged(self) fails Trouble {
-  :on_disk(file, opened) = @contents else return
+  :on_disk(file, opened, _) = @contents else return
   now = file.stat() catch e { fail from_io(e) }
   if now != opened { fail from_io(file.error(:changed)) }
 }
@@ -95,7 +124,7 @@ type Place = on_disk(io.Stat) | kept(Layout, List<u8>)
 pub fn Source.into_bookmark(take self) -> Bookmark {
   layout = @layout
   match take @contents {
-    :on_disk(_, stat) => Bookmark { place: :on_disk(stat) }
+    :on_disk(_, stat, _) => Bookmark { place: :on_disk(stat) }
     :kept(bytes) => Bookmark { place: :kept(layout, bytes) }
   }
 }
@@ -107,7 +136,7 @@ pub fn Bookmark.reopen(self, from: cli.File) -> Source fails Trouble {
   match @place {
     :on_disk(before) => {
       source = open(from)
-      if source.contents is :on_disk(_, now) and now == before { return source }
+      if source.contents is :on_disk(_, now, _) and now == before { return source }
       fail from_io(io.error(from.path(), :changed))
     }
     :kept(layout, bytes) => Source { name: from.text(), layout, contents: :kept(bytes) }

@@ -29,7 +29,7 @@ test "a read gives the sound as it was opened, and fails if any of that part has
 ) {
   set_time_limit(120s)
   var rng = random.new(seed)
-  count = max(samples_at_once * rng.below(3) + [-1, 0, 1, 1000][rng.below(4)], 1)
+  count = max(block_size * rng.below(3) + [-1, 0, 1, 1000][rng.below(4)], 1)
   samples = List.filled_by(count, i => F32(i + 1))
   io.save("cars.wav", wav.header(8000, count) + wav.sample_bytes(samples))
   source = open(cli.given<Arguments>().sound)
