@@ -76,6 +76,40 @@ test "energy that's passed over before the first arrival still counts" {
   expect result.taps.first_at == 8000 and not result.verdict.is_fit()
 }
 
+// How much louder than the response the taps are in each band, from that sample on.
+fn late_deviations(response: [F32], taps: Taps, start: Size) -> List<F64> {
+  original = bands.energies(response[start..], taps.rate)
+  click = player.click_response(taps)
+  played = bands.energies(click[min(start, click.size)..], taps.rate)
+  List.filled_by(bands.band_count, band => bands.decibels(played[band] / original[band]))
+}
+
+// Each sample keeps this share of the one before it.
+fn muffled(take samples: List<F32>, kept: F32) -> List<F32> {
+  for i in 1..samples.size { samples[i] += kept * samples[i - 1] }
+  samples
+}
+
+test "a late echo doesn't pay for arrivals that are slightly too loud" {
+  var clicks = List.filled(24_000, F32(0))
+  for i, at in [100, 131, 920, 1590, 2400, 3450, 20_000] {
+    clicks[at] = [F32(1), 0.5, 0.45, -0.3, 0.25, 0.15, 0.03][i]
+  }
+
+  response = muffled(clicks, 0.073)
+  result = reduced(response, 48_000, Settings { ..usual, budget: 500 })
+  expect result.verdict.is_fit()
+  for off in late_deviations(response, result.taps, 19_000) { expect off.abs() < 3.0 }
+}
+
+test "a late echo isn't given the energy that's passed over before the first arrival" {
+  var response = List.filled(5001, F32(0))
+  (response[10], response[300], response[5000]) = (0.6, 1.0, 0.02)
+  result = reduced(response, 8000, Settings { ..usual, onset_db: 3 })
+  for off in late_deviations(response, result.taps, 4000) { expect off.abs() < 3.0 }
+  expect not result.verdict.is_fit()
+}
+
 test "a response with no usable first arrival is refused" {
   expect reduced([], 8000) fails :silent
   expect reduced([0.0, 0.0], 8000) fails :silent
