@@ -1,3 +1,4 @@
+import random
 import ./biquads
 import ./samples { fading_noise }
 import ./taps { Arrival, Gain }
@@ -108,6 +109,25 @@ test "a late echo isn't given the energy that's passed over before the first arr
   result = reduced(response, 8000, Settings { ..usual, onset_db: 3 })
   for off in late_deviations(response, result.taps, 4000) { expect off.abs() < 3.0 }
   expect not result.verdict.is_fit()
+}
+
+test "a late echo keeps its strength in each band, however well the arrivals are fitted" {
+  set_time_limit(120s)
+  var rng = random.new(each(0..100))
+  var clicks = List.filled(8000, F32(0))
+  for _ in 0..rng.below(13) { clicks[rng.below(600)] = F32(1.2 * rng.float() - 0.6) }
+  clicks[rng.below(100)] = 1.0
+  echo_at = 2400 + rng.below(4800)
+  clicks[echo_at] = F32(F64(10).pow(-0.5 - rng.float()))
+
+  response = muffled(clicks, F32(0.8 * rng.float()))
+  settings = Settings { ..usual, budget: 100 + rng.below(400), onset_db: [3, 60][rng.below(2)] }
+  result = reduced(response, 8000, settings)
+
+  // If strong arrivals are passed over, it may be flagged, and then nobody hears it.
+  if settings.onset_db == 3 and not result.verdict.is_fit() { return }
+  expect result.verdict.is_fit()
+  for off in late_deviations(response, result.taps, echo_at - 160) { expect off.abs() < 3.0 }
 }
 
 test "a response with no usable first arrival is refused" {
