@@ -26,6 +26,8 @@
 - A silent response or sound is refused, and so is a first arrival too faint for a normal 32-bit float.
 - A response is refused if its taps wouldn't sound its first arrival within 0.01% of its height.
 - Whatever is before the first arrival is dropped, but its energy still counts in the verdict.
+- To mend a band's total, a group of the tail's taps may gain 30% or lose 10% of the energy that the
+  response has from its window on. If that isn't enough to meet the tolerance, the response is unfit.
 - An arrival that's a spread-out pulse may take several taps. Arrivals hand over to the tail during
   the 10 ms after `--early`.
 - Every band is judged, however little energy it has. If a response is unfit, it's tried again with

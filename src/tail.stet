@@ -3,7 +3,7 @@
 // Gains are fitted from the last window to the first, so that each band's energy from that window
 // on is the original's. What a window misses is thus made up by the one before, which is usually
 // stronger and hardly changed by it. Then each band's strongest group is fitted again, to make the
-// band's total right.
+// band's total right, as far as that hardly changes the fade.
 
 import ./bands { Band, PerBand, band_count, no_energy }
 import ./overlaps { Overlaps }
@@ -80,11 +80,13 @@ pub fn fit(
     earlier = cells[..waiting].partition_point(cell => cell.window.start < start)
     batch = cells[earlier..waiting]
     waiting = earlier
-    fitting.add(batch, minus(fade.from(start), from(early_frames, start)), table)
+    wanted = minus(fade.from(start), from(early_frames, start))
+    fitting.add(batch, List.filled(batch.size, any_gain), wanted, table)
   }
 
   strongest = fitting.take_out_strongest(table)
-  fitting.add(strongest, minus(whole, bands.total(early_frames)), table)
+  ranges = strongest.map(one => one.leeway(fade, table))
+  fitting.add(cells_of(strongest), ranges, minus(whole, bands.total(early_frames)), table)
   fitting.fitted.sort_by(one => (one.cell.window.start, one.cell.band))
   groups_of(fitting.fitted)
 }
@@ -112,6 +114,12 @@ fn groups_of(fitted: [Fitted]) -> List<Group> {
   fitted.map(one => Group { band: one.cell.band, gain: one.gain, taps: one.cell.taps })
 }
 
+fn cells_of(fitted: [Fitted]) -> List<Cell> {
+  claim result.sum(cell => cell.taps.size) == taps_in(fitted)
+
+  fitted.map(one => one.cell)
+}
+
 fn source_of(arrival: Arrival) -> Source {
   Source { delay: arrival.delay, voice: arrival.voice, gain: F64(arrival.gain.value()) }
 }
@@ -136,11 +144,37 @@ fn minus(a: PerBand, b: PerBand) -> PerBand {
   difference
 }
 
+type GainRange { low: F64, high: F64 }
+
+const any_gain = GainRange { low: -F64.infinity(), high: F64.infinity() }
+
+// To mend a band's total, a group may gain or lose these shares of the energy that the response has
+// from its window on. That keeps a weak late echo from paying for an error in the strong arrivals.
+// Few taps can leave the first windows empty, so there's often more to be made up than taken off.
+const most_gained = 0.3
+const most_lost = 0.1
+
+fn Fitted.leeway(self, fade: Fade, table: Overlaps) -> GainRange {
+  (band, gain, unit) = (@cell.band, F64(@gain.value()), sources_of(@cell, 1.0))
+
+  // The square of the gain that would give the group all of that energy.
+  full = fade.from(@cell.window.start)[band] / overlap(unit, unit, table)[band]
+  most = (gain * gain + most_gained * full).sqrt()
+  left = gain * gain - most_lost * full
+  least = if left > 0.0 { left.sqrt() } else { -most }
+  if gain > 0.0 {
+    GainRange { low: least, high: most }
+  } else {
+    GainRange { low: -most, high: -least }
+  }
+}
+
 // Neighboring bands leak into each other, so their gains are solved in turn, this many times over.
 const sweeps = 12
 
-// Gives gains to cells of different bands, so that in those bands the groups add `wanted` in all.
-fn Fitting.add(edit self, cells: [Cell], wanted: PerBand, table: Overlaps) {
+// Gives gains to cells of different bands, so that in those bands the groups add `wanted` in all,
+// or as near to it as each cell's range allows.
+fn Fitting.add(edit self, cells: [Cell], ranges: [GainRange], wanted: PerBand, table: Overlaps) {
   claim taps_in(@fitted) <= taps_in(old @fitted) + cells.sum(cell => cell.taps.size)
 
   batch = @batch_of(cells, table)
@@ -149,7 +183,7 @@ fn Fitting.add(edit self, cells: [Cell], wanted: PerBand, table: Overlaps) {
     for i, cell in cells {
       gains[i] = 0.0
       lacking = wanted[cell.band] - @added[cell.band] - batch.energy(gains, cell.band)
-      gains[i] = batch.gain_to_add(lacking, i, gains, cell.band)
+      gains[i] = batch.gain_to_add(lacking, i, gains, cell.band, ranges[i])
     }
   }
 
@@ -164,22 +198,19 @@ fn Fitting.add(edit self, cells: [Cell], wanted: PerBand, table: Overlaps) {
   for band in 0..band_count { @added[band] += batch.energy(gains, band) }
 }
 
-fn Fitting.take_out_strongest(edit self, table: Overlaps) -> List<Cell> {
-  claim taps_in(@fitted) + result.sum(cell => cell.taps.size) == taps_in(old @fitted)
+fn Fitting.take_out_strongest(edit self, table: Overlaps) -> List<Fitted> {
+  claim taps_in(@fitted) + taps_in(result) == taps_in(old @fitted)
 
-  var cells = List<Cell>(), gains = List<F64>()
+  var taken = List<Fitted>()
   for band in 0..band_count {
     at = @fitted.find_max_by(one => if one.cell.band == band { one.strength() } else { 0.0 })
-    if at is some(i) and @fitted[i].cell.band == band {
-      one = @fitted.remove(i)
-      gains.push(F64(one.gain.value()))
-      cells.push(one.cell)
-    }
+    if at is some(i) and @fitted[i].cell.band == band { taken.push(@fitted.remove(i)) }
   }
 
-  batch = @batch_of(cells, table)
+  batch = @batch_of(cells_of(taken), table)
+  gains = taken.map(one => F64(one.gain.value()))
   for band in 0..band_count { @added[band] -= batch.energy(gains, band) }
-  cells
+  taken
 }
 
 fn Fitted.strength(self) -> F64 { F64(@gain.value()).powi(2) * F64(@cell.taps.size) }
@@ -226,15 +257,25 @@ fn Batch.cross(self, cell: Size, gains: [F64], band: Band) -> F64 {
 }
 
 // A silent cell that's given the gain g adds square * g^2 + 2 * cross * g to the band. This returns
-// the smaller g that adds `energy`, or if none can take that much away, the one that comes nearest.
-fn Batch.gain_to_add(self, energy: F64, cell: Size, gains: [F64], band: Band) -> F64 {
+// the smaller g in the range that adds `energy`, or if there's none, the one that comes nearest.
+fn Batch.gain_to_add(
+  self,
+  energy: F64,
+  cell: Size,
+  gains: [F64],
+  band: Band,
+  range: GainRange,
+) -> F64 {
   square = @with_each_other[cell][cell][band]
   cross = @cross(cell, gains, band)
   discriminant = cross * cross + square * energy
   root = if discriminant > 0.0 { discriminant.sqrt() } else { 0.0 }
 
-  // The choice of root goes by the fixed taps alone, or neighbors could flip each other forever.
-  (root.copysign(@with_fixed[cell][band]) - cross) / square
+  // If the range has both signs, the choice of root goes by the fixed taps alone, or neighbors
+  // could flip each other forever.
+  side = if range.low < 0.0 < range.high { @with_fixed[cell][band] } else { range.low }
+  gain = (root.copysign(side) - cross) / square
+  if gain < range.low { range.low } else if gain > range.high { range.high } else { gain }
 }
 
 simd fn overlap(sources: [Source], others: [Source], table: Overlaps) -> PerBand {

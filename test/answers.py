@@ -1,6 +1,7 @@
 #!/usr/bin/env python3
-"""Checks that the built program, $PROGRAM, prints and writes the very bytes that it did before it
-was tuned. The checksums are the untuned program's, so only a change of method should alter them."""
+"""Checks that the built program, $PROGRAM, prints and writes the very bytes that an untuned one
+does. Only a change of method should alter the checksums. They're from the program of commit 40fad5b,
+with the `leeway` of src/tail.stet added to it."""
 import glob
 import os
 import subprocess
@@ -28,28 +29,28 @@ def check_reduce():
     for number in numbers:
         street.save(f"{number}.wav", study.response(number))
     houses = [f"{number}.wav" for number in numbers]
-    check("usual", 0x5816b918, "reduce", *houses)
-    check("few", 0xec421154, "reduce", *houses, "--taps", "12", "--early", "5ms", "--onset-db", "3")
-    check("many", 0xc47f936f, "reduce", *houses[3:5], "--taps", "3000", "--early", "400ms")
+    check("usual", 0xf52e396a, "reduce", *houses)
+    check("few", 0x0b86ceb6, "reduce", *houses, "--taps", "12", "--early", "5ms", "--onset-db", "3")
+    check("many", 0x35c595b1, "reduce", *houses[3:5], "--taps", "3000", "--early", "400ms")
 
     street.save("slow.wav", study.response(4), rate=11025)
     street.save("cd.wav", study.response(47), rate=44100)
     street.save("flat.wav", [0.25] * 9000)
     street.save("ties.wav", ([0.5] + [0] * 399) * 20)
-    check("odd", 0x41e08af6, "reduce", "slow.wav", "flat.wav", "cd.wav", "ties.wav")
+    check("odd", 0x922b9007, "reduce", "slow.wav", "flat.wav", "cd.wav", "ties.wav")
 
 
 def check_filter():
     sound = street.traffic(seconds=60)
     street.save("floats.wav", sound)
     study.save_integers("integers.wav", sound)
-    check("one", 0xc47c18a0, "filter", "floats.wav", "usual/0.taps")
+    check("one", 0x87e110ef, "filter", "floats.wav", "usual/0.taps")
     check("ceiling", 0x4db61ae7, "filter", "integers.wav", "usual/7.taps", "--gain", "30")
-    check("several", 0xdba2b8f5, "filter", "integers.wav", *sorted(glob.glob("usual/*"))[:6])
+    check("several", 0x942e8ac8, "filter", "integers.wav", *sorted(glob.glob("usual/*"))[:6])
 
     # Filters that start at different times may never come to agree on a sound that doesn't vary.
     street.save("steady.wav", [0.25] * len(sound))
-    check("steady", 0x500478e3, "filter", "steady.wav", "usual/1.taps")
+    check("steady", 0x0c9406ea, "filter", "steady.wav", "usual/1.taps")
 
 
 check_reduce()
