@@ -125,6 +125,20 @@ fn filter_file(
   folder: Path,
   play: fn(Job, Draft) -> Levels fails Trouble,
 ) -> Done fails Trouble {
+  // It reads just this design, and saves only under its name.
+  claim before storage.read_taps(design) { design.text() == file.text() }
+  claim before drafts.save(_, saved_as, _, _) { saved_as == name_for(file) }
+
+  // The exit code goes by the verdict, and an unfit design is only done once its sound is removed.
+  claim if succeeds {
+    any storage.read_taps(_) returned design { result.is_fit == design.verdict.is_fit() }
+  }
+
+  claim if succeeds and not result.is_fit { io.remove returned _ }
+
+  // What's saved is labeled with the sound's own rate, or it would be heard at another speed.
+  claim before wav.header(rate, _) { rate == traffic.sound.layout.rate }
+
   reduced = storage.read_taps(file)
   name = name_for(file)
   if not reduced.verdict.is_fit() {

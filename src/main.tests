@@ -237,6 +237,17 @@ test "filter keeps all designs on one scale, together or apart" with scenarios {
   })
 }
 
+test "a filtered sound has the rate of the sound that it's made from" with scenarios {
+  with_designs(() => {
+    var design = saved("open.taps")
+    design.taps.rate = each(8000, 44_100)
+    write_file("open.taps", packing.pack(design))
+    write_file("cars.wav", wav_file([0.5], design.taps.rate))
+    expect run_command("filter cars.wav open.taps --out .").exit_code == 0
+    expect read_file_bytes("open.heard.wav").map(file => decode(file).rate) == design.taps.rate
+  })
+}
+
 test "a gain applies to every design, and one that's over full scale isn't turned down"
     with scenarios {
   with_designs(() => {
