@@ -199,6 +199,21 @@ test "show prints the verdict and the taps" with scenarios {
   })
 }
 
+test "show says which way each band is off" with scenarios {
+  with_designs(() => {
+    judged = verdict.Verdict { tolerance: 2, deviations: [-1.5, 0.25, 0, -0.01, 2] }
+    write_file("open.taps", packing.pack(packing.Reduced { ..saved("open.taps"), verdict: judged }))
+    expect run_command("show open.taps").stdout.lines().last_items(6) == [
+      "energy against the original, with a tolerance of 2.00 dB:",
+      "  below 160 Hz    -1.50 dB",
+      "  160-450 Hz       0.25 dB",
+      "  450-1250 Hz      0.00 dB",
+      "  1250-3550 Hz    -0.01 dB",
+      "  above 3550 Hz    2.00 dB",
+    ]
+  })
+}
+
 test "show lists each tap of the tail, and exits with 1 if they're unfit" with scenarios {
   with_tool(() => {
     _ = run_command("reduce dense.wav --out taps --taps 3")

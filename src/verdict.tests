@@ -20,3 +20,15 @@ expect judge_one_band(1, 1.1).summary() == "fit: every band is within 0.42 dB"
 
 expect judge_one_band(1, 0.5).summary()
   == "UNFIT: 160-450 Hz is off by 3.02 dB, and the tolerance is 1.00 dB"
+
+test "the words go by the verdict, whatever its tolerance" (tolerance: Tolerance, band: Band) {
+  var deviations: [Deviation; band_count] = [0; band_count]
+  sign = each(1, -1)
+  deviations[band] = tolerance * sign
+  expect Verdict { tolerance, deviations }.summary() == "fit: every band is within {tolerance} dB"
+
+  off = tolerance + 0.01
+  deviations[band] = off * sign
+  expect Verdict { tolerance, deviations }.summary()
+    == "UNFIT: {bands.name(band)} is off by {off} dB, and the tolerance is {tolerance} dB"
+}
