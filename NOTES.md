@@ -1,13 +1,25 @@
 # Notes
 
 ## Open questions about the spec
+- **What is the first arrival, if there's noise before it?** Here it's the first sample within 60 dB
+  of the response's peak, and `--onset-db` changes that. So noise can pass for it: saved with 16-bit
+  dither, the demo's 3 m wall starts on sample 5 and not 4260, loses its early arrivals to the tail,
+  and is still fit. A real arrival that's fainter than the limit is dropped. The alternatives are to
+  have the simulator give the position, or to estimate the noise and flag a response that's unclear.
 - **Over what time is a band's energy compared?** The spec doesn't say. The flag goes by each band's
   energy over the whole response, which is what sets the level of steady traffic. The tail is fitted
-  to the fade as well, but a poor fade alone doesn't flag a response.
-- **What is the first arrival, if a simulator leaves rounding noise before it?** Here it's the first
-  sample within 60 dB of the response's peak. `--onset-db` changes that.
-- **What is the stated tolerance?** The spec gives no number. It's 1 dB unless `--tolerance` states
-  another, and each file of taps records the one that it was judged by.
+  to the fade as well, but a poor fade alone doesn't flag a response. Flagging a fade that's 3 dB
+  off, give or take 15 ms, would cost 18 of the demo study's 586 fit responses.
+- **What is the stated tolerance, and must all designs share it?** The spec gives no number. It's
+  1 dB unless `--tolerance` states another, and each file of taps records the one that it was judged
+  by. `filter` plays a design that's only fit at 20 dB beside the others, without a word. It could
+  instead take a tolerance of its own, and skip any design that's outside it.
+- **Should trouble with a file remove its earlier output?** It doesn't, so someone who overlooks the
+  message can go on to compare an old design's taps, or a sound from another `--gain`. Removing it
+  would prevent that, but a mistyped folder would then cost a good file.
+- **Should the outer bands end where hearing does?** They run down to 0 Hz and up to half the sample
+  rate, and the tail spreads a band's energy over all of it. A simulation that stops at 5.7 kHz is
+  fit, though it comes out 15 dB stronger above 11 kHz. More bands would need a new file format.
 
 ## Rules that must always hold
 1. The first arrival stays on its exact sample, and nothing sounds before it.
