@@ -5,7 +5,7 @@ import server/scenarios { CommandResult, read_file_bytes, run_command, write_fil
 import ./bands
 import ./packing
 import ./player
-import ./samples { decode, fading_noise }
+import ./samples { decode, fading_noise, integer_file }
 import ./verdict
 import ./wav
 
@@ -71,6 +71,48 @@ test "a response that can't be reduced doesn't stop the others" with scenarios {
     ]
 
     expect saved("taps/open.taps").verdict.is_fit()
+  })
+}
+
+fn dither_trouble(name: Str) -> CommandResult {
+  trouble(
+    "{name}: its first arrival can't be told from dither: lower --onset-db, or export it as floats"
+  )
+}
+
+test "a response that would start on dither is refused, until --onset-db passes over it"
+    with scenarios {
+  with_tool(() => {
+    write_file("noisy.wav", integer_file(16, [0, 1, 0, 1, 0, 0, 0, 0, 512], 8192))
+    write_file("click.wav", integer_file(16, [0, 0, 0, 16_384], 8192))
+    expect run_command("reduce noisy.wav click.wav --out t") == CommandResult {
+      ..dither_trouble("noisy.wav"),
+      stdout: "click.taps: 1 taps in 25 bytes, fit: every band is within 0.00 dB\n",
+    }
+
+    expect read_file_bytes("t/noisy.taps") is none
+
+    expect run_command("reduce noisy.wav --out t --onset-db 40 --taps 1") == CommandResult {
+      stdout: "noisy.taps: 1 taps in 25 bytes, fit: every band is within 0.04 dB\n",
+    }
+
+    // Like any trouble, it leaves the earlier taps alone.
+    expect run_command("reduce noisy.wav --out t") == dither_trouble("noisy.wav")
+    expect saved("t/noisy.taps").taps.first_at == 8
+  })
+}
+
+test "two steps are refused even with no dither, but three aren't, and nor is a float"
+    with scenarios {
+  with_tool(() => {
+    write_file("two.wav", integer_file(24, [0, 2], 8192))
+    write_file("three.wav", integer_file(24, [0, 3], 8192))
+    write_file("float.wav", wav_file([0.0, F32(1).ldexp(-31)]))
+    expect run_command("reduce two.wav three.wav float.wav --out t") == CommandResult {
+      ..dither_trouble("two.wav"),
+      stdout: "three.taps: 1 taps in 25 bytes, fit: every band is within 0.00 dB\n"
+        + "float.taps: 1 taps in 25 bytes, fit: every band is within 0.00 dB\n",
+    }
   })
 }
 

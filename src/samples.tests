@@ -1,4 +1,4 @@
-// Made-up responses, for the tests of several modules.
+// Made-up responses and WAV files, for the tests of several modules.
 
 import random
 import ./bands { PerBand, band_count }
@@ -23,9 +23,37 @@ pub fn fading_noise(seed: Int, rate: Rate, heights: PerBand, seconds: PerBand) -
 }
 
 // Reads a WAV file that's in memory.
-pub fn decode(file: [u8]) -> Sound {
-  layout = wav.layout_of(file)
+pub fn decode(bytes: [u8]) -> Sound {
+  layout = wav.layout_of(bytes)
   var samples = List.filled(layout.count, F32(0))
-  layout.convert(file[layout.start..][..layout.count * layout.sample_size()], edit samples)
+  layout.convert(bytes[layout.start..][..layout.count * layout.sample_size()], edit samples)
   Sound { rate: layout.rate, samples }
+}
+
+pub fn chunk(name: Str, contents: [u8]) -> List<u8> {
+  padding = List.filled(contents.size % 2, u8(0))
+  concat([name, u32(contents.size).le_bytes(), contents, padding])
+}
+
+pub fn format(tag: u16, bits: u16, channels: u16 = 1, rate: u32 = 8000) -> List<u8> {
+  var out = List<u8>()
+  out.put_le16(tag)
+  out.put_le16(channels)
+  out.put_le32(rate)
+  out.put_le32(rate * u32(channels * bits / 8))
+  out.put_le16(channels * bits / 8)
+  out.put_le16(bits)
+  out
+}
+
+pub fn file(format_chunk: [u8], samples: [u8]) -> List<u8> {
+  chunks = concat([chunk("fmt ", format_chunk), chunk("note", "odd"), chunk("data", samples)])
+  chunk("RIFF", concat(["WAVE", chunks]))
+}
+
+// Returns a WAV file that stores these very values, as integers of that many bits.
+pub fn integer_file(bits: u16, values: [Int], rate: u32 = 8000) -> List<u8> {
+  var stored = List<u8>()
+  for value in values { stored.extend(u32.wrap(value).le_bytes()[..bits / 8]) }
+  file(format(1, bits, rate: rate), stored)
 }

@@ -1,25 +1,4 @@
-import ./samples { decode }
-
-fn chunk(name: Str, contents: [u8]) -> List<u8> {
-  padding = List.filled(contents.size % 2, u8(0))
-  concat([name, u32(contents.size).le_bytes(), contents, padding])
-}
-
-fn format(tag: u16, bits: u16, channels: u16 = 1, rate: u32 = 8000) -> List<u8> {
-  var out = List<u8>()
-  out.put_le16(tag)
-  out.put_le16(channels)
-  out.put_le32(rate)
-  out.put_le32(rate * u32(channels * bits / 8))
-  out.put_le16(channels * bits / 8)
-  out.put_le16(bits)
-  out
-}
-
-fn file(format_chunk: [u8], samples: [u8]) -> List<u8> {
-  chunks = concat([chunk("fmt ", format_chunk), chunk("note", "odd"), chunk("data", samples)])
-  chunk("RIFF", concat(["WAVE", chunks]))
-}
+import ./samples { chunk, decode, file, format }
 
 test "every encoding has the same full scale" {
   expected = Sound { rate: 8000, samples: [0.5, -1.0] }
