@@ -116,6 +116,24 @@ test "two steps are refused even with no dither, but three aren't, and nor is a 
   })
 }
 
+test "integers of any width are refused just if the first arrival is within two steps of zero"
+    with scenarios {
+  set_time_limit(120s)
+  with_tool(() => {
+    bits: u16 = each(16, 24, 32)
+    full_scale = 1 << (Int(bits) - 1)
+    firsts = [-full_scale, -3, -2, -1, 1, 2, 3, full_scale - 1]
+    for i, first in firsts {
+      write_file("{i}.wav", integer_file(bits, [0, first, 100, 1]))
+    }
+
+    _ = run_command("reduce {List.filled_by(firsts.size, i => "{i}.wav").join(" ")} --out t")
+    for i, first in firsts {
+      expect (read_file_bytes("t/{i}.taps") is none) == (first.abs() <= 2)
+    }
+  })
+}
+
 test "no output replaces another, or an input" with scenarios {
   with_tool(() => {
     expect run_command("reduce open.wav south/Open.wav --out taps")

@@ -6,7 +6,7 @@ import ./taps { Arrival, Gain }
 const usual = Settings { budget: 400, tolerance: 1, early: 80ms, onset_db: 60 }
 
 fn reduced(samples: [F32], rate: wav.Rate, settings: Settings = usual) -> Reduced {
-  response = Sound { rate, samples }
+  response = Sound { rate, samples, encoding: :float32 }
   var reduction = Reduction.new(response, settings, Overlaps.new(rate))
   while reduction.need() is some(need) {
     reduction.advance(response, Overlaps.new(need.rate, need.ceiling))
@@ -199,12 +199,18 @@ test "putting off the verdict on a loud attempt doesn't change which one is kept
   cut.run(edit rows)
   samples = rows.map(row => F32(row[0]))
   settings = Settings { ..usual, budget: 60, tolerance: each(0.01, 3) }
-  expect reduced(samples, 8000, settings) == plain_reduced(Sound { rate: 8000, samples }, settings)
+  expect reduced(samples, 8000, settings)
+    == plain_reduced(Sound { rate: 8000, samples, encoding: :float32 }, settings)
 }
 
 test "an attempt is only put off if it would be unfit, and by as much as it's said to be" {
   set_time_limit(120s)
-  response = Sound { rate: 8000, samples: street(each(7, 8), 8000)[..each(300, 3000)] }
+  response = Sound {
+    rate: 8000,
+    samples: street(each(7, 8), 8000)[..each(300, 3000)],
+    encoding: :float32,
+  }
+
   var goal = Goal.new(response, Settings { ..usual, budget: 20 })
   var taps = goal.attempt(response.samples[goal.first_at..], Overlaps.new(8000))
   for edit group in taps.tail { group.gain = times(group.gain, 2.0) }
@@ -222,7 +228,7 @@ test "an attempt is only put off if it would be unfit, and by as much as it's sa
 }
 
 test "a later attempt refuses any response but the one that was measured" {
-  response = Sound { rate: 8000, samples: street(3, 8000) }
+  response = Sound { rate: 8000, samples: street(3, 8000), encoding: :float32 }
   var reduction = Reduction.new(response, Settings { ..usual, budget: 2 }, Overlaps.new(8000))
   need = reduction.need() else panic("two taps are too few")
   table = Overlaps.new(need.rate, need.ceiling)
@@ -238,7 +244,7 @@ test "a later attempt refuses any response but the one that was measured" {
 }
 
 test "taps that don't sound the first arrival at its height are refused" {
-  response = Sound { rate: 8000, samples: [0.0, 0.5] }
+  response = Sound { rate: 8000, samples: [0.0, 0.5], encoding: :float32 }
   var taps = reduced(response.samples, 8000).taps
 
   // A second tap on that sample silences it, turns it over, or changes it slightly.
@@ -251,7 +257,7 @@ test "every voice can sound a first arrival of any height, so none is refused fo
   set_time_limit(120s)
   table = Overlaps.new(each(8000, 48_000), each(none, 3550, 280))
   for height in [F32(1.2e-38), -0.3, 3.4e38] {
-    response = Sound { rate: table.rate, samples: [0.0, height] }
+    response = Sound { rate: table.rate, samples: [0.0, height], encoding: :float32 }
     goal = Goal.new(response, usual)
     for voice, first_sample in table.first_samples {
       gain = Gain.nearest(F64(height) / first_sample) else continue

@@ -15,6 +15,7 @@ pub spec fn are_kept(reduced: Reduced, original: Sound, settings: Settings) -> B
   is_within_budget(reduced.taps, settings.budget)
     and reduced.taps.rate == original.rate
     and arrivals.is_first_arrival(original.samples, F64(settings.onset_db), reduced.taps.first_at)
+    and not original.encoding.could_be_dither(original.samples[reduced.taps.first_at])
     and starts_as_original(
       player.click_response(reduced.taps),
       original.samples,

@@ -27,7 +27,7 @@ pub fn decode(bytes: [u8]) -> Sound {
   layout = wav.layout_of(bytes)
   var samples = List.filled(layout.count, F32(0))
   layout.convert(bytes[layout.start..][..layout.count * layout.sample_size()], edit samples)
-  Sound { rate: layout.rate, samples }
+  Sound { rate: layout.rate, samples, encoding: layout.encoding }
 }
 
 pub fn chunk(name: Str, contents: [u8]) -> List<u8> {

@@ -104,7 +104,9 @@ pub fn Source.check_unchanged(self) fails Trouble {
 pub type Recording { pub readonly name: Text, pub readonly sound: Sound }
 
 pub fn Source.whole(self) -> Recording fails Trouble {
-  claim if succeeds { result.name == @name }
+  claim if succeeds {
+    result.name == @name and result.sound.encoding == @layout.encoding
+  }
 
   // It's only returned if the file was still unchanged after the last read.
   claim if succeeds { Source.check_unchanged returned _ }
@@ -113,7 +115,10 @@ pub fn Source.whole(self) -> Recording fails Trouble {
   var samples = List.filled(@layout.count, F32(0))
   @read(0, edit samples)
   @check_unchanged()
-  Recording { name: @name, sound: Sound { rate: @layout.rate, samples } }
+  Recording {
+    name: @name,
+    sound: Sound { rate: @layout.rate, samples, encoding: @layout.encoding },
+  }
 }
 
 // How to get a sound again later, without keeping its file open or its samples in memory.

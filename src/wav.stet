@@ -6,7 +6,7 @@ must not panic
 // Samples a second. The lowest rate still has room for the top band.
 pub type Rate = Int where 8000 <= it <= 384_000
 
-pub data Sound { rate: Rate, samples: List<F32> }
+pub data Sound { rate: Rate, samples: List<F32>, encoding: Encoding }
 
 // The most samples that a WAV file of 32-bit floats has room for, after its header.
 pub const max_samples = (1 << 30) - 16
@@ -22,12 +22,22 @@ pub table Problem | message: Str {
   not_finite      | "it has a sample that's infinite or not a number"
 }
 
-table Encoding | tag: Int | bits: Int {
-  int16        | 1        | 16
-  int24        | 1        | 24
-  int32        | 1        | 32
-  float32      | 3        | 32
-  float64      | 3        | 64
+pub table Encoding | tag: Int | bits: Int {
+  int16            | 1        | 16
+  int24            | 1        | 24
+  int32            | 1        | 32
+  float32          | 3        | 32
+  float64          | 3        | 64
+}
+
+// Ordinary dither moves an integer by up to two steps. Floats have no steps.
+pub fn Encoding.could_be_dither(self, sample: F32) -> Bool {
+  match self {
+    :int16 => sample.abs() <= 2.0 / 32_768.0
+    :int24 => sample.abs() <= 2.0 / 8_388_608.0
+    :int32 => sample.abs() <= 2.0 / 2_147_483_648.0
+    :float32 | :float64 => false
+  }
 }
 
 // With this tag, the real one is further on in the format chunk.
@@ -36,7 +46,7 @@ const extensible_tag = 0xfffe
 // How a file stores its samples, where the first one is, and how many there are.
 pub type Layout {
   pub readonly rate: Rate,
-  encoding: Encoding,
+  pub readonly encoding: Encoding,
   pub readonly start: Size,
   pub readonly count: Size,
 }
@@ -122,6 +132,41 @@ pub spec fn Layout.sample_at(self, bytes: [u8], i: Int) -> F32 {
 
 spec fn fraction(unsigned: Int) -> F32 {
   F32(if unsigned < 1 << 31 { unsigned } else { unsigned - (1 << 32) }) / 2_147_483_648.0
+}
+
+// An integer is taken for dither just if its stored value is from -2 to 2, and a float never is.
+pub proof fn dither_goes_by_stored_value(layout: Layout, bytes: [u8], i: Int) {
+  require 0 <= i, (i + 1) * layout.sample_size() <= bytes.size
+
+  claim layout.encoding.could_be_dither(layout.sample_at(bytes, i)) == match layout.encoding {
+    :int16 => is_within_two(Int(bytes.load_le16(2 * i)), 16)
+    :int24 => is_within_two(Int(bytes[3 * i]) + 256 * Int(bytes.load_le16(3 * i + 1)), 24)
+    :int32 => is_within_two(Int(bytes.load_le32(4 * i)), 32)
+    :float32 | :float64 => false
+  }
+
+  match layout.encoding {
+    :int16 => two_steps(Int(bytes.load_le16(2 * i)) * 65_536)
+    :int24 => two_steps(Int(bytes[3 * i]) * 256 + Int(bytes.load_le16(3 * i + 1)) * 65_536)
+    :int32 => two_steps(Int(bytes.load_le32(4 * i)))
+    :float32 | :float64 => {}
+  }
+}
+
+// Rounding to a float never takes an integer of any width across two of its steps.
+proof fn two_steps(unsigned: Int) {
+  require 0 <= unsigned < 1 << 32
+
+  claim (fraction(unsigned).abs() <= 2.0 / 32_768.0)
+    == (min(unsigned, (1 << 32) - unsigned) <= 2 << 16)
+  claim (fraction(unsigned).abs() <= 2.0 / 8_388_608.0)
+    == (min(unsigned, (1 << 32) - unsigned) <= 2 << 8)
+  claim (fraction(unsigned).abs() <= 2.0 / 2_147_483_648.0)
+    == (min(unsigned, (1 << 32) - unsigned) <= 2)
+}
+
+spec fn is_within_two(unsigned: Int, bits: u8) -> Bool {
+  unsigned <= 2 or unsigned >= (1 << bits) - 2
 }
 
 // Converts the bytes of `out.size` samples.

@@ -1,13 +1,16 @@
 import ./samples { chunk, decode, file, format }
 
 test "every encoding has the same full scale" {
-  expected = Sound { rate: 8000, samples: [0.5, -1.0] }
+  expected = Sound { rate: 8000, samples: [0.5, -1.0], encoding: :int16 }
   expect decode(file(format(1, 16), [0, 0x40, 0, 0x80])) == expected
-  expect decode(file(format(1, 24), [0, 0, 0x40, 0, 0, 0x80])) == expected
-  expect decode(file(format(1, 32), [0, 0, 0, 0x40, 0, 0, 0, 0x80])) == expected
-  expect decode(file(format(3, 32), [0, 0, 0, 0x3f, 0, 0, 0x80, 0xbf])) == expected
+  expect decode(file(format(1, 24), [0, 0, 0x40, 0, 0, 0x80]))
+    == Sound { ..expected, encoding: :int24 }
+  expect decode(file(format(1, 32), [0, 0, 0, 0x40, 0, 0, 0, 0x80]))
+    == Sound { ..expected, encoding: :int32 }
+  expect decode(file(format(3, 32), [0, 0, 0, 0x3f, 0, 0, 0x80, 0xbf]))
+    == Sound { ..expected, encoding: :float32 }
   doubles = concat([F64(0.5).bits().le_bytes(), F64(-1.0).bits().le_bytes()])
-  expect decode(file(format(3, 64), doubles)) == expected
+  expect decode(file(format(3, 64), doubles)) == Sound { ..expected, encoding: :float64 }
 }
 
 test "an extensible header is read by its inner tag, down to the lowest bit" {
@@ -19,7 +22,7 @@ test "what's written reads back" (rate: Rate, numbers: List<i16>) {
   samples = numbers.map(number => F32(number) / 100.0)
   written = header(rate, samples.size) + sample_bytes(samples)
   expect written.load_le32(4) == written.size - 8
-  expect decode(written) == Sound { rate, samples }
+  expect decode(written) == Sound { rate, samples, encoding: :float32 }
 }
 
 test "what can't be used is refused" {
@@ -42,7 +45,7 @@ test "chunks are found in any order, wherever a page ends" {
   sound = chunk("data", [0, 0x40])
   chunks = each(concat([note, sound]), concat([sound, note]))
   whole = chunk("RIFF", concat(["WAVE", chunks, chunk("fmt ", format(1, 16))]))
-  expect decode(whole) == Sound { rate: 8000, samples: [0.5] }
+  expect decode(whole) == Sound { rate: 8000, samples: [0.5], encoding: :int16 }
 }
 
 test "a float is refused only if it isn't finite" {
