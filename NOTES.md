@@ -1,11 +1,6 @@
 # Notes
 
 ## Open questions about the spec
-- **What is the first arrival, if there's noise before it?** Here it's the first sample within 60 dB
-  of the response's peak, and `--onset-db` changes that. So noise can pass for it: saved with 16-bit
-  dither, the demo's 3 m wall starts on sample 5 and not 4260, loses its early arrivals to the tail,
-  and is still fit. A real arrival that's fainter than the limit is dropped. The alternatives are to
-  have the simulator give the position, or to estimate the noise and flag a response that's unclear.
 - **Over what time is a band's energy compared?** The spec doesn't say. The flag goes by each band's
   energy over the whole response, which is what sets the level of steady traffic. The tail is fitted
   to the fade as well, but a poor fade alone doesn't flag a response. Flagging a fade that's 3 dB
@@ -29,12 +24,17 @@
    whatever it's reduced or played with.
 5. A response never gets more taps than the budget.
 6. A file of taps reads back exactly as it was written, and a damaged one is refused.
+7. No saved response starts on an integer sample of two steps or fewer.
 
 ## Other rules
 - Sound files are mono WAV, from 8 to 384 kHz, with 16-, 24- or 32-bit integers or 32- or 64-bit
   floats. Nothing is resampled or mixed down. Responses have to come from the simulator on one scale.
 - Filtered sounds are 32-bit floats and are never clipped. If one is over full scale, its line says
   how far to lower `--gain`.
+- The first arrival is the first sample within `--onset-db` of the peak, 60 dB by default.
+- A response that's stored as integers is refused if that sample is -2, -1, 1 or 2, even if the file
+  has no dither. That goes by the whole stored integer, even if the header says that fewer of its
+  bits are valid. It never applies to floats, or to the sound that `filter` plays.
 - A silent response or sound is refused, and so is a first arrival too faint for a normal 32-bit float.
 - A response is refused if its taps wouldn't sound its first arrival within 0.01% of its height.
 - Whatever is before the first arrival is dropped, but its energy still counts in the verdict.

@@ -349,6 +349,14 @@ test "an unfit design isn't played, even from an earlier run, and the others are
   })
 }
 
+test "filter plays a sound that's only one step high" with scenarios {
+  with_designs(() => {
+    write_file("cars.wav", integer_file(each(16, 24, 32), [0, 1]))
+    expect run_command("filter cars.wav open.taps --out .")
+      == CommandResult { stdout: "open.heard.wav: -5.05 dB\n" }
+  })
+}
+
 test "filter refuses what it can't play truly" with scenarios {
   with_designs(() => {
     write_file("fast.wav", wav_file([0.5], 16_000))

@@ -21,6 +21,7 @@ pub data Settings { budget: Budget, tolerance: Tolerance, early: EarlySpan, onse
 
 pub table Problem | message: Str {
   silent          | "it's silent, so it has no first arrival"
+  dither          | "its first arrival can't be told from dither: lower --onset-db, or export it as floats"
   too_long        | "it's too long for its filtered sound to fit in a WAV file"
   out_of_range    | "its first arrival is too faint or too strong to be stored as a gain"
   inaudible       | "its taps wouldn't sound its first arrival at the right height"
@@ -69,6 +70,7 @@ spec fn Goal.is_of(self, response: Sound) -> Bool {
   @rate == response.rate
     and arrivals.is_first_arrival(response.samples, F64(@settings.onset_db), @first_at)
     and identical(@first_height, response.samples[@first_at])
+    and not response.encoding.could_be_dither(@first_height)
     and identical(@whole, bands.energies(response.samples, response.rate))
 }
 
@@ -109,9 +111,11 @@ fn Goal.new(response: Sound, settings: Settings) -> Goal fails Problem {
 
   if response.samples.size > max_response_size { fail :too_long }
   first_at = arrivals.find_first(response.samples, F64(settings.onset_db)) else fail :silent
+  first_height = response.samples[first_at]
+  if response.encoding.could_be_dither(first_height) { fail :dither }
+
   rate = response.rate
   (whole, frames) = bands.energies_and_frames(response.samples, rate, first_at)
-  first_height = response.samples[first_at]
   Goal { rate, first_at, first_height, whole, fade: Fade.new(frames, whole), settings }
 }
 
