@@ -349,6 +349,48 @@ test "an unfit design isn't played, even from an earlier run, and the others are
   })
 }
 
+// Each has one tap and is judged by 4 dB, which the pair meets and the twin doesn't.
+fn with_loose_designs(scene: fn()) {
+  with_tool(() => {
+    click: List<F32> = [0.0, 0.0, 0.0, 0.5]
+    gap = List.filled(6, F32(0))
+    write_file("click.wav", wav_file(click))
+    write_file("pair.wav", wav_file(click + gap + [0.125]))
+    write_file("twin.wav", wav_file(click + gap + [0.5]))
+    expect run_command("reduce click.wav pair.wav twin.wav --out t --taps 1 --tolerance 4")
+      == CommandResult {
+        exit_code: 1,
+        stdout: "click.taps: 1 taps in 26 bytes, fit: every band is within 0.00 dB\n"
+          + "pair.taps: 1 taps in 27 bytes, fit: every band is within 1.73 dB\n"
+          + "twin.taps: 1 taps in 31 bytes, UNFIT: below 160 Hz is off by 5.69 dB, and the tolerance is 4.00 dB\n",
+      }
+
+    scene()
+  })
+}
+
+test "filter holds each design to its own tolerance or the file's, whichever is smaller"
+    with scenarios {
+  set_time_limit(120s)
+  with_loose_designs(() => {
+    command = "filter click.wav t/click.taps t/pair.taps"
+    both = "click.heard.wav: -6.02 dB\npair.heard.wav: -6.02 dB\n"
+    expect run_command("{command} t/twin.taps --out h") == CommandResult {
+      exit_code: 1,
+      stdout: "click.heard.wav: -6.02 dB\n"
+        + "pair.heard.wav: not made, UNFIT: below 160 Hz is off by 1.73 dB, and the tolerance is 1.00 dB\n"
+        + "twin.heard.wav: not made, UNFIT: below 160 Hz is off by 5.69 dB, and the tolerance is 1.00 dB\n",
+    }
+
+    expect run_command("{command} --out h --tolerance 1.73") == CommandResult { stdout: both }
+    expect run_command("{command} t/twin.taps --out h --tolerance 20") == CommandResult {
+      exit_code: 1,
+      stdout: both
+        + "twin.heard.wav: not made, UNFIT: below 160 Hz is off by 5.69 dB, and the tolerance is 4.00 dB\n",
+    }
+  })
+}
+
 test "filter plays a sound that's only one step high" with scenarios {
   with_designs(() => {
     write_file("cars.wav", integer_file(each(16, 24, 32), [0, 1]))
