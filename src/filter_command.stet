@@ -12,28 +12,37 @@ import ./packing { Reduced }
 import ./playback { Job }
 import ./sources { Source }
 import ./storage
-import ./verdict { Decibels }
+import ./verdict { Decibels, Tolerance, Verdict }
 import ./wav { SampleCount }
 
 type Volume = Decibels where -200 <= it <= 200, "has to be from -200 to 200 dB"
 
 pub data Options {
-  out: cli.File,     // the folder for the filtered sounds
-  gain: Volume = 0,  // make every design louder by this much
+  out: cli.File,             // the folder for the filtered sounds
+  gain: Volume = 0,          // make every design louder by this much
+  tolerance: Tolerance = 1,  // skip a design if a band's energy is off by more
 }
 
-pub Options is cli.Cli { out as "-o --out FOLDER", gain as "--gain DB" }
+pub Options is cli.Cli {
+  out as "-o --out FOLDER", gain as "--gain DB", tolerance as "--tolerance DB"
+}
 
 // What every design is given. The gain is the only scaling that any of them gets.
 type Traffic { sound: Source, energy: F64, gain: F32 }
 
-// A design is played just as it was read, only if it's fit and at the sound's rate, and with a gain
-// that comes from --gain alone.
+// It isn't flagged as unfit, and every band is within this run's tolerance.
+spec fn is_playable(verdict: Verdict, tolerance: Tolerance) -> Bool {
+  verdict.is_fit()
+    and every deviation in verdict.deviations { -tolerance <= deviation <= tolerance }
+}
+
+// A design is played just as it was read, only if it's playable and at the sound's rate, and with a
+// gain that comes from --gain alone.
 spec fn is_comparable(job: Job, options: Options) -> Bool {
   identical(job.gain, F32(F64(10).pow(F64(options.gain.units) / 2000.0)))
     and job.taps.rate == job.sound.layout.rate
     and any storage.read_taps(_) returned design {
-      design.verdict.is_fit() and design.taps == job.taps
+      is_playable(design.verdict, options.tolerance) and design.taps == job.taps
     }
 }
 

@@ -231,6 +231,12 @@ test "options out of range are refused" with scenarios {
     }
 
     expect read_file_bytes("taps/open.taps") is none
+
+    _ = run_command("reduce open.wav --out .")
+    for tolerance in ["0", "20.01"] {
+      result = run_command("filter open.wav open.taps --out . --tolerance {tolerance}")
+      expect result.exit_code == 2 and result.stderr.contains("from 0.01 to 20 dB")
+    }
   })
 }
 
@@ -387,6 +393,33 @@ test "filter holds each design to its own tolerance or the file's, whichever is 
       exit_code: 1,
       stdout: both
         + "twin.heard.wav: not made, UNFIT: below 160 Hz is off by 5.69 dB, and the tolerance is 4.00 dB\n",
+    }
+  })
+}
+
+test "a design is played up to the smaller tolerance, and past it in any band its sound is removed"
+    with scenarios {
+  set_time_limit(120s)
+  with_designs(() => {
+    (in_file, asked) = each((verdict.Tolerance(20), "0.5"), (verdict.Tolerance(0.5), "20"))
+    command = "filter cars.wav open.taps --out . --tolerance {asked}"
+    sign = each(1, -1)
+    var design = saved("open.taps")
+    for band in 0..bands.band_count {
+      design.verdict = verdict.Verdict { tolerance: in_file, deviations: [0; 5] }
+      design.verdict.deviations[band] = verdict.Decibels.units(50 * sign)
+      write_file("open.taps", packing.pack(design))
+      expect run_command(command) == CommandResult { stdout: "open.heard.wav: -5.05 dB\n" }
+
+      design.verdict.deviations[band] = verdict.Decibels.units(51 * sign)
+      write_file("open.taps", packing.pack(design))
+      expect run_command(command) == CommandResult {
+        exit_code: 1,
+        stdout: "open.heard.wav: not made, UNFIT: {bands.name(band)} is off by 0.51 dB, and the tolerance is 0.50 dB\n",
+      }
+
+      expect read_file_bytes("open.heard.wav") is none
+      expect saved("open.taps") == design
     }
   })
 }
