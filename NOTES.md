@@ -5,10 +5,6 @@
   energy over the whole response, which is what sets the level of steady traffic. The tail is fitted
   to the fade as well, but a poor fade alone doesn't flag a response. Flagging a fade that's 3 dB
   off, give or take 15 ms, would cost 18 of the demo study's 586 fit responses.
-- **What is the stated tolerance, and must all designs share it?** The spec gives no number. It's
-  1 dB unless `--tolerance` states another, and each file of taps records the one that it was judged
-  by. `filter` plays a design that's only fit at 20 dB beside the others, without a word. It could
-  instead take a tolerance of its own, and skip any design that's outside it.
 - **Should trouble with a file remove its earlier output?** It doesn't, so someone who overlooks the
   message can go on to compare an old design's taps, or a sound from another `--gain`. Removing it
   would prevent that, but a mistyped folder would then cost a good file.
@@ -19,7 +15,8 @@
 ## Rules that must always hold
 1. The first arrival stays on its exact sample, and nothing sounds before it.
 2. Each band's energy is within the tolerance of the original's, or the response is flagged as unfit.
-3. A response that's flagged as unfit is never played beside the others.
+3. Every design that `filter` plays is within that run's tolerance in every band, and one that's
+   flagged as unfit is never played.
 4. All designs share one loudness scale: a response that's half as strong sounds half as strong,
    whatever it's reduced or played with.
 5. A response never gets more taps than the budget.
@@ -49,6 +46,10 @@
 - The same response and options always give the same file.
 - An unfit response's taps are still saved, with the flag. `filter` skips them, and removes any
   sound of that name that an earlier run left in its folder.
+- `--tolerance` is from 0.01 to 20 dB, and 1 dB by default, in both commands. A deviation that equals
+  it passes. `filter` holds a design to the smaller of its own and the one in the design's file. One
+  that's outside that is treated as unfit, and its line gives the smaller tolerance. Its file of taps,
+  and what `show` says of it, don't change.
 - Trouble with one file doesn't stop the others, and leaves any earlier output of its name alone.
 - A WAV file that changes while it's still needed is trouble for that response, or for each design
   that hasn't yet been saved with that sound.

@@ -53,6 +53,9 @@ pub fn run(sound_file: cli.File, designs: [cli.File], options: Options) -> Outco
   // Those two have the claims on what's written.
   claim never uses Draft.write except [play_alone, play_shared]
 
+  // No design is skipped by a stricter tolerance than was asked for.
+  claim before filter_file(_, _, _, tolerance, _) { tolerance == options.tolerance }
+
   sound = sources.open(sound_file)
   energy = energy_of(sound)
   if energy == 0.0 { fail about(sound_file.text(), "it's silent") }
@@ -72,12 +75,18 @@ pub fn run(sound_file: cli.File, designs: [cli.File], options: Options) -> Outco
   }
 
   var worst = batch.run(designs[..apart], file => {
-    filter_file(traffic, file, folder, (job, draft) => play_alone(job, draft))
+    filter_file(traffic, file, folder, options.tolerance, (job, draft) => play_alone(job, draft))
   })
 
   for file in designs[apart..] {
     report = batch.report(() => {
-      filter_file(traffic, file, folder, (job, draft) => play_shared(job, draft, sharing))
+      filter_file(
+        traffic,
+        file,
+        folder,
+        options.tolerance,
+        (job, draft) => play_shared(job, draft, sharing),
+      )
     })
 
     worst = worst.or_worse(batch.print(report))
@@ -132,15 +141,18 @@ fn filter_file(
   traffic: Traffic,
   file: cli.File,
   folder: Path,
+  tolerance: Tolerance,
   play: fn(Job, Draft) -> Levels fails Trouble,
 ) -> Done fails Trouble {
   // It reads just this design, and saves only under its name.
   claim before storage.read_taps(design) { design.text() == file.text() }
   claim before drafts.save(_, saved_as, _, _) { saved_as == name_for(file) }
 
-  // The exit code goes by the verdict, and an unfit design is only done once its sound is removed.
+  // A design is unfit just if it isn't playable, and is then only done once its sound is removed.
   claim if succeeds {
-    any storage.read_taps(_) returned design { result.is_fit == design.verdict.is_fit() }
+    any storage.read_taps(_) returned design {
+      result.is_fit == is_playable(design.verdict, tolerance)
+    }
   }
 
   claim if succeeds and not result.is_fit { io.remove returned _ }
@@ -150,10 +162,11 @@ fn filter_file(
 
   reduced = storage.read_taps(file)
   name = name_for(file)
-  if not reduced.verdict.is_fit() {
+  judged = reduced.verdict.held_to(tolerance)
+  if not judged.is_fit() {
     // An earlier run's sound would otherwise pass for this design's.
     io.remove("{folder}/{name}") catch e { fail from_io(e) }
-    return Done { line: "{name}: not made, {reduced.verdict.summary()}", is_fit: false }
+    return Done { line: "{name}: not made, {judged.summary()}", is_fit: false }
   }
 
   if reduced.taps.rate != traffic.sound.layout.rate {

@@ -19,6 +19,11 @@ pub fn Verdict.is_fit(self) -> Bool {
   @deviations.all(deviation => deviation.abs() <= @tolerance)
 }
 
+// A tolerance can only be tightened, so a response that's flagged as unfit stays so.
+pub fn Verdict.held_to(self, tolerance: Tolerance) -> Verdict {
+  Verdict { ..self, tolerance: min(@tolerance, tolerance) }
+}
+
 fn Verdict.worst_band(self) -> Band {
   var worst: Band = 0
   for band in 1..band_count {
