@@ -456,6 +456,15 @@ test "filter refuses what it can't play truly" with scenarios {
   })
 }
 
+test "a sound that would come out as silence is refused" with scenarios {
+  with_loose_designs(() => {
+    write_file("faint.wav", wav_file([F32(1).ldexp(-125)]))
+    expect run_command("filter faint.wav t/click.taps --out quiet --gain=-200")
+      == trouble("t/click.taps: the filtered sound would be too faint for 32-bit floats")
+    expect read_file_bytes("quiet/click.heard.wav") is none
+  })
+}
+
 test "filter doesn't replace a response that has its output's name" with scenarios {
   with_designs(() => {
     before = read_file_bytes("open.wav")
