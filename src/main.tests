@@ -465,6 +465,36 @@ test "a sound that would come out as silence is refused" with scenarios {
   })
 }
 
+test "at any height and gain, a sound gets its true level, or is refused if floats can't hold it"
+    with scenarios {
+  set_time_limit(120s)
+  with_designs(() => {
+    gain = each(-200, 0, 200)
+    least = F64(1).ldexp(-126)
+
+    // These span the floats. With no gain, the last three come out at the limit or just under it.
+    heights = List.filled_by(13, i => F64(1).ldexp(23 * i - 149))
+      + [2.0 * least, -2.0 * least, 1.999999 * least]
+    for height in heights {
+      write_file("cars.wav", wav_file([F32(height)]))
+      write_file("open.heard.wav", wav_file([0.5]))
+      result = run_command("filter cars.wav open.taps --out . --gain={gain}")
+
+      // The taps come before the gain, which can't bring back what they've rounded to zero.
+      peak = F64(F32(0.5 * height.abs())) * F64(10).pow(F64(gain) / 20.0)
+      if least <= peak <= F64(F32.max_value()) {
+        expect result.exit_code == 0
+        expect result.stdout.starts_with("open.heard.wav: {(F64(gain) - 5.05).to_fixed(2)} dB")
+      } else {
+        way = if peak < least { "faint" } else { "loud" }
+        expect result
+          == trouble("open.taps: the filtered sound would be too {way} for 32-bit floats")
+        expect heard("open.heard.wav") == [0.5]
+      }
+    }
+  })
+}
+
 test "filter doesn't replace a response that has its output's name" with scenarios {
   with_designs(() => {
     before = read_file_bytes("open.wav")
