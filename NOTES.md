@@ -22,12 +22,16 @@
 5. A response never gets more taps than the budget.
 6. A file of taps reads back exactly as it was written, and a damaged one is refused.
 7. No saved response starts on an integer sample of two steps or fewer.
+8. Every level that `filter` prints is a finite number.
 
 ## Other rules
 - Sound files are mono WAV, from 8 to 384 kHz, with 16-, 24- or 32-bit integers or 32- or 64-bit
   floats. Nothing is resampled or mixed down. Responses have to come from the simulator on one scale.
 - Filtered sounds are 32-bit floats and are never clipped. If one is over full scale, its line says
   how far to lower `--gain`.
+- It's trouble for a design if its filtered sound would overflow a 32-bit float, or if none of its
+  samples would reach 2^-126 in size. `--gain` is applied after the taps, so it can't bring back a
+  sample that they took out of the floats' range.
 - The first arrival is the first sample within `--onset-db` of the peak, 60 dB by default.
 - A response that's stored as integers is refused if that sample is -2, -1, 1 or 2, even if the file
   has no dither. That goes by the whole stored integer, even if the header says that fewer of its

@@ -206,6 +206,10 @@ fn save_filtered(
       fail about(file.text(), "the filtered sound would be too loud for 32-bit floats")
     }
 
+    if levels.peak < F32.smallest_normal() {
+      fail about(file.text(), "the filtered sound would be too faint for 32-bit floats")
+    }
+
     traffic.sound.check_unchanged()
     levels
   })
