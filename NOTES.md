@@ -1,16 +1,7 @@
 # Notes
 
 ## Open questions about the spec
-- **Over what time is a band's energy compared?** The spec doesn't say. The flag goes by each band's
-  energy over the whole response, which is what sets the level of steady traffic. The tail is fitted
-  to the fade as well, but a poor fade alone doesn't flag a response. Flagging a fade that's 3 dB
-  off, give or take 15 ms, would cost 18 of the demo study's 586 fit responses.
-- **Should trouble with a file remove its earlier output?** It doesn't, so someone who overlooks the
-  message can go on to compare an old design's taps, or a sound from another `--gain`. Removing it
-  would prevent that, but a mistyped folder would then cost a good file.
-- **Should the outer bands end where hearing does?** They run down to 0 Hz and up to half the sample
-  rate, and the tail spreads a band's energy over all of it. A simulation that stops at 5.7 kHz is
-  fit, though it comes out 15 dB stronger above 11 kHz. More bands would need a new file format.
+There are none.
 
 ## Rules that must always hold
 1. The first arrival stays on its exact sample, and nothing sounds before it.
@@ -43,9 +34,12 @@
   response has from its window on. If that isn't enough to meet the tolerance, the response is unfit.
 - An arrival that's a spread-out pulse may take several taps. Arrivals hand over to the tail during
   the 10 ms after `--early`.
-- Every band is judged, however little energy it has. If a response is unfit, it's tried again with
-  its taps cut off above each of 12 ceilings, which suits a simulation that has no highs. The first
-  fit attempt is kept, or else the nearest. One with next to no lows may stay unfit.
+- Every band is judged, however empty, by its energy over the whole response. The tail is fitted to
+  the fade as well, but a poor fade alone flags nothing.
+- The outer bands run down to 0 Hz and up to half the sample rate.
+- If a response is unfit, it's tried again with its taps cut off above each of 12 ceilings, which
+  suits a simulation that has no highs. The first fit attempt is kept, or else the nearest. One with
+  next to no lows may stay unfit.
 - Deviations are rounded away from zero, to 0.01 dB.
 - The same response and options always give the same file.
 - An unfit response's taps are still saved, with the flag. `filter` skips them, and removes any
