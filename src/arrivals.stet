@@ -326,6 +326,7 @@ inline fn greatest_of(energies: [F64]) -> F64 {
   }
 
   for k in 0..lane_count {
+    // It's one of the energies, and no lane so far has a greater one.
     invariant is_among(energies, greatest), every done in 0..k { tops[done] <= greatest }
 
     greatest = greater(tops[k], greatest)
