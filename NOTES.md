@@ -1,7 +1,9 @@
 # Notes
 
 ## Open questions about the spec
-There are none.
+- **Should a sound be refused if it's only too faint before `--gain`?** Today the limit of 2^-126
+  applies to what's saved. Noise of height 1e-44 with `--gain 200` passes it, but the taps have lost
+  most of its precision by then, and the demo's 5 m wall comes out 14 dB too quiet.
 
 ## Rules that must always hold
 1. The first arrival stays on its exact sample, and nothing sounds before it.
