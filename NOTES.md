@@ -1,9 +1,7 @@
 # Notes
 
 ## Open questions about the spec
-- **Should a sound be refused if it's only too faint before `--gain`?** Today the limit of 2^-126
-  applies to what's saved. Noise of height 1e-44 with `--gain 200` passes it, but the taps have lost
-  most of its precision by then, and the demo's 5 m wall comes out 14 dB too quiet.
+None.
 
 ## Rules that must always hold
 1. The first arrival stays on its exact sample, and nothing sounds before it.
@@ -15,7 +13,12 @@
 5. A response never gets more taps than the budget.
 6. A file of taps reads back exactly as it was written, and a damaged one is refused.
 7. No saved response starts on an integer sample of two steps or fewer.
-8. Every level that `filter` prints is a finite number.
+8. Every level that `filter` prints is a finite number, and so is every figure of `compare`, however
+   loud or faint the taps.
+9. `compare` ranks all designs on the same houses, and nothing unfit or unusable gives a figure or
+   counts in the ranking.
+10. A reduction depends on its two files alone: a design that's half as strong gains 6.02 dB, and
+    scaling both alike changes nothing.
 
 ## Other rules
 - Sound files are mono WAV, from 8 to 384 kHz, with 16-, 24- or 32-bit integers or 32- or 64-bit
@@ -23,8 +26,8 @@
 - Filtered sounds are 32-bit floats and are never clipped. If one is over full scale, its line says
   how far to lower `--gain`.
 - It's trouble for a design if its filtered sound would overflow a 32-bit float, or if none of its
-  samples would reach 2^-126 in size. `--gain` is applied after the taps, so it can't bring back a
-  sample that they took out of the floats' range.
+  samples would reach 2^-126 in size, either before `--gain` or after it. `--gain` is applied after
+  the taps, so it can't bring back a sample that they took out of the floats' range.
 - The first arrival is the first sample within `--onset-db` of the peak, 60 dB by default.
 - A response that's stored as integers is refused if that sample is -2, -1, 1 or 2, even if the file
   has no dither. That goes by the whole stored integer, even if the header says that fewer of its
@@ -46,13 +49,35 @@
 - The same response and options always give the same file.
 - An unfit response's taps are still saved, with the flag. `filter` skips them, and removes any
   sound of that name that an earlier run left in its folder.
-- `--tolerance` is from 0.01 to 20 dB, and 1 dB by default, in both commands. A deviation that equals
-  it passes. `filter` holds a design to the smaller of its own and the one in the design's file. One
-  that's outside that is treated as unfit, and its line gives the smaller tolerance. Its file of taps,
-  and what `show` says of it, don't change.
+- `--tolerance` is from 0.01 to 20 dB, and 1 dB by default. A deviation that equals it passes.
+  `filter` and `compare` hold a file to the smaller of their own and the one in the file. One that's
+  outside that is treated as unfit, and `filter`'s line gives the smaller tolerance. The file of
+  taps, and what `show` says of it, don't change.
 - Trouble with one file doesn't stop the others, and leaves any earlier output of its name alone.
 - A WAV file that changes while it's still needed is trouble for that response, or for each design
   that hasn't yet been saved with that sound.
 - `reduce` saves its files and prints their lines once it has reduced them all, 1024 at a time.
 - A run is refused if two inputs would have outputs of the same name, ignoring case and how an
   accent is encoded, or if an output would replace an input, even one that's named by way of a link.
+
+### Comparing designs
+- A design is named as its folder was typed, without trailing slashes. A repeated name counts once,
+  where it first comes. A run is refused for fewer than two designs, or for a folder that's
+  unreadable or has no house.
+- Every NAME.taps directly in any of the folders makes NAME a house, unless it starts with a dot.
+- A level is a click's power gain, averaged evenly over frequency in each of 18 third octaves, whose
+  edges are 100 × 10^((i − 0.5)/10) Hz, and summed with EN 1793-3's traffic weights. Anything above
+  half the sample rate counts as silence.
+- A reduction is printed within 0.01 dB of exact. Means, their order, the least, the goal and close
+  calls all go by figures as printed. Halves are rounded away from zero, and -0.00 is never printed.
+- A file that's unfit shows `UNFIT`, whatever its rate. Any other that's missing, damaged or at
+  another rate than its house's baseline shows `unusable`, and is trouble. So is one whose taps
+  cancel to silence, since it has no finite level.
+- If a house's baseline has no figure, its line says only that. Its other files are still checked,
+  even against an unfit baseline's rate, and count toward the exit code.
+- Houses come in byte order. Designs with equal means stay in the order given, and `least` names the
+  first house on a tie. The baseline is ranked too, with reductions of zero.
+- `--goal` is from 0 to 40 dB, and a reduction that equals it meets it.
+- A design's margin is the mean of its ranked files' largest deviations, in size, rounded up to
+  0.01 dB, plus 0.10. Any two designs whose means differ by no more than their margins together are
+  too close to call.
