@@ -187,6 +187,12 @@ fn describe(levels: Levels, traffic: Traffic) -> Text {
   "{level}, and a player would clip it: lower --gain by {excess} dB for all designs"
 }
 
+// Whether a sound with this peak is under 2^-126, or was before its gain. The limit times the gain
+// is exact, and a sample that was under the limit is too far below that to be rounded up to it.
+fn is_too_faint(peak: F32, gain: F32) -> Bool {
+  peak < F32.smallest_normal() or peak < F32.smallest_normal() * gain
+}
+
 fn save_filtered(
   traffic: Traffic,
   file: cli.File,
@@ -206,11 +212,21 @@ fn save_filtered(
       fail about(file.text(), "the filtered sound would be too loud for 32-bit floats")
     }
 
-    if levels.peak < F32.smallest_normal() {
+    if is_too_faint(levels.peak, job.gain) {
       fail about(file.text(), "the filtered sound would be too faint for 32-bit floats")
     }
 
     traffic.sound.check_unchanged()
     levels
   })
+}
+
+test "at every gain, a peak is too faint just if it's under the limit before the gain or after" {
+  least = F32.smallest_normal()
+  for hundredths in -20_000..=20_000 {
+    gain = F32(F64(10).pow(F64(hundredths) / 2000.0))
+    for before in [F32.from_bits(least.bits() - 1), least, least / gain, 2.0 * least / gain] {
+      expect is_too_faint(before * gain, gain) == (before < least or before * gain < least)
+    }
+  }
 }

@@ -480,13 +480,14 @@ test "at any height and gain, a sound gets its true level, or is refused if floa
       write_file("open.heard.wav", wav_file([0.5]))
       result = run_command("filter cars.wav open.taps --out . --gain={gain}")
 
-      // The taps come before the gain, which can't bring back what they've rounded to zero.
-      peak = F64(F32(0.5 * height.abs())) * F64(10).pow(F64(gain) / 20.0)
-      if least <= peak <= F64(F32.max_value()) {
+      // The taps come before the gain, which can't bring back the precision that they've lost.
+      before_gain = F64(F32(0.5 * height.abs()))
+      peak = before_gain * F64(10).pow(F64(gain) / 20.0)
+      if least <= before_gain and least <= peak <= F64(F32.max_value()) {
         expect result.exit_code == 0
         expect result.stdout.starts_with("open.heard.wav: {(F64(gain) - 5.05).to_fixed(2)} dB")
       } else {
-        way = if peak < least { "faint" } else { "loud" }
+        way = if peak > F64(F32.max_value()) { "loud" } else { "faint" }
         expect result
           == trouble("open.taps: the filtered sound would be too {way} for 32-bit floats")
         expect heard("open.heard.wav") == [0.5]
