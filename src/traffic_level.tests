@@ -1,0 +1,108 @@
+import math { pi, tau }
+import random
+import ./player
+import ./taps { Arrival, Gain, Group, Tap }
+import ./wav { Rate }
+
+fn gain(value: F64) -> Gain { Gain.nearest(value) else panic("it's in range") }
+
+fn level(taps: Taps) -> F64 { level_of(taps) else panic("it isn't silent") }
+
+// Each pair is a delay and a gain.
+fn sharp_taps(rate: Rate, pairs: [(Int, F64)]) -> Taps {
+  arrivals =
+    pairs.map(((delay, value)) => Arrival { delay, voice: voices.sharp, gain: gain(value) })
+  Taps { rate, first_at: 0, arrivals, tail: [] }
+}
+
+fn random_taps(
+  seed: Int,
+  rate: Rate,
+  ceiling: bands.Ceiling?,
+  span: Int,
+  scale: F64 = 1.0,
+) -> Taps {
+  var rng = random.new(seed)
+  delays = List.filled_by(1 + rng.below(4), i => if i == 0 { 0 } else { rng.below(span) }).sorted()
+  arrivals = delays.map(delay => {
+    Arrival { delay, voice: rng.below(8), gain: gain(scale * (1.0 + 0.9 * rng.float())) }
+  })
+
+  tail = List.filled_by(rng.below(4), _ => {
+    taps = List.filled_by(rng.below(4), _ => {
+      Tap { delay: rng.below(span), is_negative: rng.chance(0.5) }
+    })
+
+    Group {
+      band: rng.below(5),
+      gain: gain(scale * (1.0 + 0.9 * rng.float())),
+      taps: taps.sorted_by(tap => tap.delay),
+    }
+  })
+
+  Taps { rate, first_at: rng.below(9), arrivals, tail, ceiling }
+}
+
+// What each product of two samples that are `lag` apart adds to the weighted power.
+fn kernel(lag: Int, rate: Rate) -> F64 {
+  traffic = [20, 20, 18, 16, 15, 14, 13, 12, 11, 9, 8, 9, 10, 11, 13, 15, 16, 18]
+  var sum = 0.0
+  for i, down in traffic {
+    [low, high] = [i, i + 1].map(n => F64(10).pow(1.95 + F64(n) / 10.0) * tau / F64(rate))
+      else panic("there are two")
+    (from, to, t) = (min(low, pi), min(high, pi), F64(lag))
+    integral = if lag == 0 { to - from } else { ((to * t).sin() - (from * t).sin()) / t }
+    sum += integral / (high - low) / F64(10).pow(F64(down) / 10.0)
+  }
+
+  sum
+}
+
+// The level of what the player really makes of a click, in closed form.
+fn plain_level(taps: Taps) -> F64 {
+  click = player.click_response(taps).map(sample => F64(sample))
+  var power = 0.0
+  for lag in 0..click.size {
+    products = math.dot(click[lag..], click[..click.size - lag])
+    power += (if lag == 0 { 1.0 } else { 2.0 }) * products * kernel(lag, taps.rate)
+  }
+
+  10.0 * power.log10()
+}
+
+test "it's the level of a click that the player plays" (seed: u32, ceiling: bands.Ceiling?) {
+  set_time_limit(120s)
+  taps = random_taps(seed, 8000 + Int(seed) % 4000, ceiling, 400)
+  expect (level(taps) - plain_level(taps)).abs() < 0.0001
+}
+
+test "so it is for each voice alone" {
+  arrivals = [Arrival { delay: 0, voice: each(0..8), gain: gain(1.0) }]
+  ceiling: bands.Ceiling? = each(none, 280)
+  taps = Taps { rate: each(8000, 48_000), first_at: 0, arrivals, tail: [], ceiling }
+  expect (level(taps) - plain_level(taps)).abs() < 0.0001
+}
+
+// At 8 kHz, the top band and 51% of the next are silent.
+expect level(sharp_taps(48_000, [(0, 1.0)])).to_fixed(4) == "0.1597"
+expect level(sharp_taps(8000, [(0, 1.0)])).to_fixed(4) == "0.0383"
+
+test "taps twice as strong are 6.02 dB louder, from the faintest gains to the loudest" (seed: u32) {
+  exponent = each(-126, -1, 127)
+  scaled = level(random_taps(seed, 8000, none, 50, F64(1).ldexp(exponent)))
+  expect (scaled - level(random_taps(seed, 8000, none, 50)) - 6.0206 * F64(exponent)).abs() < 0.0001
+}
+
+test "taps that cancel have no level, and take nothing from the faintest that's left" {
+  canceling = [(0, 1e30), (0, 1e30), (0, -2e30)]
+  expect level_of(sharp_taps(8000, canceling)) is none
+  expect level(sharp_taps(8000, canceling + [(0, 2e-38)])) == level(sharp_taps(8000, [(0, 2e-38)]))
+}
+
+// The eighth difference has the power gain (2 sin(pi f / rate))^16, which gives this level. That's
+// 230 dB under its energy. Some 50 dB further down, the rounding of 64-bit floats reaches 0.01 dB.
+test "highs that are far louder than the bands don't leak into them" {
+  binomials = [1, -8, 28, -56, 70, -56, 28, -8, 1]
+  taps = sharp_taps(384_000, List.filled_by(9, i => (i, F64(binomials[i]))))
+  expect level(taps).to_fixed(3) == "-189.155"
+}
