@@ -1,6 +1,7 @@
 // The command line. Each command is in a module of its own.
 
 import cli
+import ./compare_command
 import ./filter_command
 import ./outcome
 import ./reduce_command
@@ -12,6 +13,8 @@ type Command =
   | show(taps: cli.File, show_command.Options)        // print what a file of taps holds
   // play a WAV sound through designs
   | filter(sound: cli.File, taps: Files, filter_command.Options)
+  // rank folders of taps, a design in each, by how many dB(A) they take off the baseline's traffic
+  | compare(baseline: cli.File, designs: Files, compare_command.Options)
 
 type Files = List<cli.File> where it.size > 0
 
@@ -23,6 +26,7 @@ fn main() -> u8 {
     :reduce(responses, options) => reduce_command.run(responses, options)
     :show(file, options) => show_command.run(file, options)
     :filter(sound, designs, options) => filter_command.run(sound, designs, options)
+    :compare(baseline, designs, options) => compare_command.run([baseline] + designs, options)
   } catch e {
     outcome.report(e)
   }

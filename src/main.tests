@@ -6,6 +6,7 @@ import ./bands
 import ./packing
 import ./player
 import ./samples { decode, fading_noise, integer_file }
+import ./taps { Arrival, Gain, Taps }
 import ./verdict
 import ./wav
 
@@ -573,5 +574,134 @@ test "a saved verdict is what a click that's played by filter measures" with sce
     expect click == player.click_response(saved("far.taps").taps)
     expect saved("far.taps").verdict
       == verdict.judge(bands.energies(response, 8000), bands.energies(click, 8000), 1)
+  })
+}
+
+// A file with one sharp tap, which was judged by 4 dB.
+fn one_tap(height: F64, deviation: verdict.Deviation = 0, rate: wav.Rate = 8000) -> List<u8> {
+  gain = Gain.nearest(height) else panic("it's in range")
+  taps = Taps { rate, first_at: 0, arrivals: [Arrival { delay: 0, voice: 0, gain }], tail: [] }
+  judged = verdict.Verdict { tolerance: 4, deviations: [0, 0, deviation, 0, 0] }
+  packing.pack(packing.Reduced { taps, verdict: judged })
+}
+
+fn with_two_folders(scene: fn()) {
+  scenarios.run(main, autostart: false, () => {
+    write_file("open/a.taps", one_tap(1.0))
+    write_file("wall/a.taps", one_tap(0.5))
+    scene()
+  })
+}
+
+// Runs compare, and keeps what it prints up to the count of houses.
+fn compare_houses(arguments: Str) -> CommandResult {
+  result = run_command("compare {arguments}")
+  (houses, rest) = result.stdout.cut_text("houses ranked: ")
+  CommandResult { ..result, stdout: "{houses}{(rest else "").cut('\n').0}" }
+}
+
+test "compare needs two designs, each with a folder of houses" with scenarios {
+  with_two_folders(() => {
+    expect run_command("compare open").exit_code == 2
+    expect run_command("compare open open// open/")
+      == trouble("it takes two different designs to compare")
+    expect run_command("compare open wall gone") == trouble("gone: no such file or folder")
+    expect run_command("compare open/a.taps wall") == trouble("open/a.taps: it isn't a folder")
+
+    for name in [".a.taps", ".taps", "a.TAPS", "a.taps.old", "below/a.taps"] {
+      write_file("bare/{name}", one_tap(1.0))
+    }
+
+    expect run_command("compare open wall bare") == trouble("bare: it has no files of taps")
+  })
+}
+
+test "houses come in the byte order of their names, and designs as they were typed" with scenarios {
+  with_two_folders(() => {
+    for name in ["é", "a-1", "B", "a.taps", "z\n", ".hidden"] {
+      for folder in ["open", "wall"] { write_file("{folder}/{name}.taps", one_tap(1.0)) }
+    }
+
+    expect compare_houses("open wall// ./open wall").stdout.lines() == [
+      "B: wall 0.00, ./open 0.00",
+      "a: wall 6.02, ./open 0.00",
+      "a-1: wall 0.00, ./open 0.00",
+      "a.taps: wall 0.00, ./open 0.00",
+      "z\u{fffd}: wall 0.00, ./open 0.00",
+      "é: wall 0.00, ./open 0.00",
+      "6 of 6",
+    ]
+  })
+}
+
+test "a house isn't counted twice on a disk that ignores case" with scenarios {
+  with_two_folders(() => {
+    ignore_case()
+    write_file("open/b.taps", one_tap(1.0))
+    write_file("wall/B.taps", one_tap(0.5))
+    expect compare_houses("open wall").stdout
+      == "B: baseline unusable (left out)\na: wall 6.02\nb: wall unusable (left out)\n1 of 3"
+  })
+}
+
+test "compare holds each file to its own tolerance or the file's, whichever is smaller"
+    with scenarios {
+  with_two_folders(() => {
+    (option, limit) = each(("", 100), ("--tolerance 0.5", 50), ("--tolerance 20", 400))
+    sign = each(1, -1)
+    write_file("wall/a.taps", one_tap(0.5, verdict.Decibels.units(sign * limit)))
+    expect compare_houses("open wall {option}") == CommandResult { stdout: "a: wall 6.02\n1 of 1" }
+
+    write_file("wall/a.taps", one_tap(0.5, verdict.Decibels.units(sign * (limit + 1))))
+    expect compare_houses("open wall {option}")
+      == CommandResult { exit_code: 1, stdout: "a: wall UNFIT (left out)\n0 of 1" }
+  })
+}
+
+test "every file is checked, even if its baseline has no figure" with scenarios {
+  with_two_folders(() => {
+    write_file("wall/a.taps", one_tap(0.5, rate: 16_000))
+    write_file("open/b.taps", one_tap(1.0, 2))
+    write_file("wall/b.taps", one_tap(0.5, rate: 16_000))
+    write_file("wall/c.taps", one_tap(0.5)[..20])
+    write_file("open/d.taps", one_tap(1.0))
+    write_file("wall/d.taps", one_tap(0.5, 2, 16_000))
+    write_file("open/e.taps", one_tap(1.0))
+    write_file("wall/e.taps/notes.txt", "")
+    result = run_command("compare open wall")
+    expect result.exit_code == 2
+    expect result.stdout.lines() == [
+      "a: wall unusable (left out)",
+      "b: baseline UNFIT (left out)",
+      "c: baseline unusable (left out)",
+      "d: wall UNFIT (left out)",
+      "e: wall unusable (left out)",
+      "houses ranked: 0 of 5",
+    ]
+
+    expect result.stderr.lines() == [
+      "echotaps: wall/a.taps: it's for 16000 Hz, but its baseline is for 8000 Hz",
+      "echotaps: wall/b.taps: it's for 16000 Hz, but its baseline is for 8000 Hz",
+      "echotaps: open/c.taps: no such file or folder",
+      "echotaps: wall/c.taps: the file of taps is damaged",
+      "echotaps: wall/e.taps: it's a folder",
+    ]
+  })
+}
+
+test "the loudest and the faintest taps get true figures, and silent ones get none" with scenarios {
+  with_two_folders(() => {
+    write_file("open/a.taps", one_tap(F64(1).ldexp(127)))
+    write_file("wall/a.taps", one_tap(F64(1).ldexp(-126)))
+    expect compare_houses("open wall").stdout == "a: wall 1523.21\n1 of 1"
+    expect compare_houses("wall open").stdout == "a: open -1523.21\n1 of 1"
+
+    var silent = packing.unpack(one_tap(1.0))
+    silent.taps.arrivals.push(packing.unpack(one_tap(-1.0)).taps.arrivals[0])
+    write_file("wall/a.taps", packing.pack(silent))
+    expect compare_houses("open wall") == CommandResult {
+      ..trouble("wall/a.taps: its taps cancel to silence"),
+      stdout: "a: wall unusable (left out)\n0 of 1",
+    }
   })
 }

@@ -1,0 +1,78 @@
+// What each design does for one house.
+
+import ./outcome { Outcome, Trouble, about }
+import ./packing { Reduced }
+import ./traffic_level { Level, level_of }
+import ./verdict { Decibels, Tolerance }
+
+// What came of reading a file of taps.
+pub type File = found(name: Text, reduced: Reduced) | failed(Trouble)
+
+// Only a file that's fit to compare has any numbers.
+pub type Entry = measured(level: Level, deviation: Decibels) | unfit | unusable(Trouble)
+
+// It has an entry for each design, and the baseline's is first.
+pub data House { name: Text, entries: List<Entry> } where entries.size > 0
+
+pub fn House.new(name: Str, files: [File], tolerance: Tolerance) -> House {
+  require files.size > 0
+
+  House { name, entries: files.map(file => entry_of(file, files[0], tolerance)) }
+}
+
+fn entry_of(file: File, baseline: File, tolerance: Tolerance) -> Entry {
+  match file {
+    :failed(trouble) => :unusable(trouble)
+    :found(name, reduced) => {
+      if not reduced.verdict.held_to(tolerance).is_fit() { return :unfit }
+      rate = reduced.taps.rate
+      if baseline is :found(_, base) and base.taps.rate != rate {
+        reason = "it's for {rate} Hz, but its baseline is for {base.taps.rate} Hz"
+        return :unusable(about(name, reason))
+      }
+
+      level =
+        level_of(reduced.taps) else return :unusable(about(name, "its taps cancel to silence"))
+      :measured(level, reduced.verdict.largest_deviation())
+    }
+  }
+}
+
+// Returns none unless both the design's file and the baseline's were measured.
+pub fn House.reduction(self, design: Size) -> Decibels? {
+  :measured(before, _) = @entries[0] else return none
+  :measured(after, _) = @entries[design] else return none
+  some(Decibels.from_float(before - after, :half_up) else panic("levels are in range"))
+}
+
+pub fn House.is_ranked(self) -> Bool { @entries.all(entry => entry is :measured(_, _)) }
+
+// `designs` has their names.
+pub fn House.line(self, designs: [Text]) -> Text {
+  if @entries[0] is not :measured(_, _) { return "{@name}: baseline {@shown(0)} (left out)" }
+  figures = List.filled_by(designs.size - 1, i => "{designs[i + 1]} {@shown(i + 1)}")
+  "{@name}: {figures.join(", ")}{if @is_ranked() { "" } else { " (left out)" }}"
+}
+
+fn House.shown(self, design: Size) -> Text {
+  match @entries[design] {
+    :measured(_, _) => (@reduction(design) else panic("the baseline was measured")).text()
+    :unfit => "UNFIT"
+    :unusable(_) => "unusable"
+  }
+}
+
+// Reports any trouble.
+pub fn Entry.report(self) -> Outcome {
+  match self {
+    :measured(_, _) => :fine
+    :unfit => :unfit
+    :unusable(trouble) => outcome.report(trouble)
+  }
+}
+
+test "halves are rounded away from zero, and zero has no sign" {
+  entries: List<Entry> = [0.0, -0.125, 0.125, 0.004, -0.004].map(level => Entry.measured(level, 0))
+  expect House { name: "a", entries }.line(["open", "b", "c", "d", "e"])
+    == "a: b 0.13, c -0.13, d 0.00, e 0.00"
+}
