@@ -6,14 +6,16 @@ import io
 import printf
 import ./houses { File, House }
 import ./outcome { Outcome, Trouble, about, from_io }
+import ./ranking { Goal }
 import ./storage
 import ./verdict { Tolerance }
 
 pub data Options {
   tolerance: Tolerance = 1,  // leave a house out if a band's energy is off by more
+  goal: Goal = 5,            // the reduction that each house should get
 }
 
-pub Options is cli.Cli { tolerance as "--tolerance DB" }
+pub Options is cli.Cli { tolerance as "--tolerance DB", goal as "--goal DB" }
 
 // The first folder is the baseline's.
 pub fn run(folders: [cli.File], options: Options) -> Outcome fails Trouble {
@@ -31,6 +33,7 @@ pub fn run(folders: [cli.File], options: Options) -> Outcome fails Trouble {
   }
 
   print("houses ranked: {street.count(house => house.is_ranked())} of {street.size}")
+  for line in ranking.lines(ranking.rank(street, names.size, options.goal), names) { print(line) }
   worst
 }
 

@@ -38,11 +38,15 @@ fn entry_of(file: File, baseline: File, tolerance: Tolerance) -> Entry {
   }
 }
 
+// The design's reduction, and the size of its file's largest deviation.
+pub data Figure { reduction: Decibels, deviation: Decibels }
+
 // Returns none unless both the design's file and the baseline's were measured.
-pub fn House.reduction(self, design: Size) -> Decibels? {
+pub fn House.figure(self, design: Size) -> Figure? {
   :measured(before, _) = @entries[0] else return none
-  :measured(after, _) = @entries[design] else return none
-  some(Decibels.from_float(before - after, :half_up) else panic("levels are in range"))
+  :measured(after, deviation) = @entries[design] else return none
+  reduction = Decibels.from_float(before - after, :half_up) else panic("levels are in range")
+  Figure { reduction, deviation }
 }
 
 pub fn House.is_ranked(self) -> Bool { @entries.all(entry => entry is :measured(_, _)) }
@@ -56,7 +60,7 @@ pub fn House.line(self, designs: [Text]) -> Text {
 
 fn House.shown(self, design: Size) -> Text {
   match @entries[design] {
-    :measured(_, _) => (@reduction(design) else panic("the baseline was measured")).text()
+    :measured(_, _) => (@figure(design) else panic("the baseline was measured")).reduction.text()
     :unfit => "UNFIT"
     :unusable(_) => "unusable"
   }

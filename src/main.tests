@@ -705,3 +705,134 @@ test "the loudest and the faintest taps get true figures, and silent ones get no
     }
   })
 }
+
+test "the goal is from 0 to 40 dB, and 5 by default" with scenarios {
+  with_two_folders(() => {
+    for (name, decibels) in [("b", 5.0), ("c", 4.99)] {
+      write_file("open/{name}.taps", one_tap(1.0))
+      write_file("wall/{name}.taps", one_tap(F64(10).pow(-decibels / 20.0)))
+    }
+
+    for (option, count) in [("", 2), ("--goal 0", 3), ("--goal 40", 0)] {
+      expect run_command("compare open wall {option}").stdout.lines()[4]
+        == "wall: mean 5.34 dB(A), margin 0.10, least 4.99 at c, goal met at {count}"
+    }
+
+    for option in ["--goal=-0.01", "--goal 40.01"] {
+      result = run_command("compare open wall {option}")
+      expect result.exit_code == 2 and result.stderr.contains("from 0 to 40 dB")
+    }
+  })
+}
+
+// Runs a command, and returns its lines of output.
+fn lines_of(command: Str, exit_code: Int) -> List<Text> {
+  result = run_command(command)
+  expect result.exit_code == exit_code
+  expect (result.stderr == "") == (exit_code < 2)
+  result.stdout.lines().map(line => "{line}")
+}
+
+// Three houses with no wall, a low one and a high one.
+fn with_street(scene: fn()) {
+  scenarios.run(main, autostart: false, () => {
+    responses: List<(Str, List<F32>)> = [
+      ("0/a", [0.75]),
+      ("0/b", [0.75]),
+      ("0/c", [0.75]),
+      ("1/a", [0.1875]),
+      ("1/b", [0.125] + List.filled(6, F32(0)) + [0.03125]),
+      ("1/c", [0.875]),
+      ("2/a", [0.125] + List.filled(9, F32(0)) + [0.125]),
+      ("2/b", [0.21875]),
+      ("2/c", [0.5625]),
+    ]
+
+    for (name, samples) in responses {
+      write_file("{name}.wav", wav_file(List.filled(3, F32(0)) + samples, 16_384))
+    }
+
+    expect lines_of("reduce 0/a.wav 0/b.wav 0/c.wav --out open", 0) == [
+      "a.taps: 1 taps in 26 bytes, fit: every band is within 0.00 dB",
+      "b.taps: 1 taps in 26 bytes, fit: every band is within 0.00 dB",
+      "c.taps: 1 taps in 26 bytes, fit: every band is within 0.00 dB",
+    ]
+
+    expect lines_of("reduce 1/a.wav 1/b.wav 1/c.wav --out low --taps 1 --tolerance 4", 0) == [
+      "a.taps: 1 taps in 27 bytes, fit: every band is within 0.00 dB",
+      "b.taps: 1 taps in 30 bytes, fit: every band is within 1.89 dB",
+      "c.taps: 1 taps in 27 bytes, fit: every band is within 0.00 dB",
+    ]
+
+    expect lines_of("reduce 2/a.wav 2/b.wav 2/c.wav --out high", 0) == [
+      "a.taps: 2 taps in 30 bytes, fit: every band is within 0.00 dB",
+      "b.taps: 1 taps in 26 bytes, fit: every band is within 0.00 dB",
+      "c.taps: 1 taps in 26 bytes, fit: every band is within 0.00 dB",
+    ]
+
+    scene()
+  })
+}
+
+test "compare ranks all designs on the houses where none is unfit" with scenarios {
+  set_time_limit(120s)
+  with_street(() => {
+    expect lines_of("compare open high", 0) == [
+      "a: high 13.21",
+      "b: high 10.70",
+      "c: high 2.50",
+      "houses ranked: 3 of 3",
+      "high: mean 8.80 dB(A), margin 0.10, least 2.50 at c, goal met at 2",
+      "open: mean 0.00 dB(A), margin 0.10, least 0.00 at a, goal met at 0",
+    ]
+
+    expect lines_of("compare open low high", 1) == [
+      "a: low 12.04, high 13.21",
+      "b: low UNFIT, high 10.70 (left out)",
+      "c: low -1.34, high 2.50",
+      "houses ranked: 2 of 3",
+      "high: mean 7.86 dB(A), margin 0.10, least 2.50 at c, goal met at 1",
+      "low: mean 5.35 dB(A), margin 0.10, least -1.34 at c, goal met at 1",
+      "open: mean 0.00 dB(A), margin 0.10, least 0.00 at a, goal met at 0",
+    ]
+
+    expect lines_of("compare open low high --tolerance 2 --goal 12.04", 0) == [
+      "a: low 12.04, high 13.21",
+      "b: low 15.56, high 10.70",
+      "c: low -1.34, high 2.50",
+      "houses ranked: 3 of 3",
+      "high: mean 8.80 dB(A), margin 0.10, least 2.50 at c, goal met at 1",
+      "low: mean 8.75 dB(A), margin 0.73, least -1.34 at c, goal met at 2",
+      "open: mean 0.00 dB(A), margin 0.10, least 0.00 at a, goal met at 0",
+      "too close to call: high and low",
+    ]
+
+    expect lines_of("compare low/ high low open/", 1) == [
+      "a: high 1.17, open -12.04",
+      "b: baseline UNFIT (left out)",
+      "c: high 3.84, open 1.34",
+      "houses ranked: 2 of 3",
+      "high: mean 2.51 dB(A), margin 0.10, least 1.17 at a, goal met at 0",
+      "low: mean 0.00 dB(A), margin 0.10, least 0.00 at a, goal met at 0",
+      "open: mean -5.35 dB(A), margin 0.10, least -12.04 at a, goal met at 0",
+    ]
+  })
+}
+
+test "nothing is ranked if a design has no usable file" with scenarios {
+  set_time_limit(120s)
+  with_street(() => {
+    write_file("junk/a.taps", "not taps\n")
+    write_file("junk/d.taps", "not taps\n")
+    write_file("junk/notes.txt", "hello\n")
+    expect lines_of("compare open junk high", 2) == [
+      "a: junk unusable, high 13.21 (left out)",
+      "b: junk unusable, high 10.70 (left out)",
+      "c: junk unusable, high 2.50 (left out)",
+      "d: baseline unusable (left out)",
+      "houses ranked: 0 of 4",
+    ]
+
+    expect run_command("compare open junk high").stderr.contains("junk/d.taps: it isn't a file of")
+  })
+}
