@@ -98,9 +98,15 @@ pub inline fn Spectrum.add_product(edit self, a: Spectrum, b: Spectrum) {
 }
 
 // Returns the panel's mean power.
-pub inline fn Spectrum.power(self) -> F64 {
+pub inline fn Spectrum.power(self) -> F64 { @cross_power(self) }
+
+// Two sounds together have both their powers, and twice this.
+pub inline fn Spectrum.cross_power(self, other: Spectrum) -> F64 {
   var sum = 0.0
-  for k in 0..node_count { sum += nodes[k].weight * (@re[k] * @re[k] + @im[k] * @im[k]) }
+  for k in 0..node_count {
+    sum += nodes[k].weight * (@re[k] * other.re[k] + @im[k] * other.im[k])
+  }
+
   sum
 }
 

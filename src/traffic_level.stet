@@ -2,7 +2,12 @@
 //
 // A click's spectrum is worked out from the taps and their voices' filters, in 64-bit floats. The
 // player's 32-bit samples would overflow for the loudest taps, and round the faintest away.
+//
+// The further apart two taps are, the faster their power ripples with frequency, and the more
+// frequencies it takes to average it. So a long click is cut into stretches, and that's only done
+// for taps in the same stretch or in neighboring ones. For the rest there's a formula.
 
+import math { pi }
 import ./bands
 import ./biquads { Biquad }
 import ./spectra { Complex, Spectrum, delayed, filtered, ripples_per_panel }
@@ -21,8 +26,8 @@ fn lower_edge(third: Int) -> F64 { 100.0 * F64(10).pow((F64(third) - 0.5) / 10.0
 pub type Level = F64 where -4000.0 <= it <= 4000.0
 
 // Returns none if the taps cancel to silence.
-pub fn level_of(taps: Taps) -> Level? {
-  click = Click.new(taps)
+pub fn level_of(taps: Taps, stretch_seconds: Size = 8) -> Level? {
+  click = Click.new(taps, stretch_seconds * taps.rate)
   rate = F64(taps.rate)
   var power = 0.0
   for third, weight in weights {
@@ -30,7 +35,9 @@ pub fn level_of(taps: Taps) -> Level? {
 
     // What's above half the sample rate is silent, but still counts toward the band's width.
     if low >= 0.5 { break }
-    power += F64(10).pow(F64(weight) / 10.0) * click.energy(low, min(high, 0.5)) / (high - low)
+    top = min(high, 0.5)
+    energy = click.near_energy(low, top) + click.far_integral(top) - click.far_integral(low)
+    power += F64(10).pow(F64(weight) / 10.0) * energy / (high - low)
   }
 
   Level.of(bands.decibels(power))
@@ -59,29 +66,39 @@ fn pulses_of(taps: Taps) -> List<Pulse> {
 
 // What taps make of a click.
 type Click {
-  pulses: List<Pulse>,
+  stretches: List<Stretch>,    // In order, without the empty ones.
   chains: List<List<Biquad>>,  // By voice.
-  span: Size,                  // In samples, until it has faded.
+  span: Size,                  // The most samples that two neighboring stretches sound for.
 }
 
-fn Click.new(taps: Taps) -> Click {
-  pulses = pulses_of(taps)
-  last = pulses.map(pulse => pulse.delay).max() else panic("there's a first arrival")
+type Stretch { number: Size, pulses: List<Pulse> }
+
+fn Click.new(taps: Taps, stretch_size: Size) -> Click {
+  pulses = pulses_of(taps).sorted_by(pulse => pulse.delay)
+  last = pulses[pulses.size - 1].delay
   Click {
-    pulses,
+    stretches: pulses
+      .group_by(pulse => pulse.delay / stretch_size)
+      .map((number, own) => Stretch { number, pulses: own }),
     chains: voices.chains(taps.rate, taps.ceiling),
-    span: last + bands.ring_size(taps.rate),
+    span: min(last, 2 * stretch_size) + bands.ring_size(taps.rate),
   }
 }
 
-// Integrates the power gain between two frequencies, in cycles per sample. The longer the click
-// lasts, the faster that ripples, and the more panels it takes.
-fn Click.energy(self, low: F64, high: F64) -> F64 {
+fn Click.has_neighbor_before(self, i: Size) -> Bool {
+  i > 0 and @stretches[i - 1].number + 1 == @stretches[i].number
+}
+
+// Integrates the power gain between two frequencies, in cycles per sample, apart from what
+// `far_integral` adds.
+fn Click.near_energy(self, low: F64, high: F64) -> F64 {
   count = ((high - low) * F64(@span) / F64(ripples_per_panel)).ceil().to_int()
     else panic("it's less than the span")
   width = (high - low) / F64(count)
-  var parts = @pulses.group_by(pulse => pulse.voice).map((voice, pulses) => {
-    Part { voice, waves: pulses.map(pulse => Wave.new(pulse, low + width / 2.0, width)) }
+  var stretches = @stretches.map(stretch => {
+    stretch.pulses.group_by(pulse => pulse.voice).map((voice, pulses) => {
+      Part { voice, waves: pulses.map(pulse => Wave.new(pulse, low + width / 2.0, width)) }
+    })
   })
 
   var sum = 0.0
@@ -91,10 +108,36 @@ fn Click.energy(self, low: F64, high: F64) -> F64 {
       Spectrum.of(offset => filtered(chain, delayed(middle + offset * width, 1)))
     })
 
-    sum += next_panel(edit parts, colors).power()
+    var previous = spectra.silence()
+    for i, edit parts in stretches {
+      spectrum = next_panel(edit parts, colors)
+      sum += spectrum.power()
+      if @has_neighbor_before(i) { sum += 2.0 * spectrum.cross_power(previous) }
+      previous = spectrum
+    }
   }
 
   sum * width
+}
+
+// An antiderivative of the cross power of all pulses that are more than a stretch apart. Their
+// ripple is so fast that the voices' filters hardly change within it, and are taken as constant.
+fn Click.far_integral(self, frequency: F64) -> F64 {
+  colors = @chains.map(chain => filtered(chain, delayed(frequency, 1)))
+  tones = @stretches.map(stretch => stretch.pulses.map(pulse => {
+    (pulse.delay, delayed(frequency, pulse.delay, pulse.gain).times(colors[pulse.voice]))
+  }))
+
+  var sum = 0.0
+  for i, late in tones {
+    for early in tones[..if @has_neighbor_before(i) { i - 1 } else { i }] {
+      for (start, a) in early {
+        for (end, b) in late { sum += (a.im * b.re - a.re * b.im) / F64(end - start) }
+      }
+    }
+  }
+
+  sum / pi
 }
 
 // One voice's pulses.

@@ -2,7 +2,7 @@ import math { pi, tau }
 import random
 import ./player
 import ./taps { Arrival, Gain, Group, Tap }
-import ./wav { Rate }
+import ./wav { Rate, max_samples }
 
 fn gain(value: F64) -> Gain { Gain.nearest(value) else panic("it's in range") }
 
@@ -105,4 +105,34 @@ test "highs that are far louder than the bands don't leak into them" {
   binomials = [1, -8, 28, -56, 70, -56, 28, -8, 1]
   taps = sharp_taps(384_000, List.filled_by(9, i => (i, F64(binomials[i]))))
   expect level(taps).to_fixed(3) == "-189.155"
+}
+
+test "sharp taps have their exact level however far apart they are" {
+  set_time_limit(120s)
+  stretch = 8 * 8000
+  delays: List<Int> =
+    each([0, stretch - 1, stretch, 2 * stretch - 1, 2 * stretch], [0, max_samples])
+  var power = 0.0
+  for a in delays {
+    for b in delays { power += kernel(a - b, 8000) }
+  }
+
+  exact = 10.0 * power.log10()
+  expect (level(sharp_taps(8000, delays.map(delay => (delay, 1.0)))) - exact).abs() < 1e-6
+}
+
+// The echoes all but keep time with 177.8 Hz, which is a band's edge, and the low voices are steep
+// there. Without `far_integral`, the two levels would be 0.002 dB apart.
+test "echoes in other voices have the same level in short stretches as in one" {
+  set_time_limit(120s)
+  unit = gain(1.0)
+  arrivals = List.filled_by(12, i => {
+    delay =
+      (F64(60 * i) * 8000.0 / (lower_edge(3) + 0.15)).round().to_int() else panic("it's small")
+    Arrival { delay, voice: if i < 8 { 3 } else { 4 }, gain: unit }
+  })
+
+  taps = Taps { rate: 8000, first_at: 0, arrivals, tail: [] }
+  cut = level_of(taps, stretch_seconds: 1) else panic("it isn't silent")
+  expect (cut - level(taps)).abs() < 0.0002
 }
