@@ -4,10 +4,11 @@ import cli
 import cores
 import io
 import printf
+import system
 import ./houses { File, House }
 import ./outcome { Outcome, Trouble, about, from_io }
+import ./packing
 import ./ranking { Goal }
-import ./storage
 import ./verdict { Tolerance }
 
 pub data Options {
@@ -21,7 +22,9 @@ pub Options is cli.Cli { tolerance as "--tolerance DB", goal as "--goal DB" }
 pub fn run(folders: [cli.File], options: Options) -> Outcome fails Trouble {
   designs = open_designs(folders)
   names = designs.map(design => design.name)
-  house_names = Set.of(designs.flat_map(design => design.houses.keys())).keys().sorted()
+  house_names = Set.of(designs.flat_map(design => design.houses.keys()))
+    .keys()
+    .sorted_by(name => system.raw_name_bytes(name))
   street = cores.map(house_names, name => {
     House.new(name, designs.map(design => design.read(name)), options.tolerance)
   })
@@ -63,11 +66,19 @@ fn house_of(file_name: Str) -> Text? {
   if file_name.starts_with(".") { none } else { file_name.strip_suffix(".taps") }
 }
 
+// Trouble names the file by way of the design's name, which has no trailing slashes.
 fn Design.read(self, house: Str) -> File {
   name = "{@name}/{house}.taps"
-  path: Path = "{@folder}/{house}.taps"
 
   // A disk that ignores case would open A.taps for a.taps, and that house would count twice.
-  if not @houses.has(house) { return :failed(from_io(io.error(path, :missing))) }
-  File.found(name, storage.read_taps_at(path, name)) catch e { File.failed(e) }
+  if not @houses.has(house) {
+    return :failed(from_io(io.Error { path: name, reason: :missing }))
+  }
+
+  bytes = io.read("{@folder}/{house}.taps") catch e {
+    return :failed(from_io(io.Error { ..e, path: name }))
+  }
+
+  reduced = packing.unpack(bytes) catch problem { return :failed(about(name, problem.message)) }
+  :found(name, reduced)
 }

@@ -13,7 +13,7 @@ type Command =
   | show(taps: cli.File, show_command.Options)        // print what a file of taps holds
   // play a WAV sound through designs
   | filter(sound: cli.File, taps: Files, filter_command.Options)
-  // rank folders of taps, a design in each, by how many dB(A) they take off the baseline's traffic
+  // rank designs, each a folder of taps, in dB(A)
   | compare(baseline: cli.File, designs: Files, compare_command.Options)
 
 type Files = List<cli.File> where it.size > 0

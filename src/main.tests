@@ -1,6 +1,7 @@
 // These tests run the real main on a simulated machine.
 
 import file_details
+import system
 import server/scenarios { CommandResult, read_file_bytes, run_command, write_file }
 import ./bands
 import ./packing
@@ -634,6 +635,17 @@ test "houses come in the byte order of their names, and designs as they were typ
   })
 }
 
+test "a name that isn't UTF-8 goes by its bytes too" with scenarios {
+  with_two_folders(() => {
+    for name in ["é", system.decode_file_name([0x80])] {
+      for folder in ["open", "wall"] { write_file("{folder}/{name}.taps", one_tap(1.0)) }
+    }
+
+    expect compare_houses("open wall").stdout
+      == "a: wall 6.02\n\u{fffd}: wall 0.00\né: wall 0.00\n3 of 3"
+  })
+}
+
 test "a house isn't counted twice on a disk that ignores case" with scenarios {
   with_two_folders(() => {
     ignore_case()
@@ -668,7 +680,7 @@ test "every file is checked, even if its baseline has no figure" with scenarios 
     write_file("wall/d.taps", one_tap(0.5, 2, 16_000))
     write_file("open/e.taps", one_tap(1.0))
     write_file("wall/e.taps/notes.txt", "")
-    result = run_command("compare open wall")
+    result = run_command(each("compare open wall", "compare open/ wall//"))
     expect result.exit_code == 2
     expect result.stdout.lines() == [
       "a: wall unusable (left out)",

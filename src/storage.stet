@@ -16,12 +16,8 @@ pub fn read_taps(file: cli.File) -> Reduced fails Trouble {
     }
   }
 
-  read_taps_at(file.path(), file.text())
-}
-
-pub fn read_taps_at(path: Path, name: Str) -> Reduced fails Trouble {
-  bytes = io.read(path) catch e { fail from_io(e) }
-  packing.unpack(bytes) catch problem { fail about(name, problem.message) }
+  bytes = io.read(file.path()) catch e { fail from_io(e) }
+  packing.unpack(bytes) catch problem { fail about(file.text(), problem.message) }
 }
 
 // Returns the name of an input's output, which has no folder and a new extension.
