@@ -20,6 +20,9 @@ pub Options is cli.Cli { tolerance as "--tolerance DB", goal as "--goal DB" }
 
 // The first folder is the baseline's.
 pub fn run(folders: [cli.File], options: Options) -> Outcome fails Trouble {
+  claim never uses files except [files.read]
+  claim before House.new(_, _, tolerance) { tolerance == options.tolerance }
+
   designs = open_designs(folders)
   names = designs.map(design => design.name)
   house_names = Set.of(designs.flat_map(design => design.houses.keys()))

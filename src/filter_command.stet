@@ -30,19 +30,13 @@ pub Options is cli.Cli {
 // What every design is given. The gain is the only scaling that any of them gets.
 type Traffic { sound: Source, energy: F64, gain: F32 }
 
-// It isn't flagged as unfit, and every band is within this run's tolerance.
-spec fn is_playable(verdict: Verdict, tolerance: Tolerance) -> Bool {
-  verdict.is_fit()
-    and every deviation in verdict.deviations { -tolerance <= deviation <= tolerance }
-}
-
 // A design is played just as it was read, only if it's playable and at the sound's rate, and with a
 // gain that comes from --gain alone.
 spec fn is_comparable(job: Job, options: Options) -> Bool {
   identical(job.gain, F32(F64(10).pow(F64(options.gain.units) / 2000.0)))
     and job.taps.rate == job.sound.layout.rate
     and any storage.read_taps(_) returned design {
-      is_playable(design.verdict, options.tolerance) and design.taps == job.taps
+      verdict.is_playable(design.verdict, options.tolerance) and design.taps == job.taps
     }
 }
 
@@ -151,7 +145,7 @@ fn filter_file(
   // A design is unfit just if it isn't playable, and is then only done once its sound is removed.
   claim if succeeds {
     any storage.read_taps(_) returned design {
-      result.is_fit == is_playable(design.verdict, tolerance)
+      result.is_fit == verdict.is_playable(design.verdict, tolerance)
     }
   }
 

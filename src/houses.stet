@@ -17,10 +17,32 @@ pub data House { name: Text, entries: List<Entry> } where entries.size > 0
 pub fn House.new(name: Str, files: [File], tolerance: Tolerance) -> House {
   require files.size > 0
 
+  claim result.entries.size == files.size
+  claim every design, entry in result.entries { entry.is_for(files[design], files[0], tolerance) }
+
   House { name, entries: files.map(file => entry_of(file, files[0], tolerance)) }
 }
 
+// A file is measured just if it's fit, at its baseline's rate and not silent, and then its numbers
+// come from that file alone.
+spec fn Entry.is_for(self, file: File, baseline: File, tolerance: Tolerance) -> Bool {
+  :found(_, reduced) = file else return self is :unusable(_)
+  if not verdict.is_playable(reduced.verdict, tolerance) { return self is :unfit }
+  if baseline is :found(_, base) and base.taps.rate != reduced.taps.rate {
+    return self is :unusable(_)
+  }
+
+  match self {
+    :measured(level, deviation) => identical(level_of(reduced.taps), some(level))
+      and deviation == reduced.verdict.largest_deviation()
+    :unfit => false
+    :unusable(_) => level_of(reduced.taps) is none
+  }
+}
+
 fn entry_of(file: File, baseline: File, tolerance: Tolerance) -> Entry {
+  claim result.is_for(file, baseline, tolerance)
+
   match file {
     :failed(trouble) => :unusable(trouble)
     :found(name, reduced) => {
@@ -41,15 +63,30 @@ fn entry_of(file: File, baseline: File, tolerance: Tolerance) -> Entry {
 // The design's reduction, and the size of its file's largest deviation.
 pub data Figure { reduction: Decibels, deviation: Decibels }
 
-// Returns none unless both the design's file and the baseline's were measured.
 pub fn House.figure(self, design: Size) -> Figure? {
+  require design < @entries.size
+
+  // There's one just if the design's file and the baseline's were measured, and it's from those
+  // two.
+  claim if @entries[0] is :measured(before, _) and @entries[design] is :measured(after, deviation) {
+    result is some(figure)
+      and Decibels.from_float(before - after, :half_up) == figure.reduction
+      and figure.deviation == deviation
+  } else {
+    result is none
+  }
+
   :measured(before, _) = @entries[0] else return none
   :measured(after, deviation) = @entries[design] else return none
   reduction = Decibels.from_float(before - after, :half_up) else panic("levels are in range")
   Figure { reduction, deviation }
 }
 
-pub fn House.is_ranked(self) -> Bool { @entries.all(entry => entry is :measured(_, _)) }
+pub fn House.is_ranked(self) -> Bool {
+  claim result == every entry in @entries { entry is not :unfit and entry is not :unusable(_) }
+
+  @entries.all(entry => entry is :measured(_, _))
+}
 
 // `designs` has their names.
 pub fn House.line(self, designs: [Text]) -> Text {

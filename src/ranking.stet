@@ -1,6 +1,6 @@
 // Ranks designs on the houses where they all have a figure. It goes by those figures as printed.
 
-import ./houses { House }
+import ./houses { Figure, House }
 import ./verdict { Decibels }
 
 pub type Goal = Decibels where 0 <= it <= 40, "has to be from 0 to 40 dB"
@@ -17,8 +17,19 @@ pub data Standing {
 // Even taps that match their responses in every band get this margin.
 const least_margin: Decibels = 0.1
 
-// The best design comes first. It's empty if no house is ranked.
 pub fn rank(street: [House], design_count: Size, goal: Goal) -> List<Standing> {
+  // If any house is ranked, so is every design, and all of them on just those houses.
+  spec kept = street.filter(house => house.is_ranked())
+  claim result.size == if kept.size == 0 { 0 } else { design_count }
+  claim every design in 0..result.size {
+    any one in result { one.design == design }
+  }
+
+  claim every one in result { one == standing_of(one.design, kept, goal) }
+
+  // No design comes after a worse one.
+  claim every place in 1..result.size { result[place - 1].mean >= result[place].mean }
+
   ranked = street.filter(house => house.is_ranked())
   if ranked.is_empty() { return [] }
   standings = List.filled_by(design_count, design => standing_of(design, ranked, goal))
@@ -26,16 +37,43 @@ pub fn rank(street: [House], design_count: Size, goal: Goal) -> List<Standing> {
 }
 
 fn standing_of(design: Size, ranked: [House], goal: Goal) -> Standing {
+  claim result.design == design
+
+  // It looks good at no house where it isn't, and isn't blamed for one that's better.
+  claim every house in ranked {
+    house.figure(design) is some(figure) and result.least <= figure.reduction
+  }
+
+  claim any house in ranked {
+    house.name == result.least_at and house.figure(design)?.reduction == result.least
+  }
+
   figures = ranked.map(house => house.figure(design) else panic("the house is ranked"))
   worst = figures.find_min_by(figure => figure.reduction) else panic("a house is ranked")
   Standing {
     design,
-    mean: figures.sum(figure => figure.reduction).div(figures.size, :half_up),
-    margin: figures.sum(figure => figure.deviation).div(figures.size, :ceiling) + least_margin,
+    mean: mean_of(figures),
+    margin: margin_of(figures),
     least: figures[worst].reduction,
     least_at: ranked[worst].name,
     goals_met: figures.count(figure => figure.reduction >= goal),
   }
+}
+
+fn mean_of(figures: [Figure]) -> Decibels {
+  // It's the nearest hundredth.
+  spec total = figures.sum(figure => figure.reduction.units)
+  claim 2 * (result.units * figures.size - total).abs() <= figures.size
+
+  figures.sum(figure => figure.reduction).div(figures.size, :half_up)
+}
+
+fn margin_of(figures: [Figure]) -> Decibels {
+  // Rounding never makes it narrower.
+  spec total = figures.sum(figure => figure.deviation.units)
+  claim 0 <= (result.units - 10) * figures.size - total < figures.size
+
+  figures.sum(figure => figure.deviation).div(figures.size, :ceiling) + least_margin
 }
 
 pub fn Standing.is_close_to(self, other: Standing) -> Bool {

@@ -19,6 +19,12 @@ pub fn Verdict.is_fit(self) -> Bool {
   @deviations.all(deviation => deviation.abs() <= @tolerance)
 }
 
+// It isn't flagged as unfit, and every band is within this run's tolerance.
+pub spec fn is_playable(verdict: Verdict, tolerance: Tolerance) -> Bool {
+  verdict.is_fit()
+    and every deviation in verdict.deviations { -tolerance <= deviation <= tolerance }
+}
+
 // A tolerance can only be tightened, so a response that's flagged as unfit stays so.
 pub fn Verdict.held_to(self, tolerance: Tolerance) -> Verdict {
   Verdict { ..self, tolerance: min(@tolerance, tolerance) }
@@ -33,7 +39,12 @@ fn Verdict.worst_band(self) -> Band {
   worst
 }
 
-pub fn Verdict.largest_deviation(self) -> Decibels { @deviations[@worst_band()].abs() }
+pub fn Verdict.largest_deviation(self) -> Decibels {
+  claim every deviation in @deviations { -result <= deviation <= result }
+  claim any deviation in @deviations { deviation == result or deviation == -result }
+
+  @deviations[@worst_band()].abs()
+}
 
 // Says whether it's fit, and how far off its worst band is.
 pub fn Verdict.summary(self) -> Text {
