@@ -1,4 +1,5 @@
-"""Writes a made-up street into a folder: one house's response under three designs, and traffic.
+"""Writes a made-up street into a folder: the nearest house's response under three designs, a folder
+of three houses' responses for each design, and traffic.
 
     python3 demo/street.py FOLDER
 
@@ -15,6 +16,13 @@ RATE = 48000
 
 # Each design's first arrival: its sample, its strength, and the hertz above which it's muffled.
 DESIGNS = {"no-wall": (4200, 0.30, 20000), "wall-3m": (4260, 0.16, 900), "wall-5m": (4410, 0.10, 350)}
+
+# The same for each house. Further back, and on an upper floor, a wall does less.
+HOUSES = {
+    "near": DESIGNS,
+    "far": {"no-wall": (8400, 0.15, 20000), "wall-3m": (8430, 0.10, 1500), "wall-5m": (8500, 0.07, 600)},
+    "upstairs": {"no-wall": (4500, 0.28, 20000), "wall-3m": (4505, 0.25, 6000), "wall-5m": (4560, 0.16, 1100)},
+}
 
 
 def save(path, samples, rate=RATE):
@@ -60,6 +68,9 @@ def write_all(folder):
     os.makedirs(f"{folder}/responses", exist_ok=True)
     for name, first_arrival in DESIGNS.items():
         save(f"{folder}/responses/{name}.wav", response(*first_arrival))
+        os.makedirs(f"{folder}/houses/{name}", exist_ok=True)
+        for house, designs in HOUSES.items():
+            save(f"{folder}/houses/{name}/{house}.wav", response(*designs[name]))
     save(f"{folder}/traffic.wav", traffic())
 
 

@@ -1,8 +1,6 @@
 #!/usr/bin/env python3
 """Runs the built program, $PROGRAM, on the demo's street, and checks it against Fourier transforms
 that share nothing with its own filters. Then it runs long inputs and the largest options."""
-import array
-import cmath
 import glob
 import math
 import os
@@ -12,8 +10,8 @@ import sys
 sys.dont_write_bytecode = True
 sys.path.insert(0, os.path.join(os.path.dirname(os.path.abspath(__file__)), "..", "demo"))
 import street
+from fourier import SIZE, decibels, load, power
 
-SIZE = 1 << 18
 EDGES = [0, 160, 450, 1250, 3550, street.RATE // 2]
 
 
@@ -21,28 +19,6 @@ def run(*arguments):
     done = subprocess.run([os.environ["PROGRAM"], *arguments], capture_output=True, text=True)
     assert done.returncode == 0, (arguments, done)
     return done.stdout
-
-
-def load(path):
-    with open(path, "rb") as file:
-        data = file.read()
-    return array.array("f", data[data.index(b"data") + 8:])
-
-
-def fft(values):
-    if len(values) == 1:
-        return values
-    even, odd = fft(values[::2]), fft(values[1::2])
-    odd = [x * cmath.rect(1, -2 * math.pi * k / len(values)) for k, x in enumerate(odd)]
-    return [a + b for a, b in zip(even, odd)] + [a - b for a, b in zip(even, odd)]
-
-
-def power(samples):
-    return [abs(x) ** 2 for x in fft(list(samples) + [0.0] * (SIZE - len(samples)))]
-
-
-def decibels(ratio):
-    return 10 * math.log10(ratio)
 
 
 def check_street():

@@ -1,0 +1,99 @@
+#!/usr/bin/env python3
+"""Runs the built program's compare, from $PROGRAM, on the demo's street, and checks it against
+Fourier transforms. Then it runs a whole study, and the longest taps."""
+import glob
+import os
+import shutil
+import struct
+import subprocess
+import sys
+import zlib
+
+sys.dont_write_bytecode = True
+sys.path.insert(0, os.path.join(os.path.dirname(os.path.abspath(__file__)), "..", "demo"))
+import street
+import study
+from fourier import decibels, load, power
+
+SIZE = 1 << 17
+TRAFFIC = [-20, -20, -18, -16, -15, -14, -13, -12, -11, -9, -8, -9, -10, -11, -13, -15, -16, -18]
+
+
+def run(*arguments):
+    done = subprocess.run([os.environ["PROGRAM"], *arguments], capture_output=True, text=True)
+    assert done.returncode == 0, (arguments, done)
+    return done.stdout.splitlines()
+
+
+def traffic_level(path):
+    bins, total = power(load(path), SIZE), 0
+    for i, weight in enumerate(TRAFFIC):
+        low, high = (100 * 10 ** ((n - 0.5) / 10) * SIZE / street.RATE for n in (i, i + 1))
+        inside = sum(bins[k] * (min(k + 0.5, high) - max(k - 0.5, low))
+                     for k in range(round(low), round(high) + 1))
+        total += 10 ** (weight / 10) * inside / (high - low)
+    return decibels(total)
+
+
+def check_demo():
+    """Does the job that README.md shows."""
+    street.write_all(".")
+    street.save("click.wav", [1.0])
+    for name in street.DESIGNS:
+        run("reduce", *glob.glob(f"houses/{name}/*.wav"), "--out", name)
+        run("filter", "click.wav", *glob.glob(f"{name}/*.taps"), "--out", f"clicks/{name}")
+
+    lines = run("compare", *street.DESIGNS)
+    for house, line in zip(sorted(street.HOUSES), lines):
+        by_taps = [traffic_level(f"clicks/{name}/{house}.heard.wav") for name in street.DESIGNS]
+        whole = [traffic_level(f"houses/{name}/{house}.wav") for name in street.DESIGNS]
+        for design in (1, 2):
+            printed = float(line.replace(",", "").split()[2 * design])
+            exact, true = by_taps[0] - by_taps[design], whole[0] - whole[design]
+            print(f"{house}: {printed} dB(A), {exact:.4f} by a click, {true:.2f} by the whole response")
+            assert abs(printed - exact) < 0.006 and abs(printed - true) < 0.3
+
+
+def check_study():
+    """100 houses take turns with six responses, and each design is half as strong as the last."""
+    responses = [study.response(number) for number in range(6)]
+    designs = [f"d{design}" for design in range(6)]
+    for halvings, design in enumerate(designs):
+        for number, samples in enumerate(responses):
+            street.save(f"{number}.wav", [sample / 2 ** halvings for sample in samples])
+        run("reduce", *(f"{number}.wav" for number in range(6)), "--out", design)
+        for house in range(6, 100):
+            shutil.copy(f"{design}/{house % 6}.taps", f"{design}/{house}.taps")
+
+    lines = run("compare", *designs)
+    figures = "d1 6.02, d2 12.04, d3 18.06, d4 24.08, d5 30.10"
+    assert lines[:100] == [f"{house}: {figures}" for house in sorted(map(str, range(100)))]
+    assert lines[100] == "houses ranked: 100 of 100"
+    assert [line.split(":")[0] for line in lines[101:]] == designs[::-1]
+
+
+def number(value):
+    return bytes([value]) if value < 128 else bytes([value % 128 + 128]) + number(value // 128)
+
+
+def save_echoes(folder, count):
+    """Writes sharp taps of height 1 at 8 kHz, spread over all the time that a file can hold."""
+    gap = (2 ** 30 - 16) // max(count - 1, 1)
+    gain = struct.pack("<f", 1)[1:]
+    header = b"ETAP\1" + b"".join(map(number, [8000, 0, 0, 100, 0, 0, 0, 0, 0, count]))
+    body = header + number(0) + gain + (number(8 * gap) + gain) * (count - 1) + number(0)
+    os.mkdir(folder)
+    with open(f"{folder}/a.taps", "wb") as file:
+        file.write(body + struct.pack("<I", zlib.crc32(body)))
+
+
+def check_longest():
+    """Echoes that are so far apart add their powers."""
+    for folder, count in [("one", 1), ("two", 2), ("most", 5000)]:
+        save_echoes(folder, count)
+    assert run("compare", "one", "two", "most")[0] == "a: two -3.01, most -36.99"
+
+
+check_demo()
+check_study()
+check_longest()
