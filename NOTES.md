@@ -1,7 +1,12 @@
 # Notes
 
 ## Open questions about the spec
-None.
+- **Should `compare` follow a link that leads out of a design's folder?** Today such a NAME.taps is
+  unusable, with "access is denied", since the program may only read what its command line names.
+  Following it would mean letting the program read any file. A link to a whole folder works.
+- **Should taps that all but cancel be unusable too?** Only exact silence is today. If the bands are
+  some 280 dB under the taps' own energy, the rounding of 64-bit floats can put a figure more than
+  0.01 dB off. That takes a contrived response, such as a tenth difference at 384 kHz.
 
 ## Rules that must always hold
 1. The first arrival stays on its exact sample, and nothing sounds before it.
