@@ -1,12 +1,8 @@
 # Notes
 
 ## Open questions about the spec
-- **Should `compare` follow a link that leads out of a design's folder?** Today such a NAME.taps is
-  unusable, with "access is denied", since the program may only read what its command line names.
-  Following it would mean letting the program read any file. A link to a whole folder works.
-- **Should taps that all but cancel be unusable too?** Only exact silence is today. If the bands are
-  some 280 dB under the taps' own energy, the rounding of 64-bit floats can put a figure more than
-  0.01 dB off. That takes a contrived response, such as a tenth difference at 384 kHz.
+- **Is it right that a 16-bit sound has no dither before the design's first arrival?** The ticket for
+  `--bits` makes no exception, but dither there would break rule 1, so those samples stay zero.
 
 ## Rules that must always hold
 1. The first arrival stays on its exact sample, and nothing sounds before it.
@@ -24,12 +20,14 @@
    counts in the ranking.
 10. A reduction depends on its two files alone: a design that's half as strong gains 6.02 dB, and
     scaling both alike changes nothing.
+11. No 16-bit sample is clipped or wraps around: each is within one and a half steps of its float.
+12. The same sound, design and options always give the same bytes, on any number of cores.
 
 ## Other rules
 - Sound files are mono WAV, from 8 to 384 kHz, with 16-, 24- or 32-bit integers or 32- or 64-bit
   floats. Nothing is resampled or mixed down. Responses have to come from the simulator on one scale.
-- Filtered sounds are 32-bit floats and are never clipped. If one is over full scale, its line says
-  how far to lower `--gain`.
+- Filtered sounds are 32-bit floats by default, and are never clipped. If one of those is over full
+  scale, its line says how far to lower `--gain`.
 - It's trouble for a design if its filtered sound would overflow a 32-bit float, or if none of its
   samples would reach 2^-126 in size, either before `--gain` or after it. `--gain` is applied after
   the taps, so it can't bring back a sample that they took out of the floats' range.
@@ -65,6 +63,18 @@
 - A run is refused if two inputs would have outputs of the same name, ignoring case and how an
   accent is encoded, or if an output would replace an input, even one that's named by way of a link.
 
+### Sounds in 16 bits
+- `--bits` is 16 or 32. With 16, a filtered sound is integer PCM with the plain 44-byte header, at
+  the floats' rate and length, and its printed level is theirs.
+- A sample is its float, after `--gain`, times 32768, plus triangular dither of up to one step either
+  way, rounded to the nearest integer.
+- Dither runs from the design's first arrival to the end, even where the sound is silent. It depends
+  on a sample's position alone, so all designs get the same.
+- It's trouble for a design if its largest sample in size, before dither, is over 32766 steps or
+  under 32. Whatever would refuse it in 32 bits comes first, including the limit on its length.
+- One that's too loud is told the fewest whole decibels by which a lower `--gain` would make it fit,
+  even if that would take `--gain` under its limit of -200.
+
 ### Comparing designs
 - A design is named as its folder was typed, without trailing slashes. A repeated name counts once,
   where it first comes. A run is refused for fewer than two designs, or for a folder that's
@@ -73,11 +83,12 @@
 - A level is a click's power gain, averaged evenly over frequency in each of 18 third octaves, whose
   edges are 100 × 10^((i − 0.5)/10) Hz, and summed with EN 1793-3's traffic weights. Anything above
   half the sample rate counts as silence.
-- A reduction is printed within 0.01 dB of exact. Means, their order, the least, the goal and close
-  calls all go by figures as printed. Halves are rounded away from zero, and -0.00 is never printed.
+- A reduction is printed within 0.01 dB of exact, unless taps cancel to some 280 dB under their own
+  energy. Those still get a figure. Means, their order, the least, the goal and close calls all go
+  by figures as printed. Halves are rounded away from zero, and -0.00 is never printed.
 - A file that's unfit shows `UNFIT`, whatever its rate. Any other that's missing, damaged or at
   another rate than its house's baseline shows `unusable`, and is trouble. So is one whose taps
-  cancel to silence, since it has no finite level.
+  cancel to exact silence, since it has no finite level, and a link that leads out of its folder.
 - If a house's baseline has no figure, its line says only that. Its other files are still checked,
   even against an unfit baseline's rate, and count toward the exit code.
 - Houses come in byte order. Designs with equal means stay in the order given, and `least` names the
