@@ -204,24 +204,32 @@ pub simd fn Layout.convert(self, bytes: [u8], edit out: [F32]) fails Problem {
 // Converts a signed fraction of full scale, whose sign is in the top bit.
 fn from_fixed(bits: u32) -> F32 { F32(i32.wrap(bits)) / 2_147_483_648.0 }
 
-// Returns the start of a file of 32-bit floats, which can hold a sound above full scale unclipped.
-pub fn header(rate: Rate, count: SampleCount) -> List<u8> {
+// A sound is saved as 16-bit integers, or as 32-bit floats, which can go above full scale.
+pub type Bits = Int where it == 16 or it == 32, "has to be 16 or 32"
+
+// Returns the start of a file.
+pub fn header(rate: Rate, count: SampleCount, bits: Bits = 32) -> List<u8> {
+  (encoding, size) = if bits == 16 { (Encoding.int16, 44) } else { (Encoding.float32, 58) }
+  width = bits / 8
   var out = copy "RIFF".bytes
-  out.put_le32(u32(50 + 4 * count))
+  out.put_le32(u32(size - 8 + width * count))
   out.extend("WAVEfmt ")
-  out.put_le32(18)
-  out.put_le16(3)  // Floats
+  out.put_le32(if encoding is :float32 { 18 } else { 16 })
+  out.put_le16(u16(encoding.tag))
   out.put_le16(1)  // Channels
   out.put_le32(u32(rate))
-  out.put_le32(u32(4 * rate))  // Bytes a second
-  out.put_le16(4)              // Bytes a sample
-  out.put_le16(32)             // Bits a sample
-  out.put_le16(0)              // The size of an extension
-  out.extend("fact")
-  out.put_le32(4)
-  out.put_le32(u32(count))
+  out.put_le32(u32(width * rate))  // Bytes a second
+  out.put_le16(u16(width))
+  out.put_le16(u16(bits))
+  if encoding is :float32 {
+    out.put_le16(0)  // The size of an extension
+    out.extend("fact")
+    out.put_le32(4)
+    out.put_le32(u32(count))
+  }
+
   out.extend("data")
-  out.put_le32(u32(4 * count))
+  out.put_le32(u32(width * count))
   out
 }
 
@@ -231,7 +239,7 @@ pub spec fn float_at(bytes: [u8], i: Int) -> F32 {
   F32.from_bits(bytes.load_le32(4 * i))
 }
 
-// Returns samples as they're stored after a `header`.
+// Returns samples as they're stored after a `header` for 32 bits.
 pub simd fn sample_bytes(samples: [F32]) -> List<u8> {
   claim result.size == 4 * samples.size
   claim every i, sample in samples { identical(float_at(result, i), sample) }

@@ -25,6 +25,14 @@ test "what's written reads back" (rate: Rate, numbers: List<i16>) {
   expect decode(written) == Sound { rate, samples, encoding: :float32 }
 }
 
+test "16 bits get the plain header" (rate: Rate, numbers: List<u16>) {
+  var stored = List<u8>()
+  for number in numbers { stored.put_le16(number) }
+  chunks = concat([chunk("fmt ", format(1, 16, rate: u32(rate))), chunk("data", stored)])
+  expect header(rate, numbers.size, 16) + stored == chunk("RIFF", concat(["WAVE", chunks]))
+  expect header(rate, max_samples, 16).size == 44
+}
+
 test "what can't be used is refused" {
   expect decode("a text of some length") fails :not_wav
   expect decode(file(format(1, 16, channels: 2), [0, 0, 0, 0])) fails :not_mono
