@@ -2,7 +2,11 @@
 
 import math
 
-pub data Levels { energy: F64 = 0.0, peak: F32 = 0.0 }
+pub data Levels {
+  energy: F64 = 0.0,
+  peak: F32 = 0.0,
+  peak_before_gain: F32 = 0.0,  // This is set by whoever applies the gain.
+}
 
 const lanes = 32
 
@@ -29,6 +33,7 @@ pub simd fn Levels.of(samples: [F32]) -> Levels {
 pub fn Levels.add(edit self, more: Levels) {
   @energy += more.energy
   @peak = @peak.max_ignoring_nan(more.peak)
+  @peak_before_gain = @peak_before_gain.max_ignoring_nan(more.peak_before_gain)
 }
 
 test "every sample counts" (numbers: List<i16>) {

@@ -6,11 +6,13 @@
 // before it ended with, but only until the two playings agree.
 
 import cores
+import ./dither
 import ./levels { Levels }
 import ./mixer { Memory }
 import ./outcome { Trouble }
 import ./player { Excerpt, Player }
 import ./shares { Shares, Work }
+import ./sketch
 import ./sources { Source }
 import ./sums { strip_size }
 import ./taps { Taps }
@@ -21,6 +23,7 @@ pub data Job {
   sound: read Source,
   taps: read Taps,
   gain: F32,
+  bits: wav.Bits = 32,
   piece_size: Size = 1 << 15,  // The samples that are filtered between writes.
 } where gain.is_finite()
 
@@ -56,7 +59,8 @@ spec fn is_scaled(bytes: [u8], samples: [F32], gain: F32) -> Bool {
   }
 }
 
-// Calls `write` with the position and the bytes of each piece.
+// Calls `write` with the position and the bytes of each piece. In 16 bits, a piece that's over
+// `dither.max_peak` is left out, so the caller has to refuse a sound with such a peak.
 pub fn Job.play(self, write: fn(Size, [u8]) fails Trouble) -> Levels fails Trouble {
   count = @size().ceil_div(@piece_size)
   total([@play_part(0, mixer.at_rest, write, part => part.levels.size == count)])
@@ -153,25 +157,36 @@ fn Job.play_part(
       if position + i < @taps.first_at { sample == 0.0 }
     }
 
-    bytes = amplified_bytes(edit samples, @gain)
-    prove @is_silent_early(position, bytes)
-    write(position, bytes)
+    peak_before_gain = sketch.largest(samples)
 
-    part.levels.push(Levels.of(samples))
+    // It can't stop at a piece that's too loud, which may only come from a wrong memory.
+    if @amplified_bytes(position, edit samples) is some(bytes) {
+      prove @is_silent_early(position, bytes)
+      write(position, bytes)
+    }
+
+    part.levels.push(Levels { ..Levels.of(samples), peak_before_gain })
     if part.memories.size < memories_kept { part.memories.push(part.memory_after) }
     part.memory_after = playing.memory()
     if is_enough(part) { return part }
   }
 }
 
-fn amplified_bytes(edit samples: [F32], gain: F32) -> List<u8> {
-  claim result.size == 4 * samples.size
-  claim is_scaled(result, old samples, gain)
-  claim every i, sample in old samples {
-    if gain.is_finite() and sample == 0.0 { wav.float_at(result, i) == 0.0 }
+fn Job.amplified_bytes(self, position: Size, edit samples: [F32]) -> List<u8>? {
+  claim if @bits == 32 {
+    result is some(bytes)
+      and bytes.size == 4 * samples.size
+      and is_scaled(bytes, old samples, @gain)
+      and every i, sample in old samples {
+        if sample == 0.0 { wav.float_at(bytes, i) == 0.0 }
+      }
   }
 
-  if gain != 1.0 { amplify(edit samples, gain) }
+  if @gain != 1.0 { amplify(edit samples, @gain) }
+  if @bits == 16 {
+    return dither.sample_bytes(samples, position, @taps.first_at)
+  }
+
   wav.sample_bytes(samples)
 }
 

@@ -1,6 +1,8 @@
+import math { pi }
 import random
 import ./bands
 import ./taps { Arrival, Gain, Group, Tap }
+import ./voices
 
 // What's been written, by position.
 locked port Output = Written { put, joined, repeats }
@@ -24,26 +26,58 @@ fn taps_of(voices: [Int]) -> Taps {
   Taps { rate: 8000, first_at: each(0, 2500), arrivals, tail: [] }
 }
 
-fn check_parts(taps: Taps, part_count: Size, gain: F32 = 1.0, sound_size: Size = 12_001) {
+fn check_parts(
+  taps: Taps,
+  part_count: Size,
+  gain: F32 = 1.0,
+  sound_size: Size = 12_001,
+  bits: wav.Bits = 32,
+) {
   var rng = random.new(1)
   samples = List.filled_by(sound_size, _ => F32(rng.normal()))
   sound = sources.of_bytes("cars.wav", wav.header(8000, samples.size) + wav.sample_bytes(samples))
-  job = Job { sound, taps, gain, piece_size: 512 }
+  job = Job { sound, taps, gain, bits, piece_size: 512 }
   levels = job.play_on_cores(part_count, (position, bytes) => Output.put(position, bytes))
 
   var alone = Player.new(taps), expected = List.filled(job.size().round_up(512), F32(0))
   padded = bands.excerpt(samples, -strip_size, samples.size + 2 * strip_size)
   alone.fill(Excerpt { start: -strip_size, samples: padded }, edit expected)
   expected.truncate(job.size())
+  expect levels.peak_before_gain == Levels.of(expected).peak
   for edit sample in expected { sample *= gain }
   expect expected.find_where(sample => sample != 0.0) == taps.first_at
-  expect Output.joined() == wav.sample_bytes(expected)
+  if bits == 16 {
+    expect dither.sample_bytes(expected, 0, taps.first_at) == Output.joined()
+  } else {
+    expect Output.joined() == wav.sample_bytes(expected)
+  }
+
   expect levels.peak == Levels.of(expected).peak
   expect (levels.energy / Levels.of(expected).energy - 1.0).abs() < 1e-12
 }
 
 test "parts join up exactly, even if the filters outlast them" with Output = Written {} {
   check_parts(taps_of([0, 1, 2, 3, 4, 5, 6, 7]), each(1, 2, 9))
+}
+
+test "in 16 bits, their dither joins up too" with Output = Written {} {
+  check_parts(taps_of([0, 1, 3]), each(1, 2, 9), gain: 0.25, bits: 16)
+}
+
+// A high band passes little of a slow swell, but to a core that starts partway it's a sudden jump.
+test "a piece that's only too loud from a wrong memory is written once it's right"
+    with Output = Written {} {
+  swell = List.filled_by(12_000, i => F32(100.0 * (pi * F64(i) / 12_000.0).sin().powi(2)))
+  sound = sources.of_bytes("swell.wav", wav.header(8000, swell.size) + wav.sample_bytes(swell))
+  taps = taps_of([voices.of_band(3)])
+  job = Job { sound, taps, gain: 1.0, bits: 16, piece_size: 512 }
+  guessed = job.play_part(12, mixer.at_rest, (_, _) => panic("it's left out"), _ => true)
+  expect guessed.levels[0].peak > 1.0
+
+  var alone = List<u8>()
+  levels = job.play((_, bytes) => alone.extend(bytes))
+  expect job.play_on_cores(3, (position, bytes) => Output.put(position, bytes)) == levels
+  expect Output.joined() == alone and alone.size == 2 * job.size()
 }
 
 test "a part is only played again until the filters have forgotten" with Output = Written {} {
