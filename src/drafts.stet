@@ -7,7 +7,7 @@ import system { FileId }
 import tasks
 import ./outcome { Trouble, from_io }
 
-pub type Draft { file: FileId, path: Path, header_size: Size }
+pub type Draft { file: FileId, path: Path, header_size: Size, sample_size: Size }
 
 type Ending<T> = finished(T) | failed(Trouble)
 
@@ -16,12 +16,13 @@ pub fn save<T: Owned>(
   folder: Path,
   name: Str,
   header: [u8],
+  sample_size: Size,
   fill: fn(Draft) -> T fails Trouble,
 ) -> T fails Trouble {
   path: Path = "{folder}/{name}"
   options = SaveOptions { mode: 0o666 }
   file_changes.with_uncommitted_file_in(io.Folder.open_to_edit(folder), name, options, pending => {
-    draft = Draft { file: pending.file, path, header_size: header.size }
+    draft = Draft { file: pending.file, path, header_size: header.size, sample_size }
     draft.write_at(0, header)
     filled = draft.syncing_meanwhile(fill)
     pending.commit()
@@ -34,10 +35,10 @@ pub fn save<T: Owned>(
 // Writes the bytes of the samples from `position` on.
 pub fn Draft.write(self, position: Size, bytes: [u8]) fails Trouble {
   claim before Disk.write_at(file, at, written) {
-    file == @file and at == @header_size + 4 * position and written == bytes
+    file == @file and at == @header_size + @sample_size * position and written == bytes
   }
 
-  @write_at(@header_size + 4 * position, bytes)
+  @write_at(@header_size + @sample_size * position, bytes)
   _ = tasks.yield_now()  // This lets the next sync start.
 }
 

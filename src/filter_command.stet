@@ -5,6 +5,7 @@ import cores
 import io
 import ./bands
 import ./batch { Done }
+import ./dither
 import ./drafts { Draft }
 import ./levels { Levels }
 import ./outcome { Outcome, Trouble, about, from_io }
@@ -13,7 +14,7 @@ import ./playback { Job }
 import ./sources { Source }
 import ./storage
 import ./verdict { Decibels, Tolerance, Verdict }
-import ./wav { SampleCount }
+import ./wav { Bits, SampleCount }
 
 type Volume = Decibels where -200 <= it <= 200, "has to be from -200 to 200 dB"
 
@@ -21,14 +22,17 @@ pub data Options {
   out: cli.File,             // the folder for the filtered sounds
   gain: Volume = 0,          // make every design louder by this much
   tolerance: Tolerance = 1,  // skip a design if a band's energy is off by more
+  bits: Bits = 32,           // save 32-bit floats, or dithered 16-bit integers
 }
 
 pub Options is cli.Cli {
-  out as "-o --out FOLDER", gain as "--gain DB", tolerance as "--tolerance DB"
+  out as "-o --out FOLDER", gain as "--gain DB", tolerance as "--tolerance DB", bits as "--bits N"
 }
 
 // What every design is given. The gain is the only scaling that any of them gets.
-type Traffic { sound: Source, energy: F64, gain: F32 }
+type Traffic { sound: Source, energy: F64, volume: Volume, bits: Bits }
+
+fn gain_for(volume: Decibels) -> F32 { F32(F64(10).pow(F64(volume.units) / 2000.0)) }
 
 // A design is played just as it was read, only if it's playable and at the sound's rate, and with a
 // gain that comes from --gain alone.
@@ -53,8 +57,7 @@ pub fn run(sound_file: cli.File, designs: [cli.File], options: Options) -> Outco
   sound = sources.open(sound_file)
   energy = energy_of(sound)
   if energy == 0.0 { fail about(sound_file.text(), "it's silent") }
-  gain = F32(F64(10).pow(F64(options.gain.units) / 2000.0))
-  traffic = Traffic { sound, energy, gain }
+  traffic = Traffic { sound, energy, volume: options.gain, bits: options.bits }
 
   folder = options.out.path()
   storage.prepare_outputs(folder, designs.map(file => name_for(file)), [sound_file] + designs)
@@ -140,7 +143,7 @@ fn filter_file(
 ) -> Done fails Trouble {
   // It reads just this design, and saves only under its name.
   claim before storage.read_taps(design) { design.text() == file.text() }
-  claim before drafts.save(_, saved_as, _, _) { saved_as == name_for(file) }
+  claim before drafts.save(_, saved_as, _, _, _) { saved_as == name_for(file) }
 
   // A design is unfit just if it isn't playable, and is then only done once its sound is removed.
   claim if succeeds {
@@ -152,7 +155,7 @@ fn filter_file(
   claim if succeeds and not result.is_fit { io.remove returned _ }
 
   // What's saved is labeled with the sound's own rate, or it would be heard at another speed.
-  claim before wav.header(rate, _) { rate == traffic.sound.layout.rate }
+  claim before wav.header(rate, _, _) { rate == traffic.sound.layout.rate }
 
   reduced = storage.read_taps(file)
   name = name_for(file)
@@ -187,6 +190,24 @@ fn is_too_faint(peak: F32, gain: F32) -> Bool {
   peak < F32.smallest_normal() or peak < F32.smallest_normal() * gain
 }
 
+fn refusal_in_16_bits(levels: Levels, volume: Volume) -> Text? {
+  if levels.peak < dither.min_peak { return "the filtered sound would be too faint for 16 bits" }
+  if levels.peak <= dither.max_peak { return none }
+  excess = excess_in_16_bits(levels.peak_before_gain, volume)
+  "the filtered sound would be too loud for 16 bits: lower --gain by {excess} dB for all designs"
+}
+
+// Returns the fewest whole decibels to take off. It tries each as the next run would, since a
+// logarithm of the peak can be one off where the gain's rounding decides.
+fn excess_in_16_bits(peak_before_gain: F32, volume: Volume) -> Int {
+  var excess = 0
+  while peak_before_gain * gain_for(volume - Decibels.units(100 * excess)) > dither.max_peak {
+    excess += 1
+  }
+
+  excess
+}
+
 fn save_filtered(
   traffic: Traffic,
   file: cli.File,
@@ -197,10 +218,17 @@ fn save_filtered(
   // Nobody gets to hear a response that's unfit, or one at the wrong speed.
   proved require reduced.verdict.is_fit(), reduced.taps.rate == traffic.sound.layout.rate
 
-  job = Job { sound: traffic.sound, taps: reduced.taps, gain: traffic.gain }
+  job = Job {
+    sound: traffic.sound,
+    taps: reduced.taps,
+    gain: gain_for(traffic.volume),
+    bits: traffic.bits,
+  }
+
   size = SampleCount.of(job.size())
     else fail about(file.text(), "the filtered sound would be too long for a WAV file")
-  drafts.save(folder, name_for(file), wav.header(reduced.taps.rate, size), draft => {
+  header = wav.header(reduced.taps.rate, size, job.bits)
+  drafts.save(folder, name_for(file), header, job.bits / 8, draft => {
     levels = play(job, draft)
     if not levels.energy.is_finite() {
       fail about(file.text(), "the filtered sound would be too loud for 32-bit floats")
@@ -211,6 +239,10 @@ fn save_filtered(
     }
 
     traffic.sound.check_unchanged()
+    if job.bits == 16 and refusal_in_16_bits(levels, traffic.volume) is some(reason) {
+      fail about(file.text(), reason)
+    }
+
     levels
   })
 }
@@ -221,6 +253,17 @@ test "at every gain, a peak is too faint just if it's under the limit before the
     gain = F32(F64(10).pow(F64(hundredths) / 2000.0))
     for before in [F32.from_bits(least.bits() - 1), least, least / gain, 2.0 * least / gain] {
       expect is_too_faint(before * gain, gain) == (before < least or before * gain < least)
+    }
+  }
+}
+
+test "the excess is just enough, even for a peak that it takes to the very limit" {
+  for volume in -200..200 {
+    gain = F32(F64(10).pow(F64(volume) / 20.0))
+    edge = dither.max_peak / gain
+    for peak in [edge.nextafter(0.0), edge, edge.nextafter(F32.infinity())] {
+      expected = if F64(peak * gain) * 32_768.0 <= 32_766.0 { 1 } else { 2 }
+      expect excess_in_16_bits(peak, Decibels.units(100 * (volume + 1))) == expected
     }
   }
 }

@@ -507,9 +507,138 @@ test "filter doesn't replace a response that has its output's name" with scenari
 }
 
 test "a filtered sound is saved whole or not at all" with scenarios {
+  set_time_limit(120s)
   with_designs(() => {
     _ = run_command("filter cars.wav open.taps --out heard --gain 6")
-    scenarios.check_all_or_nothing("filter cars.wav open.taps --out heard")
+    option = each("", "--bits 16")
+    scenarios.check_all_or_nothing("filter cars.wav open.taps --out heard {option}")
+  })
+}
+
+// Each design has one tap, on the first sample. The open one halves a sound, and the wall's is 1/8.
+fn with_plain_designs(scene: fn()) {
+  scenarios.run(main, autostart: false, () => {
+    write_file("open.wav", wav_file([0.5]))
+    write_file("wall.wav", wav_file([0.125]))
+    write_file("traffic.wav", wav_file([0.5, 0.125, 0.75, 0.1875]))
+    expect run_command("reduce open.wav wall.wav --out t") == CommandResult {
+      stdout: "open.taps: 1 taps in 25 bytes, fit: every band is within 0.00 dB\n"
+        + "wall.taps: 1 taps in 25 bytes, fit: every band is within 0.00 dB\n",
+    }
+
+    scene()
+  })
+}
+
+fn too_loud(design: Str, excess: Int) -> CommandResult {
+  advice = "lower --gain by {excess} dB for all designs"
+  trouble("{design}: the filtered sound would be too loud for 16 bits: {advice}")
+}
+
+fn too_faint(design: Str) -> CommandResult {
+  trouble("{design}: the filtered sound would be too faint for 16 bits")
+}
+
+test "in 16 bits, the level is still the floats', and what's under a step is dithered"
+    with scenarios {
+  with_plain_designs(() => {
+    write_file("swell.wav", wav_file(List.filled(127, F32(1).ldexp(-21)) + [0.75]))
+    expect run_command("filter swell.wav t/open.taps t/wall.taps --out heard --bits 16")
+      == CommandResult { stdout: "open.heard.wav: -6.02 dB\nwall.heard.wav: -18.06 dB\n" }
+    expect run_command("reduce heard/open.heard.wav --out back --onset-db 140")
+      == dither_trouble("heard/open.heard.wav")
+  })
+}
+
+test "a 16-bit sound follows its floats, and is silent before the first arrival" with scenarios {
+  set_time_limit(120s)
+  with_designs(() => {
+    // That's in the second piece that filter writes.
+    var design = saved("open.taps")
+    design.taps.first_at = 33_000
+    write_file("open.taps", packing.pack(design))
+    write_file("cars.wav", wav_file([0.7, -0.9, 0.001]))
+    expect run_command("filter cars.wav open.taps --gain 3 --out small --bits 16")
+      == run_command("filter cars.wav open.taps --gain 3 --out large")
+
+    (small, large) = (heard("small/open.heard.wav"), heard("large/open.heard.wav"))
+    file = read_file_bytes("small/open.heard.wav") else panic("it was saved")
+    expect file.starts_with(wav.header(8000, large.size, 16)) and file.size == 44 + 2 * large.size
+    expect small[..33_000].all(sample => sample == 0.0)
+    for i in 33_000..large.size {
+      expect (F64(small[i]) - F64(large[i])).abs() * 32_768.0 <= 1.5
+    }
+  })
+}
+
+test "a design that 16 bits can't hold doesn't stop the others" with scenarios {
+  set_time_limit(120s)
+  with_plain_designs(() => {
+    both = "t/open.taps t/wall.taps --out heard"
+    expect run_command("filter traffic.wav {both} --bits 16 --gain 12")
+      == CommandResult { ..too_loud("t/open.taps", 4), stdout: "wall.heard.wav: -6.06 dB\n" }
+    expect run_command("filter traffic.wav {both} --bits 32 --gain 12") == CommandResult {
+      stdout: "open.heard.wav: 5.98 dB, and a player would clip it: lower --gain by 4 dB for all designs\n"
+        + "wall.heard.wav: -6.06 dB\n",
+    }
+
+    write_file("full.wav", wav_file([2.0, 0.5]))
+    expect run_command("filter full.wav {both} --bits 16")
+      == CommandResult { ..too_loud("t/open.taps", 1), stdout: "wall.heard.wav: -18.06 dB\n" }
+    write_file("edge.wav", wav_file([1.0 / 512.0, 1.0 / 2048.0]))
+    expect run_command("filter edge.wav {both} --bits 16")
+      == CommandResult { ..too_faint("t/wall.taps"), stdout: "open.heard.wav: -6.02 dB\n" }
+  })
+}
+
+test "16 bits take a peak from 32 to 32766 steps, and any other leaves the earlier sound alone"
+    with scenarios {
+  set_time_limit(120s)
+  with_plain_designs(() => {
+    command = "filter edge.wav t/open.taps --out . --bits 16"
+    sign: F32 = each(1.0, -1.0)
+    for (steps, beyond, refusal) in [
+      (F32(32), F32(0), too_faint("t/open.taps")),
+      (F32(32_766), F32.infinity(), too_loud("t/open.taps", 1)),
+    ] {
+      write_file("edge.wav", wav_file([sign * steps / 16_384.0]))
+      expect run_command(command) == CommandResult { stdout: "open.heard.wav: -6.02 dB\n" }
+      earlier = heard("open.heard.wav")
+      expect (earlier[0] * 32_768.0 - sign * steps).abs() <= 1.0
+
+      write_file("edge.wav", wav_file([sign * steps.nextafter(beyond) / 16_384.0]))
+      expect run_command(command) == refusal
+      expect heard("open.heard.wav") == earlier
+    }
+  })
+}
+
+test "the floats' refusals come first in 16 bits, and an unfit design's sound is still removed"
+    with scenarios {
+  set_time_limit(120s)
+  with_plain_designs(() => {
+    options = "t/open.taps --out . --bits 16"
+    write_file("huge.wav", wav_file([3e38]))
+    write_file("tiny.wav", wav_file([F32.smallest_normal()]))
+    expect run_command("filter huge.wav {options}") == too_loud("t/open.taps", 764)
+    expect run_command("filter huge.wav {options} --gain 20")
+      == trouble("t/open.taps: the filtered sound would be too loud for 32-bit floats")
+    expect run_command("filter tiny.wav {options}")
+      == trouble("t/open.taps: the filtered sound would be too faint for 32-bit floats")
+
+    expect run_command("filter traffic.wav {options}").exit_code == 0
+    write_file("t/open.taps", one_tap(0.5, 2))
+    expect run_command("filter huge.wav {options}").exit_code == 1
+    expect read_file_bytes("open.heard.wav") is none
+  })
+}
+
+test "--bits is 16 or 32" with scenarios {
+  with_plain_designs(() => {
+    for bits in ["24", "8", "0", "64", "-16", "16.0", "many"] {
+      result = run_command("filter traffic.wav t/open.taps --out heard --bits {bits}")
+      expect result.exit_code == 2 and result.stdout == "" and result.stderr.contains("--bits")
+    }
   })
 }
 
