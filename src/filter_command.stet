@@ -38,6 +38,7 @@ fn gain_for(volume: Decibels) -> F32 { F32(F64(10).pow(F64(volume.units) / 2000.
 // gain that comes from --gain alone.
 spec fn is_comparable(job: Job, options: Options) -> Bool {
   identical(job.gain, F32(F64(10).pow(F64(options.gain.units) / 2000.0)))
+    and job.bits == options.bits
     and job.taps.rate == job.sound.layout.rate
     and any storage.read_taps(_) returned design {
       verdict.is_playable(design.verdict, options.tolerance) and design.taps == job.taps
@@ -157,6 +158,10 @@ fn filter_file(
   // What's saved is labeled with the sound's own rate, or it would be heard at another speed.
   claim before wav.header(rate, _, _) { rate == traffic.sound.layout.rate }
 
+  // Its header and its samples' places suit the samples, or it would be heard as noise.
+  claim before wav.header(_, _, bits) { bits == traffic.bits }
+  claim before drafts.save(_, _, _, sample_size, _) { 8 * sample_size == traffic.bits }
+
   reduced = storage.read_taps(file)
   name = name_for(file)
   judged = reduced.verdict.held_to(tolerance)
@@ -191,6 +196,10 @@ fn is_too_faint(peak: F32, gain: F32) -> Bool {
 }
 
 fn refusal_in_16_bits(levels: Levels, volume: Volume) -> Text? {
+  claim if not levels.peak.is_nan() {
+    (result is none) == (32.0 / 32_768.0 <= levels.peak <= 32_766.0 / 32_768.0)
+  }
+
   if levels.peak < dither.min_peak { return "the filtered sound would be too faint for 16 bits" }
   if levels.peak <= dither.max_peak { return none }
   excess = excess_in_16_bits(levels.peak_before_gain, volume)
@@ -200,12 +209,12 @@ fn refusal_in_16_bits(levels: Levels, volume: Volume) -> Text? {
 // Returns the fewest whole decibels to take off. It tries each as the next run would, since a
 // logarithm of the peak can be one off where the gain's rounding decides.
 fn excess_in_16_bits(peak_before_gain: F32, volume: Volume) -> Int {
-  var excess = 0
-  while peak_before_gain * gain_for(volume - Decibels.units(100 * excess)) > dither.max_peak {
-    excess += 1
+  for excess in 0..800 {  // The largest float is 771 dB over full scale.
+    gain = gain_for(volume - Decibels.units(100 * excess))
+    if peak_before_gain * gain <= dither.max_peak { return excess }
   }
 
-  excess
+  panic("no finite float is that far over full scale")
 }
 
 fn save_filtered(

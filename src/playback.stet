@@ -39,23 +39,37 @@ const memories_kept = 32
 
 // Each sample of the piece at this position is zero if it's before the first arrival.
 pub spec fn Job.is_silent_early(self, position: Int, bytes: [u8]) -> Bool {
-  bytes.size % 4 == 0 and every i in 0..bytes.size / 4 {
-    if position + i < @taps.first_at { wav.float_at(bytes, i) == 0.0 }
+  bytes.size == @bits / 8 * @count_in(bytes) and every i in 0..@count_in(bytes) {
+    if position + i < @taps.first_at { @is_zero_at(bytes, i) }
   }
+}
+
+spec fn Job.count_in(self, bytes: [u8]) -> Int {
+  if @bits == 16 { bytes.size / 2 } else { bytes.size / 4 }
+}
+
+spec fn Job.is_zero_at(self, bytes: [u8], i: Int) -> Bool {
+  require 0 <= i < @count_in(bytes)
+
+  if @bits == 16 { wav.integer_at(bytes, i) == 0 } else { wav.float_at(bytes, i) == 0.0 }
 }
 
 // The piece is what a player of these taps gave for that position, times the gain and nothing else.
+// In 16 bits, it's within one and a half steps of that.
 pub spec fn Job.is_only_amplified(self, position: Int, bytes: [u8]) -> Bool {
   any Player.fill(playing, _, out) returned _ {
-    playing.plays(@taps)
-      and playing.position == position + out.size
-      and is_scaled(bytes, out, @gain)
+    playing.plays(@taps) and playing.position == position + out.size and @is_scaled(bytes, out)
   }
 }
 
-spec fn is_scaled(bytes: [u8], samples: [F32], gain: F32) -> Bool {
-  bytes.size / 4 <= samples.size and every i in 0..bytes.size / 4 {
-    identical(wav.float_at(bytes, i), if gain == 1.0 { samples[i] } else { samples[i] * gain })
+spec fn Job.is_scaled(self, bytes: [u8], samples: [F32]) -> Bool {
+  @count_in(bytes) <= samples.size and every i in 0..@count_in(bytes) {
+    scaled = if @gain == 1.0 { samples[i] } else { samples[i] * @gain }
+    if @bits == 16 {
+      dither.is_near(wav.integer_at(bytes, i), scaled)
+    } else {
+      identical(wav.float_at(bytes, i), scaled)
+    }
   }
 }
 
@@ -173,13 +187,15 @@ fn Job.play_part(
 }
 
 fn Job.amplified_bytes(self, position: Size, edit samples: [F32]) -> List<u8>? {
-  claim if @bits == 32 {
-    result is some(bytes)
-      and bytes.size == 4 * samples.size
-      and is_scaled(bytes, old samples, @gain)
-      and every i, sample in old samples {
-        if sample == 0.0 { wav.float_at(bytes, i) == 0.0 }
-      }
+  claim if @bits == 32 { result is not none }
+  claim if result is some(bytes) {
+    bytes.size == @bits / 8 * samples.size and @is_scaled(bytes, old samples)
+  }
+
+  claim if result is some(bytes) {
+    every i, sample in old samples {
+      if position + i < @taps.first_at and sample == 0.0 { @is_zero_at(bytes, i) }
+    }
   }
 
   if @gain != 1.0 { amplify(edit samples, @gain) }

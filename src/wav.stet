@@ -239,6 +239,14 @@ pub spec fn float_at(bytes: [u8], i: Int) -> F32 {
   F32.from_bits(bytes.load_le32(4 * i))
 }
 
+// A 16-bit sample, as a player reads it.
+pub spec fn integer_at(bytes: [u8], i: Int) -> Int {
+  require 0 <= i, 2 * i + 2 <= bytes.size
+
+  unsigned = Int(bytes.load_le16(2 * i))
+  if unsigned < 32_768 { unsigned } else { unsigned - 65_536 }
+}
+
 // Returns samples as they're stored after a `header` for 32 bits.
 pub simd fn sample_bytes(samples: [F32]) -> List<u8> {
   claim result.size == 4 * samples.size
