@@ -94,6 +94,20 @@ def check_longest():
     assert run("compare", "one", "two", "most")[0] == "a: two -3.01, most -36.99"
 
 
+def check_links():
+    """A link that leads out of a design's folder is unusable, but a link to a whole folder isn't."""
+    for folder in ["open", "wall"]:
+        save_echoes(folder, 1)
+    os.symlink("wall", "whole")
+    assert run("compare", "open", "whole")[0] == "a: whole 0.00"
+
+    os.mkdir("linked")
+    os.symlink("../wall/a.taps", "linked/a.taps")
+    done = subprocess.run([os.environ["PROGRAM"], "compare", "open", "linked"], capture_output=True)
+    assert done.returncode == 2 and done.stdout.startswith(b"a: linked unusable (left out)\n"), done
+
+
 check_demo()
 check_study()
 check_longest()
+check_links()
