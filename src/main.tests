@@ -633,6 +633,16 @@ test "the floats' refusals come first in 16 bits, and an unfit design's sound is
   })
 }
 
+test "a wall isn't left to be heard against no wall's sound from another gain" with scenarios {
+  with_plain_designs(() => {
+    command = "filter traffic.wav t/open.taps t/wall.taps --out phones --bits 16"
+    expect run_command(command).exit_code == 0
+    expect run_command("{command} --gain 20")
+      == CommandResult { ..too_loud("t/open.taps", 12), stdout: "wall.heard.wav: 1.94 dB\n" }
+    expect read_file_bytes("phones/open.heard.wav") is none
+  })
+}
+
 test "--bits is 16 or 32" with scenarios {
   with_plain_designs(() => {
     for bits in ["24", "8", "0", "64", "-16", "16.0", "many"] {
