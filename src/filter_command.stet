@@ -195,6 +195,20 @@ fn is_too_faint(peak: F32, gain: F32) -> Bool {
   peak < F32.smallest_normal() or peak < F32.smallest_normal() * gain
 }
 
+// Says why a filtered sound is too loud or too faint to save, if it is.
+fn refusal(levels: Levels, traffic: Traffic) -> Text? fails Trouble {
+  if not levels.energy.is_finite() {
+    return "the filtered sound would be too loud for 32-bit floats"
+  }
+
+  if is_too_faint(levels.peak, gain_for(traffic.volume)) {
+    return "the filtered sound would be too faint for 32-bit floats"
+  }
+
+  traffic.sound.check_unchanged()
+  if traffic.bits == 16 { refusal_in_16_bits(levels, traffic.volume) } else { none }
+}
+
 fn refusal_in_16_bits(levels: Levels, volume: Volume) -> Text? {
   claim if not levels.peak.is_nan() {
     (result is none) == (32.0 / 32_768.0 <= levels.peak <= 32_766.0 / 32_768.0)
@@ -227,6 +241,10 @@ fn save_filtered(
   // Nobody gets to hear a response that's unfit, or one at the wrong speed.
   proved require reduced.verdict.is_fit(), reduced.taps.rate == traffic.sound.layout.rate
 
+  // An earlier sound is removed just if this one is too loud or too faint.
+  claim after refusal(_, _) returned some(_) { io.remove called }
+  claim before io.remove(_, _) { refusal returned some(_) }
+
   job = Job {
     sound: traffic.sound,
     taps: reduced.taps,
@@ -239,19 +257,7 @@ fn save_filtered(
   header = wav.header(reduced.taps.rate, size, job.bits)
   drafts.save(folder, name_for(file), header, job.bits / 8, draft => {
     levels = play(job, draft)
-    if not levels.energy.is_finite() {
-      fail about(file.text(), "the filtered sound would be too loud for 32-bit floats")
-    }
-
-    if is_too_faint(levels.peak, job.gain) {
-      fail about(file.text(), "the filtered sound would be too faint for 32-bit floats")
-    }
-
-    traffic.sound.check_unchanged()
-    if job.bits == 16 and refusal_in_16_bits(levels, traffic.volume) is some(reason) {
-      fail about(file.text(), reason)
-    }
-
+    if refusal(levels, traffic) is some(reason) { fail about(file.text(), reason) }
     levels
   })
 }

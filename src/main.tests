@@ -643,6 +643,26 @@ test "a wall isn't left to be heard against no wall's sound from another gain" w
   })
 }
 
+test "at any height, gain and width, a run leaves the sounds that it would in an empty folder"
+    with scenarios {
+  set_time_limit(120s)
+  with_plain_designs(() => {
+    options = "t/open.taps t/wall.taps --bits {each(16, 32)} --gain={each(-200, 0, 20)}"
+
+    // With some of the options, each height is refused for just one of the designs.
+    for exponent in [-124, -90, -8, 2, 126] {
+      write_file("cars.wav", wav_file([F32(1).ldexp(exponent)]))
+      names = ["open.heard.wav", "wall.heard.wav"]
+      for name in names { write_file("used/{name}", wav_file([0.5])) }
+      expect run_command("filter cars.wav {options} --out used")
+        == run_command("filter cars.wav {options} --out empty{exponent}")
+      for name in names {
+        expect read_file_bytes("used/{name}") == read_file_bytes("empty{exponent}/{name}")
+      }
+    }
+  })
+}
+
 test "--bits is 16 or 32" with scenarios {
   with_plain_designs(() => {
     for bits in ["24", "8", "0", "64", "-16", "16.0", "many"] {
