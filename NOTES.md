@@ -1,8 +1,7 @@
 # Notes
 
 ## Open questions about the spec
-- **Is it right that a 16-bit sound has no dither before the design's first arrival?** The ticket for
-  `--bits` makes no exception, but dither there would break rule 1, so those samples stay zero.
+None.
 
 ## Rules that must always hold
 1. The first arrival stays on its exact sample, and nothing sounds before it.
@@ -22,6 +21,7 @@
     scaling both alike changes nothing.
 11. No 16-bit sample is clipped or wraps around: each is within one and a half steps of its float.
 12. The same sound, design and options always give the same bytes, on any number of cores.
+13. A design that's refused as too loud or too faint leaves no earlier sound behind.
 
 ## Other rules
 - Sound files are mono WAV, from 8 to 384 kHz, with 16-, 24- or 32-bit integers or 32- or 64-bit
@@ -56,7 +56,9 @@
   `filter` and `compare` hold a file to the smaller of their own and the one in the file. One that's
   outside that is treated as unfit, and `filter`'s line gives the smaller tolerance. The file of
   taps, and what `show` says of it, don't change.
-- Trouble with one file doesn't stop the others, and leaves any earlier output of its name alone.
+- Trouble with one file doesn't stop the others. It leaves any earlier output of its name alone,
+  unless it's a design that's too loud or too faint, in 16 bits or 32.
+- If an earlier sound can't be removed, that's reported as trouble, in place of the reason to remove it.
 - A WAV file that changes while it's still needed is trouble for that response, or for each design
   that hasn't yet been saved with that sound.
 - `reduce` saves its files and prints their lines once it has reduced them all, 1024 at a time.
@@ -68,8 +70,8 @@
   the floats' rate and length, and its printed level is theirs.
 - A sample is its float, after `--gain`, times 32768, plus triangular dither of up to one step either
   way, rounded to the nearest integer.
-- Dither runs from the design's first arrival to the end, even where the sound is silent. It depends
-  on a sample's position alone, so all designs get the same.
+- There's no dither before the design's first arrival. It runs from there to the end, even where the
+  sound is silent. It depends on a sample's position alone, so all designs get the same.
 - It's trouble for a design if its largest sample in size, before dither, is over 32766 steps or
   under 32. Whatever would refuse it in 32 bits comes first, including the limit on its length.
 - One that's too loud is told the fewest whole decibels by which a lower `--gain` would make it fit,

@@ -166,8 +166,7 @@ fn filter_file(
   name = name_for(file)
   judged = reduced.verdict.held_to(tolerance)
   if not judged.is_fit() {
-    // An earlier run's sound would otherwise pass for this design's.
-    io.remove("{folder}/{name}") catch e { fail from_io(e) }
+    remove_earlier(folder, file)
     return Done { line: "{name}: not made, {judged.summary()}", is_fit: false }
   }
 
@@ -180,6 +179,11 @@ fn filter_file(
 
   levels = save_filtered(traffic, file, reduced, folder, play)
   Done { line: "{name}: {describe(levels, traffic)}", is_fit: true }
+}
+
+// An earlier run's sound would otherwise pass for this run's.
+fn remove_earlier(folder: Path, design: cli.File) fails Trouble {
+  io.remove("{folder}/{name_for(design)}") catch e { fail from_io(e) }
 }
 
 fn describe(levels: Levels, traffic: Traffic) -> Text {
@@ -257,7 +261,11 @@ fn save_filtered(
   header = wav.header(reduced.taps.rate, size, job.bits)
   drafts.save(folder, name_for(file), header, job.bits / 8, draft => {
     levels = play(job, draft)
-    if refusal(levels, traffic) is some(reason) { fail about(file.text(), reason) }
+    if refusal(levels, traffic) is some(reason) {
+      remove_earlier(folder, file)
+      fail about(file.text(), reason)
+    }
+
     levels
   })
 }

@@ -458,6 +458,28 @@ test "filter refuses what it can't play truly" with scenarios {
   })
 }
 
+test "trouble that isn't with a design's level leaves its earlier sound alone" with scenarios {
+  with_designs(() => {
+    var late = saved("open.taps")
+    late.taps.first_at = wav.max_samples
+    write_file("late/open.taps", packing.pack(late))
+    write_file("damaged/open.taps", "not taps")
+    write_file("fast.wav", wav_file([0.5], 16_000))
+    write_file("quiet.wav", wav_file([0.0]))
+    write_file("open.heard.wav", wav_file([0.5]))
+    for inputs in [
+      "cars.wav late/open.taps",
+      "cars.wav damaged/open.taps",
+      "cars.wav gone/open.taps",
+      "fast.wav open.taps",
+      "quiet.wav open.taps",
+    ] {
+      expect run_command("filter {inputs} --out .").exit_code == 2
+      expect heard("open.heard.wav") == [0.5]
+    }
+  })
+}
+
 test "a sound that would come out as silence is refused" with scenarios {
   with_loose_designs(() => {
     write_file("faint.wav", wav_file([F32(1).ldexp(-125)]))
@@ -492,7 +514,7 @@ test "at any height and gain, a sound gets its true level, or is refused if floa
         way = if peak > F64(F32.max_value()) { "loud" } else { "faint" }
         expect result
           == trouble("open.taps: the filtered sound would be too {way} for 32-bit floats")
-        expect heard("open.heard.wav") == [0.5]
+        expect read_file_bytes("open.heard.wav") is none
       }
     }
   })
@@ -591,7 +613,7 @@ test "a design that 16 bits can't hold doesn't stop the others" with scenarios {
   })
 }
 
-test "16 bits take a peak from 32 to 32766 steps, and any other leaves the earlier sound alone"
+test "16 bits take a peak from 32 to 32766 steps, and any other has its earlier sound removed"
     with scenarios {
   set_time_limit(120s)
   with_plain_designs(() => {
@@ -603,12 +625,11 @@ test "16 bits take a peak from 32 to 32766 steps, and any other leaves the earli
     ] {
       write_file("edge.wav", wav_file([sign * steps / 16_384.0]))
       expect run_command(command) == CommandResult { stdout: "open.heard.wav: -6.02 dB\n" }
-      earlier = heard("open.heard.wav")
-      expect (earlier[0] * 32_768.0 - sign * steps).abs() <= 1.0
+      expect (heard("open.heard.wav")[0] * 32_768.0 - sign * steps).abs() <= 1.0
 
       write_file("edge.wav", wav_file([sign * steps.nextafter(beyond) / 16_384.0]))
       expect run_command(command) == refusal
-      expect heard("open.heard.wav") == earlier
+      expect read_file_bytes("open.heard.wav") is none
     }
   })
 }
@@ -659,6 +680,25 @@ test "at any height, gain and width, a run leaves the sounds that it would in an
       for name in names {
         expect read_file_bytes("used/{name}") == read_file_bytes("empty{exponent}/{name}")
       }
+    }
+  })
+}
+
+test "if the disk fails, a design isn't called too loud while its earlier sound is there"
+    with scenarios {
+  set_time_limit(120s)
+  with_plain_designs(() => {
+    write_file("heard/open.heard.wav", wav_file([0.5]))
+    passing = each(0..10)
+    scenarios.main_host().edit_disk(disk => { disk.failing_changes = [passing] })
+    result = run_command("filter traffic.wav t/open.taps --out heard --bits 16 --gain 20")
+    if result == too_loud("t/open.taps", 12) {
+      expect read_file_bytes("heard/open.heard.wav") is none
+    } else {
+      // It names the folder or the file, by which step failed.
+      expect ["heard", "heard/open.heard.wav"].any(path => {
+        result == trouble("{path}: the system reported an error")
+      })
     }
   })
 }
