@@ -6,7 +6,7 @@ import server/scenarios { CommandResult, read_file_bytes, run_command, write_fil
 import ./bands
 import ./packing
 import ./player
-import ./samples { decode, fading_noise, integer_file }
+import ./samples { chunk, decode, fading_noise, integer_file }
 import ./taps { Arrival, Gain, Taps }
 import ./verdict
 import ./wav
@@ -73,6 +73,26 @@ test "a response that can't be reduced doesn't stop the others" with scenarios {
     ]
 
     expect saved("taps/open.taps").verdict.is_fit()
+  })
+}
+
+test "a response whose header was never finished is refused, but filter plays it as far as it says"
+    with scenarios {
+  with_designs(() => {
+    rest = wav.sample_bytes([0.0, 0.0, 0.0, 0.0, 0.5, 0.125])
+    write_file("unfinished.wav", wav_file([0.5, 0.0]) + rest)
+    note = chunk("LIST", concat(["INFO", chunk("ISFT", "sim\u{0}")]))
+    write_file("noted.wav", wav_file([0.5, 0.0]) + note)
+    expect run_command("reduce unfinished.wav noted.wav --out t") == CommandResult {
+      ..trouble("unfinished.wav: the WAV file holds more than its header says"),
+      stdout: "noted.taps: 1 taps in 25 bytes, fit: every band is within 0.00 dB\n",
+    }
+
+    for sound in ["unfinished", "noted"] {
+      expect run_command("filter {sound}.wav open.taps --out {sound}").exit_code == 0
+    }
+
+    expect heard("unfinished/open.heard.wav") == heard("noted/open.heard.wav")
   })
 }
 
