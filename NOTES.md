@@ -35,6 +35,9 @@ None.
 - A response that's stored as integers is refused if that sample is -2, -1, 1 or 2, even if the file
   has no dither. That goes by the whole stored integer, even if the header says that fewer of its
   bits are valid. It never applies to floats, or to the sound that `filter` plays.
+- A response is refused unless all that follows its samples is whole chunks, each named by four
+  printable ASCII characters, spaces included. The last byte of padding may be missing. That goes by
+  the file's real end, whatever its RIFF size says. The sound that `filter` plays isn't held to this.
 - A silent response or sound is refused, and so is a first arrival too faint for a normal 32-bit float.
 - A response is refused if its taps wouldn't sound its first arrival within 0.01% of its height.
 - Whatever is before the first arrival is dropped, but its energy still counts in the verdict.

@@ -22,10 +22,7 @@ pub fn open(from: cli.File) -> Source fails Trouble {
     file = io.open(from.path())
     stat = file.stat()
     if stat.kind is :file {
-      layout = wav.locate(stat.size, (at, size) => {
-        file.read_exact(at, size) else fail file.error(:changed)
-      })
-
+      layout = wav.locate(stat.size, (at, size) => bytes_of(file, at, size))
       checksums = checksums_of(file, layout)
       return Source { name: from.text(), layout, contents: :on_disk(file, stat, checksums) }
     }
@@ -41,6 +38,10 @@ pub fn open(from: cli.File) -> Source fails Trouble {
 
 pub fn of_bytes(name: Str, take bytes: List<u8>) -> Source fails wav.Problem {
   Source { name, layout: wav.layout_of(bytes), contents: :kept(bytes) }
+}
+
+fn bytes_of(file: io.File, at: Size, size: Size) -> List<u8> {
+  file.read_exact(at, size) else fail file.error(:changed)
 }
 
 fn checksums_of(file: io.File, layout: Layout) -> List<u32> {
@@ -100,9 +101,23 @@ pub fn Source.check_unchanged(self) fails Trouble {
   if now != opened { fail from_io(file.error(:changed)) }
 }
 
+fn Source.check_ending(self) fails Trouble {
+  match @contents {
+    :on_disk(file, stat, _) =>
+      @layout.check_ending(stat.size, (at, size) => bytes_of(file, at, size))
+    :kept(bytes) => @layout.check_ending(bytes.size, (at, size) => copy bytes[at..at + size])
+  } catch e {
+    fail match e {
+      io.Error(error) => from_io(error)
+      wav.Problem(problem) => about(@name, problem.message)
+    }
+  }
+}
+
 // A sound, and the file that it's from. Only this module can make one, so a proof can trust that.
 pub type Recording { pub readonly name: Text, pub readonly sound: Sound }
 
+// Fails if the header might not count all of the samples.
 pub fn Source.whole(self) -> Recording fails Trouble {
   claim if succeeds {
     result.name == @name and result.sound.encoding == @layout.encoding
@@ -112,6 +127,7 @@ pub fn Source.whole(self) -> Recording fails Trouble {
   claim if succeeds { Source.check_unchanged returned _ }
   claim before Source.read(_, _, _) { Source.check_unchanged never called }
 
+  @check_ending()
   var samples = List.filled(@layout.count, F32(0))
   @read(0, edit samples)
   @check_unchanged()

@@ -16,6 +16,7 @@ pub type SampleCount = Int where 0 <= it <= max_samples
 pub table Problem | message: Str {
   not_wav         | "it isn't a WAV file"
   truncated       | "the WAV file is cut short"
+  unfinished      | "the WAV file holds more than its header says"
   not_mono        | "it has to have exactly one channel"
   bad_rate        | "its sample rate has to be from 8000 to 384000 Hz"
   bad_encoding    | "its samples have to be 16-, 24- or 32-bit integers, or 32- or 64-bit floats"
@@ -75,7 +76,43 @@ pub fn layout_of(file: [u8]) -> Layout fails Problem {
   locate(file.size, (at, size) => copy (file.slice(at, at + size) else fail Problem.truncated))
 }
 
+// Fails unless all that follows the samples is whole chunks. Anything else may be more samples,
+// which a header that was never finished doesn't count.
+pub fn Layout.check_ending<E>(self, file_size: Size, read: fn(Size, Size) -> List<u8> fails E) {
+  size = @count * @sample_size()
+  var page = Page { start: 0, bytes: [] }, at = @start + size + size % 2
+
+  // This ends a byte past the file's end if the last padding is missing.
+  while at < file_size {
+    head = page.whole_chunk(at, file_size, read) else fail Problem.unfinished
+    if not head.name.all(byte => byte is ' '..='~') { fail Problem.unfinished }
+    at += head.span()
+  }
+}
+
 type Page { start: Size, bytes: List<u8> }
+
+type Head { name: [u8; 4], size: u32 }
+
+// A chunk of odd size is followed by a byte of padding.
+fn Head.span(self) -> Int { 8 + Int(@size) + Int(@size % 2) }
+
+// Returns the head of the chunk that starts there, or none if the file ends before its contents do.
+fn Page.whole_chunk<E>(
+  edit self,
+  at: Size,
+  file_size: Size,
+  read: fn(Size, Size) -> List<u8> fails E,
+) -> Head? {
+  if at > file_size - 8 { return none }
+  if at < @start or at + 8 > @start + @bytes.size {
+    self = Page { start: at, bytes: read(at, min(file_size - at, page_size)) }
+  }
+
+  bytes = try @bytes.slice(at - @start, at - @start + 8)
+  head = Head { name: [bytes[0], bytes[1], bytes[2], bytes[3]], size: bytes.load_le32(4) }
+  if head.size > file_size - at - 8 { none } else { head }
+}
 
 // Returns where a chunk's contents start, and their size.
 fn find_chunk<E>(
@@ -86,18 +123,9 @@ fn find_chunk<E>(
 ) -> (Size, Size) {
   var at: Size = 12
   loop {
-    if at > file_size - 8 { fail Problem.truncated }
-    if at < page.start or at + 8 > page.start + page.bytes.size {
-      page = Page { start: at, bytes: read(at, min(file_size - at, page_size)) }
-    }
-
-    head = page.bytes.slice(at - page.start, at - page.start + 8) else fail Problem.truncated
-    size = Int(head.load_le32(4))
-    if size > file_size - at - 8 { fail Problem.truncated }
-    if head[..4] == name { return (at + 8, size) }
-
-    // A chunk of odd size is followed by a byte of padding.
-    next = at + 8 + size + size % 2
+    head = page.whole_chunk(at, file_size, read) else fail Problem.truncated
+    if head.name[..] == name { return (at + 8, head.size) }
+    next = at + head.span()
     if next > file_size { fail Problem.truncated }
     at = next
   }
