@@ -1067,3 +1067,64 @@ test "nothing is ranked if a design has no usable file" with scenarios {
     expect run_command("compare open junk high").stderr.contains("junk/d.taps: it isn't a file of")
   })
 }
+
+// A weak first arrival, an echo after --early, and that echo's bounce off the ground.
+fn late_echo(echo: (Size, F32), bounce: (Size, F32)) -> List<u8> {
+  var response = List.filled(256, F32(0))
+  (response[0], response[echo.0], response[bounce.0]) = (0.03125, echo.1, bounce.1)
+  wav_file(response)
+}
+
+fn with_late_echoes(scene: fn()) {
+  scenarios.run(main, autostart: false, () => {
+    write_file("a/near.wav", late_echo((200, 0.1875), (206, 0.15625)))
+    write_file("a/far.wav", late_echo((180, 0.1875), (184, 0.1875)))
+    write_file("b/near.wav", late_echo((140, 0.171875), (143, 0.15625)))
+    write_file("b/far.wav", late_echo((120, 0.1875), (123, 0.15625)))
+    expect lines_of("reduce a/near.wav a/far.wav --out a --early 1ms", 0) == [
+      "near.taps: 30 taps in 97 bytes, fit: every band is within 0.01 dB, and traffic within 0.56 dB(A)",
+      "far.taps: 38 taps in 136 bytes, fit: every band is within 0.20 dB, and traffic within 0.70 dB(A)",
+    ]
+
+    expect lines_of("reduce b/near.wav b/far.wav --out b --early 1ms", 1) == [
+      "near.taps: 50 taps in 136 bytes, fit: every band is within 0.01 dB, and traffic within 0.72 dB(A)",
+      "far.taps: 26 taps in 94 bytes, UNFIT: traffic is off by 1.18 dB(A), and the tolerance is 1.00 dB",
+    ]
+
+    scene()
+  })
+}
+
+test "taps that change the traffic's level are unfit, or get a wider margin" with scenarios {
+  set_time_limit(120s)
+  with_late_echoes(() => {
+    expect lines_of("compare a b", 1) == [
+      "far: b UNFIT (left out)",
+      "near: b -0.59",
+      "houses ranked: 1 of 2",
+      "a: mean 0.00 dB(A), margin 0.66, least 0.00 at near, goal met at 0",
+      "b: mean -0.59 dB(A), margin 0.82, least -0.59 at near, goal met at 0",
+      "too close to call: a and b",
+    ]
+
+    expect lines_of("show a/near.taps", 0) == [
+      "fit: every band is within 0.01 dB, and traffic within 0.56 dB(A)",
+      "first arrival: sample 0 at 8000 Hz",
+      "early arrivals: 1",
+      "tail: 29 taps sharing 7 gains",
+      "energy against the original, with a tolerance of 1.00 dB:",
+      "  below 160 Hz    -0.01 dB",
+      "  160-450 Hz      -0.01 dB",
+      "  450-1250 Hz     -0.01 dB",
+      "  1250-3550 Hz    -0.01 dB",
+      "  above 3550 Hz    0.01 dB",
+      "  traffic         -0.56 dB(A)",
+    ]
+
+    write_file("click.wav", wav_file([0.5]))
+    expect lines_of("filter click.wav a/far.taps b/near.taps --out heard --tolerance 0.7", 1) == [
+      "far.heard.wav: -11.42 dB",
+      "near.heard.wav: not made, UNFIT: traffic is off by 0.72 dB(A), and the tolerance is 0.70 dB",
+    ]
+  })
+}

@@ -19,9 +19,9 @@ SIZE = 1 << 17
 TRAFFIC = [-20, -20, -18, -16, -15, -14, -13, -12, -11, -9, -8, -9, -10, -11, -13, -15, -16, -18]
 
 
-def run(*arguments):
+def run(*arguments, exit_code=0):
     done = subprocess.run([os.environ["PROGRAM"], *arguments], capture_output=True, text=True)
-    assert done.returncode == 0, (arguments, done)
+    assert done.returncode == exit_code, (arguments, done)
     return done.stdout.splitlines()
 
 
@@ -52,6 +52,39 @@ def check_demo():
             exact, true = by_taps[0] - by_taps[design], whole[0] - whole[design]
             print(f"{house}: {printed} dB(A), {exact:.4f} by a click, {true:.2f} by the whole response")
             assert abs(printed - exact) < 0.006 and abs(printed - true) < 0.3
+
+
+def compare_one_house(folder, responses, *options, unfit=None):
+    """Reduces each design's response, and compares them. Just the one that's named is unfit."""
+    for name, samples in responses.items():
+        os.makedirs(f"{folder}/{name}")
+        street.save(f"{folder}/{name}/h.wav", samples)
+        [line] = run("reduce", f"{folder}/{name}/h.wav", "--out", f"{folder}/{name}", *options,
+                     exit_code=int(name == unfit))
+        assert ("UNFIT: traffic is off by" in line) == (name == unfit), line
+    lines = run("compare", *(f"{folder}/{name}" for name in responses), exit_code=int(bool(unfit)))
+    return [line.replace(f"{folder}/", "") for line in lines]
+
+
+def check_misleading():
+    """The taps of these responses match them in all five bands, but not in dB(A)."""
+    def bounce(height, at, gap):
+        return [0.05] + [0] * (at - 1) + [height] + [0] * (gap - 1) + [0.9 * height]
+
+    clicks = {"open": [0.5], "a": bounce(0.2, 9600, 50), "b": bounce(0.19, 7200, 14)}
+    assert compare_one_house("plain", clicks)[-1] == "too close to call: a and b"
+    assert compare_one_house("early", clicks, "--early", "300ms")[0] == "h: a 5.25, b 5.79"
+
+    def boom(height, at):
+        return street.muffle([height] + [0] * (at - 1) + [height] + [0] * (95999 - at), 70)
+
+    booms = {"open": [0.5], "a": boom(0.5, 9600), "b": boom(0.45, 7200)}
+    assert compare_one_house("bass", booms, unfit="b")[0] == "h: a 13.99, b UNFIT (left out)"
+
+    lifted = {name: [sample + 1e-4 for sample in street.response(*first)]
+              for name, first in street.DESIGNS.items()}
+    assert (compare_one_house("offset", lifted, unfit="wall-5m")[0]
+            == "h: wall-3m 7.96, wall-5m UNFIT (left out)")
 
 
 def check_study():
@@ -108,6 +141,7 @@ def check_links():
 
 
 check_demo()
+check_misleading()
 check_study()
 check_longest()
 check_links()
