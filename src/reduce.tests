@@ -1,5 +1,8 @@
 import random
 import ./biquads
+import ./houses { File, House }
+import ./plain_traffic
+import ./ranking
 import ./samples { fading_noise }
 import ./taps { Arrival, Gain }
 
@@ -271,6 +274,50 @@ test "every voice can sound a first arrival of any height, so none is refused fo
       }
 
       expect goal.judge(taps, proof_only(response)) succeeds
+    }
+  }
+}
+
+// A few echoes, which may be bunched, muffled or lifted by an offset.
+fn uneven_response(edit rng: random.Rng) -> List<F32> {
+  var clicks = List.filled(400, F32(0))
+  clicks[rng.below(10)] = 0.05
+  (start, spread) = (10 + rng.below(150), [8, 200][rng.below(2)])
+  for _ in 0..1 + rng.below(4) {
+    clicks[start + rng.below(spread)] = F32(0.4 * rng.float() - 0.1)
+  }
+
+  offset = F32([0.0, 0.002][rng.below(2)])
+  muffled(clicks, F32([0.0, 0.5, 0.95][rng.below(3)])).map(sample => sample + offset)
+}
+
+// The designs are scaled to be within about a decibel, so that an error in a level can swap them.
+test "designs that aren't too close to call rank as their whole responses do" (seed: u32) {
+  set_time_limit(120s)
+  var rng = random.new(seed)
+  settings = Settings { ..usual, early: 1ms, tolerance: 3 }
+  var loudness = [0.0; 3], street_houses = List<House>()
+  for number in 0..1 + rng.below(2) {
+    var files = List<File>(), levels = List<F64>()
+    for _ in loudness {
+      shape = uneven_response(edit rng)
+      levels.push(rng.float())
+      gain = F32(F64(10).pow((levels[files.size] - plain_traffic.level(shape, 8000)) / 20.0))
+      files.push(:found("a.taps", reduced(shape.map(sample => gain * sample), 8000, settings)))
+    }
+
+    house = House.new("{number}", files, settings.tolerance)
+    if house.is_ranked() {
+      for design, level in levels { loudness[design] += level }
+    }
+
+    street_houses.push(house)
+  }
+
+  standings = ranking.rank(street_houses, loudness.size, 5)
+  for place, better in standings {
+    for worse in standings[place + 1..] {
+      expect better.is_close_to(worse) or loudness[better.design] < loudness[worse.design]
     }
   }
 }

@@ -1,5 +1,5 @@
-import math { pi, tau }
 import random
+import ./plain_traffic { kernel }
 import ./player
 import ./taps { Arrival, Gain, Group, Tap }
 import ./wav { Rate, max_samples }
@@ -43,32 +43,8 @@ fn random_taps(
   Taps { rate, first_at: rng.below(9), arrivals, tail, ceiling }
 }
 
-// What each product of two samples that are `lag` apart adds to the weighted power.
-fn kernel(lag: Int, rate: Rate) -> F64 {
-  traffic = [20, 20, 18, 16, 15, 14, 13, 12, 11, 9, 8, 9, 10, 11, 13, 15, 16, 18]
-  var sum = 0.0
-  for i, down in traffic {
-    [low, high] = [i, i + 1].map(n => F64(10).pow(1.95 + F64(n) / 10.0) * tau / F64(rate))
-      else panic("there are two")
-    (from, to, t) = (min(low, pi), min(high, pi), F64(lag))
-    integral = if lag == 0 { to - from } else { ((to * t).sin() - (from * t).sin()) / t }
-    sum += integral / (high - low) / F64(10).pow(F64(down) / 10.0)
-  }
-
-  sum
-}
-
-// The level of what the player really makes of a click, in closed form.
-fn plain_level(taps: Taps) -> F64 {
-  click = player.click_response(taps).map(sample => F64(sample))
-  var power = 0.0
-  for lag in 0..click.size {
-    products = math.dot(click[lag..], click[..click.size - lag])
-    power += (if lag == 0 { 1.0 } else { 2.0 }) * products * kernel(lag, taps.rate)
-  }
-
-  10.0 * power.log10()
-}
+// The level of what the player really makes of a click.
+fn plain_level(taps: Taps) -> F64 { plain_traffic.level(player.click_response(taps), taps.rate) }
 
 test "it's the level of a click that the player plays" (seed: u32, ceiling: bands.Ceiling?) {
   set_time_limit(120s)
