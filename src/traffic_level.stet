@@ -1,4 +1,4 @@
-// How loud traffic is through a design's taps, in dB(A).
+// How loud traffic is through a design's taps, or through a whole response, in dB(A).
 //
 // A click's spectrum is worked out from the taps and their voices' filters, in 64-bit floats. The
 // player's 32-bit samples would overflow for the loudest taps, and round the faintest away.
@@ -10,9 +10,11 @@
 import math { pi }
 import ./bands
 import ./biquads { Biquad }
+import ./density { Density }
 import ./spectra { Complex, Spectrum, delayed, filtered, ripples_per_panel }
 import ./taps { Delay, Taps }
 import ./voices { Voice }
+import ./wav { Rate }
 
 // EN 1793-3's traffic spectrum, in decibels, for the third octaves from 100 to 5000 Hz.
 const weights = [
@@ -25,22 +27,33 @@ fn lower_edge(third: Int) -> F64 { 100.0 * F64(10).pow((F64(third) - 0.5) / 10.0
 // This has room for the decibels of any positive, finite F64.
 pub type Level = F64 where -4000.0 <= it <= 4000.0
 
-// Returns none if the taps cancel to silence.
-pub fn level_of(taps: Taps, stretch_seconds: Size = 8) -> Level? {
-  click = Click.new(taps, stretch_seconds * taps.rate)
-  rate = F64(taps.rate)
+// `integrate` gives the integral of the power gain between two frequencies, in cycles per sample.
+fn weighted(rate: Rate, integrate: fn(F64, F64) -> F64) -> Level? {
   var power = 0.0
   for third, weight in weights {
-    (low, high) = (lower_edge(third) / rate, lower_edge(third + 1) / rate)
+    (low, high) = (lower_edge(third) / F64(rate), lower_edge(third + 1) / F64(rate))
 
     // What's above half the sample rate is silent, but still counts toward the band's width.
     if low >= 0.5 { break }
-    top = min(high, 0.5)
-    energy = click.near_energy(low, top) + click.far_integral(top) - click.far_integral(low)
-    power += F64(10).pow(F64(weight) / 10.0) * energy / (high - low)
+    power += F64(10).pow(F64(weight) / 10.0) * integrate(low, min(high, 0.5)) / (high - low)
   }
 
   Level.of(bands.decibels(power))
+}
+
+// The level of a whole response. Returns none if it's silent in these bands, or isn't finite.
+pub fn level_of_samples(samples: [F32], rate: Rate) -> Level? {
+  // With a bin for each 2 Hz or less, an integral barely looks past its band.
+  density = Density.of(samples, rate / 2, lower_edge(weights.size) / F64(rate))
+  weighted(rate, (low, high) => density.integral(low, high))
+}
+
+// Returns none if the taps cancel to silence.
+pub fn level_of(taps: Taps, stretch_seconds: Size = 8) -> Level? {
+  click = Click.new(taps, stretch_seconds * taps.rate)
+  weighted(taps.rate, (low, high) => {
+    click.near_energy(low, high) + click.far_integral(high) - click.far_integral(low)
+  })
 }
 
 // An arrival, or a tap of the tail.

@@ -1,8 +1,9 @@
+import math { tau }
 import random
 import ./plain_traffic { kernel }
 import ./player
 import ./taps { Arrival, Gain, Group, Tap }
-import ./wav { Rate, max_samples }
+import ./wav { max_samples }
 
 fn gain(value: F64) -> Gain { Gain.nearest(value) else panic("it's in range") }
 
@@ -112,3 +113,40 @@ test "echoes in other voices have the same level in short stretches as in one" {
   cut = level_of(taps, stretch_seconds: 1) else panic("it isn't silent")
   expect (cut - level(taps)).abs() < 0.0002
 }
+
+fn sampled_level(samples: [F32], rate: Rate) -> F64 {
+  level_of_samples(samples, rate) else panic("it isn't silent")
+}
+
+test "a whole response has the level of the closed form" (seed: u32, rate: Rate) {
+  set_time_limit(120s)
+  var rng = random.new(seed)
+  (offset, chance) = ([0.0, 10.0][rng.below(2)], [0.01, 1.0][rng.below(2)])
+  body = List.filled_by(rng.below(2000), _ => {
+    F32(offset + if rng.chance(chance) { rng.normal() } else { 0.0 })
+  })
+
+  response = List.filled(rng.below(3), F32(0)) + [1.0] + body + List.filled(rng.below(3), F32(0))
+  expect (sampled_level(response, rate) - plain_traffic.level(response, rate)).abs() < 0.0001
+}
+
+test "so does a tone on a band's edge, or just beside it" {
+  set_time_limit(120s)
+  hertz = lower_edge(each(0, 3, 18)) + each(0.0, -0.4, 1.0, -20.0, 20.0)
+  tone = List.filled_by(4000, n => F32((tau * hertz * F64(n) / 12_000.0).cos()))
+  expect (sampled_level(tone, 12_000) - plain_traffic.level(tone, 12_000)).abs() < 0.0002
+}
+
+test "a response of clicks has their level as taps, however strong and far apart they are" {
+  set_time_limit(120s)
+  (height, gap) = (F64(1).ldexp(each(-126, 127)), each(1, 100_000))
+  var response = List.filled(gap + 1, F32(0))
+  (response[0], response[gap]) = (F32(height), F32(-height))
+  taps = sharp_taps(8000, [(0, height), (gap, -height)])
+  expect (sampled_level(response, 8000) - level(taps)).abs() < 1e-6
+}
+
+expect sampled_level([1.0, -8.0, 28.0, -56.0, 70.0, -56.0, 28.0, -8.0, 1.0], 384_000).to_fixed(3)
+  == "-189.155"
+
+expect [0.0, F32.infinity()].all(sample => level_of_samples([sample], 8000) is none)
