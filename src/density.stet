@@ -36,7 +36,9 @@ pub fn Density.integral(self, low: F64, high: F64) -> F64 {
   sum / count
 }
 
-fn whole(number: F64) -> Int { number.floor().to_int() else panic("it's under the count of bins") }
+fn whole(number: F64) -> Int {
+  number.floor().to_int() else panic("it's under the count of bins")
+}
 
 // How much of a bin's power lies more than `distance` bins above its middle.
 inline fn share_above(distance: F64) -> F64 {

@@ -287,17 +287,18 @@ test "show prints the verdict and the taps" with scenarios {
   })
 }
 
-test "show says which way each band is off" with scenarios {
+test "show says which way each band and the traffic are off" with scenarios {
   with_designs(() => {
-    judged = verdict.Verdict { tolerance: 2, deviations: [-1.5, 0.25, 0, -0.01, 2] }
+    judged = verdict.Verdict { tolerance: 2, deviations: [-1.5, 0.25, 0, -0.01, 2], traffic: -1.25 }
     write_file("open.taps", packing.pack(packing.Reduced { ..saved("open.taps"), verdict: judged }))
-    expect run_command("show open.taps").stdout.lines().last_items(6) == [
+    expect run_command("show open.taps").stdout.lines().last_items(7) == [
       "energy against the original, with a tolerance of 2.00 dB:",
       "  below 160 Hz    -1.50 dB",
       "  160-450 Hz       0.25 dB",
       "  450-1250 Hz      0.00 dB",
       "  1250-3550 Hz    -0.01 dB",
       "  above 3550 Hz    2.00 dB",
+      "  traffic         -1.25 dB(A)",
     ]
   })
 }
@@ -428,7 +429,7 @@ test "a design is played up to the smaller tolerance, and past it in any band it
     sign = each(1, -1)
     var design = saved("open.taps")
     for band in 0..bands.band_count {
-      design.verdict = verdict.Verdict { tolerance: in_file, deviations: [0; 5] }
+      design.verdict = verdict.Verdict { tolerance: in_file, deviations: [0; 5], traffic: 0 }
       design.verdict.deviations[band] = verdict.Decibels.units(50 * sign)
       write_file("open.taps", packing.pack(design))
       expect run_command(command) == CommandResult { stdout: "open.heard.wav: -5.05 dB\n" }
@@ -801,7 +802,7 @@ test "a saved verdict is what a click that's played by filter measures" with sce
 fn one_tap(height: F64, deviation: verdict.Deviation = 0, rate: wav.Rate = 8000) -> List<u8> {
   gain = Gain.nearest(height) else panic("it's in range")
   taps = Taps { rate, first_at: 0, arrivals: [Arrival { delay: 0, voice: 0, gain }], tail: [] }
-  judged = verdict.Verdict { tolerance: 4, deviations: [0, 0, deviation, 0, 0] }
+  judged = verdict.Verdict { tolerance: 4, deviations: [0, 0, deviation, 0, 0], traffic: 0 }
   packing.pack(packing.Reduced { taps, verdict: judged })
 }
 

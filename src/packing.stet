@@ -1,10 +1,11 @@
 // The bytes of a .taps file. A number is an unsigned LEB128, and a gain is three bytes, lowest
 // first.
 //
-//   "ETAP" and a byte    the format's version, which is 1
+//   "ETAP" and a byte    the format's version, which is 2
 //   2 numbers            the sample rate, and the first arrival's position
 //   a number             the voices' ceiling in hertz, or 0 for none
 //   6 numbers            the tolerance, then each band's deviation in zigzag, in hundredths of a dB
+//   a number             the traffic deviation, in the same way. Version 1 has none.
 //   a count, and then    for each arrival: the number gap * 8 + voice, and its gain
 //   a count, and then    for each group: its band, its gain, a count, and for each of its taps
 //                        the number gap * 2, plus 1 if the tap is negative
@@ -31,7 +32,7 @@ pub table Problem | message: Str {
   damaged         | "the file of taps is damaged"
 }
 
-const signature = "ETAP\u{1}"
+const signature = "ETAP"
 
 // A file reads back exactly as it was written: every tap, the first arrival and the verdict.
 pub proof fn reads_back(reduced: Reduced) { claim unpack(pack(reduced)) == reduced }
@@ -61,6 +62,7 @@ pub fn pack(reduced: Reduced) -> List<u8> {
 fn put_reduced(edit out: List<u8>, reduced: Reduced) {
   claim out == old out + format.body_bytes(reduced.taps, reduced.verdict)
 
+  out.push(if reduced.verdict.traffic is none { 1 } else { 2 })
   leb128.put(edit out, u64(reduced.taps.rate))
   leb128.put(edit out, u64(reduced.taps.first_at))
   leb128.put(edit out, u64(reduced.taps.ceiling else 0))
@@ -79,6 +81,8 @@ fn put_verdict(edit out: List<u8>, verdict: Verdict) {
 
     leb128.put_zigzag(edit out, deviation.units)
   }
+
+  if verdict.traffic is some(traffic) { leb128.put_zigzag(edit out, traffic.units) }
 }
 
 fn put_arrivals(edit out: List<u8>, taps: Taps) {
@@ -142,7 +146,10 @@ pub fn unpack(file: [u8]) -> Reduced fails Problem {
     }
   }
 
-  if not file.starts_with(signature) { fail :not_taps }
+  if not file.starts_with(signature) or file.get(signature.size) is not some(1 | 2) {
+    fail :not_taps
+  }
+
   end = file.size - 4
   if end < signature.size or file.load_le32(end) != crc.crc32(0, file[..end]) { fail :damaged }
   var input = cursor.new(file[signature.size..end])
@@ -159,10 +166,11 @@ fn read_reduced(edit input: Cursor) -> Reduced {
     }
   }
 
+  version = input.u8()
   rate = Rate.of(read_number(edit input)) else fail Problem.damaged
   first_at = SampleCount.of(read_number(edit input)) else fail Problem.damaged
   ceiling = read_ceiling(edit input)
-  verdict = read_verdict(edit input)
+  verdict = read_verdict(edit input, has_traffic: version == 2)
   arrivals = read_arrivals(edit input)
   if arrivals.size == 0 or arrivals[0].delay != 0 { fail Problem.damaged }
   tail = read_tail(edit input)
@@ -192,9 +200,10 @@ fn read_ceiling(edit input: Cursor) -> Ceiling? {
   some(Ceiling.of(hertz) else fail Problem.damaged)
 }
 
-fn read_verdict(edit input: Cursor) -> Verdict {
+fn read_verdict(edit input: Cursor, has_traffic: Bool) -> Verdict {
   claim every written: Verdict {
-    if (old input.rest).starts_with(format.verdict_bytes(written)) {
+    if has_traffic == (written.traffic is not none)
+        and (old input.rest).starts_with(format.verdict_bytes(written)) {
       succeeds
         and result == written
         and old input.rest == format.verdict_bytes(written) + input.rest
@@ -218,7 +227,8 @@ fn read_verdict(edit input: Cursor) -> Verdict {
     deviations[band] = read_deviation(edit input)
   }
 
-  Verdict { tolerance, deviations }
+  traffic = if has_traffic { read_deviation(edit input) } else { none }
+  Verdict { tolerance, deviations, traffic }
 }
 
 fn read_deviation(edit input: Cursor) -> Deviation {

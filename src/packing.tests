@@ -14,17 +14,22 @@ fn example() -> Reduced {
 
   Reduced {
     taps: Taps { rate: 8000, first_at: 7, arrivals, tail: [group] },
-    verdict: Verdict { tolerance: 1, deviations: [0, 0.01, -0.01, 0, 0.5] },
+    verdict: Verdict { tolerance: 1, deviations: [0, 0.01, -0.01, 0, 0.5], traffic: -0.03 },
   }
 }
 
 fn with_checksum(body: [u8]) -> List<u8> { concat([body, crc.crc32(0, body).le_bytes()]) }
 
 test "the format, worked by hand" {
-  header: List<u8> = ['E', 'T', 'A', 'P', 1, 0xc0, 0x3e, 7, 0, 100, 0, 2, 1, 0, 100]
+  header: List<u8> = [0xc0, 0x3e, 7, 0, 100, 0, 2, 1, 0, 100]
   arrivals: List<u8> = [2, 0, 0, 0, 0x3f, 0xa1, 0x01, 0, 0, 0xc0]
   tail: List<u8> = [1, 4, 0, 0x80, 0x3f, 2, 60, 7]
-  expect pack(example()) == with_checksum(header + arrivals + tail)
+  expect pack(example()) == with_checksum(concat(["ETAP\u{2}", header, [5], arrivals, tail]))
+
+  var older = example()
+  older.verdict.traffic = none
+  file = with_checksum(concat(["ETAP\u{1}", header, arrivals, tail]))
+  expect pack(older) == file and unpack(file) == older
 }
 
 test "what's packed reads back" (
@@ -67,9 +72,9 @@ test "impossible contents are refused, even with a right checksum" {
   var body = copy whole[..whole.size - 4]
   expect refusal(with_checksum(body + [0])) == :damaged
 
-  // These make a low rate, a low ceiling, no tolerance, a late first arrival, a gain of 0 and a
-  // sixth band.
-  (at, byte) = each((6, 1), (8, 1), (9, 0), (16, 8), (19, 0), (26, 5))
+  // These make the other version, a low rate, a low ceiling, no tolerance, a late first arrival, a
+  // gain of 0 and a sixth band.
+  (at, byte) = each((4, 1), (6, 1), (8, 1), (9, 0), (17, 8), (20, 0), (27, 5))
   body[at] = u8(byte)
   expect refusal(with_checksum(body)) == :damaged
 }

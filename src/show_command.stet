@@ -6,6 +6,7 @@ import ./outcome { Outcome, Trouble }
 import ./packing { Reduced }
 import ./storage
 import ./taps { Taps }
+import ./verdict { Deviation }
 import ./voices
 
 pub data Options {
@@ -32,9 +33,13 @@ fn print_summary(reduced: Reduced) {
   )
   if taps.ceiling is some(hertz) { Console.print("ceiling: {hertz} Hz") }
   Console.print("energy against the original, with a tolerance of {reduced.verdict.tolerance} dB:")
-  for band, deviation in reduced.verdict.deviations {
-    Console.print("  {bands.name(band).pad_end(14)}{deviation.text().pad_start(7)} dB")
-  }
+  for band, deviation in reduced.verdict.deviations { print_row(bands.name(band), deviation, "dB") }
+
+  if reduced.verdict.traffic is some(traffic) { print_row("traffic", traffic, "dB(A)") }
+}
+
+fn print_row(name: Str, deviation: Deviation, unit: Str) {
+  Console.print("  {name.pad_end(14)}{deviation.text().pad_start(7)} {unit}")
 }
 
 // A line for each arrival and each group, with positions in samples from the response's start.

@@ -8,7 +8,8 @@ import ./verdict { Deviation, Verdict }
 
 // All that's between the signature and the checksum.
 pub spec fn body_bytes(taps: Taps, verdict: Verdict) -> List<u8> {
-  leb128.encoding(taps.rate)
+  [version_of(verdict)]
+    + leb128.encoding(taps.rate)
     + leb128.encoding(taps.first_at)
     + leb128.encoding(taps.ceiling else 0)
     + verdict_bytes(verdict)
@@ -16,8 +17,14 @@ pub spec fn body_bytes(taps: Taps, verdict: Verdict) -> List<u8> {
     + tail_bytes(taps.tail)
 }
 
+spec fn version_of(verdict: Verdict) -> u8 {
+  if verdict.traffic is none { 1 } else { 2 }
+}
+
 pub spec fn verdict_bytes(verdict: Verdict) -> List<u8> {
-  leb128.encoding(verdict.tolerance.units) + verdict.deviations.flat_map(deviation_bytes)
+  leb128.encoding(verdict.tolerance.units)
+    + verdict.deviations.flat_map(deviation_bytes)
+    + if verdict.traffic is some(traffic) { deviation_bytes(traffic) } else { [] }
 }
 
 pub spec fn deviation_bytes(deviation: Deviation) -> List<u8> {

@@ -11,18 +11,32 @@ pub type Tolerance = Decibels where 0.01 <= it <= 20, "has to be from 0.01 to 20
 // How much louder the taps are than the original. The ends of the range stand for anything beyond.
 pub type Deviation = Decibels where -300 <= it <= 300
 
-pub data Verdict { tolerance: Tolerance, deviations: [Deviation; band_count] }
+pub data Verdict {
+  tolerance: Tolerance,
+  deviations: [Deviation; band_count],
+  traffic: Deviation?,  // In dB(A). An older file of taps has none.
+}
 
 pub fn Verdict.is_fit(self) -> Bool {
+  claim result == is_held_within(self, @tolerance)
+
+  @has_fit_bands() and if @traffic is some(traffic) { traffic.abs() <= @tolerance } else { true }
+}
+
+pub fn Verdict.has_fit_bands(self) -> Bool {
   claim result == every band in 0..band_count { -@tolerance <= @deviations[band] <= @tolerance }
 
   @deviations.all(deviation => deviation.abs() <= @tolerance)
 }
 
-// It isn't flagged as unfit, and every band is within this run's tolerance.
+spec fn is_held_within(verdict: Verdict, limit: Decibels) -> Bool {
+  (every deviation in verdict.deviations { -limit <= deviation <= limit })
+    and if verdict.traffic is some(traffic) { -limit <= traffic <= limit }
+}
+
+// It isn't flagged as unfit, and every deviation is within this run's tolerance.
 pub spec fn is_playable(verdict: Verdict, tolerance: Tolerance) -> Bool {
-  verdict.is_fit()
-    and every deviation in verdict.deviations { -tolerance <= deviation <= tolerance }
+  verdict.is_fit() and is_held_within(verdict, tolerance)
 }
 
 // A tolerance can only be tightened, so a response that's flagged as unfit stays so.
@@ -39,18 +53,33 @@ fn Verdict.worst_band(self) -> Band {
   worst
 }
 
-pub fn Verdict.largest_deviation(self) -> Decibels {
+pub fn Verdict.largest_band_deviation(self) -> Decibels {
   claim every deviation in @deviations { -result <= deviation <= result }
   claim any deviation in @deviations { deviation == result or deviation == -result }
 
   @deviations[@worst_band()].abs()
 }
 
-// Says whether it's fit, and how far off its worst band is.
+pub fn Verdict.largest_deviation(self) -> Decibels {
+  claim is_held_within(self, result), not is_held_within(self, result - 0.01)
+
+  in_bands = @largest_band_deviation()
+  if @traffic is some(traffic) { max(in_bands, traffic.abs()) } else { in_bands }
+}
+
+// Says whether it's fit, and how far off its worst band and its traffic are.
 pub fn Verdict.summary(self) -> Text {
-  off = @largest_deviation()
-  if @is_fit() { return "fit: every band is within {off} dB" }
-  "UNFIT: {bands.name(@worst_band())} is off by {off} dB, and the tolerance is {@tolerance} dB"
+  (off, limit) = (@largest_band_deviation(), "and the tolerance is {@tolerance} dB")
+  if not @has_fit_bands() {
+    return "UNFIT: {bands.name(@worst_band())} is off by {off} dB, {limit}"
+  }
+
+  traffic = @traffic else return "fit: every band is within {off} dB"
+  if not @is_fit() {
+    return "UNFIT: traffic is off by {traffic.abs()} dB(A), {limit}"
+  }
+
+  "fit: every band is within {off} dB, and traffic within {traffic.abs()} dB(A)"
 }
 
 // Two energies are at most this many hundredths of a decibel apart. That's false of a NaN.
@@ -76,7 +105,7 @@ pub fn judge(original: PerBand, reduced: PerBand, tolerance: Tolerance) -> Verdi
 
   var deviations: [Deviation; band_count] = [0; band_count]
   for band in 0..band_count { deviations[band] = deviation(original[band], reduced[band]) }
-  Verdict { tolerance, deviations }
+  Verdict { tolerance, deviations, traffic: none }
 }
 
 // It's rounded away from zero, so that rounding never brings a band within the tolerance.

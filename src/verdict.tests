@@ -25,10 +25,29 @@ test "the words go by the verdict, whatever its tolerance" (tolerance: Tolerance
   var deviations: [Deviation; band_count] = [0; band_count]
   sign = each(1, -1)
   deviations[band] = tolerance * sign
-  expect Verdict { tolerance, deviations }.summary() == "fit: every band is within {tolerance} dB"
+  expect Verdict { tolerance, deviations, traffic: none }.summary()
+    == "fit: every band is within {tolerance} dB"
 
   off = tolerance + 0.01
   deviations[band] = off * sign
-  expect Verdict { tolerance, deviations }.summary()
+  expect Verdict { tolerance, deviations, traffic: none }.summary()
     == "UNFIT: {bands.name(band)} is off by {off} dB, and the tolerance is {tolerance} dB"
+}
+
+test "traffic is held to the tolerance too, but a band that's outside it is named first" (
+  tolerance: Tolerance,
+) {
+  (sign, off) = (each(1, -1), tolerance + 0.01)
+  var judged = Verdict { tolerance, deviations: [0, 0.01, 0, 0, 0], traffic: tolerance * sign }
+  expect judged.summary()
+    == "fit: every band is within 0.01 dB, and traffic within {tolerance} dB(A)"
+
+  judged.traffic = off * sign
+  expect judged.summary()
+    == "UNFIT: traffic is off by {off} dB(A), and the tolerance is {tolerance} dB"
+  expect judged.largest_deviation() == off
+
+  (judged.deviations[1], judged.traffic) = (off, 300)
+  expect judged.summary()
+    == "UNFIT: 160-450 Hz is off by {off} dB, and the tolerance is {tolerance} dB"
 }
