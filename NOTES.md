@@ -5,9 +5,10 @@ None.
 
 ## Rules that must always hold
 1. The first arrival stays on its exact sample, and nothing sounds before it.
-2. Each band's energy is within the tolerance of the original's, or the response is flagged as unfit.
-3. Every design that `filter` plays is within that run's tolerance in every band, and one that's
-   flagged as unfit is never played.
+2. Each band's energy is within the tolerance of the original's, and so is the traffic deviation, or
+   the response is flagged as unfit.
+3. Every design that `filter` plays is within that run's tolerance in every band and in any traffic
+   deviation that it has, and one that's flagged as unfit is never played.
 4. All designs share one loudness scale: a response that's half as strong sounds half as strong,
    whatever it's reduced or played with.
 5. A response never gets more taps than the budget.
@@ -22,6 +23,8 @@ None.
 11. No 16-bit sample is clipped or wraps around: each is within one and a half steps of its float.
 12. The same sound, design and options always give the same bytes, on any number of cores.
 13. A design that's refused as too loud or too faint leaves no earlier sound behind.
+14. If `compare` ranks one design above another, and doesn't call them too close, their whole
+    responses rank the same way on those houses.
 
 ## Other rules
 - Sound files are mono WAV, from 8 to 384 kHz, with 16-, 24- or 32-bit integers or 32- or 64-bit
@@ -40,7 +43,7 @@ None.
   the file's real end, whatever its RIFF size says. The sound that `filter` plays isn't held to this.
 - A silent response or sound is refused, and so is a first arrival too faint for a normal 32-bit float.
 - A response is refused if its taps wouldn't sound its first arrival within 0.01% of its height.
-- Whatever is before the first arrival is dropped, but its energy still counts in the verdict.
+- Whatever is before the first arrival is dropped, but it still counts in the verdict, traffic included.
 - To mend a band's total, a group of the tail's taps may gain 30% or lose 10% of the energy that the
   response has from its window on. If that isn't enough to meet the tolerance, the response is unfit.
 - An arrival that's a spread-out pulse may take several taps. Arrivals hand over to the tail during
@@ -48,10 +51,14 @@ None.
 - Every band is judged, however empty, by its energy over the whole response. The tail is fitted to
   the fade as well, but a poor fade alone flags nothing.
 - The outer bands run down to 0 Hz and up to half the sample rate.
-- If a response is unfit, it's tried again with its taps cut off above each of 12 ceilings, which
-  suits a simulation that has no highs. The first fit attempt is kept, or else the nearest. One with
-  next to no lows may stay unfit.
-- Deviations are rounded away from zero, to 0.01 dB.
+- If a band is outside the tolerance, the response is tried again with its taps cut off above each of
+  12 ceilings, which suits a simulation that has no highs. The first attempt whose bands are fit is
+  kept, or else the nearest. One with next to no lows may stay unfit.
+- The traffic deviation is the taps' level minus the whole response's, with levels as `compare`
+  defines them. It can flag the attempt that's kept, but has no say in which one that is.
+- A band's deviation is rounded away from zero, to 0.01 dB, and the traffic deviation to the nearest
+  0.01. Both stop at 300 in size, and are held to the tolerance as they're rounded.
+- If a band and the traffic are both outside the tolerance, the verdict only names the worst band.
 - The same response and options always give the same file.
 - An unfit response's taps are still saved, with the flag. `filter` skips them, and removes any
   sound of that name that an earlier run left in its folder.
@@ -99,6 +106,6 @@ None.
 - Houses come in byte order. Designs with equal means stay in the order given, and `least` names the
   first house on a tie. The baseline is ranked too, with reductions of zero.
 - `--goal` is from 0 to 40 dB, and a reduction that equals it meets it.
-- A design's margin is the mean of its ranked files' largest deviations, in size, rounded up to
-  0.01 dB, plus 0.10. Any two designs whose means differ by no more than their margins together are
-  too close to call.
+- A design's margin is the mean of its ranked files' largest deviations, in size and with traffic
+  included, rounded up to 0.01 dB, plus 0.10. Any two designs whose means differ by no more than
+  their margins together are too close to call.

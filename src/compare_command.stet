@@ -12,7 +12,7 @@ import ./ranking { Goal }
 import ./verdict { Tolerance }
 
 pub data Options {
-  tolerance: Tolerance = 1,  // leave a house out if a band's energy is off by more
+  tolerance: Tolerance = 1,  // leave a house out if a band or the traffic is off by more
   goal: Goal = 5,            // the reduction that each house should get
 }
 

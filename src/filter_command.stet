@@ -21,7 +21,7 @@ type Volume = Decibels where -200 <= it <= 200, "has to be from -200 to 200 dB"
 pub data Options {
   out: cli.File,             // the folder for the filtered sounds
   gain: Volume = 0,          // make every design louder by this much
-  tolerance: Tolerance = 1,  // skip a design if a band's energy is off by more
+  tolerance: Tolerance = 1,  // skip a design if a band or the traffic is off by more
   bits: Bits = 32,           // save 32-bit floats, or dithered 16-bit integers
 }
 

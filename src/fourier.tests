@@ -17,7 +17,9 @@ test "a bin has the power at its middle, however long the sound is" (seed: u32) 
   samples = List.filled_by(rng.below(2 << rng.below(11)), _ => F32(rng.normal()))
   (least_bins, top) = (1 + rng.below(2 << rng.below(16)), [0.1, 0.5, 0.7][rng.below(3)])
   powers = Powers.of(samples, least_bins, top)
-  expect least_bins <= powers.bin_count <= least_bins + least_bins / 4 + 16
+  expect least_bins
+    <= powers.bin_count
+    <= least_bins + max(least_bins / 4, combs_per_pass * tile_size)
 
   end = (top * F64(powers.bin_count)).ceil().to_int() else panic("it's small")
   for bin in List.filled_by(20, _ => rng.below(end)) + [-1, 0, end - 1] {

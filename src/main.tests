@@ -5,6 +5,7 @@ import system
 import server/scenarios { CommandResult, read_file_bytes, run_command, write_file }
 import ./bands
 import ./packing
+import ./plain_traffic
 import ./player
 import ./samples { chunk, decode, fading_noise, integer_file }
 import ./taps { Arrival, Gain, Taps }
@@ -40,8 +41,8 @@ fn trouble(message: Str) -> CommandResult {
 test "reduce saves the same taps for a response, whatever it's reduced with" with scenarios {
   with_tool(() => {
     expect run_command("reduce open.wav wall.wav --out both") == CommandResult {
-      stdout: "open.taps: 2 taps in 29 bytes, fit: every band is within 0.00 dB\n"
-        + "wall.taps: 2 taps in 29 bytes, fit: every band is within 0.00 dB\n",
+      stdout: "open.taps: 2 taps in 30 bytes, fit: every band is within 0.00 dB, and traffic within 0.00 dB(A)\n"
+        + "wall.taps: 2 taps in 30 bytes, fit: every band is within 0.00 dB, and traffic within 0.00 dB(A)\n",
     }
 
     expect run_command("reduce wall.wav --out alone").exit_code == 0
@@ -85,7 +86,7 @@ test "a response whose header was never finished is refused, but filter plays it
     write_file("noted.wav", wav_file([0.5, 0.0]) + note)
     expect run_command("reduce unfinished.wav noted.wav --out t") == CommandResult {
       ..trouble("unfinished.wav: the WAV file holds more than its header says"),
-      stdout: "noted.taps: 1 taps in 25 bytes, fit: every band is within 0.00 dB\n",
+      stdout: "noted.taps: 1 taps in 26 bytes, fit: every band is within 0.00 dB, and traffic within 0.00 dB(A)\n",
     }
 
     for sound in ["unfinished", "noted"] {
@@ -109,13 +110,13 @@ test "a response that would start on dither is refused, until --onset-db passes 
     write_file("click.wav", integer_file(16, [0, 0, 0, 16_384], 8192))
     expect run_command("reduce noisy.wav click.wav --out t") == CommandResult {
       ..dither_trouble("noisy.wav"),
-      stdout: "click.taps: 1 taps in 25 bytes, fit: every band is within 0.00 dB\n",
+      stdout: "click.taps: 1 taps in 26 bytes, fit: every band is within 0.00 dB, and traffic within 0.00 dB(A)\n",
     }
 
     expect read_file_bytes("t/noisy.taps") is none
 
     expect run_command("reduce noisy.wav --out t --onset-db 40 --taps 1") == CommandResult {
-      stdout: "noisy.taps: 1 taps in 25 bytes, fit: every band is within 0.04 dB\n",
+      stdout: "noisy.taps: 1 taps in 26 bytes, fit: every band is within 0.04 dB, and traffic within 0.00 dB(A)\n",
     }
 
     // Like any trouble, it leaves the earlier taps alone.
@@ -132,8 +133,8 @@ test "two steps are refused even with no dither, but three aren't, and nor is a 
     write_file("float.wav", wav_file([0.0, F32(1).ldexp(-31)]))
     expect run_command("reduce two.wav three.wav float.wav --out t") == CommandResult {
       ..dither_trouble("two.wav"),
-      stdout: "three.taps: 1 taps in 25 bytes, fit: every band is within 0.00 dB\n"
-        + "float.taps: 1 taps in 25 bytes, fit: every band is within 0.00 dB\n",
+      stdout: "three.taps: 1 taps in 26 bytes, fit: every band is within 0.00 dB, and traffic within 0.00 dB(A)\n"
+        + "float.taps: 1 taps in 26 bytes, fit: every band is within 0.00 dB, and traffic within 0.00 dB(A)\n",
     }
   })
 }
@@ -266,7 +267,7 @@ test "show prints the verdict and the taps" with scenarios {
   with_tool(() => {
     _ = run_command("reduce open.wav --out taps")
     expected = """
-      fit: every band is within 0.00 dB
+      fit: every band is within 0.00 dB, and traffic within 0.00 dB(A)
       first arrival: sample 2 at 8000 Hz
       early arrivals: 2
       tail: 0 taps sharing 0 gains
@@ -276,6 +277,7 @@ test "show prints the verdict and the taps" with scenarios {
         450-1250 Hz      0.00 dB
         1250-3550 Hz     0.00 dB
         above 3550 Hz    0.00 dB
+        traffic          0.00 dB(A)
       arrival, sharp, gain 0.5: +2
       arrival, sharp, gain 0.25: +4
 
@@ -389,9 +391,9 @@ fn with_loose_designs(scene: fn()) {
     expect run_command("reduce click.wav pair.wav twin.wav --out t --taps 1 --tolerance 4")
       == CommandResult {
         exit_code: 1,
-        stdout: "click.taps: 1 taps in 26 bytes, fit: every band is within 0.00 dB\n"
-          + "pair.taps: 1 taps in 27 bytes, fit: every band is within 1.73 dB\n"
-          + "twin.taps: 1 taps in 31 bytes, UNFIT: below 160 Hz is off by 5.69 dB, and the tolerance is 4.00 dB\n",
+        stdout: "click.taps: 1 taps in 27 bytes, fit: every band is within 0.00 dB, and traffic within 0.00 dB(A)\n"
+          + "pair.taps: 1 taps in 28 bytes, fit: every band is within 1.73 dB, and traffic within 0.22 dB(A)\n"
+          + "twin.taps: 1 taps in 33 bytes, UNFIT: below 160 Hz is off by 5.69 dB, and the tolerance is 4.00 dB\n",
       }
 
     scene()
@@ -565,8 +567,8 @@ fn with_plain_designs(scene: fn()) {
     write_file("wall.wav", wav_file([0.125]))
     write_file("traffic.wav", wav_file([0.5, 0.125, 0.75, 0.1875]))
     expect run_command("reduce open.wav wall.wav --out t") == CommandResult {
-      stdout: "open.taps: 1 taps in 25 bytes, fit: every band is within 0.00 dB\n"
-        + "wall.taps: 1 taps in 25 bytes, fit: every band is within 0.00 dB\n",
+      stdout: "open.taps: 1 taps in 26 bytes, fit: every band is within 0.00 dB, and traffic within 0.00 dB(A)\n"
+        + "wall.taps: 1 taps in 26 bytes, fit: every band is within 0.00 dB, and traffic within 0.00 dB(A)\n",
     }
 
     scene()
@@ -755,7 +757,7 @@ test "an output that can't be saved doesn't stop the others" with scenarios {
     _ = run_command("reduce open.wav --out taps/open.taps")
     expect run_command("reduce open.wav wall.wav --out taps") == CommandResult {
       ..trouble("taps/open.taps: it's a folder"),
-      stdout: "wall.taps: 2 taps in 29 bytes, fit: every band is within 0.00 dB\n",
+      stdout: "wall.taps: 2 taps in 30 bytes, fit: every band is within 0.00 dB, and traffic within 0.00 dB(A)\n",
     }
 
     expect saved("taps/wall.taps").taps.first_at == 3
@@ -793,8 +795,10 @@ test "a saved verdict is what a click that's played by filter measures" with sce
 
     click = heard("far.heard.wav")
     expect click == player.click_response(saved("far.taps").taps)
+    in_bands = verdict.judge(bands.energies(response, 8000), bands.energies(click, 8000), 1)
+    off = plain_traffic.level(click[33_000..], 8000) - plain_traffic.level(response[33_000..], 8000)
     expect saved("far.taps").verdict
-      == verdict.judge(bands.energies(response, 8000), bands.energies(click, 8000), 1)
+      == verdict.Verdict { ..in_bands, traffic: verdict.Decibels.from_float(off, :half_up) }
   })
 }
 
@@ -985,21 +989,21 @@ fn with_street(scene: fn()) {
     }
 
     expect lines_of("reduce 0/a.wav 0/b.wav 0/c.wav --out open", 0) == [
-      "a.taps: 1 taps in 26 bytes, fit: every band is within 0.00 dB",
-      "b.taps: 1 taps in 26 bytes, fit: every band is within 0.00 dB",
-      "c.taps: 1 taps in 26 bytes, fit: every band is within 0.00 dB",
+      "a.taps: 1 taps in 27 bytes, fit: every band is within 0.00 dB, and traffic within 0.00 dB(A)",
+      "b.taps: 1 taps in 27 bytes, fit: every band is within 0.00 dB, and traffic within 0.00 dB(A)",
+      "c.taps: 1 taps in 27 bytes, fit: every band is within 0.00 dB, and traffic within 0.00 dB(A)",
     ]
 
     expect lines_of("reduce 1/a.wav 1/b.wav 1/c.wav --out low --taps 1 --tolerance 4", 0) == [
-      "a.taps: 1 taps in 27 bytes, fit: every band is within 0.00 dB",
-      "b.taps: 1 taps in 30 bytes, fit: every band is within 1.89 dB",
-      "c.taps: 1 taps in 27 bytes, fit: every band is within 0.00 dB",
+      "a.taps: 1 taps in 28 bytes, fit: every band is within 0.00 dB, and traffic within 0.00 dB(A)",
+      "b.taps: 1 taps in 31 bytes, fit: every band is within 1.89 dB, and traffic within 0.07 dB(A)",
+      "c.taps: 1 taps in 28 bytes, fit: every band is within 0.00 dB, and traffic within 0.00 dB(A)",
     ]
 
     expect lines_of("reduce 2/a.wav 2/b.wav 2/c.wav --out high", 0) == [
-      "a.taps: 2 taps in 30 bytes, fit: every band is within 0.00 dB",
-      "b.taps: 1 taps in 26 bytes, fit: every band is within 0.00 dB",
-      "c.taps: 1 taps in 26 bytes, fit: every band is within 0.00 dB",
+      "a.taps: 2 taps in 31 bytes, fit: every band is within 0.00 dB, and traffic within 0.00 dB(A)",
+      "b.taps: 1 taps in 27 bytes, fit: every band is within 0.00 dB, and traffic within 0.00 dB(A)",
+      "c.taps: 1 taps in 27 bytes, fit: every band is within 0.00 dB, and traffic within 0.00 dB(A)",
     ]
 
     scene()

@@ -10,7 +10,8 @@ import ./player
 import ./rules
 import ./tail { Fade }
 import ./taps { Taps }
-import ./verdict { Decibels, Tolerance }
+import ./traffic_level { Level, level_by_click, level_of_samples }
+import ./verdict { Decibels, Tolerance, Verdict }
 import ./wav { Rate, Sound }
 
 pub type Budget = Int where 1 <= it <= 5000
@@ -42,6 +43,9 @@ pub fn tap_count(taps: Taps) -> Int { taps.arrivals.size + taps.tail.sum(group =
 
 // A response's reduction so far. Each attempt needs the table for its ceiling, which is slow to
 // make and large to keep, so the caller can take many responses through their attempts in step.
+//
+// Only the bands decide which attempt is kept, so "fit" here is about them. The traffic deviation
+// can still flag the one that's kept.
 pub type Reduction {
   pub readonly original: ProofOnly<Sound>,
   pub readonly goal: Goal,
@@ -53,7 +57,11 @@ pub type Reduction {
 }
   claim rules.are_kept(@best, @original, @goal.settings)
   claim @goal.is_of(@original)
-  claim if @checksum is some(sum) { sum == checksum_of(@original) } else { @best.verdict.is_fit() }
+  claim if @checksum is some(sum) {
+    sum == checksum_of(@original)
+  } else {
+    @best.verdict.has_fit_bands()
+  }
   claim every one in @unjudged { @goal.allows(one.taps) }
 
 // What's been measured of a response, and what was asked for it.
@@ -62,6 +70,7 @@ pub data Goal {
   first_at: Size,
   first_height: F32,
   whole: PerBand,
+  level: Level?,
   fade: Fade,
   settings: Settings,
 }
@@ -72,6 +81,7 @@ spec fn Goal.is_of(self, response: Sound) -> Bool {
     and identical(@first_height, response.samples[@first_at])
     and not response.encoding.could_be_dither(@first_height)
     and identical(@whole, bands.energies(response.samples, response.rate))
+    and identical(@level, level_of_samples(response.samples, response.rate))
 }
 
 spec fn Goal.allows(self, taps: Taps) -> Bool {
@@ -98,7 +108,7 @@ pub fn Reduction.new(response: Sound, settings: Settings, table: Overlaps) -> Re
 
   goal = Goal.new(response, settings)
   best = goal.judge(goal.attempt(response.samples[goal.first_at..], table), proof_only(response))
-  checksum = if best.verdict.is_fit() { none } else { checksum_of(response) }
+  checksum = if best.verdict.has_fit_bands() { none } else { checksum_of(response) }
   Reduction { original: proof_only(response), goal, checksum, best }
 }
 
@@ -116,7 +126,8 @@ fn Goal.new(response: Sound, settings: Settings) -> Goal fails Problem {
 
   rate = response.rate
   (whole, frames) = bands.energies_and_frames(response.samples, rate, first_at)
-  Goal { rate, first_at, first_height, whole, fade: Fade.new(frames, whole), settings }
+  level = level_of_samples(response.samples, rate)
+  Goal { rate, first_at, first_height, whole, level, fade: Fade.new(frames, whole), settings }
 }
 
 // Which table an attempt needs.
@@ -124,7 +135,7 @@ pub data Need { rate: Rate, ceiling: Ceiling? }
 
 // Returns none once there are no more attempts to make.
 pub fn Reduction.need(self) -> Need? {
-  if @best.verdict.is_fit() { return none }
+  if @best.verdict.has_fit_bands() { return none }
   Need { rate: @goal.rate, ceiling: try ceilings.get(@attempts - 1) }
 }
 
@@ -186,8 +197,9 @@ fn Goal.judge(self, take taps: Taps, original: ProofOnly<Sound>) -> Reduced fail
 
   click = player.click_response(taps)
   if not ((F64(click[@first_at]) / F64(@first_height) - 1.0).abs() <= 1e-4) { fail :inaudible }
-  played = bands.energies(click, @rate)
-  Reduced { taps, verdict: verdict.judge(@whole, played, @settings.tolerance) }
+  in_bands = verdict.judge(@whole, bands.energies(click, @rate), @settings.tolerance)
+  traffic = verdict.traffic_deviation(@level, level_by_click(taps, click))
+  Reduced { taps, verdict: Verdict { ..in_bands, traffic } }
 }
 
 fn Reduction.judge(edit self, number: Size, take taps: Taps) fails Problem {
@@ -196,14 +208,14 @@ fn Reduction.judge(edit self, number: Size, take taps: Taps) fails Problem {
   claim identical(@original, old @original), identical(@goal, old @goal)
 
   judged = @goal.judge(taps, @original)
-  if @would_be_best(number, judged.verdict.largest_deviation()) {
+  if @would_be_best(number, judged.verdict.largest_band_deviation()) {
     @best = judged
     @best_number = number
   }
 }
 
 fn Reduction.would_be_best(self, number: Size, deviation: Decibels) -> Bool {
-  (deviation, number) < (@best.verdict.largest_deviation(), @best_number)
+  (deviation, number) < (@best.verdict.largest_band_deviation(), @best_number)
 }
 
 fn Reduction.judge_the_rest(edit self) fails Problem {

@@ -167,7 +167,11 @@ test "the rules hold for any short response" (numbers: List<i16>, budget: u8, ea
   original = bands.energies(samples, 8000)
   measured = bands.energies(played, 8000)
   ratios = List.filled_by(bands.band_count, band => measured[band] / original[band])
-  expect result.verdict.is_fit() == ratios.all(ratio => 0.794328 <= ratio <= 1.258926)
+  traffic = result.verdict.traffic else panic("it's always measured")
+  off = plain_traffic.level(played, 8000) - plain_traffic.level(samples, 8000)
+  expect (F64(traffic.units) / 100.0 - off).abs() < 0.0051
+  expect result.verdict.is_fit()
+    == (ratios.all(ratio => 0.794328 <= ratio <= 1.258926) and traffic.abs() <= 1)
 }
 
 test "a simulation that stops at 800 Hz is fit, under a ceiling" {
@@ -179,7 +183,7 @@ test "a simulation that stops at 800 Hz is fit, under a ceiling" {
   expect reduced(street(5, 16_000), 16_000).taps.ceiling is none
 }
 
-// Every attempt is measured in full, as soon as it's made.
+// Every attempt's bands are measured in full, as soon as it's made. Its traffic never is.
 fn plain_reduced(response: Sound, settings: Settings) -> Reduced {
   goal = Goal.new(response, settings)
   whole = bands.energies(response.samples, response.rate)
@@ -202,8 +206,9 @@ test "putting off the verdict on a loud attempt doesn't change which one is kept
   cut.run(edit rows)
   samples = rows.map(row => F32(row[0]))
   settings = Settings { ..usual, budget: 60, tolerance: each(0.01, 3) }
-  expect reduced(samples, 8000, settings)
-    == plain_reduced(Sound { rate: 8000, samples, encoding: :float32 }, settings)
+  var kept = reduced(samples, 8000, settings)
+  kept.verdict.traffic = none
+  expect kept == plain_reduced(Sound { rate: 8000, samples, encoding: :float32 }, settings)
 }
 
 test "an attempt is only put off if it would be unfit, and by as much as it's said to be" {
@@ -217,7 +222,7 @@ test "an attempt is only put off if it would be unfit, and by as much as it's sa
   var goal = Goal.new(response, Settings { ..usual, budget: 20 })
   var taps = goal.attempt(response.samples[goal.first_at..], Overlaps.new(8000))
   for edit group in taps.tail { group.gain = times(group.gain, 2.0) }
-  off = goal.judge(taps, proof_only(response)).verdict.largest_deviation()
+  off = goal.judge(taps, proof_only(response)).verdict.largest_band_deviation()
 
   var put_off = 0
   for hundredths in 1..=off.units + 100 by 10 {
@@ -320,4 +325,19 @@ test "designs that aren't too close to call rank as their whole responses do" (s
       expect better.is_close_to(worse) or loudness[better.design] < loudness[worse.design]
     }
   }
+}
+
+test "the traffic deviation is measured truly, and doesn't change which taps are kept" (seed: u32) {
+  set_time_limit(120s)
+  var rng = random.new(seed)
+  response = uneven_response(edit rng)
+
+  // With so narrow a range, part of the response may come before the first arrival.
+  settings = Settings { ..usual, early: 1ms, tolerance: 0.3, onset_db: [3, 60][rng.below(2)] }
+  var kept = reduced(response, 8000, settings)
+  level = traffic_level.level_of(kept.taps) else panic("it isn't silent")
+  traffic = kept.verdict.traffic.take() else panic("it's always measured")
+  expect (F64(traffic.units) / 100.0 - (level - plain_traffic.level(response, 8000))).abs() < 0.0051
+  expect kept
+    == plain_reduced(Sound { rate: 8000, samples: response, encoding: :float32 }, settings)
 }

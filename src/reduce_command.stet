@@ -15,7 +15,7 @@ import ./verdict { Tolerance }
 pub data Options {
   out: cli.File,              // the folder for the files of taps
   taps: Budget = 500,         // the most taps for each response
-  tolerance: Tolerance = 1,   // how far a band's energy may be off
+  tolerance: Tolerance = 1,   // how far a band or the traffic may be off
   early: EarlySpan = 80ms,    // how long after the first arrival others are kept individually
   onset_db: OnsetRange = 60,  // how far below the peak the first arrival may be
 }

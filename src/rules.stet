@@ -7,7 +7,8 @@ import ./packing { Reduced }
 import ./player
 import ./reduce { Settings }
 import ./taps { Taps }
-import ./verdict { Tolerance }
+import ./traffic_level
+import ./verdict { Tolerance, Verdict }
 import ./wav { Sound }
 
 pub spec fn are_kept(reduced: Reduced, original: Sound, settings: Settings) -> Bool {
@@ -37,9 +38,17 @@ spec fn starts_as_original(played: [F32], original: [F32], at: Int) -> Bool {
 
 // The verdict compares the original, as it is, with a click that's played through these very taps.
 spec fn is_truly_judged(reduced: Reduced, original: Sound, tolerance: Tolerance) -> Bool {
-  reduced.verdict == verdict.judge(
+  click = player.click_response(reduced.taps)
+  in_bands = verdict.judge(
     bands.energies(original.samples, original.rate),
-    bands.energies(player.click_response(reduced.taps), original.rate),
+    bands.energies(click, original.rate),
     tolerance,
   )
+
+  traffic = verdict.traffic_deviation(
+    traffic_level.level_of_samples(original.samples, original.rate),
+    traffic_level.level_by_click(reduced.taps, click),
+  )
+
+  reduced.verdict == Verdict { ..in_bands, traffic }
 }

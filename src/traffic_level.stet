@@ -43,7 +43,7 @@ fn weighted(rate: Rate, integrate: fn(F64, F64) -> F64) -> Level? {
 
 // The level of a whole response. Returns none if it's silent in these bands, or isn't finite.
 pub fn level_of_samples(samples: [F32], rate: Rate) -> Level? {
-  // With a bin for each 2 Hz or less, an integral barely looks past its band.
+  // Bins of 2 Hz or less keep what's far outside the bands from leaking into them.
   density = Density.of(samples, rate / 2, lower_edge(weights.size) / F64(rate))
   weighted(rate, (low, high) => density.integral(low, high))
 }
@@ -54,6 +54,18 @@ pub fn level_of(taps: Taps, stretch_seconds: Size = 8) -> Level? {
   weighted(taps.rate, (low, high) => {
     click.near_energy(low, high) + click.far_integral(high) - click.far_integral(low)
   })
+}
+
+// Past this many samples, it's quicker to go by the taps.
+const longest_quick_click = 1 << 22
+
+// This is `level_of`, in a fraction of the time, given what the player makes of a click. That's no
+// guide if it has overflowed, or if the taps cancel so far that the player's rounding might count.
+pub fn level_by_click(taps: Taps, click: [F32]) -> Level? {
+  if click.size > longest_quick_click { return level_of(taps) }
+  floor = bands.decibels(pulses_of(taps).sum(pulse => pulse.gain * pulse.gain)) - 40.0
+  if level_of_samples(click, taps.rate) is some(level) and level > floor { return level }
+  level_of(taps)
 }
 
 // An arrival, or a tap of the tail.

@@ -150,3 +150,33 @@ expect sampled_level([1.0, -8.0, 28.0, -56.0, 70.0, -56.0, 28.0, -8.0, 1.0], 384
   == "-189.155"
 
 expect [0.0, F32.infinity()].all(sample => level_of_samples([sample], 8000) is none)
+
+fn is_level_by_click(taps: Taps) -> Bool {
+  by_click = level_by_click(taps, player.click_response(taps)) else return false
+  (by_click - level(taps)).abs() < 0.0001
+}
+
+test "a click gives the taps' level, from the faintest gains to the loudest" (
+  seed: u32,
+  rate: Rate,
+  ceiling: bands.Ceiling?,
+) {
+  set_time_limit(120s)
+  expect is_level_by_click(random_taps(seed, rate, ceiling, 400, F64(1).ldexp(each(-126, 0, 127))))
+}
+
+test "so it does if the click overflows" {
+  expect is_level_by_click(sharp_taps(8000, [(0, 3e38), (0, 3e38)]))
+}
+
+test "so it does for taps that all but cancel in the bands, in any voice" {
+  set_time_limit(120s)
+  (order, voice) = (each(1, 2, 4, 8), each(0..8))
+  var arrivals = List<Arrival>(), binomial = 1
+  for i in 0..=order {
+    arrivals.push(Arrival { delay: i, voice, gain: gain(F64(binomial)) })
+    binomial = -binomial * (order - i) / (i + 1)
+  }
+
+  expect is_level_by_click(Taps { rate: each(8000, 384_000), first_at: 0, arrivals, tail: [] })
+}

@@ -87,6 +87,7 @@ spec fn is_within(original: F64, reduced: F64, hundredths: Int) -> Bool {
   (100.0 * (10.0 * (reduced / original).log10())).abs() <= F64(hundredths)
 }
 
+// This only judges the bands.
 pub fn judge(original: PerBand, reduced: PerBand, tolerance: Tolerance) -> Verdict {
   claim result.tolerance == tolerance
 
@@ -134,4 +135,18 @@ fn rounded_up(size: F64) -> Int {
   }
 
   size.ceil().to_int(0, 30_000) else 30_000
+}
+
+// How much louder the taps' level is than the whole response's, to the nearest hundredth. If either
+// has no level, no tolerance lets it pass.
+pub fn traffic_deviation(whole: F64?, taps: F64?) -> Deviation {
+  claim if result.abs() < 300 {
+    whole is some(before)
+      and taps is some(after)
+      and Decibels.from_float(after - before, :half_up) == result
+  }
+
+  before = whole else return 300
+  after = taps else return -300
+  Decibels.from_float(after - before, :half_up).map(off => off.clamp(-300, 300)) else 300
 }

@@ -51,3 +51,8 @@ test "traffic is held to the tolerance too, but a band that's outside it is name
   expect judged.summary()
     == "UNFIT: 160-450 Hz is off by {off} dB, and the tolerance is {tolerance} dB"
 }
+
+expect [0.124, 0.125, -0.125, -0.004, 400.0, -400.0].map(off => traffic_deviation(1.0, 1.0 + off))
+  == [0.12, 0.13, -0.13, 0, 300, -300]
+
+expect traffic_deviation(none, 0.0) == 300 and traffic_deviation(0.0, none) == -300

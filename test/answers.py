@@ -1,7 +1,8 @@
 #!/usr/bin/env python3
 """Checks that the built program, $PROGRAM, prints and writes the very bytes that an untuned one
 does. Only a change of method should alter the checksums. They're from the program of commit 40fad5b,
-with the `leeway` of src/tail.stet added to it."""
+with the `leeway` of src/tail.stet added to it. Those of reduce also cover the traffic deviations,
+which that program didn't measure."""
 import glob
 import os
 import subprocess
@@ -29,15 +30,15 @@ def check_reduce():
     for number in numbers:
         street.save(f"{number}.wav", study.response(number))
     houses = [f"{number}.wav" for number in numbers]
-    check("usual", 0xf52e396a, "reduce", *houses)
-    check("few", 0x0b86ceb6, "reduce", *houses, "--taps", "12", "--early", "5ms", "--onset-db", "3")
-    check("many", 0x35c595b1, "reduce", *houses[3:5], "--taps", "3000", "--early", "400ms")
+    check("usual", 0x820beeaf, "reduce", *houses)
+    check("few", 0x8f4136ff, "reduce", *houses, "--taps", "12", "--early", "5ms", "--onset-db", "3")
+    check("many", 0x5b8a1dfa, "reduce", *houses[3:5], "--taps", "3000", "--early", "400ms")
 
     street.save("slow.wav", study.response(4), rate=11025)
     street.save("cd.wav", study.response(47), rate=44100)
     street.save("flat.wav", [0.25] * 9000)
     street.save("ties.wav", ([0.5] + [0] * 399) * 20)
-    check("odd", 0x922b9007, "reduce", "slow.wav", "flat.wav", "cd.wav", "ties.wav")
+    check("odd", 0x087140bc, "reduce", "slow.wav", "flat.wav", "cd.wav", "ties.wav")
 
 
 def check_filter():
