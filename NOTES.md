@@ -101,6 +101,8 @@ None.
 - A file that's unfit shows `UNFIT`, whatever its rate. Any other that's missing, damaged or at
   another rate than its house's baseline shows `unusable`, and is trouble. So is one whose taps
   cancel to exact silence, since it has no finite level, and a link that leads out of its folder.
+- An older file, which has no traffic deviation, is `unusable` if it would otherwise be fit. It's
+  told to be reduced again whatever its rate. `show` and `filter` go by its bands alone.
 - If a house's baseline has no figure, its line says only that. Its other files are still checked,
   even against an unfit baseline's rate, and count toward the exit code.
 - Houses come in byte order. Designs with equal means stay in the order given, and `least` names the

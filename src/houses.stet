@@ -23,11 +23,12 @@ pub fn House.new(name: Str, files: [File], tolerance: Tolerance) -> House {
   House { name, entries: files.map(file => entry_of(file, files[0], tolerance)) }
 }
 
-// A file is measured just if it's fit, at its baseline's rate and not silent, and then its numbers
-// come from that file alone.
+// A file is measured just if it's fit, has a traffic deviation, is at its baseline's rate and isn't
+// silent, and then its numbers come from that file alone.
 spec fn Entry.is_for(self, file: File, baseline: File, tolerance: Tolerance) -> Bool {
   :found(_, reduced) = file else return self is :unusable(_)
   if not verdict.is_playable(reduced.verdict, tolerance) { return self is :unfit }
+  if reduced.verdict.traffic is none { return self is :unusable(_) }
   if baseline is :found(_, base) and base.taps.rate != reduced.taps.rate {
     return self is :unusable(_)
   }
@@ -47,6 +48,12 @@ fn entry_of(file: File, baseline: File, tolerance: Tolerance) -> Entry {
     :failed(trouble) => :unusable(trouble)
     :found(name, reduced) => {
       if not reduced.verdict.held_to(tolerance).is_fit() { return :unfit }
+
+      // Without that, no margin would be sure to cover the error in its level.
+      if reduced.verdict.traffic is none {
+        return :unusable(about(name, "it's too old to have a traffic deviation: reduce it again"))
+      }
+
       rate = reduced.taps.rate
       if baseline is :found(_, base) and base.taps.rate != rate {
         reason = "it's for {rate} Hz, but its baseline is for {base.taps.rate} Hz"

@@ -1,5 +1,6 @@
 // These tests run the real main on a simulated machine.
 
+import codec
 import file_details
 import system
 import server/scenarios { CommandResult, read_file_bytes, run_command, write_file }
@@ -1131,5 +1132,72 @@ test "taps that change the traffic's level are unfit, or get a wider margin" wit
       "far.heard.wav: -11.42 dB",
       "near.heard.wav: not made, UNFIT: traffic is off by 0.72 dB(A), and the tolerance is 0.70 dB",
     ]
+  })
+}
+
+// Each has one tap at 16,450 Hz, as the program saved it before it measured traffic.
+fn with_older_files(scene: fn()) {
+  scenarios.run(main, autostart: false, () => {
+    for (path, hex) in [
+      ("old/open.taps", "4554415001c280011300640000000000010000003f004c7b6011"),
+      ("older/open.taps", "4554415001c280011300640000000000010000003f004c7b6011"),
+      ("wall.taps", "4554415001c280011300640000000000010000003e000d4a7b08"),
+    ] {
+      write_file(path, codec.from_hex(hex) else panic("it's hex"))
+    }
+
+    scene()
+  })
+}
+
+fn too_old(path: Str) -> Text {
+  trouble("{path}: it's too old to have a traffic deviation: reduce it again").stderr
+}
+
+test "compare asks for an older file to be reduced again, unless it's unfit anyway" with scenarios {
+  with_older_files(() => {
+    expect run_command("compare old older") == CommandResult {
+      exit_code: 2,
+      stdout: "open: baseline unusable (left out)\nhouses ranked: 0 of 1\n",
+      stderr: too_old("old/open.taps") + too_old("older/open.taps"),
+    }
+
+    var loose = saved("old/open.taps")
+    loose.verdict.deviations[0] = 0.5
+    write_file("old/open.taps", packing.pack(loose))
+    write_file("new/open.taps", one_tap(1.0, rate: 16_450))
+    expect compare_houses("new old") == CommandResult {
+      exit_code: 2,
+      stdout: "open: old unusable (left out)\n0 of 1",
+      stderr: too_old("old/open.taps"),
+    }
+
+    expect compare_houses("new old --tolerance 0.49")
+      == CommandResult { exit_code: 1, stdout: "open: old UNFIT (left out)\n0 of 1" }
+  })
+}
+
+test "show and filter take an older file as it is" with scenarios {
+  with_older_files(() => {
+    lines = lines_of("show wall.taps", 0)
+    expect lines[0] == "fit: every band is within 0.00 dB"
+    expect lines.last() == "  above 3550 Hz    0.00 dB"
+
+    write_file("traffic.wav", wav_file([0.5, 0.5, 0.125, 0.5], 16_450))
+    write_file("heard/open.heard.wav", wav_file([0.125], 16_450))
+    expect run_command("filter traffic.wav old/open.taps wall.taps --out heard --bits 16 --gain 20")
+      == CommandResult { ..too_loud("old/open.taps", 8), stdout: "wall.heard.wav: 1.94 dB\n" }
+    expect read_file_bytes("heard/open.heard.wav") is none
+  })
+}
+
+test "compare holds traffic to its tolerance too, and counts it in the margin" with scenarios {
+  with_two_folders(() => {
+    var design = packing.unpack(one_tap(0.5, 0.2))
+    design.verdict.traffic = each(0.5, -0.5)
+    write_file("wall/a.taps", packing.pack(design))
+    expect lines_of("compare open wall --tolerance 0.5", 0)[2]
+      == "wall: mean 6.02 dB(A), margin 0.60, least 6.02 at a, goal met at 1"
+    expect lines_of("compare open wall --tolerance 0.49", 1)[0] == "a: wall UNFIT (left out)"
   })
 }

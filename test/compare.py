@@ -113,7 +113,7 @@ def save_echoes(folder, count):
     """Writes sharp taps of height 1 at 8 kHz, spread over all the time that a file can hold."""
     gap = (2 ** 30 - 16) // max(count - 1, 1)
     gain = struct.pack("<f", 1)[1:]
-    header = b"ETAP\1" + b"".join(map(number, [8000, 0, 0, 100, 0, 0, 0, 0, 0, count]))
+    header = b"ETAP\2" + b"".join(map(number, [8000, 0, 0, 100, 0, 0, 0, 0, 0, 0, count]))
     body = header + number(0) + gain + (number(8 * gap) + gain) * (count - 1) + number(0)
     os.mkdir(folder)
     with open(f"{folder}/a.taps", "wb") as file:
