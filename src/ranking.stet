@@ -25,7 +25,9 @@ pub fn rank(street: [House], design_count: Size, goal: Goal) -> List<Standing> {
     any one in result { one.design == design }
   }
 
-  claim every one in result { one == standing_of(one.design, kept, goal) }
+  claim every one in result {
+    one == standing_of(one.design, kept, goal) and one.is_from(kept)
+  }
 
   // No design comes after a worse one.
   claim every place in 1..result.size { result[place - 1].mean >= result[place].mean }
@@ -36,8 +38,45 @@ pub fn rank(street: [House], design_count: Size, goal: Goal) -> List<Standing> {
   standings.sorted_by(standing => -standing.mean)
 }
 
+// A lead that isn't too close to call holds even if every figure is as wrong as it could be.
+pub proof fn clear_leads_are_real(better: Standing, worse: Standing, ranked: [House]) {
+  require better.is_from(ranked), worse.is_from(ranked)
+
+  claim if better.mean >= worse.mean and not better.is_close_to(worse) {
+    worst_total(better.design, ranked) > best_total(worse.design, ranked)
+  }
+}
+
+// Its mean and its margin are from its design's figures at these houses.
+spec fn Standing.is_from(self, ranked: [House]) -> Bool {
+  (every house in ranked { @design < house.entries.size })
+    and 2 * (@mean.units * ranked.size - reductions(@design, ranked)).abs() <= ranked.size
+    and 0 <= (@margin.units - 10) * ranked.size - deviations(@design, ranked) < ranked.size
+}
+
+// A level can be off by its file's largest deviation. This many hundredths more allow for rounding,
+// and for how a level is worked out. A baseline's error is the same for every design.
+const slack = 9
+
+// The least and the most that a design's reductions could really add up to, in hundredths.
+spec fn worst_total(design: Size, ranked: [House]) -> Int {
+  reductions(design, ranked) - deviations(design, ranked) - slack * ranked.size
+}
+
+spec fn best_total(design: Size, ranked: [House]) -> Int {
+  reductions(design, ranked) + deviations(design, ranked) + slack * ranked.size
+}
+
+spec fn reductions(design: Size, ranked: [House]) -> Int {
+  ranked.sum(house => house.figure(design)?.reduction.units else 0)
+}
+
+spec fn deviations(design: Size, ranked: [House]) -> Int {
+  ranked.sum(house => house.figure(design)?.deviation.units else 0)
+}
+
 fn standing_of(design: Size, ranked: [House], goal: Goal) -> Standing {
-  claim result.design == design
+  claim result.design == design, result.is_from(ranked)
 
   // It looks good at no house where it isn't, and isn't blamed for one that's better.
   claim every house in ranked {

@@ -140,10 +140,13 @@ fn rounded_up(size: F64) -> Int {
 // How much louder the taps' level is than the whole response's, to the nearest hundredth. If either
 // has no level, no tolerance lets it pass.
 pub fn traffic_deviation(whole: F64?, taps: F64?) -> Deviation {
-  claim if result.abs() < 300 {
-    whole is some(before)
+  claim if whole is some(before)
       and taps is some(after)
-      and Decibels.from_float(after - before, :half_up) == result
+      and Decibels.from_float(after - before, :half_up) is some(off)
+      and -300 <= off <= 300 {
+    result == off
+  } else {
+    result.abs() == 300
   }
 
   before = whole else return 300
