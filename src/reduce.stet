@@ -125,8 +125,8 @@ fn Goal.new(response: Sound, settings: Settings) -> Goal fails Problem {
   if response.encoding.could_be_dither(first_height) { fail :dither }
 
   rate = response.rate
-  (whole, frames) = bands.energies_and_frames(response.samples, rate, first_at)
   level = level_of_samples(response.samples, rate)
+  (whole, frames) = bands.energies_and_frames(response.samples, rate, first_at)
   Goal { rate, first_at, first_height, whole, level, fade: Fade.new(frames, whole), settings }
 }
 

@@ -54,6 +54,11 @@ def check_large():
     street.save("fast.wav", long_response, rate=384000)
     run("reduce", "long.wav", "fast.wav", "--out", "taps", "--taps", "5000", "--early", "1s")
 
+    # Past 2^22 samples, the taps' level is worked out in another way.
+    for gap in [1 << 21, 1 << 23]:
+        street.save("apart.wav", [0.5, -0.25] + [0] * gap + [1e-6])
+        assert run("reduce", "apart.wav", "--out", "taps").endswith("traffic within 0.00 dB(A)\n")
+
     street.save("minutes.wav", load("traffic.wav") * 30)
     run("filter", "minutes.wav", "taps/wall-3m.taps", "--out", "heard")
     heard, period = load("heard/wall-3m.heard.wav"), 10 * street.RATE
