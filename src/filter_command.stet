@@ -13,7 +13,7 @@ import ./packing { Reduced }
 import ./playback { Job }
 import ./sources { Source }
 import ./storage
-import ./verdict { Decibels, Tolerance, Verdict }
+import ./verdict { Decibels, Tolerance }
 import ./wav { Bits, SampleCount }
 
 type Volume = Decibels where -200 <= it <= 200, "has to be from -200 to 200 dB"

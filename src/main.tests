@@ -5,23 +5,19 @@ import file_details
 import system
 import server/scenarios { CommandResult, read_file_bytes, run_command, write_file }
 import ./bands
+import ./fixtures { chunk, decode, fading_noise, float_file, gain_of, integer_file }
 import ./packing
 import ./plain_traffic
 import ./player
-import ./samples { chunk, decode, fading_noise, integer_file }
-import ./taps { Arrival, Gain, Taps }
+import ./taps { Arrival, Taps }
 import ./verdict
 import ./wav
 
-fn wav_file(samples: [F32], rate: wav.Rate = 8000) -> List<u8> {
-  wav.header(rate, samples.size) + wav.sample_bytes(samples)
-}
-
 fn with_tool(scene: fn()) {
   scenarios.run(main, autostart: false, () => {
-    write_file("open.wav", wav_file([0.0, 0.0, 0.5, 0.0, 0.25]))
-    write_file("wall.wav", wav_file([0.0, 0.0, 0.0, 0.125, 0.0, 0.0625]))
-    write_file("dense.wav", wav_file(fading_noise(1, 8000, [0.01; 5], [0.5; 5])))
+    write_file("open.wav", float_file([0.0, 0.0, 0.5, 0.0, 0.25]))
+    write_file("wall.wav", float_file([0.0, 0.0, 0.0, 0.125, 0.0, 0.0625]))
+    write_file("dense.wav", float_file(fading_noise(1, 8000, [0.01; 5], [0.5; 5])))
     scene()
   })
 }
@@ -64,7 +60,7 @@ test "an unfit response is flagged in its line, its file and the exit code" with
 
 test "a response that can't be reduced doesn't stop the others" with scenarios {
   with_tool(() => {
-    write_file("quiet.wav", wav_file([0.0]))
+    write_file("quiet.wav", float_file([0.0]))
     write_file("notes.txt", "these aren't samples")
     result = run_command("reduce quiet.wav notes.txt gone.wav open.wav --out taps")
     expect result.exit_code == 2
@@ -82,9 +78,9 @@ test "a response whose header was never finished is refused, but filter plays it
     with scenarios {
   with_designs(() => {
     rest = wav.sample_bytes([0.0, 0.0, 0.0, 0.0, 0.5, 0.125])
-    write_file("unfinished.wav", wav_file([0.5, 0.0]) + rest)
+    write_file("unfinished.wav", float_file([0.5, 0.0]) + rest)
     note = chunk("LIST", concat(["INFO", chunk("ISFT", "sim\u{0}")]))
-    write_file("noted.wav", wav_file([0.5, 0.0]) + note)
+    write_file("noted.wav", float_file([0.5, 0.0]) + note)
     expect run_command("reduce unfinished.wav noted.wav --out t") == CommandResult {
       ..trouble("unfinished.wav: the WAV file holds more than its header says"),
       stdout: "noted.taps: 1 taps in 26 bytes, fit: every band is within 0.00 dB, and traffic within 0.00 dB(A)\n",
@@ -131,7 +127,7 @@ test "two steps are refused even with no dither, but three aren't, and nor is a 
   with_tool(() => {
     write_file("two.wav", integer_file(24, [0, 2], 8192))
     write_file("three.wav", integer_file(24, [0, 3], 8192))
-    write_file("float.wav", wav_file([0.0, F32(1).ldexp(-31)]))
+    write_file("float.wav", float_file([0.0, F32(1).ldexp(-31)]))
     expect run_command("reduce two.wav three.wav float.wav --out t") == CommandResult {
       ..dither_trouble("two.wav"),
       stdout: "three.taps: 1 taps in 26 bytes, fit: every band is within 0.00 dB, and traffic within 0.00 dB(A)\n"
@@ -162,12 +158,12 @@ test "no output replaces another, or an input" with scenarios {
   with_tool(() => {
     expect run_command("reduce open.wav south/Open.wav --out taps")
       == trouble("Open.taps: two inputs would both be saved as this")
-    write_file("odd.taps", wav_file([0.5]))
+    write_file("odd.taps", float_file([0.5]))
     expect run_command("reduce odd.taps --out .")
       == trouble("odd.taps: an output would replace this input")
 
     _ = run_command("reduce open.wav --out .")
-    write_file("open.heard.wav", wav_file([0.5]))
+    write_file("open.heard.wav", float_file([0.5]))
     expect run_command("filter open.heard.wav open.taps --out .")
       == trouble("open.heard.wav: an output would replace this input")
   })
@@ -175,7 +171,7 @@ test "no output replaces another, or an input" with scenarios {
 
 test "no output replaces an input that's named by way of a link" with scenarios {
   with_designs(() => {
-    write_file("open.heard.wav", wav_file([0.5]))
+    write_file("open.heard.wav", float_file([0.5]))
     file_details.make_symlink("open.heard.wav", "latest.wav")
     expect run_command("filter latest.wav open.taps --out .")
       == trouble("latest.wav: an output would replace this input")
@@ -192,7 +188,7 @@ test "an input is safe from every kind of output, whatever it's called" with sce
     write_file("fit/öst.taps", packing.pack(design))
     design.verdict.deviations[0] = 5
     write_file("unfit/öst.taps", packing.pack(design))
-    write_file("öst.wav", wav_file([0.5]))
+    write_file("öst.wav", float_file([0.5]))
 
     (command, extension) = each(
       ("reduce öst.wav INPUT", "taps"),
@@ -201,7 +197,7 @@ test "an input is safe from every kind of output, whatever it's called" with sce
       ("filter öst.wav fit/öst.taps INPUT", "heard.wav"),
     )
 
-    write_file("out/öst.{extension}", wav_file([0.25]))
+    write_file("out/öst.{extension}", float_file([0.25]))
     output: Path = if extension == "taps" { "out/öst.taps" } else { "out/öst.heard.wav" }
     file_details.make_symlink(output, "link")
     file_details.make_symlink("link", "link-to-link")
@@ -216,7 +212,7 @@ test "an input is safe from every kind of output, whatever it's called" with sce
     ] {
       result = run_command("{command.replace("INPUT", input)} --out out")
       expect result.exit_code == 2 and result.stdout == ""
-      expect read_file_bytes("out/öst.{extension}") == wav_file([0.25])
+      expect read_file_bytes("out/öst.{extension}") == float_file([0.25])
     }
   })
 }
@@ -239,9 +235,9 @@ test "no output replaces one whose name differs only in case or in an accent's e
   with_tool(() => {
     ignore_case()
     other = each("Öst", "o\u{308}st", "O\u{308}ST")
-    write_file("north/öst.wav", wav_file([0.5]))
-    write_file("south/{other}.wav", wav_file([0.25]))
-    write_file("south/ost.wav", wav_file([0.25]))
+    write_file("north/öst.wav", float_file([0.5]))
+    write_file("south/{other}.wav", float_file([0.25]))
+    write_file("south/ost.wav", float_file([0.25]))
     expect run_command("reduce north/öst.wav south/{other}.wav --out taps")
       == trouble("{other}.taps: two inputs would both be saved as this")
     expect run_command("reduce north/öst.wav south/ost.wav --out taps").exit_code == 0
@@ -327,7 +323,7 @@ fn heard(path: Str) -> List<F32> {
 fn with_designs(scene: fn()) {
   with_tool(() => {
     _ = run_command("reduce open.wav wall.wav --out .")
-    write_file("cars.wav", wav_file([0.5]))
+    write_file("cars.wav", float_file([0.5]))
     scene()
   })
 }
@@ -349,7 +345,7 @@ test "a filtered sound has the rate of the sound that it's made from" with scena
     var design = saved("open.taps")
     design.taps.rate = each(8000, 44_100)
     write_file("open.taps", packing.pack(design))
-    write_file("cars.wav", wav_file([0.5], design.taps.rate))
+    write_file("cars.wav", float_file([0.5], design.taps.rate))
     expect run_command("filter cars.wav open.taps --out .").exit_code == 0
     expect read_file_bytes("open.heard.wav").map(file => decode(file).rate) == design.taps.rate
   })
@@ -386,9 +382,9 @@ fn with_loose_designs(scene: fn()) {
   with_tool(() => {
     click: List<F32> = [0.0, 0.0, 0.0, 0.5]
     gap = List.filled(6, F32(0))
-    write_file("click.wav", wav_file(click))
-    write_file("pair.wav", wav_file(click + gap + [0.125]))
-    write_file("twin.wav", wav_file(click + gap + [0.5]))
+    write_file("click.wav", float_file(click))
+    write_file("pair.wav", float_file(click + gap + [0.125]))
+    write_file("twin.wav", float_file(click + gap + [0.5]))
     expect run_command("reduce click.wav pair.wav twin.wav --out t --taps 1 --tolerance 4")
       == CommandResult {
         exit_code: 1,
@@ -460,15 +456,15 @@ test "filter plays a sound that's only one step high" with scenarios {
 
 test "filter refuses what it can't play truly" with scenarios {
   with_designs(() => {
-    write_file("fast.wav", wav_file([0.5], 16_000))
+    write_file("fast.wav", float_file([0.5], 16_000))
     expect run_command("filter fast.wav open.taps --out heard")
       == trouble("open.taps: it's for 8000 Hz, but the sound is at 16000 Hz")
 
-    write_file("quiet.wav", wav_file([0.0]))
+    write_file("quiet.wav", float_file([0.0]))
     expect run_command("filter quiet.wav open.taps --out heard")
       == trouble("quiet.wav: it's silent")
 
-    write_file("huge.wav", wav_file([3e38]))
+    write_file("huge.wav", float_file([3e38]))
     expect run_command("filter huge.wav open.taps --out heard --gain 20")
       == trouble("open.taps: the filtered sound would be too loud for 32-bit floats")
 
@@ -488,9 +484,9 @@ test "trouble that isn't with a design's level leaves its earlier sound alone" w
     late.taps.first_at = wav.max_samples
     write_file("late/open.taps", packing.pack(late))
     write_file("damaged/open.taps", "not taps")
-    write_file("fast.wav", wav_file([0.5], 16_000))
-    write_file("quiet.wav", wav_file([0.0]))
-    write_file("open.heard.wav", wav_file([0.5]))
+    write_file("fast.wav", float_file([0.5], 16_000))
+    write_file("quiet.wav", float_file([0.0]))
+    write_file("open.heard.wav", float_file([0.5]))
     for inputs in [
       "cars.wav late/open.taps",
       "cars.wav damaged/open.taps",
@@ -506,7 +502,7 @@ test "trouble that isn't with a design's level leaves its earlier sound alone" w
 
 test "a sound that would come out as silence is refused" with scenarios {
   with_loose_designs(() => {
-    write_file("faint.wav", wav_file([F32(1).ldexp(-125)]))
+    write_file("faint.wav", float_file([F32(1).ldexp(-125)]))
     expect run_command("filter faint.wav t/click.taps --out quiet --gain=-200")
       == trouble("t/click.taps: the filtered sound would be too faint for 32-bit floats")
     expect read_file_bytes("quiet/click.heard.wav") is none
@@ -524,8 +520,8 @@ test "at any height and gain, a sound gets its true level, or is refused if floa
     heights = List.filled_by(13, i => F64(1).ldexp(23 * i - 149))
       + [2.0 * least, -2.0 * least, 1.999999 * least]
     for height in heights {
-      write_file("cars.wav", wav_file([F32(height)]))
-      write_file("open.heard.wav", wav_file([0.5]))
+      write_file("cars.wav", float_file([F32(height)]))
+      write_file("open.heard.wav", float_file([0.5]))
       result = run_command("filter cars.wav open.taps --out . --gain={gain}")
 
       // The taps come before the gain, which can't bring back the precision that they've lost.
@@ -564,9 +560,9 @@ test "a filtered sound is saved whole or not at all" with scenarios {
 // Each design has one tap, on the first sample. The open one halves a sound, and the wall's is 1/8.
 fn with_plain_designs(scene: fn()) {
   scenarios.run(main, autostart: false, () => {
-    write_file("open.wav", wav_file([0.5]))
-    write_file("wall.wav", wav_file([0.125]))
-    write_file("traffic.wav", wav_file([0.5, 0.125, 0.75, 0.1875]))
+    write_file("open.wav", float_file([0.5]))
+    write_file("wall.wav", float_file([0.125]))
+    write_file("traffic.wav", float_file([0.5, 0.125, 0.75, 0.1875]))
     expect run_command("reduce open.wav wall.wav --out t") == CommandResult {
       stdout: "open.taps: 1 taps in 26 bytes, fit: every band is within 0.00 dB, and traffic within 0.00 dB(A)\n"
         + "wall.taps: 1 taps in 26 bytes, fit: every band is within 0.00 dB, and traffic within 0.00 dB(A)\n",
@@ -588,7 +584,7 @@ fn too_faint(design: Str) -> CommandResult {
 test "in 16 bits, the level is still the floats', and what's under a step is dithered"
     with scenarios {
   with_plain_designs(() => {
-    write_file("swell.wav", wav_file(List.filled(127, F32(1).ldexp(-21)) + [0.75]))
+    write_file("swell.wav", float_file(List.filled(127, F32(1).ldexp(-21)) + [0.75]))
     expect run_command("filter swell.wav t/open.taps t/wall.taps --out heard --bits 16")
       == CommandResult { stdout: "open.heard.wav: -6.02 dB\nwall.heard.wav: -18.06 dB\n" }
     expect run_command("reduce heard/open.heard.wav --out back --onset-db 140")
@@ -603,7 +599,7 @@ test "a 16-bit sound follows its floats, and is silent before the first arrival"
     var design = saved("open.taps")
     design.taps.first_at = 33_000
     write_file("open.taps", packing.pack(design))
-    write_file("cars.wav", wav_file([0.7, -0.9, 0.001]))
+    write_file("cars.wav", float_file([0.7, -0.9, 0.001]))
     expect run_command("filter cars.wav open.taps --gain 3 --out small --bits 16")
       == run_command("filter cars.wav open.taps --gain 3 --out large")
 
@@ -628,10 +624,10 @@ test "a design that 16 bits can't hold doesn't stop the others" with scenarios {
         + "wall.heard.wav: -6.06 dB\n",
     }
 
-    write_file("full.wav", wav_file([2.0, 0.5]))
+    write_file("full.wav", float_file([2.0, 0.5]))
     expect run_command("filter full.wav {both} --bits 16")
       == CommandResult { ..too_loud("t/open.taps", 1), stdout: "wall.heard.wav: -18.06 dB\n" }
-    write_file("edge.wav", wav_file([1.0 / 512.0, 1.0 / 2048.0]))
+    write_file("edge.wav", float_file([1.0 / 512.0, 1.0 / 2048.0]))
     expect run_command("filter edge.wav {both} --bits 16")
       == CommandResult { ..too_faint("t/wall.taps"), stdout: "open.heard.wav: -6.02 dB\n" }
   })
@@ -647,11 +643,11 @@ test "16 bits take a peak from 32 to 32766 steps, and any other has its earlier 
       (F32(32), F32(0), too_faint("t/open.taps")),
       (F32(32_766), F32.infinity(), too_loud("t/open.taps", 1)),
     ] {
-      write_file("edge.wav", wav_file([sign * steps / 16_384.0]))
+      write_file("edge.wav", float_file([sign * steps / 16_384.0]))
       expect run_command(command) == CommandResult { stdout: "open.heard.wav: -6.02 dB\n" }
       expect (heard("open.heard.wav")[0] * 32_768.0 - sign * steps).abs() <= 1.0
 
-      write_file("edge.wav", wav_file([sign * steps.nextafter(beyond) / 16_384.0]))
+      write_file("edge.wav", float_file([sign * steps.nextafter(beyond) / 16_384.0]))
       expect run_command(command) == refusal
       expect read_file_bytes("open.heard.wav") is none
     }
@@ -663,8 +659,8 @@ test "the floats' refusals come first in 16 bits, and an unfit design's sound is
   set_time_limit(120s)
   with_plain_designs(() => {
     options = "t/open.taps --out . --bits 16"
-    write_file("huge.wav", wav_file([3e38]))
-    write_file("tiny.wav", wav_file([F32.smallest_normal()]))
+    write_file("huge.wav", float_file([3e38]))
+    write_file("tiny.wav", float_file([F32.smallest_normal()]))
     expect run_command("filter huge.wav {options}") == too_loud("t/open.taps", 764)
     expect run_command("filter huge.wav {options} --gain 20")
       == trouble("t/open.taps: the filtered sound would be too loud for 32-bit floats")
@@ -696,9 +692,9 @@ test "at any height, gain and width, a run leaves the sounds that it would in an
 
     // With some of the options, each height is refused for just one of the designs.
     for exponent in [-124, -90, -8, 2, 126] {
-      write_file("cars.wav", wav_file([F32(1).ldexp(exponent)]))
+      write_file("cars.wav", float_file([F32(1).ldexp(exponent)]))
       names = ["open.heard.wav", "wall.heard.wav"]
-      for name in names { write_file("used/{name}", wav_file([0.5])) }
+      for name in names { write_file("used/{name}", float_file([0.5])) }
       expect run_command("filter cars.wav {options} --out used")
         == run_command("filter cars.wav {options} --out empty{exponent}")
       for name in names {
@@ -712,7 +708,7 @@ test "if the disk fails, a design isn't called too loud while its earlier sound 
     with scenarios {
   set_time_limit(120s)
   with_plain_designs(() => {
-    write_file("heard/open.heard.wav", wav_file([0.5]))
+    write_file("heard/open.heard.wav", float_file([0.5]))
     passing = each(0..10)
     scenarios.main_host().edit_disk(disk => { disk.failing_changes = [passing] })
     result = run_command("filter traffic.wav t/open.taps --out heard --bits 16 --gain 20")
@@ -739,7 +735,7 @@ test "--bits is 16 or 32" with scenarios {
 test "responses that need different tables come out in order, as each does alone" with scenarios {
   set_time_limit(120s)
   with_tool(() => {
-    write_file("quick.wav", wav_file([0.5, 0.25, -0.25, 0.125], 9000))
+    write_file("quick.wav", float_file([0.5, 0.25, -0.25, 0.125], 9000))
     names = ["gone", "dense", "quick", "open"]
     together = run_command("reduce {names.map(name => "{name}.wav").join(" ")} --out all --taps 2")
     var lines = ""
@@ -789,8 +785,8 @@ test "a saved verdict is what a click that's played by filter measures" with sce
   with_tool(() => {
     // Its first arrival is in the second piece that filter writes.
     response = List.filled(33_000, F32(0)) + heard("dense.wav")
-    write_file("far.wav", wav_file(response))
-    write_file("click.wav", wav_file([1.0]))
+    write_file("far.wav", float_file(response))
+    write_file("click.wav", float_file([1.0]))
     expect run_command("reduce far.wav --out .").exit_code == 0
     expect run_command("filter click.wav far.taps --out .").exit_code == 0
 
@@ -805,7 +801,7 @@ test "a saved verdict is what a click that's played by filter measures" with sce
 
 // A file with one sharp tap, which was judged by 4 dB.
 fn one_tap(height: F64, deviation: verdict.Deviation = 0, rate: wav.Rate = 8000) -> List<u8> {
-  gain = Gain.nearest(height) else panic("it's in range")
+  gain = gain_of(height)
   taps = Taps { rate, first_at: 0, arrivals: [Arrival { delay: 0, voice: 0, gain }], tail: [] }
   judged = verdict.Verdict { tolerance: 4, deviations: [0, 0, deviation, 0, 0], traffic: 0 }
   packing.pack(packing.Reduced { taps, verdict: judged })
@@ -986,7 +982,7 @@ fn with_street(scene: fn()) {
     ]
 
     for (name, samples) in responses {
-      write_file("{name}.wav", wav_file(List.filled(3, F32(0)) + samples, 16_384))
+      write_file("{name}.wav", float_file(List.filled(3, F32(0)) + samples, 16_384))
     }
 
     expect lines_of("reduce 0/a.wav 0/b.wav 0/c.wav --out open", 0) == [
@@ -1078,7 +1074,7 @@ test "nothing is ranked if a design has no usable file" with scenarios {
 fn late_echo(echo: (Size, F32), bounce: (Size, F32)) -> List<u8> {
   var response = List.filled(256, F32(0))
   (response[0], response[echo.0], response[bounce.0]) = (0.03125, echo.1, bounce.1)
-  wav_file(response)
+  float_file(response)
 }
 
 fn with_late_echoes(scene: fn()) {
@@ -1127,7 +1123,7 @@ test "taps that change the traffic's level are unfit, or get a wider margin" wit
       "  traffic         -0.56 dB(A)",
     ]
 
-    write_file("click.wav", wav_file([0.5]))
+    write_file("click.wav", float_file([0.5]))
     expect lines_of("filter click.wav a/far.taps b/near.taps --out heard --tolerance 0.7", 1) == [
       "far.heard.wav: -11.42 dB",
       "near.heard.wav: not made, UNFIT: traffic is off by 0.72 dB(A), and the tolerance is 0.70 dB",
@@ -1183,8 +1179,8 @@ test "show and filter take an older file as it is" with scenarios {
     expect lines[0] == "fit: every band is within 0.00 dB"
     expect lines.last() == "  above 3550 Hz    0.00 dB"
 
-    write_file("traffic.wav", wav_file([0.5, 0.5, 0.125, 0.5], 16_450))
-    write_file("heard/open.heard.wav", wav_file([0.125], 16_450))
+    write_file("traffic.wav", float_file([0.5, 0.5, 0.125, 0.5], 16_450))
+    write_file("heard/open.heard.wav", float_file([0.125], 16_450))
     expect run_command("filter traffic.wav old/open.taps wall.taps --out heard --bits 16 --gain 20")
       == CommandResult { ..too_loud("old/open.taps", 8), stdout: "wall.heard.wav: 1.94 dB\n" }
     expect read_file_bytes("heard/open.heard.wav") is none

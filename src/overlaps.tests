@@ -1,10 +1,11 @@
 import ./correlation
+import ./fixtures { gain_of }
 import ./player
-import ./taps { Arrival, Gain, Taps }
+import ./taps { Arrival, Taps }
 
 test "the table predicts the measured energy of any two taps" {
   overlaps = Overlaps.new(8000)
-  one = Gain.nearest(1.0) else panic("it's in range")
+  one = gain_of(1.0)
   lag = each(0, 1, 9, 479, 480)
   for a in 0..lane_count {
     for b in 0..lane_count {

@@ -1,14 +1,14 @@
-fn gain(value: F64) -> Gain { Gain.nearest(value) else panic("it's in range") }
+import ./fixtures { gain_of }
 
 fn example() -> Reduced {
   arrivals = [
-    Arrival { delay: 0, voice: 0, gain: gain(0.5) },
-    Arrival { delay: 20, voice: 1, gain: gain(-2.0) },
+    Arrival { delay: 0, voice: 0, gain: gain_of(0.5) },
+    Arrival { delay: 20, voice: 1, gain: gain_of(-2.0) },
   ]
 
   group = Group {
     band: 4,
-    gain: gain(1.0),
+    gain: gain_of(1.0),
     taps: [Tap { delay: 30, is_negative: false }, Tap { delay: 33, is_negative: true }],
   }
 

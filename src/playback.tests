@@ -1,7 +1,8 @@
 import math { pi }
 import random
 import ./bands
-import ./taps { Arrival, Gain, Group, Tap }
+import ./fixtures { float_file, gain_of }
+import ./taps { Arrival, Group, Tap }
 import ./voices
 
 // What's been written, by position.
@@ -21,7 +22,7 @@ fn Written.joined(self) -> List<u8> {
 fn Written.repeats(self) -> Int { @count - @pieces.size }
 
 fn taps_of(voices: [Int]) -> Taps {
-  gain = Gain.nearest(0.3) else panic("it's in range")
+  gain = gain_of(0.3)
   arrivals = List.filled_by(voices.size, i => Arrival { delay: 333 * i, voice: voices[i], gain })
   Taps { rate: 8000, first_at: each(0, 2500), arrivals, tail: [] }
 }
@@ -35,7 +36,7 @@ fn check_parts(
 ) {
   var rng = random.new(1)
   samples = List.filled_by(sound_size, _ => F32(rng.normal()))
-  sound = sources.of_bytes("cars.wav", wav.header(8000, samples.size) + wav.sample_bytes(samples))
+  sound = sources.of_bytes("cars.wav", float_file(samples))
   job = Job { sound, taps, gain, bits, piece_size: 512 }
   levels = job.play_on_cores(part_count, (position, bytes) => Output.put(position, bytes))
 
@@ -68,7 +69,7 @@ test "in 16 bits, their dither joins up too" with Output = Written {} {
 test "a piece that's only too loud from a wrong memory is written once it's right"
     with Output = Written {} {
   swell = List.filled_by(12_000, i => F32(100.0 * (pi * F64(i) / 12_000.0).sin().powi(2)))
-  sound = sources.of_bytes("swell.wav", wav.header(8000, swell.size) + wav.sample_bytes(swell))
+  sound = sources.of_bytes("swell.wav", float_file(swell))
   taps = taps_of([voices.of_band(3)])
   job = Job { sound, taps, gain: 1.0, bits: 16, piece_size: 512 }
   guessed = job.play_part(12, mixer.at_rest, (_, _) => panic("it's left out"), _ => true)
@@ -91,7 +92,7 @@ test "they join up for any taps and gain, with the first arrival on either side 
 ) with Output = Written {} {
   set_time_limit(120s)
   var rng = random.new(seed)
-  gain = Gain.nearest(rng.normal()) else panic("it's in range")
+  gain = gain_of(rng.normal())
   tail = List.filled_by(bands.band_count, band => {
     delays = List.filled_by(rng.below(3), _ => 1 + rng.below(1500)).sorted()
     Group { band, gain, taps: delays.map(delay => Tap { delay, is_negative: rng.chance(0.5) }) }

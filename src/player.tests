@@ -1,19 +1,19 @@
 import random
 import ./biquads { silent_row }
-import ./taps { Arrival, Gain, Group, Tap }
-
-fn gain(value: F64) -> Gain { Gain.nearest(value) else panic("it's in range") }
+import ./fixtures { gain_of }
+import ./taps { Arrival, Group, Tap }
 
 // Delays reach past a block, so that a run can be before, inside, across and after a sound.
 fn random_taps(edit rng: random.Rng) -> Taps {
   delays = List.filled_by(4, i => if i == 0 { 0 } else { rng.below(300) }).sorted()
-  arrivals = delays.map(delay => Arrival { delay, voice: rng.below(8), gain: gain(rng.normal()) })
+  arrivals =
+    delays.map(delay => Arrival { delay, voice: rng.below(8), gain: gain_of(rng.normal()) })
   tail = List.filled_by(5, band => {
     taps = List.filled_by(rng.below(4), _ => {
       Tap { delay: rng.below(2500), is_negative: rng.chance(0.5) }
     })
 
-    Group { band, gain: gain(rng.normal()), taps: taps.sorted_by(tap => tap.delay) }
+    Group { band, gain: gain_of(rng.normal()), taps: taps.sorted_by(tap => tap.delay) }
   })
 
   Taps { rate: 8000, first_at: rng.below(2500), arrivals, tail }
@@ -104,7 +104,7 @@ test "it gives the very samples that a Bank does" (seed: u32, ceiling: bands.Cei
 
   // Taps of a group may share a sample, even within a voice's lead.
   crowd = List.filled_by(9, i => Tap { delay: i / 3, is_negative: rng.chance(0.3) })
-  taps.tail.push(Group { band: rng.below(5), gain: gain(rng.normal()), taps: crowd })
+  taps.tail.push(Group { band: rng.below(5), gain: gain_of(rng.normal()), taps: crowd })
 
   sound = List.filled_by(rng.below(600), _ => F32(rng.normal()))
   expect played(taps, sound, tile_size * (20 + rng.below(300))) == rounded_filter(taps, sound)
@@ -116,8 +116,8 @@ test "it gives the very samples that a Bank does" (seed: u32, ceiling: bands.Cei
 
 test "sharp taps give their gains back at their own samples" {
   arrivals = [
-    Arrival { delay: 0, voice: voices.sharp, gain: gain(0.5) },
-    Arrival { delay: 2, voice: voices.sharp, gain: gain(-0.25) },
+    Arrival { delay: 0, voice: voices.sharp, gain: gain_of(0.5) },
+    Arrival { delay: 2, voice: voices.sharp, gain: gain_of(-0.25) },
   ]
 
   response = click_response(Taps { rate: 8000, first_at: 3, arrivals, tail: [] })
@@ -126,7 +126,7 @@ test "sharp taps give their gains back at their own samples" {
 }
 
 test "every voice starts at once, and has faded by the end" {
-  arrivals = [Arrival { delay: 0, voice: each(0..8), gain: gain(1.0) }]
+  arrivals = [Arrival { delay: 0, voice: each(0..8), gain: gain_of(1.0) }]
   ceiling: bands.Ceiling? = each(none, 280, 1250)
   response =
     click_response(Taps { rate: each(8000, 384_000), first_at: 5, arrivals, tail: [], ceiling })

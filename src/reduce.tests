@@ -1,9 +1,9 @@
 import random
 import ./biquads
+import ./fixtures { fading_noise, gain_of }
 import ./houses { File, House }
 import ./plain_traffic
 import ./ranking
-import ./samples { fading_noise }
 import ./taps { Arrival, Gain }
 
 const usual = Settings { budget: 400, tolerance: 1, early: 80ms, onset_db: 60 }
@@ -65,9 +65,7 @@ test "so does any short one, fit or not" (numbers: List<i16>, budget: u8, doubli
   expect scaled.taps == expected
 }
 
-fn times(gain: Gain, factor: F32) -> Gain {
-  Gain.nearest(F64(gain.value()) * F64(factor)) else panic("it's in range")
-}
+fn times(gain: Gain, factor: F32) -> Gain { gain_of(F64(gain.value()) * F64(factor)) }
 
 test "too few taps get a response flagged" {
   expect not reduced(street(3, 8000), 8000, Settings { ..usual, budget: 2 }).verdict.is_fit()
@@ -256,7 +254,7 @@ test "taps that don't sound the first arrival at its height are refused" {
   var taps = reduced(response.samples, 8000).taps
 
   // A second tap on that sample silences it, turns it over, or changes it slightly.
-  gain = Gain.nearest(each(-0.5, -1.0, 0.0001, -0.0001)) else panic("it's in range")
+  gain = gain_of(each(-0.5, -1.0, 0.0001, -0.0001))
   taps.arrivals.push(Arrival { ..taps.arrivals[0], gain })
   expect Goal.new(response, usual).judge(taps, proof_only(response)) fails :inaudible
 }

@@ -2,7 +2,7 @@ import file_details
 import random
 import system { FakeDisk, FakeEnv }
 import ./bands
-import ./samples { chunk, integer_file }
+import ./fixtures { chunk, float_file, integer_file }
 
 data Arguments { sound: cli.File }
 
@@ -32,7 +32,7 @@ test "a read gives the sound as it was opened, and fails if any of that part has
   var rng = random.new(seed)
   count = max(block_size * rng.below(3) + [-1, 0, 1, 1000][rng.below(4)], 1)
   sound = List.filled_by(count, i => F32(i + 1))
-  io.save("cars.wav", wav.header(8000, count) + wav.sample_bytes(sound))
+  io.save("cars.wav", float_file(sound))
   source = open(cli.given<Arguments>().sound)
 
   changed = [0, count - 1, rng.below(count)][rng.below(3)]

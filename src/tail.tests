@@ -1,10 +1,10 @@
-import ./samples { fading_noise }
+import ./fixtures { fading_noise, gain_of }
 
 const rate = 16_000
 
 // Returns the response that a click of 0.25 and a fitted tail stand for.
 fn refitted(response: [F32], tap_count: u16) -> List<F32> {
-  gain = Gain.nearest(0.25) else panic("it's in range")
+  gain = gain_of(0.25)
   arrivals = [Arrival { delay: 0, voice: voices.sharp, gain }]
   frames = bands.frame_energies(response, rate)
   whole = bands.total(frames)

@@ -1,18 +1,17 @@
 import math { tau }
 import random
+import ./fixtures { gain_of }
 import ./plain_traffic { kernel }
 import ./player
-import ./taps { Arrival, Gain, Group, Tap }
+import ./taps { Arrival, Group, Tap }
 import ./wav { max_samples }
-
-fn gain(value: F64) -> Gain { Gain.nearest(value) else panic("it's in range") }
 
 fn level(taps: Taps) -> F64 { level_of(taps) else panic("it isn't silent") }
 
 // Each pair is a delay and a gain.
 fn sharp_taps(rate: Rate, pairs: [(Int, F64)]) -> Taps {
   arrivals =
-    pairs.map(((delay, value)) => Arrival { delay, voice: voices.sharp, gain: gain(value) })
+    pairs.map(((delay, value)) => Arrival { delay, voice: voices.sharp, gain: gain_of(value) })
   Taps { rate, first_at: 0, arrivals, tail: [] }
 }
 
@@ -26,7 +25,7 @@ fn random_taps(
   var rng = random.new(seed)
   delays = List.filled_by(1 + rng.below(4), i => if i == 0 { 0 } else { rng.below(span) }).sorted()
   arrivals = delays.map(delay => {
-    Arrival { delay, voice: rng.below(8), gain: gain(scale * (1.0 + 0.9 * rng.float())) }
+    Arrival { delay, voice: rng.below(8), gain: gain_of(scale * (1.0 + 0.9 * rng.float())) }
   })
 
   tail = List.filled_by(rng.below(4), _ => {
@@ -36,7 +35,7 @@ fn random_taps(
 
     Group {
       band: rng.below(5),
-      gain: gain(scale * (1.0 + 0.9 * rng.float())),
+      gain: gain_of(scale * (1.0 + 0.9 * rng.float())),
       taps: taps.sorted_by(tap => tap.delay),
     }
   })
@@ -54,7 +53,7 @@ test "it's the level of a click that the player plays" (seed: u32, ceiling: band
 }
 
 test "so it is for each voice alone" {
-  arrivals = [Arrival { delay: 0, voice: each(0..8), gain: gain(1.0) }]
+  arrivals = [Arrival { delay: 0, voice: each(0..8), gain: gain_of(1.0) }]
   ceiling: bands.Ceiling? = each(none, 280)
   taps = Taps { rate: each(8000, 48_000), first_at: 0, arrivals, tail: [], ceiling }
   expect (level(taps) - plain_level(taps)).abs() < 0.0001
@@ -102,7 +101,7 @@ test "sharp taps have their exact level however far apart they are" {
 // there. Without `far_integral`, the two levels would be 0.002 dB apart.
 test "echoes in other voices have the same level in short stretches as in one" {
   set_time_limit(120s)
-  unit = gain(1.0)
+  unit = gain_of(1.0)
   arrivals = List.filled_by(12, i => {
     delay =
       (F64(60 * i) * 8000.0 / (lower_edge(3) + 0.15)).round().to_int() else panic("it's small")
@@ -174,7 +173,7 @@ test "so it does for taps that all but cancel in the bands, in any voice" {
   (order, voice) = (each(1, 2, 4, 8), each(0..8))
   var arrivals = List<Arrival>(), binomial = 1
   for i in 0..=order {
-    arrivals.push(Arrival { delay: i, voice, gain: gain(F64(binomial)) })
+    arrivals.push(Arrival { delay: i, voice, gain: gain_of(F64(binomial)) })
     binomial = -binomial * (order - i) / (i + 1)
   }
 

@@ -1,4 +1,4 @@
-import ./samples { chunk, decode, file, format }
+import ./fixtures { chunk, decode, file, format }
 
 test "every encoding has the same full scale" {
   expected = Sound { rate: 8000, samples: [0.5, -1.0], encoding: :int16 }

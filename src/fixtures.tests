@@ -1,9 +1,12 @@
-// Made-up responses and WAV files, for the tests of several modules.
+// Made-up responses, taps and WAV files, for the tests of several modules.
 
 import random
 import ./bands { PerBand, band_count }
 import ./biquads { Bank, silent_row }
+import ./taps { Gain }
 import ./wav { Rate, Sound }
+
+pub fn gain_of(value: F64) -> Gain { Gain.nearest(value) else panic("it's in range") }
 
 // Returns a second of noise, in which each band starts at its own height and fades by 60 dB in its
 // own number of seconds.
@@ -56,4 +59,8 @@ pub fn integer_file(bits: u16, values: [Int], rate: u32 = 8000) -> List<u8> {
   var stored = List<u8>()
   for value in values { stored.extend(u32.wrap(value).le_bytes()[..bits / 8]) }
   file(format(1, bits, rate: rate), stored)
+}
+
+pub fn float_file(samples: [F32], rate: Rate = 8000) -> List<u8> {
+  wav.header(rate, samples.size) + wav.sample_bytes(samples)
 }
