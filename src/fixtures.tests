@@ -1,12 +1,42 @@
 // Made-up responses, taps and WAV files, for the tests of several modules.
 
 import random
-import ./bands { PerBand, band_count }
+import ./bands { Band, PerBand, band_count }
 import ./biquads { Bank, silent_row }
-import ./taps { Gain }
+import ./taps { Arrival, Gain, Group, Tap, Taps }
 import ./wav { Rate, Sound }
 
 pub fn gain_of(value: F64) -> Gain { Gain.nearest(value) else panic("it's in range") }
+
+// Returns taps at 8 kHz that start on the first sample. The arrivals are within `early_span`
+// samples. Each of `tail_bands` gets a group of up to three taps, within `tail_span`.
+pub fn random_taps(
+  edit rng: random.Rng,
+  arrival_count: Size,
+  early_span: Size,
+  tail_bands: [Band],
+  tail_span: Size,
+  draw_gain: fn(edit random.Rng) -> F64,
+) -> Taps {
+  delays = List.filled_by(arrival_count, i => if i == 0 { 0 } else { rng.below(early_span) })
+  arrivals = delays.sorted().map(delay => {
+    Arrival { delay, voice: rng.below(8), gain: gain_of(draw_gain(edit rng)) }
+  })
+
+  tail = tail_bands.map(band => {
+    taps = List.filled_by(rng.below(4), _ => {
+      Tap { delay: rng.below(tail_span), is_negative: rng.chance(0.5) }
+    })
+
+    Group { band, gain: gain_of(draw_gain(edit rng)), taps: taps.sorted_by(tap => tap.delay) }
+  })
+
+  Taps { rate: 8000, first_at: 0, arrivals, tail }
+}
+
+pub const every_band: [Band] = [0, 1, 2, 3, 4]
+
+pub fn normal_gain(edit rng: random.Rng) -> F64 { rng.normal() }
 
 // Returns a second of noise, in which each band starts at its own height and fades by 60 dB in its
 // own number of seconds.
@@ -23,6 +53,20 @@ pub fn fading_noise(seed: Int, rate: Rate, heights: PerBand, seconds: PerBand) -
 
   bank.run(edit rows)
   rows.map(row => F32(row.sum()))
+}
+
+// By default, it has a weak first arrival, two stronger reflections and a faint tail.
+pub data Street {
+  silence: Size = 123,
+  clicks: List<(Int, F32)> = [(0, 0.125), (10, -0.5), (40, 0.3)],  // Milliseconds, and heights.
+  tail_heights: PerBand = [0.02, 0.02, 0.01, 0.005, 0.002],
+}
+
+// Returns a response whose highs fade first.
+pub fn street(seed: Int, rate: Rate, shape: Street = Street {}) -> List<F32> {
+  var body = fading_noise(seed, rate, shape.tail_heights, [1.2, 1.0, 0.8, 0.6, 0.3])
+  for (ms, height) in shape.clicks { body[rate * ms / 1000] = height }
+  List.filled(shape.silence, F32(0)) + body
 }
 
 // Reads a WAV file that's in memory.

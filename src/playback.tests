@@ -1,8 +1,8 @@
 import math { pi }
 import random
 import ./bands
-import ./fixtures { float_file, gain_of }
-import ./taps { Arrival, Group, Tap }
+import ./fixtures { every_band, float_file, gain_of, normal_gain, random_taps }
+import ./taps { Arrival }
 import ./voices
 
 // What's been written, by position.
@@ -92,15 +92,10 @@ test "they join up for any taps and gain, with the first arrival on either side 
 ) with Output = Written {} {
   set_time_limit(120s)
   var rng = random.new(seed)
-  gain = gain_of(rng.normal())
-  tail = List.filled_by(bands.band_count, band => {
-    delays = List.filled_by(rng.below(3), _ => 1 + rng.below(1500)).sorted()
-    Group { band, gain, taps: delays.map(delay => Tap { delay, is_negative: rng.chance(0.5) }) }
-  })
+  drawn = random_taps(edit rng, 1, early_span: 1, every_band, tail_span: 1501, normal_gain)
 
   // The voices' leads are up to eight samples.
   first_at = max(512 * rng.below(6) - 9 + rng.below(19), 0)
-  arrivals = [Arrival { delay: 0, voice: rng.below(8), gain }]
-  taps = Taps { rate: 8000, first_at, arrivals, tail, ceiling }
+  taps = Taps { ..drawn, first_at, ceiling }
   check_parts(taps, 1 + rng.below(8), F32(0.1 + rng.float()), 1 + rng.below(2000))
 }

@@ -1,22 +1,12 @@
 import random
 import ./biquads { silent_row }
-import ./fixtures { gain_of }
+import ./fixtures { every_band, gain_of, normal_gain, random_taps }
 import ./taps { Arrival, Group, Tap }
 
 // Delays reach past a block, so that a run can be before, inside, across and after a sound.
-fn random_taps(edit rng: random.Rng) -> Taps {
-  delays = List.filled_by(4, i => if i == 0 { 0 } else { rng.below(300) }).sorted()
-  arrivals =
-    delays.map(delay => Arrival { delay, voice: rng.below(8), gain: gain_of(rng.normal()) })
-  tail = List.filled_by(5, band => {
-    taps = List.filled_by(rng.below(4), _ => {
-      Tap { delay: rng.below(2500), is_negative: rng.chance(0.5) }
-    })
-
-    Group { band, gain: gain_of(rng.normal()), taps: taps.sorted_by(tap => tap.delay) }
-  })
-
-  Taps { rate: 8000, first_at: rng.below(2500), arrivals, tail }
+fn far_taps(edit rng: random.Rng) -> Taps {
+  taps = random_taps(edit rng, 4, early_span: 300, every_band, tail_span: 2500, normal_gain)
+  Taps { ..taps, first_at: rng.below(2500) }
 }
 
 // One multiplication for every tap and sample.
@@ -62,7 +52,7 @@ test "it matches a plain filter, in pieces of any number of tiles" {
   sound_size = each(0, 1, 2047, 2048, 7000)
   piece_size = each(696, 2048, 20_000)
   var rng = random.new(sound_size + piece_size)
-  taps = random_taps(edit rng)
+  taps = far_taps(edit rng)
   sound = List.filled_by(sound_size, _ => F32(rng.normal()))
   expected = plain_filter(taps, sound)
   for n, sample in played(taps, sound, piece_size) {
@@ -100,7 +90,7 @@ fn rounded_filter(taps: Taps, sound: [F32]) -> List<F32> {
 
 test "it gives the very samples that a Bank does" (seed: u32, ceiling: bands.Ceiling?) {
   var rng = random.new(seed)
-  var taps = Taps { ..random_taps(edit rng), first_at: rng.below(20), ceiling }
+  var taps = Taps { ..far_taps(edit rng), first_at: rng.below(20), ceiling }
 
   // Taps of a group may share a sample, even within a voice's lead.
   crowd = List.filled_by(9, i => Tap { delay: i / 3, is_negative: rng.chance(0.3) })

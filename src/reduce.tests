@@ -1,6 +1,6 @@
 import random
 import ./biquads
-import ./fixtures { fading_noise, gain_of }
+import ./fixtures { fading_noise, gain_of, street }
 import ./houses { File, House }
 import ./plain_traffic
 import ./ranking
@@ -16,15 +16,6 @@ fn reduced(samples: [F32], rate: wav.Rate, settings: Settings = usual) -> Reduce
   }
 
   reduction.best
-}
-
-// A weak first arrival, two stronger reflections and a tail, after 123 samples of silence.
-fn street(seed: Int, rate: wav.Rate) -> List<F32> {
-  var body = fading_noise(seed, rate, [0.02, 0.02, 0.01, 0.005, 0.002], [1.2, 1.0, 0.8, 0.6, 0.3])
-  body[0] = 0.125
-  body[rate / 100] = -0.5
-  body[rate / 25] = 0.3
-  List.filled(123, F32(0)) + body
 }
 
 test "a street is fit, and keeps its first arrival and its reflections" {

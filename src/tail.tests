@@ -1,4 +1,4 @@
-import ./fixtures { fading_noise, gain_of }
+import ./fixtures { Street, fading_noise, gain_of, street }
 
 const rate = 16_000
 
@@ -13,14 +13,14 @@ fn refitted(response: [F32], tap_count: u16) -> List<F32> {
   player.click_response(Taps { rate, first_at: 0, arrivals, tail })
 }
 
-fn street(seed: Int) -> List<F32> {
-  var response = fading_noise(seed, rate, [0.1, 0.1, 0.05, 0.03, 0.02], [1.2, 1.0, 0.8, 0.6, 0.3])
-  response[0] = 0.25
-  response
+const loud_tail = Street {
+  silence: 0,
+  clicks: [(0, 0.25)],
+  tail_heights: [0.1, 0.1, 0.05, 0.03, 0.02],
 }
 
 test "each band's energy is right, even with few taps" {
-  response = street(each(1, 2, 3))
+  response = street(each(1, 2, 3), rate, loud_tail)
   reduced = bands.energies(refitted(response, each(20, 400)), rate)
   for band, energy in bands.energies(response, rate) {
     expect bands.decibels(reduced[band] / energy).abs() < 0.02
@@ -28,7 +28,7 @@ test "each band's energy is right, even with few taps" {
 }
 
 test "each band fades as the original does, for its first 30 dB" {
-  response = street(each(1, 2, 3))
+  response = street(each(1, 2, 3), rate, loud_tail)
   original = bands.frame_energies(response, rate)
   reduced = bands.frame_energies(refitted(response, 400), rate)
   whole = from(original, 0)

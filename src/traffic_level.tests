@@ -1,9 +1,9 @@
 import math { tau }
 import random
-import ./fixtures { gain_of }
+import ./fixtures { gain_of, random_taps }
 import ./plain_traffic { kernel }
 import ./player
-import ./taps { Arrival, Group, Tap }
+import ./taps { Arrival }
 import ./wav { max_samples }
 
 fn level(taps: Taps) -> F64 { level_of(taps) else panic("it isn't silent") }
@@ -15,32 +15,22 @@ fn sharp_taps(rate: Rate, pairs: [(Int, F64)]) -> Taps {
   Taps { rate, first_at: 0, arrivals, tail: [] }
 }
 
-fn random_taps(
+// Every gain is from one to two times the scale.
+fn scaled_taps(
   seed: Int,
   rate: Rate,
   ceiling: bands.Ceiling?,
-  span: Int,
+  span: Size,
   scale: F64 = 1.0,
 ) -> Taps {
   var rng = random.new(seed)
-  delays = List.filled_by(1 + rng.below(4), i => if i == 0 { 0 } else { rng.below(span) }).sorted()
-  arrivals = delays.map(delay => {
-    Arrival { delay, voice: rng.below(8), gain: gain_of(scale * (1.0 + 0.9 * rng.float())) }
+  arrival_count = 1 + rng.below(4)
+  tail_bands: List<bands.Band> = List.filled_by(rng.below(4), _ => rng.below(5))
+  taps = random_taps(edit rng, arrival_count, span, tail_bands, span, (edit draws) => {
+    scale * (1.0 + 0.9 * draws.float())
   })
 
-  tail = List.filled_by(rng.below(4), _ => {
-    taps = List.filled_by(rng.below(4), _ => {
-      Tap { delay: rng.below(span), is_negative: rng.chance(0.5) }
-    })
-
-    Group {
-      band: rng.below(5),
-      gain: gain_of(scale * (1.0 + 0.9 * rng.float())),
-      taps: taps.sorted_by(tap => tap.delay),
-    }
-  })
-
-  Taps { rate, first_at: rng.below(9), arrivals, tail, ceiling }
+  Taps { ..taps, rate, first_at: rng.below(9), ceiling }
 }
 
 // The level of what the player really makes of a click.
@@ -48,7 +38,7 @@ fn plain_level(taps: Taps) -> F64 { plain_traffic.level(player.click_response(ta
 
 test "it's the level of a click that the player plays" (seed: u32, ceiling: bands.Ceiling?) {
   set_time_limit(120s)
-  taps = random_taps(seed, 8000 + Int(seed) % 4000, ceiling, 400)
+  taps = scaled_taps(seed, 8000 + Int(seed) % 4000, ceiling, 400)
   expect (level(taps) - plain_level(taps)).abs() < 0.0001
 }
 
@@ -65,8 +55,8 @@ expect level(sharp_taps(8000, [(0, 1.0)])).to_fixed(4) == "0.0383"
 
 test "taps twice as strong are 6.02 dB louder, from the faintest gains to the loudest" (seed: u32) {
   exponent = each(-126, -1, 127)
-  scaled = level(random_taps(seed, 8000, none, 50, F64(1).ldexp(exponent)))
-  expect (scaled - level(random_taps(seed, 8000, none, 50)) - 6.0206 * F64(exponent)).abs() < 0.0001
+  scaled = level(scaled_taps(seed, 8000, none, 50, F64(1).ldexp(exponent)))
+  expect (scaled - level(scaled_taps(seed, 8000, none, 50)) - 6.0206 * F64(exponent)).abs() < 0.0001
 }
 
 test "taps that cancel have no level, and take nothing from the faintest that's left" {
@@ -161,7 +151,7 @@ test "a click gives the taps' level, from the faintest gains to the loudest" (
   ceiling: bands.Ceiling?,
 ) {
   set_time_limit(120s)
-  expect is_level_by_click(random_taps(seed, rate, ceiling, 400, F64(1).ldexp(each(-126, 0, 127))))
+  expect is_level_by_click(scaled_taps(seed, rate, ceiling, 400, F64(1).ldexp(each(-126, 0, 127))))
 }
 
 test "so it does if the click overflows" {
