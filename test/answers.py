@@ -5,7 +5,6 @@ with the `leeway` of src/tail.stet added to it. Those of reduce also cover the t
 which that program didn't measure."""
 import glob
 import os
-import subprocess
 import sys
 import zlib
 
@@ -13,16 +12,17 @@ sys.dont_write_bytecode = True
 sys.path.insert(0, os.path.join(os.path.dirname(os.path.abspath(__file__)), "..", "demo"))
 import street
 import study
+from program import run
 
 
 def check(folder, expected, *arguments):
-    done = subprocess.run([os.environ["PROGRAM"], *arguments, "--out", folder], capture_output=True)
-    checksum = zlib.crc32(bytes([done.returncode]) + done.stdout + done.stderr)
+    ending = run(*arguments, "--out", folder)
+    checksum = zlib.crc32(bytes([ending.exit_code]) + (ending.output + ending.errors).encode())
     for path in sorted(glob.glob(f"{folder}/*")):
         with open(path, "rb") as file:
             # A file of taps ends in its own CRC, which would cancel the rest out of this one.
             checksum = zlib.crc32(file.read()[::-1], checksum)
-    assert checksum == expected, (folder, hex(checksum), done)
+    assert checksum == expected, (folder, hex(checksum), ending)
 
 
 def check_reduce():

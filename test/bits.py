@@ -4,7 +4,6 @@ and that neither kind depends on the number of cores."""
 import array
 import filecmp
 import os
-import subprocess
 import sys
 import wave
 
@@ -12,12 +11,7 @@ sys.dont_write_bytecode = True
 sys.path.insert(0, os.path.join(os.path.dirname(os.path.abspath(__file__)), "..", "demo"))
 import street
 from fourier import load
-
-
-def run(*arguments, cores=4):
-    done = subprocess.run([os.environ["PROGRAM"], *arguments], capture_output=True, text=True,
-                          env={**os.environ, "STET_CORES": str(cores)})
-    return done.returncode, done.stdout, done.stderr
+from program import output_of, run
 
 
 def load_integers(path):
@@ -41,9 +35,9 @@ def check_near(name, first_at):
 def check_house():
     """Hears the nearest house under all three designs, as README.md does."""
     designs = [f"taps/{name}.taps" for name in street.DESIGNS]
-    small, large = (run("filter", "traffic.wav", *designs, "--out", bits, "--bits", bits)
+    small, large = (run("filter", "traffic.wav", *designs, "--out", bits, "--bits", bits, cores=4)
                     for bits in ["16", "32"])
-    assert small == large and small[0] == 0, (small, large)
+    assert small == large and small.exit_code == 0, (small, large)
     for name, (first_at, _, _) in street.DESIGNS.items():
         check_near(name, first_at)
 
@@ -55,7 +49,7 @@ def check_cores():
     command = ["filter", "long.wav", "taps/wall-3m.taps"]
     for bits in ["16", "32"]:
         alone = run(*command, "--out", bits, "--bits", bits, cores=1)
-        assert alone[0] == 0, alone
+        assert alone.exit_code == 0, alone
         for cores in [2, 3, 4]:
             assert run(*command, "--out", "shared", "--bits", bits, cores=cores) == alone
             assert filecmp.cmp(f"{bits}/wall-3m.heard.wav", "shared/wall-3m.heard.wav", shallow=False)
@@ -66,17 +60,17 @@ def check_advice():
     """Taking off what it says is enough, and a decibel less isn't."""
     def play(gain):
         return run("filter", "long.wav", "taps/wall-3m.taps", "--out", "loud", "--bits", "16",
-                   "--gain", str(gain))
+                   "--gain", str(gain), cores=4)
 
     code, _, message = play(60)
     assert code == 2 and os.listdir("loud") == [], message
     excess = int(message.split("lower --gain by ")[1].split()[0])
-    assert "lower --gain by 1 dB" in play(61 - excess)[2]
-    assert play(60 - excess)[0] == 0
+    assert "lower --gain by 1 dB" in play(61 - excess).errors
+    assert play(60 - excess).exit_code == 0
 
 
 street.write_all(".")
-assert run("reduce", *(f"responses/{name}.wav" for name in street.DESIGNS), "--out", "taps")[0] == 0
+output_of("reduce", *(f"responses/{name}.wav" for name in street.DESIGNS), "--out", "taps")
 check_house()
 check_cores()
 check_advice()

@@ -5,7 +5,6 @@ import glob
 import os
 import shutil
 import struct
-import subprocess
 import sys
 import zlib
 
@@ -14,15 +13,10 @@ sys.path.insert(0, os.path.join(os.path.dirname(os.path.abspath(__file__)), ".."
 import street
 import study
 from fourier import decibels, load, power
+from program import output_of
 
 SIZE = 1 << 17
 TRAFFIC = [-20, -20, -18, -16, -15, -14, -13, -12, -11, -9, -8, -9, -10, -11, -13, -15, -16, -18]
-
-
-def run(*arguments, exit_code=0):
-    done = subprocess.run([os.environ["PROGRAM"], *arguments], capture_output=True, text=True)
-    assert done.returncode == exit_code, (arguments, done)
-    return done.stdout.splitlines()
 
 
 def traffic_level(path):
@@ -40,10 +34,10 @@ def check_demo():
     street.write_all(".")
     street.save("click.wav", [1.0])
     for name in street.DESIGNS:
-        run("reduce", *glob.glob(f"houses/{name}/*.wav"), "--out", name)
-        run("filter", "click.wav", *glob.glob(f"{name}/*.taps"), "--out", f"clicks/{name}")
+        output_of("reduce", *glob.glob(f"houses/{name}/*.wav"), "--out", name)
+        output_of("filter", "click.wav", *glob.glob(f"{name}/*.taps"), "--out", f"clicks/{name}")
 
-    lines = run("compare", *street.DESIGNS)
+    lines = output_of("compare", *street.DESIGNS).splitlines()
     for house, line in zip(sorted(street.HOUSES), lines):
         by_taps = [traffic_level(f"clicks/{name}/{house}.heard.wav") for name in street.DESIGNS]
         whole = [traffic_level(f"houses/{name}/{house}.wav") for name in street.DESIGNS]
@@ -59,11 +53,12 @@ def compare_one_house(folder, responses, *options, unfit=None):
     for name, samples in responses.items():
         os.makedirs(f"{folder}/{name}")
         street.save(f"{folder}/{name}/h.wav", samples)
-        [line] = run("reduce", f"{folder}/{name}/h.wav", "--out", f"{folder}/{name}", *options,
-                     exit_code=int(name == unfit))
+        [line] = output_of("reduce", f"{folder}/{name}/h.wav", "--out", f"{folder}/{name}", *options,
+                           exit_code=int(name == unfit)).splitlines()
         assert ("UNFIT: traffic is off by" in line) == (name == unfit), line
-    lines = run("compare", *(f"{folder}/{name}" for name in responses), exit_code=int(bool(unfit)))
-    return [line.replace(f"{folder}/", "") for line in lines]
+    designs = [f"{folder}/{name}" for name in responses]
+    output = output_of("compare", *designs, exit_code=int(bool(unfit)))
+    return output.replace(f"{folder}/", "").splitlines()
 
 
 def check_misleading():
@@ -94,11 +89,11 @@ def check_study():
     for halvings, design in enumerate(designs):
         for number, samples in enumerate(responses):
             street.save(f"{number}.wav", [sample / 2 ** halvings for sample in samples])
-        run("reduce", *(f"{number}.wav" for number in range(6)), "--out", design)
+        output_of("reduce", *(f"{number}.wav" for number in range(6)), "--out", design)
         for house in range(6, 100):
             shutil.copy(f"{design}/{house % 6}.taps", f"{design}/{house}.taps")
 
-    lines = run("compare", *designs)
+    lines = output_of("compare", *designs).splitlines()
     figures = "d1 6.02, d2 12.04, d3 18.06, d4 24.08, d5 30.10"
     assert lines[:100] == [f"{house}: {figures}" for house in sorted(map(str, range(100)))]
     assert lines[100] == "houses ranked: 100 of 100"
@@ -124,7 +119,7 @@ def check_longest():
     """Echoes that are so far apart add their powers."""
     for folder, count in [("one", 1), ("two", 2), ("most", 5000)]:
         save_echoes(folder, count)
-    assert run("compare", "one", "two", "most")[0] == "a: two -3.01, most -36.99"
+    assert output_of("compare", "one", "two", "most").startswith("a: two -3.01, most -36.99\n")
 
 
 def check_links():
@@ -132,12 +127,12 @@ def check_links():
     for folder in ["open", "wall"]:
         save_echoes(folder, 1)
     os.symlink("wall", "whole")
-    assert run("compare", "open", "whole")[0] == "a: whole 0.00"
+    assert output_of("compare", "open", "whole").startswith("a: whole 0.00\n")
 
     os.mkdir("linked")
     os.symlink("../wall/a.taps", "linked/a.taps")
-    done = subprocess.run([os.environ["PROGRAM"], "compare", "open", "linked"], capture_output=True)
-    assert done.returncode == 2 and done.stdout.startswith(b"a: linked unusable (left out)\n"), done
+    output = output_of("compare", "open", "linked", exit_code=2)
+    assert output.startswith("a: linked unusable (left out)\n"), output
 
 
 check_demo()

@@ -4,12 +4,12 @@ a time. This checks that in longer runs each one still comes out as it does alon
 batch counts toward the exit code."""
 import os
 import resource
-import subprocess
 import sys
 
 sys.dont_write_bytecode = True
 sys.path.insert(0, os.path.join(os.path.dirname(os.path.abspath(__file__)), "..", "demo"))
 import street
+from program import run
 
 COUNT = 2 * 1024 + 1
 
@@ -17,19 +17,18 @@ COUNT = 2 * 1024 + 1
 resource.setrlimit(resource.RLIMIT_NOFILE, (256, 256))
 
 
-def run(arguments, folder, cores=4):
+def results_of(arguments, folder, cores=4):
     """Returns the exit code, the lines of output and of errors, and the files that were saved."""
-    done = subprocess.run([os.environ["PROGRAM"], *arguments, "--out", folder], capture_output=True,
-                          text=True, env={**os.environ, "STET_CORES": str(cores)})
+    ending = run(*arguments, "--out", folder, cores=cores)
     files = {}
     for name in os.listdir(folder):
         with open(f"{folder}/{name}", "rb") as file:
             files[name] = file.read()
-    return done.returncode, done.stdout.splitlines(), done.stderr.splitlines(), files
+    return ending.exit_code, ending.output.splitlines(), ending.errors.splitlines(), files
 
 
 def reduce(names, folder):
-    return run(["reduce", *(f"{name}.wav" for name in names), "--taps", "2"], folder)
+    return results_of(["reduce", *(f"{name}.wav" for name in names), "--taps", "2"], folder)
 
 
 # The clicks are fit at once. There are 31, so no two batches have them in the same places.
@@ -67,7 +66,7 @@ check("mixed", COUNT, 2, {1023: "dense", 1024: "silent", 1025: "dense", 2047: "d
 # Every fifth click is at another rate than the sound, which is trouble.
 street.save("cars.wav", [0.5, -0.25, 0.125], rate=8000)
 playable = [name for n, name in enumerate(clicks) if n % 5 != 4]
-heard = {kind: run(["filter", "cars.wav", f"{kind}/{kind}.taps"], f"heard-{kind}")
+heard = {kind: results_of(["filter", "cars.wav", f"{kind}/{kind}.taps"], f"heard-{kind}")
          for kind in playable + ["dense", "click4"]}
 assert [ending[0] for ending in heard.values()] == [0] * 25 + [1, 2]
 
@@ -82,7 +81,8 @@ def check_filter(folder, cores, exit_code, odd_ones):
         lines += [line.replace(kind, name, 1) for line in its_lines]
         errors += [line.replace(f"{kind}/{kind}", name, 1) for line in its_errors]
         files.update({f"{name}.heard.wav": contents for contents in its_files.values()})
-    assert run(["filter", "cars.wav", *designs], folder, cores) == (exit_code, lines, errors, files)
+    results = results_of(["filter", "cars.wav", *designs], folder, cores)
+    assert results == (exit_code, lines, errors, files)
 
 
 check_filter("played", 1, 0, {})

@@ -2,12 +2,12 @@
 """The built program, $PROGRAM, reads a sound more than once. This checks that a pipe still works,
 and that a file which changes between the readings is refused."""
 import os
-import subprocess
 import sys
 
 sys.dont_write_bytecode = True
 sys.path.insert(0, os.path.join(os.path.dirname(os.path.abspath(__file__)), "..", "demo"))
 import street
+from program import run
 
 
 def read(path):
@@ -15,18 +15,17 @@ def read(path):
         return file.read()
 
 
-def run(arguments, pipe, contents, meanwhile=lambda: None):
+def run_with_pipe(arguments, pipe, contents, meanwhile=lambda: None):
     """Calls `meanwhile` once the program has got as far as opening the pipe."""
+    def feed():
+        with open(pipe, "wb") as file:
+            meanwhile()
+            file.write(contents)
+        os.remove(pipe)
+
     os.mkfifo(pipe)
-    child = subprocess.Popen([os.environ["PROGRAM"], *arguments.split()], text=True,
-                             stdout=subprocess.DEVNULL, stderr=subprocess.PIPE,
-                             env={**os.environ, "STET_CORES": "1"})
-    with open(pipe, "wb") as file:
-        meanwhile()
-        file.write(contents)
-    os.remove(pipe)
-    _, errors = child.communicate()
-    return child.returncode, errors
+    ending = run(*arguments.split(), cores=1, meanwhile=feed)
+    return ending.exit_code, ending.errors
 
 
 # With two taps this is unfit, so it's read for all 13 attempts.
@@ -34,10 +33,11 @@ street.save("dense.wav", street.traffic(seconds=1)[:3000])
 street.save("click.wav", [1.0])
 street.save("cars.wav", [0.5, 0.25])
 
-ending = run("reduce dense.wav piped.wav click.wav --taps 2 -o .", "piped.wav", read("dense.wav"))
+ending = run_with_pipe("reduce dense.wav piped.wav click.wav --taps 2 -o .", "piped.wav",
+                       read("dense.wav"))
 assert ending == (1, ""), ending
 assert read("piped.taps") == read("dense.taps")
-assert run("filter piped.wav click.taps -o .", "piped.wav", read("cars.wav")) == (0, "")
+assert run_with_pipe("filter piped.wav click.taps -o .", "piped.wav", read("cars.wav")) == (0, "")
 assert read("click.heard.wav")[58:66] == read("cars.wav")[-8:]
 
 
@@ -50,16 +50,17 @@ def halve_unseen():
 
 changed = "echotaps: {}: it has changed since it was read\n"
 for change in [halve_unseen, lambda: street.save("dense.wav", [0.5])]:
-    ending = run("reduce dense.wav piped.wav --taps 2 -o out", "piped.wav", read("click.wav"), change)
+    ending = run_with_pipe("reduce dense.wav piped.wav --taps 2 -o out", "piped.wav",
+                           read("click.wav"), change)
     assert ending == (2, changed.format("dense.wav")), ending
-ending = run("filter cars.wav late.taps -o out", "late.taps", read("click.taps"),
-             lambda: street.save("cars.wav", [0.5, 0.125, 0.25]))
+ending = run_with_pipe("filter cars.wav late.taps -o out", "late.taps", read("click.taps"),
+                       lambda: street.save("cars.wav", [0.5, 0.125, 0.25]))
 assert ending == (2, changed.format("cars.wav")), ending
 assert os.listdir("out") == ["piped.taps"]
 
 # The two designs are the same, but the second would sound half as strong.
 street.save("dense.wav", street.traffic(seconds=1)[:3000])
-ending = run("filter dense.wav click.taps late.taps -o heard", "late.taps", read("click.taps"),
-             halve_unseen)
+ending = run_with_pipe("filter dense.wav click.taps late.taps -o heard", "late.taps",
+                       read("click.taps"), halve_unseen)
 assert ending == (2, changed.format("dense.wav")), ending
 assert os.listdir("heard") == ["click.heard.wav"]
