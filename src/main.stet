@@ -20,7 +20,7 @@ type Files = List<cli.File> where it.size > 0
 
 Command is cli.Cli
 
-fn main() -> u8 {
+pub fn main() -> u8 {
   command = cli.read<Command>("echotaps") catch e { return cli.report(e) }
   worst = match command {
     :reduce(responses, options) => reduce_command.run(responses, options)

@@ -1,46 +1,26 @@
 // These tests run the real main on a simulated machine.
 
-import codec
 import file_details
 import system
 import server/scenarios { CommandResult, read_file_bytes, run_command, write_file }
 import ./bands
-import ./fixtures { chunk, decode, fading_noise, float_file, gain_of, integer_file }
+import ./fixtures { chunk, decode, float_file, integer_file }
 import ./packing
 import ./plain_traffic
 import ./player
-import ./taps { Arrival, Taps }
+import ./scenes {
+  OlderFile, dither_trouble, fit, flagged, heard, ignore_case, one_tap, printed, saved, trouble,
+  with_responses,
+}
 import ./verdict
 import ./wav
 
-fn with_tool(scene: fn()) {
-  scenarios.run(main, autostart: false, () => {
-    write_file("open.wav", float_file([0.0, 0.0, 0.5, 0.0, 0.25]))
-    write_file("wall.wav", float_file([0.0, 0.0, 0.0, 0.125, 0.0, 0.0625]))
-    write_file("dense.wav", float_file(fading_noise(1, 8000, [0.01; 5], [0.5; 5])))
-    scene()
-  })
-}
-
-// As on most laptops, names that differ in case or in how an accent is encoded are then one name.
-fn ignore_case() {
-  scenarios.main_host().edit_disk(disk => { disk.ignores_case = true })
-}
-
-fn saved(path: Str) -> packing.Reduced {
-  packing.unpack(read_file_bytes(path) else panic("it was saved"))
-}
-
-fn trouble(message: Str) -> CommandResult {
-  CommandResult { exit_code: 2, stderr: "echotaps: {message}\n" }
-}
-
 test "reduce saves the same taps for a response, whatever it's reduced with" with scenarios {
-  with_tool(() => {
-    expect run_command("reduce open.wav wall.wav --out both") == CommandResult {
-      stdout: "open.taps: 2 taps in 30 bytes, fit: every band is within 0.00 dB, and traffic within 0.00 dB(A)\n"
-        + "wall.taps: 2 taps in 30 bytes, fit: every band is within 0.00 dB, and traffic within 0.00 dB(A)\n",
-    }
+  with_responses(() => {
+    expect run_command("reduce open.wav wall.wav --out both") == printed([
+      "open.taps: 2 taps in 30 bytes, fit: every band is within 0.00 dB, and traffic within 0.00 dB(A)",
+      "wall.taps: 2 taps in 30 bytes, fit: every band is within 0.00 dB, and traffic within 0.00 dB(A)",
+    ])
 
     expect run_command("reduce wall.wav --out alone").exit_code == 0
     expect saved("alone/wall.taps") == saved("both/wall.taps")
@@ -49,7 +29,7 @@ test "reduce saves the same taps for a response, whatever it's reduced with" wit
 }
 
 test "an unfit response is flagged in its line, its file and the exit code" with scenarios {
-  with_tool(() => {
+  with_responses(() => {
     result = run_command("reduce dense.wav open.wav --out taps --taps 2 --tolerance 0.5")
     expect result.exit_code == 1
     expect result.stdout.lines()[0].contains("UNFIT")
@@ -59,7 +39,7 @@ test "an unfit response is flagged in its line, its file and the exit code" with
 }
 
 test "a response that can't be reduced doesn't stop the others" with scenarios {
-  with_tool(() => {
+  with_responses(() => {
     write_file("quiet.wav", float_file([0.0]))
     write_file("notes.txt", "these aren't samples")
     result = run_command("reduce quiet.wav notes.txt gone.wav open.wav --out taps")
@@ -81,10 +61,10 @@ test "a response whose header was never finished is refused, but filter plays it
     write_file("unfinished.wav", float_file([0.5, 0.0]) + rest)
     note = chunk("LIST", concat(["INFO", chunk("ISFT", "sim\u{0}")]))
     write_file("noted.wav", float_file([0.5, 0.0]) + note)
-    expect run_command("reduce unfinished.wav noted.wav --out t") == CommandResult {
-      ..trouble("unfinished.wav: the WAV file holds more than its header says"),
-      stdout: "noted.taps: 1 taps in 26 bytes, fit: every band is within 0.00 dB, and traffic within 0.00 dB(A)\n",
-    }
+    expect run_command("reduce unfinished.wav noted.wav --out t")
+      == trouble("unfinished.wav: the WAV file holds more than its header says", [
+        "noted.taps: 1 taps in 26 bytes, {fit()}",
+      ])
 
     for sound in ["unfinished", "noted"] {
       expect run_command("filter {sound}.wav open.taps --out {sound}").exit_code == 0
@@ -94,27 +74,18 @@ test "a response whose header was never finished is refused, but filter plays it
   })
 }
 
-fn dither_trouble(name: Str) -> CommandResult {
-  trouble(
-    "{name}: its first arrival can't be told from dither: lower --onset-db, or export it as floats"
-  )
-}
-
 test "a response that would start on dither is refused, until --onset-db passes over it"
     with scenarios {
-  with_tool(() => {
+  with_responses(() => {
     write_file("noisy.wav", integer_file(16, [0, 1, 0, 1, 0, 0, 0, 0, 512], 8192))
     write_file("click.wav", integer_file(16, [0, 0, 0, 16_384], 8192))
-    expect run_command("reduce noisy.wav click.wav --out t") == CommandResult {
-      ..dither_trouble("noisy.wav"),
-      stdout: "click.taps: 1 taps in 26 bytes, fit: every band is within 0.00 dB, and traffic within 0.00 dB(A)\n",
-    }
+    expect run_command("reduce noisy.wav click.wav --out t")
+      == dither_trouble("noisy.wav", ["click.taps: 1 taps in 26 bytes, {fit()}"])
 
     expect read_file_bytes("t/noisy.taps") is none
 
-    expect run_command("reduce noisy.wav --out t --onset-db 40 --taps 1") == CommandResult {
-      stdout: "noisy.taps: 1 taps in 26 bytes, fit: every band is within 0.04 dB, and traffic within 0.00 dB(A)\n",
-    }
+    expect run_command("reduce noisy.wav --out t --onset-db 40 --taps 1")
+      == printed(["noisy.taps: 1 taps in 26 bytes, {fit(0.04)}"])
 
     // Like any trouble, it leaves the earlier taps alone.
     expect run_command("reduce noisy.wav --out t") == dither_trouble("noisy.wav")
@@ -124,22 +95,21 @@ test "a response that would start on dither is refused, until --onset-db passes 
 
 test "two steps are refused even with no dither, but three aren't, and nor is a float"
     with scenarios {
-  with_tool(() => {
+  with_responses(() => {
     write_file("two.wav", integer_file(24, [0, 2], 8192))
     write_file("three.wav", integer_file(24, [0, 3], 8192))
     write_file("float.wav", float_file([0.0, F32(1).ldexp(-31)]))
-    expect run_command("reduce two.wav three.wav float.wav --out t") == CommandResult {
-      ..dither_trouble("two.wav"),
-      stdout: "three.taps: 1 taps in 26 bytes, fit: every band is within 0.00 dB, and traffic within 0.00 dB(A)\n"
-        + "float.taps: 1 taps in 26 bytes, fit: every band is within 0.00 dB, and traffic within 0.00 dB(A)\n",
-    }
+    expect run_command("reduce two.wav three.wav float.wav --out t") == dither_trouble("two.wav", [
+      "three.taps: 1 taps in 26 bytes, {fit()}",
+      "float.taps: 1 taps in 26 bytes, {fit()}",
+    ])
   })
 }
 
 test "integers of any width are refused just if the first arrival is within two steps of zero"
     with scenarios {
   set_time_limit(120s)
-  with_tool(() => {
+  with_responses(() => {
     bits: u16 = each(16, 24, 32)
     full_scale = 1 << (Int(bits) - 1)
     firsts = [-full_scale, -3, -2, -1, 1, 2, 3, full_scale - 1]
@@ -155,7 +125,7 @@ test "integers of any width are refused just if the first arrival is within two 
 }
 
 test "no output replaces another, or an input" with scenarios {
-  with_tool(() => {
+  with_responses(() => {
     expect run_command("reduce open.wav south/Open.wav --out taps")
       == trouble("Open.taps: two inputs would both be saved as this")
     write_file("odd.taps", float_file([0.5]))
@@ -181,7 +151,7 @@ test "no output replaces an input that's named by way of a link" with scenarios 
 
 test "an input is safe from every kind of output, whatever it's called" with scenarios {
   set_time_limit(120s)
-  with_tool(() => {
+  with_responses(() => {
     ignore_case()
     _ = run_command("reduce open.wav --out .")
     var design = saved("open.taps")
@@ -232,7 +202,7 @@ test "a link in an output's place stops the run only if it's an input" with scen
 
 test "no output replaces one whose name differs only in case or in an accent's encoding"
     with scenarios {
-  with_tool(() => {
+  with_responses(() => {
     ignore_case()
     other = each("Öst", "o\u{308}st", "O\u{308}ST")
     write_file("north/öst.wav", float_file([0.5]))
@@ -245,7 +215,7 @@ test "no output replaces one whose name differs only in case or in an accent's e
 }
 
 test "options out of range are refused" with scenarios {
-  with_tool(() => {
+  with_responses(() => {
     for option in ["--taps 0", "--taps 5001", "--tolerance 0", "--early 2s", "--onset-db=-1"] {
       expect run_command("reduce open.wav --out taps {option}").exit_code == 2
     }
@@ -261,7 +231,7 @@ test "options out of range are refused" with scenarios {
 }
 
 test "show prints the verdict and the taps" with scenarios {
-  with_tool(() => {
+  with_responses(() => {
     _ = run_command("reduce open.wav --out taps")
     expected = """
       fit: every band is within 0.00 dB, and traffic within 0.00 dB(A)
@@ -303,7 +273,7 @@ test "show says which way each band and the traffic are off" with scenarios {
 }
 
 test "show lists each tap of the tail, and exits with 1 if they're unfit" with scenarios {
-  with_tool(() => {
+  with_responses(() => {
     _ = run_command("reduce dense.wav --out taps --taps 3")
     result = run_command("show taps/dense.taps --list")
     expect result.exit_code == 1 and result.stdout.starts_with("UNFIT")
@@ -316,12 +286,8 @@ test "show lists each tap of the tail, and exits with 1 if they're unfit" with s
   })
 }
 
-fn heard(path: Str) -> List<F32> {
-  decode(read_file_bytes(path) else panic("it was saved")).samples
-}
-
 fn with_designs(scene: fn()) {
-  with_tool(() => {
+  with_responses(() => {
     _ = run_command("reduce open.wav wall.wav --out .")
     write_file("cars.wav", float_file([0.5]))
     scene()
@@ -331,7 +297,7 @@ fn with_designs(scene: fn()) {
 test "filter keeps all designs on one scale, together or apart" with scenarios {
   with_designs(() => {
     expect run_command("filter cars.wav open.taps wall.taps --out both")
-      == CommandResult { stdout: "open.heard.wav: -5.05 dB\nwall.heard.wav: -17.09 dB\n" }
+      == printed(["open.heard.wav: -5.05 dB", "wall.heard.wav: -17.09 dB"])
     expect heard("both/open.heard.wav")[..6] == [0.0, 0.0, 0.25, 0.0, 0.125, 0.0]
     expect heard("both/wall.heard.wav")[..6] == [0.0, 0.0, 0.0, 0.0625, 0.0, 0.03125]
 
@@ -379,19 +345,18 @@ test "an unfit design isn't played, even from an earlier run, and the others are
 
 // Each has one tap and is judged by 4 dB, which the pair meets and the twin doesn't.
 fn with_loose_designs(scene: fn()) {
-  with_tool(() => {
+  with_responses(() => {
     click: List<F32> = [0.0, 0.0, 0.0, 0.5]
     gap = List.filled(6, F32(0))
     write_file("click.wav", float_file(click))
     write_file("pair.wav", float_file(click + gap + [0.125]))
     write_file("twin.wav", float_file(click + gap + [0.5]))
     expect run_command("reduce click.wav pair.wav twin.wav --out t --taps 1 --tolerance 4")
-      == CommandResult {
-        exit_code: 1,
-        stdout: "click.taps: 1 taps in 27 bytes, fit: every band is within 0.00 dB, and traffic within 0.00 dB(A)\n"
-          + "pair.taps: 1 taps in 28 bytes, fit: every band is within 1.73 dB, and traffic within 0.22 dB(A)\n"
-          + "twin.taps: 1 taps in 33 bytes, UNFIT: below 160 Hz is off by 5.69 dB, and the tolerance is 4.00 dB\n",
-      }
+      == flagged([
+        "click.taps: 1 taps in 27 bytes, {fit()}",
+        "pair.taps: 1 taps in 28 bytes, {fit(1.73, 0.22)}",
+        "twin.taps: 1 taps in 33 bytes, UNFIT: below 160 Hz is off by 5.69 dB, and the tolerance is 4.00 dB",
+      ])
 
     scene()
   })
@@ -402,20 +367,19 @@ test "filter holds each design to its own tolerance or the file's, whichever is 
   set_time_limit(120s)
   with_loose_designs(() => {
     command = "filter click.wav t/click.taps t/pair.taps"
-    both = "click.heard.wav: -6.02 dB\npair.heard.wav: -6.02 dB\n"
-    expect run_command("{command} t/twin.taps --out h") == CommandResult {
-      exit_code: 1,
-      stdout: "click.heard.wav: -6.02 dB\n"
-        + "pair.heard.wav: not made, UNFIT: below 160 Hz is off by 1.73 dB, and the tolerance is 1.00 dB\n"
-        + "twin.heard.wav: not made, UNFIT: below 160 Hz is off by 5.69 dB, and the tolerance is 1.00 dB\n",
-    }
+    (click, pair) = ("click.heard.wav: -6.02 dB", "pair.heard.wav: -6.02 dB")
+    expect run_command("{command} t/twin.taps --out h") == flagged([
+      click,
+      "pair.heard.wav: not made, UNFIT: below 160 Hz is off by 1.73 dB, and the tolerance is 1.00 dB",
+      "twin.heard.wav: not made, UNFIT: below 160 Hz is off by 5.69 dB, and the tolerance is 1.00 dB",
+    ])
 
-    expect run_command("{command} --out h --tolerance 1.73") == CommandResult { stdout: both }
-    expect run_command("{command} t/twin.taps --out h --tolerance 20") == CommandResult {
-      exit_code: 1,
-      stdout: both
-        + "twin.heard.wav: not made, UNFIT: below 160 Hz is off by 5.69 dB, and the tolerance is 4.00 dB\n",
-    }
+    expect run_command("{command} --out h --tolerance 1.73") == printed([click, pair])
+    expect run_command("{command} t/twin.taps --out h --tolerance 20") == flagged([
+      click,
+      pair,
+      "twin.heard.wav: not made, UNFIT: below 160 Hz is off by 5.69 dB, and the tolerance is 4.00 dB",
+    ])
   })
 }
 
@@ -431,14 +395,13 @@ test "a design is played up to the smaller tolerance, and past it in any band it
       design.verdict = verdict.Verdict { tolerance: in_file, deviations: [0; 5], traffic: 0 }
       design.verdict.deviations[band] = verdict.Decibels.units(50 * sign)
       write_file("open.taps", packing.pack(design))
-      expect run_command(command) == CommandResult { stdout: "open.heard.wav: -5.05 dB\n" }
+      expect run_command(command) == printed(["open.heard.wav: -5.05 dB"])
 
       design.verdict.deviations[band] = verdict.Decibels.units(51 * sign)
       write_file("open.taps", packing.pack(design))
-      expect run_command(command) == CommandResult {
-        exit_code: 1,
-        stdout: "open.heard.wav: not made, UNFIT: {bands.name(band)} is off by 0.51 dB, and the tolerance is 0.50 dB\n",
-      }
+      expect run_command(command) == flagged([
+        "open.heard.wav: not made, UNFIT: {bands.name(band)} is off by 0.51 dB, and the tolerance is 0.50 dB",
+      ])
 
       expect read_file_bytes("open.heard.wav") is none
       expect saved("open.taps") == design
@@ -449,8 +412,7 @@ test "a design is played up to the smaller tolerance, and past it in any band it
 test "filter plays a sound that's only one step high" with scenarios {
   with_designs(() => {
     write_file("cars.wav", integer_file(each(16, 24, 32), [0, 1]))
-    expect run_command("filter cars.wav open.taps --out .")
-      == CommandResult { stdout: "open.heard.wav: -5.05 dB\n" }
+    expect run_command("filter cars.wav open.taps --out .") == printed(["open.heard.wav: -5.05 dB"])
   })
 }
 
@@ -563,22 +525,22 @@ fn with_plain_designs(scene: fn()) {
     write_file("open.wav", float_file([0.5]))
     write_file("wall.wav", float_file([0.125]))
     write_file("traffic.wav", float_file([0.5, 0.125, 0.75, 0.1875]))
-    expect run_command("reduce open.wav wall.wav --out t") == CommandResult {
-      stdout: "open.taps: 1 taps in 26 bytes, fit: every band is within 0.00 dB, and traffic within 0.00 dB(A)\n"
-        + "wall.taps: 1 taps in 26 bytes, fit: every band is within 0.00 dB, and traffic within 0.00 dB(A)\n",
-    }
+    expect run_command("reduce open.wav wall.wav --out t") == printed([
+      "open.taps: 1 taps in 26 bytes, {fit()}",
+      "wall.taps: 1 taps in 26 bytes, {fit()}",
+    ])
 
     scene()
   })
 }
 
-fn too_loud(design: Str, excess: Int) -> CommandResult {
+fn too_loud(design: Str, excess: Int, lines: [Str] = []) -> CommandResult {
   advice = "lower --gain by {excess} dB for all designs"
-  trouble("{design}: the filtered sound would be too loud for 16 bits: {advice}")
+  trouble("{design}: the filtered sound would be too loud for 16 bits: {advice}", lines)
 }
 
-fn too_faint(design: Str) -> CommandResult {
-  trouble("{design}: the filtered sound would be too faint for 16 bits")
+fn too_faint(design: Str, lines: [Str] = []) -> CommandResult {
+  trouble("{design}: the filtered sound would be too faint for 16 bits", lines)
 }
 
 test "in 16 bits, the level is still the floats', and what's under a step is dithered"
@@ -586,7 +548,7 @@ test "in 16 bits, the level is still the floats', and what's under a step is dit
   with_plain_designs(() => {
     write_file("swell.wav", float_file(List.filled(127, F32(1).ldexp(-21)) + [0.75]))
     expect run_command("filter swell.wav t/open.taps t/wall.taps --out heard --bits 16")
-      == CommandResult { stdout: "open.heard.wav: -6.02 dB\nwall.heard.wav: -18.06 dB\n" }
+      == printed(["open.heard.wav: -6.02 dB", "wall.heard.wav: -18.06 dB"])
     expect run_command("reduce heard/open.heard.wav --out back --onset-db 140")
       == dither_trouble("heard/open.heard.wav")
   })
@@ -618,18 +580,18 @@ test "a design that 16 bits can't hold doesn't stop the others" with scenarios {
   with_plain_designs(() => {
     both = "t/open.taps t/wall.taps --out heard"
     expect run_command("filter traffic.wav {both} --bits 16 --gain 12")
-      == CommandResult { ..too_loud("t/open.taps", 4), stdout: "wall.heard.wav: -6.06 dB\n" }
-    expect run_command("filter traffic.wav {both} --bits 32 --gain 12") == CommandResult {
-      stdout: "open.heard.wav: 5.98 dB, and a player would clip it: lower --gain by 4 dB for all designs\n"
-        + "wall.heard.wav: -6.06 dB\n",
-    }
+      == too_loud("t/open.taps", 4, ["wall.heard.wav: -6.06 dB"])
+    expect run_command("filter traffic.wav {both} --bits 32 --gain 12") == printed([
+      "open.heard.wav: 5.98 dB, and a player would clip it: lower --gain by 4 dB for all designs",
+      "wall.heard.wav: -6.06 dB",
+    ])
 
     write_file("full.wav", float_file([2.0, 0.5]))
     expect run_command("filter full.wav {both} --bits 16")
-      == CommandResult { ..too_loud("t/open.taps", 1), stdout: "wall.heard.wav: -18.06 dB\n" }
+      == too_loud("t/open.taps", 1, ["wall.heard.wav: -18.06 dB"])
     write_file("edge.wav", float_file([1.0 / 512.0, 1.0 / 2048.0]))
     expect run_command("filter edge.wav {both} --bits 16")
-      == CommandResult { ..too_faint("t/wall.taps"), stdout: "open.heard.wav: -6.02 dB\n" }
+      == too_faint("t/wall.taps", ["open.heard.wav: -6.02 dB"])
   })
 }
 
@@ -644,7 +606,7 @@ test "16 bits take a peak from 32 to 32766 steps, and any other has its earlier 
       (F32(32_766), F32.infinity(), too_loud("t/open.taps", 1)),
     ] {
       write_file("edge.wav", float_file([sign * steps / 16_384.0]))
-      expect run_command(command) == CommandResult { stdout: "open.heard.wav: -6.02 dB\n" }
+      expect run_command(command) == printed(["open.heard.wav: -6.02 dB"])
       expect (heard("open.heard.wav")[0] * 32_768.0 - sign * steps).abs() <= 1.0
 
       write_file("edge.wav", float_file([sign * steps.nextafter(beyond) / 16_384.0]))
@@ -679,7 +641,7 @@ test "a wall isn't left to be heard against no wall's sound from another gain" w
     command = "filter traffic.wav t/open.taps t/wall.taps --out phones --bits 16"
     expect run_command(command).exit_code == 0
     expect run_command("{command} --gain 20")
-      == CommandResult { ..too_loud("t/open.taps", 12), stdout: "wall.heard.wav: 1.94 dB\n" }
+      == too_loud("t/open.taps", 12, ["wall.heard.wav: 1.94 dB"])
     expect read_file_bytes("phones/open.heard.wav") is none
   })
 }
@@ -734,7 +696,7 @@ test "--bits is 16 or 32" with scenarios {
 
 test "responses that need different tables come out in order, as each does alone" with scenarios {
   set_time_limit(120s)
-  with_tool(() => {
+  with_responses(() => {
     write_file("quick.wav", float_file([0.5, 0.25, -0.25, 0.125], 9000))
     names = ["gone", "dense", "quick", "open"]
     together = run_command("reduce {names.map(name => "{name}.wav").join(" ")} --out all --taps 2")
@@ -750,12 +712,10 @@ test "responses that need different tables come out in order, as each does alone
 }
 
 test "an output that can't be saved doesn't stop the others" with scenarios {
-  with_tool(() => {
+  with_responses(() => {
     _ = run_command("reduce open.wav --out taps/open.taps")
-    expect run_command("reduce open.wav wall.wav --out taps") == CommandResult {
-      ..trouble("taps/open.taps: it's a folder"),
-      stdout: "wall.taps: 2 taps in 30 bytes, fit: every band is within 0.00 dB, and traffic within 0.00 dB(A)\n",
-    }
+    expect run_command("reduce open.wav wall.wav --out taps")
+      == trouble("taps/open.taps: it's a folder", ["wall.taps: 2 taps in 30 bytes, {fit()}"])
 
     expect saved("taps/wall.taps").taps.first_at == 3
   })
@@ -763,7 +723,7 @@ test "an output that can't be saved doesn't stop the others" with scenarios {
 
 test "each output that can't be saved is reported" with scenarios {
   set_time_limit(120s)
-  with_tool(() => {
+  with_responses(() => {
     for name in ["open", "wall"] { _ = run_command("reduce open.wav --out taps/{name}.taps") }
     expect run_command("reduce open.wav wall.wav --out taps") == CommandResult {
       exit_code: 2,
@@ -774,7 +734,7 @@ test "each output that can't be saved is reported" with scenarios {
 
 test "a file of taps is saved whole or not at all" with scenarios {
   set_time_limit(120s)
-  with_tool(() => {
+  with_responses(() => {
     _ = run_command("reduce open.wav --out taps --tolerance 2")
     scenarios.check_all_or_nothing("reduce open.wav --out taps")
   })
@@ -782,7 +742,7 @@ test "a file of taps is saved whole or not at all" with scenarios {
 
 test "a saved verdict is what a click that's played by filter measures" with scenarios {
   set_time_limit(120s)
-  with_tool(() => {
+  with_responses(() => {
     // Its first arrival is in the second piece that filter writes.
     response = List.filled(33_000, F32(0)) + heard("dense.wav")
     write_file("far.wav", float_file(response))
@@ -797,14 +757,6 @@ test "a saved verdict is what a click that's played by filter measures" with sce
     expect saved("far.taps").verdict
       == verdict.Verdict { ..in_bands, traffic: verdict.Decibels.from_float(off, :half_up) }
   })
-}
-
-// A file with one sharp tap, which was judged by 4 dB.
-fn one_tap(height: F64, deviation: verdict.Deviation = 0, rate: wav.Rate = 8000) -> List<u8> {
-  gain = gain_of(height)
-  taps = Taps { rate, first_at: 0, arrivals: [Arrival { delay: 0, voice: 0, gain }], tail: [] }
-  judged = verdict.Verdict { tolerance: 4, deviations: [0, 0, deviation, 0, 0], traffic: 0 }
-  packing.pack(packing.Reduced { taps, verdict: judged })
 }
 
 fn with_two_folders(scene: fn()) {
@@ -986,21 +938,21 @@ fn with_street(scene: fn()) {
     }
 
     expect lines_of("reduce 0/a.wav 0/b.wav 0/c.wav --out open", 0) == [
-      "a.taps: 1 taps in 27 bytes, fit: every band is within 0.00 dB, and traffic within 0.00 dB(A)",
-      "b.taps: 1 taps in 27 bytes, fit: every band is within 0.00 dB, and traffic within 0.00 dB(A)",
-      "c.taps: 1 taps in 27 bytes, fit: every band is within 0.00 dB, and traffic within 0.00 dB(A)",
+      "a.taps: 1 taps in 27 bytes, {fit()}",
+      "b.taps: 1 taps in 27 bytes, {fit()}",
+      "c.taps: 1 taps in 27 bytes, {fit()}",
     ]
 
     expect lines_of("reduce 1/a.wav 1/b.wav 1/c.wav --out low --taps 1 --tolerance 4", 0) == [
-      "a.taps: 1 taps in 28 bytes, fit: every band is within 0.00 dB, and traffic within 0.00 dB(A)",
-      "b.taps: 1 taps in 31 bytes, fit: every band is within 1.89 dB, and traffic within 0.07 dB(A)",
-      "c.taps: 1 taps in 28 bytes, fit: every band is within 0.00 dB, and traffic within 0.00 dB(A)",
+      "a.taps: 1 taps in 28 bytes, {fit()}",
+      "b.taps: 1 taps in 31 bytes, {fit(1.89, 0.07)}",
+      "c.taps: 1 taps in 28 bytes, {fit()}",
     ]
 
     expect lines_of("reduce 2/a.wav 2/b.wav 2/c.wav --out high", 0) == [
-      "a.taps: 2 taps in 31 bytes, fit: every band is within 0.00 dB, and traffic within 0.00 dB(A)",
-      "b.taps: 1 taps in 27 bytes, fit: every band is within 0.00 dB, and traffic within 0.00 dB(A)",
-      "c.taps: 1 taps in 27 bytes, fit: every band is within 0.00 dB, and traffic within 0.00 dB(A)",
+      "a.taps: 2 taps in 31 bytes, {fit()}",
+      "b.taps: 1 taps in 27 bytes, {fit()}",
+      "c.taps: 1 taps in 27 bytes, {fit()}",
     ]
 
     scene()
@@ -1084,12 +1036,12 @@ fn with_late_echoes(scene: fn()) {
     write_file("b/near.wav", late_echo((140, 0.171875), (143, 0.15625)))
     write_file("b/far.wav", late_echo((120, 0.1875), (123, 0.15625)))
     expect lines_of("reduce a/near.wav a/far.wav --out a --early 1ms", 0) == [
-      "near.taps: 30 taps in 97 bytes, fit: every band is within 0.01 dB, and traffic within 0.56 dB(A)",
-      "far.taps: 38 taps in 136 bytes, fit: every band is within 0.20 dB, and traffic within 0.70 dB(A)",
+      "near.taps: 30 taps in 97 bytes, {fit(0.01, 0.56)}",
+      "far.taps: 38 taps in 136 bytes, {fit(0.20, 0.70)}",
     ]
 
     expect lines_of("reduce b/near.wav b/far.wav --out b --early 1ms", 1) == [
-      "near.taps: 50 taps in 136 bytes, fit: every band is within 0.01 dB, and traffic within 0.72 dB(A)",
+      "near.taps: 50 taps in 136 bytes, {fit(0.01, 0.72)}",
       "far.taps: 26 taps in 94 bytes, UNFIT: traffic is off by 1.18 dB(A), and the tolerance is 1.00 dB",
     ]
 
@@ -1110,7 +1062,7 @@ test "taps that change the traffic's level are unfit, or get a wider margin" wit
     ]
 
     expect lines_of("show a/near.taps", 0) == [
-      "fit: every band is within 0.01 dB, and traffic within 0.56 dB(A)",
+      fit(0.01, 0.56),
       "first arrival: sample 0 at 8000 Hz",
       "early arrivals: 1",
       "tail: 29 taps sharing 7 gains",
@@ -1131,27 +1083,13 @@ test "taps that change the traffic's level are unfit, or get a wider margin" wit
   })
 }
 
-// Each has one tap at 16,450 Hz, as the program saved it before it measured traffic.
-fn with_older_files(scene: fn()) {
-  scenarios.run(main, autostart: false, () => {
-    for (path, hex) in [
-      ("old/open.taps", "4554415001c280011300640000000000010000003f004c7b6011"),
-      ("older/open.taps", "4554415001c280011300640000000000010000003f004c7b6011"),
-      ("wall.taps", "4554415001c280011300640000000000010000003e000d4a7b08"),
-    ] {
-      write_file(path, codec.from_hex(hex) else panic("it's hex"))
-    }
-
-    scene()
-  })
-}
-
 fn too_old(path: Str) -> Text {
   trouble("{path}: it's too old to have a traffic deviation: reduce it again").stderr
 }
 
 test "compare asks for an older file to be reduced again, unless it's unfit anyway" with scenarios {
-  with_older_files(() => {
+  with_responses(() => {
+    for folder in ["old", "older"] { write_file("{folder}/open.taps", OlderFile.half.bytes()) }
     expect run_command("compare old older") == CommandResult {
       exit_code: 2,
       stdout: "open: baseline unusable (left out)\nhouses ranked: 0 of 1\n",
@@ -1174,7 +1112,9 @@ test "compare asks for an older file to be reduced again, unless it's unfit anyw
 }
 
 test "show and filter take an older file as it is" with scenarios {
-  with_older_files(() => {
+  with_responses(() => {
+    write_file("old/open.taps", OlderFile.half.bytes())
+    write_file("wall.taps", OlderFile.eighth.bytes())
     lines = lines_of("show wall.taps", 0)
     expect lines[0] == "fit: every band is within 0.00 dB"
     expect lines.last() == "  above 3550 Hz    0.00 dB"
@@ -1182,7 +1122,7 @@ test "show and filter take an older file as it is" with scenarios {
     write_file("traffic.wav", float_file([0.5, 0.5, 0.125, 0.5], 16_450))
     write_file("heard/open.heard.wav", float_file([0.125], 16_450))
     expect run_command("filter traffic.wav old/open.taps wall.taps --out heard --bits 16 --gain 20")
-      == CommandResult { ..too_loud("old/open.taps", 8), stdout: "wall.heard.wav: 1.94 dB\n" }
+      == too_loud("old/open.taps", 8, ["wall.heard.wav: 1.94 dB"])
     expect read_file_bytes("heard/open.heard.wav") is none
   })
 }
