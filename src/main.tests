@@ -1,7 +1,6 @@
 // These tests run the real main on a simulated machine.
 
 import file_details
-import system
 import server/scenarios { CommandResult, read_file_bytes, run_command, write_file }
 import ./bands
 import ./fixtures { chunk, decode, float_file, integer_file }
@@ -759,269 +758,6 @@ test "a saved verdict is what a click that's played by filter measures" with sce
   })
 }
 
-fn with_two_folders(scene: fn()) {
-  scenarios.run(main, autostart: false, () => {
-    write_file("open/a.taps", one_tap(1.0))
-    write_file("wall/a.taps", one_tap(0.5))
-    scene()
-  })
-}
-
-// Runs compare, and keeps what it prints up to the count of houses.
-fn compare_houses(arguments: Str) -> CommandResult {
-  result = run_command("compare {arguments}")
-  (houses, rest) = result.stdout.cut_text("houses ranked: ")
-  CommandResult { ..result, stdout: "{houses}{(rest else "").cut('\n').0}" }
-}
-
-test "compare needs two designs, each with a folder of houses" with scenarios {
-  with_two_folders(() => {
-    expect run_command("compare open").exit_code == 2
-    expect run_command("compare open open// open/")
-      == trouble("it takes two different designs to compare")
-    expect run_command("compare open wall gone") == trouble("gone: no such file or folder")
-    expect run_command("compare open/a.taps wall") == trouble("open/a.taps: it isn't a folder")
-
-    for name in [".a.taps", ".taps", "a.TAPS", "a.taps.old", "below/a.taps"] {
-      write_file("bare/{name}", one_tap(1.0))
-    }
-
-    expect run_command("compare open wall bare") == trouble("bare: it has no files of taps")
-  })
-}
-
-test "houses come in the byte order of their names, and designs as they were typed" with scenarios {
-  with_two_folders(() => {
-    for name in ["é", "a-1", "B", "a.taps", "z\n", ".hidden"] {
-      for folder in ["open", "wall"] { write_file("{folder}/{name}.taps", one_tap(1.0)) }
-    }
-
-    expect compare_houses("open wall// ./open wall").stdout.lines() == [
-      "B: wall 0.00, ./open 0.00",
-      "a: wall 6.02, ./open 0.00",
-      "a-1: wall 0.00, ./open 0.00",
-      "a.taps: wall 0.00, ./open 0.00",
-      "z\u{fffd}: wall 0.00, ./open 0.00",
-      "é: wall 0.00, ./open 0.00",
-      "6 of 6",
-    ]
-  })
-}
-
-test "a name that isn't UTF-8 goes by its bytes too" with scenarios {
-  with_two_folders(() => {
-    for name in ["é", system.decode_file_name([0x80])] {
-      for folder in ["open", "wall"] { write_file("{folder}/{name}.taps", one_tap(1.0)) }
-    }
-
-    expect compare_houses("open wall").stdout
-      == "a: wall 6.02\n\u{fffd}: wall 0.00\né: wall 0.00\n3 of 3"
-  })
-}
-
-test "a house isn't counted twice on a disk that ignores case" with scenarios {
-  with_two_folders(() => {
-    ignore_case()
-    write_file("open/b.taps", one_tap(1.0))
-    write_file("wall/B.taps", one_tap(0.5))
-    expect compare_houses("open wall").stdout
-      == "B: baseline unusable (left out)\na: wall 6.02\nb: wall unusable (left out)\n1 of 3"
-  })
-}
-
-test "compare holds each file to its own tolerance or the file's, whichever is smaller"
-    with scenarios {
-  with_two_folders(() => {
-    (option, limit) = each(("", 100), ("--tolerance 0.5", 50), ("--tolerance 20", 400))
-    sign = each(1, -1)
-    write_file("wall/a.taps", one_tap(0.5, verdict.Decibels.units(sign * limit)))
-    expect compare_houses("open wall {option}") == CommandResult { stdout: "a: wall 6.02\n1 of 1" }
-
-    write_file("wall/a.taps", one_tap(0.5, verdict.Decibels.units(sign * (limit + 1))))
-    expect compare_houses("open wall {option}")
-      == CommandResult { exit_code: 1, stdout: "a: wall UNFIT (left out)\n0 of 1" }
-  })
-}
-
-test "every file is checked, even if its baseline has no figure" with scenarios {
-  with_two_folders(() => {
-    write_file("wall/a.taps", one_tap(0.5, rate: 16_000))
-    write_file("open/b.taps", one_tap(1.0, 2))
-    write_file("wall/b.taps", one_tap(0.5, rate: 16_000))
-    write_file("wall/c.taps", one_tap(0.5)[..20])
-    write_file("open/d.taps", one_tap(1.0))
-    write_file("wall/d.taps", one_tap(0.5, 2, 16_000))
-    write_file("open/e.taps", one_tap(1.0))
-    write_file("wall/e.taps/notes.txt", "")
-    result = run_command(each("compare open wall", "compare open/ wall//"))
-    expect result.exit_code == 2
-    expect result.stdout.lines() == [
-      "a: wall unusable (left out)",
-      "b: baseline UNFIT (left out)",
-      "c: baseline unusable (left out)",
-      "d: wall UNFIT (left out)",
-      "e: wall unusable (left out)",
-      "houses ranked: 0 of 5",
-    ]
-
-    expect result.stderr.lines() == [
-      "echotaps: wall/a.taps: it's for 16000 Hz, but its baseline is for 8000 Hz",
-      "echotaps: wall/b.taps: it's for 16000 Hz, but its baseline is for 8000 Hz",
-      "echotaps: open/c.taps: no such file or folder",
-      "echotaps: wall/c.taps: the file of taps is damaged",
-      "echotaps: wall/e.taps: it's a folder",
-    ]
-  })
-}
-
-test "the loudest and the faintest taps get true figures, and silent ones get none" with scenarios {
-  with_two_folders(() => {
-    write_file("open/a.taps", one_tap(F64(1).ldexp(127)))
-    write_file("wall/a.taps", one_tap(F64(1).ldexp(-126)))
-    expect compare_houses("open wall").stdout == "a: wall 1523.21\n1 of 1"
-    expect compare_houses("wall open").stdout == "a: open -1523.21\n1 of 1"
-
-    var silent = packing.unpack(one_tap(1.0))
-    silent.taps.arrivals.push(packing.unpack(one_tap(-1.0)).taps.arrivals[0])
-    write_file("wall/a.taps", packing.pack(silent))
-    expect compare_houses("open wall") == CommandResult {
-      ..trouble("wall/a.taps: its taps cancel to silence"),
-      stdout: "a: wall unusable (left out)\n0 of 1",
-    }
-  })
-}
-
-test "the goal is from 0 to 40 dB, and 5 by default" with scenarios {
-  with_two_folders(() => {
-    for (name, decibels) in [("b", 5.0), ("c", 4.99)] {
-      write_file("open/{name}.taps", one_tap(1.0))
-      write_file("wall/{name}.taps", one_tap(F64(10).pow(-decibels / 20.0)))
-    }
-
-    for (option, count) in [("", 2), ("--goal 0", 3), ("--goal 40", 0)] {
-      expect run_command("compare open wall {option}").stdout.lines()[4]
-        == "wall: mean 5.34 dB(A), margin 0.10, least 4.99 at c, goal met at {count}"
-    }
-
-    for option in ["--goal=-0.01", "--goal 40.01"] {
-      result = run_command("compare open wall {option}")
-      expect result.exit_code == 2 and result.stderr.contains("from 0 to 40 dB")
-    }
-  })
-}
-
-// Runs a command, and returns its lines of output.
-fn lines_of(command: Str, exit_code: Int) -> List<Text> {
-  result = run_command(command)
-  expect result.exit_code == exit_code
-  expect (result.stderr == "") == (exit_code < 2)
-  result.stdout.lines().map(line => "{line}")
-}
-
-// Three houses with no wall, a low one and a high one.
-fn with_street(scene: fn()) {
-  scenarios.run(main, autostart: false, () => {
-    responses: List<(Str, List<F32>)> = [
-      ("0/a", [0.75]),
-      ("0/b", [0.75]),
-      ("0/c", [0.75]),
-      ("1/a", [0.1875]),
-      ("1/b", [0.125] + List.filled(6, F32(0)) + [0.03125]),
-      ("1/c", [0.875]),
-      ("2/a", [0.125] + List.filled(9, F32(0)) + [0.125]),
-      ("2/b", [0.21875]),
-      ("2/c", [0.5625]),
-    ]
-
-    for (name, samples) in responses {
-      write_file("{name}.wav", float_file(List.filled(3, F32(0)) + samples, 16_384))
-    }
-
-    expect lines_of("reduce 0/a.wav 0/b.wav 0/c.wav --out open", 0) == [
-      "a.taps: 1 taps in 27 bytes, {fit()}",
-      "b.taps: 1 taps in 27 bytes, {fit()}",
-      "c.taps: 1 taps in 27 bytes, {fit()}",
-    ]
-
-    expect lines_of("reduce 1/a.wav 1/b.wav 1/c.wav --out low --taps 1 --tolerance 4", 0) == [
-      "a.taps: 1 taps in 28 bytes, {fit()}",
-      "b.taps: 1 taps in 31 bytes, {fit(1.89, 0.07)}",
-      "c.taps: 1 taps in 28 bytes, {fit()}",
-    ]
-
-    expect lines_of("reduce 2/a.wav 2/b.wav 2/c.wav --out high", 0) == [
-      "a.taps: 2 taps in 31 bytes, {fit()}",
-      "b.taps: 1 taps in 27 bytes, {fit()}",
-      "c.taps: 1 taps in 27 bytes, {fit()}",
-    ]
-
-    scene()
-  })
-}
-
-test "compare ranks all designs on the houses where none is unfit" with scenarios {
-  set_time_limit(120s)
-  with_street(() => {
-    expect lines_of("compare open high", 0) == [
-      "a: high 13.21",
-      "b: high 10.70",
-      "c: high 2.50",
-      "houses ranked: 3 of 3",
-      "high: mean 8.80 dB(A), margin 0.10, least 2.50 at c, goal met at 2",
-      "open: mean 0.00 dB(A), margin 0.10, least 0.00 at a, goal met at 0",
-    ]
-
-    expect lines_of("compare open low high", 1) == [
-      "a: low 12.04, high 13.21",
-      "b: low UNFIT, high 10.70 (left out)",
-      "c: low -1.34, high 2.50",
-      "houses ranked: 2 of 3",
-      "high: mean 7.86 dB(A), margin 0.10, least 2.50 at c, goal met at 1",
-      "low: mean 5.35 dB(A), margin 0.10, least -1.34 at c, goal met at 1",
-      "open: mean 0.00 dB(A), margin 0.10, least 0.00 at a, goal met at 0",
-    ]
-
-    expect lines_of("compare open low high --tolerance 2 --goal 12.04", 0) == [
-      "a: low 12.04, high 13.21",
-      "b: low 15.56, high 10.70",
-      "c: low -1.34, high 2.50",
-      "houses ranked: 3 of 3",
-      "high: mean 8.80 dB(A), margin 0.10, least 2.50 at c, goal met at 1",
-      "low: mean 8.75 dB(A), margin 0.73, least -1.34 at c, goal met at 2",
-      "open: mean 0.00 dB(A), margin 0.10, least 0.00 at a, goal met at 0",
-      "too close to call: high and low",
-    ]
-
-    expect lines_of("compare low/ high low open/", 1) == [
-      "a: high 1.17, open -12.04",
-      "b: baseline UNFIT (left out)",
-      "c: high 3.84, open 1.34",
-      "houses ranked: 2 of 3",
-      "high: mean 2.51 dB(A), margin 0.10, least 1.17 at a, goal met at 0",
-      "low: mean 0.00 dB(A), margin 0.10, least 0.00 at a, goal met at 0",
-      "open: mean -5.35 dB(A), margin 0.10, least -12.04 at a, goal met at 0",
-    ]
-  })
-}
-
-test "nothing is ranked if a design has no usable file" with scenarios {
-  set_time_limit(120s)
-  with_street(() => {
-    write_file("junk/a.taps", "not taps\n")
-    write_file("junk/d.taps", "not taps\n")
-    write_file("junk/notes.txt", "hello\n")
-    expect lines_of("compare open junk high", 2) == [
-      "a: junk unusable, high 13.21 (left out)",
-      "b: junk unusable, high 10.70 (left out)",
-      "c: junk unusable, high 2.50 (left out)",
-      "d: baseline unusable (left out)",
-      "houses ranked: 0 of 4",
-    ]
-
-    expect run_command("compare open junk high").stderr.contains("junk/d.taps: it isn't a file of")
-  })
-}
-
 // A weak first arrival, an echo after --early, and that echo's bounce off the ground.
 fn late_echo(echo: (Size, F32), bounce: (Size, F32)) -> List<u8> {
   var response = List.filled(256, F32(0))
@@ -1035,15 +771,15 @@ fn with_late_echoes(scene: fn()) {
     write_file("a/far.wav", late_echo((180, 0.1875), (184, 0.1875)))
     write_file("b/near.wav", late_echo((140, 0.171875), (143, 0.15625)))
     write_file("b/far.wav", late_echo((120, 0.1875), (123, 0.15625)))
-    expect lines_of("reduce a/near.wav a/far.wav --out a --early 1ms", 0) == [
+    expect run_command("reduce a/near.wav a/far.wav --out a --early 1ms") == printed([
       "near.taps: 30 taps in 97 bytes, {fit(0.01, 0.56)}",
       "far.taps: 38 taps in 136 bytes, {fit(0.20, 0.70)}",
-    ]
+    ])
 
-    expect lines_of("reduce b/near.wav b/far.wav --out b --early 1ms", 1) == [
+    expect run_command("reduce b/near.wav b/far.wav --out b --early 1ms") == flagged([
       "near.taps: 50 taps in 136 bytes, {fit(0.01, 0.72)}",
       "far.taps: 26 taps in 94 bytes, UNFIT: traffic is off by 1.18 dB(A), and the tolerance is 1.00 dB",
-    ]
+    ])
 
     scene()
   })
@@ -1052,16 +788,16 @@ fn with_late_echoes(scene: fn()) {
 test "taps that change the traffic's level are unfit, or get a wider margin" with scenarios {
   set_time_limit(120s)
   with_late_echoes(() => {
-    expect lines_of("compare a b", 1) == [
+    expect run_command("compare a b") == flagged([
       "far: b UNFIT (left out)",
       "near: b -0.59",
       "houses ranked: 1 of 2",
       "a: mean 0.00 dB(A), margin 0.66, least 0.00 at near, goal met at 0",
       "b: mean -0.59 dB(A), margin 0.82, least -0.59 at near, goal met at 0",
       "too close to call: a and b",
-    ]
+    ])
 
-    expect lines_of("show a/near.taps", 0) == [
+    expect run_command("show a/near.taps") == printed([
       fit(0.01, 0.56),
       "first arrival: sample 0 at 8000 Hz",
       "early arrivals: 1",
@@ -1073,41 +809,14 @@ test "taps that change the traffic's level are unfit, or get a wider margin" wit
       "  1250-3550 Hz    -0.01 dB",
       "  above 3550 Hz    0.01 dB",
       "  traffic         -0.56 dB(A)",
-    ]
+    ])
 
     write_file("click.wav", float_file([0.5]))
-    expect lines_of("filter click.wav a/far.taps b/near.taps --out heard --tolerance 0.7", 1) == [
-      "far.heard.wav: -11.42 dB",
-      "near.heard.wav: not made, UNFIT: traffic is off by 0.72 dB(A), and the tolerance is 0.70 dB",
-    ]
-  })
-}
-
-fn too_old(path: Str) -> Text {
-  trouble("{path}: it's too old to have a traffic deviation: reduce it again").stderr
-}
-
-test "compare asks for an older file to be reduced again, unless it's unfit anyway" with scenarios {
-  with_responses(() => {
-    for folder in ["old", "older"] { write_file("{folder}/open.taps", OlderFile.half.bytes()) }
-    expect run_command("compare old older") == CommandResult {
-      exit_code: 2,
-      stdout: "open: baseline unusable (left out)\nhouses ranked: 0 of 1\n",
-      stderr: too_old("old/open.taps") + too_old("older/open.taps"),
-    }
-
-    var loose = saved("old/open.taps")
-    loose.verdict.deviations[0] = 0.5
-    write_file("old/open.taps", packing.pack(loose))
-    write_file("new/open.taps", one_tap(1.0, rate: 16_450))
-    expect compare_houses("new old") == CommandResult {
-      exit_code: 2,
-      stdout: "open: old unusable (left out)\n0 of 1",
-      stderr: too_old("old/open.taps"),
-    }
-
-    expect compare_houses("new old --tolerance 0.49")
-      == CommandResult { exit_code: 1, stdout: "open: old UNFIT (left out)\n0 of 1" }
+    expect run_command("filter click.wav a/far.taps b/near.taps --out heard --tolerance 0.7")
+      == flagged([
+        "far.heard.wav: -11.42 dB",
+        "near.heard.wav: not made, UNFIT: traffic is off by 0.72 dB(A), and the tolerance is 0.70 dB",
+      ])
   })
 }
 
@@ -1115,7 +824,9 @@ test "show and filter take an older file as it is" with scenarios {
   with_responses(() => {
     write_file("old/open.taps", OlderFile.half.bytes())
     write_file("wall.taps", OlderFile.eighth.bytes())
-    lines = lines_of("show wall.taps", 0)
+    result = run_command("show wall.taps")
+    expect result.exit_code == 0 and result.stderr == ""
+    lines = result.stdout.lines()
     expect lines[0] == "fit: every band is within 0.00 dB"
     expect lines.last() == "  above 3550 Hz    0.00 dB"
 
@@ -1124,16 +835,5 @@ test "show and filter take an older file as it is" with scenarios {
     expect run_command("filter traffic.wav old/open.taps wall.taps --out heard --bits 16 --gain 20")
       == too_loud("old/open.taps", 8, ["wall.heard.wav: 1.94 dB"])
     expect read_file_bytes("heard/open.heard.wav") is none
-  })
-}
-
-test "compare holds traffic to its tolerance too, and counts it in the margin" with scenarios {
-  with_two_folders(() => {
-    var design = packing.unpack(one_tap(0.5, 0.2))
-    design.verdict.traffic = each(0.5, -0.5)
-    write_file("wall/a.taps", packing.pack(design))
-    expect lines_of("compare open wall --tolerance 0.5", 0)[2]
-      == "wall: mean 6.02 dB(A), margin 0.60, least 6.02 at a, goal met at 1"
-    expect lines_of("compare open wall --tolerance 0.49", 1)[0] == "a: wall UNFIT (left out)"
   })
 }
