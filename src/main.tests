@@ -9,117 +9,19 @@ import ./plain_traffic
 import ./player
 import ./scenes {
   OlderFile, dither_trouble, fit, flagged, heard, ignore_case, one_tap, printed, saved, trouble,
-  with_responses,
+  with_responses, write_unfinished_and_noted,
 }
 import ./verdict
 import ./wav
 
-test "reduce saves the same taps for a response, whatever it's reduced with" with scenarios {
-  with_responses(() => {
-    expect run_command("reduce open.wav wall.wav --out both") == printed([
-      "open.taps: 2 taps in 30 bytes, fit: every band is within 0.00 dB, and traffic within 0.00 dB(A)",
-      "wall.taps: 2 taps in 30 bytes, fit: every band is within 0.00 dB, and traffic within 0.00 dB(A)",
-    ])
-
-    expect run_command("reduce wall.wav --out alone").exit_code == 0
-    expect saved("alone/wall.taps") == saved("both/wall.taps")
-    expect saved("both/wall.taps").taps.first_at == 3
-  })
-}
-
-test "an unfit response is flagged in its line, its file and the exit code" with scenarios {
-  with_responses(() => {
-    result = run_command("reduce dense.wav open.wav --out taps --taps 2 --tolerance 0.5")
-    expect result.exit_code == 1
-    expect result.stdout.lines()[0].contains("UNFIT")
-    expect saved("taps/dense.taps").verdict.tolerance == 0.5
-    expect not saved("taps/dense.taps").verdict.is_fit()
-  })
-}
-
-test "a response that can't be reduced doesn't stop the others" with scenarios {
-  with_responses(() => {
-    write_file("quiet.wav", float_file([0.0]))
-    write_file("notes.txt", "these aren't samples")
-    result = run_command("reduce quiet.wav notes.txt gone.wav open.wav --out taps")
-    expect result.exit_code == 2
-    expect result.stderr.lines() == [
-      "echotaps: quiet.wav: it's silent, so it has no first arrival",
-      "echotaps: notes.txt: it isn't a WAV file",
-      "echotaps: gone.wav: no such file or folder",
-    ]
-
-    expect saved("taps/open.taps").verdict.is_fit()
-  })
-}
-
-test "a response whose header was never finished is refused, but filter plays it as far as it says"
-    with scenarios {
+test "a sound whose header was never finished is played as far as it says" with scenarios {
   with_designs(() => {
-    rest = wav.sample_bytes([0.0, 0.0, 0.0, 0.0, 0.5, 0.125])
-    write_file("unfinished.wav", float_file([0.5, 0.0]) + rest)
-    note = chunk("LIST", concat(["INFO", chunk("ISFT", "sim\u{0}")]))
-    write_file("noted.wav", float_file([0.5, 0.0]) + note)
-    expect run_command("reduce unfinished.wav noted.wav --out t")
-      == trouble("unfinished.wav: the WAV file holds more than its header says", [
-        "noted.taps: 1 taps in 26 bytes, {fit()}",
-      ])
-
+    write_unfinished_and_noted()
     for sound in ["unfinished", "noted"] {
       expect run_command("filter {sound}.wav open.taps --out {sound}").exit_code == 0
     }
 
     expect heard("unfinished/open.heard.wav") == heard("noted/open.heard.wav")
-  })
-}
-
-test "a response that would start on dither is refused, until --onset-db passes over it"
-    with scenarios {
-  with_responses(() => {
-    write_file("noisy.wav", integer_file(16, [0, 1, 0, 1, 0, 0, 0, 0, 512], 8192))
-    write_file("click.wav", integer_file(16, [0, 0, 0, 16_384], 8192))
-    expect run_command("reduce noisy.wav click.wav --out t")
-      == dither_trouble("noisy.wav", ["click.taps: 1 taps in 26 bytes, {fit()}"])
-
-    expect read_file_bytes("t/noisy.taps") is none
-
-    expect run_command("reduce noisy.wav --out t --onset-db 40 --taps 1")
-      == printed(["noisy.taps: 1 taps in 26 bytes, {fit(0.04)}"])
-
-    // Like any trouble, it leaves the earlier taps alone.
-    expect run_command("reduce noisy.wav --out t") == dither_trouble("noisy.wav")
-    expect saved("t/noisy.taps").taps.first_at == 8
-  })
-}
-
-test "two steps are refused even with no dither, but three aren't, and nor is a float"
-    with scenarios {
-  with_responses(() => {
-    write_file("two.wav", integer_file(24, [0, 2], 8192))
-    write_file("three.wav", integer_file(24, [0, 3], 8192))
-    write_file("float.wav", float_file([0.0, F32(1).ldexp(-31)]))
-    expect run_command("reduce two.wav three.wav float.wav --out t") == dither_trouble("two.wav", [
-      "three.taps: 1 taps in 26 bytes, {fit()}",
-      "float.taps: 1 taps in 26 bytes, {fit()}",
-    ])
-  })
-}
-
-test "integers of any width are refused just if the first arrival is within two steps of zero"
-    with scenarios {
-  set_time_limit(120s)
-  with_responses(() => {
-    bits: u16 = each(16, 24, 32)
-    full_scale = 1 << (Int(bits) - 1)
-    firsts = [-full_scale, -3, -2, -1, 1, 2, 3, full_scale - 1]
-    for i, first in firsts {
-      write_file("{i}.wav", integer_file(bits, [0, first, 100, 1]))
-    }
-
-    _ = run_command("reduce {List.filled_by(firsts.size, i => "{i}.wav").join(" ")} --out t")
-    for i, first in firsts {
-      expect (read_file_bytes("t/{i}.taps") is none) == (first.abs() <= 2)
-    }
   })
 }
 
@@ -213,75 +115,13 @@ test "no output replaces one whose name differs only in case or in an accent's e
   })
 }
 
-test "options out of range are refused" with scenarios {
+test "a tolerance out of range is refused" with scenarios {
   with_responses(() => {
-    for option in ["--taps 0", "--taps 5001", "--tolerance 0", "--early 2s", "--onset-db=-1"] {
-      expect run_command("reduce open.wav --out taps {option}").exit_code == 2
-    }
-
-    expect read_file_bytes("taps/open.taps") is none
-
     _ = run_command("reduce open.wav --out .")
     for tolerance in ["0", "20.01"] {
       result = run_command("filter open.wav open.taps --out . --tolerance {tolerance}")
       expect result.exit_code == 2 and result.stderr.contains("from 0.01 to 20 dB")
     }
-  })
-}
-
-test "show prints the verdict and the taps" with scenarios {
-  with_responses(() => {
-    _ = run_command("reduce open.wav --out taps")
-    expected = """
-      fit: every band is within 0.00 dB, and traffic within 0.00 dB(A)
-      first arrival: sample 2 at 8000 Hz
-      early arrivals: 2
-      tail: 0 taps sharing 0 gains
-      energy against the original, with a tolerance of 1.00 dB:
-        below 160 Hz     0.00 dB
-        160-450 Hz       0.00 dB
-        450-1250 Hz      0.00 dB
-        1250-3550 Hz     0.00 dB
-        above 3550 Hz    0.00 dB
-        traffic          0.00 dB(A)
-      arrival, sharp, gain 0.5: +2
-      arrival, sharp, gain 0.25: +4
-
-      """
-
-    expect run_command("show taps/open.taps --list") == CommandResult { stdout: expected }
-    expect run_command("show open.wav")
-      == trouble("open.wav: it isn't a file of taps that this version can read")
-  })
-}
-
-test "show says which way each band and the traffic are off" with scenarios {
-  with_designs(() => {
-    judged = verdict.Verdict { tolerance: 2, deviations: [-1.5, 0.25, 0, -0.01, 2], traffic: -1.25 }
-    write_file("open.taps", packing.pack(packing.Reduced { ..saved("open.taps"), verdict: judged }))
-    expect run_command("show open.taps").stdout.lines().last_items(7) == [
-      "energy against the original, with a tolerance of 2.00 dB:",
-      "  below 160 Hz    -1.50 dB",
-      "  160-450 Hz       0.25 dB",
-      "  450-1250 Hz      0.00 dB",
-      "  1250-3550 Hz    -0.01 dB",
-      "  above 3550 Hz    2.00 dB",
-      "  traffic         -1.25 dB(A)",
-    ]
-  })
-}
-
-test "show lists each tap of the tail, and exits with 1 if they're unfit" with scenarios {
-  with_responses(() => {
-    _ = run_command("reduce dense.wav --out taps --taps 3")
-    result = run_command("show taps/dense.taps --list")
-    expect result.exit_code == 1 and result.stdout.starts_with("UNFIT")
-
-    taps = saved("taps/dense.taps").taps
-    tap = taps.tail[1].taps[0]
-    expect result.stdout.ends_with(
-      ": {if tap.is_negative { "-" } else { "+" }}{taps.first_at + tap.delay}\n"
-    )
   })
 }
 
@@ -693,52 +533,6 @@ test "--bits is 16 or 32" with scenarios {
   })
 }
 
-test "responses that need different tables come out in order, as each does alone" with scenarios {
-  set_time_limit(120s)
-  with_responses(() => {
-    write_file("quick.wav", float_file([0.5, 0.25, -0.25, 0.125], 9000))
-    names = ["gone", "dense", "quick", "open"]
-    together = run_command("reduce {names.map(name => "{name}.wav").join(" ")} --out all --taps 2")
-    var lines = ""
-    for name in names[1..] {
-      lines.add(run_command("reduce {name}.wav --out alone --taps 2").stdout)
-      expect saved("alone/{name}.taps") == saved("all/{name}.taps")
-    }
-
-    expect together
-      == CommandResult { ..trouble("gone.wav: no such file or folder"), stdout: lines }
-  })
-}
-
-test "an output that can't be saved doesn't stop the others" with scenarios {
-  with_responses(() => {
-    _ = run_command("reduce open.wav --out taps/open.taps")
-    expect run_command("reduce open.wav wall.wav --out taps")
-      == trouble("taps/open.taps: it's a folder", ["wall.taps: 2 taps in 30 bytes, {fit()}"])
-
-    expect saved("taps/wall.taps").taps.first_at == 3
-  })
-}
-
-test "each output that can't be saved is reported" with scenarios {
-  set_time_limit(120s)
-  with_responses(() => {
-    for name in ["open", "wall"] { _ = run_command("reduce open.wav --out taps/{name}.taps") }
-    expect run_command("reduce open.wav wall.wav --out taps") == CommandResult {
-      exit_code: 2,
-      stderr: "echotaps: taps/open.taps: it's a folder\nechotaps: taps/wall.taps: it's a folder\n",
-    }
-  })
-}
-
-test "a file of taps is saved whole or not at all" with scenarios {
-  set_time_limit(120s)
-  with_responses(() => {
-    _ = run_command("reduce open.wav --out taps --tolerance 2")
-    scenarios.check_all_or_nothing("reduce open.wav --out taps")
-  })
-}
-
 test "a saved verdict is what a click that's played by filter measures" with scenarios {
   set_time_limit(120s)
   with_responses(() => {
@@ -820,16 +614,10 @@ test "taps that change the traffic's level are unfit, or get a wider margin" wit
   })
 }
 
-test "show and filter take an older file as it is" with scenarios {
+test "an older file is played as it is" with scenarios {
   with_responses(() => {
     write_file("old/open.taps", OlderFile.half.bytes())
     write_file("wall.taps", OlderFile.eighth.bytes())
-    result = run_command("show wall.taps")
-    expect result.exit_code == 0 and result.stderr == ""
-    lines = result.stdout.lines()
-    expect lines[0] == "fit: every band is within 0.00 dB"
-    expect lines.last() == "  above 3550 Hz    0.00 dB"
-
     write_file("traffic.wav", float_file([0.5, 0.5, 0.125, 0.5], 16_450))
     write_file("heard/open.heard.wav", float_file([0.125], 16_450))
     expect run_command("filter traffic.wav old/open.taps wall.taps --out heard --bits 16 --gain 20")

@@ -2,7 +2,7 @@
 
 import codec
 import server/scenarios { CommandResult, read_file_bytes, write_file }
-import ./fixtures { decode, fading_noise, float_file, gain_of }
+import ./fixtures { chunk, decode, fading_noise, float_file, gain_of }
 import ./main
 import ./packing { Reduced }
 import ./taps { Arrival, Taps }
@@ -40,6 +40,13 @@ pub table OlderFile | hex: Str {
 }
 
 pub fn OlderFile.bytes(self) -> List<u8> { codec.from_hex(@hex) else panic("it's hex") }
+
+// Both headers count the same two samples. More samples follow in one, and a note in the other.
+pub fn write_unfinished_and_noted() {
+  counted = float_file([0.5, 0.0])
+  write_file("unfinished.wav", counted + wav.sample_bytes([0.0, 0.0, 0.0, 0.0, 0.5, 0.125]))
+  write_file("noted.wav", counted + chunk("LIST", concat(["INFO", chunk("ISFT", "sim\u{0}")])))
+}
 
 pub fn saved(path: Str) -> Reduced {
   packing.unpack(read_file_bytes(path) else panic("it was saved"))
