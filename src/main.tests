@@ -20,6 +20,51 @@ fn late_echo(echo: (Size, F32), bounce: (Size, F32)) -> List<u8> {
 
 // From one command to the next.
 
+test "a study goes through all four commands, past the files that they can't use" with scenarios {
+  set_time_limit(120s)
+  with_responses(() => {
+    write_file("quiet.wav", float_file([0.0, 0.0]))
+    write_file("bare.wav", float_file([0.0, 0.0, 0.5, 0.0, 0.125]))
+    write_file("notes.txt", "these are not samples\n")
+    write_file("fence.wav", float_file([0.0, 0.0, 0.0, 0.125]))
+    write_file("fast.wav", float_file([0.5], 16_384))
+    reduced = run_command("reduce quiet.wav bare.wav notes.txt fence.wav gone.wav fast.wav --out t")
+    expect reduced.exit_code == 2 and reduced.stderr.contains("quiet.wav: it's silent")
+    expect reduced.stdout.lines() == [
+      "bare.taps: 2 taps in 30 bytes, {fit()}",
+      "fence.taps: 1 taps in 26 bytes, {fit()}",
+      "fast.taps: 1 taps in 27 bytes, {fit()}",
+    ]
+
+    shown = run_command("show t/bare.taps --list")
+    expect shown.exit_code == 0
+    expect shown.stdout.lines().last_items(2)
+      == ["arrival, sharp, gain 0.5: +2", "arrival, sharp, gain 0.125: +4"]
+
+    write_file("cars.wav", float_file([0.5]))
+    expect run_command("filter cars.wav t/fast.taps t/bare.taps t/fence.taps --out heard --gain=-6")
+      == trouble("t/fast.taps: it's for 16384 Hz, but the sound is at 8000 Hz", [
+        "bare.heard.wav: -11.76 dB",
+        "fence.heard.wav: -24.06 dB",
+      ])
+
+    expect run_command("filter heard/bare.heard.wav t/bare.taps t/fence.taps --out heard")
+      == trouble("heard/bare.heard.wav: an output would replace this input")
+
+    expect run_command("compare t ./t --goal 0") == printed([
+      "bare: ./t 0.00",
+      "fast: ./t 0.00",
+      "fence: ./t 0.00",
+      "houses ranked: 3 of 3",
+      "t: mean 0.00 dB(A), margin 0.10, least 0.00 at bare, goal met at 3",
+      "./t: mean 0.00 dB(A), margin 0.10, least 0.00 at bare, goal met at 3",
+      "too close to call: t and ./t",
+    ])
+
+    expect run_command("compare t t/") == trouble("it takes two different designs to compare")
+  })
+}
+
 test "a saved verdict is what a click that's played by filter measures" with scenarios {
   set_time_limit(120s)
   with_responses(() => {
@@ -94,6 +139,10 @@ test "no output replaces another, or an input" with scenarios {
   with_responses(() => {
     expect run_command("reduce open.wav south/Open.wav --out taps")
       == trouble("Open.taps: two inputs would both be saved as this")
+    for path in ["north/house.wav", "south/House.wav"] { write_file(path, float_file([0.5])) }
+    expect run_command("reduce north/house.wav south/House.wav --out taps")
+      == trouble("House.taps: two inputs would both be saved as this")
+
     write_file("odd.taps", float_file([0.5]))
     expect run_command("reduce odd.taps --out .")
       == trouble("odd.taps: an output would replace this input")

@@ -69,3 +69,10 @@ test "an older file is shown as it is, with no traffic" with scenarios {
     expect lines.last() == "  above 3550 Hz    0.00 dB"
   })
 }
+
+test "a damaged file is refused" with scenarios {
+  with_responses(() => {
+    write_file("broken.taps", "ETAP\u{2}this is not what was saved\n")
+    expect run_command("show broken.taps") == trouble("broken.taps: the file of taps is damaged")
+  })
+}

@@ -64,3 +64,15 @@ ending = run_with_pipe("filter dense.wav click.taps late.taps -o heard", "late.t
                        read("click.taps"), halve_unseen)
 assert ending == (2, changed.format("dense.wav")), ending
 assert os.listdir("heard") == ["click.heard.wav"]
+
+# Only its time changes, so every read succeeds. That's found after the floats' limits, and before
+# those of 16 bits. Just a design that's refused for its level loses its earlier sound.
+too_faint = "echotaps: late.taps: the filtered sound would be too faint for 32-bit floats\n"
+for height, errors, left in [(1e-30, too_faint, []),
+                             (0.5, changed.format("cars.wav"), ["late.heard.wav"])]:
+    street.save("cars.wav", [height])
+    os.makedirs("earlier", exist_ok=True)
+    street.save("earlier/late.heard.wav", [0.5])
+    ending = run_with_pipe("filter cars.wav late.taps -o earlier --bits 16 --gain=-200", "late.taps",
+                           read("click.taps"), lambda: os.utime("cars.wav", (0, 0)))
+    assert (ending, os.listdir("earlier")) == ((2, errors), left), ending
