@@ -7,12 +7,12 @@ import ./bands
 import ./batch { Done }
 import ./dither
 import ./drafts { Draft }
-import ./levels { Levels }
 import ./outcome { Outcome, Trouble, about, from_io }
 import ./packing { Reduced }
-import ./playback { Job }
+import ./playback { Job, Played }
 import ./sources { Source }
 import ./storage
+import ./strength { Strength }
 import ./verdict { Decibels, Tolerance }
 import ./wav { Bits, SampleCount }
 
@@ -93,7 +93,7 @@ pub fn run(sound_file: cli.File, designs: [cli.File], options: Options) -> Outco
   worst
 }
 
-fn play_alone(job: Job, draft: Draft) -> Levels fails Trouble {
+fn play_alone(job: Job, draft: Draft) -> Played fails Trouble {
   // No piece has any sound before the first arrival.
   claim before Draft.write(_, position, bytes) { job.is_silent_early(position, bytes) }
 
@@ -102,7 +102,7 @@ fn play_alone(job: Job, draft: Draft) -> Levels fails Trouble {
   job.play((position, bytes) => draft.write(position, bytes))
 }
 
-fn play_shared(job: Job, draft: Draft, core_count: Size) -> Levels fails Trouble {
+fn play_shared(job: Job, draft: Draft, core_count: Size) -> Played fails Trouble {
   // No piece has any sound before the first arrival, whichever core plays it or plays it again.
   claim before Draft.write(_, position, bytes) { job.is_silent_early(position, bytes) }
 
@@ -126,7 +126,7 @@ fn energy_of(sound: Source) -> F64 fails Trouble {
     var piece = List.filled(piece_size, F32(0)), energy = 0.0
     for start in first..min(first + part_size, count) by piece_size {
       sound.read(start, edit piece)
-      energy += Levels.of(piece).energy
+      energy += Strength.of(piece).energy
     }
 
     energy
@@ -140,7 +140,7 @@ fn filter_file(
   file: cli.File,
   folder: Path,
   tolerance: Tolerance,
-  play: fn(Job, Draft) -> Levels fails Trouble,
+  play: fn(Job, Draft) -> Played fails Trouble,
 ) -> Done fails Trouble {
   // It reads just this design, and saves only under its name.
   claim before storage.read_taps(design) { design.text() == file.text() }
@@ -177,8 +177,8 @@ fn filter_file(
     )
   }
 
-  levels = save_filtered(traffic, file, reduced, folder, play)
-  Done { line: "{name}: {describe(levels, traffic)}", is_fit: true }
+  played = save_filtered(traffic, file, reduced, folder, play)
+  Done { line: "{name}: {describe(played, traffic)}", is_fit: true }
 }
 
 // An earlier run's sound would otherwise pass for this run's.
@@ -186,10 +186,10 @@ fn remove_earlier(folder: Path, design: cli.File) fails Trouble {
   io.remove("{folder}/{name_for(design)}") catch e { fail from_io(e) }
 }
 
-fn describe(levels: Levels, traffic: Traffic) -> Text {
-  level = "{bands.decibels(levels.energy / traffic.energy).to_fixed(2)} dB"
-  if levels.peak <= 1.0 { return level }
-  excess = (2.0 * bands.decibels(F64(levels.peak))).ceil()
+fn describe(played: Played, traffic: Traffic) -> Text {
+  level = "{bands.decibels(played.strength.energy / traffic.energy).to_fixed(2)} dB"
+  if played.strength.peak <= 1.0 { return level }
+  excess = (2.0 * bands.decibels(F64(played.strength.peak))).ceil()
   "{level}, and a player would clip it: lower --gain by {excess} dB for all designs"
 }
 
@@ -200,27 +200,30 @@ fn is_too_faint(peak: F32, gain: F32) -> Bool {
 }
 
 // Says why a filtered sound is too loud or too faint to save, if it is.
-fn refusal(levels: Levels, traffic: Traffic) -> Text? fails Trouble {
-  if not levels.energy.is_finite() {
+fn refusal(played: Played, traffic: Traffic) -> Text? fails Trouble {
+  if not played.strength.energy.is_finite() {
     return "the filtered sound would be too loud for 32-bit floats"
   }
 
-  if is_too_faint(levels.peak, gain_for(traffic.volume)) {
+  if is_too_faint(played.strength.peak, gain_for(traffic.volume)) {
     return "the filtered sound would be too faint for 32-bit floats"
   }
 
   traffic.sound.check_unchanged()
-  if traffic.bits == 16 { refusal_in_16_bits(levels, traffic.volume) } else { none }
+  if traffic.bits == 16 { refusal_in_16_bits(played, traffic.volume) } else { none }
 }
 
-fn refusal_in_16_bits(levels: Levels, volume: Volume) -> Text? {
-  claim if not levels.peak.is_nan() {
-    (result is none) == (32.0 / 32_768.0 <= levels.peak <= 32_766.0 / 32_768.0)
+fn refusal_in_16_bits(played: Played, volume: Volume) -> Text? {
+  claim if not played.strength.peak.is_nan() {
+    (result is none) == (32.0 / 32_768.0 <= played.strength.peak <= 32_766.0 / 32_768.0)
   }
 
-  if levels.peak < dither.min_peak { return "the filtered sound would be too faint for 16 bits" }
-  if levels.peak <= dither.max_peak { return none }
-  excess = excess_in_16_bits(levels.peak_before_gain, volume)
+  if played.strength.peak < dither.min_peak {
+    return "the filtered sound would be too faint for 16 bits"
+  }
+
+  if played.strength.peak <= dither.max_peak { return none }
+  excess = excess_in_16_bits(played.peak_before_gain, volume)
   "the filtered sound would be too loud for 16 bits: lower --gain by {excess} dB for all designs"
 }
 
@@ -240,8 +243,8 @@ fn save_filtered(
   file: cli.File,
   reduced: Reduced,
   folder: Path,
-  play: fn(Job, Draft) -> Levels fails Trouble,
-) -> Levels fails Trouble {
+  play: fn(Job, Draft) -> Played fails Trouble,
+) -> Played fails Trouble {
   // Nobody gets to hear a response that's unfit, or one at the wrong speed.
   proved require reduced.verdict.is_fit(), reduced.taps.rate == traffic.sound.layout.rate
 
@@ -260,13 +263,13 @@ fn save_filtered(
     else fail about(file.text(), "the filtered sound would be too long for a WAV file")
   header = wav.header(reduced.taps.rate, size, job.bits)
   drafts.save(folder, name_for(file), header, job.bits / 8, draft => {
-    levels = play(job, draft)
-    if refusal(levels, traffic) is some(reason) {
+    played = play(job, draft)
+    if refusal(played, traffic) is some(reason) {
       remove_earlier(folder, file)
       fail about(file.text(), reason)
     }
 
-    levels
+    played
   })
 }
 

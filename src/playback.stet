@@ -7,13 +7,13 @@
 
 import cores
 import ./dither
-import ./levels { Levels }
 import ./mixer { Memory }
 import ./outcome { Trouble }
 import ./player { Excerpt, Player }
 import ./shares { Shares, Work }
 import ./sketch
 import ./sources { Source }
+import ./strength { Strength }
 import ./sums { strip_size }
 import ./taps { Taps }
 import ./wav
@@ -27,12 +27,15 @@ pub data Job {
   piece_size: Size = 1 << 15,  // The samples that are filtered between writes.
 } where gain.is_finite()
 
+// What was played of a sound, or of one piece. Its strength is after the gain.
+pub data Played { strength: Strength, peak_before_gain: F32 }
+
 // A join costs some five pieces, so it doesn't pay to split fewer than this many.
 const least_split = 12
 
 // A run of pieces as they were last played. It has the memory before each of the first few, and
 // after the last.
-type Part { first: Size, levels: List<Levels>, memories: List<Memory>, memory_after: Memory }
+type Part { first: Size, pieces: List<Played>, memories: List<Memory>, memory_after: Memory }
 
 // If two playings don't agree within this many pieces, the whole part is played again.
 const memories_kept = 32
@@ -75,9 +78,9 @@ spec fn Job.is_scaled(self, bytes: [u8], samples: [F32]) -> Bool {
 
 // Calls `write` with the position and the bytes of each piece. In 16 bits, a piece that's over
 // `dither.max_peak` is left out, so the caller has to refuse a sound with such a peak.
-pub fn Job.play(self, write: fn(Size, [u8]) fails Trouble) -> Levels fails Trouble {
+pub fn Job.play(self, write: fn(Size, [u8]) fails Trouble) -> Played fails Trouble {
   count = @size().ceil_div(@piece_size)
-  total([@play_part(0, mixer.at_rest, write, part => part.levels.size == count)])
+  total([@play_part(0, mixer.at_rest, write, part => part.pieces.size == count)])
 }
 
 // Like `play`, but pieces come in any order, and one may replace an earlier try.
@@ -85,7 +88,7 @@ pub fn Job.play_on_cores(
   self,
   core_count: Size,
   write: concurrent fn(Size, [u8]) fails Trouble,
-) -> Levels fails Trouble {
+) -> Played fails Trouble {
   var parts = with Work = Shares.new(@size().ceil_div(@piece_size), core_count, least_split) {
     cores.map(List.filled_by(core_count, i => i), worker => @play_share(worker, write)).flatten()
   }
@@ -104,13 +107,14 @@ pub fn Job.play_on_cores(
   total(parts)
 }
 
-fn total(parts: [Part]) -> Levels {
-  var sum = Levels {}
-  for part in parts {
-    for piece in part.levels { sum.add(piece) }
+fn total(parts: [Part]) -> Played {
+  var strength = Strength {}, peak_before_gain = F32(0)
+  for piece in parts.flat_map(part => part.pieces) {
+    strength.add(piece.strength)
+    peak_before_gain = peak_before_gain.max_ignoring_nan(piece.peak_before_gain)
   }
 
-  sum
+  Played { strength, peak_before_gain }
 }
 
 pub fn Job.size(self) -> Size { player.output_size(@taps, @sound.layout.count) }
@@ -121,7 +125,7 @@ fn Job.play_share(self, worker: Size, write: fn(Size, [u8]) fails Trouble) -> Li
   while next is some(first) {
     parts.push(@play_part(first, mixer.at_rest, write, part => {
       next = Work.next_piece(worker)
-      next != part.first + part.levels.size
+      next != part.first + part.pieces.size
     }))
   }
 
@@ -131,13 +135,13 @@ fn Job.play_share(self, worker: Size, write: fn(Size, [u8]) fails Trouble) -> Li
 fn Job.play_again(self, before: Part, memory: Memory, write: fn(Size, [u8]) fails Trouble) -> Part
     fails Trouble {
   var again = @play_part(before.first, memory, write, part => {
-    part.levels.size == before.levels.size
-      or before.memories.get(part.levels.size) == part.memory_after
+    part.pieces.size == before.pieces.size
+      or before.memories.get(part.pieces.size) == part.memory_after
   })
 
-  count = again.levels.size
-  if count < before.levels.size {
-    again.levels.extend(before.levels[count..])
+  count = again.pieces.size
+  if count < before.pieces.size {
+    again.pieces.extend(before.pieces[count..])
     again.memories.extend(before.memories[count..])
     again.memory_after = before.memory_after
   }
@@ -156,7 +160,7 @@ fn Job.play_part(
   size = @size()
   var playing = Player.new(@taps, first * @piece_size, memory), window = Window {}
   var buffer = List.filled(@piece_size, F32(0))
-  var part = Part { first, levels: [], memories: [], memory_after: memory }
+  var part = Part { first, pieces: [], memories: [], memory_after: memory }
   loop {
     invariant playing.plays(@taps)
 
@@ -179,7 +183,7 @@ fn Job.play_part(
       write(position, bytes)
     }
 
-    part.levels.push(Levels { ..Levels.of(samples), peak_before_gain })
+    part.pieces.push(Played { strength: Strength.of(samples), peak_before_gain })
     if part.memories.size < memories_kept { part.memories.push(part.memory_after) }
     part.memory_after = playing.memory()
     if is_enough(part) { return part }

@@ -38,13 +38,13 @@ fn check_parts(
   samples = List.filled_by(sound_size, _ => F32(rng.normal()))
   sound = sources.of_bytes("cars.wav", float_file(samples))
   job = Job { sound, taps, gain, bits, piece_size: 512 }
-  levels = job.play_on_cores(part_count, (position, bytes) => Output.put(position, bytes))
+  played = job.play_on_cores(part_count, (position, bytes) => Output.put(position, bytes))
 
   var alone = Player.new(taps), expected = List.filled(job.size().round_up(512), F32(0))
   padded = bands.excerpt(samples, -strip_size, samples.size + 2 * strip_size)
   alone.fill(Excerpt { start: -strip_size, samples: padded }, edit expected)
   expected.truncate(job.size())
-  expect levels.peak_before_gain == Levels.of(expected).peak
+  expect played.peak_before_gain == Strength.of(expected).peak
   for edit sample in expected { sample *= gain }
   expect expected.find_where(sample => sample != 0.0) == taps.first_at
   if bits == 16 {
@@ -53,8 +53,8 @@ fn check_parts(
     expect Output.joined() == wav.sample_bytes(expected)
   }
 
-  expect levels.peak == Levels.of(expected).peak
-  expect (levels.energy / Levels.of(expected).energy - 1.0).abs() < 1e-12
+  expect played.strength.peak == Strength.of(expected).peak
+  expect (played.strength.energy / Strength.of(expected).energy - 1.0).abs() < 1e-12
 }
 
 test "parts join up exactly, even if the filters outlast them" with Output = Written {} {
@@ -73,11 +73,11 @@ test "a piece that's only too loud from a wrong memory is written once it's righ
   taps = taps_of([voices.of_band(3)])
   job = Job { sound, taps, gain: 1.0, bits: 16, piece_size: 512 }
   guessed = job.play_part(12, mixer.at_rest, (_, _) => panic("it's left out"), _ => true)
-  expect guessed.levels[0].peak > 1.0
+  expect guessed.pieces[0].strength.peak > 1.0
 
   var alone = List<u8>()
-  levels = job.play((_, bytes) => alone.extend(bytes))
-  expect job.play_on_cores(3, (position, bytes) => Output.put(position, bytes)) == levels
+  played = job.play((_, bytes) => alone.extend(bytes))
+  expect job.play_on_cores(3, (position, bytes) => Output.put(position, bytes)) == played
   expect Output.joined() == alone and alone.size == 2 * job.size()
 }
 

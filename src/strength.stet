@@ -1,17 +1,13 @@
-// How loud a sound is.
+// A sound's energy and its peak. Neither is weighted, as a level in dB(A) is.
 
 import math
 
-pub data Levels {
-  energy: F64 = 0.0,
-  peak: F32 = 0.0,
-  peak_before_gain: F32 = 0.0,  // This is set by whoever applies the gain.
-}
+pub data Strength { energy: F64 = 0.0, peak: F32 = 0.0 }
 
 const lanes = 32
 
 // The energy isn't finite unless every sample is.
-pub simd fn Levels.of(samples: [F32]) -> Levels {
+pub simd fn Strength.of(samples: [F32]) -> Strength {
   var energies = [0.0; lanes], peaks = [F32(0); lanes]
   for start in 0..samples.size - lanes + 1 by lanes {
     row = samples[start..start + lanes]
@@ -21,24 +17,23 @@ pub simd fn Levels.of(samples: [F32]) -> Levels {
     }
   }
 
-  var levels = Levels { energy: math.sum(energies) }
-  for peak in peaks { levels.add(Levels { peak }) }
+  var strength = Strength { energy: math.sum(energies) }
+  for peak in peaks { strength.add(Strength { peak }) }
   for sample in samples.last_items(samples.size % lanes) {
-    levels.add(Levels { energy: F64(sample) * F64(sample), peak: sample.abs() })
+    strength.add(Strength { energy: F64(sample) * F64(sample), peak: sample.abs() })
   }
 
-  levels
+  strength
 }
 
-pub fn Levels.add(edit self, more: Levels) {
+pub fn Strength.add(edit self, more: Strength) {
   @energy += more.energy
   @peak = @peak.max_ignoring_nan(more.peak)
-  @peak_before_gain = @peak_before_gain.max_ignoring_nan(more.peak_before_gain)
 }
 
 test "every sample counts" (numbers: List<i16>) {
   samples = (numbers + numbers + numbers).map(number => F32(number))
-  expect Levels.of(samples) == Levels {
+  expect Strength.of(samples) == Strength {
     energy: F64(3 * numbers.sum(number => Int(number) * Int(number))),
     peak: F32(numbers.map(number => Int(number).abs()).max() else 0),
   }
