@@ -5,7 +5,6 @@ import cores
 import io
 import ./bands
 import ./batch { Done }
-import ./dither
 import ./drafts { Draft }
 import ./outcome { Outcome, Trouble, about, from_io }
 import ./packing { Reduced }
@@ -14,9 +13,8 @@ import ./sources { Source }
 import ./storage
 import ./strength { Strength }
 import ./verdict { Decibels, Tolerance }
+import ./volume { Volume }
 import ./wav { Bits, SampleCount }
-
-type Volume = Decibels where -200 <= it <= 200, "has to be from -200 to 200 dB"
 
 pub data Options {
   out: cli.File,             // the folder for the filtered sounds
@@ -31,8 +29,6 @@ pub Options is cli.Cli {
 
 // What every design is given. The gain is the only scaling that any of them gets.
 type Traffic { sound: Source, energy: F64, volume: Volume, bits: Bits }
-
-fn gain_for(volume: Decibels) -> F32 { F32(F64(10).pow(F64(volume.units) / 2000.0)) }
 
 // A design is played just as it was read, only if it's playable and at the sound's rate, and with a
 // gain that comes from --gain alone.
@@ -188,54 +184,8 @@ fn remove_earlier(folder: Path, design: cli.File) fails Trouble {
 
 fn describe(played: Played, traffic: Traffic) -> Text {
   level = "{bands.decibels(played.strength.energy / traffic.energy).to_fixed(2)} dB"
-  if played.strength.peak <= 1.0 { return level }
-  excess = (2.0 * bands.decibels(F64(played.strength.peak))).ceil()
-  "{level}, and a player would clip it: lower --gain by {excess} dB for all designs"
-}
-
-// Whether a sound with this peak is under 2^-126, or was before its gain. The limit times the gain
-// is exact, and a sample that was under the limit is too far below that to be rounded up to it.
-fn is_too_faint(peak: F32, gain: F32) -> Bool {
-  peak < F32.smallest_normal() or peak < F32.smallest_normal() * gain
-}
-
-// Says why a filtered sound is too loud or too faint to save, if it is.
-fn refusal(played: Played, traffic: Traffic) -> Text? fails Trouble {
-  if not played.strength.energy.is_finite() {
-    return "the filtered sound would be too loud for 32-bit floats"
-  }
-
-  if is_too_faint(played.strength.peak, gain_for(traffic.volume)) {
-    return "the filtered sound would be too faint for 32-bit floats"
-  }
-
-  traffic.sound.check_unchanged()
-  if traffic.bits == 16 { refusal_in_16_bits(played, traffic.volume) } else { none }
-}
-
-fn refusal_in_16_bits(played: Played, volume: Volume) -> Text? {
-  claim if not played.strength.peak.is_nan() {
-    (result is none) == (32.0 / 32_768.0 <= played.strength.peak <= 32_766.0 / 32_768.0)
-  }
-
-  if played.strength.peak < dither.min_peak {
-    return "the filtered sound would be too faint for 16 bits"
-  }
-
-  if played.strength.peak <= dither.max_peak { return none }
-  excess = excess_in_16_bits(played.peak_before_gain, volume)
-  "the filtered sound would be too loud for 16 bits: lower --gain by {excess} dB for all designs"
-}
-
-// Returns the fewest whole decibels to take off. It tries each as the next run would, since a
-// logarithm of the peak can be one off where the gain's rounding decides.
-fn excess_in_16_bits(peak_before_gain: F32, volume: Volume) -> Int {
-  for excess in 0..800 {  // The largest float is 771 dB over full scale.
-    gain = gain_for(volume - Decibels.units(100 * excess))
-    if peak_before_gain * gain <= dither.max_peak { return excess }
-  }
-
-  panic("no finite float is that far over full scale")
+  warning = volume.clipping_warning(played.strength.peak) else return level
+  "{level}, and {warning}"
 }
 
 fn save_filtered(
@@ -249,13 +199,16 @@ fn save_filtered(
   proved require reduced.verdict.is_fit(), reduced.taps.rate == traffic.sound.layout.rate
 
   // An earlier sound is removed just if this one is too loud or too faint.
-  claim after refusal(_, _) returned some(_) { io.remove called }
-  claim before io.remove(_, _) { refusal returned some(_) }
+  claim after volume.refusal_in_floats(_) returned some(_) { io.remove called }
+  claim after volume.refusal_in_16_bits(_, _) returned some(_) { io.remove called }
+  claim before io.remove(_, _) {
+    volume.refusal_in_floats returned some(_) or volume.refusal_in_16_bits returned some(_)
+  }
 
   job = Job {
     sound: traffic.sound,
     taps: reduced.taps,
-    gain: gain_for(traffic.volume),
+    gain: volume.gain_for(traffic.volume),
     bits: traffic.bits,
   }
 
@@ -264,32 +217,21 @@ fn save_filtered(
   header = wav.header(reduced.taps.rate, size, job.bits)
   drafts.save(folder, name_for(file), header, job.bits / 8, draft => {
     played = play(job, draft)
-    if refusal(played, traffic) is some(reason) {
-      remove_earlier(folder, file)
-      fail about(file.text(), reason)
+    if volume.refusal_in_floats(played) is some(reason) { fail refuse(folder, file, reason) }
+
+    // All of the sound has now been read. Whatever would refuse it as floats has to come before the
+    // limits of 16 bits, and a sound that has changed is one such thing.
+    traffic.sound.check_unchanged()
+    if job.bits == 16 and volume.refusal_in_16_bits(played, traffic.volume) is some(reason) {
+      fail refuse(folder, file, reason)
     }
 
     played
   })
 }
 
-test "at every gain, a peak is too faint just if it's under the limit before the gain or after" {
-  least = F32.smallest_normal()
-  for hundredths in -20_000..=20_000 {
-    gain = F32(F64(10).pow(F64(hundredths) / 2000.0))
-    for before in [F32.from_bits(least.bits() - 1), least, least / gain, 2.0 * least / gain] {
-      expect is_too_faint(before * gain, gain) == (before < least or before * gain < least)
-    }
-  }
-}
-
-test "the excess is just enough, even for a peak that it takes to the very limit" {
-  for volume in -200..200 {
-    gain = F32(F64(10).pow(F64(volume) / 20.0))
-    edge = dither.max_peak / gain
-    for peak in [edge.nextafter(0.0), edge, edge.nextafter(F32.infinity())] {
-      expected = if F64(peak * gain) * 32_768.0 <= 32_766.0 { 1 } else { 2 }
-      expect excess_in_16_bits(peak, Decibels.units(100 * (volume + 1))) == expected
-    }
-  }
+// Removes the earlier sound of a design that's too loud or too faint, and returns the trouble.
+fn refuse(folder: Path, design: cli.File, reason: Str) -> Trouble fails Trouble {
+  remove_earlier(folder, design)
+  about(design.text(), reason)
 }
