@@ -24,7 +24,14 @@ pub fn run(files: [cli.File], work: concurrent fn(cli.File) -> Done fails Troubl
   worst
 }
 
-pub fn report(work: fn() -> Done fails Trouble) -> Report {
+// Like `run`, but it takes one file at a time, for work that uses the cores itself.
+pub fn run_in_turn(files: [cli.File], work: fn(cli.File) -> Done fails Trouble) -> Outcome {
+  var worst = Outcome.fine
+  for file in files { worst = worst.or_worse(print(report(() => work(file)))) }
+  worst
+}
+
+fn report(work: fn() -> Done fails Trouble) -> Report {
   Report.done(work()) catch e { Report.failed(e) }
 }
 

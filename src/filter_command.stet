@@ -11,7 +11,7 @@ import ./packing { Reduced }
 import ./playback { Job, Played }
 import ./sources { Source }
 import ./storage
-import ./strength { Strength }
+import ./strength
 import ./verdict { Decibels, Tolerance }
 import ./volume { Volume }
 import ./wav { Bits, SampleCount }
@@ -27,8 +27,8 @@ pub Options is cli.Cli {
   out as "-o --out FOLDER", gain as "--gain DB", tolerance as "--tolerance DB", bits as "--bits N"
 }
 
-// What every design is given. The gain is the only scaling that any of them gets.
-type Traffic { sound: Source, energy: F64, volume: Volume, bits: Bits }
+// What every design is given. The options' gain is the only scaling that any of them gets.
+type FilterRun { sound: Source, sound_energy: F64, options: read Options }
 
 // A design is played just as it was read, only if it's playable and at the sound's rate, and with a
 // gain that comes from --gain alone.
@@ -49,44 +49,43 @@ pub fn run(sound_file: cli.File, designs: [cli.File], options: Options) -> Outco
   claim never uses Draft.write except [play_alone, play_shared]
 
   // No design is skipped by a stricter tolerance than was asked for.
-  claim before filter_file(_, _, _, tolerance, _) { tolerance == options.tolerance }
+  claim before filter_file(given, _, _) { given.options.tolerance == options.tolerance }
 
+  // This reads every sample, so a sound that can't be used is refused before anything is saved.
   sound = sources.open(sound_file)
-  energy = energy_of(sound)
-  if energy == 0.0 { fail about(sound_file.text(), "it's silent") }
-  traffic = Traffic { sound, energy, volume: options.gain, bits: options.bits }
+  sound_energy = strength.energy_of(sound)
+  if sound_energy == 0.0 { fail about(sound_file.text(), "it's silent") }
 
-  folder = options.out.path()
-  storage.prepare_outputs(folder, designs.map(file => name_for(file)), [sound_file] + designs)
+  names = designs.map(file => name_for(file))
+  storage.prepare_outputs(options.out.path(), names, [sound_file] + designs)
 
-  // It's quickest to give each core a design. Those that are left over get all the cores in turn.
-  core_count = cores.count()
-  sharing = min(core_count, traffic.sound.layout.count.ceil_div(part_size))
-  apart = if sharing < designs.size % core_count {
-    designs.size
-  } else {
-    designs.size - designs.size % core_count
-  }
-
-  var worst = batch.run(designs[..apart], file => {
-    filter_file(traffic, file, folder, options.tolerance, (job, draft) => play_alone(job, draft))
+  plan = plan_cores(designs.size, sound.layout.count, cores.count())
+  given = FilterRun { sound, sound_energy, options }
+  alone = batch.run(designs[..plan.played_alone], file => {
+    filter_file(given, file, (job, draft) => play_alone(job, draft))
   })
 
-  for file in designs[apart..] {
-    report = batch.report(() => {
-      filter_file(
-        traffic,
-        file,
-        folder,
-        options.tolerance,
-        (job, draft) => play_shared(job, draft, sharing),
-      )
-    })
+  in_turn = batch.run_in_turn(designs[plan.played_alone..], file => {
+    filter_file(given, file, (job, draft) => play_shared(job, draft, plan.cores_each))
+  })
 
-    worst = worst.or_worse(batch.print(report))
-  }
+  alone.or_worse(in_turn)
+}
 
-  worst
+// The first designs get a core each. The rest are played in turn, each on `cores_each` cores.
+data CorePlan { played_alone: Size, cores_each: Size }
+
+// It doesn't pay to give a core fewer of a sound's samples than this.
+const least_share = 1 << 20
+
+// It's quickest to give each core a design, but the last few would then leave some cores idle.
+fn plan_cores(design_count: Size, sound_size: Size, core_count: Size) -> CorePlan {
+  left_over = design_count % core_count
+  cores_each = min(core_count, sound_size.ceil_div(least_share))
+
+  // Side by side they'd keep `left_over` cores busy, and in turn `cores_each`.
+  played_alone = if left_over > cores_each { design_count } else { design_count - left_over }
+  CorePlan { played_alone, cores_each }
 }
 
 fn play_alone(job: Job, draft: Draft) -> Played fails Trouble {
@@ -110,32 +109,9 @@ fn play_shared(job: Job, draft: Draft, core_count: Size) -> Played fails Trouble
 // With a plain .wav, it could replace the response that the taps were made from.
 fn name_for(design: cli.File) -> Text { storage.output_name(design.text(), "heard.wav") }
 
-// A core is given at least this many samples, and reads this many of them at a time.
-const part_size = 1 << 20
-const piece_size = 1 << 14
-
-// This reads every sample, so a sound that can't be used is refused before anything is saved.
-fn energy_of(sound: Source) -> F64 fails Trouble {
-  count = sound.layout.count
-  firsts = List.filled_by(count.ceil_div(part_size), i => i * part_size)
-  energies = cores.map(firsts, first => {
-    var piece = List.filled(piece_size, F32(0)), energy = 0.0
-    for start in first..min(first + part_size, count) by piece_size {
-      sound.read(start, edit piece)
-      energy += Strength.of(piece).energy
-    }
-
-    energy
-  })
-
-  energies.sum()
-}
-
 fn filter_file(
-  traffic: Traffic,
+  given: FilterRun,
   file: cli.File,
-  folder: Path,
-  tolerance: Tolerance,
   play: fn(Job, Draft) -> Played fails Trouble,
 ) -> Done fails Trouble {
   // It reads just this design, and saves only under its name.
@@ -145,36 +121,36 @@ fn filter_file(
   // A design is unfit just if it isn't playable, and is then only done once its sound is removed.
   claim if succeeds {
     any storage.read_taps(_) returned design {
-      result.is_fit == verdict.is_playable(design.verdict, tolerance)
+      result.is_fit == verdict.is_playable(design.verdict, given.options.tolerance)
     }
   }
 
   claim if succeeds and not result.is_fit { io.remove returned _ }
 
   // What's saved is labeled with the sound's own rate, or it would be heard at another speed.
-  claim before wav.header(rate, _, _) { rate == traffic.sound.layout.rate }
+  claim before wav.header(rate, _, _) { rate == given.sound.layout.rate }
 
   // Its header and its samples' places suit the samples, or it would be heard as noise.
-  claim before wav.header(_, _, bits) { bits == traffic.bits }
-  claim before drafts.save(_, _, _, sample_size, _) { 8 * sample_size == traffic.bits }
+  claim before wav.header(_, _, bits) { bits == given.options.bits }
+  claim before drafts.save(_, _, _, sample_size, _) { 8 * sample_size == given.options.bits }
 
   reduced = storage.read_taps(file)
   name = name_for(file)
-  judged = reduced.verdict.held_to(tolerance)
+  judged = reduced.verdict.held_to(given.options.tolerance)
   if not judged.is_fit() {
-    remove_earlier(folder, file)
+    remove_earlier(given.options.out.path(), file)
     return Done { line: "{name}: not made, {judged.summary()}", is_fit: false }
   }
 
-  if reduced.taps.rate != traffic.sound.layout.rate {
+  if reduced.taps.rate != given.sound.layout.rate {
     fail about(
       file.text(),
-      "it's for {reduced.taps.rate} Hz, but the sound is at {traffic.sound.layout.rate} Hz",
+      "it's for {reduced.taps.rate} Hz, but the sound is at {given.sound.layout.rate} Hz",
     )
   }
 
-  played = save_filtered(traffic, file, reduced, folder, play)
-  Done { line: "{name}: {describe(played, traffic)}", is_fit: true }
+  played = save_filtered(given, file, reduced, play)
+  Done { line: "{name}: {describe(played, given)}", is_fit: true }
 }
 
 // An earlier run's sound would otherwise pass for this run's.
@@ -182,21 +158,20 @@ fn remove_earlier(folder: Path, design: cli.File) fails Trouble {
   io.remove("{folder}/{name_for(design)}") catch e { fail from_io(e) }
 }
 
-fn describe(played: Played, traffic: Traffic) -> Text {
-  level = "{bands.decibels(played.strength.energy / traffic.energy).to_fixed(2)} dB"
-  warning = volume.clipping_warning(played.strength.peak) else return level
-  "{level}, and {warning}"
+fn describe(played: Played, given: FilterRun) -> Text {
+  louder_by = "{bands.decibels(played.strength.energy / given.sound_energy).to_fixed(2)} dB"
+  warning = volume.clipping_warning(played.strength.peak) else return louder_by
+  "{louder_by}, and {warning}"
 }
 
 fn save_filtered(
-  traffic: Traffic,
+  given: FilterRun,
   file: cli.File,
   reduced: Reduced,
-  folder: Path,
   play: fn(Job, Draft) -> Played fails Trouble,
 ) -> Played fails Trouble {
   // Nobody gets to hear a response that's unfit, or one at the wrong speed.
-  proved require reduced.verdict.is_fit(), reduced.taps.rate == traffic.sound.layout.rate
+  proved require reduced.verdict.is_fit(), reduced.taps.rate == given.sound.layout.rate
 
   // An earlier sound is removed just if this one is too loud or too faint.
   claim after volume.refusal_in_floats(_) returned some(_) { io.remove called }
@@ -206,23 +181,24 @@ fn save_filtered(
   }
 
   job = Job {
-    sound: traffic.sound,
+    sound: given.sound,
     taps: reduced.taps,
-    gain: volume.gain_for(traffic.volume),
-    bits: traffic.bits,
+    gain: volume.gain_for(given.options.gain),
+    bits: given.options.bits,
   }
 
   size = SampleCount.of(job.size())
     else fail about(file.text(), "the filtered sound would be too long for a WAV file")
   header = wav.header(reduced.taps.rate, size, job.bits)
+  folder = given.options.out.path()
   drafts.save(folder, name_for(file), header, job.bits / 8, draft => {
     played = play(job, draft)
     if volume.refusal_in_floats(played) is some(reason) { fail refuse(folder, file, reason) }
 
     // All of the sound has now been read. Whatever would refuse it as floats has to come before the
     // limits of 16 bits, and a sound that has changed is one such thing.
-    traffic.sound.check_unchanged()
-    if job.bits == 16 and volume.refusal_in_16_bits(played, traffic.volume) is some(reason) {
+    given.sound.check_unchanged()
+    if job.bits == 16 and volume.refusal_in_16_bits(played, given.options.gain) is some(reason) {
       fail refuse(folder, file, reason)
     }
 

@@ -28,6 +28,15 @@ fn too_faint(design: Str, lines: [Str] = []) -> CommandResult {
   trouble("{design}: the filtered sound would be too faint for 16 bits", lines)
 }
 
+// Designs, the sound's samples, and cores.
+test plan_cores {
+  8, 10 * least_share, 4 => CorePlan { played_alone: 8, cores_each: 4 }
+  7, 10 * least_share, 4 => CorePlan { played_alone: 4, cores_each: 4 }
+  7, 3 * least_share, 4  => CorePlan { played_alone: 4, cores_each: 3 }
+  7, 2 * least_share, 4  => CorePlan { played_alone: 7, cores_each: 2 }
+  1, 1, 4                => CorePlan { played_alone: 0, cores_each: 1 }
+}
+
 // What's played.
 
 test "filter keeps all designs on one scale, together or apart" with scenarios {

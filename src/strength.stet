@@ -1,6 +1,9 @@
 // A sound's energy and its peak. Neither is weighted, as a level in dB(A) is.
 
+import cores
 import math
+import ./outcome { Trouble }
+import ./sources { Source }
 
 pub data Strength { energy: F64 = 0.0, peak: F32 = 0.0 }
 
@@ -29,6 +32,27 @@ pub simd fn Strength.of(samples: [F32]) -> Strength {
 pub fn Strength.add(edit self, more: Strength) {
   @energy += more.energy
   @peak = @peak.max_ignoring_nan(more.peak)
+}
+
+// Each core adds up parts of this many samples, and reads a piece of one at a time.
+const part_size = 1 << 20
+const piece_size = 1 << 14
+
+// It fails if any of the file's samples can't be used.
+pub fn energy_of(sound: Source) -> F64 fails Trouble {
+  count = sound.layout.count
+  firsts = List.filled_by(count.ceil_div(part_size), i => i * part_size)
+  energies = cores.map(firsts, first => {
+    var piece = List.filled(piece_size, F32(0)), energy = 0.0
+    for start in first..min(first + part_size, count) by piece_size {
+      sound.read(start, edit piece)
+      energy += Strength.of(piece).energy
+    }
+
+    energy
+  })
+
+  energies.sum()
 }
 
 test "every sample counts" (numbers: List<i16>) {
