@@ -243,7 +243,7 @@ test "compare asks for an older file to be reduced again, unless it's unfit anyw
     }
 
     var loose = saved("old/open.taps")
-    loose.verdict.deviations[0] = 0.5
+    loose.verdict.band_deviations[0] = 0.5
     write_file("old/open.taps", packing.pack(loose))
     write_file("new/open.taps", one_tap(1.0, rate: 16_450))
     expect run_command("compare new old")

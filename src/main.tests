@@ -77,10 +77,16 @@ test "a saved verdict is what a click that's played by filter measures" with sce
 
     click = heard("far.heard.wav")
     expect click == player.click_response(saved("far.taps").taps)
-    in_bands = verdict.judge(bands.energies(response, 8000), bands.energies(click, 8000), 1)
-    off = plain_traffic.level(click[33_000..], 8000) - plain_traffic.level(response[33_000..], 8000)
-    expect saved("far.taps").verdict
-      == verdict.Verdict { ..in_bands, traffic: verdict.Decibels.from_float(off, :half_up) }
+    (before, after) =
+      (plain_traffic.level(response[33_000..], 8000), plain_traffic.level(click[33_000..], 8000))
+    expect saved("far.taps").verdict == verdict.Verdict {
+      tolerance: 1,
+      band_deviations: verdict.deviations_by_band(
+        bands.energies(response, 8000),
+        bands.energies(click, 8000),
+      ),
+      traffic: verdict.Decibels.from_float(after - before, :half_up),
+    }
   })
 }
 
@@ -161,7 +167,7 @@ test "an input is safe from every kind of output, whatever it's called" with sce
     _ = run_command("reduce open.wav --out .")
     var design = saved("open.taps")
     write_file("fit/öst.taps", packing.pack(design))
-    design.verdict.deviations[0] = 5
+    design.verdict.band_deviations[0] = 5
     write_file("unfit/öst.taps", packing.pack(design))
     write_file("öst.wav", float_file([0.5]))
 

@@ -76,8 +76,8 @@ fn put_verdict(edit out: List<u8>, verdict: Verdict) {
 
   leb128.put(edit out, u64(verdict.tolerance.units))
   spec start = out
-  for band, deviation in verdict.deviations {
-    invariant out == start + verdict.deviations[..band].flat_map(format.deviation_bytes)
+  for band, deviation in verdict.band_deviations {
+    invariant out == start + verdict.band_deviations[..band].flat_map(format.deviation_bytes)
 
     leb128.put_zigzag(edit out, deviation.units)
   }
@@ -216,10 +216,10 @@ fn read_verdict(edit input: Cursor, has_traffic: Bool) -> Verdict {
     invariant every written: Verdict {
       if (old input.rest).starts_with(format.verdict_bytes(written)) {
         tolerance == written.tolerance
-          and deviations[..band] == written.deviations[..band]
+          and deviations[..band] == written.band_deviations[..band]
           and old input.rest
             == leb128.encoding(tolerance.units)
-              + written.deviations[..band].flat_map(format.deviation_bytes)
+              + written.band_deviations[..band].flat_map(format.deviation_bytes)
               + input.rest
       }
     }
@@ -228,7 +228,7 @@ fn read_verdict(edit input: Cursor, has_traffic: Bool) -> Verdict {
   }
 
   traffic = if has_traffic { read_deviation(edit input) } else { none }
-  Verdict { tolerance, deviations, traffic }
+  Verdict { tolerance, band_deviations: deviations, traffic }
 }
 
 fn read_deviation(edit input: Cursor) -> Deviation {

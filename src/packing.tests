@@ -14,7 +14,7 @@ fn example() -> Reduced {
 
   Reduced {
     taps: Taps { rate: 8000, first_at: 7, arrivals, tail: [group] },
-    verdict: Verdict { tolerance: 1, deviations: [0, 0.01, -0.01, 0, 0.5], traffic: -0.03 },
+    verdict: Verdict { tolerance: 1, band_deviations: [0, 0.01, -0.01, 0, 0.5], traffic: -0.03 },
   }
 }
 

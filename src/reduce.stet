@@ -3,15 +3,15 @@
 
 import crc
 import ./arrivals
-import ./bands { Ceiling, PerBand }
+import ./bands { Ceiling }
 import ./overlaps { Overlaps }
 import ./packing { Reduced }
 import ./player
 import ./rules
 import ./tail { Fade }
 import ./taps { Taps }
-import ./traffic_level { Level, level_by_click, level_of_samples }
-import ./verdict { Decibels, Tolerance, Verdict }
+import ./traffic_level { level_by_click, level_of_samples }
+import ./verdict { Decibels, Measures, Tolerance }
 import ./wav { Rate, Sound }
 
 pub type Budget = Int where 1 <= it <= 5000
@@ -35,23 +35,20 @@ const max_response_size = wav.max_samples - (1 << 20)
 // An arrival costs a multiplication, so at most one tap in this many is an arrival.
 const taps_per_arrival = 5
 
-// These are tried in turn on a response that's unfit without one. They're a third of an octave
-// apart.
+// These are tried in turn on a response whose bands don't match without one. They're a third of an
+// octave apart.
 const ceilings: [Ceiling] = [3550, 2800, 2240, 1800, 1400, 1120, 900, 710, 560, 450, 355, 280]
 
 pub fn tap_count(taps: Taps) -> Int { taps.arrivals.size + taps.tail.sum(group => group.taps.size) }
 
 // A response's reduction so far. Each attempt needs the table for its ceiling, which is slow to
 // make and large to keep, so the caller can take many responses through their attempts in step.
-//
-// Only the bands decide which attempt is kept, so "fit" here is about them. The traffic deviation
-// can still flag the one that's kept.
 pub type Reduction {
   pub readonly original: ProofOnly<Sound>,
   pub readonly goal: Goal,
-  checksum: u64?,  // Of the original, unless the first attempt was fit.
+  checksum: u64?,  // Of the original, unless the first attempt's bands matched.
   attempts: Size = 1,
-  pub readonly best: Reduced,  // The first attempt that's fit, or else the nearest.
+  pub readonly best: Reduced,  // The first attempt whose bands match, or else the nearest.
   best_number: Size = 0,
   unjudged: List<Unjudged> = [],
 }
@@ -60,7 +57,7 @@ pub type Reduction {
   claim if @checksum is some(sum) {
     sum == checksum_of(@original)
   } else {
-    @best.verdict.has_fit_bands()
+    @best.verdict.has_matching_bands()
   }
   claim every one in @unjudged { @goal.allows(one.taps) }
 
@@ -69,8 +66,7 @@ pub data Goal {
   rate: Rate,
   first_at: Size,
   first_height: F32,
-  whole: PerBand,
-  level: Level?,
+  whole: Measures,
   fade: Fade,
   settings: Settings,
 }
@@ -80,8 +76,8 @@ spec fn Goal.is_of(self, response: Sound) -> Bool {
     and arrivals.is_first_arrival(response.samples, F64(@settings.onset_db), @first_at)
     and identical(@first_height, response.samples[@first_at])
     and not response.encoding.could_be_dither(@first_height)
-    and identical(@whole, bands.energies(response.samples, response.rate))
-    and identical(@level, level_of_samples(response.samples, response.rate))
+    and identical(@whole.energies, bands.energies(response.samples, response.rate))
+    and identical(@whole.level, level_of_samples(response.samples, response.rate))
 }
 
 spec fn Goal.allows(self, taps: Taps) -> Bool {
@@ -91,13 +87,13 @@ spec fn Goal.allows(self, taps: Taps) -> Bool {
 }
 
 // An attempt whose first moments are already too loud, by `excess`. It's only worth measuring in
-// full if no later one is fit, and it might be the nearest.
+// full if no later one's bands match, and it might be the nearest.
 type Unjudged { number: Size, taps: Taps, excess: Decibels }
 
 // This bounds the memory that a waiting response takes.
 const most_unjudged = 6
 
-// Measures a response and makes the first attempt, which is nearly always fit.
+// Measures a response and makes the first attempt, whose bands nearly always match.
 pub fn Reduction.new(response: Sound, settings: Settings, table: Overlaps) -> Reduction
     fails Problem {
   require table.rate == response.rate, table.ceiling is none
@@ -108,7 +104,7 @@ pub fn Reduction.new(response: Sound, settings: Settings, table: Overlaps) -> Re
 
   goal = Goal.new(response, settings)
   best = goal.judge(goal.attempt(response.samples[goal.first_at..], table), proof_only(response))
-  checksum = if best.verdict.has_fit_bands() { none } else { checksum_of(response) }
+  checksum = if best.verdict.has_matching_bands() { none } else { checksum_of(response) }
   Reduction { original: proof_only(response), goal, checksum, best }
 }
 
@@ -126,8 +122,9 @@ fn Goal.new(response: Sound, settings: Settings) -> Goal fails Problem {
 
   rate = response.rate
   level = level_of_samples(response.samples, rate)
-  (whole, frames) = bands.energies_and_frames(response.samples, rate, first_at)
-  Goal { rate, first_at, first_height, whole, level, fade: Fade.new(frames, whole), settings }
+  (energies, frames) = bands.energies_and_frames(response.samples, rate, first_at)
+  whole = Measures { energies, level }
+  Goal { rate, first_at, first_height, whole, fade: Fade.new(frames, energies), settings }
 }
 
 // Which table an attempt needs.
@@ -135,7 +132,7 @@ pub data Need { rate: Rate, ceiling: Ceiling? }
 
 // Returns none once there are no more attempts to make.
 pub fn Reduction.need(self) -> Need? {
-  if @best.verdict.has_fit_bands() { return none }
+  if @best.verdict.has_matching_bands() { return none }
   Need { rate: @goal.rate, ceiling: try ceilings.get(@attempts - 1) }
 }
 
@@ -155,7 +152,7 @@ pub fn Reduction.advance(edit self, response: Sound, table: Overlaps) fails Prob
   taps = @goal.attempt(response.samples[@goal.first_at..], table)
   @attempts += 1
 
-  // These attempts are seldom fit.
+  // These attempts' bands seldom match.
   if @goal.early_excess(taps) is some(excess) {
     @unjudged.push(Unjudged { number, taps, excess })
   } else {
@@ -168,22 +165,22 @@ pub fn Reduction.advance(edit self, response: Sound, table: Overlaps) fails Prob
 fn Goal.attempt(self, body: [F32], table: Overlaps) -> Taps fails Problem {
   claim if succeeds { @allows(result) }
 
-  span = min(@span(), body.size)
-  early = arrivals.choose(body, @whole, span, @settings.budget.ceil_div(taps_per_arrival), table)
+  (energies, span) = (@whole.energies, min(@span(), body.size))
+  early = arrivals.choose(body, energies, span, @settings.budget.ceil_div(taps_per_arrival), table)
     else fail :out_of_range
-  groups = tail.fit(body, @whole, @fade, early, u16(@settings.budget - early.size), table)
+  groups = tail.fit(body, energies, @fade, early, u16(@settings.budget - early.size), table)
   Taps { rate: @rate, first_at: @first_at, arrivals: early, tail: groups, ceiling: table.ceiling }
 }
 
 fn Goal.span(self) -> Size { @settings.early.micros() * @rate / 1_000_000 }
 
-// Returns how far too loud a band is by when the arrivals have rung out, if that makes it unfit.
-// The rest of the taps' response could only add to its energy.
+// Returns how far too loud a band is by when the arrivals have rung out, if that's over the
+// tolerance. The rest of the taps' response could only add to its energy.
 fn Goal.early_excess(self, taps: Taps) -> Decibels? {
   start = player.click_start(taps, @span() + bands.ring_size(@rate))
   frames = bands.frame_energies(start, @rate)
   so_far = bands.total(frames[..start.size / bands.frame_size(@rate)])
-  loudest = try verdict.judge(@whole, so_far, @settings.tolerance).deviations.max()
+  loudest = try verdict.deviations_by_band(@whole.energies, so_far).max()
 
   // The whole is added up in other frames, so its rounding might differ.
   if loudest - 0.01 > @settings.tolerance { loudest - 0.01 } else { none }
@@ -197,9 +194,8 @@ fn Goal.judge(self, take taps: Taps, original: ProofOnly<Sound>) -> Reduced fail
 
   click = player.click_response(taps)
   if not ((F64(click[@first_at]) / F64(@first_height) - 1.0).abs() <= 1e-4) { fail :inaudible }
-  in_bands = verdict.judge(@whole, bands.energies(click, @rate), @settings.tolerance)
-  traffic = verdict.traffic_deviation(@level, level_by_click(taps, click))
-  Reduced { taps, verdict: Verdict { ..in_bands, traffic } }
+  played = Measures { energies: bands.energies(click, @rate), level: level_by_click(taps, click) }
+  Reduced { taps, verdict: verdict.judge(@whole, played, @settings.tolerance) }
 }
 
 fn Reduction.judge(edit self, number: Size, take taps: Taps) fails Problem {

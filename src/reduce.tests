@@ -23,7 +23,7 @@ test "a street is fit, and keeps its first arrival and its reflections" {
   result = reduced(street(1, rate), rate)
 
   // The arrivals are a compromise among the bands, so they can leave one slightly too loud.
-  expect result.verdict.deviations.all(deviation => deviation.abs() <= 0.1)
+  expect result.verdict.band_deviations.all(deviation => deviation.abs() <= 0.1)
   expect tap_count(result.taps) <= 400
 
   played = player.click_response(result.taps)
@@ -181,8 +181,10 @@ fn plain_reduced(response: Sound, settings: Settings) -> Reduced {
     table = Overlaps.new(response.rate, if number == 0 { none } else { ceilings[number - 1] })
     taps = goal.attempt(response.samples[goal.first_at..], table)
     played = bands.energies(player.click_response(taps), response.rate)
-    attempts.push(Reduced { taps, verdict: verdict.judge(whole, played, settings.tolerance) })
-    if attempts[number].verdict.is_fit() { break }
+    band_deviations = verdict.deviations_by_band(whole, played)
+    in_bands = verdict.Verdict { tolerance: settings.tolerance, band_deviations, traffic: none }
+    attempts.push(Reduced { taps, verdict: in_bands })
+    if in_bands.is_fit() { break }
   }
 
   attempts.min_by(one => one.verdict.largest_deviation()) else panic("it has made an attempt")

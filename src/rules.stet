@@ -8,7 +8,7 @@ import ./player
 import ./reduce { Settings }
 import ./taps { Taps }
 import ./traffic_level
-import ./verdict { Tolerance, Verdict }
+import ./verdict { Measures, Tolerance }
 import ./wav { Sound }
 
 pub spec fn are_kept(reduced: Reduced, original: Sound, settings: Settings) -> Bool {
@@ -39,16 +39,15 @@ spec fn starts_as_original(played: [F32], original: [F32], at: Int) -> Bool {
 // The verdict compares the original, as it is, with a click that's played through these very taps.
 spec fn is_truly_judged(reduced: Reduced, original: Sound, tolerance: Tolerance) -> Bool {
   click = player.click_response(reduced.taps)
-  in_bands = verdict.judge(
-    bands.energies(original.samples, original.rate),
-    bands.energies(click, original.rate),
-    tolerance,
-  )
+  whole = Measures {
+    energies: bands.energies(original.samples, original.rate),
+    level: traffic_level.level_of_samples(original.samples, original.rate),
+  }
 
-  traffic = verdict.traffic_deviation(
-    traffic_level.level_of_samples(original.samples, original.rate),
-    traffic_level.level_by_click(reduced.taps, click),
-  )
+  played = Measures {
+    energies: bands.energies(click, original.rate),
+    level: traffic_level.level_by_click(reduced.taps, click),
+  }
 
-  reduced.verdict == Verdict { ..in_bands, traffic }
+  reduced.verdict == verdict.judge(whole, played, tolerance)
 }

@@ -29,7 +29,7 @@ pub fn ignore_case() {
 pub fn one_tap(height: F64, deviation: Deviation = 0, rate: Rate = 8000) -> List<u8> {
   arrivals = [Arrival { delay: 0, voice: 0, gain: gain_of(height) }]
   taps = Taps { rate, first_at: 0, arrivals, tail: [] }
-  verdict = Verdict { tolerance: 4, deviations: [0, 0, deviation, 0, 0], traffic: 0 }
+  verdict = Verdict { tolerance: 4, band_deviations: [0, 0, deviation, 0, 0], traffic: 0 }
   packing.pack(Reduced { taps, verdict })
 }
 

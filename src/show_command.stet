@@ -33,7 +33,9 @@ fn print_summary(reduced: Reduced) {
   )
   if taps.ceiling is some(hertz) { Console.print("ceiling: {hertz} Hz") }
   Console.print("energy against the original, with a tolerance of {reduced.verdict.tolerance} dB:")
-  for band, deviation in reduced.verdict.deviations { print_row(bands.name(band), deviation, "dB") }
+  for band, deviation in reduced.verdict.band_deviations {
+    print_row(bands.name(band), deviation, "dB")
+  }
 
   if reduced.verdict.traffic is some(traffic) { print_row("traffic", traffic, "dB(A)") }
 }

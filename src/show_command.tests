@@ -31,7 +31,7 @@ test "show prints the verdict and the taps" with scenarios {
 test "show says which way each band and the traffic are off" with scenarios {
   with_responses(() => {
     _ = run_command("reduce open.wav --out .")
-    judged = Verdict { tolerance: 2, deviations: [-1.5, 0.25, 0, -0.01, 2], traffic: -1.25 }
+    judged = Verdict { tolerance: 2, band_deviations: [-1.5, 0.25, 0, -0.01, 2], traffic: -1.25 }
     write_file("open.taps", packing.pack(Reduced { ..saved("open.taps"), verdict: judged }))
     expect run_command("show open.taps").stdout.lines().last_items(7) == [
       "energy against the original, with a tolerance of 2.00 dB:",

@@ -23,7 +23,7 @@ spec fn version_of(verdict: Verdict) -> u8 {
 
 pub spec fn verdict_bytes(verdict: Verdict) -> List<u8> {
   leb128.encoding(verdict.tolerance.units)
-    + verdict.deviations.flat_map(deviation_bytes)
+    + verdict.band_deviations.flat_map(deviation_bytes)
     + if verdict.traffic is some(traffic) { deviation_bytes(traffic) } else { [] }
 }
 

@@ -13,24 +13,27 @@ pub type Deviation = Decibels where -300 <= it <= 300
 
 pub data Verdict {
   tolerance: Tolerance,
-  deviations: [Deviation; band_count],
+  band_deviations: [Deviation; band_count],
   traffic: Deviation?,  // In dB(A). An older file of taps has none.
 }
 
 pub fn Verdict.is_fit(self) -> Bool {
   claim result == is_held_within(self, @tolerance)
 
-  @has_fit_bands() and if @traffic is some(traffic) { traffic.abs() <= @tolerance } else { true }
+  @has_matching_bands()
+    and if @traffic is some(traffic) { traffic.abs() <= @tolerance } else { true }
 }
 
-pub fn Verdict.has_fit_bands(self) -> Bool {
-  claim result == every band in 0..band_count { -@tolerance <= @deviations[band] <= @tolerance }
+// Whether every band is within the tolerance. To be fit, the traffic has to be too.
+pub fn Verdict.has_matching_bands(self) -> Bool {
+  claim result
+    == every band in 0..band_count { -@tolerance <= @band_deviations[band] <= @tolerance }
 
-  @deviations.all(deviation => deviation.abs() <= @tolerance)
+  @band_deviations.all(deviation => deviation.abs() <= @tolerance)
 }
 
 spec fn is_held_within(verdict: Verdict, limit: Decibels) -> Bool {
-  (every deviation in verdict.deviations { -limit <= deviation <= limit })
+  (every deviation in verdict.band_deviations { -limit <= deviation <= limit })
     and if verdict.traffic is some(traffic) { -limit <= traffic <= limit }
 }
 
@@ -47,17 +50,17 @@ pub fn Verdict.held_to(self, tolerance: Tolerance) -> Verdict {
 fn Verdict.worst_band(self) -> Band {
   var worst: Band = 0
   for band in 1..band_count {
-    if @deviations[band].abs() > @deviations[worst].abs() { worst = band }
+    if @band_deviations[band].abs() > @band_deviations[worst].abs() { worst = band }
   }
 
   worst
 }
 
 pub fn Verdict.largest_band_deviation(self) -> Decibels {
-  claim every deviation in @deviations { -result <= deviation <= result }
-  claim any deviation in @deviations { deviation == result or deviation == -result }
+  claim every deviation in @band_deviations { -result <= deviation <= result }
+  claim any deviation in @band_deviations { deviation == result or deviation == -result }
 
-  @deviations[@worst_band()].abs()
+  @band_deviations[@worst_band()].abs()
 }
 
 pub fn Verdict.largest_deviation(self) -> Decibels {
@@ -70,7 +73,7 @@ pub fn Verdict.largest_deviation(self) -> Decibels {
 // Says whether it's fit, and how far off its worst band and its traffic are.
 pub fn Verdict.summary(self) -> Text {
   (off, limit) = (@largest_band_deviation(), "and the tolerance is {@tolerance} dB")
-  if not @has_fit_bands() {
+  if not @has_matching_bands() {
     return "UNFIT: {bands.name(@worst_band())} is off by {off} dB, {limit}"
   }
 
@@ -87,30 +90,48 @@ spec fn is_within(original: F64, reduced: F64, hundredths: Int) -> Bool {
   (100.0 * (10.0 * (reduced / original).log10())).abs() <= F64(hundredths)
 }
 
-// This only judges the bands.
-pub fn judge(original: PerBand, reduced: PerBand, tolerance: Tolerance) -> Verdict {
-  claim result.tolerance == tolerance
+// What a response and its taps are compared by. A sound that's silent in dB(A) has no level.
+pub data Measures { energies: PerBand, level: F64? }
 
-  // It's only fit if every band is within the tolerance. No level is matched first, so all the
-  // designs that are fit are on their originals' scale.
-  claim if result.is_fit() {
-    every band in 0..band_count { is_within(original[band], reduced[band], tolerance.units) }
+pub fn judge(original: Measures, reduced: Measures, tolerance: Tolerance) -> Verdict {
+  claim result.tolerance == tolerance
+  claim result.traffic == traffic_deviation(original.level, reduced.level)
+
+  // The bands only match if each is within the tolerance. Nothing is scaled to agree first, so all
+  // the designs that are fit are on their originals' scale.
+  claim if result.has_matching_bands() {
+    are_within(original.energies, reduced.energies, tolerance.units)
   }
 
   // It's not flagged needlessly. The prover allows `ceil` a hundredth of a decibel too much.
-  claim if every band in 0..band_count {
-    is_within(original[band], reduced[band], tolerance.units - 1)
-  } {
-    result.is_fit()
+  claim if are_within(original.energies, reduced.energies, tolerance.units - 1) {
+    result.is_fit() == (traffic_deviation(original.level, reduced.level).abs() <= tolerance)
   }
 
+  Verdict {
+    tolerance,
+    band_deviations: deviations_by_band(original.energies, reduced.energies),
+    traffic: traffic_deviation(original.level, reduced.level),
+  }
+}
+
+spec fn are_within(original: PerBand, reduced: PerBand, hundredths: Int) -> Bool {
+  every band in 0..band_count { is_within(original[band], reduced[band], hundredths) }
+}
+
+pub fn deviations_by_band(original: PerBand, reduced: PerBand) -> [Deviation; band_count] {
+  claim every band, off in result { off == band_deviation(original[band], reduced[band]) }
+
   var deviations: [Deviation; band_count] = [0; band_count]
-  for band in 0..band_count { deviations[band] = deviation(original[band], reduced[band]) }
-  Verdict { tolerance, deviations, traffic: none }
+  for band in 0..band_count {
+    deviations[band] = band_deviation(original[band], reduced[band])
+  }
+
+  deviations
 }
 
 // It's rounded away from zero, so that rounding never brings a band within the tolerance.
-fn deviation(original: F64, reduced: F64) -> Deviation {
+fn band_deviation(original: F64, reduced: F64) -> Deviation {
   claim every limit in 0..30_000 {
     if result.units.abs() <= limit { is_within(original, reduced, limit) }
   }
@@ -139,7 +160,7 @@ fn rounded_up(size: F64) -> Int {
 
 // How much louder the taps' level is than the whole response's, to the nearest hundredth. If either
 // has no level, no tolerance lets it pass.
-pub fn traffic_deviation(whole: F64?, taps: F64?) -> Deviation {
+fn traffic_deviation(whole: F64?, taps: F64?) -> Deviation {
   claim if whole is some(before)
       and taps is some(after)
       and Decibels.from_float(after - before, :half_up) is some(off)

@@ -1,7 +1,7 @@
 fn judge_one_band(band: bands.Band, reduced: F64) -> Verdict {
   var energies = [1.0; band_count]
   energies[band] = reduced
-  judge([1.0; band_count], energies, 1)
+  judge(Measures { energies: [1.0; band_count], level: 0.0 }, Measures { energies, level: 0.0 }, 1)
 }
 
 // One decibel is a ratio of 1.258925, or 0.794328.
@@ -11,12 +11,20 @@ test "any one band that's just outside the tolerance makes a response unfit" {
   expect not judge_one_band(band, each(1.259, 0.7943)).is_fit()
 }
 
+test "so does the traffic alone" {
+  original = Measures { energies: [1.0; band_count], level: 0.0 }
+  expect judge(original, Measures { ..original, level: each(1.0, -1.0) }, 1).is_fit()
+  expect not judge(original, Measures { ..original, level: each(1.01, -1.01, none) }, 1).is_fit()
+}
+
 test "a band that's silent, or can't be measured, is unfit" {
   expect not judge_one_band(2, each(0.0, F64.infinity(), F64.nan())).is_fit()
 }
 
-expect judge_one_band(1, 0.5).deviations == [0, -3.02, 0, 0, 0]
-expect judge_one_band(1, 1.1).summary() == "fit: every band is within 0.42 dB"
+expect judge_one_band(1, 0.5).band_deviations == [0, -3.02, 0, 0, 0]
+
+expect judge_one_band(1, 1.1).summary()
+  == "fit: every band is within 0.42 dB, and traffic within 0.00 dB(A)"
 
 expect judge_one_band(1, 0.5).summary()
   == "UNFIT: 160-450 Hz is off by 3.02 dB, and the tolerance is 1.00 dB"
@@ -25,12 +33,12 @@ test "the words go by the verdict, whatever its tolerance" (tolerance: Tolerance
   var deviations: [Deviation; band_count] = [0; band_count]
   sign = each(1, -1)
   deviations[band] = tolerance * sign
-  expect Verdict { tolerance, deviations, traffic: none }.summary()
+  expect Verdict { tolerance, band_deviations: deviations, traffic: none }.summary()
     == "fit: every band is within {tolerance} dB"
 
   off = tolerance + 0.01
   deviations[band] = off * sign
-  expect Verdict { tolerance, deviations, traffic: none }.summary()
+  expect Verdict { tolerance, band_deviations: deviations, traffic: none }.summary()
     == "UNFIT: {bands.name(band)} is off by {off} dB, and the tolerance is {tolerance} dB"
 }
 
@@ -38,7 +46,7 @@ test "traffic is held to the tolerance too, but a band that's outside it is name
   tolerance: Tolerance,
 ) {
   (sign, off) = (each(1, -1), tolerance + 0.01)
-  var judged = Verdict { tolerance, deviations: [0, 0.01, 0, 0, 0], traffic: tolerance * sign }
+  var judged = Verdict { tolerance, band_deviations: [0, 0.01, 0, 0, 0], traffic: tolerance * sign }
   expect judged.summary()
     == "fit: every band is within 0.01 dB, and traffic within {tolerance} dB(A)"
 
@@ -47,7 +55,7 @@ test "traffic is held to the tolerance too, but a band that's outside it is name
     == "UNFIT: traffic is off by {off} dB(A), and the tolerance is {tolerance} dB"
   expect judged.largest_deviation() == off
 
-  (judged.deviations[1], judged.traffic) = (off, 300)
+  (judged.band_deviations[1], judged.traffic) = (off, 300)
   expect judged.summary()
     == "UNFIT: 160-450 Hz is off by {off} dB, and the tolerance is {tolerance} dB"
 }
