@@ -1,4 +1,4 @@
-// A sound's power gain at every frequency, in cycles per sample.
+// A sound's power gain at every frequency, in cycles per sample, from fourier.stet's bins.
 //
 // It can only ripple as fast as the sound is long, so bins that are close enough say what it is
 // between them too. A band's edge can then fall anywhere, even on a pure tone.

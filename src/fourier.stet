@@ -1,4 +1,5 @@
-// The power spectrum of a whole sound, in 64-bit floats. Frequencies are in cycles per sample.
+// The power spectrum of a whole sound, as bins in 64-bit floats. Frequencies are in cycles per
+// sample, and density.stet fills in those between the bins.
 //
 // One transform as long as the sound would take many times the sound's memory. So the sound is
 // wrapped around a short one, which then gives a comb of evenly spaced bins. Each lane has the comb
@@ -6,7 +7,7 @@
 
 import math
 import ./biquads { Row, lane_count, silent_row }
-import ./spectra { Complex, delayed }
+import ./complex { Complex, delayed }
 
 // Bins divide the frequencies from 0 to 1 evenly, and each has the power gain at its middle.
 pub type Powers { pub readonly bin_count: Size, lowest: List<F64> }

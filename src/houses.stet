@@ -2,7 +2,8 @@
 
 import ./outcome { Outcome, Trouble, about }
 import ./packing { Reduced }
-import ./traffic_level { Level, level_of }
+import ./traffic_level { level_of_taps }
+import ./traffic_weights { Level }
 import ./verdict { Decibels, Tolerance }
 
 // What came of reading a file of taps.
@@ -34,10 +35,10 @@ spec fn Entry.is_for(self, file: File, baseline: File, tolerance: Tolerance) -> 
   }
 
   match self {
-    :measured(level, deviation) => identical(level_of(reduced.taps), some(level))
+    :measured(level, deviation) => identical(level_of_taps(reduced.taps), some(level))
       and deviation == reduced.verdict.largest_deviation()
     :unfit => false
-    :unusable(_) => level_of(reduced.taps) is none
+    :unusable(_) => level_of_taps(reduced.taps) is none
   }
 }
 
@@ -61,7 +62,7 @@ fn entry_of(file: File, baseline: File, tolerance: Tolerance) -> Entry {
       }
 
       level =
-        level_of(reduced.taps) else return :unusable(about(name, "its taps cancel to silence"))
+        level_of_taps(reduced.taps) else return :unusable(about(name, "its taps cancel to silence"))
       :measured(level, reduced.verdict.largest_deviation())
     }
   }

@@ -326,7 +326,7 @@ test "the traffic deviation is measured truly, and doesn't change which taps are
   // With so narrow a range, part of the response may come before the first arrival.
   settings = Settings { ..usual, early: 1ms, tolerance: 0.3, onset_db: [3, 60][rng.below(2)] }
   var kept = reduced(response, 8000, settings)
-  level = traffic_level.level_of(kept.taps) else panic("it isn't silent")
+  level = traffic_level.level_of_taps(kept.taps) else panic("it isn't silent")
   traffic = kept.verdict.traffic.take() else panic("it's always measured")
   expect (F64(traffic.units) / 100.0 - (level - plain_traffic.level(response, 8000))).abs() < 0.0051
   expect kept

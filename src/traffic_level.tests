@@ -4,9 +4,11 @@ import ./fixtures { gain_of, random_taps }
 import ./plain_traffic { kernel }
 import ./player
 import ./taps { Arrival }
+import ./traffic_weights { lower_edge }
+import ./voices
 import ./wav { max_samples }
 
-fn level(taps: Taps) -> F64 { level_of(taps) else panic("it isn't silent") }
+fn level(taps: Taps) -> F64 { level_of_taps(taps) else panic("it isn't silent") }
 
 // Each pair is a delay and a gain.
 fn sharp_taps(rate: Rate, pairs: [(Int, F64)]) -> Taps {
@@ -61,7 +63,7 @@ test "taps twice as strong are 6.02 dB louder, from the faintest gains to the lo
 
 test "taps that cancel have no level, and take nothing from the faintest that's left" {
   canceling = [(0, 1e30), (0, 1e30), (0, -2e30)]
-  expect level_of(sharp_taps(8000, canceling)) is none
+  expect level_of_taps(sharp_taps(8000, canceling)) is none
   expect level(sharp_taps(8000, canceling + [(0, 2e-38)])) == level(sharp_taps(8000, [(0, 2e-38)]))
 }
 
@@ -99,7 +101,7 @@ test "echoes in other voices have the same level in short stretches as in one" {
   })
 
   taps = Taps { rate: 8000, first_at: 0, arrivals, tail: [] }
-  cut = level_of(taps, stretch_seconds: 1) else panic("it isn't silent")
+  cut = level_of_taps(taps, stretch_seconds: 1) else panic("it isn't silent")
   expect (cut - level(taps)).abs() < 0.0002
 }
 
