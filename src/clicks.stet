@@ -9,7 +9,7 @@ import math { pi }
 import ./bands
 import ./biquads { Biquad }
 import ./complex { Complex, delayed, filtered }
-import ./pulses { Pulse, pulses_of }
+import ./pulses { Pulse, merged_pulses }
 import ./spectra { Spectrum, ripples_per_panel }
 import ./taps { Taps }
 import ./voices { Voice }
@@ -24,7 +24,7 @@ pub type Click {
 type Stretch { number: Size, pulses: List<Pulse> }
 
 pub fn Click.new(taps: Taps, stretch_size: Size) -> Click {
-  pulses = pulses_of(taps).sorted_by(pulse => pulse.delay)
+  pulses = merged_pulses(taps).sorted_by(pulse => pulse.delay)
   last = pulses[pulses.size - 1].delay
   Click {
     stretches: pulses

@@ -8,20 +8,17 @@
 import ./bands { Band, PerBand, band_count, no_energy }
 import ./overlaps { Overlaps }
 import ./player
-import ./taps { Arrival, Delay, Gain, Group, Taps }
-import ./voices { Voice }
+import ./pulses { Pulse, arrival_pulse, tail_pulses }
+import ./taps { Arrival, Gain, Group, Taps }
 import ./wav { Rate }
 import ./windows { Cell }
-
-// A tap of any kind, with its signed gain.
-type Source { delay: Delay, voice: Voice, gain: F64 }
 
 type Fitted { cell: Cell, gain: Gain }
 
 spec fn taps_in(fitted: [Fitted]) -> Int { fitted.sum(one => one.cell.taps.size) }
 
 type Fitting {
-  arrivals: List<Source>,
+  arrivals: List<Pulse>,
   fitted: List<Fitted> = [],
   added: PerBand = no_energy,  // The energy that the fitted cells add to the arrivals'.
 }
@@ -71,7 +68,7 @@ pub fn fit(
   cells = windows.scatter(missing(response, early, fade, rate), whole, tap_count, table)
 
   early_frames = bands.frame_energies(early, rate)
-  var fitting = Fitting { arrivals: arrivals.map(arrival => source_of(arrival)) }
+  var fitting = Fitting { arrivals: arrivals.map(arrival => arrival_pulse(arrival)) }
   var waiting = cells.size
   while waiting > 0 {
     invariant taps_in(fitting.fitted) + cells[..waiting].sum(cell => cell.taps.size) <= tap_count
@@ -120,18 +117,7 @@ fn cells_of(fitted: [Fitted]) -> List<Cell> {
   fitted.map(one => one.cell)
 }
 
-fn source_of(arrival: Arrival) -> Source {
-  Source { delay: arrival.delay, voice: arrival.voice, gain: F64(arrival.gain.value()) }
-}
-
-fn sources_of(cell: Cell, gain: F64) -> List<Source> {
-  voice = voices.of_band(cell.band)
-  cell.taps.map(tap => Source {
-    delay: tap.delay,
-    voice,
-    gain: if tap.is_negative { -gain } else { gain },
-  })
-}
+fn pulses_of(cell: Cell, gain: F64) -> List<Pulse> { tail_pulses(cell.band, cell.taps, gain) }
 
 // The energy from a frame to the end.
 fn from(frames: [PerBand], start: Size) -> PerBand {
@@ -155,7 +141,7 @@ const most_gained = 0.3
 const most_lost = 0.1
 
 fn Fitted.leeway(self, fade: Fade, table: Overlaps) -> GainRange {
-  (band, gain, unit) = (@cell.band, F64(@gain.value()), sources_of(@cell, 1.0))
+  (band, gain, unit) = (@cell.band, F64(@gain.value()), pulses_of(@cell, 1.0))
 
   // The square of the gain that would give the group all of that energy.
   full = fade.from(@cell.window.start)[band] / overlap(unit, unit, table)[band]
@@ -218,22 +204,22 @@ fn Fitted.strength(self) -> F64 { F64(@gain.value()).powi(2) * F64(@cell.taps.si
 fn Fitting.batch_of(self, cells: [Cell], table: Overlaps) -> Batch {
   start = cells.map(cell => cell.taps[0].delay - table.reach).min() else 0
   end = cells.map(cell => cell.taps[cell.taps.size - 1].delay + table.reach).max() else 0
-  fixed = @sources_between(start, end)
-  units = cells.map(cell => sources_of(cell, 1.0))
+  fixed = @pulses_between(start, end)
+  units = cells.map(cell => pulses_of(cell, 1.0))
   Batch {
     with_fixed: units.map(unit => overlap(unit, fixed, table)),
     with_each_other: units.map(a => units.map(b => overlap(a, b, table))),
   }
 }
 
-fn Fitting.sources_between(self, start: Int, end: Int) -> List<Source> {
-  var sources = copy @arrivals
+fn Fitting.pulses_between(self, start: Int, end: Int) -> List<Pulse> {
+  var pulses = copy @arrivals
   for one in @fitted {
-    if one.cell.taps[0].delay < end { sources.append(sources_of(one.cell, F64(one.gain.value()))) }
+    if one.cell.taps[0].delay < end { pulses.append(pulses_of(one.cell, F64(one.gain.value()))) }
   }
 
-  sources.retain(source => start < source.delay < end)
-  sources
+  pulses.retain(pulse => start < pulse.delay < end)
+  pulses
 }
 
 // The overlaps of some cells at a gain of 1, with the taps that are fixed and with each other.
@@ -278,10 +264,10 @@ fn Batch.gain_to_add(
   if gain < range.low { range.low } else if gain > range.high { range.high } else { gain }
 }
 
-simd fn overlap(sources: [Source], others: [Source], table: Overlaps) -> PerBand {
+simd fn overlap(pulses: [Pulse], others: [Pulse], table: Overlaps) -> PerBand {
   var lower = [0.0; band_count - 1], top = 0.0  // The lower bands make a whole vector.
   var places = List.filled(others.size, 0)
-  for a in sources {
+  for a in pulses {
     for i, b in others { places[i] = table.fetch(a.voice, b.voice, b.delay - a.delay) }
     for i, b in others {
       each_band = table.at(places[i])

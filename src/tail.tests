@@ -1,4 +1,5 @@
 import ./fixtures { Street, fading_noise, gain_of, street }
+import ./voices
 
 const rate = 16_000
 

@@ -14,7 +14,7 @@
 import ./bands
 import ./clicks { Click }
 import ./density { Density }
-import ./pulses { pulses_of }
+import ./pulses { merged_pulses }
 import ./taps { Taps }
 import ./traffic_weights { Level, top_edge, weighted }
 import ./wav { Rate }
@@ -39,7 +39,7 @@ const longest_quick_click = 1 << 22
 // cancel so far that the player's rounding might count.
 pub fn level_by_click(taps: Taps, click: [F32]) -> Level? {
   if click.size > longest_quick_click { return level_of_taps(taps) }
-  floor = bands.decibels(pulses_of(taps).sum(pulse => pulse.gain * pulse.gain)) - 40.0
+  floor = bands.decibels(merged_pulses(taps).sum(pulse => pulse.gain * pulse.gain)) - 40.0
   if level_of_samples(click, taps.rate) is some(level) and level > floor { return level }
   level_of_taps(taps)
 }
