@@ -9,12 +9,12 @@ import ./drafts { Draft }
 import ./outcome { Outcome, Trouble, about, from_io }
 import ./packing { Reduced }
 import ./playback { Job, Played }
-import ./sources { Source }
 import ./storage
 import ./strength
 import ./verdict { Decibels, Tolerance }
 import ./volume { Volume }
 import ./wav { Bits, SampleCount }
+import ./wav_files { WavFile }
 
 pub data Options {
   out: cli.File,             // the folder for the filtered sounds
@@ -28,7 +28,7 @@ pub Options is cli.Cli {
 }
 
 // What every design is given. The options' gain is the only scaling that any of them gets.
-type FilterRun { sound: Source, sound_energy: F64, options: read Options }
+type FilterRun { sound: WavFile, sound_energy: F64, options: read Options }
 
 // A design is played just as it was read, only if it's playable and at the sound's rate, and with a
 // gain that comes from --gain alone.
@@ -52,7 +52,7 @@ pub fn run(sound_file: cli.File, designs: [cli.File], options: Options) -> Outco
   claim before filter_file(given, _, _) { given.options.tolerance == options.tolerance }
 
   // This reads every sample, so a sound that can't be used is refused before anything is saved.
-  sound = sources.open(sound_file)
+  sound = wav_files.open(sound_file)
   sound_energy = strength.energy_of(sound)
   if sound_energy == 0.0 { fail about(sound_file.text(), "it's silent") }
 

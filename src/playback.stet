@@ -12,15 +12,15 @@ import ./outcome { Trouble }
 import ./player { Excerpt, Player }
 import ./shares { Shares, Work }
 import ./sketch
-import ./sources { Source }
 import ./strength { Strength }
 import ./sums { strip_size }
 import ./taps { Taps }
 import ./wav
+import ./wav_files { WavFile }
 
 // What to play. The gain is the only scaling that it gets.
 pub data Job {
-  sound: read Source,
+  sound: read WavFile,
   taps: read Taps,
   gain: F32,
   bits: wav.Bits = 32,
@@ -221,7 +221,7 @@ type Window { start: Int = -strip_size, size: Size = 0, buffer: List<F32> = [] }
 
 fn Window.excerpt(self) -> Excerpt { Excerpt { start: @start, samples: @buffer[..@size] } }
 
-fn Window.cover(edit self, sound: Source, from: Int, to: Int) fails Trouble {
+fn Window.cover(edit self, sound: WavFile, from: Int, to: Int) fails Trouble {
   last = sound.layout.count + strip_size
   start = from.clamp(-strip_size, last)
   end = to.clamp(start, last)

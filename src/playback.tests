@@ -36,7 +36,7 @@ fn check_parts(
 ) {
   var rng = random.new(1)
   samples = List.filled_by(sound_size, _ => F32(rng.normal()))
-  sound = sources.of_bytes("cars.wav", float_file(samples))
+  sound = wav_files.of_bytes("cars.wav", float_file(samples))
   job = Job { sound, taps, gain, bits, piece_size: 512 }
   played = job.play_on_cores(part_count, (position, bytes) => Output.put(position, bytes))
 
@@ -69,7 +69,7 @@ test "in 16 bits, their dither joins up too" with Output = Written {} {
 test "a piece that's only too loud from a wrong memory is written once it's right"
     with Output = Written {} {
   swell = List.filled_by(12_000, i => F32(100.0 * (pi * F64(i) / 12_000.0).sin().powi(2)))
-  sound = sources.of_bytes("swell.wav", float_file(swell))
+  sound = wav_files.of_bytes("swell.wav", float_file(swell))
   taps = taps_of([voices.of_band(3)])
   job = Job { sound, taps, gain: 1.0, bits: 16, piece_size: 512 }
   guessed = job.play_part(12, mixer.at_rest, (_, _) => panic("it's left out"), _ => true)

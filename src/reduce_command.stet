@@ -8,9 +8,9 @@ import ./overlaps { Overlaps }
 import ./packing { Reduced }
 import ./reduce { Budget, EarlySpan, Need, OnsetRange, Reduction, Settings }
 import ./rules
-import ./sources { Bookmark, Recording }
 import ./storage { Output }
 import ./verdict { Tolerance }
+import ./wav_files { Bookmark, Recording, WavFile }
 
 pub data Options {
   out: cli.File,              // the folder for the files of taps
@@ -181,12 +181,12 @@ fn State.report(self, unsaved: Map<Text, Trouble>) -> Report {
 fn peek(file: cli.File) -> State {
   claim result is :failed(_) or (result is :waiting(waiting) and waiting.started is none)
 
-  unstarted(sources.open(file)) catch e { State.failed(e) }
+  unstarted(wav_files.open(file)) catch e { State.failed(e) }
 }
 
-fn unstarted(take source: sources.Source) -> State {
-  need = Need { rate: source.layout.rate, ceiling: none }
-  :waiting(Box.of(Waiting { bookmark: source.into_bookmark(), need }))
+fn unstarted(take wav_file: WavFile) -> State {
+  need = Need { rate: wav_file.layout.rate, ceiling: none }
+  :waiting(Box.of(Waiting { bookmark: wav_file.into_bookmark(), need }))
 }
 
 fn next_state(state: State, file: cli.File, settings: Settings, table: Overlaps) -> State {
@@ -199,20 +199,20 @@ fn advance(state: State, file: cli.File, settings: Settings, table: Overlaps) ->
     fails Trouble {
   claim if succeeds and state.is_for(file, settings) { result.is_for(file, settings) }
 
-  source = if state is :waiting(waiting) {
+  wav_file = if state is :waiting(waiting) {
     waiting.bookmark.reopen(file)
   } else {
-    sources.open(file)
+    wav_files.open(file)
   }
 
-  if source.layout.rate != table.rate { return unstarted(source) }
-  response = source.whole()
+  if wav_file.layout.rate != table.rate { return unstarted(wav_file) }
+  response = wav_file.whole()
   started = attempt(state, response, settings, table) catch problem {
     fail about(file.text(), problem.message)
   }
 
   if started.reduction.need() is some(need) {
-    return :waiting(Box.of(Waiting { bookmark: source.into_bookmark(), need, started }))
+    return :waiting(Box.of(Waiting { bookmark: wav_file.into_bookmark(), need, started }))
   }
 
   :reduced(started.finish(name_for(file)))

@@ -3,7 +3,7 @@
 import cores
 import math
 import ./outcome { Trouble }
-import ./sources { Source }
+import ./wav_files { WavFile }
 
 pub data Strength { energy: F64 = 0.0, peak: F32 = 0.0 }
 
@@ -39,7 +39,7 @@ const part_size = 1 << 20
 const piece_size = 1 << 14
 
 // It fails if any of the file's samples can't be used.
-pub fn energy_of(sound: Source) -> F64 fails Trouble {
+pub fn energy_of(sound: WavFile) -> F64 fails Trouble {
   count = sound.layout.count
   firsts = List.filled_by(count.ceil_div(part_size), i => i * part_size)
   energies = cores.map(firsts, first => {

@@ -19,9 +19,9 @@ fn change_unseen(at: Size, bytes: [u8]) {
   file_details.set_times("cars.wav", time, time)
 }
 
-fn part_of(source: Source, start: Int, end: Int) -> List<F32> {
+fn part_of(wav_file: WavFile, start: Int, end: Int) -> List<F32> {
   var part = List.filled(end - start, F32(9))
-  source.read(start, edit part)
+  wav_file.read(start, edit part)
   part
 }
 
@@ -33,14 +33,14 @@ test "a read gives the sound as it was opened, and fails if any of that part has
   count = max(block_size * rng.below(3) + [-1, 0, 1, 1000][rng.below(4)], 1)
   sound = List.filled_by(count, i => F32(i + 1))
   io.save("cars.wav", float_file(sound))
-  source = open(cli.given<Arguments>().sound)
+  wav_file = open(cli.given<Arguments>().sound)
 
   changed = [0, count - 1, rng.below(count)][rng.below(3)]
   (start, end) = (changed - rng.below(count), changed + 1 + rng.below(count))
-  expect part_of(source, start, end) == bands.excerpt(sound, start, end - start)
+  expect part_of(wav_file, start, end) == bands.excerpt(sound, start, end - start)
 
-  change_unseen(source.layout.start + 4 * changed, wav.sample_bytes([0.5]))
-  expect part_of(source, start, end) fails Trouble {
+  change_unseen(wav_file.layout.start + 4 * changed, wav.sample_bytes([0.5]))
+  expect part_of(wav_file, start, end) fails Trouble {
     message: "cars.wav: it has changed since it was read",
   }
 }
@@ -48,8 +48,8 @@ test "a read gives the sound as it was opened, and fails if any of that part has
 // How many samples a response has, whether it's on disk or comes from a pipe.
 fn response_size(file: [u8], is_piped: Bool) -> Size {
   io.save("cars.wav", file)
-  source = if is_piped { of_bytes("cars.wav", file) } else { open(cli.given<Arguments>().sound) }
-  source.whole().sound.samples.size
+  wav_file = if is_piped { of_bytes("cars.wav", file) } else { open(cli.given<Arguments>().sound) }
+  wav_file.whole().sound.samples.size
 }
 
 fn is_refused(file: [u8], is_piped: Bool) -> Bool {

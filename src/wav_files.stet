@@ -6,7 +6,7 @@ import io
 import ./outcome { Trouble, about, from_io }
 import ./wav { Layout, Sound }
 
-pub type Source { pub readonly name: Text, pub readonly layout: Layout, contents: Contents }
+pub type WavFile { pub readonly name: Text, pub readonly layout: Layout, contents: Contents }
 
 // A file can change and yet keep its size and time, so each of its blocks has a checksum. A pipe
 // can only be read once, so its bytes are kept.
@@ -15,7 +15,7 @@ type Contents = on_disk(io.File, io.Stat, checksums: List<u32>) | kept(List<u8>)
 // The bytes of this many samples stay in the cache between being read and being converted.
 const block_size = 1 << 13
 
-pub fn open(from: cli.File) -> Source fails Trouble {
+pub fn open(from: cli.File) -> WavFile fails Trouble {
   claim if succeeds { result.name == from.text() }
 
   {
@@ -24,7 +24,7 @@ pub fn open(from: cli.File) -> Source fails Trouble {
     if stat.kind is :file {
       layout = wav.locate(stat.size, (at, size) => bytes_of(file, at, size))
       checksums = checksums_of(file, layout)
-      return Source { name: from.text(), layout, contents: :on_disk(file, stat, checksums) }
+      return WavFile { name: from.text(), layout, contents: :on_disk(file, stat, checksums) }
     }
 
     of_bytes(from.text(), file.read_all())
@@ -36,8 +36,8 @@ pub fn open(from: cli.File) -> Source fails Trouble {
   }
 }
 
-pub fn of_bytes(name: Str, take bytes: List<u8>) -> Source fails wav.Problem {
-  Source { name, layout: wav.layout_of(bytes), contents: :kept(bytes) }
+pub fn of_bytes(name: Str, take bytes: List<u8>) -> WavFile fails wav.Problem {
+  WavFile { name, layout: wav.layout_of(bytes), contents: :kept(bytes) }
 }
 
 fn bytes_of(file: io.File, at: Size, size: Size) -> List<u8> {
@@ -64,7 +64,7 @@ fn read_exactly(file: io.File, at: Size, edit bytes: [u8]) {
 }
 
 // Fills `out` with the samples from `start` on, and with silence beyond the sound's ends.
-pub fn Source.read(self, start: Int, edit out: [F32]) fails Trouble {
+pub fn WavFile.read(self, start: Int, edit out: [F32]) fails Trouble {
   first = (-start).clamp(0, out.size)
   end = (@layout.count - start).clamp(first, out.size)
   out[..first].fill(0.0)
@@ -82,7 +82,7 @@ pub fn Source.read(self, start: Int, edit out: [F32]) fails Trouble {
   }
 }
 
-fn Source.read_block(self, number: Size, edit buffer: [u8]) {
+fn WavFile.read_block(self, number: Size, edit buffer: [u8]) {
   (at, size) = block_bytes(@layout, number)
   edit bytes = buffer[..size]
   match @contents {
@@ -95,13 +95,13 @@ fn Source.read_block(self, number: Size, edit buffer: [u8]) {
 }
 
 // Call this after the last read, since pieces of two versions of a file aren't a sound.
-pub fn Source.check_unchanged(self) fails Trouble {
+pub fn WavFile.check_unchanged(self) fails Trouble {
   :on_disk(file, opened, _) = @contents else return
   now = file.stat() catch e { fail from_io(e) }
   if now != opened { fail from_io(file.error(:changed)) }
 }
 
-fn Source.check_ending(self) fails Trouble {
+fn WavFile.check_ending(self) fails Trouble {
   match @contents {
     :on_disk(file, stat, _) =>
       @layout.check_ending(stat.size, (at, size) => bytes_of(file, at, size))
@@ -118,14 +118,14 @@ fn Source.check_ending(self) fails Trouble {
 pub type Recording { pub readonly name: Text, pub readonly sound: Sound }
 
 // Fails if the header might not count all of the samples.
-pub fn Source.whole(self) -> Recording fails Trouble {
+pub fn WavFile.whole(self) -> Recording fails Trouble {
   claim if succeeds {
     result.name == @name and result.sound.encoding == @layout.encoding
   }
 
   // It's only returned if the file was still unchanged after the last read.
-  claim if succeeds { Source.check_unchanged returned _ }
-  claim before Source.read(_, _, _) { Source.check_unchanged never called }
+  claim if succeeds { WavFile.check_unchanged returned _ }
+  claim before WavFile.read(_, _, _) { WavFile.check_unchanged never called }
 
   @check_ending()
   var samples = List.filled(@layout.count, F32(0))
@@ -142,7 +142,7 @@ pub type Bookmark { place: Place }
 
 type Place = on_disk(io.Stat) | kept(Layout, List<u8>)
 
-pub fn Source.into_bookmark(take self) -> Bookmark {
+pub fn WavFile.into_bookmark(take self) -> Bookmark {
   layout = @layout
   match take @contents {
     :on_disk(_, stat, _) => Bookmark { place: :on_disk(stat) }
@@ -151,15 +151,15 @@ pub fn Source.into_bookmark(take self) -> Bookmark {
 }
 
 // Fails if the file has been changed or replaced since.
-pub fn Bookmark.reopen(self, from: cli.File) -> Source fails Trouble {
+pub fn Bookmark.reopen(self, from: cli.File) -> WavFile fails Trouble {
   claim if succeeds { result.name == from.text() }
 
   match @place {
     :on_disk(before) => {
-      source = open(from)
-      if source.contents is :on_disk(_, now, _) and now == before { return source }
+      wav_file = open(from)
+      if wav_file.contents is :on_disk(_, now, _) and now == before { return wav_file }
       fail from_io(io.error(from.path(), :changed))
     }
-    :kept(layout, bytes) => Source { name: from.text(), layout, contents: :kept(bytes) }
+    :kept(layout, bytes) => WavFile { name: from.text(), layout, contents: :kept(bytes) }
   }
 }
