@@ -45,24 +45,24 @@ pub fn tap_count(taps: Taps) -> Int { taps.arrivals.size + taps.tail.sum(group =
 // make and large to keep, so the caller can take many responses through their attempts in step.
 pub type Reduction {
   pub readonly original: ProofOnly<Sound>,
-  pub readonly goal: Goal,
+  pub readonly target: Target,
   checksum: u64?,  // Of the original, unless the first attempt's bands matched.
   attempts: Size = 1,
   pub readonly best: Reduced,  // The first attempt whose bands match, or else the nearest.
   best_number: Size = 0,
   unjudged: List<Unjudged> = [],
 }
-  claim rules.are_kept(@best, @original, @goal.settings)
-  claim @goal.is_of(@original)
+  claim rules.are_kept(@best, @original, @target.settings)
+  claim @target.is_of(@original)
   claim if @checksum is some(sum) {
     sum == checksum_of(@original)
   } else {
     @best.verdict.has_matching_bands()
   }
-  claim every one in @unjudged { @goal.allows(one.taps) }
+  claim every one in @unjudged { @target.allows(one.taps) }
 
 // What's been measured of a response, and what was asked for it.
-pub data Goal {
+pub data Target {
   rate: Rate,
   first_at: Size,
   first_height: F32,
@@ -71,7 +71,7 @@ pub data Goal {
   settings: Settings,
 }
 
-spec fn Goal.is_of(self, response: Sound) -> Bool {
+spec fn Target.is_of(self, response: Sound) -> Bool {
   @rate == response.rate
     and arrivals.is_first_arrival(response.samples, F64(@settings.onset_db), @first_at)
     and identical(@first_height, response.samples[@first_at])
@@ -80,7 +80,7 @@ spec fn Goal.is_of(self, response: Sound) -> Bool {
     and identical(@whole.level, level_of_samples(response.samples, response.rate))
 }
 
-spec fn Goal.allows(self, taps: Taps) -> Bool {
+spec fn Target.allows(self, taps: Taps) -> Bool {
   rules.is_within_budget(taps, @settings.budget)
     and taps.first_at == @first_at
     and taps.rate == @rate
@@ -99,20 +99,21 @@ pub fn Reduction.new(response: Sound, settings: Settings, table: Overlaps) -> Re
   require table.rate == response.rate, table.ceiling is none
 
   claim if succeeds {
-    identical(result.original, response) and result.goal.settings == settings
+    identical(result.original, response) and result.target.settings == settings
   }
 
-  goal = Goal.new(response, settings)
-  best = goal.judge(goal.attempt(response.samples[goal.first_at..], table), proof_only(response))
+  target = Target.new(response, settings)
+  best =
+    target.judge(target.attempt(response.samples[target.first_at..], table), proof_only(response))
   checksum = if best.verdict.has_matching_bands() { none } else { checksum_of(response) }
-  Reduction { original: proof_only(response), goal, checksum, best }
+  Reduction { original: proof_only(response), target, checksum, best }
 }
 
 fn checksum_of(response: Sound) -> u64 {
   crc.crc64(u64(response.rate), wav.sample_bytes(response.samples))
 }
 
-fn Goal.new(response: Sound, settings: Settings) -> Goal fails Problem {
+fn Target.new(response: Sound, settings: Settings) -> Target fails Problem {
   claim if succeeds { result.is_of(response) and result.settings == settings }
 
   if response.samples.size > max_response_size { fail :too_long }
@@ -124,23 +125,23 @@ fn Goal.new(response: Sound, settings: Settings) -> Goal fails Problem {
   level = level_of_samples(response.samples, rate)
   (energies, frames) = bands.energies_and_frames(response.samples, rate, first_at)
   whole = Measures { energies, level }
-  Goal { rate, first_at, first_height, whole, fade: Fade.new(frames, energies), settings }
+  Target { rate, first_at, first_height, whole, fade: Fade.new(frames, energies), settings }
 }
 
 // Which table an attempt needs.
-pub data Need { rate: Rate, ceiling: Ceiling? }
+pub data TableKey { rate: Rate, ceiling: Ceiling? }
 
 // Returns none once there are no more attempts to make.
-pub fn Reduction.need(self) -> Need? {
+pub fn Reduction.next_table(self) -> TableKey? {
   if @best.verdict.has_matching_bands() { return none }
-  Need { rate: @goal.rate, ceiling: try ceilings.get(@attempts - 1) }
+  TableKey { rate: @target.rate, ceiling: try ceilings.get(@attempts - 1) }
 }
 
 // Makes the next attempt. The response isn't kept, so it has to be given again.
 pub fn Reduction.advance(edit self, response: Sound, table: Overlaps) fails Problem {
-  require @need() == Need { rate: table.rate, ceiling: table.ceiling }
+  require @next_table() == TableKey { rate: table.rate, ceiling: table.ceiling }
 
-  claim identical(@original, old @original), identical(@goal, old @goal)
+  claim identical(@original, old @original), identical(@target, old @target)
   claim if succeeds { @attempts == old @attempts + 1 }
 
   // It takes the response that was measured, and none that has another checksum.
@@ -149,11 +150,11 @@ pub fn Reduction.advance(edit self, response: Sound, table: Overlaps) fails Prob
 
   if checksum_of(response) != @checksum { fail :changed }
   number = @attempts
-  taps = @goal.attempt(response.samples[@goal.first_at..], table)
+  taps = @target.attempt(response.samples[@target.first_at..], table)
   @attempts += 1
 
   // These attempts' bands seldom match.
-  if @goal.early_excess(taps) is some(excess) {
+  if @target.early_excess(taps) is some(excess) {
     @unjudged.push(Unjudged { number, taps, excess })
   } else {
     @judge(number, taps)
@@ -162,7 +163,7 @@ pub fn Reduction.advance(edit self, response: Sound, table: Overlaps) fails Prob
   if @attempts > ceilings.size or @unjudged.size > most_unjudged { @judge_the_rest() }
 }
 
-fn Goal.attempt(self, body: [F32], table: Overlaps) -> Taps fails Problem {
+fn Target.attempt(self, body: [F32], table: Overlaps) -> Taps fails Problem {
   claim if succeeds { @allows(result) }
 
   (energies, span) = (@whole.energies, min(@span(), body.size))
@@ -172,11 +173,11 @@ fn Goal.attempt(self, body: [F32], table: Overlaps) -> Taps fails Problem {
   Taps { rate: @rate, first_at: @first_at, arrivals: early, tail: groups, ceiling: table.ceiling }
 }
 
-fn Goal.span(self) -> Size { @settings.early.micros() * @rate / 1_000_000 }
+fn Target.span(self) -> Size { @settings.early.micros() * @rate / 1_000_000 }
 
 // Returns how far too loud a band is by when the arrivals have rung out, if that's over the
 // tolerance. The rest of the taps' response could only add to its energy.
-fn Goal.early_excess(self, taps: Taps) -> Decibels? {
+fn Target.early_excess(self, taps: Taps) -> Decibels? {
   start = player.click_start(taps, @span() + bands.ring_size(@rate))
   frames = bands.frame_energies(start, @rate)
   so_far = bands.total(frames[..start.size / bands.frame_size(@rate)])
@@ -187,7 +188,7 @@ fn Goal.early_excess(self, taps: Taps) -> Decibels? {
 }
 
 // The verdict doesn't trust the fitting. It measures what the player really makes of the taps.
-fn Goal.judge(self, take taps: Taps, original: ProofOnly<Sound>) -> Reduced fails Problem {
+fn Target.judge(self, take taps: Taps, original: ProofOnly<Sound>) -> Reduced fails Problem {
   proved require @is_of(original), @allows(taps)
 
   claim if succeeds { rules.are_kept(result, original, @settings) } else { fails :inaudible }
@@ -199,11 +200,11 @@ fn Goal.judge(self, take taps: Taps, original: ProofOnly<Sound>) -> Reduced fail
 }
 
 fn Reduction.judge(edit self, number: Size, take taps: Taps) fails Problem {
-  proved require @goal.allows(taps), @checksum is not none
+  proved require @target.allows(taps), @checksum is not none
 
-  claim identical(@original, old @original), identical(@goal, old @goal)
+  claim identical(@original, old @original), identical(@target, old @target)
 
-  judged = @goal.judge(taps, @original)
+  judged = @target.judge(taps, @original)
   if @would_be_best(number, judged.verdict.largest_band_deviation()) {
     @best = judged
     @best_number = number
@@ -217,7 +218,7 @@ fn Reduction.would_be_best(self, number: Size, deviation: Decibels) -> Bool {
 fn Reduction.judge_the_rest(edit self) fails Problem {
   proved require @checksum is not none
 
-  claim identical(@original, old @original), identical(@goal, old @goal)
+  claim identical(@original, old @original), identical(@target, old @target)
 
   while @unjudged.find_min_by(one => one.excess) is some(at) {
     one = @unjudged.swap_remove(at)

@@ -11,8 +11,8 @@ const usual = Settings { budget: 400, tolerance: 1, early: 80ms, onset_db: 60 }
 fn reduced(samples: [F32], rate: wav.Rate, settings: Settings = usual) -> Reduced {
   response = Sound { rate, samples, encoding: :float32 }
   var reduction = Reduction.new(response, settings, Overlaps.new(rate))
-  while reduction.need() is some(need) {
-    reduction.advance(response, Overlaps.new(need.rate, need.ceiling))
+  while reduction.next_table() is some(key) {
+    reduction.advance(response, Overlaps.new(key.rate, key.ceiling))
   }
 
   reduction.best
@@ -174,12 +174,12 @@ test "a simulation that stops at 800 Hz is fit, under a ceiling" {
 
 // Every attempt's bands are measured in full, as soon as it's made. Its traffic never is.
 fn plain_reduced(response: Sound, settings: Settings) -> Reduced {
-  goal = Goal.new(response, settings)
+  target = Target.new(response, settings)
   whole = bands.energies(response.samples, response.rate)
   var attempts = List<Reduced>()
   for number in 0..=ceilings.size {
     table = Overlaps.new(response.rate, if number == 0 { none } else { ceilings[number - 1] })
-    taps = goal.attempt(response.samples[goal.first_at..], table)
+    taps = target.attempt(response.samples[target.first_at..], table)
     played = bands.energies(player.click_response(taps), response.rate)
     band_deviations = verdict.deviations_by_band(whole, played)
     in_bands = verdict.Verdict { tolerance: settings.tolerance, band_deviations, traffic: none }
@@ -210,16 +210,16 @@ test "an attempt is only put off if it would be unfit, and by as much as it's sa
     encoding: :float32,
   }
 
-  var goal = Goal.new(response, Settings { ..usual, budget: 20 })
-  var taps = goal.attempt(response.samples[goal.first_at..], Overlaps.new(8000))
+  var target = Target.new(response, Settings { ..usual, budget: 20 })
+  var taps = target.attempt(response.samples[target.first_at..], Overlaps.new(8000))
   for edit group in taps.tail { group.gain = times(group.gain, 2.0) }
-  off = goal.judge(taps, proof_only(response)).verdict.largest_band_deviation()
+  off = target.judge(taps, proof_only(response)).verdict.largest_band_deviation()
 
   var put_off = 0
   for hundredths in 1..=off.units + 100 by 10 {
-    goal.settings.tolerance = Decibels.units(hundredths)
-    excess = goal.early_excess(taps) else continue
-    expect goal.settings.tolerance < excess <= off
+    target.settings.tolerance = Decibels.units(hundredths)
+    excess = target.early_excess(taps) else continue
+    expect target.settings.tolerance < excess <= off
     put_off += 1
   }
 
@@ -229,8 +229,8 @@ test "an attempt is only put off if it would be unfit, and by as much as it's sa
 test "a later attempt refuses any response but the one that was measured" {
   response = Sound { rate: 8000, samples: street(3, 8000), encoding: :float32 }
   var reduction = Reduction.new(response, Settings { ..usual, budget: 2 }, Overlaps.new(8000))
-  need = reduction.need() else panic("two taps are too few")
-  table = Overlaps.new(need.rate, need.ceiling)
+  key = reduction.next_table() else panic("two taps are too few")
+  table = Overlaps.new(key.rate, key.ceiling)
   others = [
     Sound { ..response, rate: 9000 },
     Sound { ..response, samples: [] },
@@ -249,7 +249,7 @@ test "taps that don't sound the first arrival at its height are refused" {
   // A second tap on that sample silences it, turns it over, or changes it slightly.
   gain = gain_of(each(-0.5, -1.0, 0.0001, -0.0001))
   taps.arrivals.push(Arrival { ..taps.arrivals[0], gain })
-  expect Goal.new(response, usual).judge(taps, proof_only(response)) fails :inaudible
+  expect Target.new(response, usual).judge(taps, proof_only(response)) fails :inaudible
 }
 
 test "every voice can sound a first arrival of any height, so none is refused for that" {
@@ -257,7 +257,7 @@ test "every voice can sound a first arrival of any height, so none is refused fo
   table = Overlaps.new(each(8000, 48_000), each(none, 3550, 280))
   for height in [F32(1.2e-38), -0.3, 3.4e38] {
     response = Sound { rate: table.rate, samples: [0.0, height], encoding: :float32 }
-    goal = Goal.new(response, usual)
+    target = Target.new(response, usual)
     for voice, first_sample in table.first_samples {
       gain = Gain.nearest(F64(height) / first_sample) else continue
       first = Arrival { delay: 0, voice, gain }
@@ -269,7 +269,7 @@ test "every voice can sound a first arrival of any height, so none is refused fo
         ceiling: table.ceiling,
       }
 
-      expect goal.judge(taps, proof_only(response)) succeeds
+      expect target.judge(taps, proof_only(response)) succeeds
     }
   }
 }

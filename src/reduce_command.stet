@@ -6,7 +6,7 @@ import ./batch { Done, Report }
 import ./outcome { Outcome, Trouble, about }
 import ./overlaps { Overlaps }
 import ./packing { Reduced }
-import ./reduce { Budget, EarlySpan, Need, OnsetRange, Reduction, Settings }
+import ./reduce { Budget, EarlySpan, OnsetRange, Reduction, Settings, TableKey }
 import ./rules
 import ./storage { Output }
 import ./verdict { Tolerance }
@@ -66,8 +66,8 @@ fn reduce_in_step(responses: [cli.File], folder: Path, settings: Settings) -> Ou
     while states[first] is :waiting(waiting) {
       invariant are_for(states, responses, settings)
 
-      need = waiting.need
-      run_round(edit states, responses, settings, need)
+      key = waiting.next_table
+      run_round(edit states, responses, settings, key)
     }
   }
 
@@ -82,13 +82,13 @@ spec fn are_for(states: [State], responses: [cli.File], settings: Settings) -> B
     and every i, state in states { state.is_for(responses[i], settings) }
 }
 
-fn run_round(edit states: [State], responses: [cli.File], settings: Settings, need: Need) {
+fn run_round(edit states: [State], responses: [cli.File], settings: Settings, key: TableKey) {
   proved require are_for(states, responses, settings)
 
   claim are_for(states, responses, settings)
 
-  table = Overlaps.new(need.rate, need.ceiling)
-  due = List.filled_by(states.size, i => i).filter(i => states[i].may_use(need))
+  table = Overlaps.new(key.rate, key.ceiling)
+  due = List.filled_by(states.size, i => i).filter(i => states[i].may_use(key))
   after = cores.map(due, i => next_state(states[i], responses[i], settings, table))
   prove every n, state in after { state.is_for(responses[due[n]], settings) }
   for n, state in take after { states[due[n]] = state }
@@ -121,7 +121,7 @@ fn name_for(response: cli.File) -> Text { storage.output_name(response.text(), "
 type State = unread | waiting(Box<Waiting>) | reduced(Finished) | failed(Trouble)
 
 // Its samples are read again for each attempt, which takes far less time than the attempt does.
-type Waiting { bookmark: Bookmark, need: Need, started: Started? = none }
+type Waiting { bookmark: Bookmark, next_table: TableKey, started: Started? = none }
 
 type Started { reduction: Reduction, origin: ProofOnly<Recording> }
   claim identical(@reduction.original, @origin.sound)
@@ -152,15 +152,15 @@ spec fn State.is_for(self, file: cli.File, settings: Settings) -> Bool {
 }
 
 spec fn Started.is_for(self, name: Str, settings: Settings) -> Bool {
-  @origin.name == name and @reduction.goal.settings == settings
+  @origin.name == name and @reduction.target.settings == settings
 }
 
 // A study's responses nearly always share a rate, so an unread one is likely to suit any first
 // table.
-fn State.may_use(self, need: Need) -> Bool {
+fn State.may_use(self, key: TableKey) -> Bool {
   match self {
-    :unread => need.ceiling is none
-    :waiting(waiting) => waiting.need == need
+    :unread => key.ceiling is none
+    :waiting(waiting) => waiting.next_table == key
     :reduced(_) | :failed(_) => false
   }
 }
@@ -185,8 +185,8 @@ fn peek(file: cli.File) -> State {
 }
 
 fn unstarted(take wav_file: WavFile) -> State {
-  need = Need { rate: wav_file.layout.rate, ceiling: none }
-  :waiting(Box.of(Waiting { bookmark: wav_file.into_bookmark(), need }))
+  key = TableKey { rate: wav_file.layout.rate, ceiling: none }
+  :waiting(Box.of(Waiting { bookmark: wav_file.into_bookmark(), next_table: key }))
 }
 
 fn next_state(state: State, file: cli.File, settings: Settings, table: Overlaps) -> State {
@@ -211,8 +211,12 @@ fn advance(state: State, file: cli.File, settings: Settings, table: Overlaps) ->
     fail about(file.text(), problem.message)
   }
 
-  if started.reduction.need() is some(need) {
-    return :waiting(Box.of(Waiting { bookmark: wav_file.into_bookmark(), need, started }))
+  if started.reduction.next_table() is some(key) {
+    return :waiting(Box.of(Waiting {
+      bookmark: wav_file.into_bookmark(),
+      next_table: key,
+      started,
+    }))
   }
 
   :reduced(started.finish(name_for(file)))
@@ -222,7 +226,7 @@ fn attempt(state: State, response: Recording, settings: Settings, table: Overlap
     fails reduce.Problem {
   claim if succeeds {
     if state is :waiting(waiting) and waiting.started is some(earlier) {
-      result.is_for(earlier.origin.name, earlier.reduction.goal.settings)
+      result.is_for(earlier.origin.name, earlier.reduction.target.settings)
     } else {
       result.is_for(response.name, settings)
     }
@@ -244,7 +248,7 @@ fn attempt(state: State, response: Recording, settings: Settings, table: Overlap
 
 fn Started.finish(self, name: Str) -> Finished {
   claim result.output.name == name, result.origin.name == @origin.name
-  claim result.settings == @reduction.goal.settings
+  claim result.settings == @reduction.target.settings
 
   reduced = @reduction.best
   bytes = packing.pack(reduced)
@@ -254,6 +258,6 @@ fn Started.finish(self, name: Str) -> Finished {
     done: Done { line, is_fit: reduced.verdict.is_fit() },
     reduced: proof_only(reduced),
     origin: @origin,
-    settings: proof_only(@reduction.goal.settings),
+    settings: proof_only(@reduction.target.settings),
   }
 }

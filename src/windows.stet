@@ -36,7 +36,7 @@ pub fn cut(frame_count: Size) -> List<Window> {
 pub fn scatter(missing: [PerBand], whole: PerBand, tap_count: u16, table: Overlaps) -> List<Cell> {
   claim result.sum(cell => cell.taps.size) <= tap_count
 
-  var needs = List<Need>()
+  var shortfalls = List<Shortfall>()
   for window in cut(missing.size) {
     for band, width in table.between(voices.sharp, voices.sharp, 0) {
       shares = missing[window.start..window.end].map(frame => frame[band] / whole[band])
@@ -44,22 +44,22 @@ pub fn scatter(missing: [PerBand], whole: PerBand, tap_count: u16, table: Overla
 
       // Arrivals that overflow a float leave nothing to fit, and the verdict will flag them.
       if least_share <= shares.sum() < F64.infinity() {
-        needs.push(Need { window, band, shares, spacing })
+        shortfalls.push(Shortfall { window, band, shares, spacing })
       }
     }
   }
 
   frame_size = bands.frame_size(table.rate)
-  counts = budget.divide(tap_count, needs.map(need => need.request(frame_size)))
+  counts = budget.divide(tap_count, shortfalls.map(shortfall => shortfall.request(frame_size)))
   var cells = List<Cell>()
-  for i, need in needs {
+  for i, shortfall in shortfalls {
     invariant cells.sum(cell => cell.taps.size) == counts[..i].sum()
 
     if counts[i] > 0 {
       cells.push(Cell {
-        window: need.window,
-        band: need.band,
-        taps: need.place(counts[i], frame_size),
+        window: shortfall.window,
+        band: shortfall.band,
+        taps: shortfall.place(counts[i], frame_size),
       })
     }
   }
@@ -68,7 +68,7 @@ pub fn scatter(missing: [PerBand], whole: PerBand, tap_count: u16, table: Overla
 }
 
 // What one band lacks in one window.
-type Need {
+type Shortfall {
   window: Window,
   band: Band,
   shares: List<F64>,  // The part of the band's whole energy that's missing from each frame.
@@ -77,7 +77,7 @@ type Need {
   spacing: Int,
 }
 
-fn Need.request(self, frame_size: Size) -> Request {
+fn Shortfall.request(self, frame_size: Size) -> Request {
   // The fourth root leaves some taps for the quiet end.
   share = @shares.sum()
   weight = (1e6 * share.sqrt().sqrt()).to_int_clamped(1, 1 << 30)
@@ -92,7 +92,7 @@ fn Need.request(self, frame_size: Size) -> Request {
 // Taps of one gain follow the energy by their density. So this cuts the window into parts of equal
 // energy, and puts a tap at random in each. A quiet gap stays quiet, and a late echo stays in
 // place.
-fn Need.place(self, count: Size, frame_size: Size) -> List<Tap> {
+fn Shortfall.place(self, count: Size, frame_size: Size) -> List<Tap> {
   claim result.size == count
 
   // The seed doesn't depend on the design, so the same response always gets the same taps.
