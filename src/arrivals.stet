@@ -9,6 +9,7 @@ import ./bands { PerBand, no_energy }
 import ./biquads { Row, lane_count, silent_row }
 import ./correlation
 import ./overlaps { Overlaps, weigh }
+import ./peaks
 import ./sketch { Sketch }
 import ./taps { Arrival, Delay, Gain }
 import ./voices { Voice }
@@ -18,20 +19,20 @@ pub fn find_first(response: [F32], range_db: F64) -> Size? {
   claim if result is some(at) { is_first_arrival(response, range_db, at) }
   claim if result is none {
     every peak: F32 {
-      if sketch.is_peak_of(response, peak) {
+      if peaks.is_peak_of(response, peak) {
         every sample in response { not is_in_range(sample, peak, range_db) }
       }
     }
   }
 
-  threshold = F64(sketch.largest(response)) * F64(10).pow(-range_db / 20.0)
+  threshold = F64(peaks.peak_of(response)) * F64(10).pow(-range_db / 20.0)
   response.find_where(sample => sample != 0.0 and F64(sample).abs() >= threshold)
 }
 
 // That sample is within range of the response's peak, and no earlier one is.
 pub spec fn is_first_arrival(response: [F32], range_db: F64, at: Int) -> Bool {
   0 <= at < response.size and any peak: F32 {
-    sketch.is_peak_of(response, peak)
+    peaks.is_peak_of(response, peak)
       and is_in_range(response[at], peak, range_db)
       and every i in 0..at { not is_in_range(response[i], peak, range_db) }
   }

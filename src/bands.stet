@@ -3,6 +3,7 @@
 import ./biquads { Bank, Biquad, Row, butterworth, lane_count, silent_row }
 import ./crossover { Memory, Section, lead }
 import ./meter_proof { Model }
+import ./padding { padded }
 import ./plain_meter { Signal }
 import ./wav { Rate }
 
@@ -119,7 +120,7 @@ fn metered(samples: [F32], rate: Rate, silent: Size, less: [F32] = []) -> (PerBa
 
   // Only the frames at each end need a copy of their samples.
   changed = less.size.ceil_div(size)
-  var beginning = excerpt(samples, -lead, changed * size + 2 * lead)
+  var beginning = padded(samples, -lead, changed * size + 2 * lead)
   for i, sample in less {
     invariant Signal { ..signal, less: less[..i] }.has_part(
       beginning,
@@ -138,7 +139,7 @@ fn metered(samples: [F32], rate: Rate, silent: Size, less: [F32] = []) -> (PerBa
   inside = max((samples.size - lead) / size, changed)
   middle = samples[min(changed * size, samples.size)..]
   measure(sections, edit state, middle, size, edit frames[changed..inside])
-  ending = excerpt(samples, inside * size, (frames.size - inside) * size + lead)
+  ending = padded(samples, inside * size, (frames.size - inside) * size + lead)
   measure(sections, edit state, ending, size, edit frames[inside..])
   prove state.time == signal.end
   (total([by_band(state.whole), by_band(state.latest)]), frames)
@@ -150,20 +151,6 @@ inline fn by_band(row: Row) -> PerBand {
   var numbers = no_energy
   for band in 0..band_count { numbers[band] = row[crossover.lane_of(band)] }
   numbers
-}
-
-// Returns `size` samples from `start` on, with silence wherever that's outside the sound.
-pub fn excerpt(samples: [F32], start: Int, size: Size) -> List<F32> {
-  require -Size.largest() <= start <= Size.largest()
-
-  claim result.size == size
-  claim every i, sample in result { identical(sample, samples.get(start + i) else 0.0) }
-
-  source = samples[start.clamp(0, samples.size)..(start + size).clamp(0, samples.size)]
-  skipped = (-start).clamp(0, size)
-  var out = List.filled(size, F32(0))
-  out[skipped..skipped + source.size].copy_from(source)
-  out
 }
 
 // Fills in frames of `size` samples. It reads `lead` samples more.
@@ -316,5 +303,3 @@ pub fn energies_and_frames(samples: [F32], rate: Rate, start: Size) -> (PerBand,
 fn leading_silence(samples: [F32]) -> Size {
   samples.find_where(sample => sample != 0.0) else samples.size
 }
-
-pub fn decibels(energy: F64) -> F64 { 10.0 * energy.log10() }

@@ -3,7 +3,7 @@ import ./fixtures { float_file }
 import ./scenes {
   OlderFile, fit, flagged, ignore_case, one_tap, printed, saved, trouble, with_responses,
 }
-import ./verdict { Decibels }
+import ./decibels { Decibels }
 
 // Each has the house "a", where the wall halves the sound.
 fn with_two_folders(scene: fn()) {

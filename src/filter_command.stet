@@ -3,15 +3,15 @@
 import cli
 import cores
 import io
-import ./bands
 import ./batch { Done }
+import ./decibels
 import ./drafts { Draft }
 import ./outcome { Outcome, Trouble, about, from_io }
 import ./packing { Reduced }
 import ./playback { Job, Played }
 import ./storage
 import ./strength
-import ./verdict { Decibels, Tolerance }
+import ./verdict { Tolerance }
 import ./volume { Volume }
 import ./wav { Bits, SampleCount }
 import ./wav_files { WavFile }
@@ -159,7 +159,7 @@ fn remove_earlier(folder: Path, design: cli.File) fails Trouble {
 }
 
 fn describe(played: Played, given: FilterRun) -> Text {
-  louder_by = "{bands.decibels(played.strength.energy / given.sound_energy).to_fixed(2)} dB"
+  louder_by = "{decibels.of_ratio(played.strength.energy / given.sound_energy).to_fixed(2)} dB"
   warning = volume.clipping_warning(played.strength.peak) else return louder_by
   "{louder_by}, and {warning}"
 }

@@ -5,6 +5,8 @@ import ./scenes {
   OlderFile, dither_trouble, fit, flagged, heard, one_tap, printed, saved, trouble, with_responses,
   write_unfinished_and_noted,
 }
+import ./bands
+import ./decibels { Decibels }
 
 // There are two sounds, the taps of the open response and the wall's, and two plain designs that
 // only turn a sound down.
@@ -163,11 +165,11 @@ test "a design is played up to the smaller tolerance, and past it in any band it
     var design = saved("open.taps")
     for band in 0..bands.band_count {
       design.verdict = verdict.Verdict { tolerance: in_file, band_deviations: [0; 5], traffic: 0 }
-      design.verdict.band_deviations[band] = verdict.Decibels.units(50 * sign)
+      design.verdict.band_deviations[band] = Decibels.units(50 * sign)
       write_file("open.taps", packing.pack(design))
       expect run_command(command) == printed(["open.heard.wav: -5.05 dB"])
 
-      design.verdict.band_deviations[band] = verdict.Decibels.units(51 * sign)
+      design.verdict.band_deviations[band] = Decibels.units(51 * sign)
       write_file("open.taps", packing.pack(design))
       expect run_command(command) == flagged([
         "open.heard.wav: not made, UNFIT: {bands.name(band)} is off by 0.51 dB, and the tolerance is 0.50 dB",

@@ -1,10 +1,11 @@
 // What each design does for one house.
 
+import ./decibels { Decibels }
 import ./outcome { Outcome, Trouble, about }
 import ./packing { Reduced }
 import ./traffic_level { level_of_taps }
 import ./traffic_weights { Level }
-import ./verdict { Decibels, Tolerance }
+import ./verdict { Tolerance }
 
 // What came of reading a file of taps.
 pub type File = found(name: Text, reduced: Reduced) | failed(Trouble)

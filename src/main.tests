@@ -4,6 +4,7 @@
 import file_details
 import server/scenarios { read_file_bytes, run_command, write_file }
 import ./bands
+import ./decibels { Decibels }
 import ./fixtures { float_file }
 import ./packing
 import ./plain_traffic
@@ -85,7 +86,7 @@ test "a saved verdict is what a click that's played by filter measures" with sce
         bands.energies(response, 8000),
         bands.energies(click, 8000),
       ),
-      traffic: verdict.Decibels.from_float(after - before, :half_up),
+      traffic: Decibels.from_float(after - before, :half_up),
     }
   })
 }

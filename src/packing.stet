@@ -19,9 +19,10 @@ import crc
 import cursor { Cursor }
 import leb128
 import ./bands { Band, Ceiling, band_count }
+import ./decibels { Decibels }
 import ./taps { Arrival, Delay, Gain, Group, Tap, Taps }
 import ./taps_format as format
-import ./verdict { Decibels, Deviation, Tolerance, Verdict }
+import ./verdict { Deviation, Tolerance, Verdict }
 import ./wav { Rate, SampleCount }
 
 // The verdict travels with the taps, so that the flag can't be lost on the way to a resident.

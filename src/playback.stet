@@ -9,9 +9,9 @@ import cores
 import ./dither
 import ./mixer { Memory }
 import ./outcome { Trouble }
+import ./peaks
 import ./player { Excerpt, Player }
 import ./shares { Shares, Work }
-import ./sketch
 import ./strength { Strength }
 import ./sums { strip_size }
 import ./taps { Taps }
@@ -175,7 +175,7 @@ fn Job.play_part(
       if position + i < @taps.first_at { sample == 0.0 }
     }
 
-    peak_before_gain = sketch.largest(samples)
+    peak_before_gain = peaks.peak_of(samples)
 
     // It can't stop at a piece that's too loud, which may only come from a wrong memory.
     if @amplified_bytes(position, edit samples) is some(bytes) {

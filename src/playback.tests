@@ -2,6 +2,7 @@ import math { pi }
 import random
 import ./bands
 import ./fixtures { every_band, float_file, gain_of, normal_gain, random_taps }
+import ./padding { padded }
 import ./taps { Arrival }
 import ./voices
 
@@ -41,8 +42,8 @@ fn check_parts(
   played = job.play_on_cores(part_count, (position, bytes) => Output.put(position, bytes))
 
   var alone = Player.new(taps), expected = List.filled(job.size().round_up(512), F32(0))
-  padded = bands.excerpt(samples, -strip_size, samples.size + 2 * strip_size)
-  alone.fill(Excerpt { start: -strip_size, samples: padded }, edit expected)
+  whole = padded(samples, -strip_size, samples.size + 2 * strip_size)
+  alone.fill(Excerpt { start: -strip_size, samples: whole }, edit expected)
   expected.truncate(job.size())
   expect played.peak_before_gain == Strength.of(expected).peak
   for edit sample in expected { sample *= gain }

@@ -6,6 +6,7 @@ part plain_player
 import ./bands
 import ./biquads { lane_count }
 import ./mixer { Memory, Mixer, tile_size }
+import ./padding { padded }
 import ./plain_voice as plain { Stage }
 import ./sums { Block, Run, Single, add_run, block_size, strip_size, sum_arrivals }
 import ./taps { Arrival, Taps }
@@ -235,7 +236,7 @@ pub fn click_start(taps: Taps, count: Size) -> List<F32> {
 
 // A click is played as any other sound is, so that a verdict is about what residents will hear.
 fn play_click(taps: Taps, size: Size) -> List<F32> {
-  click = bands.excerpt([1.0], -strip_size, 1 + 2 * strip_size)
+  click = padded([1.0], -strip_size, 1 + 2 * strip_size)
   var player = Player.new(taps), response = List.filled(size.round_up(tile_size), F32(0))
   player.fill(Excerpt { start: -strip_size, samples: click }, edit response)
   response.truncate(size)

@@ -1,6 +1,7 @@
 import random
 import ./biquads { silent_row }
 import ./fixtures { every_band, gain_of, normal_gain, random_taps }
+import ./padding { padded }
 import ./taps { Arrival, Group, Tap }
 
 // Delays reach past a block, so that a run can be before, inside, across and after a sound.
@@ -39,7 +40,7 @@ fn played(taps: Taps, sound: [F32], piece_size: Size) -> List<F32> {
     var player = Player.new(taps, position, memory)
     (from, to) = player.needs(piece_size)
     start = from.clamp(-strip_size, sound.size + strip_size)
-    samples = bands.excerpt(sound, start, to.clamp(start, sound.size + strip_size) - start)
+    samples = padded(sound, start, to.clamp(start, sound.size + strip_size) - start)
     player.fill(Excerpt { start, samples }, edit out[position..position + piece_size])
     memory = player.memory()
   }

@@ -1,7 +1,7 @@
 // Ranks designs on the houses where they all have a figure. It goes by those figures as printed.
 
+import ./decibels { Decibels }
 import ./houses { Figure, House }
-import ./verdict { Decibels }
 
 pub type Goal = Decibels where 0 <= it <= 40, "has to be from 0 to 40 dB"
 

@@ -1,4 +1,5 @@
 import random
+import ./decibels { Decibels }
 import ./houses { Entry }
 import ./outcome
 

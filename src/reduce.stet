@@ -4,6 +4,7 @@
 import crc
 import ./arrivals
 import ./bands { Ceiling }
+import ./decibels { Decibels }
 import ./overlaps { Overlaps }
 import ./packing { Reduced }
 import ./player
@@ -11,7 +12,7 @@ import ./rules
 import ./tail { Fade }
 import ./taps { Taps }
 import ./traffic_level { level_by_click, level_of_samples }
-import ./verdict { Decibels, Measures, Tolerance }
+import ./verdict { Measures, Tolerance }
 import ./wav { Rate, Sound }
 
 pub type Budget = Int where 1 <= it <= 5000

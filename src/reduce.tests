@@ -1,5 +1,6 @@
 import random
 import ./biquads
+import ./decibels { Decibels }
 import ./fixtures { fading_noise, gain_of, street }
 import ./houses { File, House }
 import ./plain_traffic
@@ -74,7 +75,7 @@ fn late_deviations(response: [F32], taps: Taps, start: Size) -> List<F64> {
   original = bands.energies(response[start..], taps.rate)
   click = player.click_response(taps)
   played = bands.energies(click[min(start, click.size)..], taps.rate)
-  List.filled_by(bands.band_count, band => bands.decibels(played[band] / original[band]))
+  List.filled_by(bands.band_count, band => decibels.of_ratio(played[band] / original[band]))
 }
 
 // Each sample keeps this share of the one before it.

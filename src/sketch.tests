@@ -43,5 +43,5 @@ fn check_bound(rough: Sketch, exact: [List<F64>]) {
     }
   }
 
-  expect rough.peaks == rough.blocks.map(block => largest(block))
+  expect rough.peaks == rough.blocks.map(block => peak_of(block))
 }

@@ -1,3 +1,4 @@
+import ./decibels
 import ./fixtures { Street, fading_noise, gain_of, street }
 import ./voices
 
@@ -24,7 +25,7 @@ test "each band's energy is right, even with few taps" {
   response = street(each(1, 2, 3), rate, loud_tail)
   reduced = bands.energies(refitted(response, each(20, 400)), rate)
   for band, energy in bands.energies(response, rate) {
-    expect bands.decibels(reduced[band] / energy).abs() < 0.02
+    expect decibels.of_ratio(reduced[band] / energy).abs() < 0.02
   }
 }
 
@@ -36,7 +37,7 @@ test "each band fades as the original does, for its first 30 dB" {
   for ms in 0..1000 by 20 {
     for band, left in from(original, ms) {
       if left > whole[band] / 1000.0 {
-        expect bands.decibels(from(reduced, ms)[band] / left).abs() < 3.0
+        expect decibels.of_ratio(from(reduced, ms)[band] / left).abs() < 3.0
       }
     }
   }

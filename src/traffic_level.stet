@@ -11,8 +11,8 @@
 // - `level_by_click` is for `reduce`, which has already played a click through the taps. It takes
 //   the first way if those samples can be trusted, since that's far quicker, and else the second.
 
-import ./bands
 import ./clicks { Click }
+import ./decibels
 import ./density { Density }
 import ./pulses { merged_pulses }
 import ./taps { Taps }
@@ -39,7 +39,7 @@ const longest_quick_click = 1 << 22
 // cancel so far that the player's rounding might count.
 pub fn level_by_click(taps: Taps, click: [F32]) -> Level? {
   if click.size > longest_quick_click { return level_of_taps(taps) }
-  floor = bands.decibels(merged_pulses(taps).sum(pulse => pulse.gain * pulse.gain)) - 40.0
+  floor = decibels.of_ratio(merged_pulses(taps).sum(pulse => pulse.gain * pulse.gain)) - 40.0
   if level_of_samples(click, taps.rate) is some(level) and level > floor { return level }
   level_of_taps(taps)
 }

@@ -1,5 +1,6 @@
 import math { tau }
 import random
+import ./bands
 import ./fixtures { gain_of, random_taps }
 import ./plain_traffic { kernel }
 import ./player

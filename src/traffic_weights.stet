@@ -1,6 +1,6 @@
 // How a power gain at every frequency becomes one level in dB(A).
 
-import ./bands
+import ./decibels
 import ./wav { Rate }
 
 // EN 1793-3's traffic spectrum, in decibels, for the third octaves from 100 to 5000 Hz.
@@ -27,5 +27,5 @@ pub fn weighted(rate: Rate, integrate: fn(F64, F64) -> F64) -> Level? {
     power += F64(10).pow(F64(weight) / 10.0) * integrate(low, min(high, 0.5)) / (high - low)
   }
 
-  Level.of(bands.decibels(power))
+  Level.of(decibels.of_ratio(power))
 }

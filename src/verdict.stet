@@ -3,8 +3,7 @@
 must not panic
 
 import ./bands { Band, PerBand, band_count }
-
-pub type Decibels = Decimal(2)
+import ./decibels { Decibels }
 
 pub type Tolerance = Decibels where 0.01 <= it <= 20, "has to be from 0.01 to 20 dB"
 
@@ -140,7 +139,7 @@ fn band_deviation(original: F64, reduced: F64) -> Deviation {
     if is_within(original, reduced, limit) { result.units.abs() <= limit + 1 }
   }
 
-  hundredths = 100.0 * bands.decibels(reduced / original)
+  hundredths = 100.0 * decibels.of_ratio(reduced / original)
   size = rounded_up(hundredths.abs())
   Decibels.units(if hundredths < 0.0 { -size } else { size })
 }

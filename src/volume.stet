@@ -1,9 +1,8 @@
 // What --gain does, and when a filtered sound is too loud or too faint.
 
-import ./bands
+import ./decibels { Decibels }
 import ./dither
 import ./playback { Played }
-import ./verdict { Decibels }
 
 pub type Volume = Decibels where -200 <= it <= 200, "has to be from -200 to 200 dB"
 
@@ -51,6 +50,6 @@ fn excess_in_16_bits(peak_before_gain: F32, volume: Volume) -> Int {
 // Floats can hold a sound that's over full scale, so that only gets a warning.
 pub fn clipping_warning(peak: F32) -> Text? {
   if peak <= 1.0 { return none }
-  excess = (2.0 * bands.decibels(F64(peak))).ceil()
+  excess = (2.0 * decibels.of_ratio(F64(peak))).ceil()
   "a player would clip it: lower --gain by {excess} dB for all designs"
 }

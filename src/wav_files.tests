@@ -1,8 +1,8 @@
 import file_details
 import random
 import system { FakeDisk, FakeEnv }
-import ./bands
 import ./fixtures { chunk, float_file, integer_file }
+import ./padding { padded }
 
 data Arguments { sound: cli.File }
 
@@ -37,7 +37,7 @@ test "a read gives the sound as it was opened, and fails if any of that part has
 
   changed = [0, count - 1, rng.below(count)][rng.below(3)]
   (start, end) = (changed - rng.below(count), changed + 1 + rng.below(count))
-  expect part_of(wav_file, start, end) == bands.excerpt(sound, start, end - start)
+  expect part_of(wav_file, start, end) == padded(sound, start, end - start)
 
   change_unseen(wav_file.layout.start + 4 * changed, wav.sample_bytes([0.5]))
   expect part_of(wav_file, start, end) fails Trouble {
