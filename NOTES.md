@@ -25,9 +25,8 @@ None.
     responses rank the same way on those houses.
 11. No 16-bit sample is clipped or wraps around: each is within one and a half steps of its float.
 12. The same inputs and options always give the same bytes, on any number of cores.
-13. `filter` removes a design's earlier sound if the design is unfit, too loud or too faint, in 16 bits
-    or 32. If it can't, it reports that as trouble, in place of the reason to remove it. Any other
-    trouble with a file leaves its earlier output alone.
+13. A design that `filter` finds unfit, too loud or too faint leaves no earlier sound behind, in 16 bits
+    or 32. If that can't be removed, the failure is reported in place of the reason to remove it.
 
 ## Other rules
 
@@ -87,8 +86,9 @@ None.
 - A level is a click's power gain, averaged evenly over frequency in each of 18 third octaves, whose
   edges are 100 × 10^((i − 0.5)/10) Hz, and summed with the traffic weights. Anything above half the
   sample rate counts as silence.
-- Means, their order, the least, the goal and close calls all go by figures as printed, to 0.01 dB.
-  Halves are rounded away from zero, a margin is rounded up, and -0.00 is never printed.
+- A reduction is printed within 0.01 dB of exact for its taps, unless they all but cancel. Means, their
+  order, the least, the goal and close calls all go by figures as printed. Halves are rounded away from
+  zero, and -0.00 is never printed.
 - A file that's unfit shows `UNFIT`, whatever its rate or age. One that's `unusable` is trouble, and an
   older one is told to be reduced again, whatever its rate.
 - If a house's baseline has no figure, its line says only that. Its other files are still checked,
