@@ -1,9 +1,11 @@
+// These run `echotaps compare` on a simulated machine, which scenes.tests sets up.
+
 import server/scenarios { CommandResult, run_command, write_file }
+import ./decibels { Decibels }
 import ./fixtures { float_file }
 import ./scenes {
   OlderFile, fit, flagged, ignore_case, one_tap, printed, saved, trouble, with_responses,
 }
-import ./decibels { Decibels }
 
 // Each has the house "a", where the wall halves the sound.
 fn with_two_folders(scene: fn()) {

@@ -1,12 +1,14 @@
+// These run `echotaps filter` on a simulated machine, which scenes.tests sets up.
+
 import file_details
 import server/scenarios { CommandResult, read_file_bytes, run_command, write_file }
+import ./bands
+import ./decibels { Decibels }
 import ./fixtures { decode, float_file, integer_file }
 import ./scenes {
   OlderFile, dither_trouble, fit, flagged, heard, one_tap, printed, saved, trouble, with_responses,
   write_unfinished_and_noted,
 }
-import ./bands
-import ./decibels { Decibels }
 
 // There are two sounds, the taps of the open response and the wall's, and two plain designs that
 // only turn a sound down.

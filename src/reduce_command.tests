@@ -1,3 +1,5 @@
+// These run `echotaps reduce` on a simulated machine, which scenes.tests sets up.
+
 import server/scenarios { CommandResult, read_file_bytes, run_command, write_file }
 import ./fixtures { float_file, integer_file }
 import ./scenes {

@@ -1,3 +1,5 @@
+// These run `echotaps show` on a simulated machine, which scenes.tests sets up.
+
 import server/scenarios { CommandResult, run_command, write_file }
 import ./scenes { OlderFile, saved, trouble, with_responses }
 import ./verdict { Verdict }
